@@ -1,0 +1,20 @@
+# Notes
+
+## Open questions about the spec
+- **Does a division hold schools or runners?** Each entry names its own divisions, which serves
+  both. A dual meet takes all of a school's runners, whatever their divisions.
+- **Which disqualification is meant?** The official can name runners, or have every finisher tried
+  in turn.
+- **Who wins when only one school of a pair has enough finishers?** That school, with the lowest
+  possible score. The other gets no score at all, and not the customary 50.
+
+## Rules that must always hold
+1. Places in a contest run 1, 2, 3 with no gaps, in the order that the runners finished, just as a
+   plain scorer would give them.
+2. A team with too few finishers gets no score, and pushes nobody back.
+3. Only a team's scorers and displacers take places, and only its scorers' places are added up.
+4. A lower score always beats a higher one.
+5. A tie is broken only by the rule that I supplied, and stays a tie if that can't separate it.
+6. What I'm shown for a disqualification is what I'd get by scoring the race without that runner,
+   and no changed result is left out.
+7. A mistake in my files, such as an unknown or repeated bib, is reported and never scored.
