@@ -1,0 +1,93 @@
+// SIMD mask compaction: packs the marked items of a list together, in their order.
+
+const word_lanes = 64  // A word of the mask has a bit for this many items.
+const row_lanes = 8    // A vector holds this many, so each byte of the mask covers one row.
+
+// A list of numbers, of which the marked ones survive. It's made once and used for every contest.
+pub type Sieve { lanes: List<u32>, mask: List<u64>, survivors: List<u32> }
+  where lanes.size == mask.size * word_lanes, survivors.size == lanes.size
+
+// The lists are padded to whole words, so that the vector loop needs no scalar tail.
+pub fn Sieve.new(size: Size) -> Sieve {
+  words = size.ceil_div(word_lanes)
+  Sieve {
+    lanes: List.filled(words * word_lanes, u32(0)),
+    mask: List.filled(words, u64(0)),
+    survivors: List.filled(words * word_lanes, u32(0)),
+  }
+}
+
+// Puts `value` at a position, and marks it to survive the next squeeze.
+pub fn Sieve.keep(edit self, at: u32, value: u32) {
+  @lanes[at] = value
+  @mask[at / word_lanes] |= u64(1) << (at % word_lanes)
+}
+
+// Returns the marked values in order of position, and clears the marks.
+pub fn Sieve.squeeze(edit self) -> edit [u32] {
+  count = compact(@lanes, @mask, edit @survivors)
+  @mask.fill(0)
+  @survivors[..count]
+}
+
+// Copies the lanes whose bits are set to the front of `out`, and returns how many there are.
+simd fn compact(lanes: [u32], mask: [u64], edit out: [u32]) -> Size {
+  require lanes.size == mask.size * word_lanes, out.size == lanes.size
+  tested claim out[..result] == marked_lanes(lanes, mask)
+
+  var count: Size = 0
+  for index, word in mask {
+    // A dual meet keeps a handful of a large field, so only rows with a marked lane are visited.
+    var unvisited = word
+    while unvisited != 0 {
+      decreases unvisited
+
+      first_lane = unvisited.trailing_zeros() & ~(row_lanes - 1)
+      bits = u8.wrap(unvisited >> first_lane)
+      pack_row(lanes, index * word_lanes + first_lane, bits, edit out, count)
+      count += bits.count_ones()
+      unvisited ^= u64(bits) << first_lane
+    }
+  }
+
+  count
+}
+
+// What `compact` has to produce, a lane at a time.
+fn marked_lanes(lanes: [u32], mask: [u64]) -> List<u32> {
+  var marked = List<u32>()
+  for at, lane in lanes {
+    if (mask[at / 64] >> (at % 64)) & 1 == 1 { marked.push(lane) }
+  }
+
+  marked
+}
+
+// One load, one shuffle and one store. It writes a whole row, and the lanes after the marked ones
+// are junk that the next row overwrites.
+inline fn pack_row(lanes: [u32], from: Size, bits: u8, edit out: [u32], to: Size) {
+  require from + row_lanes <= lanes.size, to + row_lanes <= out.size
+
+  var row = [u32(0); row_lanes], packed = [u32(0); row_lanes]
+  for k in 0..row_lanes { row[k] = lanes[from + k] }
+  for k in 0..row_lanes { packed[k] = row[Int(shuffles[bits][k] & (row_lanes - 1))] }
+  for k in 0..row_lanes { out[to + k] = packed[k] }
+}
+
+// For each byte of a mask, the numbers of its set bits, lowest first.
+const shuffles = make_shuffles()
+
+fn make_shuffles() -> [[u32; row_lanes]; 256] {
+  var rows = [[u32(0); row_lanes]; 256]
+  for bits in 0..256 {
+    var count = 0
+    for lane in 0..row_lanes {
+      if (bits >> lane) & 1 == 1 {
+        rows[bits][count] = u32(lane)
+        count += 1
+      }
+    }
+  }
+
+  rows
+}
