@@ -1,0 +1,67 @@
+// Scores one contest: squeezes out the runners who don't count, renumbers the rest and adds up.
+import ./squeeze { Sieve }
+
+// A runner's position in the finishing order of the whole race, counting from 0.
+pub type Position = u32
+
+// An index into the list of all teams.
+pub type TeamId = Size
+
+// The positions of a team's finishers, first to last.
+pub type Finishers = List<Position>
+
+pub type Scorers = Int where it >= 1, "must be at least 1"
+pub type Displacers = Int where it >= 0, "can't be negative"
+
+pub data Rules { scorers: Scorers, displacers: Displacers }
+
+// Returns how many of a team's finishers take a place in a contest.
+fn Rules.placed_count(self, finishers: Size) -> Size {
+  claim if finishers < @scorers {
+    result == 0
+  } else {
+    result == min(finishers, @scorers + @displacers)
+  }
+
+  if finishers < @scorers { return 0 }
+  @scorers + min(finishers - @scorers, @displacers)
+}
+
+// A team that has enough finishers. `places` has its scorers and then its displacers.
+pub data Tally { team: TeamId, score: Int, places: List<Int> }
+
+// A team that hasn't.
+pub data ShortTeam { team: TeamId, finishers: Size }
+
+// Both lists are in the order that the contest named its teams.
+pub data Tallies { complete: List<Tally>, short: List<ShortTeam> }
+
+pub type Scorer { pub readonly rules: Rules, sieve: Sieve }
+
+pub fn Scorer.new(rules: Rules, race_size: Size) -> Scorer {
+  Scorer { rules, sieve: Sieve(race_size) }
+}
+
+// Scores a contest between `entrants`, which must have no runner in common.
+pub fn Scorer.tally(edit self, teams: [Finishers], entrants: [TeamId]) -> Tallies {
+  var complete = List<Tally>(), short = List<ShortTeam>()
+  for team in entrants {
+    finishers = teams[team]
+    placed = @rules.placed_count(finishers.size)
+    if placed == 0 {
+      short.push(ShortTeam { team, finishers: finishers.size })
+      continue
+    }
+
+    // Each runner who counts carries the index of the team's tally through the sieve.
+    for position in finishers[..placed] { @sieve.keep(position, u32(complete.size)) }
+    var places = List<Int>()
+    places.reserve(placed)
+    complete.push(Tally { team, score: 0, places })
+  }
+
+  for index, owner in @sieve.squeeze() { complete[owner].places.push(index + 1) }
+  for edit tally in complete { tally.score = tally.places[..@rules.scorers].sum() }
+
+  Tallies { complete, short }
+}
