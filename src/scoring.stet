@@ -27,8 +27,13 @@ fn Rules.placed_count(self, finishers: Size) -> Size {
   @scorers + min(finishers - @scorers, @displacers)
 }
 
-// A team that has enough finishers. `places` has its scorers and then its displacers.
-pub data Tally { team: TeamId, score: Int, places: List<Int> }
+// A team that has enough finishers.
+pub data Tally {
+  team: TeamId,
+  score: Int,
+  places: List<Int>,       // The scorers' places, and then the displacers'.
+  next_runner: Position?,  // The first finisher after the scorers, even if nobody displaces.
+}
 
 // A team that hasn't.
 pub data ShortTeam { team: TeamId, finishers: Size }
@@ -57,7 +62,7 @@ pub fn Scorer.tally(edit self, teams: [Finishers], entrants: [TeamId]) -> Tallie
     for position in finishers[..placed] { @sieve.keep(position, u32(complete.size)) }
     var places = List<Int>()
     places.reserve(placed)
-    complete.push(Tally { team, score: 0, places })
+    complete.push(Tally { team, score: 0, places, next_runner: finishers.get(@rules.scorers) })
   }
 
   for index, owner in @sieve.squeeze() { complete[owner].places.push(index + 1) }

@@ -11,8 +11,10 @@ fn scores(tallies: Tallies) -> List<Int> { tallies.complete.map(tally => tally.s
 
 test "a sweep is 15 to 50, and an eighth runner pushes nobody back" {
   tallies = tally_race("aaaaaaaabbbbb", "ab", 5, 2)
-  expect tallies.complete[0] == Tally { team: 0, score: 15, places: [1, 2, 3, 4, 5, 6, 7] }
-  expect tallies.complete[1] == Tally { team: 1, score: 50, places: [8, 9, 10, 11, 12] }
+  expect tallies.complete[0]
+    == Tally { team: 0, score: 15, places: [1, 2, 3, 4, 5, 6, 7], next_runner: 5 }
+  expect tallies.complete[1]
+    == Tally { team: 1, score: 50, places: [8, 9, 10, 11, 12], next_runner: none }
 }
 
 test "another school's runners are squeezed out" {
@@ -22,7 +24,7 @@ test "another school's runners are squeezed out" {
 
 test "a short team neither scores nor displaces" {
   tallies = tally_race("bbaaa", "abc", 3, 2)
-  expect tallies.complete == [Tally { team: 0, score: 6, places: [1, 2, 3] }]
+  expect tallies.complete == [Tally { team: 0, score: 6, places: [1, 2, 3], next_runner: none }]
   expect tallies.short == [ShortTeam { team: 1, finishers: 2 }, ShortTeam { team: 2, finishers: 0 }]
 }
 
