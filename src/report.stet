@@ -1,0 +1,119 @@
+// Words the results. Each function adds whole lines to `out`.
+import unicode
+import ./contests { Contest, Judge, Outcome }
+import ./entries { Entries }
+import ./race { Race }
+import ./scoring { Scorers, TeamId }
+
+pub type Report {
+  entries: read Entries,
+  scorers: Scorers,
+  name_widths: List<Int>,  // Each team's, in terminal columns.
+}
+
+pub fn Report.new(entries: Entries, scorers: Scorers) -> Report {
+  name_widths = entries.teams.map(team => unicode.display_width(team.school))
+  Report { entries, scorers, name_widths }
+}
+
+// Says what was read and which rules apply, so that the official can spot a wrong file or option.
+pub fn Report.add_summary(self, edit out: Text, race: Race, judge: Judge) {
+  rules = judge.scorer.rules
+  unattached = race.order.count(runner => @entries.runners[runner].school is none)
+  tie_breaks = judge.tie_breaks.map(tie_break => "{tie_break.label}").join(", then ")
+
+  out.add("Finishers: {race.order.size} of {@entries.runners.size} entered")
+  if unattached > 0 { out.add(", including {unattached} unattached") }
+  out.add("\nScorers: {rules.scorers}. Displacers: {rules.displacers}. ")
+  out.add("Tie-break: {if tie_breaks.is_empty() { "none" } else { tie_breaks }}.\n")
+}
+
+// Adds a contest's table: the ranked teams, best first, and then the short ones.
+pub fn Report.add_outcome(self, edit out: Text, contest: Contest, outcome: Outcome) {
+  out.push('\n')
+  @add_title(edit out, contest)
+  out.push('\n')
+
+  var rank_width = 1, name_width = 0, score_width = 0
+  for index, tally in outcome.complete {
+    rank_width = max(rank_width, digit_count(outcome.ranks[index]))
+    name_width = max(name_width, @name_widths[tally.team])
+    score_width = max(score_width, digit_count(tally.score))
+  }
+
+  for short in outcome.short { name_width = max(name_width, @name_widths[short.team]) }
+
+  var order = List.filled_by(outcome.ranks.size, index => index)
+  order.sort_by(index => outcome.ranks[index])
+  for row, index in order {
+    tally = outcome.complete[index]
+    add_cell(edit out, outcome.ranks[index], rank_width)
+    @add_name(edit out, tally.team, name_width)
+    add_cell(edit out, tally.score, score_width)
+    add_places(edit out, tally.places, @scorers)
+    out.add(tie_note(outcome, order, row))
+    out.push('\n')
+  }
+
+  for short in outcome.short {
+    add_spaces(edit out, 1 + rank_width)
+    out.push('-')
+    @add_name(edit out, short.team, name_width)
+    out.add("  no score: {short.finishers} of {@scorers} finishers\n")
+  }
+}
+
+fn Report.add_title(self, edit out: Text, contest: Contest) {
+  match contest {
+    :division(division) => out.add("Division: {@entries.divisions[division].name}")
+    :dual(first, second) =>
+      out.add("{@entries.teams[first].school} vs. {@entries.teams[second].school}")
+  }
+}
+
+fn Report.add_name(self, edit out: Text, team: TeamId, width: Int) {
+  out.add("  {@entries.teams[team].school}")
+  add_spaces(edit out, width - @name_widths[team])
+}
+
+// The displacers' places go in parentheses.
+fn add_places(edit out: Text, places: [Int], scorers: Scorers) {
+  out.push(' ')
+  for index, place in places {
+    out.push(' ')
+    if index == scorers { out.push('(') }
+    out.add_int(place)
+  }
+
+  if places.size > scorers { out.push(')') }
+}
+
+// `order` is sorted by rank, so any team with the same rank or score is in a neighboring row.
+fn tie_note(outcome: Outcome, order: [Int], row: Size) -> Str {
+  team = order[row]
+  nearby = order[max(row - 1, 0)..min(row + 2, order.size)]
+  if nearby.count(other => outcome.ranks[other] == outcome.ranks[team]) > 1 { return "  tied" }
+
+  score = outcome.complete[team].score
+  if nearby.count(other => outcome.complete[other].score == score) > 1 {
+    "  by tie-break"
+  } else {
+    ""
+  }
+}
+
+// Adds a gap and a number that's aligned to the right.
+fn add_cell(edit out: Text, number: Int, width: Int) {
+  add_spaces(edit out, 2 + width - digit_count(number))
+  out.add_int(number)
+}
+
+fn add_spaces(edit out: Text, count: Int) {
+  for _ in 0..count { out.push(' ') }
+}
+
+fn digit_count(number: Int) -> Int {
+  var count = 1, rest = number
+  while rest >= 10 { (count, rest) = (count + 1, rest / 10) }
+  count
+}
