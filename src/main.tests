@@ -1,5 +1,6 @@
 // These tests run the real main on a simulated machine.
 import server/scenarios { CommandResult, run_command, start_command, write_file }
+import ./plain
 
 const sample_entries: Str = embed "../sample/entries.csv"
 const sample_finish: Str = embed "../sample/finish.txt"
@@ -75,4 +76,19 @@ test "a reader that goes away ends the tool with 141" with scenarios {
     process.close_output()
     expect process.wait_for_exit(1m) == 141
   })
+}
+
+// Runs the command on a meet, and returns the lines after its summary, with single spaces.
+fn printed_lines(meet: plain.Meet, extra_options: Str = "") -> List<Text> {
+  write_file("entries", meet.entries_file())
+  write_file("finish", meet.finish_file())
+  run = run_command("entries finish {meet.options()}{extra_options}")
+  expect run.exit_code == 0 and run.stderr == ""
+  run.stdout.lines()[2..].filter(line => line != "").map(line => line.words().list().join(" "))
+}
+
+test "the results match a plain scorer's" (size: u8) with scenarios {
+  meet = plain.any_meet(is_large: size % 4 == 3)
+  trace(meet)
+  with_sample(() => { expect printed_lines(meet) == meet.results() })
 }

@@ -1,0 +1,182 @@
+// A plain scorer, written from the spec and README.md, and a generator of meets for it. It calls
+// none of the program's code. It prints the same words as the program, with single spaces.
+import sim
+
+pub data Entrant { bib: Int, school: Text, divisions: List<Text> }
+
+pub data Meet {
+  entrants: List<Entrant>,
+  order: List<Entrant>,
+  scorers: Int,
+  displacers: Int,
+  tie_breaks: List<Text>,
+}
+
+// Small teams make ties and short teams common. A large meet fills several words of a mask.
+pub fn any_meet(is_large: Bool) -> Meet {
+  school_count = 2 + Sim.below(if is_large { 10 } else { 4 })
+  entrants = List.filled_by(Sim.below(if is_large { 200 } else { 20 }), bib => Entrant {
+    bib,
+    school: if Sim.below(12) == 0 { "" } else { "S{Sim.below(school_count)}" },
+    divisions: ["A", "B"].filter(_ => Sim.below(3) > 0).map(name => "{name}"),
+  })
+
+  var order = List<Entrant>()
+  for entrant in entrants {
+    if Sim.below(10) > 0 { order.insert(Sim.below(order.size + 1), entrant) }
+  }
+
+  rules = ["next-runner", "last-scorer", "drop-last", "head-to-head"]
+  Meet {
+    entrants,
+    order,
+    scorers: 1 + Sim.below(if is_large { 12 } else { 3 }),
+    displacers: Sim.below(if is_large { 12 } else { 3 }),
+    tie_breaks: List.filled_by(Sim.below(3), _ => "{sim.one_of(rules)}"),
+  }
+}
+
+pub fn Meet.entries_file(self) -> Text {
+  rows = @entrants.map(
+    each_one => "{each_one.bib},Ann,{each_one.school},{each_one.divisions.join(";")}\n"
+  )
+  "bib,name,school,division\n{rows.join("")}"
+}
+
+pub fn Meet.finish_file(self) -> Text { @order.map(runner => "{runner.bib}\n").join("") }
+
+pub fn Meet.options(self) -> Text {
+  tie_breaks = @tie_breaks.map(rule => " --tie-break {rule}").join("")
+  "--scorers {@scorers} --displacers {@displacers}{tie_breaks}"
+}
+
+data Contest { title: Text, schools: List<Text>, division: Text? }
+
+data Team {
+  school: Text,
+  finishers: List<Int>,  // Indexes into the race's order.
+  places: List<Int> = [],
+  score: Int? = none,
+  rank: Int = 1,
+}
+
+fn distinct(names: [Text]) -> List<Text> { Set.of(names).keys() }
+
+fn Meet.contests(self) -> List<Contest> {
+  attached = @entrants.filter(entrant => entrant.school != "")
+  var contests = List<Contest>()
+  for division in distinct(attached.flat_map(entrant => entrant.divisions)) {
+    members = attached.filter(entrant => entrant.divisions.has(division))
+    contests.push(Contest {
+      title: "Division: {division}",
+      schools: distinct(members.map(member => member.school)),
+      division,
+    })
+  }
+
+  schools = distinct(attached.map(entrant => entrant.school))
+  for a, first in schools {
+    for b, second in schools {
+      if a < b {
+        contests.push(Contest {
+          title: "{first} vs. {second}",
+          schools: [first, second],
+          division: none,
+        })
+      }
+    }
+  }
+
+  contests
+}
+
+// Walks down the finishing order, and hands the next place to each runner who counts.
+fn Meet.score(self, contest: Contest) -> List<Team> {
+  var teams = contest.schools.map(school => Team { school, finishers: [] })
+  for at, runner in @order {
+    if contest.division is some(division) and not runner.divisions.has(division) { continue }
+    for edit team in teams {
+      if team.school == runner.school { team.finishers.push(at) }
+    }
+  }
+
+  var place = 0
+  for at in 0..@order.size {
+    for edit team in teams {
+      has_room = team.places.size < @scorers + @displacers
+      if team.finishers.has(at) and team.finishers.size >= @scorers and has_room {
+        place += 1
+        team.places.push(place)
+        if team.places.size == @scorers { team.score = team.places.sum() }
+      }
+    }
+  }
+
+  scored = teams.filter(team => team.score is not none)
+  teams.map(team => Team {
+    ..team,
+    rank: 1 + scored.count(other => team.score is not none and @beats(other, team, scored)),
+  })
+}
+
+fn Meet.beats(self, a: Team, b: Team, scored: [Team]) -> Bool {
+  if a.score != b.score {
+    return a.places[..@scorers].sum() < b.places[..@scorers].sum()
+  }
+
+  var tied = scored.filter(team => team.score == a.score)
+  for rule in @tie_breaks {
+    (merit_a, merit_b) = (@merit(rule, a, tied), @merit(rule, b, tied))
+    if merit_a != merit_b { return merit_a > merit_b }
+    tied = tied.filter(team => @merit(rule, team, tied) == merit_a)
+  }
+
+  false
+}
+
+// Higher is better.
+fn Meet.merit(self, rule: Str, team: Team, tied: [Team]) -> Int {
+  match rule {
+    "next-runner" => -(team.finishers.get(@scorers) else @order.size)
+    "last-scorer" => -team.finishers[@scorers - 1]
+    "drop-last" => -team.places[..@scorers - 1].sum()
+    else => {
+      var wins = 0
+      for nth in 0..@scorers {
+        wins += tied.count(other => team.finishers[nth] < other.finishers[nth])
+      }
+
+      wins
+    }
+  }
+}
+
+// The lines of every contest's table.
+pub fn Meet.results(self) -> List<Text> {
+  var lines = List<Text>()
+  for contest in @contests() {
+    lines.push(contest.title)
+    teams = @score(contest)
+    scored = teams.filter(team => team.score is not none)
+    for team in scored.sorted_by(team => team.rank) { lines.push(@scored_line(team, scored)) }
+    for team in teams.filter(team => team.score is none) {
+      lines.push("- {team.school} no score: {team.finishers.size} of {@scorers} finishers")
+    }
+  }
+
+  lines
+}
+
+fn Meet.scored_line(self, team: Team, scored: [Team]) -> Text {
+  places = team.places.map(place => "{place}")
+  var line =
+    "{team.rank} {team.school} {team.places[..@scorers].sum()} {places[..@scorers].join(" ")}"
+  if places.size > @scorers { line += " ({places[@scorers..].join(" ")})" }
+  if scored.count(other => other.rank == team.rank) > 1 {
+    line += " tied"
+  } else if scored.count(other => other.score == team.score) > 1 {
+    line += " by tie-break"
+  }
+
+  line
+}
