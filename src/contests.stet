@@ -13,6 +13,23 @@ pub fn each_contest<E>(entries: Entries, visit: fn(Contest) fails E) {
   }
 }
 
+// Visits just the contests that any of `teams` is in, in the order of `each_contest`.
+pub fn each_contest_of<E>(entries: Entries, teams: [TeamId], visit: fn(Contest) fails E) {
+  var divisions = teams.filter_map(team => entries.teams[team].division).sorted()
+  divisions.dedup()
+  for division in divisions { visit(:division(division)) }
+
+  // The entries list their schools in order of id.
+  schools = teams.filter(team => entries.teams[team].division is none).sorted()
+  if schools.is_empty() { return }
+  for first in entries.schools {
+    opponents = if schools.has(first) { entries.schools[..] } else { schools[..] }
+    for second in opponents {
+      if first < second { visit(:dual(first, second)) }
+    }
+  }
+}
+
 // Teams are in the order of the entries, and `ranks[i]` belongs to `complete[i]`.
 pub data Outcome { complete: List<Tally>, ranks: List<Int>, short: List<ShortTeam> }
   where ranks.size == complete.size

@@ -1,4 +1,5 @@
 // These tests run the real main on a simulated machine.
+import sim
 import server/scenarios { CommandResult, run_command, start_command, write_file }
 import ./plain
 
@@ -91,4 +92,52 @@ test "the results match a plain scorer's" (size: u8) with scenarios {
   meet = plain.any_meet(is_large: size % 4 == 3)
   trace(meet)
   with_sample(() => { expect printed_lines(meet) == meet.results() })
+}
+
+test "a disqualification matches a plain scoring of the race without those runners" (size: u8)
+    with scenarios {
+  meet = plain.any_meet(is_large: size % 4 == 3)
+  if meet.order.is_empty() { return }
+
+  var runners = List<plain.Entrant>()
+  for _ in 0..=Sim.below(3) { runners.push_unique(sim.one_of(meet.order)) }
+  trace((meet, runners))
+
+  names = runners.map(runner => runner.label()).join(" and ")
+  var expected = meet.results()
+  expected.push("If {names} {if runners.size == 1 { "is" } else { "are" }} disqualified:")
+  changes = meet.changes(runners)
+  if changes.is_empty() { expected.push("No result changes.") } else { expected.append(changes) }
+
+  options = runners.map(runner => " --dq {runner.bib}").join("")
+  with_sample(() => { expect printed_lines(meet, options) == expected })
+}
+
+test "a sixth runner's disqualification can decide a meet" with scenarios {
+  with_sample(() => {
+    changes = """
+
+      If 106 Faye Novak (Oak Hill) is disqualified:
+        Division: Large (new ranking)
+          Oak Hill    1st with 28 -> 2nd with 28
+          Pine Ridge  2nd with 28 -> 1st with 27
+        Oak Hill vs. Pine Ridge (new ranking)
+          Oak Hill    1st with 28 -> 2nd with 28
+          Pine Ridge  2nd with 28 -> 1st with 27
+        Oak Hill vs. Elm Grove (scores only)
+          Elm Grove  2nd with 35 -> 2nd with 33
+
+      """
+    expect run_command("entries finish --tie-break next-runner --dq 106 --dq 106")
+      == CommandResult { stdout: sample_results + changes }
+  })
+}
+
+test "only a finisher can be disqualified" with scenarios {
+  with_sample(() => {
+    expect run_command("entries finish --dq 999")
+      == CommandResult { exit_code: 1, stderr: "xcscore: --dq: bib 999 isn't entered\n" }
+    expect run_command("entries finish --dq 405")
+      == CommandResult { exit_code: 1, stderr: "xcscore: --dq: bib 405 didn't finish\n" }
+  })
 }

@@ -180,3 +180,42 @@ fn Meet.scored_line(self, team: Team, scored: [Team]) -> Text {
 
   line
 }
+
+fn ordinal(rank: Int) -> Text {
+  ["1st", "2nd", "3rd"].get(rank - 1).map(word => "{word}") else "{rank}th"
+}
+
+// A team's standing, without its score.
+fn standing(team: Team, teams: [Team]) -> Text {
+  if team.score is none { return "no score" }
+  is_tied = teams.count(other => other.score is not none and other.rank == team.rank) > 1
+  if is_tied { "tied {ordinal(team.rank)}" } else { ordinal(team.rank) }
+}
+
+fn mark(team: Team, teams: [Team]) -> Text {
+  if team.score is some(score) { "{standing(team, teams)} with {score}" } else { "no score" }
+}
+
+// Scores the whole meet again without these runners, and lists every difference.
+pub fn Meet.changes(self, disqualified: [Entrant]) -> List<Text> {
+  rerun = Meet { ..self, order: @order.filter(runner => not disqualified.has(runner)) }
+  var lines = List<Text>()
+  for contest in @contests() {
+    (before, after) = (@score(contest), rerun.score(contest))
+    teams = List.filled_by(before.size, team => team).sorted_by(team => before[team].rank)
+    moved = teams.filter(team => standing(before[team], before) != standing(after[team], after))
+    changed = teams.filter(team => mark(before[team], before) != mark(after[team], after))
+    if changed.is_empty() { continue }
+
+    lines.push("{contest.title} ({if moved.is_empty() { "scores only" } else { "new ranking" }})")
+    for team in changed {
+      lines.push("{before[team].school} {mark(before[team], before)} -> {mark(after[team], after)}")
+    }
+  }
+
+  lines
+}
+
+pub fn Entrant.label(self) -> Text {
+  "{@bib} Ann ({if @school == "" { "unattached" } else { @school }})"
+}

@@ -8,6 +8,8 @@ pub type Race {
   pub readonly teams: List<Finishers>,  // In the same order as the entries' teams.
 }
 
+pub fn Race.position_of(self, runner: RunnerId) -> Position? { Position(try @order.find(runner)) }
+
 // Reads one bib on each line, winner first. An entrant who isn't listed didn't finish.
 pub fn parse(text: Str, entries: Entries) -> Race {
   var race = Race { order: [], teams: List.filled(entries.teams.size, Finishers()) }

@@ -1,28 +1,30 @@
 // Words the results. Each function adds whole lines to `out`.
 import unicode
 import ./contests { Contest, Judge, Outcome }
-import ./entries { Entries }
+import ./disqualification { Change, Mark }
+import ./entries { Entries, Runner }
 import ./race { Race }
-import ./scoring { Scorers, TeamId }
+import ./scoring { Position, Scorers, TeamId }
 
 pub type Report {
-  entries: read Entries,
+  pub readonly entries: read Entries,
+  pub readonly race: read Race,
   scorers: Scorers,
   name_widths: List<Int>,  // Each team's, in terminal columns.
 }
 
-pub fn Report.new(entries: Entries, scorers: Scorers) -> Report {
+pub fn Report.new(entries: Entries, race: Race, scorers: Scorers) -> Report {
   name_widths = entries.teams.map(team => unicode.display_width(team.school))
-  Report { entries, scorers, name_widths }
+  Report { entries, race, scorers, name_widths }
 }
 
 // Says what was read and which rules apply, so that the official can spot a wrong file or option.
-pub fn Report.add_summary(self, edit out: Text, race: Race, judge: Judge) {
+pub fn Report.add_summary(self, edit out: Text, judge: Judge) {
   rules = judge.scorer.rules
-  unattached = race.order.count(runner => @entries.runners[runner].school is none)
+  unattached = @race.order.count(runner => @entries.runners[runner].school is none)
   tie_breaks = judge.tie_breaks.map(tie_break => "{tie_break.label}").join(", then ")
 
-  out.add("Finishers: {race.order.size} of {@entries.runners.size} entered")
+  out.add("Finishers: {@race.order.size} of {@entries.runners.size} entered")
   if unattached > 0 { out.add(", including {unattached} unattached") }
   out.add("\nScorers: {rules.scorers}. Displacers: {rules.displacers}. ")
   out.add("Tie-break: {if tie_breaks.is_empty() { "none" } else { tie_breaks }}.\n")
@@ -61,6 +63,62 @@ pub fn Report.add_outcome(self, edit out: Text, contest: Contest, outcome: Outco
     @add_name(edit out, short.team, name_width)
     out.add("  no score: {short.finishers} of {@scorers} finishers\n")
   }
+}
+
+// Introduces the changes that would follow if these runners were disqualified together.
+pub fn Report.add_disqualified(self, edit out: Text, positions: [Position]) {
+  names = positions.map(position => describe(@entries.runners[@race.order[position]]))
+  out.add("\nIf {names.join(" and ")} {if names.size == 1 { "is" } else { "are" }} disqualified:\n")
+}
+
+fn describe(runner: Runner) -> Text {
+  name = if runner.name.is_empty() { "" } else { " {runner.name}" }
+  "{runner.bib}{name} ({runner.school else "unattached"})"
+}
+
+pub fn Report.add_changes(self, edit out: Text, contest: Contest, changes: [Change]) {
+  out.add("  ")
+  @add_title(edit out, contest)
+  out.add(
+    if changes.any(change => change.moves_team()) { " (new ranking)\n" } else { " (scores only)\n" }
+  )
+
+  var name_width = 0
+  for change in changes { name_width = max(name_width, @name_widths[change.team]) }
+  for change in changes {
+    out.add("  ")
+    @add_name(edit out, change.team, name_width)
+    out.add("  ")
+    add_mark(edit out, change.before)
+    out.add(" -> ")
+    if change.after is some(after) { add_mark(edit out, after) } else { out.add("no score") }
+    out.push('\n')
+  }
+}
+
+fn add_mark(edit out: Text, mark: Mark) {
+  if mark.is_tied { out.add("tied ") }
+  out.add("{mark.rank}{ordinal_suffix(mark.rank)} with {mark.score}")
+}
+
+fn ordinal_suffix(number: Int) -> Str {
+  if 11 <= number % 100 <= 13 { return "th" }
+  match number % 10 {
+    1 => "st"
+    2 => "nd"
+    3 => "rd"
+    else => "th"
+  }
+}
+
+test ordinal_suffix {
+  1   => "st"
+  4   => "th"
+  11  => "th"
+  13  => "th"
+  22  => "nd"
+  103 => "rd"
+  112 => "th"
 }
 
 fn Report.add_title(self, edit out: Text, contest: Contest) {

@@ -27,6 +27,13 @@ fn Rules.placed_count(self, finishers: Size) -> Size {
   @scorers + min(finishers - @scorers, @displacers)
 }
 
+// Returns the finishers who can affect a result: those who take a place, and the first after the
+// scorers, who may break a tie without one.
+pub fn Rules.deciders(self, finishers: [Position]) -> [Position] {
+  if finishers.size < @scorers { return [] }
+  finishers.first_items(max(@placed_count(finishers.size), @scorers + 1))
+}
+
 // A team that has enough finishers.
 pub data Tally {
   team: TeamId,
