@@ -18,6 +18,7 @@ data Options {
   displacers: Displacers = 2,  // how many more push opponents back
   tie_breaks: List<TieBreak>,  // rules for ties, tried in order
   dq: List<Text>,              // show what changes if these runners are all disqualified
+  dq_each: Bool,               // try each finisher, and show who would change a ranking
 }
 
 Options is cli.Cli {
@@ -68,6 +69,28 @@ fn print_changes(
   if not has_changes { print("  No result changes.\n") }
 }
 
+// Nearly every scorer's disqualification changes some score, so this shows only teams that move.
+fn print_decisive_runners(report: Report, edit judge: Judge, print: fn([u8]) fails io.Error) {
+  var what_if = WhatIf(report.entries, report.race), out = "", decisive = 0
+  for index in 0..report.race.order.size {
+    disqualified = [Position(index)]
+    out.clear()
+    what_if.each_change(disqualified, edit judge, (contest, changes) => {
+      moves = changes.filter(change => change.moves_team())
+      if moves.is_empty() { return }
+      if out.is_empty() { report.add_disqualified(edit out, disqualified) }
+      report.add_changes(edit out, contest, moves)
+    })
+
+    decisive += Int(not out.is_empty())
+    print(out)
+  }
+
+  print(
+    "\nFinishers whose disqualification would change a ranking: {decisive} of {report.race.order.size}\n"
+  )
+}
+
 // All the input is checked before anything is printed.
 fn run(options: Options) {
   entry_list = parse_file(options.entries, text => entries.parse(text))
@@ -80,6 +103,7 @@ fn run(options: Options) {
   io.with_stdout(print => {
     print_results(report, edit judge, print)
     if not disqualified.is_empty() { print_changes(report, edit judge, disqualified, print) }
+    if options.dq_each { print_decisive_runners(report, edit judge, print) }
   })
 }
 

@@ -113,6 +113,26 @@ test "a disqualification matches a plain scoring of the race without those runne
   with_sample(() => { expect printed_lines(meet, options) == expected })
 }
 
+test "trying each finisher finds every ranking that a plain scorer would change" (_seed: u8)
+    with scenarios {
+  meet = plain.any_meet(is_large: false)
+  trace(meet)
+
+  var expected = meet.results(), decisive = 0
+  for runner in meet.order {
+    moves = meet.changes([runner], only_moves: true)
+    if moves.is_empty() { continue }
+    expected.push("If {runner.label()} is disqualified:")
+    expected.append(moves)
+    decisive += 1
+  }
+
+  expected.push(
+    "Finishers whose disqualification would change a ranking: {decisive} of {meet.order.size}"
+  )
+  with_sample(() => { expect printed_lines(meet, " --dq-each") == expected })
+}
+
 test "a sixth runner's disqualification can decide a meet" with scenarios {
   with_sample(() => {
     changes = """

@@ -197,7 +197,7 @@ fn mark(team: Team, teams: [Team]) -> Text {
 }
 
 // Scores the whole meet again without these runners, and lists every difference.
-pub fn Meet.changes(self, disqualified: [Entrant]) -> List<Text> {
+pub fn Meet.changes(self, disqualified: [Entrant], only_moves: Bool = false) -> List<Text> {
   rerun = Meet { ..self, order: @order.filter(runner => not disqualified.has(runner)) }
   var lines = List<Text>()
   for contest in @contests() {
@@ -205,10 +205,11 @@ pub fn Meet.changes(self, disqualified: [Entrant]) -> List<Text> {
     teams = List.filled_by(before.size, team => team).sorted_by(team => before[team].rank)
     moved = teams.filter(team => standing(before[team], before) != standing(after[team], after))
     changed = teams.filter(team => mark(before[team], before) != mark(after[team], after))
-    if changed.is_empty() { continue }
+    shown = if only_moves { moved } else { changed }
+    if shown.is_empty() { continue }
 
     lines.push("{contest.title} ({if moved.is_empty() { "scores only" } else { "new ranking" }})")
-    for team in changed {
+    for team in shown {
       lines.push("{before[team].school} {mark(before[team], before)} -> {mark(after[team], after)}")
     }
   }
