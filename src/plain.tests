@@ -12,10 +12,11 @@ pub data Meet {
   tie_breaks: List<Text>,
 }
 
-// Small teams make ties and short teams common. A large meet fills several words of a mask.
+// Small teams make ties and short teams common. A large meet can pass 512 finishers, and so
+// fill more than one block of a mask.
 pub fn any_meet(is_large: Bool) -> Meet {
   school_count = 2 + Sim.below(if is_large { 10 } else { 4 })
-  entrants = List.filled_by(Sim.below(if is_large { 200 } else { 20 }), bib => Entrant {
+  entrants = List.filled_by(Sim.below(if is_large { 800 } else { 20 }), bib => Entrant {
     bib,
     school: if Sim.below(12) == 0 { "" } else { "S{Sim.below(school_count)}" },
     divisions: ["A", "B"].filter(_ => Sim.below(3) > 0).map(name => "{name}"),

@@ -1,26 +1,29 @@
 // SIMD mask compaction: packs the marked items of a list together, in their order.
+import masks
 
-const word_lanes = 64  // A word of the mask has a bit for this many items.
-const row_lanes = 8    // A vector holds this many, so each byte of the mask covers one row.
+const row_lanes = 8    // A vector holds this many items, so each byte of the mask covers one row.
+const block_rows = 64  // This many bytes of the mask are tested at once.
 
 // A list of numbers, of which the marked ones survive. It's made once and used for every contest.
-pub type Sieve { lanes: List<u32>, mask: List<u64>, survivors: List<u32> }
-  where lanes.size == mask.size * word_lanes, survivors.size == lanes.size
+pub type Sieve { lanes: List<u32>, mask: List<u8>, survivors: List<u32> }
+  where mask.size % block_rows == 0,
+    lanes.size == mask.size * row_lanes,
+    survivors.size == lanes.size
 
-// The lists are padded to whole words, so that the vector loop needs no scalar tail.
+// The lists are padded to whole blocks, so that the vector loop needs no scalar tail.
 pub fn Sieve.new(size: Size) -> Sieve {
-  words = size.ceil_div(word_lanes)
+  rows = size.ceil_div(row_lanes).round_up(block_rows)
   Sieve {
-    lanes: List.filled(words * word_lanes, u32(0)),
-    mask: List.filled(words, u64(0)),
-    survivors: List.filled(words * word_lanes, u32(0)),
+    lanes: List.filled(rows * row_lanes, u32(0)),
+    mask: List.filled(rows, u8(0)),
+    survivors: List.filled(rows * row_lanes, u32(0)),
   }
 }
 
 // Puts `value` at a position, and marks it to survive the next squeeze.
 pub fn Sieve.keep(edit self, at: u32, value: u32) {
   @lanes[at] = value
-  @mask[at / word_lanes] |= u64(1) << (at % word_lanes)
+  @mask[at / row_lanes] |= u8(1) << (at % row_lanes)
 }
 
 // Returns the marked values in order of position, and clears the marks.
@@ -31,22 +34,20 @@ pub fn Sieve.squeeze(edit self) -> edit [u32] {
 }
 
 // Copies the lanes whose bits are set to the front of `out`, and returns how many there are.
-simd fn compact(lanes: [u32], mask: [u64], edit out: [u32]) -> Size {
-  require lanes.size == mask.size * word_lanes, out.size == lanes.size
+simd fn compact(lanes: [u32], mask: [u8], edit out: [u32]) -> Size {
+  require mask.size % block_rows == 0, lanes.size == mask.size * row_lanes, out.size == lanes.size
   tested claim out[..result] == marked_lanes(lanes, mask)
 
   var count: Size = 0
-  for index, word in mask {
+  for block in 0..mask.size / block_rows {
     // A dual meet keeps a handful of a large field, so only rows with a marked lane are visited.
-    var unvisited = word
+    first_row = block * block_rows
+    var unvisited = masks.bitmask_x64(k => mask[first_row + k] != 0)
     while unvisited != 0 {
-      decreases unvisited
-
-      first_lane = unvisited.trailing_zeros() & ~(row_lanes - 1)
-      bits = u8.wrap(unvisited >> first_lane)
-      pack_row(lanes, index * word_lanes + first_lane, bits, edit out, count)
-      count += bits.count_ones()
-      unvisited ^= u64(bits) << first_lane
+      row = first_row + masks.first_set_bit(unvisited)
+      pack_row(lanes, row * row_lanes, mask[row], edit out, count)
+      count += mask[row].count_ones()
+      unvisited = masks.clear_first_set_bit(unvisited)
     }
   }
 
@@ -54,10 +55,10 @@ simd fn compact(lanes: [u32], mask: [u64], edit out: [u32]) -> Size {
 }
 
 // What `compact` has to produce, a lane at a time.
-fn marked_lanes(lanes: [u32], mask: [u64]) -> List<u32> {
+fn marked_lanes(lanes: [u32], mask: [u8]) -> List<u32> {
   var marked = List<u32>()
   for at, lane in lanes {
-    if (mask[at / 64] >> (at % 64)) & 1 == 1 { marked.push(lane) }
+    if (mask[at / 8] >> (at % 8)) & 1 == 1 { marked.push(lane) }
   }
 
   marked

@@ -8,8 +8,8 @@ fn check_squeeze(edit sieve: Sieve, positions: [u32]) {
 }
 
 test "every pattern of a row is packed, in the first row, a middle one and the last" {
-  var sieve = Sieve(128)
-  for first in [u32(0), 56, 64, 120] {
+  var sieve = Sieve(1024)
+  for first in [u32(0), 56, 64, 504, 512, 1016] {
     for bits in 0..256 {
       lanes = List.filled_by(8, lane => u32(lane)).filter(lane => (bits >> lane) & 1 == 1)
       check_squeeze(edit sieve, lanes.map(lane => first + lane))
@@ -17,19 +17,24 @@ test "every pattern of a row is packed, in the first row, a middle one and the l
   }
 }
 
-test "a full list survives whole, on either side of a row's or a word's end" {
-  size = each(0, 1, 7, 8, 9, 63, 64, 65, 128, 129)
+test "a full list survives whole, on either side of a row's or a block's end" {
+  size = each(0, 1, 7, 8, 9, 63, 64, 65, 511, 512, 513, 1024)
   var sieve = Sieve(size)
   check_squeeze(edit sieve, List.filled_by(size, at => u32(at)))
 }
 
-test "nothing is left over from an earlier squeeze" (rounds: List<List<u8>>) {
-  var sieve = Sieve(256)
-  for positions in rounds { check_squeeze(edit sieve, positions.map(at => u32(at))) }
+test "nothing is left over from an earlier squeeze" (rounds: List<List<u16>>) {
+  var sieve = Sieve(2048)
+  for positions in rounds {
+    check_squeeze(edit sieve, positions.map(at => u32(at % 2048)))
+  }
 }
 
-test "any mask is compacted" (mask: List<u64>) {
-  lanes = List.filled_by(mask.size * 64, at => u32(at))
+test "any mask is compacted" (words: List<u64>) {
+  var mask = List<u8>()
+  for word in words { mask.put_le64(word) }
+  mask.grow_to(mask.size.round_up(block_rows), 0)
+  lanes = List.filled_by(mask.size * row_lanes, at => u32(at))
   var out = List.filled(lanes.size, u32(0))
   count = compact(lanes, mask, edit out)
   expect out[..count] == marked_lanes(lanes, mask)
