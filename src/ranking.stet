@@ -20,6 +20,15 @@ pub fn rank(tallies: [Tally], scorers: Scorers, tie_breaks: [TieBreak]) -> List<
     if tie_breaks.is_empty() and tallies[a].score == tallies[b].score { result[a] == result[b] }
   }
 
+  // The next-runner rule never picks a winner from two teams that have no such runner.
+  claim every a in 0..tallies.size, b in 0..tallies.size {
+    if tie_breaks == [:next_runner] and tallies[a].score == tallies[b].score {
+      if tallies[a].next_runner is none and tallies[b].next_runner is none {
+        result[a] == result[b]
+      }
+    }
+  }
+
   var ranks = rank_by(tallies.map(tally => (tally.score, 0)))
   for tie_break in tie_breaks {
     if not has_tie(ranks) { break }

@@ -54,8 +54,20 @@ pub fn Scorer.new(rules: Rules, race_size: Size) -> Scorer {
   Scorer { rules, sieve: Sieve(race_size) }
 }
 
+spec fn is_complete(teams: [Finishers], team: Int, rules: Rules) -> Bool {
+  teams.get(team) is some(finishers) and finishers.size >= rules.scorers
+}
+
 // Scores a contest between `entrants`, which must have no runner in common.
 pub fn Scorer.tally(edit self, teams: [Finishers], entrants: [TeamId]) -> Tallies {
+  // Nobody is left off the sheet, and a team is scored just when it has enough finishers.
+  claim result.complete.size + result.short.size == entrants.size
+  claim every tally in result.complete { is_complete(teams, tally.team, @rules) }
+  claim every short in result.short { not is_complete(teams, short.team, @rules) }
+
+  // Displacers never add to their own team's score.
+  claim every tally in result.complete { tally.score == tally.places[..@rules.scorers].sum() }
+
   var complete = List<Tally>(), short = List<ShortTeam>()
   for team in entrants {
     finishers = teams[team]
