@@ -18,3 +18,14 @@
 6. What I'm shown for a disqualification is what I'd get by scoring the race without that runner,
    and no changed result is left out.
 7. A mistake in my files, such as an unknown or repeated bib, is reported and never scored.
+
+## Other rules
+- Divisions come first and then dual meets, each in the order of the entries. So do tied teams.
+- School and division names ignore case and extra spaces, and are shown as they were first spelled.
+- Bibs are text, and are matched exactly apart from spaces around them, so 007 isn't 7.
+- The entries' columns can be in any order and case, and others are ignored. Blank lines and rows are
+  skipped.
+- Tied teams share a rank, and the next rank is skipped: 1, 1, 3.
+- `next-runner` goes by the finishing order, so it works even with no displacers.
+- Making or breaking a tie, or losing a score, counts as a change of ranking.
+- `--dq` and `--dq-each` each start from the results as printed, and don't combine.
