@@ -62,11 +62,21 @@ spec fn is_complete(teams: [Finishers], team: Int, rules: Rules) -> Bool {
 pub fn Scorer.tally(edit self, teams: [Finishers], entrants: [TeamId]) -> Tallies {
   // Nobody is left off the sheet, and a team is scored just when it has enough finishers.
   claim result.complete.size + result.short.size == entrants.size
+  claim every team in entrants {
+    (any tally in result.complete { tally.team == team })
+      or any short in result.short { short.team == team }
+  }
+
   claim every tally in result.complete { is_complete(teams, tally.team, @rules) }
   claim every short in result.short { not is_complete(teams, short.team, @rules) }
 
   // Displacers never add to their own team's score.
   claim every tally in result.complete { tally.score == tally.places[..@rules.scorers].sum() }
+
+  // A tie-break sees the real first runner after the scorers.
+  claim every tally in result.complete {
+    tally.next_runner == teams.get(tally.team)?.get(@rules.scorers)
+  }
 
   var complete = List<Tally>(), short = List<ShortTeam>()
   for team in entrants {
