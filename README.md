@@ -49,7 +49,7 @@ Both files are UTF-8.
 | `head-to-head` | the most wins of first scorer against first, second against second and so on, over all the tied teams |
 
 It exits with 1 for a mistake in a file or a wrong `--dq` bib, and with 2 for a wrong option or a
-file that can't be read. In both cases nothing is scored.
+file that can't be read. In both cases nothing is scored. Output that can't be written also gives 2.
 
 ## What's proved and what's tested
 Proved, of the code that tallies and ranks a contest:

@@ -153,6 +153,15 @@ test "a sixth runner's disqualification can decide a meet" with scenarios {
   })
 }
 
+test "a runner with no name or school is shown by bib, and changes nothing" with scenarios {
+  with_sample(() => {
+    write_file("entries", "bib,name,school,division\n7,,,\n")
+    write_file("finish", "7\n")
+    expect run_command("entries finish --dq 7").stdout
+      .ends_with("\nIf 7 (unattached) is disqualified:\n  No result changes.\n")
+  })
+}
+
 test "only a finisher can be disqualified" with scenarios {
   with_sample(() => {
     expect run_command("entries finish --dq 999")
