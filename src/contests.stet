@@ -9,7 +9,7 @@ pub type Contest = division(DivisionId) | dual(TeamId, TeamId)
 pub fn each_contest<E>(entries: Entries, visit: fn(Contest) fails E) {
   for division in 0..entries.divisions.size { visit(:division(division)) }
   for index, first in entries.schools {
-    for second in entries.schools[index + 1..] { visit(:dual(first, second)) }
+    for second in entries.schools[index + 1..] { visit(:dual(first.team, second.team)) }
   }
 }
 
@@ -22,8 +22,9 @@ pub fn each_contest_of<E>(entries: Entries, teams: [TeamId], visit: fn(Contest) 
   // The entries list their schools in order of id.
   schools = teams.filter(team => entries.teams[team].division is none).sorted()
   if schools.is_empty() { return }
-  for first in entries.schools {
-    opponents = if schools.has(first) { entries.schools[..] } else { schools[..] }
+  everyone = entries.schools.map(school => school.team)
+  for first in everyone {
+    opponents = if schools.has(first) { everyone[..] } else { schools[..] }
     for second in opponents {
       if first < second { visit(:dual(first, second)) }
     }

@@ -50,7 +50,7 @@ fn WhatIf.remove_runners(edit self, disqualified: [Position], rules: Rules) {
 
   // A team that keeps all of its deciders can't change a result, so it's left alone.
   for position in disqualified {
-    for team in @entries.runners[@race.order[position]].teams {
+    for team in @entries.squad_of(@race.order[position]).teams {
       if rules.deciders(@race.teams[team]).has(position) { @weakened.push_unique(team) }
     }
   }

@@ -1,32 +1,35 @@
 // Reads the entries, and forms each school's teams: one for its dual meets, and one in each
 // division that it has a runner in.
 import csv
+import masks
 import printf
 import unicode
+import ./roster { Roster, RunnerId }
 import ./scoring { TeamId }
 
-pub type RunnerId = Size
+pub type SchoolId = Size
 pub type DivisionId = Size
 
-// An unattached runner has no school, and is in no team.
-pub data Runner { bib: Text, name: Text, school: Text?, teams: List<TeamId> }
+// The runners who are in just the same teams. Unattached ones have no school, and are in no team.
+pub data Squad { school: SchoolId?, teams: List<TeamId> }
 
 // A team with no division is the whole school.
-pub data Team { school: Text, division: DivisionId? }
+pub data Team { school: SchoolId, division: DivisionId? }
 
+pub data School { name: Text, team: TeamId }
 pub data Division { name: Text, teams: List<TeamId> }
 
 // Every list is in order of first appearance in the file.
 pub type Entries {
-  pub readonly runners: List<Runner> = [],
+  pub readonly roster: Roster,
+  pub readonly squad_ids: List<u32> = [],  // Each runner's.
+  pub readonly squads: List<Squad> = [],
   pub readonly teams: List<Team> = [],
-  pub readonly schools: List<TeamId> = [],
+  pub readonly schools: List<School> = [],
   pub readonly divisions: List<Division> = [],
-  runner_ids: Map<Text, RunnerId> = Map(),
-  school_ids: Map<Text, TeamId> = Map(),
-  division_ids: Map<Text, DivisionId> = Map(),
-  division_team_ids: Map<(TeamId, DivisionId), TeamId> = Map(),
 }
+
+pub fn Entries.squad_of(self, runner: RunnerId) -> read Squad { @squads[@squad_ids[runner]] }
 
 // A mistake in one of the official's files.
 pub data BadLine { line: Int, reason: Text }
@@ -38,26 +41,28 @@ pub fn parse(text: Str) -> Entries {
   }
 }
 
+data Columns { bib: Size, name: Size, school: Size, division: Size }
+
 fn parse_rows(text: Str) -> Entries {
   var rows = csv.named_reader(text, ',')
   rows.rename_columns(name => unicode.name_key(name))
-  bib = find_column(rows, "bib")
-  name = find_column(rows, "name")
-  school = find_column(rows, "school")
-  division = find_column(rows, "division")
-
-  var entries = Entries {}
-  while rows.next() {
-    cells = rows.row
-
-    // A spreadsheet saves an empty row as ",,,".
-    if cells.all(cell => cell.is_blank()) { continue }
-
-    entries.register_bib(unicode.trim(cells[bib]), rows.line)
-    entries.add_runner(unicode.trim(cells[bib]), cells[name], cells[school], cells[division])
+  columns = Columns {
+    bib: find_column(rows, "bib"),
+    name: find_column(rows, "name"),
+    school: find_column(rows, "school"),
+    division: find_column(rows, "division"),
   }
 
-  entries
+  // A row has at least a bib, three commas and a line break.
+  expected = min(count_lines(text), text.size / 5)
+  if not text.has('"') {
+    var quick = Builder(columns, expected)
+    if quick.add_unquoted_rows(text, rows.line, rows.names.size) { return take quick.entries }
+  }
+
+  var builder = Builder(columns, expected)
+  while rows.next() { builder.add_row(rows.row.map(cell => cell[..]), rows.line) }
+  take builder.entries
 }
 
 fn find_column(header: csv.Reader, name: Str) -> Size {
@@ -65,57 +70,176 @@ fn find_column(header: csv.Reader, name: Str) -> Size {
     else fail BadLine { line: header.line, reason: "there's no column named {name}" }
 }
 
-pub fn Entries.find_bib(self, bib: Str) -> RunnerId? { @runner_ids.get(bib) }
+simd fn count_lines(text: [u8]) -> Size {
+  var count: Size = 1
+  for start in 0..text.size / 64 {
+    block = text.chunk(start, 64)
+    count += masks.bitmask_x64(k => block[k] == '\n').count_ones()
+  }
 
-// Gives a bib to the runner who's about to be added.
-fn Entries.register_bib(edit self, bib: Str, line: Int) {
-  if bib.is_empty() { fail BadLine { line, reason: "the bib is blank" } }
-  if @runner_ids.has(bib) { fail BadLine { line, reason: "bib {bib} is entered twice" } }
-  @runner_ids[bib] = @runners.size
+  count
 }
 
-fn Entries.add_runner(edit self, bib: Str, name: Str, school_name: Str, division_names: Str) {
-  var runner = Runner { bib: tidy(bib), name: tidy(name), school: none, teams: [] }
-  if not unicode.trim(school_name).is_empty() {
-    school = @school_named(tidy(school_name))
-    runner.school = @teams[school].school
-    runner.teams.push(school)
-    for division_name in division_names.split(';') {
-      if unicode.trim(division_name).is_empty() { continue }
-      division = @division_named(tidy(division_name))
-      runner.teams.push_unique(@division_team(school, division))
+// The entries so far, with the indexes that are only needed while they're read.
+type Builder {
+  columns: Columns,
+  entries: Entries,
+  school_ids: Map<Text, SchoolId> = Map(),
+  division_ids: Map<Text, DivisionId> = Map(),
+  division_team_ids: Map<(SchoolId, DivisionId), TeamId> = Map(),
+  squad_ids: Map<List<u8>, u32> = Map(),  // By the school's and divisions' cells, as written.
+  last_key: List<u8> = [],                // The last row's, since teammates tend to be together.
+  last_school_size: Int = -1,
+}
+
+fn Builder.new(columns: Columns, expected: Size) -> Builder {
+  var entries = Entries { roster: Roster(expected) }
+  entries.squad_ids.reserve_exact(expected)
+  Builder { columns, entries }
+}
+
+// Adds the rows of a file that has no quotes, without copying their cells. Returns false at the
+// first that isn't valid CSV, and leaves it to the library's reader to say why.
+simd fn Builder.add_unquoted_rows(edit self, text: Str, header_line: Int, width: Size) -> Bool {
+  var cells = List<Str>(), cell_start: Size = 0, line = 1
+  for start in 0..=text.size by 64 {
+    var marks = marks_at(text, start)
+    while marks != 0 {
+      at = start + masks.first_set_bit(marks)
+      marks = masks.clear_first_set_bit(marks)
+      if at < cell_start { continue }  // This is the LF of a CR LF.
+
+      cells.push(text[cell_start..at])
+      cell_start = at + 1
+      mark = text.get(at)
+      if mark == ',' { continue }
+      if mark == '\r' {
+        if text.get(at + 1) != '\n' { return false }
+        cell_start += 1
+      }
+
+      is_empty_line = cells.size == 1 and cells[0].is_empty()
+      if line > header_line and not is_empty_line {
+        if cells.size != width { return false }
+        @add_row(cells, line)
+      }
+
+      cells.clear()
+      line += 1
     }
   }
 
-  @runners.push(runner)
+  true
+}
+
+// Has a bit for each comma, CR and LF in the 64 bytes from `start`, and one for the text's end.
+inline fn marks_at(text: [u8], start: Size) -> u64 {
+  if start + 64 <= text.size {
+    block = text[start..start + 64]
+    return masks.bitmask_x64(k => is_mark(block[k]))
+  }
+
+  var marks = u64(1) << (text.size - start)
+  for k, byte in text[start..] { marks |= u64(Int(is_mark(byte))) << k }
+  marks
+}
+
+inline fn is_mark(byte: u8) -> Bool { (byte == ',') | (byte == '\n') | (byte == '\r') }
+
+fn Builder.add_row(edit self, cells: [Str], line: Int) {
+  // A spreadsheet saves an empty row as ",,,".
+  bib = trim(cells[@columns.bib])
+  if not starts_visibly(bib) and cells.all(cell => cell.is_blank()) { return }
+
+  if bib.is_empty() { fail BadLine { line, reason: "the bib is blank" } }
+  if not @entries.roster.add(bib, cells[@columns.name]) {
+    fail BadLine { line, reason: "bib {bib} is entered twice" }
+  }
+
+  squad = @squad_for(cells[@columns.school], cells[@columns.division])
+  @entries.squad_ids.push(squad)
+}
+
+// This and the next three add what they're asked for, if it's new.
+inline fn Builder.squad_for(edit self, school_name: Str, division_names: Str) -> u32 {
+  if school_name.size == @last_school_size
+      and @last_key[..school_name.size] == school_name.bytes
+      and @last_key[school_name.size + 1..] == division_names.bytes {
+    return @entries.squad_ids[@entries.squad_ids.size - 1]
+  }
+
+  @last_school_size = school_name.size
+  @last_key.clear()
+  @last_key.extend(school_name)
+  @last_key.push(0xff)  // No UTF-8 text has this byte.
+  @last_key.extend(division_names)
+  id = @squad_ids.get_or_insert(@last_key[..], u32(@entries.squads.size))
+  if id == @entries.squads.size { @add_squad(school_name, division_names) }
+  id
+}
+
+fn Builder.add_squad(edit self, school_name: Str, division_names: Str) {
+  var squad = Squad { school: none, teams: [] }
+  if not trim(school_name).is_empty() {
+    school = @school_named(tidy(school_name))
+    squad.school = school
+    squad.teams.push(@entries.schools[school].team)
+    for division_name in division_names.split(';') {
+      if trim(division_name).is_empty() { continue }
+      division = @division_named(tidy(division_name))
+      squad.teams.push_unique(@division_team(school, division))
+    }
+  }
+
+  @entries.squads.push(squad)
+}
+
+fn Builder.school_named(edit self, take name: Text) -> SchoolId {
+  id = @school_ids.get_or_insert(unicode.name_key(name), @entries.schools.size)
+  if id == @entries.schools.size {
+    @entries.schools.push(School { name, team: @entries.teams.size })
+    @entries.teams.push(Team { school: id, division: none })
+  }
+
+  id
+}
+
+fn Builder.division_named(edit self, take name: Text) -> DivisionId {
+  id = @division_ids.get_or_insert(unicode.name_key(name), @entries.divisions.size)
+  if id == @entries.divisions.size { @entries.divisions.push(Division { name, teams: [] }) }
+  id
+}
+
+fn Builder.division_team(edit self, school: SchoolId, division: DivisionId) -> TeamId {
+  id = @division_team_ids.get_or_insert((school, division), @entries.teams.size)
+  if id == @entries.teams.size {
+    @entries.teams.push(Team { school, division })
+    @entries.divisions[division].teams.push(id)
+  }
+
+  id
+}
+
+inline fn is_visible(byte: u8) -> Bool { '!' <= byte <= '~' }
+inline fn starts_visibly(text: Str) -> Bool { text.size > 0 and is_visible(text[0]) }
+
+// Drops the white space around a cell, which seldom has any.
+pub inline fn trim(text: Str) -> Str {
+  if starts_visibly(text) and is_visible(text[text.size - 1]) { text } else { unicode.trim(text) }
 }
 
 // Makes a name safe to print on one line, with single spaces between its words.
-fn tidy(name: Str) -> Text { printf.replace_control_chars(unicode.words(name).join(" ")) }
-
-// This and the next two add what they're asked for, if it's new.
-fn Entries.school_named(edit self, name: Str) -> TeamId {
-  id = @school_ids.get_or_insert(unicode.name_key(name), @teams.size)
-  if id == @teams.size {
-    @teams.push(Team { school: name, division: none })
-    @schools.push(id)
-  }
-
-  id
+pub fn tidy(name: Str) -> Text {
+  if is_tidy_ascii(name) { return name }
+  printf.replace_control_chars(unicode.words(name).join(" "))
 }
 
-fn Entries.division_named(edit self, name: Str) -> DivisionId {
-  id = @division_ids.get_or_insert(unicode.name_key(name), @divisions.size)
-  if id == @divisions.size { @divisions.push(Division { name, teams: [] }) }
-  id
-}
-
-fn Entries.division_team(edit self, school: TeamId, division: DivisionId) -> TeamId {
-  id = @division_team_ids.get_or_insert((school, division), @teams.size)
-  if id == @teams.size {
-    @teams.push(Team { school: @teams[school].school, division })
-    @divisions[division].teams.push(id)
+fn is_tidy_ascii(name: [u8]) -> Bool {
+  var previous: u8 = ' ', is_tidy = true
+  for byte in name {
+    is_tidy = is_tidy & (is_visible(byte) | ((byte == ' ') & (previous != ' ')))
+    previous = byte
   }
 
-  id
+  is_tidy and previous != ' '
 }

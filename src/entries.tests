@@ -1,36 +1,52 @@
+import sim
+import ./plain_input { Runner }
+
+// Each runner in the plain reader's form.
+fn Entries.runners(self) -> List<Runner> {
+  List.filled_by(@roster.count(), index => {
+    id = RunnerId(index)
+    Runner {
+      bib: tidy(@roster.bib(id)),
+      name: tidy(@roster.name(id)),
+      school: @squad_of(id).school.map(school => @schools[school].name),
+      teams: @squad_of(id).teams,
+    }
+  })
+}
+
 fn with_header(rows: Str) -> Entries { parse("bib,name,school,division\n{rows}") }
 
 fn school_names(entries: Entries, teams: [TeamId]) -> List<Text> {
-  teams.map(team => entries.teams[team].school)
+  teams.map(team => entries.schools[entries.teams[team].school].name)
 }
 
 test "a school has a team of its own, and one in each of its divisions" {
   entries = with_header("1,Ann,Oak,Large;League\n2,Bo,Elm,League\n3,Cy,Oak,\n")
-  expect school_names(entries, entries.schools) == ["Oak", "Elm"]
+  expect school_names(entries, entries.schools.map(school => school.team)) == ["Oak", "Elm"]
   expect entries.divisions.map(division => division.name) == ["Large", "League"]
   expect school_names(entries, entries.divisions[1].teams) == ["Oak", "Elm"]
-  expect entries.runners.map(runner => runner.teams) == [[0, 1, 2], [3, 4], [0]]
-  expect entries.find_bib("2") == 1 and entries.find_bib("02") is none
+  expect entries.runners().map(runner => runner.teams) == [[0, 1, 2], [3, 4], [0]]
+  expect entries.roster.find("2") == 1 and entries.roster.find("02") is none
 }
 
 test "case and spacing don't split a school or a division" {
   entries = with_header("1,Ann,Côte Nord,Large\n 2 ,Bo, CÔTE  nord ,large; LARGE ;\n")
-  expect entries.runners[1] == Runner { bib: "2", name: "Bo", school: "Côte Nord", teams: [0, 1] }
+  expect entries.runners()[1] == Runner { bib: "2", name: "Bo", school: "Côte Nord", teams: [0, 1] }
 }
 
 test "a runner with no school is in no team" {
   entries = with_header("1,Ann, ,Large\n")
-  expect entries.runners == [Runner { bib: "1", name: "Ann", school: none, teams: [] }]
+  expect entries.runners() == [Runner { bib: "1", name: "Ann", school: none, teams: [] }]
   expect entries.teams.is_empty() and entries.divisions.is_empty()
 }
 
 test "a spreadsheet's export is read" {
   entries = parse("\u{feff}School, Grade,BIB,Division,Name\r\nOak,9,7,,\"Lee, Ann\"\r\n,,,,\r\n")
-  expect entries.runners == [Runner { bib: "7", name: "Lee, Ann", school: "Oak", teams: [0] }]
+  expect entries.runners() == [Runner { bib: "7", name: "Lee, Ann", school: "Oak", teams: [0] }]
 }
 
 test "a name can't break a line or control the terminal" {
-  expect with_header("1,\"Ann\nLee\u{1b}[2J\",Oak,\n").runners[0].name == "Ann Lee\u{fffd}[2J"
+  expect with_header("1,\"Ann\nLee\u{1b}[2J\",Oak,\n").runners()[0].name == "Ann Lee\u{fffd}[2J"
 }
 
 test "mistakes are reported with their lines" {
@@ -47,4 +63,54 @@ test "mistakes are reported with their lines" {
   }
 
   expect with_header("1,Ann,Oak\n") fails BadLine { line: 2, .. }
+}
+
+// Mostly valid rows, with every kind of spelling, line ending and mistake.
+fn any_file() -> Text {
+  names = ["Oak", "oak", " Oak ", "Elm  Grove", "elm grove", "Côte", "\u{a0}", "", "\u{7f}", "\t"]
+  endings = ["\n", "\n", "\r\n", "\n\n", "\r\n\r\n"]
+  oddities = [",,,\n", " ,\u{200b},,\n", "\u{200b},,,\n", " \n", "\r", ",", "\"", "\"a,\nb\",,,\n"]
+  var text = "{sim.one_of(["", "", "\u{feff}", "\n", "\u{feff}\r\n\n", "\u{feff}\u{feff}"])}"
+  text.add(sim.one_of(["bib,name,school,division", "BIB, Name,Division,school"]))
+  for _ in 0..Sim.below(16) {
+    text.add(sim.one_of(endings))
+    if Sim.below(20) == 0 { text.add(sim.one_of(oddities)) }
+    text.add("{sim.one_of(["", "", " ", "é"])}{Sim.below(200)},{sim.one_of(names)}")
+    text.add(",{sim.one_of(names)},{sim.one_of(names)};{sim.one_of(["", "A", "a "])}")
+  }
+
+  text.add(sim.one_of(["", "\n", "\r\n", "\n", "\r"]))
+  text
+}
+
+fn expect_same_as_plain(text: Str) {
+  expected = plain_input.parse_entries(text) catch mistake {
+    expect parse(text) fails BadLine { line: mistake.line, reason: mistake.reason }
+    return
+  }
+
+  entries = parse(text)
+  expect entries.runners() == expected.runners
+  expect entries.schools.map(school => school.team) == expected.schools
+  expect entries.teams.map(team => (entries.schools[team.school].name, team.division))
+    == expected.teams.map(team => (team.school, team.division))
+  expect entries.divisions.map(division => (division.name, division.teams))
+    == expected.divisions.map(division => (division.name, division.teams))
+}
+
+test "any file is read or refused as the plain reader would" (_seed: u8) {
+  for _ in 0..10 {
+    text = any_file()
+    trace(text)
+    expect_same_as_plain(text)
+  }
+}
+
+test "a row can end anywhere in a block of 64 bytes" {
+  ending = each("", "\n", "\r\n", "\r")
+  for size in 0..130 {
+    expect_same_as_plain(
+      "bib,name,school,division\r\n1,{"x".repeat(size)},Oak,A\r\n2,,Oak,{ending}"
+    )
+  }
 }

@@ -1,6 +1,6 @@
 // Reads the finishing order, and sorts its runners into their teams.
-import unicode
-import ./entries { BadLine, Entries, RunnerId }
+import ./entries { BadLine, Entries }
+import ./roster { RunnerId }
 import ./scoring { Finishers, Position }
 
 pub type Race {
@@ -11,23 +11,68 @@ pub type Race {
 pub fn Race.position_of(self, runner: RunnerId) -> Position? { Position(try @order.find(runner)) }
 
 // Reads one bib on each line, winner first. An entrant who isn't listed didn't finish.
-pub fn parse(text: Str, entries: Entries) -> Race {
-  var race = Race { order: [], teams: List.filled(entries.teams.size, Finishers()) }
-  var finish_lines = Map<RunnerId, Int>()
-  for index, written in text.trim_prefix("\u{feff}").lines() {
-    line = index + 1
-    bib = unicode.trim(written)
-    if bib.is_empty() { continue }
-
-    runner = entries.find_bib(bib) else fail BadLine { line, reason: "bib {bib} isn't entered" }
-    first_line = finish_lines.get_or_insert(runner, line)
-    if first_line != line {
-      fail BadLine { line, reason: "bib {bib} already finished on line {first_line}" }
+pub fn parse(text: Str, entry_list: Entries) -> Race {
+  var order = List<RunnerId>(), has_finished = List.filled(entry_list.roster.count(), false)
+  order.reserve_exact(has_finished.size)
+  each_bib(text, (line, bib) => {
+    runner = entry_list.roster.find(bib)
+      else fail BadLine { line, reason: "bib {bib} isn't entered" }
+    if has_finished[runner] {
+      fail BadLine { line, reason: "bib {bib} already finished on line {first_line(text, bib)}" }
     }
 
-    for team in entries.runners[runner].teams { race.teams[team].push(Position(race.order.size)) }
-    race.order.push(runner)
+    has_finished[runner] = true
+    order.push(runner)
+  })
+
+  teams = form_teams(order, entry_list)
+  Race { order, teams }
+}
+
+// Visits each line that isn't blank, with its number.
+inline fn each_bib<E>(text: Str, visit: fn(Int, Str) fails E) {
+  var line = 0
+
+  // A file that two programs have saved can start with two byte-order marks.
+  for written in text.trim_prefix("\u{feff}").trim_prefix("\u{feff}").split('\n') {
+    line += 1
+    bib = entries.trim(written)
+    if not bib.is_empty() { visit(line, bib) }
+  }
+}
+
+fn first_line(text: Str, wanted: Str) -> Int {
+  var found = Int.max_value()
+  each_bib(text, (line, bib) => {
+    if bib == wanted { found = min(found, line) }
+  })
+
+  found
+}
+
+// Groups the finishers by squad first, so that most teams are one copy of one squad's.
+fn form_teams(order: [RunnerId], entry_list: Entries) -> List<Finishers> {
+  var ends = List.filled(entry_list.squads.size + 1, 0)
+  for runner in order { ends[entry_list.squad_ids[runner] + 1] += 1 }
+  for squad in 1..ends.size { ends[squad] += ends[squad - 1] }
+
+  // Each squad's number in `ends` moves from its start to its end.
+  var grouped = List.filled(order.size, Position(0))
+  for position, runner in order {
+    edit end = ends[entry_list.squad_ids[runner]]
+    grouped[end] = Position(position)
+    end += 1
   }
 
-  race
+  var teams = List.filled(entry_list.teams.size, Finishers()), start = 0
+  for index, squad in entry_list.squads {
+    for team in squad.teams { teams[team].extend(grouped[start..ends[index]]) }
+    start = ends[index]
+  }
+
+  for edit team in teams {
+    if not team.is_sorted() { team.sort() }
+  }
+
+  teams
 }

@@ -1,4 +1,6 @@
+import sim
 import ./entries as entry_file
+import ./plain_input
 
 fn finish(text: Str) -> Race {
   parse(text, entry_file.parse("bib,name,school,division\n1,,Oak,A\n2,,Elm,\n3,,Oak,\n4,,,\n"))
@@ -16,4 +18,27 @@ test "blank lines, spaces and Windows' marks don't take a position" {
 test "an unknown or repeated bib is refused" {
   expect finish("1\n\n9\n") fails BadLine { line: 3, reason: "bib 9 isn't entered" }
   expect finish("1\n2\n1\n") fails BadLine { line: 3, reason: "bib 1 already finished on line 1" }
+}
+
+test "any order is read or refused as the plain reader would" (_seed: u8) {
+  rows =
+    List.filled_by(60, bib => "{bib},,{sim.one_of(["Oak", "OAK", "Elm", ""])},{Sim.below(3)}\n")
+  entries_text = "bib,name,school,division\n{rows.join("")}"
+  var text = "\u{feff}".repeat(Sim.below(4))
+  for _ in 0..Sim.below(12) {
+    text.add(
+      "{sim.one_of(["", " ", "\u{a0}"])}{Sim.below(61)}{sim.one_of(["\n", "\r\n", "\n \n"])}"
+    )
+  }
+
+  text.add(sim.one_of(["", "7", "7\r"]))
+  trace(text)
+  entry_list = entry_file.parse(entries_text)
+  expected = plain_input.parse_race(text, plain_input.parse_entries(entries_text)) catch mistake {
+    expect parse(text, entry_list) fails BadLine { line: mistake.line, reason: mistake.reason }
+    return
+  }
+
+  race = parse(text, entry_list)
+  expect race.order.map(runner => Int(runner)) == expected.order and race.teams == expected.teams
 }

@@ -2,8 +2,9 @@
 import unicode
 import ./contests { Contest, Judge, Outcome }
 import ./disqualification { Change, Mark }
-import ./entries { Entries, Runner }
+import ./entries { Entries, tidy }
 import ./race { Race }
+import ./roster { RunnerId }
 import ./scoring { Position, Scorers, TeamId }
 
 pub type Report {
@@ -14,17 +15,17 @@ pub type Report {
 }
 
 pub fn Report.new(entries: Entries, race: Race, scorers: Scorers) -> Report {
-  name_widths = entries.teams.map(team => unicode.display_width(team.school))
+  name_widths = entries.teams.map(team => unicode.display_width(entries.schools[team.school].name))
   Report { entries, race, scorers, name_widths }
 }
 
 // Says what was read and which rules apply, so that the official can spot a wrong file or option.
 pub fn Report.add_summary(self, edit out: Text, judge: Judge) {
   rules = judge.scorer.rules
-  unattached = @race.order.count(runner => @entries.runners[runner].school is none)
+  unattached = @race.order.count(runner => @entries.squad_of(runner).school is none)
   tie_breaks = judge.tie_breaks.map(tie_break => "{tie_break.label}").join(", then ")
 
-  out.add("Finishers: {@race.order.size} of {@entries.runners.size} entered")
+  out.add("Finishers: {@race.order.size} of {@entries.roster.count()} entered")
   if unattached > 0 { out.add(", including {unattached} unattached") }
   out.add("\nScorers: {rules.scorers}. Displacers: {rules.displacers}. ")
   out.add("Tie-break: {if tie_breaks.is_empty() { "none" } else { tie_breaks }}.\n")
@@ -67,14 +68,17 @@ pub fn Report.add_outcome(self, edit out: Text, contest: Contest, outcome: Outco
 
 // Introduces the changes that would follow if these runners were disqualified together.
 pub fn Report.add_disqualified(self, edit out: Text, positions: [Position]) {
-  names = positions.map(position => describe(@entries.runners[@race.order[position]]))
+  names = positions.map(position => @describe(@race.order[position]))
   out.add("\nIf {names.join(" and ")} {if names.size == 1 { "is" } else { "are" }} disqualified:\n")
 }
 
-fn describe(runner: Runner) -> Text {
-  name = if runner.name.is_empty() { "" } else { " {runner.name}" }
-  "{runner.bib}{name} ({runner.school else "unattached"})"
+fn Report.describe(self, runner: RunnerId) -> Text {
+  (bib, name) = (tidy(@entries.roster.bib(runner)), tidy(@entries.roster.name(runner)))
+  school = @entries.squad_of(runner).school.map(id => @entries.schools[id].name[..])
+  "{bib}{if name.is_empty() { "" } else { " " }}{name} ({school else "unattached"})"
 }
+
+fn Report.name(self, team: TeamId) -> Str { @entries.schools[@entries.teams[team].school].name }
 
 pub fn Report.add_changes(self, edit out: Text, contest: Contest, changes: [Change]) {
   out.add("  ")
@@ -124,13 +128,12 @@ test ordinal_suffix {
 fn Report.add_title(self, edit out: Text, contest: Contest) {
   match contest {
     :division(division) => out.add("Division: {@entries.divisions[division].name}")
-    :dual(first, second) =>
-      out.add("{@entries.teams[first].school} vs. {@entries.teams[second].school}")
+    :dual(first, second) => out.add("{@name(first)} vs. {@name(second)}")
   }
 }
 
 fn Report.add_name(self, edit out: Text, team: TeamId, width: Int) {
-  out.add("  {@entries.teams[team].school}")
+  out.add("  {@name(team)}")
   add_spaces(edit out, width - @name_widths[team])
 }
 

@@ -1,0 +1,147 @@
+// The plain readers of both files, which the tests compare the program's with.
+import csv
+import printf
+import unicode
+import ./entries { BadLine }
+import ./scoring { Finishers, Position, TeamId }
+
+pub type RunnerId = Size
+pub type DivisionId = Size
+
+// An unattached runner has no school, and is in no team.
+pub data Runner { bib: Text, name: Text, school: Text?, teams: List<TeamId> }
+
+// A team with no division is the whole school.
+pub data Team { school: Text, division: DivisionId? }
+
+pub data Division { name: Text, teams: List<TeamId> }
+
+// Every list is in order of first appearance in the file.
+pub type Entries {
+  pub readonly runners: List<Runner> = [],
+  pub readonly teams: List<Team> = [],
+  pub readonly schools: List<TeamId> = [],
+  pub readonly divisions: List<Division> = [],
+  runner_ids: Map<Text, RunnerId> = Map(),
+  school_ids: Map<Text, TeamId> = Map(),
+  division_ids: Map<Text, DivisionId> = Map(),
+  division_team_ids: Map<(TeamId, DivisionId), TeamId> = Map(),
+}
+
+// Reads a CSV file with the columns bib, name, school and division, among any others.
+pub fn parse_entries(text: Str) -> Entries {
+  parse_rows(text) catch csv.ParseError(e) {
+    fail BadLine { line: e.line, reason: e.kind.message().text() }
+  }
+}
+
+fn parse_rows(text: Str) -> Entries {
+  var rows = csv.named_reader(text, ',')
+  rows.rename_columns(name => unicode.name_key(name))
+  bib = find_column(rows, "bib")
+  name = find_column(rows, "name")
+  school = find_column(rows, "school")
+  division = find_column(rows, "division")
+
+  var entries = Entries {}
+  while rows.next() {
+    cells = rows.row
+
+    // A spreadsheet saves an empty row as ",,,".
+    if cells.all(cell => cell.is_blank()) { continue }
+
+    entries.register_bib(unicode.trim(cells[bib]), rows.line)
+    entries.add_runner(unicode.trim(cells[bib]), cells[name], cells[school], cells[division])
+  }
+
+  entries
+}
+
+fn find_column(header: csv.Reader, name: Str) -> Size {
+  header.names.find_where(each_name => each_name == name)
+    else fail BadLine { line: header.line, reason: "there's no column named {name}" }
+}
+
+pub fn Entries.find_bib(self, bib: Str) -> RunnerId? { @runner_ids.get(bib) }
+
+// Gives a bib to the runner who's about to be added.
+fn Entries.register_bib(edit self, bib: Str, line: Int) {
+  if bib.is_empty() { fail BadLine { line, reason: "the bib is blank" } }
+  if @runner_ids.has(bib) { fail BadLine { line, reason: "bib {bib} is entered twice" } }
+  @runner_ids[bib] = @runners.size
+}
+
+fn Entries.add_runner(edit self, bib: Str, name: Str, school_name: Str, division_names: Str) {
+  var runner = Runner { bib: tidy(bib), name: tidy(name), school: none, teams: [] }
+  if not unicode.trim(school_name).is_empty() {
+    school = @school_named(tidy(school_name))
+    runner.school = @teams[school].school
+    runner.teams.push(school)
+    for division_name in division_names.split(';') {
+      if unicode.trim(division_name).is_empty() { continue }
+      division = @division_named(tidy(division_name))
+      runner.teams.push_unique(@division_team(school, division))
+    }
+  }
+
+  @runners.push(runner)
+}
+
+// Makes a name safe to print on one line, with single spaces between its words.
+fn tidy(name: Str) -> Text { printf.replace_control_chars(unicode.words(name).join(" ")) }
+
+// This and the next two add what they're asked for, if it's new.
+fn Entries.school_named(edit self, name: Str) -> TeamId {
+  id = @school_ids.get_or_insert(unicode.name_key(name), @teams.size)
+  if id == @teams.size {
+    @teams.push(Team { school: name, division: none })
+    @schools.push(id)
+  }
+
+  id
+}
+
+fn Entries.division_named(edit self, name: Str) -> DivisionId {
+  id = @division_ids.get_or_insert(unicode.name_key(name), @divisions.size)
+  if id == @divisions.size { @divisions.push(Division { name, teams: [] }) }
+  id
+}
+
+fn Entries.division_team(edit self, school: TeamId, division: DivisionId) -> TeamId {
+  id = @division_team_ids.get_or_insert((school, division), @teams.size)
+  if id == @teams.size {
+    @teams.push(Team { school: @teams[school].school, division })
+    @divisions[division].teams.push(id)
+  }
+
+  id
+}
+
+pub type Race {
+  pub readonly order: List<RunnerId>,
+  pub readonly teams: List<Finishers>,  // In the same order as the entries' teams.
+}
+
+pub fn Race.position_of(self, runner: RunnerId) -> Position? { Position(try @order.find(runner)) }
+
+// Reads one bib on each line, winner first. An entrant who isn't listed didn't finish.
+pub fn parse_race(text: Str, entries: Entries) -> Race {
+  var race = Race { order: [], teams: List.filled(entries.teams.size, Finishers()) }
+  var finish_lines = Map<RunnerId, Int>()
+  for index, written in text.trim_prefix("\u{feff}").lines() {
+    line = index + 1
+    bib = unicode.trim(written)
+    if bib.is_empty() { continue }
+
+    runner = entries.find_bib(bib) else fail BadLine { line, reason: "bib {bib} isn't entered" }
+    first_line = finish_lines.get_or_insert(runner, line)
+    if first_line != line {
+      fail BadLine { line, reason: "bib {bib} already finished on line {first_line}" }
+    }
+
+    for team in entries.runners[runner].teams { race.teams[team].push(Position(race.order.size)) }
+    race.order.push(runner)
+  }
+
+  race
+}

@@ -1,0 +1,84 @@
+// Every runner's bib and name, packed together, with a hash table of the bibs.
+
+pub type RunnerId = u32
+
+const end_mark: u8 = 0xff  // No UTF-8 text has this byte.
+
+pub type Roster {
+  packed: List<u8> = [],    // Each runner's bib and name, with an `end_mark` after each.
+  starts: List<Size> = [],  // Where each runner's bib is.
+  slots: List<u32>,         // A runner's id plus 1, or 0 if the slot is free. One is always free.
+}
+
+// `expected` is only a guess at the number of runners, which saves growing the table.
+pub fn Roster.new(expected: Size) -> Roster {
+  var roster = Roster { slots: List.filled(slots_for(expected), u32(0)) }
+  roster.starts.reserve_exact(expected)
+  roster
+}
+
+fn slots_for(runners: Size) -> Size { runners * 2 + 16 }
+
+pub fn Roster.count(self) -> Size { @starts.size }
+
+// Gives the runner the next id, or returns false if the bib is taken.
+pub fn Roster.add(edit self, bib: Str, name: Str) -> Bool {
+  if @starts.size * 4 > @slots.size * 3 { @grow() }
+  slot = @slot_of(bib)
+  if @slots[slot] != 0 { return false }
+
+  @starts.push(@packed.size)
+  @slots[slot] = u32(@starts.size)
+  @packed.extend(bib)
+  @packed.push(end_mark)
+  @packed.extend(name)
+  @packed.push(end_mark)
+  true
+}
+
+pub fn Roster.find(self, bib: Str) -> RunnerId? {
+  held = @slots[@slot_of(bib)]
+  if held == 0 { none } else { held - 1 }
+}
+
+pub fn Roster.bib(self, runner: RunnerId) -> Str { text_at(@packed, @starts[runner]) }
+
+pub fn Roster.name(self, runner: RunnerId) -> Str {
+  text_at(@packed, @starts[runner] + @bib(runner).size + 1)
+}
+
+fn text_at(packed: [u8], start: Size) -> Str {
+  packed[start..].cut(end_mark).0.utf8() else panic("only text is packed")
+}
+
+// Returns the slot that holds this bib, or else the free one where it belongs.
+inline fn Roster.slot_of(self, bib: [u8]) -> Size {
+  var slot = Int(hash(bib).mul_high(u64(@slots.size)))
+  while @slots[slot] != 0 and not @has_bib(@slots[slot] - 1, bib) {
+    slot = if slot + 1 == @slots.size { 0 } else { slot + 1 }
+  }
+
+  slot
+}
+
+inline fn Roster.has_bib(self, runner: RunnerId, bib: [u8]) -> Bool {
+  held = @packed[@starts[runner]..]
+  held.get(bib.size) == end_mark and held.starts_with(bib)
+}
+
+fn Roster.grow(edit self) {
+  @slots = List.filled(slots_for(@starts.size * 2), u32(0))
+  for runner in 0..@starts.size {
+    slot = @slot_of(@bib(u32(runner)))
+    @slots[slot] = u32(runner + 1)
+  }
+}
+
+inline fn hash(bib: [u8]) -> u64 {
+  var mixed: u64 = 0
+  for byte in bib {
+    mixed = (mixed.rotate_left(5) ^ u64(byte)) *% 0x9e37_79b9_7f4a_7c15
+  }
+
+  mixed
+}
