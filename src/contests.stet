@@ -1,28 +1,20 @@
 // The contests that one race settles, and their outcomes.
-import ./entries { DivisionId, Entries }
+import ./entries { DivisionId, Entries, SchoolId }
 import ./ranking { TieBreak }
 import ./scoring { Finishers, Rules, Scorer, ShortTeam, Tally, TeamId }
 
-pub type Contest = division(DivisionId) | dual(TeamId, TeamId)
+pub type Contest = division(DivisionId) | dual(SchoolId, SchoolId)
 
-// Visits every division, and then every pair of schools.
-pub fn each_contest<E>(entries: Entries, visit: fn(Contest) fails E) {
-  for division in 0..entries.divisions.size { visit(:division(division)) }
-  for index, first in entries.schools {
-    for second in entries.schools[index + 1..] { visit(:dual(first.team, second.team)) }
-  }
-}
-
-// Visits just the contests that any of `teams` is in, in the order of `each_contest`.
+// Visits just the contests that any of `teams` is in, divisions first.
 pub fn each_contest_of<E>(entries: Entries, teams: [TeamId], visit: fn(Contest) fails E) {
   var divisions = teams.filter_map(team => entries.teams[team].division).sorted()
   divisions.dedup()
   for division in divisions { visit(:division(division)) }
 
-  // The entries list their schools in order of id.
-  schools = teams.filter(team => entries.teams[team].division is none).sorted()
+  whole_schools = teams.filter(team => entries.teams[team].division is none)
+  schools = whole_schools.map(team => entries.teams[team].school).sorted()
   if schools.is_empty() { return }
-  everyone = entries.schools.map(school => school.team)
+  everyone = List.filled_by(entries.schools.size, school => SchoolId(school))
   for first in everyone {
     opponents = if schools.has(first) { everyone[..] } else { schools[..] }
     for second in opponents {
@@ -35,6 +27,13 @@ pub fn each_contest_of<E>(entries: Entries, teams: [TeamId], visit: fn(Contest) 
 pub data Outcome { complete: List<Tally>, ranks: List<Int>, short: List<ShortTeam> }
   where ranks.size == complete.size
 
+// Returns the indexes of the complete teams, in order of rank.
+pub fn Outcome.best_first(self) -> List<Int> {
+  var order = List.filled_by(@ranks.size, index => index)
+  order.sort_by(index => @ranks[index])
+  order
+}
+
 // Applies one meet's local rules.
 pub type Judge { pub readonly scorer: Scorer, pub readonly tie_breaks: List<TieBreak> }
 
@@ -45,7 +44,8 @@ pub fn Judge.new(rules: Rules, tie_breaks: [TieBreak], race_size: Size) -> Judge
 pub fn Judge.decide(edit self, contest: Contest, entries: Entries, teams: [Finishers]) -> Outcome {
   tallies = match contest {
     :division(division) => @scorer.tally(teams, entries.divisions[division].teams)
-    :dual(first, second) => @scorer.tally(teams, [first, second])
+    :dual(first, second) =>
+      @scorer.tally(teams, [entries.schools[first].team, entries.schools[second].team])
   }
 
   ranks = ranking.rank(tallies.complete, @scorer.rules.scorers, @tie_breaks)

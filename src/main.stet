@@ -2,12 +2,11 @@
 import cli
 import io
 import system
-import ./contests { Judge }
-import ./disqualification { WhatIf }
 import ./entries { BadLine, Entries }
+import ./page { Page }
+import ./printout { Printout, Request }
 import ./race { Race }
 import ./ranking { TieBreak }
-import ./report { Report }
 import ./scoring { Displacers, Position, Rules, Scorers }
 
 // Scores one cross country race for every division and every pair of schools.
@@ -40,55 +39,27 @@ fn find_finisher(bib: Str, entry_list: Entries, finish: Race) -> Position {
   finish.position_of(runner) else fail BadInput { message: "--dq: bib {bib} didn't finish" }
 }
 
-fn print_results(report: Report, edit judge: Judge, print: fn([u8]) fails io.Error) {
-  var out = ""
-  report.add_summary(edit out, judge)
-  print(out)
-  contests.each_contest(report.entries, contest => {
-    out.clear()
-    report.add_outcome(edit out, contest, judge.decide(contest, report.entries, report.race.teams))
-    print(out)
-  })
-}
+const page_size = 256 * 1024
 
-fn print_changes(
-  report: Report,
-  edit judge: Judge,
-  disqualified: [Position],
-  print: fn([u8]) fails io.Error,
-) {
-  var what_if = WhatIf(report.entries, report.race), out = "", has_changes = false
-  report.add_disqualified(edit out, disqualified)
-  print(out)
-  what_if.each_change(disqualified, edit judge, (contest, changes) => {
-    has_changes = true
-    out.clear()
-    report.add_changes(edit out, contest, changes)
-    print(out)
-  })
+fn write(page: Page) { io.with_stdout(print => print(page.written())) }
 
-  if not has_changes { print("  No result changes.\n") }
-}
+// Writing takes longer than scoring does, so a second thread makes each page while the last one is
+// written. A small meet fits on one page, and doesn't start it.
+fn print_all(edit printout: Printout) {
+  var pages: List<Page> = [Page(page_size)]
+  printout.fill(edit pages[0])
+  if printout.is_finished() { return write(pages[0]) }
 
-// Nearly every scorer's disqualification changes some score, so this shows only teams that move.
-fn print_decisive_runners(report: Report, edit judge: Judge, print: fn([u8]) fails io.Error) {
-  var what_if = WhatIf(report.entries, report.race), out = "", decisive = 0
-  for index in 0..report.race.order.size {
-    disqualified = [Position(index)]
-    out.clear()
-    what_if.each_change(disqualified, edit judge, (contest, changes) => {
-      moves = changes.filter(change => change.moves_team())
-      if moves.is_empty() { return }
-      if out.is_empty() { report.add_disqualified(edit out, disqualified) }
-      report.add_changes(edit out, contest, moves)
-    })
-
-    decisive += Int(not out.is_empty())
-    print(out)
-  }
-
-  print(
-    "\nFinishers whose disqualification would change a ranking: {decisive} of {report.race.order.size}\n"
+  pages.push(Page(page_size))
+  _ = pages.pipeline(
+    Int.max_value(),
+    (index, edit page) => {
+      if index == 0 { return true }
+      if printout.is_finished() { return false }
+      printout.fill(edit page)
+      true
+    },
+    (_, edit page) => write(page),
   )
 }
 
@@ -96,16 +67,15 @@ fn print_decisive_runners(report: Report, edit judge: Judge, print: fn([u8]) fai
 fn run(options: Options) {
   entry_list = parse_file(options.entries, text => entries.parse(text))
   finish = parse_file(options.finish, text => race.parse(text, entry_list))
-  disqualified = Set.of(options.dq.map(bib => find_finisher(bib, entry_list, finish))).keys()
+  request = Request {
+    rules: Rules { scorers: options.scorers, displacers: options.displacers },
+    tie_breaks: options.tie_breaks,
+    disqualified: Set.of(options.dq.map(bib => find_finisher(bib, entry_list, finish))).keys(),
+    tries_each: options.dq_each,
+  }
 
-  rules = Rules { scorers: options.scorers, displacers: options.displacers }
-  var judge = Judge(rules, options.tie_breaks, finish.order.size)
-  report = Report(entry_list, finish, rules.scorers)
-  io.with_stdout(print => {
-    print_results(report, edit judge, print)
-    if not disqualified.is_empty() { print_changes(report, edit judge, disqualified, print) }
-    if options.dq_each { print_decisive_runners(report, edit judge, print) }
-  })
+  var printout = Printout(entry_list, finish, request)
+  print_all(edit printout)
 }
 
 fn main() -> u8 {

@@ -1,8 +1,9 @@
-// Words the results. Each function adds whole lines to `out`.
+// Words the results. Each public function adds whole lines to a page.
 import unicode
 import ./contests { Contest, Judge, Outcome }
 import ./disqualification { Change, Mark }
-import ./entries { Entries, tidy }
+import ./entries { Entries, SchoolId, tidy }
+import ./page { Page, digit_count, snippet, snippet_size }
 import ./race { Race }
 import ./roster { RunnerId }
 import ./scoring { Position, Scorers, TeamId }
@@ -11,16 +12,24 @@ pub type Report {
   pub readonly entries: read Entries,
   pub readonly race: read Race,
   scorers: Scorers,
-  name_widths: List<Int>,  // Each team's, in terminal columns.
+  labels: List<Label>,  // Each school's.
 }
 
+// The start of a school's name, with its whole size in bytes and its width in terminal columns.
+data Label { start: [u8; snippet_size], size: Size, width: Size }
+
 pub fn Report.new(entries: Entries, race: Race, scorers: Scorers) -> Report {
-  name_widths = entries.teams.map(team => unicode.display_width(entries.schools[team.school].name))
-  Report { entries, race, scorers, name_widths }
+  labels = entries.schools.map(school => Label {
+    start: snippet(school.name),
+    size: school.name.size,
+    width: unicode.display_width(school.name),
+  })
+
+  Report { entries, race, scorers, labels }
 }
 
 // Says what was read and which rules apply, so that the official can spot a wrong file or option.
-pub fn Report.add_summary(self, edit out: Text, judge: Judge) {
+pub fn Report.add_summary(self, edit out: Page, judge: Judge) {
   rules = judge.scorer.rules
   unattached = @race.order.count(runner => @entries.squad_of(runner).school is none)
   tie_breaks = judge.tie_breaks.map(tie_break => "{tie_break.label}").join(", then ")
@@ -32,78 +41,112 @@ pub fn Report.add_summary(self, edit out: Text, judge: Judge) {
 }
 
 // Adds a contest's table: the ranked teams, best first, and then the short ones.
-pub fn Report.add_outcome(self, edit out: Text, contest: Contest, outcome: Outcome) {
-  out.push('\n')
+pub simd fn Report.add_outcome(self, edit out: Page, contest: Contest, outcome: Outcome) {
+  out.add("\n")
   @add_title(edit out, contest)
-  out.push('\n')
+  out.add("\n")
 
   var rank_width = 1, name_width = 0, score_width = 0
   for index, tally in outcome.complete {
     rank_width = max(rank_width, digit_count(outcome.ranks[index]))
-    name_width = max(name_width, @name_widths[tally.team])
+    name_width = max(name_width, @name_width(tally.team))
     score_width = max(score_width, digit_count(tally.score))
   }
 
-  for short in outcome.short { name_width = max(name_width, @name_widths[short.team]) }
+  for short in outcome.short { name_width = max(name_width, @name_width(short.team)) }
 
-  var order = List.filled_by(outcome.ranks.size, index => index)
-  order.sort_by(index => outcome.ranks[index])
+  order = outcome.best_first()
   for row, index in order {
     tally = outcome.complete[index]
     add_cell(edit out, outcome.ranks[index], rank_width)
-    @add_name(edit out, tally.team, name_width)
+    out.add("  ")
+    @add_padded_name(edit out, @school_of(tally.team), name_width)
     add_cell(edit out, tally.score, score_width)
     add_places(edit out, tally.places, @scorers)
     out.add(tie_note(outcome, order, row))
-    out.push('\n')
+    out.add("\n")
   }
 
   for short in outcome.short {
-    add_spaces(edit out, 1 + rank_width)
-    out.push('-')
-    @add_name(edit out, short.team, name_width)
-    out.add("  no score: {short.finishers} of {@scorers} finishers\n")
+    out.add_spaces(1 + rank_width)
+    out.add("-  ")
+    @add_padded_name(edit out, @school_of(short.team), name_width)
+    @add_no_score(edit out, short.finishers)
   }
 }
 
+inline fn Report.add_no_score(self, edit out: Page, finishers: Size) {
+  out.add("  no score: ")
+  out.add_number(finishers)
+  out.add(" of ")
+
+  // The rules may ask for more scorers than a Size can count.
+  if Size.of(@scorers) is some(scorers) { out.add_number(scorers) } else { out.add("{@scorers}") }
+  out.add(" finishers\n")
+}
+
 // Introduces the changes that would follow if these runners were disqualified together.
-pub fn Report.add_disqualified(self, edit out: Text, positions: [Position]) {
-  names = positions.map(position => @describe(@race.order[position]))
-  out.add("\nIf {names.join(" and ")} {if names.size == 1 { "is" } else { "are" }} disqualified:\n")
+pub fn Report.add_disqualified(self, edit out: Page, positions: [Position]) {
+  out.add("\nIf ")
+  for index, position in positions {
+    if index > 0 { out.add(" and ") }
+    @add_runner(edit out, @race.order[position])
+  }
+
+  out.add(if positions.size == 1 { " is disqualified:\n" } else { " are disqualified:\n" })
 }
 
-fn Report.describe(self, runner: RunnerId) -> Text {
-  (bib, name) = (tidy(@entries.roster.bib(runner)), tidy(@entries.roster.name(runner)))
-  school = @entries.squad_of(runner).school.map(id => @entries.schools[id].name[..])
-  "{bib}{if name.is_empty() { "" } else { " " }}{name} ({school else "unattached"})"
+fn Report.add_runner(self, edit out: Page, runner: RunnerId) {
+  out.add(tidy(@entries.roster.bib(runner)))
+  name = tidy(@entries.roster.name(runner))
+  if not name.is_empty() { out.add(" ") }
+  out.add(name)
+  out.add(" (")
+  match @entries.squad_of(runner).school {
+    some(school) => @add_name(edit out, school)
+    none => out.add("unattached")
+  }
+
+  out.add(")")
 }
 
-fn Report.name(self, team: TeamId) -> Str { @entries.schools[@entries.teams[team].school].name }
-
-pub fn Report.add_changes(self, edit out: Text, contest: Contest, changes: [Change]) {
+pub simd fn Report.add_changes(self, edit out: Page, contest: Contest, changes: [Change]) {
   out.add("  ")
   @add_title(edit out, contest)
-  out.add(
-    if changes.any(change => change.moves_team()) { " (new ranking)\n" } else { " (scores only)\n" }
-  )
+  if changes.any(change => change.moves_team()) {
+    out.add(" (new ranking)\n")
+  } else {
+    out.add(" (scores only)\n")
+  }
 
   var name_width = 0
-  for change in changes { name_width = max(name_width, @name_widths[change.team]) }
+  for change in changes { name_width = max(name_width, @name_width(change.team)) }
   for change in changes {
-    out.add("  ")
-    @add_name(edit out, change.team, name_width)
+    out.add("    ")
+    @add_padded_name(edit out, @school_of(change.team), name_width)
     out.add("  ")
     add_mark(edit out, change.before)
     out.add(" -> ")
     if change.after is some(after) { add_mark(edit out, after) } else { out.add("no score") }
-    out.push('\n')
+    out.add("\n")
   }
 }
 
-fn add_mark(edit out: Text, mark: Mark) {
-  if mark.is_tied { out.add("tied ") }
-  out.add("{mark.rank}{ordinal_suffix(mark.rank)} with {mark.score}")
+pub fn Report.add_decisive_count(self, edit out: Page, decisive: Size) {
+  out.add("\nFinishers whose disqualification would change a ranking: ")
+  out.add("{decisive} of {@race.order.size}\n")
 }
+
+inline fn add_mark(edit out: Page, mark: Mark) {
+  if mark.is_tied { out.add("tied ") }
+  out.add_number(mark.rank)
+  out.add_word(rank_endings[mark.rank % 100], 8)
+  out.add_number(mark.score)
+}
+
+// What follows a rank, by its last two digits.
+const rank_endings: List<u64> =
+  List.filled_by(100, rank => "{ordinal_suffix(rank)} with ".bytes.load_le64(0))
 
 fn ordinal_suffix(number: Int) -> Str {
   if 11 <= number % 100 <= 13 { return "th" }
@@ -125,28 +168,45 @@ test ordinal_suffix {
   112 => "th"
 }
 
-fn Report.add_title(self, edit out: Text, contest: Contest) {
+inline fn Report.add_title(self, edit out: Page, contest: Contest) {
   match contest {
-    :division(division) => out.add("Division: {@entries.divisions[division].name}")
-    :dual(first, second) => out.add("{@name(first)} vs. {@name(second)}")
+    :division(division) => {
+      out.add("Division: ")
+      out.add(@entries.divisions[division].name)
+    }
+    :dual(first, second) => {
+      @add_name(edit out, first)
+      out.add(" vs. ")
+      @add_name(edit out, second)
+    }
   }
 }
 
-fn Report.add_name(self, edit out: Text, team: TeamId, width: Int) {
-  out.add("  {@name(team)}")
-  add_spaces(edit out, width - @name_widths[team])
+inline fn Report.school_of(self, team: TeamId) -> SchoolId { @entries.teams[team].school }
+inline fn Report.name_width(self, team: TeamId) -> Size { @labels[@school_of(team)].width }
+
+inline fn Report.add_name(self, edit out: Page, school: SchoolId) {
+  @add_padded_name(edit out, school, @labels[school].width)
+}
+
+inline fn Report.add_padded_name(self, edit out: Page, school: SchoolId, width: Size) {
+  label = @labels[school]
+  size = label.size + width - label.width
+  if size <= snippet_size { return out.add_first(label.start, size) }
+
+  out.add(@entries.schools[school].name)
+  out.add_spaces(size - label.size)
 }
 
 // The displacers' places go in parentheses.
-fn add_places(edit out: Text, places: [Int], scorers: Scorers) {
-  out.push(' ')
+inline fn add_places(edit out: Page, places: [Int], scorers: Scorers) {
+  out.add(" ")
   for index, place in places {
-    out.push(' ')
-    if index == scorers { out.push('(') }
-    out.add_int(place)
+    if index == scorers { out.add(" (") } else { out.add(" ") }
+    out.add_number(place)
   }
 
-  if places.size > scorers { out.push(')') }
+  if places.size > scorers { out.add(")") }
 }
 
 // `order` is sorted by rank, so any team with the same rank or score is in a neighboring row.
@@ -163,18 +223,10 @@ fn tie_note(outcome: Outcome, order: [Int], row: Size) -> Str {
   }
 }
 
+const spaces = snippet("")
+
 // Adds a gap and a number that's aligned to the right.
-fn add_cell(edit out: Text, number: Int, width: Int) {
-  add_spaces(edit out, 2 + width - digit_count(number))
-  out.add_int(number)
-}
-
-fn add_spaces(edit out: Text, count: Int) {
-  for _ in 0..count { out.push(' ') }
-}
-
-fn digit_count(number: Int) -> Int {
-  var count = 1, rest = number
-  while rest >= 10 { (count, rest) = (count + 1, rest / 10) }
-  count
+inline fn add_cell(edit out: Page, number: Size, width: Size) {
+  out.add_first(spaces, 2 + width - digit_count(number))
+  out.add_number(number)
 }
