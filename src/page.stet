@@ -51,6 +51,9 @@ pub inline fn Page.add_word(edit self, word: u64, count: Size) {
   @size = at + count
 }
 
+// Changes a byte that's been added, or one in the scratch space that the last addition made.
+pub inline fn Page.replace(edit self, at: Size, byte: u8) { @bytes[at] = byte }
+
 pub fn Page.add_spaces(edit self, count: Size) {
   @make_room(count)
   @bytes[@size..@size + count].fill(' ')

@@ -2,6 +2,7 @@
 import ./contests { Judge }
 import ./disqualification { WhatIf }
 import ./entries { DivisionId, Entries, SchoolId }
+import ./heats { Dual, Heats, most_guests }
 import ./page { Page }
 import ./race { Race }
 import ./ranking { TieBreak }
@@ -28,6 +29,7 @@ type Step =
 pub type Printout {
   request: read Request,
   report: Report,
+  heats: Heats?,
   judge: Judge,
   what_if: WhatIf,
   step: Step = :summary,
@@ -38,7 +40,8 @@ pub type Printout {
 pub fn Printout.new(entries: Entries, race: Race, request: Request) -> Printout {
   Printout {
     request,
-    report: Report(entries, race, request.rules.scorers),
+    report: Report(entries, race, request.rules.scorers, request.tie_breaks),
+    heats: Heats.of(entries, race, request.rules),
     judge: Judge(request.rules, request.tie_breaks, race.order.size),
     what_if: WhatIf(entries, race),
   }
@@ -87,6 +90,17 @@ fn Printout.add_division(edit self, edit out: Page, division: DivisionId) -> Ste
 fn Printout.add_duals(edit self, edit out: Page, host: SchoolId, from: SchoolId) -> Step {
   if host == @report.entries.schools.size { return :changes }
   if from == @report.entries.schools.size { return :duals(host + 1, host + 2) }
+
+  if edit @heats is some(heats) {
+    var duals = [Dual { host: 0, guest: 0 }; most_guests], guest = from, heat = heats.heat_of(from)
+    while guest < @report.entries.schools.size and not out.is_full() {
+      count = heats.score(host, heat, guest, edit duals)
+      @report.add_duals(edit out, host, guest, duals[..count])
+      (guest, heat) = (guest + count, heat + 1)
+    }
+
+    return :duals(host, guest)
+  }
 
   outcome = @judge.decide(:dual(host, from), @report.entries, @report.race.teams)
   @report.add_outcome(edit out, :dual(host, from), outcome)

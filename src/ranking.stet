@@ -1,5 +1,5 @@
 // Ranks the teams of a contest by score, and breaks ties.
-import ./scoring { Scorers, Tally }
+import ./scoring { Position, Scorers, Tally }
 
 pub table TieBreak | label: Str {
   next_runner      | "next-runner"   // the better first runner after the scorers
@@ -85,4 +85,56 @@ fn rank_by(keys: [(Int, Int)]) -> List<Int> {
 
   sorted = keys.sorted()
   keys.map(key => 1 + sorted.partition_point(other => other < key))
+}
+
+// How a team stands against one other.
+pub type Standing = ahead | level | behind
+
+// Ranks just two complete teams, as `rank` would, from their scores and their finishers.
+pub inline fn compare(
+  scores: (Int, Int),
+  first: [Position],
+  second: [Position],
+  scorers: Scorers,
+  tie_breaks: [TieBreak],
+) -> Standing {
+  if scores.0 == scores.1 { return break_tie(first, second, scorers, tie_breaks) }
+  if scores.0 < scores.1 { :ahead } else { :behind }
+}
+
+// Places are in the order of positions, so once the scores are equal, no rule needs the places.
+pub fn break_tie(
+  first: [Position],
+  second: [Position],
+  scorers: Scorers,
+  tie_breaks: [TieBreak],
+) -> Standing {
+  last = scorers - 1
+  for tie_break in tie_breaks {
+    lead = match tie_break {
+      :next_runner => next_runner_key(second, scorers) - next_runner_key(first, scorers)
+      :last_scorer => Int(second[last]) - first[last]
+      :drop_last => Int(first[last]) - second[last]
+      :head_to_head => matchup_lead(first[..scorers], second[..scorers])
+    }
+
+    if lead > 0 { return :ahead }
+    if lead < 0 { return :behind }
+  }
+
+  :level
+}
+
+fn next_runner_key(finishers: [Position], scorers: Scorers) -> Int {
+  if finishers.get(scorers) is some(position) { Int(position) } else { Int.max_value() }
+}
+
+// How many more matchups the first team wins than it loses.
+fn matchup_lead(first: [Position], second: [Position]) -> Int {
+  var lead = 0
+  for nth, position in first {
+    lead += Int(position < second[nth]) - Int(second[nth] < position)
+  }
+
+  lead
 }

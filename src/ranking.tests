@@ -1,5 +1,3 @@
-import ./scoring { Position }
-
 fn team(places: [Int], next_runner: Position? = none) -> Tally {
   Tally { team: 0, score: places.sum(), places, next_runner }
 }
@@ -43,4 +41,19 @@ test "a rank counts the lower keys" (small: List<(Bool, u8)>) {
   ranks = rank_by(keys)
   expect ranks == keys.map(key => 1 + keys.count(other => other < key))
   expect has_tie(ranks) == (Set.of(keys).size < keys.size)
+}
+
+test "two teams are compared as they'd be ranked, in every order of eight finishers" {
+  tie_breaks = [each(TieBreak.all), each(TieBreak.all)]
+  everyone = List.filled_by(8, at => u32(at))
+  for bits in 0..256 {
+    first = everyone.filter(at => (bits >> at) & 1 == 1)
+    second = everyone.filter(at => not first.has(at))
+    if min(first.size, second.size) < 2 { continue }
+
+    tallies = [first, second].map(side => team(side[..2].map(at => Int(at) + 1), side.get(2)))
+    ranks = rank(tallies, 2, tie_breaks)
+    expected: Standing = if ranks[0] > 1 { :behind } else if ranks[1] > 1 { :ahead } else { :level }
+    expect compare((tallies[0].score, tallies[1].score), first, second, 2, tie_breaks) == expected
+  }
 }

@@ -1,10 +1,14 @@
 // Words the results. Each public function adds whole lines to a page.
+part dual_tables
+
 import unicode
 import ./contests { Contest, Judge, Outcome }
 import ./disqualification { Change, Mark }
 import ./entries { Entries, SchoolId, tidy }
+import ./heats { Dual, Placing }
 import ./page { Page, digit_count, snippet, snippet_size }
 import ./race { Race }
+import ./ranking { TieBreak }
 import ./roster { RunnerId }
 import ./scoring { Position, Scorers, TeamId }
 
@@ -12,20 +16,26 @@ pub type Report {
   pub readonly entries: read Entries,
   pub readonly race: read Race,
   scorers: Scorers,
+  tie_breaks: [TieBreak],
   labels: List<Label>,  // Each school's.
 }
 
 // The start of a school's name, with its whole size in bytes and its width in terminal columns.
 data Label { start: [u8; snippet_size], size: Size, width: Size }
 
-pub fn Report.new(entries: Entries, race: Race, scorers: Scorers) -> Report {
+pub fn Report.new(
+  entries: Entries,
+  race: Race,
+  scorers: Scorers,
+  tie_breaks: [TieBreak],
+) -> Report {
   labels = entries.schools.map(school => Label {
     start: snippet(school.name),
     size: school.name.size,
     width: unicode.display_width(school.name),
   })
 
-  Report { entries, race, scorers, labels }
+  Report { entries, race, scorers, tie_breaks, labels }
 }
 
 // Says what was read and which rules apply, so that the official can spot a wrong file or option.

@@ -27,6 +27,12 @@ fn Rules.placed_count(self, finishers: Size) -> Size {
   @scorers + min(finishers - @scorers, @displacers)
 }
 
+pub fn Rules.placed(self, finishers: [Position]) -> [Position] {
+  from finishers
+
+  finishers[..@placed_count(finishers.size)]
+}
+
 // Returns the finishers who can affect a result: those who take a place, and the first after the
 // scorers, who may break a tie without one.
 pub fn Rules.deciders(self, finishers: [Position]) -> [Position] {
