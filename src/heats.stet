@@ -10,7 +10,8 @@ import ./squeeze { Sieve, byte_lanes }
 // Two teams have to fit in a heat. Larger ones are left to the general scorer.
 pub const most_placed = byte_lanes / 2
 
-pub const most_guests = 16
+const most_guests = 8
+pub const batch_size = 64
 const host_tag: u8 = 0xff
 
 // The runners who take places for `count` schools from `first`, in finishing order.
@@ -24,7 +25,7 @@ data Heat {
 
 // The places that each team takes in a dual meet, with bit 0 for first place. A short team has
 // none.
-pub data Dual { host: u64, guest: u64 }
+pub data Dual { host: u32, guest: u32 }
 
 pub type Heats {
   pub readonly longest: Size,  // The most places that any team takes.
@@ -54,7 +55,7 @@ pub fn Heats.of(entries: Entries, race: Race, rules: Rules) -> Heats? {
     placed,
     heats,
     hosts_ahead: List.filled(race.order.size, u8(0)),
-    packed: List.filled((most_guests + 1) * byte_lanes, u8(0)),
+    packed: List.filled((batch_size + 1) * byte_lanes, u8(0)),
   }
 }
 
@@ -76,46 +77,46 @@ fn form_heat(placed: [[Position]], first: SchoolId, room: Size, edit sieve: Siev
   heat
 }
 
-// Returns the number of the heat that `guest` is in.
-pub fn Heats.heat_of(self, guest: SchoolId) -> Size {
-  @heats.partition_point(heat => heat.first + heat.count <= guest)
-}
-
-// Scores the host against `from` and the later guests in its heat, and returns how many that is.
+// Scores the host against `from` and the guests after it, a whole heat at a time, for as long as
+// there's room in `duals`. Returns how many it scored.
 pub simd fn Heats.score(
   edit self,
   host: SchoolId,
-  heat_number: Size,
   from: SchoolId,
-  edit duals: [Dual; most_guests],
+  edit duals: [Dual; batch_size],
 ) -> Size {
   if @host != host { @seat(host) }
 
-  // Each guest moves back by the hosts who beat it, and the hosts are in the lanes that are left.
-  heat = @heats[heat_number]
-  hosts_ahead = @hosts_ahead[..]
-  var lanes = [host_tag; byte_lanes + 8]
-  for lane in 0..heat.runners {
-    lanes[lane + hosts_ahead[heat.positions[lane]]] = heat.guests[lane]
-  }
+  (hosts_ahead, host_count) = (@hosts_ahead[..], @placed[host].size)
+  first_heat = @heats.partition_point(heat => heat.first + heat.count <= from)
+  edit packed = @packed[..(batch_size + 1) * byte_lanes]
+  var count: Size = 0, lanes = [host_tag; 512]
+  for heat in @heats[first_heat..] {
+    if count > batch_size - most_guests { break }
 
-  used = low_bits(heat.runners + @placed[host].size)
-  hosts = masks.bitmask_x64(k => lanes[k] == host_tag) & used
+    // Each guest moves back by the hosts who beat it, and the hosts are in the lanes that are left.
+    for k in 0..byte_lanes { lanes[k] = host_tag }
+    for lane in 0..byte_lanes {
+      if lane == heat.runners { break }
+      lanes[lane + hosts_ahead[heat.positions[lane]]] = heat.guests[lane]
+    }
+
+    var row = [u8(0); byte_lanes + 8]
+    for k in 0..byte_lanes + 8 { row[k] = lanes[k] }
+    hosts = masks.bitmask_x32(k => row[k] == host_tag) & low_bits(heat.runners + host_count)
+    for guest in max(from - heat.first, 0)..heat.count {
+      mask = hosts | masks.bitmask_x32(k => row[k] == u8(guest))
+      size = squeeze.compact_bytes(row, mask, edit packed[count * byte_lanes..])
+      duals[count].guest = low_bits(size)
+      count += 1
+    }
+  }
 
   // All are packed before any is read, since a load that spans fresh stores has to wait for them.
-  count = heat.first + heat.count - from
-  edit packed = @packed[..]
-  for index in 0..count {
-    tag = u8(from - heat.first + index)
-    mask = hosts | masks.bitmask_x64(k => lanes[k] == tag)
-    size = squeeze.compact_bytes(lanes, mask, edit packed[index * byte_lanes..])
-    duals[index].guest = low_bits(size)
-  }
-
   for index in 0..count {
     finishers = packed.chunk(index, byte_lanes)
     everyone = duals[index].guest
-    places = masks.bitmask_x64(k => finishers[k] == host_tag) & everyone
+    places = masks.bitmask_x32(k => finishers[k] == host_tag) & everyone
     duals[index] = Dual { host: places, guest: everyone ^ places }
   }
 
@@ -133,19 +134,4 @@ fn Heats.seat(edit self, host: SchoolId) {
   @host = host
 }
 
-inline fn low_bits(count: Size) -> u64 {
-  if count >= 64 { u64.max_value() } else { (u64(1) << count) - 1 }
-}
-
-// A complete team's places in a dual meet.
-pub data Placing { scorers: u64, displacers: u64, score: Size }
-
-pub inline fn Placing.of(places: u64, scorers: Size) -> Placing {
-  var rest = places, score: Size = scorers
-  for _ in 0..scorers {
-    score += masks.first_set_bit(rest)
-    rest = masks.clear_first_set_bit(rest)
-  }
-
-  Placing { scorers: places ^ rest, displacers: rest, score }
-}
+inline fn low_bits(count: Size) -> u32 { u32((u64(1) << count) - 1) }

@@ -5,8 +5,12 @@ import hint
 
 pub const snippet_size = 32
 
+// A block has room for any 15 pieces, so offsets in it need no guards.
+const block_size = 4096
+
 // `bytes` past `size` are scratch space. A page takes any amount, even once it's full.
 pub type Page { bytes: List<u8>, pub readonly size: Size = 0, pub readonly full_size: Size }
+  where size <= bytes.size
 
 pub fn Page.new(full_size: Size) -> Page {
   Page { bytes: List.filled(full_size + full_size / 8, u8(0)), full_size }
@@ -24,8 +28,10 @@ inline fn Page.make_room(edit self, more: Size) {
 }
 
 fn Page.grow(edit self, more: Size) {
+  claim @size == old @size and @size + more <= @bytes.size
+
   hint.no_inline()
-  @bytes.grow_to(@size + more + 4096, 0)
+  @bytes.grow_to(@size + more + block_size, 0)
 }
 
 pub inline fn Page.add(edit self, text: [u8]) {
@@ -35,24 +41,35 @@ pub inline fn Page.add(edit self, text: [u8]) {
   @size = at + text.size
 }
 
-// Adds the first `count` bytes of `snippet`.
-pub inline fn Page.add_first(edit self, snippet: [u8; snippet_size], count: Size) {
-  @make_room(snippet_size)
+// `fill` writes at the start of a block of scratch space, and returns how many bytes to keep.
+pub inline fn Page.add_block(edit self, fill: fn(edit [u8]) -> Size) {
+  @make_room(block_size)
   at = @size
-  @bytes[at..at + snippet_size].copy_from(snippet)
-  @size = at + count
+  @size = at + fill(edit @bytes[at..at + block_size])
 }
 
-// Adds the low `count` bytes of `word`, lowest first.
-pub inline fn Page.add_word(edit self, word: u64, count: Size) {
-  @make_room(8)
-  at = @size
-  @bytes.store_le64(at, word)
-  @size = at + count
+// Writes the first `count` bytes of `snippet` in a block, and returns where they end.
+pub inline fn put(edit block: [u8], at: Size, snippet: [u8; snippet_size], count: u8) -> Size {
+  block[at..at + snippet_size].copy_from(snippet)
+  at + count
 }
 
-// Changes a byte that's been added, or one in the scratch space that the last addition made.
-pub inline fn Page.replace(edit self, at: Size, byte: u8) { @bytes[at] = byte }
+// The same for the low bytes of a word.
+pub inline fn put_word(edit block: [u8], at: Size, bytes: u64, count: u8) -> Size {
+  block.store_le64(at, bytes)
+  at + count
+}
+
+// Up to 8 bytes, with the first one lowest.
+pub inline fn word(text: [u8]) -> u64 { text.load_le64_padded() }
+
+pub inline fn Page.add_first(edit self, snippet: [u8; snippet_size], count: u8) {
+  @add_block((edit block) => put(edit block, 0, snippet, count))
+}
+
+pub inline fn Page.add_word(edit self, bytes: u64, count: u8) {
+  @add_block((edit block) => put_word(edit block, 0, bytes, count))
+}
 
 pub fn Page.add_spaces(edit self, count: Size) {
   @make_room(count)
@@ -64,7 +81,7 @@ pub inline fn Page.add_number(edit self, number: Size) {
   if number >= four_digits.size { return @add_long_number(number) }
 
   count = digit_count(number)
-  @add_word(u64(four_digits[number]) >> (32 - 8 * count), count)
+  @add_word(u64(four_digits[number]) >> (32 - 8 * count), u8(count))
 }
 
 fn Page.add_long_number(edit self, number: Size) {

@@ -13,7 +13,7 @@ test "a page keeps all that's added, past its full size" (pieces: List<(Text, u8
   var page = Page(full_size), expected = List<u8>()
   for (text, count) in pieces {
     page.add(text)
-    page.add_first(snippet(text), min(text.size, snippet_size))
+    page.add_first(snippet(text), u8(min(text.size, snippet_size)))
     page.add_spaces(count)
     expected += concat([text.bytes, text.bytes.first_items(snippet_size), " ".repeat(count)])
   }

@@ -2,8 +2,9 @@
 import ./contests { Judge }
 import ./disqualification { WhatIf }
 import ./entries { DivisionId, Entries, SchoolId }
-import ./heats { Dual, Heats, most_guests }
+import ./heats { Dual, Heats, batch_size }
 import ./page { Page }
+import ./place_texts { PlaceTexts }
 import ./race { Race }
 import ./ranking { TieBreak }
 import ./report { Report }
@@ -29,7 +30,7 @@ type Step =
 pub type Printout {
   request: read Request,
   report: Report,
-  heats: Heats?,
+  heats: (Heats, PlaceTexts)?,
   judge: Judge,
   what_if: WhatIf,
   step: Step = :summary,
@@ -41,10 +42,18 @@ pub fn Printout.new(entries: Entries, race: Race, request: Request) -> Printout 
   Printout {
     request,
     report: Report(entries, race, request.rules.scorers, request.tie_breaks),
-    heats: Heats.of(entries, race, request.rules),
+    heats: heats_for(entries, race, request.rules),
     judge: Judge(request.rules, request.tie_breaks, race.order.size),
     what_if: WhatIf(entries, race),
   }
+}
+
+fn heats_for(entries: Entries, race: Race, rules: Rules) -> (Heats, PlaceTexts)? {
+  from race
+
+  heats = try Heats.of(entries, race, rules)
+  texts = PlaceTexts(rules.scorers, heats.longest)
+  (heats, texts)
 }
 
 pub fn Printout.is_finished(self) -> Bool { @step is :done and @overflow.is_empty() }
@@ -91,15 +100,11 @@ fn Printout.add_duals(edit self, edit out: Page, host: SchoolId, from: SchoolId)
   if host == @report.entries.schools.size { return :changes }
   if from == @report.entries.schools.size { return :duals(host + 1, host + 2) }
 
-  if edit @heats is some(heats) {
-    var duals = [Dual { host: 0, guest: 0 }; most_guests], guest = from, heat = heats.heat_of(from)
-    while guest < @report.entries.schools.size and not out.is_full() {
-      count = heats.score(host, heat, guest, edit duals)
-      @report.add_duals(edit out, host, guest, duals[..count])
-      (guest, heat) = (guest + count, heat + 1)
-    }
-
-    return :duals(host, guest)
+  if edit @heats is some((heats, texts)) {
+    var duals = [Dual { host: 0, guest: 0 }; batch_size]
+    count = heats.score(host, from, edit duals)
+    @report.add_duals(edit out, texts, host, from, duals[..count])
+    return :duals(host, from + count)
   }
 
   outcome = @judge.decide(:dual(host, from), @report.entries, @report.race.teams)

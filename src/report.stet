@@ -5,10 +5,11 @@ import unicode
 import ./contests { Contest, Judge, Outcome }
 import ./disqualification { Change, Mark }
 import ./entries { Entries, SchoolId, tidy }
-import ./heats { Dual, Placing }
-import ./page { Page, digit_count, snippet, snippet_size }
+import ./heats { Dual }
+import ./page { Page, digit_count, put, put_word, snippet, snippet_size, word }
+import ./place_texts { Piece, PlaceTexts, Placing, few_steps, look_up, most_steps }
 import ./race { Race }
-import ./ranking { TieBreak }
+import ./ranking { Standing, TieBreak }
 import ./roster { RunnerId }
 import ./scoring { Position, Scorers, TeamId }
 
@@ -20,8 +21,9 @@ pub type Report {
   labels: List<Label>,  // Each school's.
 }
 
-// The start of a school's name, with its whole size in bytes and its width in terminal columns.
-data Label { start: [u8; snippet_size], size: Size, width: Size }
+// The start of a school's name, its width in terminal columns, and how many more bytes it has.
+data Label { start: [u8; snippet_size], width: Size, extra: Difference }
+type Difference = Int where -(1 << 56) <= it <= 1 << 56
 
 pub fn Report.new(
   entries: Entries,
@@ -29,10 +31,9 @@ pub fn Report.new(
   scorers: Scorers,
   tie_breaks: [TieBreak],
 ) -> Report {
-  labels = entries.schools.map(school => Label {
-    start: snippet(school.name),
-    size: school.name.size,
-    width: unicode.display_width(school.name),
+  labels = entries.schools.map(school => {
+    width = unicode.display_width(school.name)
+    Label { start: snippet(school.name), width, extra: school.name.size - width }
   })
 
   Report { entries, race, scorers, tie_breaks, labels }
@@ -155,8 +156,7 @@ inline fn add_mark(edit out: Page, mark: Mark) {
 }
 
 // What follows a rank, by its last two digits.
-const rank_endings: List<u64> =
-  List.filled_by(100, rank => "{ordinal_suffix(rank)} with ".bytes.load_le64(0))
+const rank_endings: List<u64> = List.filled_by(100, rank => word("{ordinal_suffix(rank)} with "))
 
 fn ordinal_suffix(number: Int) -> Str {
   if 11 <= number % 100 <= 13 { return "th" }
@@ -201,11 +201,11 @@ inline fn Report.add_name(self, edit out: Page, school: SchoolId) {
 
 inline fn Report.add_padded_name(self, edit out: Page, school: SchoolId, width: Size) {
   label = @labels[school]
-  size = label.size + width - label.width
-  if size <= snippet_size { return out.add_first(label.start, size) }
+  size = width + label.extra
+  if size <= snippet_size { return out.add_first(label.start, u8(size)) }
 
   out.add(@entries.schools[school].name)
-  out.add_spaces(size - label.size)
+  out.add_spaces(width - label.width)
 }
 
 // The displacers' places go in parentheses.
@@ -237,6 +237,6 @@ const spaces = snippet("")
 
 // Adds a gap and a number that's aligned to the right.
 inline fn add_cell(edit out: Page, number: Size, width: Size) {
-  out.add_first(spaces, 2 + width - digit_count(number))
+  out.add_first(spaces, u8(2 + width - digit_count(number)))
   out.add_number(number)
 }

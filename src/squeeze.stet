@@ -93,30 +93,32 @@ fn make_shuffles() -> [[u32; row_lanes]; 256] {
   rows
 }
 
-pub const byte_lanes = 64
+pub const byte_lanes = 32
 
-// The same as `compact`, for 64 lanes of one byte. It takes no branches, and writes junk in up to
+// The same as `compact`, for 32 lanes of one byte. It takes no branches, and writes junk in up to
 // 16 bytes after the marked ones.
-pub inline fn compact_bytes(lanes: [u8; byte_lanes + 8], mask: u64, edit out: [u8]) -> Size {
+pub inline fn compact_bytes(lanes: [u8; byte_lanes + 8], mask: u32, edit out: [u8]) -> Size {
   require out.size >= byte_lanes + 8
 
   for row in 0..byte_lanes / row_lanes {
     start = row * row_lanes
     bits = (mask >> start) & 0xff
-    to = (mask & ((u64(1) << start) - 1)).count_ones()
+    to = (mask & ((u32(1) << start) - 1)).count_ones()
     var loaded = [u8(0); 16], packed = [u8(0); 16]
     for k in 0..16 { loaded[k] = lanes[start + k] }
-    for k in 0..16 { packed[k] = loaded[Int(byte_shuffles[Int(bits)][k] & 15)] }
+    for k in 0..16 { packed[k] = loaded[Int(byte_shuffles[Int(bits)][k])] }
     for k in 0..16 { out[to + k] = packed[k] }
   }
 
   mask.count_ones()
 }
 
+type ByteLane = u8 where it < 16
+
 const byte_shuffles = make_byte_shuffles()
 
-fn make_byte_shuffles() -> [[u8; 16]; 256] {
-  var rows = [[u8(0); 16]; 256]
+fn make_byte_shuffles() -> [[ByteLane; 16]; 256] {
+  var rows = [[ByteLane(0); 16]; 256]
   for bits in 0..256 {
     for k in 0..row_lanes { rows[bits][k] = u8(shuffles[bits][k]) }
   }

@@ -40,7 +40,7 @@ test "any mask is compacted" (words: List<u64>) {
   expect out[..count] == marked_lanes(lanes, mask)
 }
 
-test "any mask of a heat's bytes is compacted" (mask: u64, lanes: [u8; byte_lanes + 8]) {
+test "any mask of a heat's bytes is compacted" (mask: u32, lanes: [u8; byte_lanes + 8]) {
   var out = List.filled(byte_lanes + 8, u8(0))
   count = compact_bytes(lanes, mask, edit out)
   expect out[..count].map(lane => u32(lane))
