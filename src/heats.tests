@@ -12,15 +12,22 @@ fn check_duals(order: [Int], rules: Rules) {
     entry_file.parse("bib,name,school,division\n{rows.sorted_by(row => row.size).join("")}")
   finish = finish_file.parse(List.filled_by(order.size, bib => "{bib}\n").join(""), entry_list)
   var heats = Heats.of(entry_list, finish, rules) else panic("the teams should fit")
-  var scorer = Scorer(rules, order.size), duals = [Dual { host: 0, guest: 0 }; batch_size]
+  var scorer = Scorer(rules, order.size), duals = Duals {}
   for host, home in entry_list.schools {
-    for guest in host + 1..entry_list.schools.size {
-      expect heats.score(host, guest, edit duals) > 0
+    var first_guest = host + 1
+    while first_guest < entry_list.schools.size {
+      heats.score(host, first_guest, edit duals)
+      for index in 0..duals.count {
+        teams = [home.team, entry_list.schools[first_guest + index].team]
+        tallies = scorer.tally(finish.teams, teams).complete
+        for which, side in [duals.home, duals.away] {
+          tally = tallies.first_where(each_one => each_one.team == teams[which])
+          expect side.places[index] == (tally.map(found => as_bits(found.places)) else 0)
+          expect side.scores[index] == (tally?.score else 0)
+        }
+      }
 
-      tallies = scorer.tally(finish.teams, [home.team, entry_list.schools[guest].team]).complete
-      taken = [duals[0].host, duals[0].guest].filter(places => places != 0)
-      expect taken == tallies.map(tally => as_bits(tally.places))
-      expect (duals[0].host != 0) == tallies.any(tally => tally.team == home.team)
+      first_guest += duals.count
     }
   }
 }
@@ -37,4 +44,8 @@ test "two of the largest teams fill a heat" {
   rules = Rules { scorers: each(1, 14), displacers: 2 }
   check_duals(List.filled_by(99, at => at % 3), rules)
   check_duals(List.filled_by(99, at => at / 33), rules)
+}
+
+test "a host has more guests than fit in a batch" {
+  check_duals(List.filled_by(270, at => at * 7 % 135), Rules { scorers: 2, displacers: 0 })
 }

@@ -5,7 +5,7 @@ import hint
 
 pub const snippet_size = 32
 
-// A block has room for any 15 pieces, so offsets in it need no guards.
+// A block has room for any table of a dual meet, so offsets in it need no guards.
 const block_size = 4096
 
 // `bytes` past `size` are scratch space. A page takes any amount, even once it's full.
@@ -49,7 +49,7 @@ pub inline fn Page.add_block(edit self, fill: fn(edit [u8]) -> Size) {
 }
 
 // Writes the first `count` bytes of `snippet` in a block, and returns where they end.
-pub inline fn put(edit block: [u8], at: Size, snippet: [u8; snippet_size], count: u8) -> Size {
+pub inline fn put(edit block: [u8], at: Size, snippet: [u8; snippet_size], count: Size) -> Size {
   block[at..at + snippet_size].copy_from(snippet)
   at + count
 }

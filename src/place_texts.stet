@@ -1,6 +1,6 @@
-// The text and the score of any team's places in a dual meet, from tables. The places are taken a
-// few at a time, and each piece names the table for the next, which depends on the runners so far.
-import ./page { snippet, snippet_size }
+// The text of any team's places in a dual meet, from tables. The places are taken a few at a time,
+// and the number of earlier ones picks the table, since it says where the parentheses go.
+import ./page { put, snippet, snippet_size }
 
 const step_bits = 7
 const table_size = 1 << step_bits
@@ -9,26 +9,22 @@ const table_size = 1 << step_bits
 pub const few_steps = 2
 pub const most_steps = 5
 
-pub data Piece { text: [u8; snippet_size], size: u8, score: u8, next: u16 }
+// The last byte holds the size of the text.
+pub type Piece = [u8; snippet_size]
+const size_at = snippet_size - 1
 
 pub type PlaceTexts { pub readonly steps: Size, pub readonly pieces: List<Piece> }
 
 // `longest` is the most places that any team takes.
 pub fn PlaceTexts.new(scorers: Int, longest: Size) -> PlaceTexts {
   steps = if 2 * longest <= few_steps * step_bits { few_steps } else { most_steps }
-
-  // Every count past the scorers shares a table, since the parenthesis is already open.
-  counts = min(scorers, longest) + 2
-  var pieces = List<Piece>()
-  pieces.reserve_exact((1 + (steps - 1) * counts) * table_size)
+  var pieces = List.filled((1 + (longest + 1) * (steps - 1)) * table_size, snippet(""))
   for step in 0..steps {
-    for earlier in 0..(if step == 0 { 1 } else { counts }) {
-      start = pieces.size
-      add_table(edit pieces, step * step_bits + 1, earlier, scorers)
-      for bits, edit piece in pieces[start..] {
-        count = earlier + bits.count_ones()
-        piece.next = u16((1 + step * counts + min(count, counts - 1)) * table_size)
-        if step == steps - 1 and count > scorers { piece.push(')') }
+    for earlier in 0..=min(longest, step * step_bits) {
+      edit pieces_now = pieces.chunk(table_number(steps, step, earlier), table_size)
+      fill_table(edit pieces_now, step * step_bits + 1, scorers - earlier)
+      for bits, edit piece in pieces_now {
+        if step == steps - 1 and earlier + bits.count_ones() > scorers { push(edit piece, ')') }
       }
     }
   }
@@ -36,42 +32,40 @@ pub fn PlaceTexts.new(scorers: Int, longest: Size) -> PlaceTexts {
   PlaceTexts { steps, pieces }
 }
 
-// Adds a piece for each set of places from `first_place`, for a team that has `earlier` places.
-// Each is an earlier piece with one more place.
-fn add_table(edit pieces: List<Piece>, first_place: Size, earlier: Size, scorers: Int) {
-  start = pieces.size
-  pieces.push(Piece { text: snippet(""), size: 0, score: 0, next: 0 })
+inline fn table_number(steps: Size, step: Size, earlier: Size) -> Size {
+  earlier * (steps - 1) + step
+}
+
+// Makes a piece for each set of places from `first_place`, by adding a place to an earlier piece.
+fn fill_table(edit pieces: [Piece], first_place: Size, scorers_left: Int) {
+  pieces[0][size_at] = 0
   for bit in 0..step_bits {
     place = first_place + bit
     for lower in 0..1 << bit {
-      pieces.push(pieces[start + lower])
-      edit piece = pieces[pieces.size - 1]
-      nth = earlier + lower.count_ones()
-      piece.push(' ')
-      if nth == scorers { piece.push('(') }
-      if place >= 10 { piece.push(u8(place / 10) + '0') }
-      piece.push(u8(place % 10) + '0')
-      if nth < scorers { piece.score += u8(place) }
+      pieces[(1 << bit) + lower] = pieces[lower]
+      edit piece = pieces[(1 << bit) + lower]
+      push(edit piece, ' ')
+      if lower.count_ones() == scorers_left { push(edit piece, '(') }
+      if place >= 10 { push(edit piece, u8(place / 10) + '0') }
+      push(edit piece, u8(place % 10) + '0')
     }
   }
 }
 
-fn Piece.push(edit self, byte: u8) {
-  @text[@size] = byte
-  @size += 1
+inline fn push(edit piece: Piece, byte: u8) {
+  piece[piece[size_at]] = byte
+  piece[size_at] += 1
 }
 
-// A team's score, and the indexes of the pieces that spell its places.
-pub data Placing<n> { score: Size, pieces: [u32; n] }
-
-// `n` has to be `steps`.
-pub inline fn look_up<n>(pieces: [Piece], places: u32) -> Placing<n> {
-  var indexes = [u32(0); n], table: u16 = 0, score = 0
+// Writes a team's places in a page's block, and returns where they end. `n` has to be `steps`.
+pub inline fn put_places<n>(edit block: [u8], start: Size, pieces: [Piece], places: u32) -> Size {
+  var at = start
   for step in 0..n {
-    indexes[step] = u32(table) + ((places >> (step * step_bits)) & (table_size - 1))
-    score += pieces[indexes[step]].score
-    table = pieces[indexes[step]].next
+    earlier = (places & ((u32(1) << (step * step_bits)) - 1)).count_ones()
+    index = table_number(n, step, earlier) * table_size
+      + ((places >> (step * step_bits)) & (table_size - 1))
+    at = put(edit block, at, pieces[index], pieces[index][size_at])
   }
 
-  Placing { score, pieces: indexes }
+  at
 }

@@ -4,11 +4,9 @@ fn check_places<n>(texts: PlaceTexts, bits: u32, scorers: Int) {
   var expected = words.first_items(scorers).map(word => " {word}").join("")
   if places.size > scorers { expected += " ({words[scorers..].join(" ")})" }
 
-  placing = look_up<n>(texts.pieces, bits)
-  pieces = placing.pieces.map(index => texts.pieces[index])
-  expect texts.steps == n
-  expect pieces.flat_map(piece => piece.text[..piece.size].list()) == expected.bytes
-  expect placing.score == places.first_items(scorers).sum()
+  var block = [u8(0); 512]
+  end = put_places<n>(edit block, 0, texts.pieces, bits)
+  expect texts.steps == n and block[..end] == expected.bytes
 }
 
 test "every set of places under the usual rules" {
@@ -21,5 +19,8 @@ test "every set of places under the usual rules" {
 test "any places of a large team" (sets: List<u32>, number: u8) {
   scorers = 1 + number % 16
   texts = PlaceTexts(scorers, 16)
-  for bits in sets + [0xffff_0000] { check_places<most_steps>(texts, bits, scorers) }
+  for bits in sets + [0xffff_0000] {
+    // No team has more than half of a heat's places.
+    check_places<most_steps>(texts, if bits.count_ones() <= 16 { bits } else { ~bits }, scorers)
+  }
 }

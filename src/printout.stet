@@ -2,7 +2,7 @@
 import ./contests { Judge }
 import ./disqualification { WhatIf }
 import ./entries { DivisionId, Entries, SchoolId }
-import ./heats { Dual, Heats, batch_size }
+import ./heats { Duals, Heats }
 import ./page { Page }
 import ./place_texts { PlaceTexts }
 import ./race { Race }
@@ -31,6 +31,7 @@ pub type Printout {
   request: read Request,
   report: Report,
   heats: (Heats, PlaceTexts)?,
+  duals: Duals = Duals {},
   judge: Judge,
   what_if: WhatIf,
   step: Step = :summary,
@@ -101,10 +102,9 @@ fn Printout.add_duals(edit self, edit out: Page, host: SchoolId, from: SchoolId)
   if from == @report.entries.schools.size { return :duals(host + 1, host + 2) }
 
   if edit @heats is some((heats, texts)) {
-    var duals = [Dual { host: 0, guest: 0 }; batch_size]
-    count = heats.score(host, from, edit duals)
-    @report.add_duals(edit out, texts, host, from, duals[..count])
-    return :duals(host, from + count)
+    heats.score(host, from, edit @duals)
+    @report.add_duals(edit out, texts, @duals)
+    return :duals(host, from + @duals.count)
   }
 
   outcome = @judge.decide(:dual(host, from), @report.entries, @report.race.teams)

@@ -5,9 +5,9 @@ import unicode
 import ./contests { Contest, Judge, Outcome }
 import ./disqualification { Change, Mark }
 import ./entries { Entries, SchoolId, tidy }
-import ./heats { Dual }
+import ./heats { Duals }
 import ./page { Page, digit_count, put, put_word, snippet, snippet_size, word }
-import ./place_texts { Piece, PlaceTexts, Placing, few_steps, look_up, most_steps }
+import ./place_texts { Piece, PlaceTexts, few_steps, most_steps, put_places }
 import ./race { Race }
 import ./ranking { Standing, TieBreak }
 import ./roster { RunnerId }
@@ -18,12 +18,21 @@ pub type Report {
   pub readonly race: read Race,
   scorers: Scorers,
   tie_breaks: [TieBreak],
-  labels: List<Label>,  // Each school's.
+  name_widths: List<Size>,  // Each school's, in terminal columns.
+  labels: List<Label>,
 }
 
-// The start of a school's name, its width in terminal columns, and how many more bytes it has.
-data Label { start: [u8; snippet_size], width: Size, extra: Difference }
-type Difference = Int where -(1 << 56) <= it <= 1 << 56
+// A school's name as a snippet, with its width in terminal columns and the number of bytes that it
+// has beyond those. If the name doesn't fit, that number is too large for any snippet.
+data Label { start: [u8; snippet_size], width: u8, extra: u8 }
+
+fn label_of(name: Str, width: Size) -> Label {
+  if width <= name.size <= snippet_size {
+    Label { start: snippet(name), width: u8(width), extra: u8(name.size - width) }
+  } else {
+    Label { start: snippet(""), width: 0, extra: snippet_size + 1 }
+  }
+}
 
 pub fn Report.new(
   entries: Entries,
@@ -31,12 +40,10 @@ pub fn Report.new(
   scorers: Scorers,
   tie_breaks: [TieBreak],
 ) -> Report {
-  labels = entries.schools.map(school => {
-    width = unicode.display_width(school.name)
-    Label { start: snippet(school.name), width, extra: school.name.size - width }
-  })
-
-  Report { entries, race, scorers, tie_breaks, labels }
+  name_widths = entries.schools.map(school => Size(unicode.display_width(school.name)))
+  labels =
+    List.filled_by(name_widths.size, id => label_of(entries.schools[id].name, name_widths[id]))
+  Report { entries, race, scorers, tie_breaks, name_widths, labels }
 }
 
 // Says what was read and which rules apply, so that the official can spot a wrong file or option.
@@ -193,10 +200,10 @@ inline fn Report.add_title(self, edit out: Page, contest: Contest) {
 }
 
 inline fn Report.school_of(self, team: TeamId) -> SchoolId { @entries.teams[team].school }
-inline fn Report.name_width(self, team: TeamId) -> Size { @labels[@school_of(team)].width }
+inline fn Report.name_width(self, team: TeamId) -> Size { @name_widths[@school_of(team)] }
 
 inline fn Report.add_name(self, edit out: Page, school: SchoolId) {
-  @add_padded_name(edit out, school, @labels[school].width)
+  @add_padded_name(edit out, school, @name_widths[school])
 }
 
 inline fn Report.add_padded_name(self, edit out: Page, school: SchoolId, width: Size) {
@@ -205,7 +212,7 @@ inline fn Report.add_padded_name(self, edit out: Page, school: SchoolId, width: 
   if size <= snippet_size { return out.add_first(label.start, u8(size)) }
 
   out.add(@entries.schools[school].name)
-  out.add_spaces(width - label.width)
+  out.add_spaces(width - @name_widths[school])
 }
 
 // The displacers' places go in parentheses.

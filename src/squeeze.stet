@@ -106,19 +106,17 @@ pub inline fn compact_bytes(lanes: [u8; byte_lanes + 8], mask: u32, edit out: [u
     to = (mask & ((u32(1) << start) - 1)).count_ones()
     var loaded = [u8(0); 16], packed = [u8(0); 16]
     for k in 0..16 { loaded[k] = lanes[start + k] }
-    for k in 0..16 { packed[k] = loaded[Int(byte_shuffles[Int(bits)][k])] }
+    for k in 0..16 { packed[k] = loaded[Int(byte_shuffles[Int(bits)][k] & 15)] }
     for k in 0..16 { out[to + k] = packed[k] }
   }
 
   mask.count_ones()
 }
 
-type ByteLane = u8 where it < 16
-
 const byte_shuffles = make_byte_shuffles()
 
-fn make_byte_shuffles() -> [[ByteLane; 16]; 256] {
-  var rows = [[ByteLane(0); 16]; 256]
+fn make_byte_shuffles() -> [[u8; 16]; 256] {
+  var rows = [[u8(0); 16]; 256]
   for bits in 0..256 {
     for k in 0..row_lanes { rows[bits][k] = u8(shuffles[bits][k]) }
   }
