@@ -1,7 +1,8 @@
 // Finds the results that would change if some runners were disqualified.
-import ./contests { Contest, Judge, Outcome }
-import ./entries { Entries }
+import ./contests { Judge, Outcome }
+import ./entries { DivisionId, Entries, SchoolId }
 import ./race { Race }
+import ./ranking { Standing, TieBreak }
 import ./scoring { Finishers, Position, Rules, TeamId }
 
 // A team's result in one contest.
@@ -16,52 +17,146 @@ pub fn Change.moves_team(self) -> Bool {
   after.rank != @before.rank or after.is_tied != @before.is_tied
 }
 
+// A complete team, with and without its `nth` finisher. Both lists stop once they have all the
+// deciders. The other runners keep their positions, since only their order matters.
+pub data Removal {
+  team: TeamId,
+  nth: Size,
+  before: [Position],
+  after: List<Position>,
+  leaves_short: Bool,
+}
+
+// Returns none if the team keeps all of its deciders, since no result can change then.
+pub fn Removal.of(team: TeamId, position: Position, teams: [Finishers], rules: Rules) -> Removal? {
+  from teams
+
+  deciders = rules.deciders(teams[team])
+  nth = try deciders.find(position)
+  before = teams[team].first_items(deciders.size + 1)
+  var after = before.list()
+  after.remove(nth)
+  leaves_short = after.size < rules.scorers
+  Removal { team, nth, before, after, leaves_short }
+}
+
+pub fn Removal.finishers_after(self, team: TeamId, teams: [Finishers]) -> [Position] {
+  if team == @team { @after[..] } else { teams[team][..] }
+}
+
+// The race without several runners.
 pub type WhatIf {
   entries: read Entries,
   race: read Race,
-  teams: List<Finishers>,       // A working copy of the race's teams.
-  weakened: List<TeamId> = [],  // Those that differ from the race's.
+  weakened: Map<TeamId, Finishers>,          // The teams that lose a decider, as they're left.
+  pub readonly divisions: List<DivisionId>,  // Those of these teams, in order.
+  schools: List<SchoolId>,                   // Likewise for the teams that are whole schools.
 }
 
-pub fn WhatIf.new(entries: Entries, race: Race) -> WhatIf {
-  WhatIf { entries, race, teams: race.teams }
-}
+pub fn WhatIf.new(entries: Entries, race: Race, rules: Rules, disqualified: [Position]) -> WhatIf {
+  from entries, race
 
-// Visits each contest in which a rank or a score would change without these runners.
-pub fn WhatIf.each_change<E>(
-  edit self,
-  disqualified: [Position],
-  edit judge: Judge,
-  visit: fn(Contest, [Change]) fails E,
-) {
-  @remove_runners(disqualified, judge.scorer.rules)
-  contests.each_contest_of(@entries, @weakened, contest => {
-    before = judge.decide(contest, @entries, @race.teams)
-    changes = compare(before, judge.decide(contest, @entries, @teams))
-    if not changes.is_empty() { visit(contest, changes) }
-  })
-}
-
-// Undoes the last disqualification, and applies this one. The other runners keep their positions,
-// since the gaps are squeezed out with everyone else who doesn't count.
-fn WhatIf.remove_runners(edit self, disqualified: [Position], rules: Rules) {
-  for team in @weakened { @teams[team] = @race.teams[team] }
-  @weakened.clear()
-
-  // A team that keeps all of its deciders can't change a result, so it's left alone.
+  var weakened = Map<TeamId, Finishers>()
   for position in disqualified {
-    for team in @entries.squad_of(@race.order[position]).teams {
-      if rules.deciders(@race.teams[team]).has(position) { @weakened.push_unique(team) }
+    for team in entries.squad_of(race.order[position]).teams {
+      if weakened.has(team) or not rules.deciders(race.teams[team]).has(position) { continue }
+      weakened[team] = race.teams[team].filter(other => not disqualified.has(other))
     }
   }
 
-  for team in @weakened {
-    @teams[team].retain(position => not disqualified.has(position))
+  teams = weakened.keys().map(team => entries.teams[team])
+  var divisions = teams.filter_map(team => team.division).sorted()
+  divisions.dedup()
+  schools = teams.filter(team => team.division is none).map(team => team.school).sorted()
+  WhatIf { entries, race, weakened, divisions, schools }
+}
+
+// Returns the first guest from `from` on whose meet with the host has a weakened school in it.
+pub fn WhatIf.next_guest(self, host: SchoolId, from: SchoolId) -> SchoolId? {
+  if @next_weakened(host) == host and from < @entries.schools.size { return from }
+  @next_weakened(from)
+}
+
+fn WhatIf.next_weakened(self, from: SchoolId) -> SchoolId? {
+  @schools.get(@schools.partition_point(school => school < from))
+}
+
+fn WhatIf.finishers(self, team: TeamId) -> [Position] {
+  if @weakened.get(team) is some(finishers) { finishers[..] } else { @race.teams[team][..] }
+}
+
+pub fn WhatIf.division_changes(self, division: DivisionId, edit judge: Judge) -> List<Change> {
+  entrants = @entries.divisions[division].teams[..]
+  before = judge.decide(@race.teams, entrants)
+
+  // The teams that are left are numbered from 0, and get their ids back afterward.
+  left = entrants.map(team => judge.scorer.rules.deciders(@finishers(team)).list())
+  var after = judge.decide(left, List.filled_by(left.size, index => TeamId(index)))
+  for edit tally in after.complete { tally.team = entrants[tally.team] }
+  compare(before, after)
+}
+
+pub fn WhatIf.dual_changes(self, first: SchoolId, second: SchoolId, judge: Judge) -> List<Change> {
+  teams = [@entries.schools[first].team, @entries.schools[second].team]
+  dual_changes(teams, @race, [@finishers(teams[0]), @finishers(teams[1])], judge)
+}
+
+// Lists the teams of a dual meet whose results differ if they're left with the finishers in `left`.
+pub fn dual_changes(
+  teams: [TeamId; 2],
+  race: Race,
+  left: [[Position]; 2],
+  judge: Judge,
+) -> List<Change> {
+  (rules, tie_breaks) = (judge.scorer.rules, judge.tie_breaks[..])
+  before = dual_marks(race.teams[teams[0]], race.teams[teams[1]], rules, tie_breaks)
+  after = dual_marks(left[0], left[1], rules, tie_breaks)
+
+  var changes = List<Change>()
+  winner = Int(before[0]?.rank == 2)
+  for side in [winner, 1 - winner] {
+    if before[side] is some(mark) and after[side] != mark {
+      changes.push(Change { team: teams[side], before: mark, after: after[side] })
+    }
   }
+
+  changes
+}
+
+fn dual_marks(
+  first: [Position],
+  second: [Position],
+  rules: Rules,
+  tie_breaks: [TieBreak],
+) -> [Mark?; 2] {
+  (home, away) = (rules.placed(first), rules.placed(second))
+  scores = (score_against(home, away, rules), score_against(away, home, rules))
+  if home.is_empty() or away.is_empty() { return [alone(scores.0), alone(scores.1)] }
+
+  standing = ranking.compare(scores, first, second, rules.scorers, tie_breaks)
+  [mark_for(standing, scores.0), mark_for(standing.opposite(), scores.1)]
+}
+
+fn alone(score: Int) -> Mark? {
+  if score == 0 { none } else { mark_for(:ahead, score) }
+}
+
+pub fn mark_for(standing: Standing, score: Int) -> Mark {
+  Mark { rank: 1 + Int(standing is :behind), is_tied: standing is :level, score }
+}
+
+// A scorer's place is one more than the number of runners ahead. A short team gets 0.
+fn score_against(placed: [Position], opponents: [Position], rules: Rules) -> Int {
+  var score = 0
+  for nth, position in placed.first_items(rules.scorers) {
+    score += 1 + nth + opponents.partition_point(opponent => opponent < position)
+  }
+
+  score
 }
 
 // Lists the teams whose results differ, in their order before the disqualification.
-fn compare(before: Outcome, after: Outcome) -> List<Change> {
+pub fn compare(before: Outcome, after: Outcome) -> List<Change> {
   (old_marks, new_marks) = (marks(before), marks(after))
 
   // Losing a runner can't complete a team, so `after` has some of `before`'s teams, in the same
@@ -81,7 +176,7 @@ fn compare(before: Outcome, after: Outcome) -> List<Change> {
   changes
 }
 
-fn marks(outcome: Outcome) -> List<Mark> {
+pub fn marks(outcome: Outcome) -> List<Mark> {
   var holders = List.filled(outcome.ranks.size + 1, 0)
   for rank in outcome.ranks { holders[rank] += 1 }
 

@@ -1,11 +1,11 @@
 // Words the dual meets that heats have scored. They're nearly all of the output.
 part of report
 
-pub fn Report.add_duals(self, edit out: Page, texts: PlaceTexts, duals: Duals) {
-  if texts.steps == few_steps {
-    @add_each_dual<few_steps>(edit out, texts.pieces, duals)
+fn Report.add_duals(self, edit out: Page, duals: Duals) {
+  if @place_texts.steps == few_steps {
+    @add_each_dual<few_steps>(edit out, @place_texts.pieces, duals)
   } else {
-    @add_each_dual<most_steps>(edit out, texts.pieces, duals)
+    @add_each_dual<most_steps>(edit out, @place_texts.pieces, duals)
   }
 }
 
@@ -87,7 +87,7 @@ simd fn Report.add_any_dual<n>(self, edit out: Page, pieces: [Piece], duals: Dua
   scores = [duals.home.scores[index], duals.away.scores[index]]
   (home, away) = (@finishers(schools[0]), @finishers(schools[1]))
   standing: Standing = if places[0] != 0 and places[1] != 0 {
-    ranking.compare((scores[0], scores[1]), home, away, @scorers, @tie_breaks)
+    ranking.compare((scores[0], scores[1]), home, away, @scorers, @request.tie_breaks)
   } else if places[1] != 0 {
     :behind
   } else {

@@ -10,7 +10,8 @@ import ./scoring { TeamId }
 pub type SchoolId = Size
 pub type DivisionId = Size
 
-// The runners who are in just the same teams. Unattached ones have no school, and are in no team.
+// The runners who are in just the same teams. Those are in the order that their contests are
+// printed. Unattached runners have no school, and are in no team.
 pub data Squad { school: SchoolId?, teams: List<TeamId> }
 
 // A team with no division is the whole school.
@@ -183,12 +184,14 @@ fn Builder.add_squad(edit self, school_name: Str, division_names: Str) {
   if not trim(school_name).is_empty() {
     school = @school_named(tidy(school_name))
     squad.school = school
-    squad.teams.push(@entries.schools[school].team)
     for division_name in division_names.split(';') {
       if trim(division_name).is_empty() { continue }
       division = @division_named(tidy(division_name))
       squad.teams.push_unique(@division_team(school, division))
     }
+
+    squad.teams.sort_by(team => @entries.teams[team].division else 0)
+    squad.teams.push(@entries.schools[school].team)
   }
 
   @entries.squads.push(squad)

@@ -9,7 +9,7 @@ fn Entries.runners(self) -> List<Runner> {
       bib: tidy(@roster.bib(id)),
       name: tidy(@roster.name(id)),
       school: @squad_of(id).school.map(school => @schools[school].name),
-      teams: @squad_of(id).teams,
+      teams: @squad_of(id).teams.sorted(),
     }
   })
 }
@@ -27,6 +27,10 @@ test "a school has a team of its own, and one in each of its divisions" {
   expect school_names(entries, entries.divisions[1].teams) == ["Oak", "Elm"]
   expect entries.runners().map(runner => runner.teams) == [[0, 1, 2], [3, 4], [0]]
   expect entries.roster.find("2") == 1 and entries.roster.find("02") is none
+}
+
+test "a runner's teams are in the order of their contests" {
+  expect with_header("1,Ann,Oak,A;B\n2,Bo,Elm,B;A\n").squad_of(1).teams == [5, 4, 3]
 }
 
 test "case and spacing don't split a school or a division" {
@@ -90,7 +94,8 @@ fn expect_same_as_plain(text: Str) {
   }
 
   entries = parse(text)
-  expect entries.runners() == expected.runners
+  expect entries.runners()
+    == expected.runners.map(runner => Runner { ..runner, teams: runner.teams.sorted() })
   expect entries.schools.map(school => school.team) == expected.schools
   expect entries.teams.map(team => (entries.schools[team.school].name, team.division))
     == expected.teams.map(team => (team.school, team.division))

@@ -2,9 +2,10 @@
 import cli
 import io
 import system
+import ./agenda { Request }
 import ./entries { BadLine, Entries }
 import ./page { Page }
-import ./printout { Printout, Request }
+import ./printout { Printout }
 import ./race { Race }
 import ./ranking { TieBreak }
 import ./scoring { Displacers, Position, Rules, Scorers }

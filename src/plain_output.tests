@@ -1,8 +1,8 @@
 // The plain way to make the output, which the tests compare the program's with. It tallies and
 // ranks every contest from scratch, and does so twice to see what a disqualification changes.
 import unicode
+import ./agenda { Request }
 import ./plain_input { DivisionId, Entries, Race, Runner }
-import ./printout { Request }
 import ./ranking { TieBreak }
 import ./scoring { Finishers, Position, Rules, Scorer, Scorers, ShortTeam, Tally, TeamId }
 

@@ -3,6 +3,8 @@ import sim
 import ./entries as entry_file
 import ./plain_output
 import ./race as finish_file
+import ./ranking { TieBreak }
+import ./scoring { Position, Rules }
 
 fn printed(entries_text: Str, finish_text: Str, request: Request, page_size: Size) -> Text {
   entry_list = entry_file.parse(entries_text)

@@ -90,6 +90,8 @@ fn rank_by(keys: [(Int, Int)]) -> List<Int> {
 // How a team stands against one other.
 pub type Standing = ahead | level | behind
 
+pub fn Standing.opposite(self) -> Standing { Standing.all[2 - Int(self)] }
+
 // Ranks just two complete teams, as `rank` would, from their scores and their finishers.
 pub inline fn compare(
   scores: (Int, Int),

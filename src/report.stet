@@ -1,23 +1,25 @@
-// Words the results. Each public function adds whole lines to a page.
+// Words the results. Each item adds whole lines to a page.
 part dual_tables
 
 import unicode
-import ./contests { Contest, Judge, Outcome }
+import ./agenda { Item, Request }
+import ./contests { Contest, Outcome }
 import ./disqualification { Change, Mark }
 import ./entries { Entries, SchoolId, tidy }
 import ./heats { Duals }
 import ./page { Page, digit_count, put, put_word, snippet, snippet_size, word }
 import ./place_texts { Piece, PlaceTexts, few_steps, most_steps, put_places }
 import ./race { Race }
-import ./ranking { Standing, TieBreak }
+import ./ranking { Standing }
 import ./roster { RunnerId }
 import ./scoring { Position, Scorers, TeamId }
 
 pub type Report {
-  pub readonly entries: read Entries,
-  pub readonly race: read Race,
+  entries: read Entries,
+  race: read Race,
+  request: read Request,
   scorers: Scorers,
-  tie_breaks: [TieBreak],
+  place_texts: PlaceTexts,
   name_widths: List<Size>,  // Each school's, in terminal columns.
   labels: List<Label>,
 }
@@ -34,23 +36,33 @@ fn label_of(name: Str, width: Size) -> Label {
   }
 }
 
-pub fn Report.new(
-  entries: Entries,
-  race: Race,
-  scorers: Scorers,
-  tie_breaks: [TieBreak],
-) -> Report {
+// `longest` is the most places that any team takes in a heat.
+pub fn Report.new(entries: Entries, race: Race, request: Request, longest: Size) -> Report {
   name_widths = entries.schools.map(school => Size(unicode.display_width(school.name)))
   labels =
     List.filled_by(name_widths.size, id => label_of(entries.schools[id].name, name_widths[id]))
-  Report { entries, race, scorers, tie_breaks, name_widths, labels }
+  scorers = request.rules.scorers
+  place_texts = PlaceTexts(scorers, longest)
+  Report { entries, race, request, scorers, place_texts, name_widths, labels }
+}
+
+pub fn Report.add(self, edit out: Page, item: Item) {
+  match item {
+    :summary => @add_summary(edit out)
+    :outcome(contest, outcome) => @add_outcome(edit out, contest, outcome)
+    :duals(duals) => @add_duals(edit out, duals)
+    :disqualified(positions) => @add_disqualified(edit out, positions)
+    :changes(contest, changes) => @add_changes(edit out, contest, changes)
+    :no_changes => out.add("  No result changes.\n")
+    :decisive_count(decisive) => @add_decisive_count(edit out, decisive)
+  }
 }
 
 // Says what was read and which rules apply, so that the official can spot a wrong file or option.
-pub fn Report.add_summary(self, edit out: Page, judge: Judge) {
-  rules = judge.scorer.rules
+fn Report.add_summary(self, edit out: Page) {
+  rules = @request.rules
   unattached = @race.order.count(runner => @entries.squad_of(runner).school is none)
-  tie_breaks = judge.tie_breaks.map(tie_break => "{tie_break.label}").join(", then ")
+  tie_breaks = @request.tie_breaks.map(tie_break => "{tie_break.label}").join(", then ")
 
   out.add("Finishers: {@race.order.size} of {@entries.roster.count()} entered")
   if unattached > 0 { out.add(", including {unattached} unattached") }
@@ -59,7 +71,7 @@ pub fn Report.add_summary(self, edit out: Page, judge: Judge) {
 }
 
 // Adds a contest's table: the ranked teams, best first, and then the short ones.
-pub simd fn Report.add_outcome(self, edit out: Page, contest: Contest, outcome: Outcome) {
+simd fn Report.add_outcome(self, edit out: Page, contest: Contest, outcome: Outcome) {
   out.add("\n")
   @add_title(edit out, contest)
   out.add("\n")
@@ -104,7 +116,7 @@ inline fn Report.add_no_score(self, edit out: Page, finishers: Size) {
 }
 
 // Introduces the changes that would follow if these runners were disqualified together.
-pub fn Report.add_disqualified(self, edit out: Page, positions: [Position]) {
+fn Report.add_disqualified(self, edit out: Page, positions: [Position]) {
   out.add("\nIf ")
   for index, position in positions {
     if index > 0 { out.add(" and ") }
@@ -128,7 +140,7 @@ fn Report.add_runner(self, edit out: Page, runner: RunnerId) {
   out.add(")")
 }
 
-pub simd fn Report.add_changes(self, edit out: Page, contest: Contest, changes: [Change]) {
+simd fn Report.add_changes(self, edit out: Page, contest: Contest, changes: [Change]) {
   out.add("  ")
   @add_title(edit out, contest)
   if changes.any(change => change.moves_team()) {
@@ -150,7 +162,7 @@ pub simd fn Report.add_changes(self, edit out: Page, contest: Contest, changes: 
   }
 }
 
-pub fn Report.add_decisive_count(self, edit out: Page, decisive: Size) {
+fn Report.add_decisive_count(self, edit out: Page, decisive: Size) {
   out.add("\nFinishers whose disqualification would change a ranking: ")
   out.add("{decisive} of {@race.order.size}\n")
 }
