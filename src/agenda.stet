@@ -3,6 +3,7 @@ import ./contests { Contest, Judge, Outcome }
 import ./disqualification { Change, Removal, WhatIf }
 import ./entries { DivisionId, Entries, SchoolId }
 import ./heats { Duals, Heats }
+import ./opponents { Opponents, Upset }
 import ./race { Race }
 import ./ranking { TieBreak }
 import ./scoring { Position, Rules }
@@ -22,6 +23,7 @@ pub type Item =
   | duals(Box<Duals>)
   | disqualified(List<Position>)
   | changes(Contest, List<Change>)
+  | upsets(SchoolId, List<Upset>)
   | no_changes
   | decisive_count(Size)
 
@@ -40,6 +42,7 @@ pub type Agenda {
   request: read Request,
   judge: Judge,
   pub readonly heats: Heats?,
+  opponents: Opponents?,
   what_if: WhatIf,
   reranker: Reranker,
   standings: List<Standings> = [],  // Each division's, if each finisher is to be tried.
@@ -49,12 +52,20 @@ pub type Agenda {
 }
 
 pub fn Agenda.new(entries: Entries, race: Race, request: Request) -> Agenda {
+  heats = Heats.of(entries, race, request.rules)
+  opponents = if request.tries_each and heats?.longest is some(longest) {
+    Opponents.of(entries, race, request.rules, request.tie_breaks, longest)
+  } else {
+    none
+  }
+
   Agenda {
     entries,
     race,
     request,
     judge: Judge(request.rules, request.tie_breaks, race.order.size),
-    heats: Heats.of(entries, race, request.rules),
+    heats,
+    opponents,
     what_if: WhatIf(entries, race, request.rules, request.disqualified),
     reranker: Reranker(race.teams, request.rules, request.tie_breaks),
   }
@@ -175,6 +186,12 @@ fn Agenda.try_finisher(edit self, index: Size, edit items: List<Item>) -> Step {
 
 fn Agenda.try_duals(edit self, removal: Removal, edit items: List<Item>) {
   school = @entries.teams[removal.team].school
+  if @opponents is some(opponents) {
+    upsets = opponents.upsets(school, removal)
+    if not upsets.is_empty() { items.push(:upsets(school, upsets)) }
+    return
+  }
+
   for opponent in 0..@entries.schools.size {
     if opponent == school { continue }
 

@@ -54,6 +54,19 @@ pub inline fn put(edit block: [u8], at: Size, snippet: [u8; snippet_size], count
   at + count
 }
 
+// A short text with its size.
+pub data Sized { text: [u8; snippet_size], size: u8 }
+
+pub fn sized(text: [u8]) -> Sized {
+  require text.size <= snippet_size
+
+  Sized { text: snippet(text), size: u8(text.size) }
+}
+
+pub inline fn put_sized(edit block: [u8], at: Size, piece: Sized) -> Size {
+  put(edit block, at, piece.text, piece.size)
+}
+
 // The same for the low bytes of a word.
 pub inline fn put_word(edit block: [u8], at: Size, bytes: u64, count: u8) -> Size {
   block.store_le64(at, bytes)

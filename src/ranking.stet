@@ -101,7 +101,7 @@ pub inline fn compare(
   tie_breaks: [TieBreak],
 ) -> Standing {
   if scores.0 == scores.1 { return break_tie(first, second, scorers, tie_breaks) }
-  if scores.0 < scores.1 { :ahead } else { :behind }
+  Standing.all[2 * Int(scores.0 > scores.1)]  // A branch would often be mispredicted.
 }
 
 // Places are in the order of positions, so once the scores are equal, no rule needs the places.

@@ -1,13 +1,14 @@
 // Words the results. Each item adds whole lines to a page.
-part dual_tables
+part dual_tables, upset_lines
 
 import unicode
 import ./agenda { Item, Request }
 import ./contests { Contest, Outcome }
-import ./disqualification { Change, Mark }
+import ./disqualification { Change, Mark, mark_for }
 import ./entries { Entries, SchoolId, tidy }
 import ./heats { Duals }
-import ./page { Page, digit_count, put, put_word, snippet, snippet_size, word }
+import ./opponents { Upset }
+import ./page { Page, digit_count, put, put_sized, put_word, sized, snippet, snippet_size, word }
 import ./place_texts { Piece, PlaceTexts, few_steps, most_steps, put_places }
 import ./race { Race }
 import ./ranking { Standing }
@@ -53,6 +54,7 @@ pub fn Report.add(self, edit out: Page, item: Item) {
     :duals(duals) => @add_duals(edit out, duals)
     :disqualified(positions) => @add_disqualified(edit out, positions)
     :changes(contest, changes) => @add_changes(edit out, contest, changes)
+    :upsets(school, upsets) => @add_upsets(edit out, school, upsets)
     :no_changes => out.add("  No result changes.\n")
     :decisive_count(decisive) => @add_decisive_count(edit out, decisive)
   }
