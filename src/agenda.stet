@@ -52,9 +52,8 @@ pub type Agenda {
 }
 
 pub fn Agenda.new(entries: Entries, race: Race, request: Request) -> Agenda {
-  heats = Heats.of(entries, race, request.rules)
-  opponents = if request.tries_each and heats?.longest is some(longest) {
-    Opponents.of(entries, race, request.rules, request.tie_breaks, longest)
+  opponents = if request.tries_each {
+    Opponents.of(entries, race, request.rules, request.tie_breaks)
   } else {
     none
   }
@@ -64,7 +63,7 @@ pub fn Agenda.new(entries: Entries, race: Race, request: Request) -> Agenda {
     race,
     request,
     judge: Judge(request.rules, request.tie_breaks, race.order.size),
-    heats,
+    heats: Heats.of(entries, race, request.rules),
     opponents,
     what_if: WhatIf(entries, race, request.rules, request.disqualified),
     reranker: Reranker(race.teams, request.rules, request.tie_breaks),

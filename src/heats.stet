@@ -193,10 +193,12 @@ simd fn add_up(edit side: Side, count: Count, scorers: u8) {
   for start in 0..count.ceil_div(16) {
     var rest = [u32(0); 16], scores = [u32(0); 16]
     for k in 0..16 { rest[k] = side.places[start * 16 + k] }
-    for _ in 0..scorers {
+    for nth in 0..scorers {
+      invariant every k in 0..16 { scores[k] <= nth * 255 }
+
       for k in 0..16 {
         lowest = rest[k] & (0 -% rest[k])
-        scores[k] = scores[k] +% place_of(lowest)
+        scores[k] += place_of(lowest)
         rest[k] ^= lowest
       }
     }

@@ -3,21 +3,26 @@
 import masks
 import ./disqualification { Removal }
 import ./entries { Entries, SchoolId }
-import ./heats
 import ./race { Race }
 import ./ranking { Standing, TieBreak }
 import ./scoring { Position, Rules }
 
-// A position, moved down to be signed, since vectors compare those. `nobody` is behind everyone.
+// A position, moved down to be signed, since vectors compare those.
 type Lane = i16
-const nobody: Lane = 32_767
 inline fn lane_of(position: Position) -> Lane { Lane(Int(position) - 32_768) }
 
-// A block of opponents is several vectors, so that each runner is loaded once for all of them.
-const row_lanes = 32
-const block_rows = 4
-const block_lanes = block_rows * row_lanes
-type Block = [[Lane; row_lanes]; block_rows]
+// Teams are padded to a fixed shape, so that the loops over them are unrolled. The padding never
+// makes a pair in which an opponent's runner is ahead.
+const no_opponent: Lane = 32_767
+const no_teammate: Lane = -32_768
+
+table Shape | scorers: Size | displacers: Size {
+  usual     | 5             | 2
+  large     | 8             | 8
+}
+
+const lanes = 32
+type Row = [Lane; lanes]
 
 // A dual meet whose ranking changes. `scores` has the school's and then the opponent's, before and
 // then after, with 0 for a short team. The standings are the school's, and a short one is behind.
@@ -27,133 +32,165 @@ pub type Opponents {
   finishers: List<[Position]>,  // Each school's.
   rules: Rules,
   tie_breaks: [TieBreak],
-  longest: Size,
-  blocks: List<Block>,  // For each block of schools, their first runners, their second and so on.
+  shape: Shape,
+  rows: List<Row>,  // For each 32 schools, a row for each scorer and displacer of the shape.
 }
 
-// Returns none if the positions don't fit in lanes. `longest` is the most places that a team takes,
-// which has to fit in a heat.
+// Returns none if the positions don't fit in lanes, or the teams don't fit any shape.
 pub fn Opponents.of(
   entries: Entries,
   race: Race,
   rules: Rules,
   tie_breaks: [TieBreak],
-  longest: Size,
 ) -> Opponents? {
   from race, tie_breaks
 
   if race.order.size > 65_535 { return none }
 
   finishers = entries.schools.map(school => race.teams[school.team][..])
-  count = finishers.size.ceil_div(block_lanes) * longest
-  var blocks = List<Block>.filled(count, [[nobody; row_lanes]; block_rows])
+  longest = finishers.map(team => rules.placed(team).size).max() else 0
+  shape = try Shape.all.first_where(
+    shape => rules.scorers <= shape.scorers and longest - rules.scorers <= shape.displacers
+  )
+
+  height = shape.scorers + shape.displacers
+  var rows = List<Row>.filled(finishers.size.ceil_div(lanes) * height, [no_opponent; lanes])
   for school, team in finishers {
     for nth, position in rules.placed(team) {
-      edit block = blocks[school / block_lanes * longest + nth]
-      block[school / row_lanes % block_rows][school % row_lanes] = lane_of(position)
+      row = if nth < rules.scorers { nth } else { nth - rules.scorers + shape.scorers }
+      rows[school / lanes * height + row][school % lanes] = lane_of(position)
     }
   }
 
-  Opponents { finishers, rules, tie_breaks, longest, blocks }
+  Opponents { finishers, rules, tie_breaks, shape, rows }
 }
 
-// The scores of a block's dual meets.
-data Scores { own: Block, theirs: Block }
+pub fn Opponents.upsets(self, school: SchoolId, removal: Removal) -> List<Upset> {
+  match @shape {
+    :usual => @upsets_in<5, 2>(school, removal)
+    :large => @upsets_in<8, 8>(school, removal)
+  }
+}
 
-pub simd fn Opponents.upsets(self, school: SchoolId, removal: Removal) -> List<Upset> {
-  var runners = [nobody; heats.most_placed + 2]
-  for nth, position in removal.before { runners[nth] = lane_of(position) }
+type Points = i16 where 0 <= it <= 256
 
+// The runner's school. The one who's gone may be replaced as a scorer, and as one with a place.
+data Lineup<s, d> {
+  scorers: [Lane; s],
+  displacers: [Lane; d],
+  scorer_swap: Swap,
+  placed_swap: Swap,
+  lowest: Points,   // Any team's score if no opponent is ahead of its scorers.
+  highest: Points,  // An opponent's score if it's behind all of these runners.
+  highest_after: Points,
+}
+
+data Swap { leaves: Lane, joins: Lane }
+
+fn lineup_of<s, d>(removal: Removal, rules: Rules) -> Lineup<s, d> {
+  (scorers, placed) = (rules.scorers, rules.placed(removal.before))
+  lowest = scorers * (scorers + 1) / 2
+  var lineup = Lineup<s, d> {
+    scorers: [no_teammate; s],
+    displacers: [no_teammate; d],
+    scorer_swap: swap_among(removal, scorers),
+    placed_swap: swap_among(removal, placed.size),
+    lowest: Points(lowest),
+    highest: Points(lowest + scorers * placed.size),
+    highest_after: Points(lowest + scorers * min(placed.size, removal.after.size)),
+  }
+
+  for nth, position in placed[..scorers] { lineup.scorers[nth] = lane_of(position) }
+  for nth, position in placed[scorers..] { lineup.displacers[nth] = lane_of(position) }
+  lineup
+}
+
+// Returns who leaves a team's first `count` runners, and who joins them.
+fn swap_among(removal: Removal, count: Size) -> Swap {
+  if removal.nth >= count { return Swap { leaves: no_teammate, joins: no_teammate } }
+
+  Swap {
+    leaves: lane_of(removal.before[removal.nth]),
+    joins: removal.before.get(count).map(position => lane_of(position)) else no_teammate,
+  }
+}
+
+// The scores of a row of dual meets.
+data Scores { own: Row, theirs: Row, own_after: Row, theirs_after: Row }
+
+simd fn Opponents.upsets_in<s, d>(self, school: SchoolId, removal: Removal) -> List<Upset> {
+  lineup = lineup_of<s, d>(removal, @rules)
   var upsets = List<Upset>()
-  upsets.reserve(if removal.leaves_short { @finishers.size } else { 64 })
-  (scorers, placed) = (@rules.scorers, @rules.placed(removal.before).size)
-  for number in 0..@blocks.size / @longest {
-    theirs = @blocks[number * @longest..][..@longest]
-    before = score(theirs, runners[..placed], scorers)
-    var after = copy before
-    if removal.nth < placed and not removal.leaves_short {
-      rescore(edit after, theirs, runners[..removal.before.size], removal.nth, placed, scorers)
-    }
-
-    for row in 0..block_rows {
-      first = number * block_lanes + row * row_lanes
-      if removal.leaves_short {
-        @add_forfeits(edit upsets, school, first, before, row, theirs[0])
-      } else {
-        @add_upsets(edit upsets, school, first, before, after, row, removal)
-      }
+  upsets.reserve_exact(
+    if removal.leaves_short { @finishers.size } else { min(@finishers.size, 64) }
+  )
+  for number in 0..@rows.size / (s + d) {
+    rows = @rows[number * (s + d)..][..s + d]
+    scores = score<s, d>(rows, lineup)
+    if removal.leaves_short {
+      @add_forfeits(edit upsets, school, number * lanes, scores, rows[0])
+    } else {
+      @add_upsets(edit upsets, school, number * lanes, scores, removal)
     }
   }
 
   upsets
 }
 
-// A scorer's place is one more than the number of teammates and opponents ahead.
-inline fn score(theirs: [Block], own: [Lane], scorers: Size) -> Scores {
-  both_score = count_ahead(theirs[..scorers], own[..scorers])
-  they_displace = count_ahead(theirs[scorers..], own[..scorers])
-  we_displace = count_ahead(theirs[..scorers], own[scorers..])
+// A scorer's place is one more than the number of teammates and opponents ahead. So a score is the
+// lowest possible, plus the number of pairs of a scorer and an opponent who beat it.
+inline fn score<s, d>(rows: [Row], lineup: Lineup<s, d>) -> Scores {
+  require rows.size == s + d
 
-  lowest = i16(scorers * (scorers + 1) / 2)
-  highest = lowest + i16(scorers * own.size)
-  var scores = Scores { own: both_score, theirs: both_score }
-  for row in 0..block_rows {
-    for k in 0..row_lanes {
-      scores.own[row][k] = lowest + both_score[row][k] + they_displace[row][k]
-      scores.theirs[row][k] = highest - both_score[row][k] - we_displace[row][k]
-    }
+  (scorers, displacers) = (rows[..s], rows[s..])
+  (scorer_swap, placed_swap) = (lineup.scorer_swap, lineup.placed_swap)
+  var own = [Lane(0); lanes], theirs = [Lane(0); lanes]
+  var own_after = [Lane(0); lanes], theirs_after = [Lane(0); lanes]
+  for k in 0..lanes {
+    both_score = pairs_ahead<s, s>(scorers, k, lineup.scorers)
+    own_pairs = both_score + pairs_ahead<d, s>(displacers, k, lineup.scorers)
+    their_pairs = both_score + pairs_ahead<s, d>(scorers, k, lineup.displacers)
+    own_shift = shift<s>(scorers, k, scorer_swap) + shift<d>(displacers, k, scorer_swap)
+    own[k] = lineup.lowest + own_pairs
+    theirs[k] = lineup.highest - their_pairs
+    own_after[k] = lineup.lowest + own_pairs + own_shift
+    theirs_after[k] = lineup.highest_after - their_pairs - shift<s>(scorers, k, placed_swap)
   }
 
-  scores
+  Scores { own, theirs, own_after, theirs_after }
 }
 
-// Takes out the school's `nth` runner, who has a place, and lets the next ones move up.
-inline fn rescore(
-  edit scores: Scores,
-  theirs: [Block],
-  own: [Lane],
-  nth: Size,
-  placed: Size,
-  scorers: Size,
-) {
-  if nth < scorers {
-    add(
-      edit scores.own,
-      count_ahead(theirs, own[scorers..=scorers]),
-      count_ahead(theirs, own[nth..=nth]),
-      0,
-    )
+// Counts the runners of the opponent in lane `k` who are ahead of `runner`.
+inline fn count_ahead<n>(rows: [Row], k: Size, runner: Lane) -> i16 {
+  require rows.size == n, n <= 8, k < lanes
+  claim 0 <= result <= 8
+
+  var count: i16 = 0
+  for nth in 0..n {
+    invariant 0 <= count <= nth
+
+    count += i16(Int(rows[nth][k] < runner))
   }
 
-  added = own[placed..].first_items(1)
-  lost = i16(if added.is_empty() { scorers } else { 0 })
-  add(
-    edit scores.theirs,
-    count_ahead(theirs[..scorers], own[nth..=nth]),
-    count_ahead(theirs[..scorers], added),
-    lost,
-  )
+  count
 }
 
-inline fn add(edit scores: Block, plus: Block, minus: Block, lost: i16) {
-  for row in 0..block_rows {
-    for k in 0..row_lanes { scores[row][k] += plus[row][k] - minus[row][k] - lost }
+inline fn pairs_ahead<n, m>(rows: [Row], k: Size, runners: [Lane; m]) -> i16 {
+  require rows.size == n, n <= 8, m <= 8, k < lanes
+  claim 0 <= result <= 64
+
+  var count: i16 = 0
+  for nth in 0..m {
+    invariant 0 <= count <= nth * 8
+
+    count += count_ahead<n>(rows, k, runners[nth])
   }
+
+  count
 }
 
-// For each opponent, counts the pairs of one of its runners and one of `own` in which its runner is
-// ahead.
-inline fn count_ahead(theirs: [Block], own: [Lane]) -> Block {
-  var counts = [[i16(0); row_lanes]; block_rows]
-  for block in theirs {
-    for runner in own {
-      for row in 0..block_rows {
-        for k in 0..row_lanes { counts[row][k] +%= i16(Int(block[row][k] < runner)) }
-      }
-    }
-  }
-
-  counts
+inline fn shift<n>(rows: [Row], k: Size, swap: Swap) -> i16 {
+  count_ahead<n>(rows, k, swap.joins) - count_ahead<n>(rows, k, swap.leaves)
 }
 
 // Adds the upsets among a row of opponents, which are numbered from `first`. A short opponent has
@@ -163,16 +200,12 @@ inline fn Opponents.add_upsets(
   edit upsets: List<Upset>,
   school: SchoolId,
   first: SchoolId,
-  before: Scores,
-  after: Scores,
-  row: Size,
+  row: Scores,
   removal: Removal,
 ) {
   var bits = masks.bitmask_x32(k => {
-    stays_ahead =
-      (before.own[row][k] < before.theirs[row][k]) & (after.own[row][k] < after.theirs[row][k])
-    stays_behind =
-      (before.own[row][k] > before.theirs[row][k]) & (after.own[row][k] > after.theirs[row][k])
+    stays_ahead = (row.own[k] < row.theirs[k]) & (row.own_after[k] < row.theirs_after[k])
+    stays_behind = (row.own[k] > row.theirs[k]) & (row.own_after[k] > row.theirs_after[k])
     not (stays_ahead | stays_behind)
   })
 
@@ -182,16 +215,11 @@ inline fn Opponents.add_upsets(
     opponent = first + k
     if opponent == school { continue }
 
-    scores = [
-      u16(before.own[row][k]),
-      u16(before.theirs[row][k]),
-      u16(after.own[row][k]),
-      u16(after.theirs[row][k]),
-    ]
-    was = @compare(scores[0], scores[1], removal.before, opponent)
-    now = @compare(scores[2], scores[3], removal.after, opponent)
-    if was != now {
-      upsets.push(Upset { opponent: u32(opponent), scores, before: was, after: now })
+    scores = [u16(row.own[k]), u16(row.theirs[k]), u16(row.own_after[k]), u16(row.theirs_after[k])]
+    before = @compare(scores[0], scores[1], removal.before, opponent)
+    after = @compare(scores[2], scores[3], removal.after, opponent)
+    if before != after {
+      upsets.push(Upset { opponent: u32(opponent), scores, before, after })
     }
   }
 }
@@ -202,17 +230,16 @@ inline fn Opponents.add_forfeits(
   edit upsets: List<Upset>,
   school: SchoolId,
   first: SchoolId,
-  before: Scores,
-  row: Size,
-  winners: Block,
+  row: Scores,
+  leaders: Row,
 ) {
   lowest = u16(@rules.scorers * (@rules.scorers + 1) / 2)
-  for k in 0..min(row_lanes, @finishers.size - first) {
+  for k in 0..min(lanes, @finishers.size - first) {
     opponent = first + k
     if opponent == school { continue }
 
-    (own, theirs) = (u16(before.own[row][k]), u16(before.theirs[row][k]))
-    is_complete = u16(Int(winners[row][k] != nobody))
+    (own, theirs) = (u16(row.own[k]), u16(row.theirs[k]))
+    is_complete = u16(Int(leaders[k] != no_opponent))
     upsets.push(Upset {
       opponent: u32(opponent),
       scores: [own, theirs * is_complete, 0, lowest * is_complete],

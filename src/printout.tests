@@ -98,3 +98,12 @@ test "large teams" (_seed: u8) {
   rules = Rules { scorers: 1 + Sim.below(35), displacers: Sim.below(12) }
   check_any_meet(2 + Sim.below(3), 45, rules, Sim.below(3) == 0)
 }
+
+test "teams as large as a row of opponents takes, and a little larger" (_seed: u8) {
+  rules = Rules { scorers: 5 + Sim.below(5), displacers: sim.one_of([2, 3, 8, 9]) }
+  check_any_meet(2 + Sim.below(4), 20, rules, true)
+}
+
+test "more schools than one row of opponents" (_seed: u8) {
+  check_any_meet(33 + Sim.below(6), 3, Rules { scorers: 2, displacers: Sim.below(2) }, true)
+}

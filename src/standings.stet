@@ -6,6 +6,8 @@ import ./disqualification { Change, Mark, Removal }
 import ./ranking { TieBreak }
 import ./scoring { Finishers, Position, Rules, Scorers, Tally, TeamId }
 
+const lanes = 16  // Each column of scorers is padded to a multiple of this.
+
 // A division's complete teams. Each has a *row*, best first.
 pub type Standings {
   teams: List<TeamId> = [],
@@ -17,11 +19,12 @@ pub type Standings {
 
 pub fn Standings.new(outcome: Outcome, finishers: [Finishers], scorers: Scorers) -> Standings {
   (order, marks) = (outcome.best_first(), disqualification.marks(outcome))
+  column_size = order.size.round_up(lanes)
   var standings = Standings {
     teams: order.map(index => outcome.complete[index].team),
     marks: order.map(index => marks[index]),
     scores: order.map(index => outcome.complete[index].score),
-    scorers: List.filled(order.size * scorers, Position(0)),
+    scorers: List.filled(column_size * scorers, Position(0)),
     placed: List.filled(outcome.complete.sum(tally => tally.places.size), Position(0)),
   }
 
@@ -30,7 +33,7 @@ pub fn Standings.new(outcome: Outcome, finishers: [Finishers], scorers: Scorers)
     for nth, place in tally.places {
       position = finishers[tally.team][nth]
       standings.placed[place - 1] = position
-      if nth < scorers { standings.scorers[nth * order.size + row] = position }
+      if nth < scorers { standings.scorers[nth * column_size + row] = position }
     }
   }
 
@@ -44,7 +47,6 @@ pub type Reranker {
   finishers: [Finishers],
   rules: Rules,
   tie_breaks: [TieBreak],
-  gains: List<u32> = [],     // How many points each row's score drops by.
   scores: List<Int> = [],    // Each row's new score.
   suspects: List<u64> = [],  // A bit for each row that may not be strictly ahead of the next.
   order: List<Size> = [],    // The rows of one stretch, by their new scores.
@@ -94,36 +96,48 @@ pub fn Reranker.moves(edit self, standings: Standings, removal: Removal) -> List
 }
 
 // Works out every row's new score, and returns the most that any can have dropped by.
-simd fn Reranker.rescore(edit self, standings: Standings, removal: Removal, own_row: Size) -> Int {
+fn Reranker.rescore(edit self, standings: Standings, removal: Removal, own_row: Size) -> Int {
   (count, scorers) = (standings.teams.size, @rules.scorers)
-  @gains.clear()
-  @gains.grow_to(count, 0)
-  edit gains = @gains[..count]
-  if removal.leaves_short {
-    for column in standings.scorers.chunks(count) {
-      for row, scorer in column {
-        gains[row] += u32(removal.before.partition_point(gone => gone < scorer))
-      }
-    }
-  } else if removal.nth < @rules.placed(removal.before).size {
-    // Those between the runner and the teammate who now takes a place each move up by one.
-    gone = removal.before[removal.nth]
-    added = removal.before.get(@rules.placed(removal.before).size) else Position.max_value()
-    for nth in 0..scorers {
-      column = standings.scorers[nth * count..][..count]
+  @scores.clear()
+  @scores.extend(standings.scores)
+  placed = @rules.placed(removal.before).size
+  if removal.leaves_short and scorers > few_scorers {
+    for column in standings.scorers.chunks(count.round_up(lanes)) {
       for row in 0..count {
-        gains[row] +%= u32(Int((gone < column[row]) & (column[row] < added)))
+        @scores[row] -= removal.before.partition_point(gone => gone < column[row])
       }
     }
+  } else if removal.leaves_short {
+    for gone in removal.before {
+      move_up(edit @scores, standings.scorers, gone, Position.max_value())
+    }
+  } else if removal.nth < placed {
+    added = removal.before.get(placed) else Position.max_value()
+    move_up(edit @scores, standings.scorers, removal.before[removal.nth], added)
   }
 
-  @scores.clear()
-  @scores.grow_to(count, 0)
-  edit scores = @scores[..count]
-  before = standings.scores[..count]
-  for row in 0..count { scores[row] = before[row] - gains[row] }
-  scores[own_row] = own_score(standings, removal, before[own_row], scorers)
+  @scores[own_row] = own_score(standings, removal, standings.scores[own_row], scorers)
   if removal.leaves_short { scorers * scorers } else { scorers }
+}
+
+// Up to this many, a pass for each runner of a short team is faster than a search for each scorer.
+const few_scorers = 16
+
+// Takes a point off for each scorer between the runner who's `gone` and the one who's `added`.
+simd fn move_up(edit scores: [Int], scorers: [Position], gone: Position, added: Position) {
+  column_size = scores.size.round_up(lanes)
+  for start in 0..scores.size by lanes {
+    var gains = [u32(0); lanes], at = start
+    while at + lanes <= scorers.size {
+      for k in 0..lanes {
+        gains[k] += u32(Int((gone < scorers[at + k]) & (scorers[at + k] < added)))
+      }
+
+      at += column_size
+    }
+
+    for k, edit score in scores[start..].first_items(lanes) { score -= gains[k] }
+  }
 }
 
 fn own_score(standings: Standings, removal: Removal, score: Int, scorers: Scorers) -> Int {

@@ -29,6 +29,10 @@ fn check_division(team_count: Size, rules: Rules, tie_breaks: [TieBreak]) {
   }
 }
 
+test "a large team is left short" (_seed: u8) {
+  check_division(5, Rules { scorers: few_scorers + Sim.below(2), displacers: Sim.below(3) }, [])
+}
+
 test "the same teams move as when the division is ranked from scratch" (_seed: u8) {
   rules = Rules { scorers: 1 + Sim.below(5), displacers: Sim.below(3) }
   tie_breaks = List.filled_by(Sim.below(3), _ => sim.one_of(TieBreak.all))
