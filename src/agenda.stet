@@ -1,4 +1,6 @@
 // Works out everything that's to be printed, in order, a small item at a time.
+part scan
+
 import ./contests { Contest, Judge, Outcome }
 import ./disqualification { Change, Removal, WhatIf }
 import ./entries { DivisionId, Entries, SchoolId }
@@ -27,6 +29,17 @@ pub type Item =
   | no_changes
   | decisive_count(Size)
 
+// Guesses how many bytes of text an item makes.
+pub fn Item.rough_size(self) -> Int {
+  match self {
+    :outcome(_, outcome) => 32 + 56 * (outcome.complete.size + outcome.short.size)
+    :duals(duals) => 128 * duals.count
+    :changes(_, changes) => 40 + 48 * changes.size
+    :upsets(_, upsets) => 120 * upsets.size
+    :summary | :disqualified(_) | :no_changes | :decisive_count(_) => 48
+  }
+}
+
 // What to work out next.
 type Step =
   | division(DivisionId)
@@ -42,46 +55,54 @@ pub type Agenda {
   request: read Request,
   judge: Judge,
   pub readonly heats: Heats?,
-  opponents: Opponents?,
   what_if: WhatIf,
-  reranker: Reranker,
-  standings: List<Standings> = [],  // Each division's, if each finisher is to be tried.
+  scan: Scan,
+  shares: List<Share>,
   step: Step = :division(0),
   has_changes: Bool = false,
   decisive: Size = 0,  // How many of the finishers tried so far would change a ranking.
+  tried: Int = 0,      // The recent finishers, and how much text they made.
+  tried_bytes: Int = 0,
 }
 
 pub fn Agenda.new(entries: Entries, race: Race, request: Request) -> Agenda {
-  opponents = if request.tries_each {
-    Opponents.of(entries, race, request.rules, request.tie_breaks)
-  } else {
-    none
-  }
-
   Agenda {
     entries,
     race,
     request,
     judge: Judge(request.rules, request.tie_breaks, race.order.size),
     heats: Heats.of(entries, race, request.rules),
-    opponents,
     what_if: WhatIf(entries, race, request.rules, request.disqualified),
-    reranker: Reranker(race.teams, request.rules, request.tie_breaks),
+    scan: Scan(entries, race, request),
+    shares: List.filled(shares, Share {
+      reranker: Reranker(race.teams, request.rules, request.tie_breaks),
+    }),
   }
 }
 
 pub fn Agenda.is_finished(self) -> Bool { @step is :done }
 
-// Takes one step, which may add any number of items.
-pub fn Agenda.advance(edit self, edit items: List<Item>) {
-  @step = match @step {
-    :division(division) => @score_division(division, edit items)
-    :duals(host, from) => @score_duals(host, from, edit items)
-    :changed_divisions => @change_divisions(edit items)
-    :changed_duals(host, from) => @change_duals(host, from, edit items)
-    :finisher(index) => @try_finisher(index, edit items)
-    :done => :done
+// Returns the next items, which make roughly `wanted` bytes unless they're the last.
+pub fn Agenda.next_items(edit self, wanted: Int, is_parallel: Bool) -> List<Item> {
+  var items = List<Item>(), left = wanted
+  while left > 0 and not @is_finished() {
+    start = items.size
+    @step = match @step {
+      :division(division) => @score_division(division, edit items)
+      :duals(host, from) => @score_duals(host, from, edit items)
+      :changed_divisions => @change_divisions(edit items)
+      :changed_duals(host, from) => @change_duals(host, from, edit items)
+      :finisher(first) => @try_finishers(first, left, is_parallel, edit items)
+      :done => :done
+    }
+
+    left -= items[start..].sum(item => item.rough_size())
+
+    // A few more finishers aren't worth another parallel loop.
+    if @step is :finisher(_) and items.size > start { break }
   }
+
+  items
 }
 
 fn Agenda.score_division(edit self, division: DivisionId, edit items: List<Item>) -> Step {
@@ -89,7 +110,7 @@ fn Agenda.score_division(edit self, division: DivisionId, edit items: List<Item>
 
   outcome = @judge.decide(@race.teams, @entries.divisions[division].teams)
   if @request.tries_each {
-    @standings.push(Standings(outcome, @race.teams, @request.rules.scorers))
+    @scan.standings.push(Standings(outcome, @race.teams, @request.rules.scorers))
   }
 
   items.push(:outcome(:division(division), outcome))
@@ -135,7 +156,7 @@ fn Agenda.change_duals(edit self, host: SchoolId, from: SchoolId, edit items: Li
   }
 
   guest = @what_if.next_guest(host, from) else return :changed_duals(host + 1, host + 2)
-  changes = @what_if.dual_changes(host, guest, @judge)
+  changes = @what_if.dual_changes(host, guest, @request.rules, @request.tie_breaks)
   @add_changes(:dual(host, guest), changes, edit items)
   :changed_duals(host, guest + 1)
 }
@@ -155,53 +176,36 @@ fn Agenda.after_changes(self) -> Step {
   if @request.tries_each { :finisher(0) } else { :done }
 }
 
-// Nearly every scorer's disqualification changes some score, so this shows only teams that move.
-fn Agenda.try_finisher(edit self, index: Size, edit items: List<Item>) -> Step {
-  if index == @race.order.size {
+// Tries about as many finishers as will make `wanted` bytes, going by those before them.
+fn Agenda.try_finishers(
+  edit self,
+  first: Size,
+  wanted: Int,
+  is_parallel: Bool,
+  edit items: List<Item>,
+) -> Step {
+  if first == @race.order.size {
     items.push(:decisive_count(@decisive))
     return :done
   }
 
-  start = items.size
-  position = Position(index)
-  for team in @entries.squad_of(@race.order[index]).teams {
-    removal = Removal.of(team, position, @race.teams, @request.rules) else continue
-    match @entries.teams[team].division {
-      some(division) => {
-        moves = @reranker.moves(@standings[division], removal)
-        if not moves.is_empty() { items.push(:changes(:division(division), moves)) }
-      }
-      none => @try_duals(removal, edit items)
-    }
+  count = min(
+    (wanted * @tried / (@tried_bytes + 1)).clamp(shares, 2 * @tried + shares),
+    @race.order.size - first,
+  )
+  scan = @scan
+  if is_parallel {
+    @shares.parallel_each((number, edit share) => scan.try_share(first, count, number, edit share))
+  } else {
+    for number, edit share in @shares { scan.try_share(first, count, number, edit share) }
   }
 
-  if items.size > start {
-    items.insert(start, :disqualified([position]))
-    @decisive += 1
+  (@tried, @tried_bytes) = (@tried * 3 / 4 + count, @tried_bytes * 3 / 4)
+  for edit share in @shares {
+    @decisive += replace(edit share.decisive, 0)
+    @tried_bytes += share.items.sum(item => item.rough_size())
+    items.append(share.items.take())
   }
 
-  :finisher(index + 1)
-}
-
-fn Agenda.try_duals(edit self, removal: Removal, edit items: List<Item>) {
-  school = @entries.teams[removal.team].school
-  if @opponents is some(opponents) {
-    upsets = opponents.upsets(school, removal)
-    if not upsets.is_empty() { items.push(:upsets(school, upsets)) }
-    return
-  }
-
-  for opponent in 0..@entries.schools.size {
-    if opponent == school { continue }
-
-    (host, guest) = (min(school, opponent), max(school, opponent))
-    teams = [@entries.schools[host].team, @entries.schools[guest].team]
-    left = [
-      removal.finishers_after(teams[0], @race.teams),
-      removal.finishers_after(teams[1], @race.teams),
-    ]
-    var moves = disqualification.dual_changes(teams, @race, left, @judge)
-    moves.retain(change => change.moves_team())
-    if not moves.is_empty() { items.push(:changes(:dual(host, guest), moves)) }
-  }
+  :finisher(first + count)
 }

@@ -96,9 +96,15 @@ pub fn WhatIf.division_changes(self, division: DivisionId, edit judge: Judge) ->
   compare(before, after)
 }
 
-pub fn WhatIf.dual_changes(self, first: SchoolId, second: SchoolId, judge: Judge) -> List<Change> {
+pub fn WhatIf.dual_changes(
+  self,
+  first: SchoolId,
+  second: SchoolId,
+  rules: Rules,
+  tie_breaks: [TieBreak],
+) -> List<Change> {
   teams = [@entries.schools[first].team, @entries.schools[second].team]
-  dual_changes(teams, @race, [@finishers(teams[0]), @finishers(teams[1])], judge)
+  dual_changes(teams, @race, [@finishers(teams[0]), @finishers(teams[1])], rules, tie_breaks)
 }
 
 // Lists the teams of a dual meet whose results differ if they're left with the finishers in `left`.
@@ -106,9 +112,9 @@ pub fn dual_changes(
   teams: [TeamId; 2],
   race: Race,
   left: [[Position]; 2],
-  judge: Judge,
+  rules: Rules,
+  tie_breaks: [TieBreak],
 ) -> List<Change> {
-  (rules, tie_breaks) = (judge.scorer.rules, judge.tie_breaks[..])
   before = dual_marks(race.teams[teams[0]], race.teams[teams[1]], rules, tie_breaks)
   after = dual_marks(left[0], left[1], rules, tie_breaks)
 

@@ -1,4 +1,6 @@
 // The whole output, made a page at a time, so that one page can be written while the next is made.
+// While a page is worded, other threads work out the items for later ones.
+import parallel
 import ./agenda { Agenda, Item, Request }
 import ./entries { Entries }
 import ./page { Page }
@@ -8,17 +10,23 @@ import ./report { Report }
 pub type Printout {
   agenda: Agenda,
   report: Report,
-  items: List<Item> = [:summary],
+  ready: Deque<Item>,
+  ready_bytes: Int = 0,     // Roughly how much text those make.
   overflow: List<u8> = [],  // What didn't fit on the last page.
+  is_first_page: Bool = true,
 }
 
 pub fn Printout.new(entries: Entries, race: Race, request: Request) -> Printout {
   agenda = Agenda(entries, race, request)
   report = Report(entries, race, request, agenda.heats?.longest else 0)
-  Printout { agenda, report }
+  var printout = Printout { agenda, report, ready: Deque() }
+  printout.queue([:summary])
+  printout
 }
 
-pub fn Printout.is_finished(self) -> Bool { @agenda.is_finished() and @overflow.is_empty() }
+pub fn Printout.is_finished(self) -> Bool { not @has_items() and @overflow.is_empty() }
+
+fn Printout.has_items(self) -> Bool { not @agenda.is_finished() or not @ready.is_empty() }
 
 // Replaces what's on the page. Every page but the last is exactly full, because a file system
 // takes aligned blocks about a fifth faster.
@@ -28,14 +36,52 @@ pub fn Printout.fill(edit self, edit out: Page) {
   out.add(@overflow[..carried])
   @overflow.remove_range(0, carried)
 
-  while not out.is_full() and not @agenda.is_finished() {
-    @agenda.advance(edit @items)
-    for item in @items { @report.add(edit out, item) }
-    @items.clear()
+  while not out.is_full() and @has_items() {
+    if @is_first_page { @work_alone(edit out) } else { @work_together(edit out) }
   }
 
+  @is_first_page = false
   if out.size > out.full_size {
     @overflow.extend(out.written()[out.full_size..])
     out.truncate(out.full_size)
   }
+}
+
+// A small meet fits on one page, and isn't worth starting threads for.
+fn Printout.work_alone(edit self, edit out: Page) {
+  @queue(@agenda.next_items(1, is_parallel: false))
+  @ready_bytes -= add_ready(@report, edit @ready, edit out)
+}
+
+fn Printout.work_together(edit self, edit out: Page) {
+  // That's enough for this page and the next, with some to spare.
+  wanted = out.full_size * 5 / 2 + 1 - @ready_bytes
+  edit agenda = @agenda
+  edit ready = @ready
+  report = @report
+  (used, items) = parallel.both_complete(
+    () => add_ready(report, edit ready, edit out),
+    () => agenda.next_items(wanted, is_parallel: true),
+  )
+
+  @ready_bytes -= used
+  @queue(items)
+}
+
+fn Printout.queue(edit self, take items: List<Item>) {
+  for item in take items {
+    @ready_bytes += item.rough_size()
+    @ready.push_back(item)
+  }
+}
+
+// Words items until the page is full, and returns their rough size.
+fn add_ready(report: Report, edit ready: Deque<Item>, edit out: Page) -> Int {
+  var used = 0
+  while not out.is_full() and ready.pop_front() is some(item) {
+    report.add(edit out, item)
+    used += item.rough_size()
+  }
+
+  used
 }

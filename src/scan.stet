@@ -1,0 +1,76 @@
+// Tries one finisher's disqualification. Nearly every scorer's changes some score, so this lists
+// only the teams that move.
+part of agenda
+
+// What all the threads read.
+type Scan {
+  entries: read Entries,
+  race: read Race,
+  request: read Request,
+  opponents: Opponents?,
+  standings: List<Standings> = [],  // Each division's.
+}
+
+fn Scan.new(entries: Entries, race: Race, request: Request) -> Scan {
+  opponents = if request.tries_each {
+    Opponents.of(entries, race, request.rules, request.tie_breaks)
+  } else {
+    none
+  }
+
+  Scan { entries, race, request, opponents }
+}
+
+// One thread's share of the finishers.
+type Share { reranker: Reranker, items: List<Item> = [], decisive: Size = 0 }
+
+const shares = 4
+
+fn Scan.try_share(self, first: Size, count: Size, number: Size, edit share: Share) {
+  for index in count * number / shares..count * (number + 1) / shares {
+    @try_finisher(Position(first + index), edit share)
+  }
+}
+
+fn Scan.try_finisher(self, position: Position, edit share: Share) {
+  start = share.items.size
+  for team in @entries.squad_of(@race.order[position]).teams {
+    removal = Removal.of(team, position, @race.teams, @request.rules) else continue
+    match @entries.teams[team].division {
+      some(division) => {
+        moves = share.reranker.moves(@standings[division], removal)
+        if not moves.is_empty() { share.items.push(:changes(:division(division), moves)) }
+      }
+      none => @try_duals(removal, edit share.items)
+    }
+  }
+
+  if share.items.size > start {
+    share.items.insert(start, :disqualified([position]))
+    share.decisive += 1
+  }
+}
+
+fn Scan.try_duals(self, removal: Removal, edit items: List<Item>) {
+  school = @entries.teams[removal.team].school
+  if @opponents is some(opponents) {
+    upsets = opponents.upsets(school, removal)
+    if not upsets.is_empty() { items.push(:upsets(school, upsets)) }
+    return
+  }
+
+  for opponent in 0..@entries.schools.size {
+    if opponent == school { continue }
+
+    (host, guest) = (min(school, opponent), max(school, opponent))
+    teams = [@entries.schools[host].team, @entries.schools[guest].team]
+    left = [
+      removal.finishers_after(teams[0], @race.teams),
+      removal.finishers_after(teams[1], @race.teams),
+    ]
+    var moves =
+      disqualification.dual_changes(teams, @race, left, @request.rules, @request.tie_breaks)
+    moves.retain(change => change.moves_team())
+    if not moves.is_empty() { items.push(:changes(:dual(host, guest), moves)) }
+  }
+}
