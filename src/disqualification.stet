@@ -6,7 +6,7 @@ import ./ranking { Standing, TieBreak }
 import ./scoring { Finishers, Position, Rules, TeamId }
 
 // A team's result in one contest.
-pub data Mark { rank: Int, is_tied: Bool, score: Int }
+pub data Mark { score: Int, rank: u32, is_tied: Bool }
 
 // `after` is none if the team would have too few finishers.
 pub data Change { team: TeamId, before: Mark, after: Mark? }
@@ -148,7 +148,7 @@ fn alone(score: Int) -> Mark? {
 }
 
 pub fn mark_for(standing: Standing, score: Int) -> Mark {
-  Mark { rank: 1 + Int(standing is :behind), is_tied: standing is :level, score }
+  Mark { rank: 1 + u32(Int(standing is :behind)), is_tied: standing is :level, score }
 }
 
 // A scorer's place is one more than the number of runners ahead. A short team gets 0.
@@ -188,6 +188,6 @@ pub fn marks(outcome: Outcome) -> List<Mark> {
 
   List.filled_by(outcome.ranks.size, index => {
     rank = outcome.ranks[index]
-    Mark { rank, is_tied: holders[rank] > 1, score: outcome.complete[index].score }
+    Mark { rank: u32(rank), is_tied: holders[rank] > 1, score: outcome.complete[index].score }
   })
 }

@@ -237,7 +237,7 @@ pub fn tidy(name: Str) -> Text {
   printf.replace_control_chars(unicode.words(name).join(" "))
 }
 
-fn is_tidy_ascii(name: [u8]) -> Bool {
+pub fn is_tidy_ascii(name: [u8]) -> Bool {
   var previous: u8 = ' ', is_tidy = true
   for byte in name {
     is_tidy = is_tidy & (is_visible(byte) | ((byte == ' ') & (previous != ' ')))

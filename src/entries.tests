@@ -6,8 +6,8 @@ fn Entries.runners(self) -> List<Runner> {
   List.filled_by(@roster.count(), index => {
     id = RunnerId(index)
     Runner {
-      bib: tidy(@roster.bib(id)),
-      name: tidy(@roster.name(id)),
+      bib: tidy(@roster.bib_and_name(id).0.utf8_lossy()),
+      name: tidy(@roster.bib_and_name(id).1.utf8_lossy()),
       school: @squad_of(id).school.map(school => @schools[school].name),
       teams: @squad_of(id).teams.sorted(),
     }

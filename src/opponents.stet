@@ -18,15 +18,38 @@ const no_teammate: Lane = -32_768
 
 table Shape | scorers: Size | displacers: Size {
   usual     | 5             | 2
-  large     | 8             | 8
+  large     | 7             | 5
 }
 
 const lanes = 32
 type Row = [Lane; lanes]
 
-// A dual meet whose ranking changes. `scores` has the school's and then the opponent's, before and
-// then after, with 0 for a short team. The standings are the school's, and a short one is behind.
-pub data Upset { opponent: u32, scores: [u16; 4], before: Standing, after: Standing }
+// No team of any shape scores this much.
+pub const score_limit = 128
+pub type Score = u8 where it < score_limit
+
+// One team's part in an upset. A score of 0 means that it's short, and then it's behind.
+pub data Side { before: Standing, score_before: Score, after: Standing, score_after: Score }
+
+// A dual meet whose ranking changes. The first side is the runner's school.
+pub data Upset { opponent: u32, sides: [Side; 2] }
+
+inline fn upset_of(
+  opponent: SchoolId,
+  scores: [i16; 4],
+  before: Standing,
+  after: Standing,
+) -> Upset {
+  own = Side { before, score_before: Score(scores[0]), after, score_after: Score(scores[2]) }
+  theirs = Side {
+    before: before.opposite(),
+    score_before: Score(scores[1]),
+    after: after.opposite(),
+    score_after: Score(scores[3]),
+  }
+
+  Upset { opponent: u32(opponent), sides: [own, theirs] }
+}
 
 pub type Opponents {
   finishers: List<[Position]>,  // Each school's.
@@ -65,10 +88,11 @@ pub fn Opponents.of(
   Opponents { finishers, rules, tie_breaks, shape, rows }
 }
 
-pub fn Opponents.upsets(self, school: SchoolId, removal: Removal) -> List<Upset> {
+// Adds the school's upsets to the list, in order.
+pub fn Opponents.find_upsets(self, school: SchoolId, removal: Removal, edit upsets: List<Upset>) {
   match @shape {
-    :usual => @upsets_in<5, 2>(school, removal)
-    :large => @upsets_in<8, 8>(school, removal)
+    :usual => @find_in<5, 2>(school, removal, edit upsets)
+    :large => @find_in<7, 5>(school, removal, edit upsets)
   }
 }
 
@@ -118,12 +142,13 @@ fn swap_among(removal: Removal, count: Size) -> Swap {
 // The scores of a row of dual meets.
 data Scores { own: Row, theirs: Row, own_after: Row, theirs_after: Row }
 
-simd fn Opponents.upsets_in<s, d>(self, school: SchoolId, removal: Removal) -> List<Upset> {
+simd fn Opponents.find_in<s, d>(
+  self,
+  school: SchoolId,
+  removal: Removal,
+  edit upsets: List<Upset>,
+) {
   lineup = lineup_of<s, d>(removal, @rules)
-  var upsets = List<Upset>()
-  upsets.reserve_exact(
-    if removal.leaves_short { @finishers.size } else { min(@finishers.size, 64) }
-  )
   for number in 0..@rows.size / (s + d) {
     rows = @rows[number * (s + d)..][..s + d]
     scores = score<s, d>(rows, lineup)
@@ -133,8 +158,6 @@ simd fn Opponents.upsets_in<s, d>(self, school: SchoolId, removal: Removal) -> L
       @add_upsets(edit upsets, school, number * lanes, scores, removal)
     }
   }
-
-  upsets
 }
 
 // A scorer's place is one more than the number of teammates and opponents ahead. So a score is the
@@ -215,12 +238,10 @@ inline fn Opponents.add_upsets(
     opponent = first + k
     if opponent == school { continue }
 
-    scores = [u16(row.own[k]), u16(row.theirs[k]), u16(row.own_after[k]), u16(row.theirs_after[k])]
+    scores = [row.own[k], row.theirs[k], row.own_after[k], row.theirs_after[k]]
     before = @compare(scores[0], scores[1], removal.before, opponent)
     after = @compare(scores[2], scores[3], removal.after, opponent)
-    if before != after {
-      upsets.push(Upset { opponent: u32(opponent), scores, before, after })
-    }
+    if before != after { upsets.push(upset_of(opponent, scores, before, after)) }
   }
 }
 
@@ -233,26 +254,22 @@ inline fn Opponents.add_forfeits(
   row: Scores,
   leaders: Row,
 ) {
-  lowest = u16(@rules.scorers * (@rules.scorers + 1) / 2)
+  lowest = i16(@rules.scorers * (@rules.scorers + 1) / 2)
   for k in 0..min(lanes, @finishers.size - first) {
     opponent = first + k
     if opponent == school { continue }
 
-    (own, theirs) = (u16(row.own[k]), u16(row.theirs[k]))
-    is_complete = u16(Int(leaders[k] != no_opponent))
-    upsets.push(Upset {
-      opponent: u32(opponent),
-      scores: [own, theirs * is_complete, 0, lowest * is_complete],
-      before: @compare(own, theirs, @finishers[school], opponent),
-      after: :behind,
-    })
+    before = @compare(row.own[k], row.theirs[k], @finishers[school], opponent)
+    is_complete = i16(Int(leaders[k] != no_opponent))
+    scores = [row.own[k], row.theirs[k] * is_complete, 0, lowest * is_complete]
+    upsets.push(upset_of(opponent, scores, before, :behind))
   }
 }
 
 inline fn Opponents.compare(
   self,
-  own: u16,
-  theirs: u16,
+  own: i16,
+  theirs: i16,
   finishers: [Position],
   opponent: SchoolId,
 ) -> Standing {

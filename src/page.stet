@@ -54,20 +54,23 @@ pub inline fn put(edit block: [u8], at: Size, snippet: [u8; snippet_size], count
   at + count
 }
 
-// A short text with its size.
-pub data Sized { text: [u8; snippet_size], size: u8 }
+// A snippet whose last byte holds the size of its text.
+pub type Piece = [u8; snippet_size]
+pub const size_at = snippet_size - 1
 
-pub fn sized(text: [u8]) -> Sized {
-  require text.size <= snippet_size
+pub fn piece(text: [u8]) -> Piece {
+  require text.size <= size_at
 
-  Sized { text: snippet(text), size: u8(text.size) }
+  var bytes = snippet(text)
+  bytes[size_at] = u8(text.size)
+  bytes
 }
 
-pub inline fn put_sized(edit block: [u8], at: Size, piece: Sized) -> Size {
-  put(edit block, at, piece.text, piece.size)
+pub inline fn put_piece(edit block: [u8], at: Size, text: Piece) -> Size {
+  put(edit block, at, text, text[size_at])
 }
 
-// The same for the low bytes of a word.
+// The same as `put`, for the low bytes of a word.
 pub inline fn put_word(edit block: [u8], at: Size, bytes: u64, count: u8) -> Size {
   block.store_le64(at, bytes)
   at + count
@@ -91,10 +94,17 @@ pub fn Page.add_spaces(edit self, count: Size) {
 }
 
 pub inline fn Page.add_number(edit self, number: Size) {
-  if number >= four_digits.size { return @add_long_number(number) }
+  if number >= small_limit { return @add_long_number(number) }
 
-  count = digit_count(number)
-  @add_word(u64(four_digits[number]) >> (32 - 8 * count), u8(count))
+  @add_block((edit block) => put_small_number(edit block, 0, number))
+}
+
+pub const small_limit = 10_000
+
+pub inline fn put_small_number(edit block: [u8], at: Size, number: Size) -> Size {
+  digits = four_digits[number]
+  zeros = ((digits ^ 0x3030_3030) | 0x0100_0000).trailing_zeros() / 8
+  put_word(edit block, at, u64(digits) >> (8 * zeros), u8(4 - zeros))
 }
 
 fn Page.add_long_number(edit self, number: Size) {
@@ -108,7 +118,7 @@ pub inline fn digit_count(number: Size) -> Size {
 }
 
 // Each number as text, with leading zeros.
-const four_digits: List<u32> = List.filled_by(10_000, n => n.zero_pad(4).bytes.load_le32(0))
+const four_digits: List<u32> = List.filled_by(small_limit, n => n.zero_pad(4).bytes.load_le32(0))
 
 // The start of `text`, with spaces after it.
 pub fn snippet(text: [u8]) -> [u8; snippet_size] {

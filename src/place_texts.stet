@@ -1,6 +1,6 @@
 // The text of any team's places in a dual meet, from tables. The places are taken a few at a time,
 // and the number of earlier ones picks the table, since it says where the parentheses go.
-import ./page { put, snippet, snippet_size }
+import ./page { Piece, put_piece, size_at }
 
 const step_bits = 7
 const table_size = 1 << step_bits
@@ -9,16 +9,12 @@ const table_size = 1 << step_bits
 pub const few_steps = 2
 pub const most_steps = 5
 
-// The last byte holds the size of the text.
-pub type Piece = [u8; snippet_size]
-const size_at = snippet_size - 1
-
 pub type PlaceTexts { pub readonly steps: Size, pub readonly pieces: List<Piece> }
 
 // `longest` is the most places that any team takes.
 pub fn PlaceTexts.new(scorers: Int, longest: Size) -> PlaceTexts {
   steps = if 2 * longest <= few_steps * step_bits { few_steps } else { most_steps }
-  var pieces = List.filled((1 + (longest + 1) * (steps - 1)) * table_size, snippet(""))
+  var pieces = List.filled((1 + (longest + 1) * (steps - 1)) * table_size, page.piece(""))
   for step in 0..steps {
     for earlier in 0..=min(longest, step * step_bits) {
       edit pieces_now = pieces.chunk(table_number(steps, step, earlier), table_size)
@@ -38,7 +34,6 @@ inline fn table_number(steps: Size, step: Size, earlier: Size) -> Size {
 
 // Makes a piece for each set of places from `first_place`, by adding a place to an earlier piece.
 fn fill_table(edit pieces: [Piece], first_place: Size, scorers_left: Int) {
-  pieces[0][size_at] = 0
   for bit in 0..step_bits {
     place = first_place + bit
     for lower in 0..1 << bit {
@@ -64,7 +59,7 @@ pub inline fn put_places<n>(edit block: [u8], start: Size, pieces: [Piece], plac
     earlier = (places & ((u32(1) << (step * step_bits)) - 1)).count_ones()
     index = table_number(n, step, earlier) * table_size
       + ((places >> (step * step_bits)) & (table_size - 1))
-    at = put(edit block, at, pieces[index], pieces[index][size_at])
+    at = put_piece(edit block, at, pieces[index])
   }
 
   at

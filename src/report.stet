@@ -5,11 +5,14 @@ import unicode
 import ./agenda { Item, Request }
 import ./contests { Contest, Outcome }
 import ./disqualification { Change, Mark, mark_for }
-import ./entries { Entries, SchoolId, tidy }
+import ./entries { Entries, SchoolId, is_tidy_ascii, tidy }
 import ./heats { Duals }
-import ./opponents { Upset }
-import ./page { Page, digit_count, put, put_sized, put_word, sized, snippet, snippet_size, word }
-import ./place_texts { Piece, PlaceTexts, few_steps, most_steps, put_places }
+import ./opponents { Side, Upset, score_limit }
+import ./page {
+  Page, Piece, digit_count, piece, put, put_piece, put_small_number, put_word, small_limit, snippet,
+  snippet_size, word,
+}
+import ./place_texts { PlaceTexts, few_steps, most_steps, put_places }
 import ./race { Race }
 import ./ranking { Standing }
 import ./roster { RunnerId }
@@ -129,10 +132,12 @@ fn Report.add_disqualified(self, edit out: Page, positions: [Position]) {
 }
 
 fn Report.add_runner(self, edit out: Page, runner: RunnerId) {
-  out.add(tidy(@entries.roster.bib(runner)))
-  name = tidy(@entries.roster.name(runner))
-  if not name.is_empty() { out.add(" ") }
-  out.add(name)
+  (bib, name) = @entries.roster.bib_and_name(runner)
+  add_tidied(edit out, bib)
+  start = out.size
+  out.add(" ")
+  add_tidied(edit out, name)
+  if out.size == start + 1 { out.truncate(start) }
   out.add(" (")
   match @entries.squad_of(runner).school {
     some(school) => @add_name(edit out, school)
@@ -140,6 +145,10 @@ fn Report.add_runner(self, edit out: Page, runner: RunnerId) {
   }
 
   out.add(")")
+}
+
+fn add_tidied(edit out: Page, text: [u8]) {
+  if is_tidy_ascii(text) { out.add(text) } else { out.add(tidy(text.utf8_lossy())) }
 }
 
 simd fn Report.add_changes(self, edit out: Page, contest: Contest, changes: [Change]) {
@@ -154,6 +163,8 @@ simd fn Report.add_changes(self, edit out: Page, contest: Contest, changes: [Cha
   var name_width = 0
   for change in changes { name_width = max(name_width, @name_width(change.team)) }
   for change in changes {
+    if add_usual_change(edit out, @labels[@school_of(change.team)], name_width, change) { continue }
+
     out.add("    ")
     @add_padded_name(edit out, @school_of(change.team), name_width)
     out.add("  ")
@@ -169,7 +180,36 @@ fn Report.add_decisive_count(self, edit out: Page, decisive: Size) {
   out.add("{decisive} of {@race.order.size}\n")
 }
 
-inline fn add_mark(edit out: Page, mark: Mark) {
+// Adds the line in one block, unless it has a tie, a long name, a large number or no new score.
+inline fn add_usual_change(edit out: Page, label: Label, width: Size, change: Change) -> Bool {
+  (before, some(after)) = (change.before, change.after) else return false
+  if before.is_tied or after.is_tied or width + label.extra > snippet_size { return false }
+  if max(max(before.score, after.score), max(before.rank, after.rank)) >= small_limit {
+    return false
+  }
+
+  out.add_block((edit block) => {
+    var at = put_word(edit block, 0, line_indent, 4)
+    at = put(edit block, at, label.start, width + label.extra)
+    at = put_mark(edit block, put_word(edit block, at, line_indent, 2), before)
+    at = put_mark(edit block, put_word(edit block, at, arrow, 4), after)
+    block[at] = '\n'
+    at + 1
+  })
+
+  true
+}
+
+const line_indent = word("    ")
+const arrow = word(" -> ")
+
+inline fn put_mark(edit block: [u8], start: Size, mark: Mark) -> Size {
+  var at = put_small_number(edit block, start, mark.rank)
+  at = put_word(edit block, at, rank_endings[mark.rank % 100], 8)
+  put_small_number(edit block, at, mark.score)
+}
+
+fn add_mark(edit out: Page, mark: Mark) {
   if mark.is_tied { out.add("tied ") }
   out.add_number(mark.rank)
   out.add_word(rank_endings[mark.rank % 100], 8)

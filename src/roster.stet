@@ -41,14 +41,10 @@ pub fn Roster.find(self, bib: Str) -> RunnerId? {
   if held == 0 { none } else { held - 1 }
 }
 
-pub fn Roster.bib(self, runner: RunnerId) -> Str { text_at(@packed, @starts[runner]) }
-
-pub fn Roster.name(self, runner: RunnerId) -> Str {
-  text_at(@packed, @starts[runner] + @bib(runner).size + 1)
-}
-
-fn text_at(packed: [u8], start: Size) -> Str {
-  packed[start..].cut(end_mark).0.utf8() else panic("only text is packed")
+// Both are UTF-8, as they were written.
+pub fn Roster.bib_and_name(self, runner: RunnerId) -> ([u8], [u8]) {
+  (bib, rest) = @packed[@starts[runner]..].cut(end_mark)
+  (bib, (rest else panic("a name follows each bib")).cut(end_mark).0)
 }
 
 // Returns the slot that holds this bib, or else the free one where it belongs.
@@ -69,7 +65,7 @@ inline fn Roster.has_bib(self, runner: RunnerId, bib: [u8]) -> Bool {
 fn Roster.grow(edit self) {
   @slots = List.filled(slots_for(@starts.size * 2), u32(0))
   for runner in 0..@starts.size {
-    slot = @slot_of(@bib(u32(runner)))
+    slot = @slot_of(@bib_and_name(u32(runner)).0)
     @slots[slot] = u32(runner + 1)
   }
 }

@@ -10,7 +10,7 @@ test "a roster finds what a Map would, however wrong its guess" (
     expect roster.add(bib, name) == is_new
     if is_new {
       model[bib] = id
-      expect roster.bib(id) == bib and roster.name(id) == name
+      expect roster.bib_and_name(id) == (bib.bytes, name.bytes)
     }
   }
 

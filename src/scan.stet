@@ -22,7 +22,12 @@ fn Scan.new(entries: Entries, race: Race, request: Request) -> Scan {
 }
 
 // One thread's share of the finishers.
-type Share { reranker: Reranker, items: List<Item> = [], decisive: Size = 0 }
+type Share {
+  reranker: Reranker,
+  upsets: List<Upset> = [],
+  items: List<Item> = [],
+  decisive: Size = 0,
+}
 
 const shares = 4
 
@@ -41,7 +46,7 @@ fn Scan.try_finisher(self, position: Position, edit share: Share) {
         moves = share.reranker.moves(@standings[division], removal)
         if not moves.is_empty() { share.items.push(:changes(:division(division), moves)) }
       }
-      none => @try_duals(removal, edit share.items)
+      none => @try_duals(removal, edit share.upsets, edit share.items)
     }
   }
 
@@ -51,11 +56,14 @@ fn Scan.try_finisher(self, position: Position, edit share: Share) {
   }
 }
 
-fn Scan.try_duals(self, removal: Removal, edit items: List<Item>) {
+fn Scan.try_duals(self, removal: Removal, edit upsets: List<Upset>, edit items: List<Item>) {
   school = @entries.teams[removal.team].school
   if @opponents is some(opponents) {
-    upsets = opponents.upsets(school, removal)
-    if not upsets.is_empty() { items.push(:upsets(school, upsets)) }
+    upsets.clear()
+    opponents.find_upsets(school, removal, edit upsets)
+
+    // Short lists keep the allocator from holding large blocks for every thread.
+    for chunk in upsets.chunks(80) { items.push(:upsets(school, chunk)) }
     return
   }
 

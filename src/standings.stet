@@ -51,6 +51,7 @@ pub type Reranker {
   suspects: List<u64> = [],  // A bit for each row that may not be strictly ahead of the next.
   order: List<Size> = [],    // The rows of one stretch, by their new scores.
   marks: List<Mark> = [],    // The new marks of one stretch.
+  changes: List<Change> = [],
 }
 
 pub fn Reranker.new(finishers: [Finishers], rules: Rules, tie_breaks: [TieBreak]) -> Reranker {
@@ -66,7 +67,8 @@ pub fn Reranker.moves(edit self, standings: Standings, removal: Removal) -> List
 
   // No team passes one whose old score is lower by more than `most_gain`, apart from the runner's
   // own. So a stretch ends at such a gap, once it has reached that team's new score.
-  var changes = List<Change>(), end: Size = 0
+  @changes.clear()
+  var end: Size = 0
   before = standings.scores[..]
   for number in 0..@suspects.size {
     var bits = @suspects[number]
@@ -87,12 +89,12 @@ pub fn Reranker.moves(edit self, standings: Standings, removal: Removal) -> List
       for row in start..end {
         after = if @scores[row] == no_score { none } else { some(@marks[row]) }
         change = Change { team: standings.teams[row], before: standings.marks[row], after }
-        if change.moves_team() { changes.push(change) }
+        if change.moves_team() { @changes.push(change) }
       }
     }
   }
 
-  changes
+  @changes
 }
 
 // Works out every row's new score, and returns the most that any can have dropped by.
@@ -197,7 +199,7 @@ fn Reranker.rerank(edit self, standings: Standings, removal: Removal, start: Siz
     score = @scores[@order[first]]
     var after = first + 1
     while after < end and @scores[@order[after]] == score { after += 1 }
-    @marks[@order[first]] = Mark { rank: first + 1, is_tied: false, score }
+    @marks[@order[first]] = Mark { rank: u32(first + 1), is_tied: false, score }
     if after > first + 1 { @split_tie(standings, removal, first, after) }
     first = after
   }
@@ -215,8 +217,8 @@ fn Reranker.split_tie(edit self, standings: Standings, removal: Removal, first: 
     )
 
     is_tied = standing is :level
-    @marks[a] = Mark { rank: first + 1 + Int(standing is :behind), is_tied, score }
-    @marks[b] = Mark { rank: first + 1 + Int(standing is :ahead), is_tied, score }
+    @marks[a] = Mark { rank: u32(first + 1 + Int(standing is :behind)), is_tied, score }
+    @marks[b] = Mark { rank: u32(first + 1 + Int(standing is :ahead)), is_tied, score }
     return
   }
 
@@ -229,6 +231,6 @@ fn Reranker.split_tie(edit self, standings: Standings, removal: Removal, first: 
 
   ranks = ranking.rank(complete, scorers, @tie_breaks)
   for index, mark in disqualification.marks(Outcome { complete, ranks, short: [] }) {
-    @marks[@order[first + index]] = Mark { ..mark, rank: first + mark.rank }
+    @marks[@order[first + index]] = Mark { ..mark, rank: u32(first) + mark.rank }
   }
 }

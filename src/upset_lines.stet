@@ -16,34 +16,30 @@ fn Report.add_upsets(self, edit out: Page, school: SchoolId, upsets: [Upset]) {
 
 // A school that's left short doesn't move an opponent who has already beaten it, or is short too.
 inline fn moves_opponent(upset: Upset) -> Bool {
-  (upset.before != upset.after) & (upset.scores[1] != 0)
+  (upset.sides[1].before != upset.sides[1].after) & (upset.sides[1].score_before != 0)
 }
 
 // The team that was ahead is listed first, or else the one that was entered first.
 inline fn lists_opponent_first(school: SchoolId, upset: Upset) -> Bool {
-  moves_opponent(upset) & (Int(upset.before) + Int(upset.opponent < school) >= 2)
+  moves_opponent(upset) & (Int(upset.sides[0].before) + Int(upset.opponent < school) >= 2)
 }
 
 fn Report.changes_of(self, school: SchoolId, upset: Upset) -> List<Change> {
-  var changes: List<Change> = [
-    Change {
-      team: @entries.schools[school].team,
-      before: mark_for(upset.before, upset.scores[0]),
-      after: if upset.scores[2] == 0 { none } else { mark_for(upset.after, upset.scores[2]) },
-    },
-  ]
-
+  var changes: List<Change> = [@change_of(school, upset.sides[0])]
   if moves_opponent(upset) {
-    change = Change {
-      team: @entries.schools[upset.opponent].team,
-      before: mark_for(upset.before.opposite(), upset.scores[1]),
-      after: mark_for(upset.after.opposite(), upset.scores[3]),
-    }
-
-    changes.insert(1 - Int(lists_opponent_first(school, upset)), change)
+    at = if lists_opponent_first(school, upset) { 0 } else { 1 }
+    changes.insert(at, @change_of(upset.opponent, upset.sides[1]))
   }
 
   changes
+}
+
+fn Report.change_of(self, school: SchoolId, side: Side) -> Change {
+  Change {
+    team: @entries.schools[school].team,
+    before: mark_for(side.before, side.score_before),
+    after: if side.score_after == 0 { none } else { mark_for(side.after, side.score_after) },
+  }
 }
 
 // Adds upsets for as long as both names fit in snippets, and returns how many it added. It picks by
@@ -64,65 +60,43 @@ simd fn add_usual_upsets(
     (host, guest) = (labels[min(school, upset.opponent)], labels[max(school, upset.opponent)])
     has_two_lines = Int(moves_opponent(upset))
     width = max(Int(own.width), other.width * has_two_lines)
-    side = Int(lists_opponent_first(school, upset))
-    school_swap = (school ^ upset.opponent) & -side
+    first = Int(lists_opponent_first(school, upset))
+    swap = (school ^ upset.opponent) & -first
     out.add_block((edit block) => {
-      var at = put_word(edit block, 0, indent, 2)
+      var at = put_word(edit block, 0, line_indent, 2)
       at = put(edit block, at, host.start, Int(host.width) + host.extra)
       at = put_word(edit block, at, versus, 5)
       at = put(edit block, at, guest.start, Int(guest.width) + guest.extra)
-      at = put_sized(edit block, at, new_ranking)
-      at = put_move(edit block, at, labels[school ^ school_swap], width, upset, side)
-      end = put_move(edit block, at, labels[upset.opponent ^ school_swap], width, upset, 1 - side)
-      at + (end - at) * has_two_lines
+      at = put_piece(edit block, at, new_ranking)
+
+      // Each piece ends with the next line's indent, which the last line doesn't keep.
+      at = put_side(edit block, at, labels[school ^ swap], width, upset.sides[first])
+      end = put_side(edit block, at, labels[upset.opponent ^ swap], width, upset.sides[1 - first])
+      at + (end - at) * has_two_lines - 4
     })
   }
 
   upsets.size
 }
 
-// `side` is 0 for the runner's school and 1 for its opponent.
-inline fn put_move(
-  edit block: [u8],
-  start: Size,
-  label: Label,
-  width: Size,
-  upset: Upset,
-  side: Int,
-) -> Size {
-  (before, after) = (upset.scores[side], upset.scores[2 + side])
-  var at = put_word(edit block, start, indent, 4)
-  at = put(edit block, at, label.start, width + label.extra)
-  at = put_sized(edit block, at, marks_before[side][Int(upset.before)])
-  at = put_digits(edit block, at, score_words[before])
-  at = put_sized(edit block, at, marks_after[side + 2 * Int(after == 0)][Int(upset.after)])
-  at = put_digits(edit block, at, score_words[after])
-  block[at] = '\n'
-  at + 1
+inline fn put_side(edit block: [u8], start: Size, label: Label, width: Size, side: Side) -> Size {
+  var at = put(edit block, start, label.start, width + label.extra)
+  at = put_piece(edit block, at, marks_before[Int(side.before)][side.score_before])
+  put_piece(edit block, at, marks_after[Int(side.after)][side.score_after])
 }
 
-const indent = word("    ")
-const new_ranking = sized(" (new ranking)\n")
+const new_ranking = piece(" (new ranking)\n    ")
+const marks_before = mark_pieces("  ", "")
+const marks_after = mark_pieces(" -> ", "\n    ")
 
-// What goes before a score, by the side and the school's standing.
-const marks_before = [
-  [sized("  1st with "), sized("  tied 1st with "), sized("  2nd with ")],
-  [sized("  2nd with "), sized("  tied 1st with "), sized("  1st with ")],
-]
+// The text of each standing with each score.
+fn mark_pieces(prefix: Str, suffix: Str) -> [[Piece; score_limit]; 3] {
+  var pieces = [[piece("{prefix}no score{suffix}"); score_limit]; 3]
+  for standing, rank in ["1st", "tied 1st", "2nd"] {
+    for score in 1..score_limit {
+      pieces[standing][score] = piece("{prefix}{rank} with {score}{suffix}")
+    }
+  }
 
-const marks_after = [
-  [sized(" -> 1st with "), sized(" -> tied 1st with "), sized(" -> 2nd with ")],
-  [sized(" -> 2nd with "), sized(" -> tied 1st with "), sized(" -> 1st with ")],
-  [sized(" -> no score"); 3],
-  [sized(" -> no score"); 3],
-]
-
-// Each score's digits, with their number in the top byte. A short team's 0 has none.
-const score_words: List<u64> = List.filled_by(512, score => {
-  digits = if score == 0 { "" } else { "{score}" }
-  word(digits) | (u64(digits.size) << 56)
-})
-
-inline fn put_digits(edit block: [u8], at: Size, digits: u64) -> Size {
-  put_word(edit block, at, digits, u8(digits >> 56))
+  pieces
 }
