@@ -1,7 +1,7 @@
 // The contests that one race settles, and their outcomes.
 import ./entries { DivisionId, SchoolId }
 import ./ranking { TieBreak }
-import ./scoring { Finishers, Rules, Scorer, ShortTeam, Tally, TeamId }
+import ./scoring { Rules, Scorer, ShortTeam, Tally, TeamId, Teams }
 
 pub type Contest = division(DivisionId) | dual(SchoolId, SchoolId)
 
@@ -23,7 +23,7 @@ pub fn Judge.new(rules: Rules, tie_breaks: [TieBreak], race_size: Size) -> Judge
   Judge { scorer: Scorer(rules, race_size), tie_breaks }
 }
 
-pub fn Judge.decide(edit self, teams: [Finishers], entrants: [TeamId]) -> Outcome {
+pub fn Judge.decide(edit self, teams: Teams, entrants: [TeamId]) -> Outcome {
   tallies = @scorer.tally(teams, entrants)
   ranks = ranking.rank(tallies.complete, @scorer.rules.scorers, @tie_breaks)
   Outcome { complete: take tallies.complete, ranks, short: take tallies.short }

@@ -3,7 +3,7 @@ import ./contests { Judge, Outcome }
 import ./entries { DivisionId, Entries, SchoolId }
 import ./race { Race }
 import ./ranking { Standing, TieBreak }
-import ./scoring { Finishers, Position, Rules, TeamId }
+import ./scoring { Position, Rules, TeamId, Teams }
 
 // A team's result in one contest.
 pub data Mark { score: Int, rank: u32, is_tied: Bool }
@@ -28,27 +28,27 @@ pub data Removal {
 }
 
 // Returns none if the team keeps all of its deciders, since no result can change then.
-pub fn Removal.of(team: TeamId, position: Position, teams: [Finishers], rules: Rules) -> Removal? {
+pub fn Removal.of(team: TeamId, position: Position, teams: Teams, rules: Rules) -> Removal? {
   from teams
 
-  deciders = rules.deciders(teams[team])
+  deciders = rules.deciders(teams.finishers(team))
   nth = try deciders.find(position)
-  before = teams[team].first_items(deciders.size + 1)
+  before = teams.finishers(team).first_items(deciders.size + 1)
   var after = before.list()
   after.remove(nth)
   leaves_short = after.size < rules.scorers
   Removal { team, nth, before, after, leaves_short }
 }
 
-pub fn Removal.finishers_after(self, team: TeamId, teams: [Finishers]) -> [Position] {
-  if team == @team { @after[..] } else { teams[team][..] }
+pub fn Removal.finishers_after(self, team: TeamId, teams: Teams) -> [Position] {
+  if team == @team { @after[..] } else { teams.finishers(team) }
 }
 
 // The race without several runners.
 pub type WhatIf {
   entries: read Entries,
   race: read Race,
-  weakened: Map<TeamId, Finishers>,          // The teams that lose a decider, as they're left.
+  weakened: Map<TeamId, List<Position>>,     // The teams that lose a decider, as they're left.
   pub readonly divisions: List<DivisionId>,  // Those of these teams, in order.
   schools: List<SchoolId>,                   // Likewise for the teams that are whole schools.
 }
@@ -56,18 +56,21 @@ pub type WhatIf {
 pub fn WhatIf.new(entries: Entries, race: Race, rules: Rules, disqualified: [Position]) -> WhatIf {
   from entries, race
 
-  var weakened = Map<TeamId, Finishers>()
+  var weakened = Map<TeamId, List<Position>>()
   for position in disqualified {
     for team in entries.squad_of(race.order[position]).teams {
-      if weakened.has(team) or not rules.deciders(race.teams[team]).has(position) { continue }
-      weakened[team] = race.teams[team].filter(other => not disqualified.has(other))
+      if weakened.has(team) or not rules.deciders(race.teams.finishers(team)).has(position) {
+        continue
+      }
+
+      weakened[team] = race.teams.finishers(team).filter(other => not disqualified.has(other))
     }
   }
 
   teams = weakened.keys().map(team => entries.teams[team])
-  var divisions = teams.filter_map(team => team.division).sorted()
+  var divisions = teams.filter_map(team => team.division.map(id => DivisionId(id))).sorted()
   divisions.dedup()
-  schools = teams.filter(team => team.division is none).map(team => team.school).sorted()
+  schools = teams.filter(team => team.division is none).map(team => SchoolId(team.school)).sorted()
   WhatIf { entries, race, weakened, divisions, schools }
 }
 
@@ -82,7 +85,7 @@ fn WhatIf.next_weakened(self, from: SchoolId) -> SchoolId? {
 }
 
 fn WhatIf.finishers(self, team: TeamId) -> [Position] {
-  if @weakened.get(team) is some(finishers) { finishers[..] } else { @race.teams[team][..] }
+  if @weakened.get(team) is some(finishers) { finishers[..] } else { @race.teams.finishers(team) }
 }
 
 pub fn WhatIf.division_changes(self, division: DivisionId, edit judge: Judge) -> List<Change> {
@@ -90,8 +93,9 @@ pub fn WhatIf.division_changes(self, division: DivisionId, edit judge: Judge) ->
   before = judge.decide(@race.teams, entrants)
 
   // The teams that are left are numbered from 0, and get their ids back afterward.
-  left = entrants.map(team => judge.scorer.rules.deciders(@finishers(team)).list())
-  var after = judge.decide(left, List.filled_by(left.size, index => TeamId(index)))
+  rules = judge.scorer.rules
+  left = entrants.map(team => rules.deciders(@finishers(team)))
+  var after = judge.decide(Teams.of(left), List.filled_by(left.size, index => TeamId(index)))
   for edit tally in after.complete { tally.team = entrants[tally.team] }
   compare(before, after)
 }
@@ -115,7 +119,8 @@ pub fn dual_changes(
   rules: Rules,
   tie_breaks: [TieBreak],
 ) -> List<Change> {
-  before = dual_marks(race.teams[teams[0]], race.teams[teams[1]], rules, tie_breaks)
+  before =
+    dual_marks(race.teams.finishers(teams[0]), race.teams.finishers(teams[1]), rules, tie_breaks)
   after = dual_marks(left[0], left[1], rules, tie_breaks)
 
   var changes = List<Change>()

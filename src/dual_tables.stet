@@ -124,5 +124,5 @@ simd fn Report.add_any_dual<n>(self, edit out: Page, pieces: [Piece], duals: Dua
 }
 
 inline fn Report.finishers(self, school: SchoolId) -> [Position] {
-  @race.teams[@entries.schools[school].team]
+  @race.teams.finishers(@entries.schools[school].team)
 }

@@ -12,10 +12,10 @@ pub type DivisionId = Size
 
 // The runners who are in just the same teams. Those are in the order that their contests are
 // printed. Unattached runners have no school, and are in no team.
-pub data Squad { school: SchoolId?, teams: List<TeamId> }
+pub data Squad { school: u32?, teams: List<TeamId> }
 
 // A team with no division is the whole school.
-pub data Team { school: SchoolId, division: DivisionId? }
+pub data Team { school: u32, division: u32? }
 
 pub data School { name: Text, team: TeamId }
 pub data Division { name: Text, teams: List<TeamId> }
@@ -57,11 +57,11 @@ fn parse_rows(text: Str) -> Entries {
   // A row has at least a bib, three commas and a line break.
   expected = min(count_lines(text), text.size / 5)
   if not text.has('"') {
-    var quick = Builder(columns, expected)
+    var quick = Builder(columns, expected, text.size)
     if quick.add_unquoted_rows(text, rows.line, rows.names.size) { return take quick.entries }
   }
 
-  var builder = Builder(columns, expected)
+  var builder = Builder(columns, expected, text.size)
   while rows.next() { builder.add_row(rows.row.map(cell => cell[..]), rows.line) }
   take builder.entries
 }
@@ -85,16 +85,17 @@ simd fn count_lines(text: [u8]) -> Size {
 type Builder {
   columns: Columns,
   entries: Entries,
-  school_ids: Map<Text, SchoolId> = Map(),
-  division_ids: Map<Text, DivisionId> = Map(),
-  division_team_ids: Map<(SchoolId, DivisionId), TeamId> = Map(),
+  school_ids: Map<List<u8>, u32> = Map(),
+  division_ids: Map<List<u8>, u32> = Map(),
+  division_team_ids: Map<(u32, u32), u32> = Map(),
   squad_ids: Map<List<u8>, u32> = Map(),  // By the school's and divisions' cells, as written.
   last_key: List<u8> = [],                // The last row's, since teammates tend to be together.
   last_school_size: Int = -1,
+  name_key: List<u8> = [],
 }
 
-fn Builder.new(columns: Columns, expected: Size) -> Builder {
-  var entries = Entries { roster: Roster(expected) }
+fn Builder.new(columns: Columns, expected: Size, file_size: Size) -> Builder {
+  var entries = Entries { roster: Roster(expected, file_size * 2 / 5) }
   entries.squad_ids.reserve_exact(expected)
   Builder { columns, entries }
 }
@@ -182,11 +183,11 @@ inline fn Builder.squad_for(edit self, school_name: Str, division_names: Str) ->
 fn Builder.add_squad(edit self, school_name: Str, division_names: Str) {
   var squad = Squad { school: none, teams: [] }
   if not trim(school_name).is_empty() {
-    school = @school_named(tidy(school_name))
+    school = @school_named(school_name)
     squad.school = school
     for division_name in division_names.split(';') {
       if trim(division_name).is_empty() { continue }
-      division = @division_named(tidy(division_name))
+      division = @division_named(division_name)
       squad.teams.push_unique(@division_team(school, division))
     }
 
@@ -197,30 +198,45 @@ fn Builder.add_squad(edit self, school_name: Str, division_names: Str) {
   @entries.squads.push(squad)
 }
 
-fn Builder.school_named(edit self, take name: Text) -> SchoolId {
-  id = @school_ids.get_or_insert(unicode.name_key(name), @entries.schools.size)
+fn Builder.school_named(edit self, name: Str) -> u32 {
+  set_name_key(edit @name_key, name)
+  id = @school_ids.get_or_insert(@name_key[..], u32(@entries.schools.size))
   if id == @entries.schools.size {
-    @entries.schools.push(School { name, team: @entries.teams.size })
+    @entries.schools.push(School { name: tidy(name), team: @entries.teams.size })
     @entries.teams.push(Team { school: id, division: none })
   }
 
   id
 }
 
-fn Builder.division_named(edit self, take name: Text) -> DivisionId {
-  id = @division_ids.get_or_insert(unicode.name_key(name), @entries.divisions.size)
-  if id == @entries.divisions.size { @entries.divisions.push(Division { name, teams: [] }) }
+fn Builder.division_named(edit self, name: Str) -> u32 {
+  set_name_key(edit @name_key, name)
+  id = @division_ids.get_or_insert(@name_key[..], u32(@entries.divisions.size))
+  if id == @entries.divisions.size {
+    @entries.divisions.push(Division { name: tidy(name), teams: [] })
+  }
+
   id
 }
 
-fn Builder.division_team(edit self, school: SchoolId, division: DivisionId) -> TeamId {
-  id = @division_team_ids.get_or_insert((school, division), @entries.teams.size)
+fn Builder.division_team(edit self, school: u32, division: u32) -> TeamId {
+  id = @division_team_ids.get_or_insert((school, division), u32(@entries.teams.size))
   if id == @entries.teams.size {
     @entries.teams.push(Team { school, division })
     @entries.divisions[division].teams.push(id)
   }
 
   id
+}
+
+// Names that differ only in case or spacing have the same key.
+fn set_name_key(edit key: List<u8>, name: Str) {
+  key.clear()
+  if is_tidy_ascii(name) {
+    for byte in name.bytes { key.push(byte.lower_ascii()) }
+  } else {
+    key.extend(unicode.name_key(tidy(name)))
+  }
 }
 
 inline fn is_visible(byte: u8) -> Bool { '!' <= byte <= '~' }

@@ -97,8 +97,9 @@ fn expect_same_as_plain(text: Str) {
   expect entries.runners()
     == expected.runners.map(runner => Runner { ..runner, teams: runner.teams.sorted() })
   expect entries.schools.map(school => school.team) == expected.schools
-  expect entries.teams.map(team => (entries.schools[team.school].name, team.division))
-    == expected.teams.map(team => (team.school, team.division))
+  expect entries.teams.map(
+    team => (entries.schools[team.school].name, team.division.map(id => DivisionId(id)))
+  ) == expected.teams.map(team => (team.school, team.division))
   expect entries.divisions.map(division => (division.name, division.teams))
     == expected.divisions.map(division => (division.name, division.teams))
 }
@@ -117,5 +118,15 @@ test "a row can end anywhere in a block of 64 bytes" {
     expect_same_as_plain(
       "bib,name,school,division\r\n1,{"x".repeat(size)},Oak,A\r\n2,,Oak,{ending}"
     )
+  }
+}
+
+test "a name in plain ASCII has the library's key" {
+  var key = List<u8>()
+  for byte in 0..128 {
+    name = "A{Char(u8(byte))}z"
+    set_name_key(edit key, name)
+    expect key
+      == unicode.name_key(printf.replace_control_chars(unicode.words(name).join(" "))).bytes
   }
 }

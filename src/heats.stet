@@ -65,7 +65,7 @@ const packed_size = (batch_size + 1) * byte_lanes
 pub fn Heats.of(entries: Entries, race: Race, rules: Rules) -> Heats? {
   from race
 
-  placed = entries.schools.map(school => rules.placed(race.teams[school.team]))
+  placed = entries.schools.map(school => rules.placed(race.teams.finishers(school.team)))
   longest = placed.map(team => team.size).max() else 0
   if longest > most_placed { return none }
 

@@ -70,7 +70,7 @@ pub fn Opponents.of(
 
   if race.order.size > 65_535 { return none }
 
-  finishers = entries.schools.map(school => race.teams[school.team][..])
+  finishers = entries.schools.map(school => race.teams.finishers(school.team))
   longest = finishers.map(team => rules.placed(team).size).max() else 0
   shape = try Shape.all.first_where(
     shape => rules.scorers <= shape.scorers and longest - rules.scorers <= shape.displacers

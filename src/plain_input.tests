@@ -3,7 +3,7 @@ import csv
 import printf
 import unicode
 import ./entries { BadLine }
-import ./scoring { Finishers, Position, TeamId }
+import ./scoring { Position, TeamId, Teams }
 
 pub type RunnerId = Size
 pub type DivisionId = Size
@@ -145,3 +145,7 @@ pub fn parse_race(text: Str, entries: Entries) -> Race {
 
   race
 }
+
+pub type Finishers = List<Position>
+
+pub fn flatten(teams: [Finishers]) -> Teams { Teams.of(teams.map(team => team[..])) }

@@ -2,9 +2,9 @@
 // ranks every contest from scratch, and does so twice to see what a disqualification changes.
 import unicode
 import ./agenda { Request }
-import ./plain_input { DivisionId, Entries, Race, Runner }
+import ./plain_input { DivisionId, Entries, Finishers, Race, Runner }
 import ./ranking { TieBreak }
-import ./scoring { Finishers, Position, Rules, Scorer, Scorers, ShortTeam, Tally, TeamId }
+import ./scoring { Position, Rules, Scorer, Scorers, ShortTeam, Tally, TeamId, Teams }
 
 pub fn print(entries_text: Str, finish_text: Str, request: Request) -> Text {
   entries = plain_input.parse_entries(entries_text)
@@ -109,10 +109,15 @@ fn Judge.new(rules: Rules, tie_breaks: [TieBreak], race_size: Size) -> Judge {
 }
 
 fn Judge.decide(edit self, contest: Contest, entries: Entries, teams: [Finishers]) -> Outcome {
-  tallies = match contest {
-    :division(division) => @scorer.tally(teams, entries.divisions[division].teams)
-    :dual(first, second) => @scorer.tally(teams, [first, second])
+  entrants: List<TeamId> = match contest {
+    :division(division) => entries.divisions[division].teams
+    :dual(first, second) => [first, second]
   }
+
+  lists = entrants.map(team => teams[team][..])
+  var tallies = @scorer.tally(Teams.of(lists), List.filled_by(lists.size, index => TeamId(index)))
+  for edit tally in tallies.complete { tally.team = entrants[tally.team] }
+  for edit short in tallies.short { short.team = entrants[short.team] }
 
   ranks = ranking.rank(tallies.complete, @scorer.rules.scorers, @tie_breaks)
   Outcome { complete: take tallies.complete, ranks, short: take tallies.short }

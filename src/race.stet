@@ -1,11 +1,11 @@
 // Reads the finishing order, and sorts its runners into their teams.
 import ./entries { BadLine, Entries }
 import ./roster { RunnerId }
-import ./scoring { Finishers, Position }
+import ./scoring { Position, Span, TeamId, Teams }
 
 pub type Race {
   pub readonly order: List<RunnerId>,
-  pub readonly teams: List<Finishers>,  // In the same order as the entries' teams.
+  pub readonly teams: Teams,  // In the same order as the entries' teams.
 }
 
 pub fn Race.position_of(self, runner: RunnerId) -> Position? { Position(try @order.find(runner)) }
@@ -50,28 +50,42 @@ fn first_line(text: Str, wanted: Str) -> Int {
   found
 }
 
-// Groups the finishers by squad first, so that most teams are one copy of one squad's.
-fn form_teams(order: [RunnerId], entry_list: Entries) -> List<Finishers> {
+// Groups the finishers by squad. Most teams are just one squad, and use its span.
+fn form_teams(order: [RunnerId], entry_list: Entries) -> Teams {
   var ends = List.filled(entry_list.squads.size + 1, 0)
   for runner in order { ends[entry_list.squad_ids[runner] + 1] += 1 }
   for squad in 1..ends.size { ends[squad] += ends[squad - 1] }
 
   // Each squad's number in `ends` moves from its start to its end.
-  var grouped = List.filled(order.size, Position(0))
+  var positions = List.filled(order.size, Position(0))
   for position, runner in order {
     edit end = ends[entry_list.squad_ids[runner]]
-    grouped[end] = Position(position)
+    positions[end] = Position(position)
     end += 1
   }
 
-  var teams = List.filled(entry_list.teams.size, Finishers()), start = 0
-  for index, squad in entry_list.squads {
-    for team in squad.teams { teams[team].extend(grouped[start..ends[index]]) }
-    start = ends[index]
+  var teams = Teams {
+    positions,
+    spans: List.filled(entry_list.teams.size, Span { start: 0, end: 0 }),
   }
 
-  for edit team in teams {
-    if not team.is_sorted() { team.sort() }
+  var mixed = Map<TeamId, List<Position>>(), start = 0
+  for index, squad in entry_list.squads {
+    span = Span { start, end: ends[index] }
+    start = span.end
+    for team in squad.teams {
+      if teams.finishers(team).is_empty() {
+        teams.spans[team] = span
+      } else {
+        edit finishers = mixed.get_or_insert_by(team, () => teams.finishers(team).list())
+        finishers.extend(teams.positions[span.start..span.end])
+      }
+    }
+  }
+
+  for team, finishers in mixed {
+    span = teams.store(finishers.sorted())
+    teams.spans[team] = span
   }
 
   teams

@@ -2,13 +2,18 @@ import sim
 import ./entries as entry_file
 import ./plain_input
 
+fn Race.team_lists(self) -> List<List<Position>> {
+  List.filled_by(@teams.spans.size, team => @teams.finishers(team).list())
+}
+
 fn finish(text: Str) -> Race {
   parse(text, entry_file.parse("bib,name,school,division\n1,,Oak,A\n2,,Elm,\n3,,Oak,\n4,,,\n"))
 }
 
 test "each team has its own finishers' positions" {
-  expect finish("3\n4\n1\n") == Race { order: [2, 3, 0], teams: [[0, 2], [2], []] }
-  expect finish("") == Race { order: [], teams: [[], [], []] }
+  (race, empty) = (finish("3\n4\n1\n"), finish(""))
+  expect race.order == [2, 3, 0] and race.team_lists() == [[0, 2], [2], []]
+  expect empty.order == [] and empty.team_lists() == [[], [], []]
 }
 
 test "blank lines, spaces and Windows' marks don't take a position" {
@@ -40,5 +45,6 @@ test "any order is read or refused as the plain reader would" (_seed: u8) {
   }
 
   race = parse(text, entry_list)
-  expect race.order.map(runner => Int(runner)) == expected.order and race.teams == expected.teams
+  expect race.order.map(runner => Int(runner)) == expected.order
+    and race.team_lists() == expected.teams
 }

@@ -10,10 +10,12 @@ pub type Roster {
   slots: List<u32>,         // A runner's id plus 1, or 0 if the slot is free. One is always free.
 }
 
-// `expected` is only a guess at the number of runners, which saves growing the table.
-pub fn Roster.new(expected: Size) -> Roster {
+// Guesses at the number of runners, and at the size of their bibs and names, save growing the
+// lists.
+pub fn Roster.new(expected: Size, expected_bytes: Size = 0) -> Roster {
   var roster = Roster { slots: List.filled(slots_for(expected), u32(0)) }
   roster.starts.reserve_exact(expected)
+  roster.packed.reserve_exact(expected_bytes)
   roster
 }
 
@@ -70,11 +72,17 @@ fn Roster.grow(edit self) {
   }
 }
 
+// Bibs tend to be numbered in a row. Digits are read as a number, since multiplying by the golden
+// ratio spreads consecutive numbers so evenly that they seldom collide.
 inline fn hash(bib: [u8]) -> u64 {
-  var mixed: u64 = 0
+  var number: u64 = 0
   for byte in bib {
-    mixed = (mixed.rotate_left(5) ^ u64(byte)) *% 0x9e37_79b9_7f4a_7c15
+    number = if byte.is_digit() { number *% 10 +% u64(byte) } else { scramble(number ^ u64(byte)) }
   }
 
-  mixed
+  number *% golden_ratio
 }
+
+const golden_ratio: u64 = 0x9e37_79b9_7f4a_7c15
+
+inline fn scramble(number: u64) -> u64 { (number *% golden_ratio).rotate_left(29) }

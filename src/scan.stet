@@ -57,7 +57,7 @@ fn Scan.try_finisher(self, position: Position, edit share: Share) {
 }
 
 fn Scan.try_duals(self, removal: Removal, edit upsets: List<Upset>, edit items: List<Item>) {
-  school = @entries.teams[removal.team].school
+  school: SchoolId = @entries.teams[removal.team].school
   if @opponents is some(opponents) {
     upsets.clear()
     opponents.find_upsets(school, removal, edit upsets)

@@ -7,8 +7,29 @@ pub type Position = u32
 // An index into the list of all teams.
 pub type TeamId = Size
 
-// The positions of a team's finishers, first to last.
-pub type Finishers = List<Position>
+// The positions of each team's finishers, first to last. Teams with the same runners share a span.
+pub data Teams { positions: List<Position> = [], spans: List<Span> = [] }
+pub data Span { start: Size, end: Size }
+
+pub inline fn Teams.finishers(self, team: TeamId) -> [Position] {
+  @positions[@spans[team].start..@spans[team].end]
+}
+
+pub fn Teams.of(lists: [[Position]]) -> Teams {
+  var teams = Teams {}
+  for finishers in lists {
+    span = teams.store(finishers)
+    teams.spans.push(span)
+  }
+
+  teams
+}
+
+pub fn Teams.store(edit self, finishers: [Position]) -> Span {
+  start = @positions.size
+  @positions.extend(finishers)
+  Span { start, end: @positions.size }
+}
 
 pub type Scorers = Int where it >= 1, "must be at least 1"
 pub type Displacers = Int where it >= 0, "can't be negative"
@@ -60,12 +81,12 @@ pub fn Scorer.new(rules: Rules, race_size: Size) -> Scorer {
   Scorer { rules, sieve: Sieve(race_size) }
 }
 
-spec fn is_complete(teams: [Finishers], team: Int, rules: Rules) -> Bool {
-  teams.get(team) is some(finishers) and finishers.size >= rules.scorers
+spec fn is_complete(teams: Teams, team: Int, rules: Rules) -> Bool {
+  teams.spans.get(team) is some(span) and span.end - span.start >= rules.scorers
 }
 
 // Scores a contest between `entrants`, which must have no runner in common.
-pub fn Scorer.tally(edit self, teams: [Finishers], entrants: [TeamId]) -> Tallies {
+pub fn Scorer.tally(edit self, teams: Teams, entrants: [TeamId]) -> Tallies {
   // Nobody is left off the sheet, and a team is scored just when it has enough finishers.
   claim result.complete.size + result.short.size == entrants.size
   claim every team in entrants {
@@ -81,12 +102,12 @@ pub fn Scorer.tally(edit self, teams: [Finishers], entrants: [TeamId]) -> Tallie
 
   // A tie-break sees the real first runner after the scorers.
   claim every tally in result.complete {
-    tally.next_runner == teams.get(tally.team)?.get(@rules.scorers)
+    tally.next_runner == teams.finishers(tally.team).get(@rules.scorers)
   }
 
   var complete = List<Tally>(), short = List<ShortTeam>()
   for team in entrants {
-    finishers = teams[team]
+    finishers = teams.finishers(team)
     placed = @rules.placed_count(finishers.size)
     if placed == 0 {
       short.push(ShortTeam { team, finishers: finishers.size })

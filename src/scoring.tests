@@ -1,10 +1,13 @@
 // Scores a race that's written as a letter for each finisher, between the teams in `entrants`.
 fn tally_race(race: Str, entrants: Str, scorers: Scorers, displacers: Displacers) -> Tallies {
-  var teams = List.filled(26, Finishers())
+  var teams = List.filled(26, List<Position>())
   for position, letter in race.bytes { teams[letter - 'a'].push(u32(position)) }
 
   var scorer = Scorer(Rules { scorers, displacers }, race.size)
-  scorer.tally(teams, entrants.bytes.map(letter => TeamId(letter - 'a')))
+  scorer.tally(
+    Teams.of(teams.map(team => team[..])),
+    entrants.bytes.map(letter => TeamId(letter - 'a')),
+  )
 }
 
 fn scores(tallies: Tallies) -> List<Int> { tallies.complete.map(tally => tally.score) }

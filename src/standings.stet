@@ -4,7 +4,7 @@ import masks
 import ./contests { Outcome }
 import ./disqualification { Change, Mark, Removal }
 import ./ranking { TieBreak }
-import ./scoring { Finishers, Position, Rules, Scorers, Tally, TeamId }
+import ./scoring { Position, Rules, Scorers, Tally, TeamId, Teams }
 
 const lanes = 16  // Each column of scorers is padded to a multiple of this.
 
@@ -17,7 +17,7 @@ pub type Standings {
   placed: List<Position> = [],   // Everyone who takes a place, in order.
 }
 
-pub fn Standings.new(outcome: Outcome, finishers: [Finishers], scorers: Scorers) -> Standings {
+pub fn Standings.new(outcome: Outcome, teams: Teams, scorers: Scorers) -> Standings {
   (order, marks) = (outcome.best_first(), disqualification.marks(outcome))
   column_size = order.size.round_up(lanes)
   var standings = Standings {
@@ -31,7 +31,7 @@ pub fn Standings.new(outcome: Outcome, finishers: [Finishers], scorers: Scorers)
   for row, index in order {
     tally = outcome.complete[index]
     for nth, place in tally.places {
-      position = finishers[tally.team][nth]
+      position = teams.finishers(tally.team)[nth]
       standings.placed[place - 1] = position
       if nth < scorers { standings.scorers[nth * column_size + row] = position }
     }
@@ -44,7 +44,7 @@ const no_score = Int.max_value()
 
 // Holds the rules, and lists that are used again for each runner.
 pub type Reranker {
-  finishers: [Finishers],
+  finishers: read Teams,
   rules: Rules,
   tie_breaks: [TieBreak],
   scores: List<Int> = [],    // Each row's new score.
@@ -54,7 +54,7 @@ pub type Reranker {
   changes: List<Change> = [],
 }
 
-pub fn Reranker.new(finishers: [Finishers], rules: Rules, tie_breaks: [TieBreak]) -> Reranker {
+pub fn Reranker.new(finishers: Teams, rules: Rules, tie_breaks: [TieBreak]) -> Reranker {
   Reranker { finishers, rules, tie_breaks }
 }
 

@@ -1,5 +1,6 @@
 import sim
 import ./contests { Judge }
+import ./plain_input { Finishers, flatten }
 
 // Removes some of the runners of one division in turn, and ranks the whole of it again each time.
 fn check_division(team_count: Size, rules: Rules, tie_breaks: [TieBreak]) {
@@ -9,9 +10,10 @@ fn check_division(team_count: Size, rules: Rules, tie_breaks: [TieBreak]) {
   }
 
   trace((order, rules, tie_breaks))
-  var teams = List.filled(team_count, Finishers())
-  for position, team in order { teams[team].push(u32(position)) }
+  var lists = List.filled(team_count, Finishers())
+  for position, team in order { lists[team].push(u32(position)) }
 
+  teams = flatten(lists)
   entrants = List.filled_by(team_count, team => TeamId(team))
   var judge = Judge(rules, tie_breaks, order.size), reranker = Reranker(teams, rules, tie_breaks)
   before = judge.decide(teams, entrants)
@@ -19,10 +21,10 @@ fn check_division(team_count: Size, rules: Rules, tie_breaks: [TieBreak]) {
   for _ in 0..12 {
     position = u32(Sim.below(order.size))
     team = order[position]
-    var left = copy teams
+    var left = copy lists
     left[team].retain(other => other != position)
 
-    changes = disqualification.compare(before, judge.decide(left, entrants))
+    changes = disqualification.compare(before, judge.decide(flatten(left), entrants))
     removal = Removal.of(team, position, teams, rules)
     expect (removal.map(found => reranker.moves(standings, found)) else [])
       == changes.filter(change => change.moves_team())
