@@ -21,7 +21,7 @@ pub data Request {
 
 pub type Item =
   | summary
-  | outcome(Contest, Outcome)
+  | outcome(Contest, Box<Outcome>)
   | duals(Box<Duals>)
   | disqualified(List<Position>)
   | changes(Contest, List<Change>)
@@ -38,6 +38,12 @@ pub fn Item.rough_size(self) -> Int {
     :upsets(_, upsets) => 120 * upsets.size
     :summary | :disqualified(_) | :no_changes | :decisive_count(_) => 48
   }
+}
+
+// Moves the items out in order. The list keeps its memory, so that it needn't grow again.
+pub inline fn drain(edit items: List<Item>, keep: fn(take Item)) {
+  items.reverse()
+  while items.pop() is some(item) { keep(item) }
 }
 
 // What to work out next.
@@ -82,9 +88,9 @@ pub fn Agenda.new(entries: Entries, race: Race, request: Request) -> Agenda {
 
 pub fn Agenda.is_finished(self) -> Bool { @step is :done }
 
-// Returns the next items, which make roughly `wanted` bytes unless they're the last.
-pub fn Agenda.next_items(edit self, wanted: Int, is_parallel: Bool) -> List<Item> {
-  var items = List<Item>(), left = wanted
+// Adds the next items, which make roughly `wanted` bytes unless they're the last.
+pub fn Agenda.add_next(edit self, wanted: Int, is_parallel: Bool, edit items: List<Item>) {
+  var left = wanted
   while left > 0 and not @is_finished() {
     start = items.size
     @step = match @step {
@@ -101,8 +107,6 @@ pub fn Agenda.next_items(edit self, wanted: Int, is_parallel: Bool) -> List<Item
     // A few more finishers aren't worth another parallel loop.
     if @step is :finisher(_) and items.size > start { break }
   }
-
-  items
 }
 
 fn Agenda.score_division(edit self, division: DivisionId, edit items: List<Item>) -> Step {
@@ -113,7 +117,7 @@ fn Agenda.score_division(edit self, division: DivisionId, edit items: List<Item>
     @scan.standings.push(Standings(outcome, @race.teams, @request.rules.scorers))
   }
 
-  items.push(:outcome(:division(division), outcome))
+  items.push(:outcome(:division(division), Box.of(outcome)))
   :division(division + 1)
 }
 
@@ -131,7 +135,7 @@ fn Agenda.score_duals(edit self, host: SchoolId, from: SchoolId, edit items: Lis
   }
 
   outcome = @judge.decide(@race.teams, [schools[host].team, schools[from].team])
-  items.push(:outcome(:dual(host, from), outcome))
+  items.push(:outcome(:dual(host, from), Box.of(outcome)))
   :duals(host, from + 1)
 }
 
@@ -176,6 +180,9 @@ fn Agenda.after_changes(self) -> Step {
   if @request.tries_each { :finisher(0) } else { :done }
 }
 
+// This bounds the items that are held, if finishers suddenly make far more text than those before.
+const most_at_once = 256
+
 // Tries about as many finishers as will make `wanted` bytes, going by those before them.
 fn Agenda.try_finishers(
   edit self,
@@ -189,10 +196,8 @@ fn Agenda.try_finishers(
     return :done
   }
 
-  count = min(
-    (wanted * @tried / (@tried_bytes + 1)).clamp(shares, 2 * @tried + shares),
-    @race.order.size - first,
-  )
+  guess = wanted * @tried / (@tried_bytes + 1)
+  count = min(guess.clamp(shares, min(2 * @tried + shares, most_at_once)), @race.order.size - first)
   scan = @scan
   if is_parallel {
     @shares.parallel_each((number, edit share) => scan.try_share(first, count, number, edit share))
@@ -204,7 +209,7 @@ fn Agenda.try_finishers(
   for edit share in @shares {
     @decisive += replace(edit share.decisive, 0)
     @tried_bytes += share.items.sum(item => item.rough_size())
-    items.append(share.items.take())
+    drain(edit share.items, item => items.push(item))
   }
 
   :finisher(first + count)

@@ -13,7 +13,9 @@ pub type Page { bytes: List<u8>, pub readonly size: Size = 0, pub readonly full_
   where size <= bytes.size
 
 pub fn Page.new(full_size: Size) -> Page {
-  Page { bytes: List.filled(full_size + full_size / 8, u8(0)), full_size }
+  var bytes = List<u8>()
+  bytes.reserve_exact(full_size + full_size / 8)  // It isn't touched until it's needed.
+  Page { bytes, full_size }
 }
 
 pub inline fn Page.is_full(self) -> Bool { @size >= @full_size }

@@ -1,7 +1,7 @@
 // The whole output, made a page at a time, so that one page can be written while the next is made.
 // While a page is worded, other threads work out the items for later ones.
 import parallel
-import ./agenda { Agenda, Item, Request }
+import ./agenda { Agenda, Item, Request, drain }
 import ./entries { Entries }
 import ./page { Page }
 import ./race { Race }
@@ -10,7 +10,8 @@ import ./report { Report }
 pub type Printout {
   agenda: Agenda,
   report: Report,
-  ready: Deque<Item>,
+  fresh: List<Item> = [:summary],  // What the agenda adds to, while `ready` is being worded.
+  ready: Deque<Item> = Deque(),
   ready_bytes: Int = 0,     // Roughly how much text those make.
   overflow: List<u8> = [],  // What didn't fit on the last page.
   is_first_page: Bool = true,
@@ -19,9 +20,7 @@ pub type Printout {
 pub fn Printout.new(entries: Entries, race: Race, request: Request) -> Printout {
   agenda = Agenda(entries, race, request)
   report = Report(entries, race, request, agenda.heats?.longest else 0)
-  var printout = Printout { agenda, report, ready: Deque() }
-  printout.queue([:summary])
-  printout
+  Printout { agenda, report }
 }
 
 pub fn Printout.is_finished(self) -> Bool { not @has_items() and @overflow.is_empty() }
@@ -49,30 +48,31 @@ pub fn Printout.fill(edit self, edit out: Page) {
 
 // A small meet fits on one page, and isn't worth starting threads for.
 fn Printout.work_alone(edit self, edit out: Page) {
-  @queue(@agenda.next_items(1, is_parallel: false))
+  @agenda.add_next(1, is_parallel: false, edit @fresh)
+  @queue_fresh()
   @ready_bytes -= add_ready(@report, edit @ready, edit out)
 }
 
 fn Printout.work_together(edit self, edit out: Page) {
-  // That's enough for this page and the next, with some to spare.
-  wanted = out.full_size * 5 / 2 + 1 - @ready_bytes
+  // That's enough for this page and the next, with a little to spare.
+  wanted = out.full_size * 17 / 8 + 1 - @ready_bytes
   edit agenda = @agenda
+  edit fresh = @fresh
   edit ready = @ready
   report = @report
-  (used, items) = parallel.both_complete(
+  (used, _) = parallel.both_complete(
     () => add_ready(report, edit ready, edit out),
-    () => agenda.next_items(wanted, is_parallel: true),
+    () => agenda.add_next(wanted, is_parallel: true, edit fresh),
   )
 
   @ready_bytes -= used
-  @queue(items)
+  @queue_fresh()
 }
 
-fn Printout.queue(edit self, take items: List<Item>) {
-  for item in take items {
-    @ready_bytes += item.rough_size()
-    @ready.push_back(item)
-  }
+fn Printout.queue_fresh(edit self) {
+  @ready_bytes += @fresh.sum(item => item.rough_size())
+  edit ready = @ready
+  drain(edit @fresh, item => ready.push_back(item))
 }
 
 // Words items until the page is full, and returns their rough size.

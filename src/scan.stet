@@ -44,7 +44,9 @@ fn Scan.try_finisher(self, position: Position, edit share: Share) {
     match @entries.teams[team].division {
       some(division) => {
         moves = share.reranker.moves(@standings[division], removal)
-        if not moves.is_empty() { share.items.push(:changes(:division(division), moves)) }
+        if not moves.is_empty() {
+          share.items.push(:changes(:division(division), with_room(moves, 24)))
+        }
       }
       none => @try_duals(removal, edit share.upsets, edit share.items)
     }
@@ -62,8 +64,7 @@ fn Scan.try_duals(self, removal: Removal, edit upsets: List<Upset>, edit items: 
     upsets.clear()
     opponents.find_upsets(school, removal, edit upsets)
 
-    // Short lists keep the allocator from holding large blocks for every thread.
-    for chunk in upsets.chunks(80) { items.push(:upsets(school, chunk)) }
+    for chunk in upsets.chunks(80) { items.push(:upsets(school, with_room(chunk, 80))) }
     return
   }
 
@@ -81,4 +82,14 @@ fn Scan.try_duals(self, removal: Removal, edit upsets: List<Upset>, edit items: 
     moves.retain(change => change.moves_team())
     if not moves.is_empty() { items.push(:changes(:dual(host, guest), moves)) }
   }
+}
+
+// Copies a list into a block of one of a few sizes, from about 1 KB up. Each thread keeps spare
+// blocks of every size that it has freed, so lists of all sizes would take megabytes more.
+fn with_room<T: Copy>(items: [T], least: Size) -> List<T> {
+  var room = least, list = List<T>()
+  while room < items.size { room *= 4 }
+  list.reserve_exact(room)
+  list.extend(items)
+  list
 }

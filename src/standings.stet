@@ -59,7 +59,7 @@ pub fn Reranker.new(finishers: Teams, rules: Rules, tie_breaks: [TieBreak]) -> R
 }
 
 // Lists the teams whose ranks would change, in their order before the disqualification.
-pub fn Reranker.moves(edit self, standings: Standings, removal: Removal) -> List<Change> {
+pub fn Reranker.moves(edit self, standings: Standings, removal: Removal) -> edit [Change] {
   own_row = standings.teams.find(removal.team) else panic("a team with a decider is complete")
   most_gain = @rescore(standings, removal, own_row)
   find_suspects(standings.scores, @scores, edit @suspects)
@@ -94,7 +94,7 @@ pub fn Reranker.moves(edit self, standings: Standings, removal: Removal) -> List
     }
   }
 
-  @changes
+  @changes[..]
 }
 
 // Works out every row's new score, and returns the most that any can have dropped by.

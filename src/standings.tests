@@ -26,7 +26,7 @@ fn check_division(team_count: Size, rules: Rules, tie_breaks: [TieBreak]) {
 
     changes = disqualification.compare(before, judge.decide(flatten(left), entrants))
     removal = Removal.of(team, position, teams, rules)
-    expect (removal.map(found => reranker.moves(standings, found)) else [])
+    expect (removal.map(found => reranker.moves(standings, found).list()) else [])
       == changes.filter(change => change.moves_team())
   }
 }
