@@ -18,9 +18,17 @@ test "a roster finds what a Map would, however wrong its guess" (
   for number in 0..256 { expect roster.find("{number}") == model.get("{number}") }
 }
 
-test "a roster that has grown many times still tells a bib from its prefixes" {
-  var roster = Roster(0)
+test "a roster tells a bib from its prefixes, with many slots or one" {
+  var roster = Roster(each(0, 2000))
   for number in reverse 0..2000 { expect roster.add("{number}", "") }
   for number in 0..2000 { expect roster.find("{number}") == u32(1999 - number) }
-  expect roster.find("") is none and roster.find("2000") is none
+  expect roster.find("") is none and roster.find("2000") is none and roster.find("07") is none
+}
+
+// A table that searched for a free slot would be quadratic in these.
+test "bibs that all have the same slot are added and found" {
+  var roster = Roster(5000)
+  bibs = List.filled_by(5000, number => "{number}{"0".repeat(70)}")
+  for bib in bibs { expect roster.add(bib, "") and not roster.add(bib, "") }
+  for id, bib in bibs { expect roster.find(bib) == u32(id) }
 }
