@@ -1,8 +1,6 @@
 // A buffer for output. Short pieces are written by one store of a fixed size, whose excess is
 // overwritten by whatever comes next.
 
-import hint
-
 pub const snippet_size = 32
 
 // A block has room for any table of a dual meet, so offsets in it need no guards.
@@ -23,16 +21,12 @@ pub fn Page.written(self) -> [u8] { @bytes[..@size] }
 pub fn Page.truncate(edit self, size: Size) { @size = min(@size, size) }
 
 inline fn Page.make_room(edit self, more: Size) {
-  if @size + more > @bytes.size {
-    hint.cold_path()
-    @grow(more)
-  }
+  if @size + more > @bytes.size { @grow(more) }
 }
 
 fn Page.grow(edit self, more: Size) {
   claim @size == old @size and @size + more <= @bytes.size
 
-  hint.no_inline()
   @bytes.grow_to(@size + more + block_size, 0)
 }
 
@@ -109,10 +103,7 @@ pub inline fn put_small_number(edit block: [u8], at: Size, number: Size) -> Size
   put_word(edit block, at, u64(digits) >> (8 * zeros), u8(4 - zeros))
 }
 
-fn Page.add_long_number(edit self, number: Size) {
-  hint.no_inline()
-  @add("{number}")
-}
+fn Page.add_long_number(edit self, number: Size) { @add("{number}") }
 
 pub inline fn digit_count(number: Size) -> Size {
   if number >= 10_000 { return u64(number).ilog10() + 1 }

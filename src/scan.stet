@@ -63,7 +63,6 @@ fn Scan.try_duals(self, removal: Removal, edit upsets: List<Upset>, edit items: 
   if @opponents is some(opponents) {
     upsets.clear()
     opponents.find_upsets(school, removal, edit upsets)
-
     for chunk in upsets.chunks(80) { items.push(:upsets(school, with_room(chunk, 80))) }
     return
   }
