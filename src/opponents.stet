@@ -189,12 +189,7 @@ inline fn count_ahead<n>(rows: [Row], k: Size, runner: Lane) -> i16 {
   claim 0 <= result <= 8
 
   var count: i16 = 0
-  for nth in 0..n {
-    invariant 0 <= count <= nth
-
-    count += i16(Int(rows[nth][k] < runner))
-  }
-
+  for nth in 0..n { count += i16(Int(rows[nth][k] < runner)) }
   count
 }
 
@@ -203,12 +198,7 @@ inline fn pairs_ahead<n, m>(rows: [Row], k: Size, runners: [Lane; m]) -> i16 {
   claim 0 <= result <= 64
 
   var count: i16 = 0
-  for nth in 0..m {
-    invariant 0 <= count <= nth * 8
-
-    count += count_ahead<n>(rows, k, runners[nth])
-  }
-
+  for nth in 0..m { count += count_ahead<n>(rows, k, runners[nth]) }
   count
 }
 
