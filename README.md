@@ -52,23 +52,40 @@ It exits with 1 for a mistake in a file or a wrong `--dq` bib, and with 2 for a 
 file that can't be read. In both cases nothing is scored. Output that can't be written also gives 2.
 
 ## What's proved and what's tested
-Proved, of the code that tallies and ranks a contest:
+Proved, of the code that tallies and ranks a division:
 - A team gets a score just when it has enough finishers, and that score adds up only its scorers'
   places.
 - A lower score always ranks ahead of a higher one, whatever the tie-breaks.
 - Equal scores share a rank if there's no tie-break, or if it's `next-runner` alone and neither team
   has such a runner.
 
-Everything else is only tested. That includes the vector code, and so the places themselves and who
-displaces whom, and also each tie-break's winner, disqualifications, reading the files and printing.
-The command's output is compared with a plain scorer's on generated meets, and the built program's
-on a meet of 300 schools.
+Dual meets have faster code of their own, so for them those rules are only tested.
+
+Everything else is only tested too. That includes the vector code, and so the places themselves and
+who displaces whom, and also each tie-break's winner, disqualifications, reading the files and
+printing. On generated meets, the output is compared with an independent plain scorer's, and byte
+for byte with a plain version that sends every contest through the proved code. The built program,
+with its vectors and threads, is checked on a meet of 300 schools.
 
 ## Speed
-On one core of a recent Xeon:
+On four cores of a recent Xeon, with the output going to a file:
 
-| Schools | Finishers | All results | With `--dq-each` |
-|-:|-:|-:|-:|
-| 60 | 600 | 3 ms | 20 ms |
-| 300 | 3,000 | 30 ms | 0.4 s |
-| 1,000 | 20,000 | 0.3 s | 5.5 s |
+| Schools | Finishers | All results | With two `--dq` | With `--dq-each` |
+|-:|-:|-:|-:|-:|
+| 60 | 600 | 3 ms | 3 ms | 4 ms |
+| 300 | 3,000 | 8 ms | 8 ms | 13 ms |
+| 1,000 | 10,000 | 34 ms | 36 ms | 72 ms |
+
+The largest prints 64 MB, or 129 MB with `--dq-each`, and writing that takes most of the time. It
+needs 5 to 6 MB of memory. On one core it takes about one and a half times as long.
+`python3 bench/time.py tmp/xcscore` repeats the last row.
+
+- A division is one compaction of the whole finishing order. For dual meets, the order is first cut
+  down to a few schools at a time, and each meet is a compaction of that (src/heats.stet).
+- `--dq-each` doesn't score every contest again. It works out how far the runner's removal shifts
+  each score (src/standings.stet and src/opponents.stet).
+- One thread writes a page of output while another words the next, and the rest score what follows
+  (src/printout.stet).
+
+Slower code takes over the dual meets if any team takes more than 16 places. It does so for
+`--dq-each` past 7 scorers, 5 displacers or 65,535 finishers.
