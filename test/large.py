@@ -5,6 +5,9 @@ import os
 import random
 import subprocess
 
+import plain_scorer
+from plain_scorer import Rules
+
 SCHOOLS, DIVISIONS, RUNNERS = 300, 4, 3000
 rng = random.Random(1)
 
@@ -23,87 +26,101 @@ finishers = [[] for _ in range(SCHOOLS)]
 for position, bib in enumerate(order):
     finishers[school_of[bib]].append(position)
 
-
-def expected_rows(schools, finishers=finishers):
-    """Returns the rank, name, score and places of each team that scores."""
-    places = {school: [] for school in schools if len(finishers[school]) >= 5}
-    counted = sorted((position, school) for school in places for position in finishers[school][:7])
-    for place, (_, school) in enumerate(counted, 1):
-        places[school].append(place)
-
-    scores = {school: sum(places[school][:5]) for school in places}
-    rows = []
-    for school in sorted(scores, key=scores.get):
-        rank = 1 + sum(other < scores[school] for other in scores.values())
-        rows.append([str(cell) for cell in [rank, f"S{school}", scores[school], *places[school]]])
-    return rows
+contests = [(f"Division: D{number}", range(number, SCHOOLS, DIVISIONS)) for number in range(DIVISIONS)]
+contests += [(f"S{a} vs. S{b}", (a, b)) for a, b in itertools.combinations(range(SCHOOLS), 2)]
+contests_of = [[] for _ in range(SCHOOLS)]
+for index, (_, schools) in enumerate(contests):
+    for school in schools:
+        contests_of[school].append(index)
 
 
-def printed_rows(table):
-    lines = table.replace("(", "").replace(")", "").replace("tied", "").splitlines()[1:]
-    return [line.split() for line in lines if "no score" not in line]
-
-
-def run(*options, cores=4):
+def run(rules, *options, cores=4):
     command = [os.environ["PROGRAM"], "entries", "finish", *options]
+    if rules != USUAL:
+        command += ["--scorers", str(rules.scorers), "--displacers", str(rules.displacers)]
+        command += [word for rule in rules.tie_breaks for word in ["--tie-break", rule]]
     env = {**os.environ, "STET_CORES": str(cores)}
     return subprocess.run(command, check=True, capture_output=True, text=True, env=env).stdout
 
 
-contests = [range(division, SCHOOLS, DIVISIONS) for division in range(DIVISIONS)]
-contests += itertools.combinations(range(SCHOOLS), 2)
-results = run()
-tables = results.split("\n\n")[1:]
-assert len(tables) == len(contests)
-for schools, table in zip(contests, tables):
-    assert printed_rows(table) == expected_rows(schools), table
-
-scan = run("--dq-each")
-assert scan.startswith(results)
-assert scan.endswith(f"would change a ranking: {scan.count('is disqualified:')} of {len(order)}\n")
-assert scan == run("--dq-each", cores=1)
+def lines_of(text):
+    return [" ".join(line.split()) for line in text.strip().splitlines()]
 
 
-def marks(schools, finishers):
-    """Returns each scoring team's standing and score, best first."""
-    rows = expected_rows(schools, finishers)
-    ranks = [row[0] for row in rows]
-    found = {}
-    for rank, name, score, *_ in rows:
-        ending = "th" if rank[-2:-1] == "1" else {"1": "st", "2": "nd", "3": "rd"}.get(rank[-1], "th")
-        found[name] = ("tied " * (ranks.count(rank) > 1) + rank + ending, score)
-    return found
+def label(position):
+    return f"{order[position]} Runner (S{school_of[order[position]]})"
 
 
-def expected_moves(position):
-    """Scores the runner's contests with and without the runner."""
-    school = school_of[order[position]]
-    left = [[other for other in team if other != position] for team in finishers]
+def expected_changes(rules, results, gone, only_moves):
+    """Scores these runners' contests again without them."""
+    left = list(finishers)
+    weakened = {school_of[order[position]] for position in gone}
+    for school in weakened:
+        left[school] = [position for position in left[school] if position not in gone]
+
     lines = []
-    for schools in contests:
-        if school not in schools:
-            continue
-        after = marks(schools, left)
-        moves = [
-            f"{name} {standing} with {score} -> {' with '.join(after.get(name, ['no score']))}"
-            for name, (standing, score) in marks(schools, finishers).items()
-            if after.get(name, [None])[0] != standing
-        ]
-        title = f"S{schools[0]} vs. S{schools[1]}" if len(schools) == 2 else f"Division: D{schools[0]}"
-        lines += [f"{title} (new ranking)", *moves] if moves else []
+    for index in sorted({index for school in weakened for index in contests_of[school]}):
+        title, schools = contests[index]
+        after = plain_scorer.score(schools, left, rules)
+        lines += plain_scorer.changes(title, results[index], after, only_moves)
     return lines
 
 
-sections = {}
-for section in scan[len(results):].split("\n\n")[:-1]:
-    heading, *lines = section.strip().splitlines()
-    sections[int(heading.split()[1])] = [" ".join(line.split()) for line in lines]
-assert list(sections) == [bib for bib in order if bib in sections]
+def check_tables(rules, results, printed):
+    tables = printed.split("\n\n")[1:]
+    assert len(tables) == len(contests)
+    for contest, result, table in zip(contests, results, tables):
+        assert lines_of(table) == plain_scorer.table(contest, result, finishers, rules), (rules, table)
+    assert ("by tie-break" if rules.tie_breaks else "tied") in printed, rules
 
-left_short = [team[0] for team in finishers if len(team) == 5]
-assert left_short
-for position in [*range(0, len(order), 29), *left_short]:
-    assert sections.get(order[position], []) == expected_moves(position), order[position]
+
+def check_dq(rules, results, printed):
+    """Removes a winner, two teammates, a next runner, a team's last runner and a barely whole team's."""
+    deep = [team for team in finishers if len(team) > rules.scorers + 1]
+    barely = next(team for team in finishers if len(team) == rules.scorers)
+    gone = [deep[-1][0], deep[-1][rules.scorers], deep[1][rules.scorers], deep[2][-1], barely[-1], 0]
+    gone = list(dict.fromkeys(gone))
+
+    shown = run(rules, *[word for position in gone for word in ["--dq", str(order[position])]])
+    assert shown.startswith(printed)
+    heading, *lines = lines_of(shown[len(printed) :])
+    assert heading == f"If {' and '.join(map(label, gone))} are disqualified:"
+    assert lines == expected_changes(rules, results, gone, only_moves=False), rules
+
+
+def check_dq_each(rules, results, printed):
+    scan = run(rules, "--dq-each")
+    assert scan.startswith(printed)
+    assert scan.endswith(f"would change a ranking: {scan.count('is disqualified:')} of {len(order)}\n")
+    assert scan == run(rules, "--dq-each", cores=1)
+
+    sections = {}
+    for section in scan[len(printed) :].split("\n\n")[:-1]:
+        heading, lines = section.strip().split("\n", 1)
+        sections[int(heading.split()[1])] = lines
+    assert list(sections) == [bib for bib in order if bib in sections]
+
+    left_short = [team[0] for team in finishers if len(team) == rules.scorers]
+    assert left_short
+    for position in [*range(0, len(order), 29), *left_short]:
+        expected = expected_changes(rules, results, [position], only_moves=True)
+        assert lines_of(sections.get(order[position], "")) == expected, (rules, order[position])
+
+
+USUAL = Rules(5, 2, [])
+for rules in [
+    USUAL,
+    Rules(5, 2, ["next-runner"]),
+    Rules(4, 0, ["head-to-head", "next-runner", "last-scorer"]),  # Ties are common.
+    Rules(7, 5, ["drop-last"]),  # The largest teams that --dq-each tries in vectors.
+    Rules(4, 12, ["last-scorer", "drop-last"]),  # The largest that fit in a heat.
+    Rules(8, 9, ["head-to-head"]),  # Too large for either.
+]:
+    results = [plain_scorer.score(schools, finishers, rules) for _, schools in contests]
+    printed = run(rules)
+    check_tables(rules, results, printed)
+    check_dq(rules, results, printed)
+    check_dq_each(rules, results, printed)
 
 # Output that can't be written is reported, while other threads are still at work.
 if os.path.exists("/dev/full"):

@@ -1,0 +1,84 @@
+"""A plain scorer for test/large.py, written from README.md. Its lines have single spaces.
+
+A contest is a title and some schools' numbers. `finishers[school]` are that school's positions.
+"""
+from collections import namedtuple
+
+Rules = namedtuple("Rules", "scorers displacers tie_breaks")
+Result = namedtuple("Result", "rank is_tied score places")
+
+
+def score(schools, finishers, rules):
+    """Returns the Result of each school that scores, best first."""
+    scorers = rules.scorers
+    places = {school: [] for school in schools if len(finishers[school]) >= scorers}
+    counted = sorted(
+        (position, school)
+        for school in places
+        for position in finishers[school][: scorers + rules.displacers]
+    )
+    for place, (_, school) in enumerate(counted, 1):
+        places[school].append(place)
+
+    def demerit(rule, school, tied):
+        own = places[school][:scorers]
+        if rule == "score":
+            return sum(own)
+        if rule == "next-runner":
+            return (finishers[school] + [float("inf")])[scorers]
+        if rule == "last-scorer":
+            return own[-1]
+        if rule == "drop-last":
+            return sum(own[:-1])
+        assert rule == "head-to-head"
+        return -sum(ours < theirs for other in tied for ours, theirs in zip(own, places[other]))
+
+    def split(tied, rule):
+        groups = {}
+        for school in tied:
+            groups.setdefault(demerit(rule, school, tied), []).append(school)
+        return [groups[key] for key in sorted(groups)]
+
+    groups = [list(places)]
+    for rule in ["score", *rules.tie_breaks]:
+        groups = [part for tied in groups for part in (split(tied, rule) if tied[1:] else [tied])]
+
+    results = {}
+    for tied in groups:
+        rank = len(results) + 1
+        for school in tied:
+            results[school] = Result(rank, len(tied) > 1, sum(places[school][:scorers]), places[school])
+    return results
+
+
+def table(contest, results, finishers, rules):
+    title, schools = contest
+    scores = [result.score for result in results.values()]
+    lines = [title]
+    for school, (rank, is_tied, total, places) in results.items():
+        line = f"{rank} S{school} {total} " + " ".join(map(str, places[: rules.scorers]))
+        if places[rules.scorers :]:
+            line += f" ({' '.join(map(str, places[rules.scorers :]))})"
+        lines.append(line + (" tied" if is_tied else " by tie-break" * (scores.count(total) > 1)))
+    for school in schools:
+        if school not in results:
+            lines.append(f"- S{school} no score: {len(finishers[school])} of {rules.scorers} finishers")
+    return lines
+
+
+def mark(result):
+    if result is None:
+        return "no score"
+    rank = result.rank
+    ending = "th" if rank // 10 % 10 == 1 else {1: "st", 2: "nd", 3: "rd"}.get(rank % 10, "th")
+    return f"{'tied ' * result.is_tied}{rank}{ending} with {result.score}"
+
+
+def changes(title, before, after, only_moves):
+    moved = [school for school in before if after.get(school, ())[:2] != before[school][:2]]
+    changed = [school for school in before if after.get(school, ())[:3] != before[school][:3]]
+    lines = [
+        f"S{school} {mark(before[school])} -> {mark(after.get(school))}"
+        for school in (moved if only_moves else changed)
+    ]
+    return [f"{title} ({'new ranking' if moved else 'scores only'})", *lines] if lines else []
