@@ -1,4 +1,6 @@
 // SIMD mask compaction: packs the marked items of a list together, in their order.
+part proofs/squeeze
+
 import masks
 
 const row_lanes = 8    // A vector holds this many items, so each byte of the mask covers one row.
@@ -33,42 +35,86 @@ pub fn Sieve.squeeze(edit self) -> edit [u32] {
   @survivors[..count]
 }
 
+spec fn is_marked(mask: [u8], at: Int) -> Bool {
+  0 <= at < mask.size * 8 and has_bit32(mask[at / 8], at % 8)
+}
+
+spec fn marks_before(mask: [u8], end: Int) -> Int {
+  claim 0 <= result <= max(end, 0)
+
+  if end <= 0 { 0 } else { marks_before(mask, end - 1) + Int(is_marked(mask, end - 1)) }
+}
+
+// Each marked lane before `end` is in `out`, just after those that were marked before it.
+spec fn is_packed(lanes: [u32], mask: [u8], end: Int, out: [u32]) -> Bool {
+  every at in 0..end {
+    if is_marked(mask, at) {
+      at < lanes.size
+        and marks_before(mask, at) < out.size
+        and out[marks_before(mask, at)] == lanes[at]
+    }
+  }
+}
+
 // Copies the lanes whose bits are set to the front of `out`, and returns how many there are.
 simd fn compact(lanes: [u32], mask: [u8], edit out: [u32]) -> Size {
   require mask.size % block_rows == 0, lanes.size == mask.size * row_lanes, out.size == lanes.size
-  tested claim out[..result] == marked_lanes(lanes, mask)
+  claim result == marks_before(mask, lanes.size) and is_packed(lanes, mask, lanes.size, out)
 
   var count: Size = 0
   for block in 0..mask.size / block_rows {
+    invariant count == marks_before(mask, block * 512) and is_packed(lanes, mask, block * 512, out)
+
     // A dual meet keeps a handful of a large field, so only rows with a marked lane are visited.
     first_row = block * block_rows
     var unvisited = masks.bitmask_x64(k => mask[first_row + k] != 0)
+    spec var done = first_row
     while unvisited != 0 {
+      invariant first_row <= done <= first_row + 64
+      invariant every k in 0..64 {
+        has_bit(unvisited, k) == (first_row + k >= done and mask[first_row + k] != 0)
+      }
+
+      invariant count == marks_before(mask, done * 8) and is_packed(lanes, mask, done * 8, out)
+
       row = first_row + masks.first_set_bit(unvisited)
+      prove every r in done..row { mask[r] == 0 } by { prove not has_bit(unvisited, r - first_row) }
+      proof skip_rows(mask, done, row)
+      spec before = out
       pack_row(lanes, row * row_lanes, mask[row], edit out, count)
+      proof add_row(lanes, mask, row, before, out)
       count += mask[row].count_ones()
       unvisited = masks.clear_first_set_bit(unvisited)
+      spec done = row + 1
     }
+
+    prove every r in done..first_row + 64 { mask[r] == 0 } by {
+      prove not has_bit(unvisited, r - first_row)
+    }
+
+    proof skip_rows(mask, done, first_row + 64)
   }
 
   count
 }
 
-// What `compact` has to produce, a lane at a time.
-fn marked_lanes(lanes: [u32], mask: [u8]) -> List<u32> {
-  var marked = List<u32>()
-  for at, lane in lanes {
-    if (mask[at / 8] >> (at % 8)) & 1 == 1 { marked.push(lane) }
-  }
+// How many of the bits below `end` are set.
+pub spec fn ones_before(bits: u32, end: Int) -> Int {
+  claim 0 <= result <= max(end, 0)
 
-  marked
+  if end <= 0 { 0 } else { ones_before(bits, end - 1) + Int(has_bit32(bits, end - 1)) }
 }
 
 // One load, one shuffle and one store. It writes a whole row, and the lanes after the marked ones
 // are junk that the next row overwrites.
 inline fn pack_row(lanes: [u32], from: Size, bits: u8, edit out: [u32], to: Size) {
   require from + row_lanes <= lanes.size, to + row_lanes <= out.size
+  claim every i in 0..to { out[i] == (old out)[i] }
+  claim every k in 0..8 {
+    if has_bit32(bits, k) { out[to + ones_before(bits, k)] == lanes[from + k] }
+  }
 
+  proof shuffles_pack(bits)
   var row = [u32(0); row_lanes], packed = [u32(0); row_lanes]
   for k in 0..row_lanes { row[k] = lanes[from + k] }
   for k in 0..row_lanes { packed[k] = row[Int(shuffles[bits][k] & (row_lanes - 1))] }
@@ -99,18 +145,56 @@ pub const byte_lanes = 32
 // 16 bytes after the marked ones.
 pub inline fn compact_bytes(lanes: [u8; byte_lanes + 8], mask: u32, edit out: [u8]) -> Size {
   require out.size >= byte_lanes + 8
+  claim result == ones_before(mask, 32)
+  claim every k in 0..32 {
+    if has_bit32(mask, k) { out[ones_before(mask, k)] == lanes[k] }
+  }
 
   for row in 0..byte_lanes / row_lanes {
+    invariant every k in 0..row * 8 {
+      if has_bit32(mask, k) { out[ones_before(mask, k)] == lanes[k] }
+    }
+
     start = row * row_lanes
     bits = (mask >> start) & 0xff
     to = (mask & ((u32(1) << start) - 1)).count_ones()
-    var loaded = [u8(0); 16], packed = [u8(0); 16]
-    for k in 0..16 { loaded[k] = lanes[start + k] }
-    for k in 0..16 { packed[k] = loaded[Int(byte_shuffles[Int(bits)][k] & 15)] }
-    for k in 0..16 { out[to + k] = packed[k] }
+    proof {
+      counts_low_ones(mask, start)
+      ones_in_row(mask, start, bits)
+      ones_grow(mask, start)
+    }
+
+    pack_byte_row(lanes, start, bits, edit out, to)
+    prove every k in start..start + 8 {
+      if has_bit32(mask, k) { out[ones_before(mask, k)] == lanes[k] }
+    } by {
+      prove has_bit32(bits, k - start) == has_bit32(mask, k)
+      prove ones_before(mask, k) == to + ones_before(bits, k - start)
+    }
   }
 
+  proof counts_ones(mask)
   mask.count_ones()
+}
+
+inline fn pack_byte_row(
+  lanes: [u8; byte_lanes + 8],
+  from: Size,
+  bits: u32,
+  edit out: [u8],
+  to: Size,
+) {
+  require from + 16 <= lanes.size, bits < 256, to + 16 <= out.size
+  claim every i in 0..to { out[i] == (old out)[i] }
+  claim every k in 0..8 {
+    if has_bit32(bits, k) { out[to + ones_before(bits, k)] == lanes[from + k] }
+  }
+
+  proof shuffles_pack(u8(bits))
+  var loaded = [u8(0); 16], packed = [u8(0); 16]
+  for k in 0..16 { loaded[k] = lanes[from + k] }
+  for k in 0..16 { packed[k] = loaded[Int(byte_shuffles[Int(bits)][k] & 15)] }
+  for k in 0..16 { out[to + k] = packed[k] }
 }
 
 const byte_shuffles = make_byte_shuffles()

@@ -30,6 +30,16 @@ test "nothing is left over from an earlier squeeze" (rounds: List<List<u16>>) {
   }
 }
 
+// What `compact` has to produce, a lane at a time.
+fn marked_lanes(lanes: [u32], mask: [u8]) -> List<u32> {
+  var marked = List<u32>()
+  for at, lane in lanes {
+    if (mask[at / 8] >> (at % 8)) & 1 == 1 { marked.push(lane) }
+  }
+
+  marked
+}
+
 test "any mask is compacted" (words: List<u64>) {
   var mask = List<u8>()
   for word in words { mask.put_le64(word) }
