@@ -29,6 +29,29 @@ pub type Entries {
   pub readonly schools: List<School> = [],
   pub readonly divisions: List<Division> = [],
 }
+  claim every id, school in @schools {
+    @teams.get(school.team) is some(team) and team.school == id and team.division is none
+  }
+
+  // A school has at most one team in a division.
+  claim every id, division in @divisions {
+    (every team in division.teams {
+      team < @teams.size and @teams[team].division is some(own) and own == id
+    })
+      and every j in 0..division.teams.size, i in 0..j {
+        @teams[division.teams[i]].school != @teams[division.teams[j]].school
+      }
+  }
+
+  // A runner only counts for one school, and just once for each of its teams.
+  claim every squad in @squads {
+    has_no_repeats(squad.teams)
+      and every team in squad.teams { team < @teams.size and @teams[team].school == squad.school }
+  }
+
+pub spec fn has_no_repeats(teams: [TeamId]) -> Bool {
+  every j in 0..teams.size, i in 0..j { teams[i] != teams[j] }
+}
 
 pub fn Entries.squad_of(self, runner: RunnerId) -> read Squad { @squads[@squad_ids[runner]] }
 
@@ -93,6 +116,13 @@ type Builder {
   last_school_size: Int = -1,
   name_key: List<u8> = [],
 }
+  claim every key, id in @division_team_ids {
+    id < @entries.teams.size and @entries.teams[id] == Team { school: key.0, division: key.1 }
+  }
+
+  claim every team in @entries.teams {
+    if team.division is some(division) { @division_team_ids.has((team.school, division)) }
+  }
 
 fn Builder.new(columns: Columns, expected: Size, file_size: Size) -> Builder {
   var entries = Entries { roster: Roster(expected, file_size * 2 / 5) }
@@ -186,6 +216,11 @@ fn Builder.add_squad(edit self, school_name: Str, division_names: Str) {
     school = @school_named(school_name)
     squad.school = school
     for division_name in division_names.split(';') {
+      invariant squad.school == school and has_no_repeats(squad.teams)
+      invariant every team in squad.teams {
+        @entries.teams.get(team) is some(own) and own.school == school and own.division is not none
+      }
+
       if trim(division_name).is_empty() { continue }
       division = @division_named(division_name)
       squad.teams.push_unique(@division_team(school, division))

@@ -15,6 +15,16 @@ pub inline fn Teams.finishers(self, team: TeamId) -> [Position] {
   @positions[@spans[team].start..@spans[team].end]
 }
 
+// The same for claims, which have to make sense for any team.
+pub spec fn Teams.runners(self, team: Int) -> [Position] {
+  span = @spans.get(team) else return []
+  if span.start <= span.end <= @positions.size { @positions[span.start..span.end] } else { [] }
+}
+
+pub spec fn Teams.are_stored(self) -> Bool {
+  every span in @spans { span.start <= span.end <= @positions.size }
+}
+
 pub fn Teams.of(lists: [[Position]]) -> Teams {
   var teams = Teams {}
   for finishers in lists {

@@ -1,0 +1,148 @@
+part of race
+
+// The positions before `end` of a squad's runners, given each finisher's squad.
+spec fn members(squads: [Int], squad: Int, end: Int) -> [Int] {
+  claim every position in result { 0 <= position < end and squads.get(position) == squad }
+  claim every j in 0..result.size, i in 0..j { result[i] < result[j] }
+
+  if end <= 0 { return [] }
+  if squads.get(end - 1) == squad {
+    members(squads, squad, end - 1) + [end - 1]
+  } else {
+    members(squads, squad, end - 1)
+  }
+}
+
+spec fn squad_start(squads: [Int], squad: Int) -> Int {
+  claim result >= 0
+
+  if squad <= 0 {
+    0
+  } else {
+    squad_start(squads, squad - 1) + members(squads, squad - 1, squads.size).size
+  }
+}
+
+spec fn holds_squad(positions: [Position], squads: [Int], squad: Int, end: Int) -> Bool {
+  every nth, position in members(squads, squad, end) {
+    squad_start(squads, squad) + nth < positions.size
+      and positions[squad_start(squads, squad) + nth] == position
+  }
+}
+
+proof fn members_grow(squads: [Int], squad: Int, early: Int, late: Int) {
+  require early <= late
+  decreases late - early
+  claim members(squads, squad, early).size <= members(squads, squad, late).size
+}
+
+proof fn starts_grow(squads: [Int], early: Int, late: Int) {
+  require early <= late
+  decreases late - early
+  claim squad_start(squads, early) <= squad_start(squads, late)
+}
+
+proof fn add_member(
+  before: [Position],
+  after: [Position],
+  squads: [Int],
+  squad: Int,
+  position: Int,
+) {
+  require 0 <= position < squads.size, position < 1 << 32, squad >= 0, squads[position] >= 0
+
+  spec own = squads[position]
+  spec at = squad_start(squads, own) + members(squads, own, position).size
+
+  require at < before.size, after == before.with_item_at(at, Position(position))
+  require holds_squad(before, squads, squad, position)
+
+  claim holds_squad(after, squads, squad, position + 1)
+
+  members_grow(squads, own, position + 1, squads.size)
+  members_grow(squads, squad, position, squads.size)
+  if squad < own { starts_grow(squads, squad + 1, own) }
+  if squad > own { starts_grow(squads, own + 1, squad) }
+}
+
+proof fn has_members(squads: [Int], squad: Int, end: Int, position: Int) {
+  claim members(squads, squad, end).count_of(position)
+    == Int(position < end and squads.get(position) == squad)
+}
+
+proof fn squad_is_listed(squads: [Int], squad: Int, positions: [Position]) {
+  spec start = squad_start(squads, squad)
+  spec end = squad_start(squads, squad + 1)
+
+  require squad >= 0, holds_squad(positions, squads, squad, squads.size), start <= positions.size
+
+  claim start <= end <= positions.size and is_in_order(positions[start..end])
+  claim every position in 0..1 << 32 {
+    positions[start..end].count_of(Position(position)) == Int(squads.get(position) == squad)
+  }
+
+  spec own = members(squads, squad, squads.size)
+  if own.size > 0 { prove positions[start + own.size - 1] == own[own.size - 1] }
+  prove positions[start..end] == own
+  prove every position in 0..1 << 32 {
+    positions[start..end].count_of(Position(position)) == Int(squads.get(position) == squad)
+  } by {
+    has_members(squads, squad, squads.size, position)
+  }
+}
+
+// A team's finishers so far.
+spec fn drafted(teams: Teams, mixed: Map<TeamId, List<Position>>, team: Int) -> [Position] {
+  if mixed.get(team) is some(finishers) { finishers } else { teams.runners(team) }
+}
+
+spec fn is_draft(teams: Teams, mixed: Map<TeamId, List<Position>>) -> Bool {
+  teams.are_stored() and every team in 0..teams.spans.size {
+    is_in_order(teams.runners(team)) and (teams.runners(team).size > 0 or not mixed.has(team))
+  }
+}
+
+spec fn never_falls(runners: [Position]) -> Bool {
+  every j in 0..runners.size, i in 0..j { runners[i] <= runners[j] }
+}
+
+proof fn once_each(runners: [Position], order: [RunnerId], entry_list: Entries, team: Int) {
+  require never_falls(runners)
+  require every position in 0..1 << 32 {
+    runners.count_of(Position(position)) == Int(runs_for(order, entry_list, position, team))
+  }
+
+  claim is_team_of(runners, order, entry_list, team)
+
+  prove every j in 0..runners.size, i in 0..j { runners[i] != runners[j] } by {
+    prove runners == runners[..j] + runners[j..]
+    prove runners[..j][i] == runners[i] and runners[j..][0] == runners[j]
+    count_of_positive(runners[..j], runners[i])
+    count_of_positive(runners[j..], runners[j])
+    count_of_concat(runners[..j], runners[j..], runners[j])
+  }
+
+  prove every position in 0..1 << 32 {
+    runners.has(Position(position)) == runs_for(order, entry_list, position, team)
+  } by {
+    count_of_positive(runners, Position(position))
+  }
+}
+
+// Teams of different schools have no runner in common.
+pub proof fn schools_are_apart(race: Race, entry_list: Entries, first: Int, second: Int) {
+  require race.is_of(entry_list),
+    0 <= first < entry_list.teams.size,
+    0 <= second < entry_list.teams.size
+  require entry_list.teams[first].school != entry_list.teams[second].school
+
+  spec one = race.teams.runners(first)
+  spec other = race.teams.runners(second)
+  claim are_apart(one, other)
+
+  prove every i in 0..one.size, j in 0..other.size { one[i] != other[j] } by {
+    prove one.has(one[i]) and other.has(other[j])
+    prove runs_for(race.order, entry_list, one[i], first)
+      and runs_for(race.order, entry_list, other[j], second)
+  }
+}
