@@ -1,4 +1,7 @@
 // Scores one contest: squeezes out the runners who don't count, renumbers the rest and adds up.
+part proofs/scoring
+
+import ./rulebook { is_field, is_in_order, is_squeezed, place_in, placed_of, places_in }
 import ./squeeze { Sieve }
 
 // A runner's position in the finishing order of the whole race, counting from 0.
@@ -19,6 +22,10 @@ pub inline fn Teams.finishers(self, team: TeamId) -> [Position] {
 pub spec fn Teams.runners(self, team: Int) -> [Position] {
   span = @spans.get(team) else return []
   if span.start <= span.end <= @positions.size { @positions[span.start..span.end] } else { [] }
+}
+
+pub spec fn Teams.field(self, entrants: [TeamId]) -> [[Position]] {
+  entrants.map(team => @runners(team))
 }
 
 pub spec fn Teams.are_stored(self) -> Bool {
@@ -60,6 +67,7 @@ fn Rules.placed_count(self, finishers: Size) -> Size {
 
 pub fn Rules.placed(self, finishers: [Position]) -> [Position] {
   from finishers
+  claim result == placed_of(finishers, self)
 
   finishers[..@placed_count(finishers.size)]
 }
@@ -86,6 +94,7 @@ pub data ShortTeam { team: TeamId, finishers: Size }
 pub data Tallies { complete: List<Tally>, short: List<ShortTeam> }
 
 pub type Scorer { pub readonly rules: Rules, sieve: Sieve }
+  claim @sieve.is_clear()
 
 pub fn Scorer.new(rules: Rules, race_size: Size) -> Scorer {
   Scorer { rules, sieve: Sieve(race_size) }
@@ -95,8 +104,20 @@ spec fn is_complete(teams: Teams, team: Int, rules: Rules) -> Bool {
   teams.spans.get(team) is some(span) and span.end - span.start >= rules.scorers
 }
 
-// Scores a contest between `entrants`, which must have no runner in common.
+// Scores a contest between `entrants`.
 pub fn Scorer.tally(edit self, teams: Teams, entrants: [TeamId]) -> Tallies {
+  spec field = teams.field(entrants)
+  claim @rules == old @rules
+
+  // The places are the rulebook's, provided that nobody runs for two of the teams.
+  claim result.complete.map(tally => tally.team)
+    == entrants.filter(team => is_complete(teams, team, @rules))
+  claim if is_field(field) {
+    every tally in result.complete {
+      tally.places == places_in(field, @rules, teams.runners(tally.team))
+    }
+  }
+
   // Nobody is left off the sheet, and a team is scored just when it has enough finishers.
   claim result.complete.size + result.short.size == entrants.size
   claim every team in entrants {
@@ -112,27 +133,100 @@ pub fn Scorer.tally(edit self, teams: Teams, entrants: [TeamId]) -> Tallies {
 
   // A tie-break sees the real first runner after the scorers.
   claim every tally in result.complete {
-    tally.next_runner == teams.finishers(tally.team).get(@rules.scorers)
+    tally.next_runner == teams.runners(tally.team).get(@rules.scorers)
   }
 
   var complete = List<Tally>(), short = List<ShortTeam>()
-  for team in entrants {
+  for done, team in entrants {
+    invariant complete.map(tally => tally.team)
+      == entrants[..done].filter(id => is_complete(teams, id, @rules))
+    invariant every tally in complete { tally.places == [] }
+    invariant if is_field(field) { has_marked(@sieve, complete, teams, field[..done], @rules) }
+
     finishers = teams.finishers(team)
+    prove field[..done + 1] == field[..done] + [finishers]
     placed = @rules.placed_count(finishers.size)
     if placed == 0 {
       short.push(ShortTeam { team, finishers: finishers.size })
+      proof if is_field(field) {
+        skip_team(@sieve, complete, teams, field[..done], finishers, @rules)
+      }
+
       continue
     }
 
     // Each runner who counts carries the index of the team's tally through the sieve.
-    for position in finishers[..placed] { @sieve.keep(position, u32(complete.size)) }
+    spec (sieve, earlier) = (@sieve, complete)
+    keep_all(edit @sieve, finishers[..placed], u32(complete.size))
     var places = List<Int>()
     places.reserve(placed)
     complete.push(Tally { team, score: 0, places, next_runner: finishers.get(@rules.scorers) })
+    proof if is_field(field) {
+      add_team(sieve, @sieve, earlier, complete[earlier.size], teams, field, done, @rules)
+    }
   }
 
-  for index, owner in @sieve.squeeze() { complete[owner].places.push(index + 1) }
-  for edit tally in complete { tally.score = tally.places[..@rules.scorers].sum() }
+  prove field[..entrants.size] == field
+  spec (sieve, blank) = (@sieve, complete)
+  owners = @sieve.squeeze()
+  hand_out_places(owners, edit complete)
+  prove if is_field(field) {
+    every tally in complete {
+      tally.places == places_in(field, @rules, teams.runners(tally.team))
+    }
+  } by {
+    prove every index in 0..complete.size {
+      complete[index].places == places_in(field, @rules, teams.runners(blank[index].team))
+    } by {
+      owners_get_places(sieve, owners, blank, teams, field, @rules, index)
+    }
+  }
+
+  add_up(edit complete, @rules.scorers)
+  prove complete.map(tally => tally.team) == blank.map(tally => tally.team)
 
   Tallies { complete, short }
+}
+
+inline fn keep_all(edit sieve: Sieve, positions: [Position], owner: u32) {
+  claim every at: Position {
+    sieve.kept(at) == if positions.has(at) { owner } else { (old sieve).kept(at) }
+  }
+
+  for done, position in positions {
+    invariant every at: Position {
+      sieve.kept(at) == if positions[..done].has(at) { owner } else { (old sieve).kept(at) }
+    }
+
+    sieve.keep(position, owner)
+  }
+}
+
+// A runner's place is one more than its index among the survivors.
+fn hand_out_places(owners: [u32], edit tallies: [Tally]) {
+  proved require every tally in tallies { tally.places == [] }
+  claim every index, tally in tallies {
+    tally.places == places_owned(owners, index, owners.size)
+      and is_same_team(tally, (old tallies)[index])
+  }
+
+  for index, owner in owners {
+    invariant every other, tally in tallies {
+      tally.places == places_owned(owners, other, index)
+        and is_same_team(tally, (old tallies)[other])
+    }
+
+    tallies[owner].places.push(index + 1)
+  }
+}
+
+fn add_up(edit tallies: [Tally], scorers: Scorers) {
+  claim every index, tally in tallies {
+    tally.places == (old tallies)[index].places
+      and is_same_team(tally, (old tallies)[index])
+      and scorers <= tally.places.size
+      and tally.score == tally.places[..scorers].sum()
+  }
+
+  for edit tally in tallies { tally.score = tally.places[..scorers].sum() }
 }

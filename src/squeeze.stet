@@ -2,6 +2,7 @@
 part proofs/squeeze
 
 import masks
+import ./rulebook { is_in_order }
 
 const row_lanes = 8    // A vector holds this many items, so each byte of the mask covers one row.
 const block_rows = 64  // This many bytes of the mask are tested at once.
@@ -11,9 +12,31 @@ pub type Sieve { lanes: List<u32>, mask: List<u8>, survivors: List<u32> }
   where mask.size % block_rows == 0,
     lanes.size == mask.size * row_lanes,
     survivors.size == lanes.size
+  claim @lanes.size <= 1 << 32
+
+// The value that's marked to survive at a position, if there is one.
+pub spec fn Sieve.kept(self, at: u32) -> u32? {
+  if is_marked(@mask, at) { @lanes[at] } else { none }
+}
+
+pub spec fn Sieve.is_clear(self) -> Bool {
+  every at: u32 { @kept(at) is none }
+}
+
+pub spec fn Sieve.positions(self) -> [u32] {
+  opaque
+
+  claim is_in_order(result)
+  claim every at: u32 { result.has(at) == (@kept(at) is not none) }
+
+  marked_before(@mask, min(@lanes.size, 1 << 32))
+}
 
 // The lists are padded to whole blocks, so that the vector loop needs no scalar tail.
 pub fn Sieve.new(size: Size) -> Sieve {
+  require size <= 1 << 32
+  claim result.is_clear()
+
   rows = size.ceil_div(row_lanes).round_up(block_rows)
   Sieve {
     lanes: List.filled(rows * row_lanes, u32(0)),
@@ -24,15 +47,33 @@ pub fn Sieve.new(size: Size) -> Sieve {
 
 // Puts `value` at a position, and marks it to survive the next squeeze.
 pub fn Sieve.keep(edit self, at: u32, value: u32) {
+  claim every other: u32 {
+    @kept(other) == if other == at { value } else { (old self).kept(other) }
+  }
+
   @lanes[at] = value
   @mask[at / row_lanes] |= u8(1) << (at % row_lanes)
 }
 
 // Returns the marked values in order of position, and clears the marks.
 pub fn Sieve.squeeze(edit self) -> edit [u32] {
+  count = @pack()
+  @survivors[..count]
+}
+
+fn Sieve.pack(edit self) -> Size {
+  spec positions = (old self).positions()
+  claim result == positions.size and result <= @survivors.size and @is_clear()
+  claim every index, at in positions { (old self).kept(at) == @survivors[index] }
+
+  proof {
+    unfold @positions()
+    counts_marks(@mask, @lanes.size)
+  }
+
   count = compact(@lanes, @mask, edit @survivors)
   @mask.fill(0)
-  @survivors[..count]
+  count
 }
 
 spec fn is_marked(mask: [u8], at: Int) -> Bool {

@@ -107,3 +107,23 @@ proof fn add_row(lanes: [u32], mask: [u8], row: Int, before: [u32], out: [u32]) 
     prove marks_before(mask, at) == count + ones_before(mask[row], at - row * 8)
   }
 }
+
+spec fn marked_before(mask: [u8], end: Int) -> [u32] {
+  require end <= 1 << 32
+  claim every at: u32 { result.has(at) == (at < end and is_marked(mask, at)) }
+  claim every at in result { at < end and is_marked(mask, at) }
+  claim is_in_order(result)
+
+  if end <= 0 { return [] }
+  if is_marked(mask, end - 1) {
+    marked_before(mask, end - 1) + [u32(end - 1)]
+  } else {
+    marked_before(mask, end - 1)
+  }
+}
+
+proof fn counts_marks(mask: [u8], end: Int) {
+  require end <= 1 << 32
+  claim marked_before(mask, end).size == marks_before(mask, end)
+  claim every index, at in marked_before(mask, end) { marks_before(mask, at) == index }
+}
