@@ -1,7 +1,8 @@
 // The rules of scoring, as plainly as they can be put. None of this is compiled. The claims in the
 // other modules say that their code gives these answers, so don't have it call any of that code.
-part proofs/places
+part proofs/places, proofs/ties
 
+import ./ranking { Standing, TieBreak }
 import ./scoring { Position, Rules }
 
 pub spec fn is_in_order(runners: [Position]) -> Bool {
@@ -98,4 +99,77 @@ pub proof fn short_team_displaces_nobody(
 
   claim places_in(field, rules, short) == []
   claim place_in(field, rules, position) == place_in(before + after, rules, position)
+}
+
+// All that decides the rank of a team that has enough finishers.
+pub spec data Card { score: Int, scorers: List<Int>, next_runner: Position? }
+
+pub spec fn Card.scorer(self, nth: Int) -> Int { @scorers.get(nth) else 0 }
+
+// How many of the first `count` matchups, first scorer against first and so on, a team loses.
+pub spec fn Card.losses(self, other: Card, count: Int) -> Int {
+  if count <= 0 { return 0 }
+  @losses(other, count - 1) + Int(other.scorer(count - 1) < @scorer(count - 1))
+}
+
+// Of the `tied` teams, a tie-break prefers the one with the lower number.
+pub spec fn demerit(tie_break: TieBreak, card: Card, tied: [Card]) -> Int {
+  last = card.scorer(card.scorers.size - 1)
+  match tie_break {
+    :next_runner => if card.next_runner is some(position) { Int(position) } else { 1 << 32 }
+    :last_scorer => last
+    :drop_last => card.score - last
+    :head_to_head => tied.sum(other => card.losses(other, card.scorers.size))
+  }
+}
+
+// How many of the `tied` teams the tie-breaks put ahead of one of them. Each tie-break only sees
+// the teams that the earlier ones left level with it.
+pub spec fn beaten_by(tie_breaks: [TieBreak], tied: [Card], card: Card) -> Int {
+  decreases tie_breaks.size
+  claim result >= 0
+
+  tie_break = tie_breaks.first() else return 0
+  own = demerit(tie_break, card, tied)
+  level = tied.filter(other => demerit(tie_break, other, tied) == own)
+  tied.count(other => demerit(tie_break, other, tied) < own)
+    + beaten_by(tie_breaks[1..], level, card)
+}
+
+pub spec fn rank_among(cards: [Card], tie_breaks: [TieBreak], card: Card) -> Int {
+  tied = cards.filter(other => other.score == card.score)
+  1 + cards.count(other => other.score < card.score) + beaten_by(tie_breaks, tied, card)
+}
+
+// A lower score always ranks ahead, whatever the tie-breaks.
+pub proof fn lower_score_wins(cards: [Card], tie_breaks: [TieBreak], winner: Card, loser: Card) {
+  require cards.has(winner), winner.score < loser.score
+  claim rank_among(cards, tie_breaks, winner) < rank_among(cards, tie_breaks, loser)
+
+  spec tied = cards.filter(other => other.score == winner.score)
+  never_beats_itself(tie_breaks, tied, winner)
+  prove cards.count(other => other.score < winner.score)
+      + cards.count(other => other.score == winner.score)
+    <= cards.count(other => other.score < loser.score)
+}
+
+// Two teams with one score stay tied if no tie-break that was supplied can tell them apart.
+pub proof fn tie_stays(tie_breaks: [TieBreak], first: Card, second: Card) {
+  spec both = [first, second]
+
+  require first.score == second.score
+
+  claim (rank_among(both, tie_breaks, first) == rank_among(both, tie_breaks, second))
+    == every tie_break in tie_breaks {
+      demerit(tie_break, first, both) == demerit(tie_break, second, both)
+    }
+
+  two_way_tie(tie_breaks, first, second)
+  prove both.filter(other => other.score == first.score) == both
+}
+
+// With no dead heats, the team with the fewest losses head to head is the one with the most wins.
+pub proof fn matchups_are_won_or_lost(first: Card, second: Card, count: Int) {
+  require count >= 0, every nth in 0..count { first.scorer(nth) != second.scorer(nth) }
+  claim first.losses(second, count) + second.losses(first, count) == count
 }
