@@ -3,13 +3,43 @@ import ./contests { Judge, Outcome }
 import ./entries { DivisionId, Entries, SchoolId }
 import ./race { Race }
 import ./ranking { Standing, TieBreak }
+import ./rulebook {
+  Result, dual_result, dual_score, dual_total, is_in_order, placed_of, results_in,
+}
 import ./scoring { Position, Rules, TeamId, Teams }
 
 // A team's result in one contest.
 pub data Mark { score: Int, rank: u32, is_tied: Bool }
 
+pub spec fn shown(mark: Mark?) -> Result? {
+  some(own) = mark else return none
+  Result { score: own.score, rank: own.rank, is_tied: own.is_tied }
+}
+
 // `after` is none if the team would have too few finishers.
 pub data Change { team: TeamId, before: Mark, after: Mark? }
+
+// Every team whose result differs is listed with both of its results, and no other team is.
+pub spec fn are_changes(
+  changes: [Change],
+  teams: [TeamId],
+  before: [Result?],
+  after: [Result?],
+) -> Bool {
+  before.size == teams.size
+    and after.size == teams.size
+    and (every change in changes {
+      any i in 0..teams.size {
+        change.team == teams[i]
+          and before[i] != after[i]
+          and shown(change.before) == before[i]
+          and shown(change.after) == after[i]
+      }
+    })
+    and every i in 0..teams.size {
+      before[i] == after[i] or any change in changes { change.team == teams[i] }
+    }
+}
 
 // Whether more than the team's score changes.
 pub fn Change.moves_team(self) -> Bool {
@@ -119,6 +149,19 @@ pub fn dual_changes(
   rules: Rules,
   tie_breaks: [TieBreak],
 ) -> List<Change> {
+  spec field = race.teams.field(teams)
+  claim if every side in 0..2 {
+    is_in_order(field[side]) and is_in_order(left[side]) and left[side].size <= field[side].size
+  } {
+    are_changes(
+      result,
+      teams,
+      results_in(field, rules, tie_breaks),
+      results_in(left, rules, tie_breaks),
+    )
+  }
+
+  prove field == [field[0], field[1]] and left == [left[0], left[1]]
   before =
     dual_marks(race.teams.finishers(teams[0]), race.teams.finishers(teams[1]), rules, tie_breaks)
   after = dual_marks(left[0], left[1], rules, tie_breaks)
@@ -140,6 +183,16 @@ fn dual_marks(
   rules: Rules,
   tie_breaks: [TieBreak],
 ) -> [Mark?; 2] {
+  claim if is_in_order(first) and is_in_order(second) {
+    results_in([first, second], rules, tie_breaks) == [shown(result[0]), shown(result[1])]
+  }
+
+  proof if is_in_order(first) and is_in_order(second) {
+    rulebook.settles_dual(first, second, rules, tie_breaks)
+    rulebook.scores_dual([first, second], first, second, rules)
+    rulebook.scores_dual([first, second], second, first, rules)
+  }
+
   (home, away) = (rules.placed(first), rules.placed(second))
   scores = (score_against(home, away, rules), score_against(away, home, rules))
   if home.is_empty() or away.is_empty() { return [alone(scores.0), alone(scores.1)] }
@@ -158,8 +211,15 @@ pub fn mark_for(standing: Standing, score: Int) -> Mark {
 
 // A scorer's place is one more than the number of runners ahead. A short team gets 0.
 fn score_against(placed: [Position], opponents: [Position], rules: Rules) -> Int {
+  claim if is_in_order(opponents) {
+    result == dual_total(placed, opponents, min(rules.scorers, placed.size))
+  }
+
   var score = 0
   for nth, position in placed.first_items(rules.scorers) {
+    invariant if is_in_order(opponents) { score == dual_total(placed, opponents, nth) }
+
+    proof if is_in_order(opponents) { rulebook.ahead_come_first(opponents, position) }
     score += 1 + nth + opponents.partition_point(opponent => opponent < position)
   }
 

@@ -1,7 +1,9 @@
 // Ranks the teams of a contest by score, and breaks ties.
 part proofs/ranking
 
-import ./rulebook { Card, beaten_by, by_positions, demerit, rank_among, tie_standing }
+import ./rulebook {
+  Card, beaten_by, by_positions, counts_agree, demerit, rank_among, standing_by, tie_standing,
+}
 import ./scoring { Position, Scorers, Tally }
 
 pub table TieBreak | label: Str {
@@ -203,6 +205,10 @@ pub inline fn compare(
   scorers: Scorers,
   tie_breaks: [TieBreak],
 ) -> Standing {
+  claim if first.size >= scorers and second.size >= scorers {
+    result == standing_by(scores.0, scores.1, first, second, scorers, tie_breaks)
+  }
+
   if scores.0 == scores.1 { return break_tie(first, second, scorers, tie_breaks) }
   Standing.all[2 * Int(scores.0 > scores.1)]  // A branch would often be mispredicted.
 }

@@ -1,6 +1,6 @@
 // The rules of scoring, as plainly as they can be put. None of this is compiled. The claims in the
 // other modules say that their code gives these answers, so don't have it call any of that code.
-part proofs/places, proofs/ties
+part proofs/lists, proofs/places, proofs/ties, proofs/duals
 
 import ./ranking { Standing, TieBreak }
 import ./scoring { Position, Rules }
@@ -172,4 +172,41 @@ pub proof fn tie_stays(tie_breaks: [TieBreak], first: Card, second: Card) {
 pub proof fn matchups_are_won_or_lost(first: Card, second: Card, count: Int) {
   require count >= 0, every nth in 0..count { first.scorer(nth) != second.scorer(nth) }
   claim first.losses(second, count) + second.losses(first, count) == count
+}
+
+// Only a team's scorers add to its score. A short team's is 0.
+pub spec fn scorers_of(team: [Position], rules: Rules) -> [Position] {
+  if team.size < rules.scorers { [] } else { team[..rules.scorers] }
+}
+
+pub spec fn card_in(field: [[Position]], rules: Rules, team: [Position]) -> Card {
+  scorers = scorers_of(team, rules).map(position => place_in(field, rules, position))
+  Card { score: scorers.sum(), scorers, next_runner: team.get(rules.scorers) }
+}
+
+pub spec fn cards_in(field: [[Position]], rules: Rules) -> [Card] {
+  field.filter(team => team.size >= rules.scorers).map(team => card_in(field, rules, team))
+}
+
+pub spec data Result { score: Int, rank: Int, is_tied: Bool }
+
+pub spec fn result_among(cards: [Card], tie_breaks: [TieBreak], card: Card) -> Result {
+  rank = rank_among(cards, tie_breaks, card)
+  holders = cards.count(other => rank_among(cards, tie_breaks, other) == rank)
+  Result { score: card.score, rank, is_tied: holders > 1 }
+}
+
+// Each team's result in a contest. One with too few finishers has none.
+pub spec fn results_in(field: [[Position]], rules: Rules, tie_breaks: [TieBreak]) -> [Result?] {
+  field.map(team => result_in(field, rules, tie_breaks, team))
+}
+
+pub spec fn result_in(
+  field: [[Position]],
+  rules: Rules,
+  tie_breaks: [TieBreak],
+  team: [Position],
+) -> Result? {
+  if team.size < rules.scorers { return none }
+  result_among(cards_in(field, rules), tie_breaks, card_in(field, rules, team))
 }

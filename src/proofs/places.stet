@@ -166,11 +166,3 @@ pub proof fn squeezing_gives_places(order: [Position], field: [[Position]], rule
     nth_has_n_ahead(order, index)
   }
 }
-
-// A binary search counts the items that pass a test.
-pub proof fn counts_front<T: Exact>(items: [T], count: Int, test: fn(T) -> Bool) {
-  require 0 <= count <= items.size, every i in 0..items.size { test(items[i]) == (i < count) }
-  claim items.count(test) == count
-
-  prove every end in 0..items.size + 1 { items[..end].count(test) == min(end, count) }
-}

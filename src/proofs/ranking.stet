@@ -61,18 +61,6 @@ spec fn follow_tie_break(tie_break: TieBreak, cards: [Card], ranks: [Int], keys:
     }
 }
 
-proof fn counts_agree<A: Exact, B: Exact>(xs: [A], ys: [B], f: fn(A) -> Bool, g: fn(B) -> Bool) {
-  require xs.size == ys.size, every i in 0..xs.size { f(xs[i]) == g(ys[i]) }
-  decreases xs.size
-  claim xs.count(f) == ys.count(g)
-
-  if xs.size > 0 {
-    counts_agree(xs[..xs.size - 1], ys[..xs.size - 1], f, g)
-    prove xs == xs[..xs.size - 1] + [xs[xs.size - 1]]
-    prove ys == ys[..xs.size - 1] + [ys[xs.size - 1]]
-  }
-}
-
 proof fn start_from_scores(
   cards: [Card],
   keys: [(Int, Int)],

@@ -1,0 +1,193 @@
+// What the rules come to when there are just two teams.
+part of rulebook
+
+pub spec fn is_dual(first: [Position], second: [Position]) -> Bool {
+  is_in_order(first) and is_in_order(second) and are_apart(first, second)
+}
+
+// The places of a team's first `count` runners added up, given those of both teams who take places.
+pub spec fn dual_total(own: [Position], other: [Position], count: Int) -> Int {
+  claim result >= min(count, own.size)
+
+  if count <= 0 { return 0 }
+  position = own.get(count - 1) else return dual_total(own, other, count - 1)
+  dual_total(own, other, count - 1) + count + ahead_of(other, position)
+}
+
+pub spec fn dual_score(team: [Position], opponent: [Position], rules: Rules) -> Int {
+  dual_total(placed_of(team, rules), placed_of(opponent, rules), rules.scorers)
+}
+
+// How the first of two complete teams stands.
+pub spec fn standing_by(
+  own: Int,
+  theirs: Int,
+  first: [Position],
+  second: [Position],
+  scorers: Int,
+  tie_breaks: [TieBreak],
+) -> Standing {
+  if own < theirs { return :ahead }
+  if own > theirs { return :behind }
+  tie_standing(tie_breaks, by_positions(first, scorers, 0), by_positions(second, scorers, 0))
+}
+
+// A short team is behind a complete one.
+pub spec fn dual_standing(
+  first: [Position],
+  second: [Position],
+  rules: Rules,
+  tie_breaks: [TieBreak],
+) -> Standing {
+  if second.size < rules.scorers { return :ahead }
+  if first.size < rules.scorers { return :behind }
+  standing_by(
+    dual_score(first, second, rules),
+    dual_score(second, first, rules),
+    first,
+    second,
+    rules.scorers,
+    tie_breaks,
+  )
+}
+
+pub spec fn reversed(standing: Standing) -> Standing {
+  match standing {
+    :ahead => :behind
+    :level => :level
+    :behind => :ahead
+  }
+}
+
+// A score of 0 means that the team is short.
+pub spec fn dual_result(standing: Standing, score: Int) -> Result? {
+  if score == 0 { return none }
+  Result { score, rank: if standing is :behind { 2 } else { 1 }, is_tied: standing is :level }
+}
+
+pub proof fn dual_place(first: [Position], second: [Position], rules: Rules, position: Int) {
+  spec ahead =
+    ahead_of(placed_of(first, rules), position) + ahead_of(placed_of(second, rules), position)
+  claim place_in([first, second], rules, position) == 1 + ahead
+
+  prove all_placed([first, second], rules) == placed_of(first, rules) + placed_of(second, rules)
+}
+
+pub proof fn scores_dual(
+  field: [[Position]],
+  team: [Position],
+  opponent: [Position],
+  rules: Rules,
+) {
+  require is_in_order(team), field == [team, opponent] or field == [opponent, team]
+
+  spec own = placed_of(team, rules)
+  spec other = placed_of(opponent, rules)
+  claim every nth in 0..own.size {
+    place_in(field, rules, own[nth]) == nth + 1 + ahead_of(other, own[nth])
+  }
+
+  claim card_in(field, rules, team).score == dual_score(team, opponent, rules)
+  claim (dual_score(team, opponent, rules) == 0) == (team.size < rules.scorers)
+
+  placed_are_in_order(team, rules)
+  prove every nth in 0..own.size {
+    place_in(field, rules, own[nth]) == nth + 1 + ahead_of(other, own[nth])
+  } by {
+    dual_place(team, opponent, rules, own[nth])
+    dual_place(opponent, team, rules, own[nth])
+    nth_has_n_ahead(own, nth)
+  }
+
+  spec places = card_in(field, rules, team).scorers
+  if team.size < rules.scorers {
+    prove every count in 0..rules.scorers + 1 { dual_total(own, other, count) == 0 }
+  } else {
+    prove every nth in 0..places.size { places[nth] == nth + 1 + ahead_of(other, own[nth]) }
+    prove every count in 0..places.size + 1 {
+      places[..count].sum() == dual_total(own, other, count)
+    }
+  }
+}
+
+proof fn ranks_two(one: Card, other: Card, standing: Standing, tie_breaks: [TieBreak]) {
+  spec both = [one, other]
+
+  require if one.score < other.score {
+    standing is :ahead
+  } else if one.score > other.score {
+    standing is :behind
+  } else {
+    beaten_by(tie_breaks, both, one) == Int(standing is :behind)
+      and beaten_by(tie_breaks, both, other) == Int(standing is :ahead)
+  }
+
+  require one.score != 0, other.score != 0
+
+  claim dual_result(standing, one.score) == result_among(both, tie_breaks, one)
+  claim dual_result(reversed(standing), other.score) == result_among(both, tie_breaks, other)
+
+  never_beats_itself(tie_breaks, [one], one)
+  never_beats_itself(tie_breaks, [other], other)
+  prove both.filter(card => card.score == one.score)
+    == if one.score == other.score { both } else { [one] }
+  prove both.filter(card => card.score == other.score)
+    == if one.score == other.score { both } else { [other] }
+  prove rank_among(both, tie_breaks, one) == 1 + Int(standing is :behind)
+  prove rank_among(both, tie_breaks, other) == 1 + Int(standing is :ahead)
+}
+
+proof fn ranks_one(card: Card, tie_breaks: [TieBreak]) {
+  claim result_among([card], tie_breaks, card)
+    == Result { score: card.score, rank: 1, is_tied: false }
+
+  never_beats_itself(tie_breaks, [card], card)
+  prove [card].filter(other => other.score == card.score) == [card]
+}
+
+pub proof fn settles_dual(
+  first: [Position],
+  second: [Position],
+  rules: Rules,
+  tie_breaks: [TieBreak],
+) {
+  require is_in_order(first), is_in_order(second)
+
+  spec standing = dual_standing(first, second, rules, tie_breaks)
+  spec results = results_in([first, second], rules, tie_breaks)
+  claim results[0] == dual_result(standing, dual_score(first, second, rules))
+  claim results[1] == dual_result(
+    if first.size < rules.scorers { :ahead } else { reversed(standing) },
+    dual_score(second, first, rules),
+  )
+
+  spec field: [[Position]] = [first, second]
+  spec (one, other) = (card_in(field, rules, first), card_in(field, rules, second))
+  scores_dual(field, first, second, rules)
+  scores_dual(field, second, first, rules)
+  if first.size >= rules.scorers and second.size >= rules.scorers {
+    prove field.filter(team => team.size >= rules.scorers) == field
+    prove cards_in(field, rules) == [one, other] and as_cards(field, field, rules) == [one, other]
+    if one.score == other.score {
+      spec (a, b) = (by_positions(first, rules.scorers, 0), by_positions(second, rules.scorers, 0))
+      placed_in_field(field, rules, first)
+      placed_in_field(field, rules, second)
+      prove every nth in 0..rules.scorers {
+        placed_of(first, rules)[nth] == first[nth] and placed_of(second, rules)[nth] == second[nth]
+      }
+
+      prove as_positions(field, rules.scorers, 0) == [a, b]
+      positions_break_ties(tie_breaks, first, field, field, rules, one.score, 0)
+      positions_break_ties(tie_breaks, second, field, field, rules, one.score, 0)
+      two_way_tie(tie_breaks, a, b)
+    }
+
+    ranks_two(one, other, standing, tie_breaks)
+  } else if first.size >= rules.scorers {
+    prove cards_in(field, rules) == [one]
+    ranks_one(one, tie_breaks)
+  } else if second.size >= rules.scorers {
+    prove cards_in(field, rules) == [other]
+    ranks_one(other, tie_breaks)
+  }
+}
