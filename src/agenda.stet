@@ -70,8 +70,15 @@ pub type Agenda {
   tried: Int = 0,      // The recent finishers, and how much text they made.
   tried_bytes: Int = 0,
 }
+  claim @race.is_of(@entries)
+  claim @judge.scorer.rules == @request.rules and @judge.tie_breaks == @request.tie_breaks
+  claim @what_if.is_for(@entries, @race) and @what_if.rules == @request.rules
+  claim @what_if.gone == @request.disqualified
+  claim if @step is :duals(host, from) { host < from }
 
 pub fn Agenda.new(entries: Entries, race: Race, request: Request) -> Agenda {
+  proved require race.is_of(entries)
+
   Agenda {
     entries,
     race,
@@ -110,9 +117,22 @@ pub fn Agenda.add_next(edit self, wanted: Int, is_parallel: Bool, edit items: Li
 }
 
 fn Agenda.score_division(edit self, division: DivisionId, edit items: List<Item>) -> Step {
+  claim if division < @entries.divisions.size {
+    items.last() is some(:outcome(contest, outcome))
+      and contest == :division(division)
+      and outcome.is_of(
+        @race.teams,
+        @entries.divisions[division].teams,
+        @request.rules,
+        @request.tie_breaks,
+      )
+  }
+
   if division == @entries.divisions.size { return :duals(0, 1) }
 
-  outcome = @judge.decide(@race.teams, @entries.divisions[division].teams)
+  entrants = @entries.divisions[division].teams[..]
+  proof race.division_is_field(@race, @entries, division)
+  outcome = @judge.decide(@race.teams, entrants)
   if @request.tries_each {
     @scan.standings.push(Standings(outcome, @race.teams, @request.rules.scorers))
   }
@@ -122,6 +142,8 @@ fn Agenda.score_division(edit self, division: DivisionId, edit items: List<Item>
 }
 
 fn Agenda.score_duals(edit self, host: SchoolId, from: SchoolId, edit items: List<Item>) -> Step {
+  proved require host < from
+
   schools = @entries.schools[..]
   if host == schools.size { return :changed_divisions }
   if from == schools.size { return :duals(host + 1, host + 2) }
@@ -134,7 +156,9 @@ fn Agenda.score_duals(edit self, host: SchoolId, from: SchoolId, edit items: Lis
     return :duals(host, next)
   }
 
-  outcome = @judge.decide(@race.teams, [schools[host].team, schools[from].team])
+  entrants = [schools[host].team, schools[from].team]
+  proof race.dual_is_field(@race, @entries, host, from)
+  outcome = @judge.decide(@race.teams, entrants)
   items.push(:outcome(:dual(host, from), Box.of(outcome)))
   :duals(host, from + 1)
 }

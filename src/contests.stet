@@ -1,6 +1,12 @@
 // The contests that one race settles, and their outcomes.
+part proofs/contests
+
 import ./entries { DivisionId, SchoolId }
-import ./ranking { TieBreak }
+import ./ranking { TieBreak, cards_of }
+import ./rulebook {
+  Card, Result, card_in, cards_in, is_field, places_in, rank_among, result_among, result_in,
+  results_in,
+}
 import ./scoring { Rules, Scorer, ShortTeam, Tally, TeamId, Teams }
 
 pub type Contest = division(DivisionId) | dual(SchoolId, SchoolId)
@@ -8,6 +14,33 @@ pub type Contest = division(DivisionId) | dual(SchoolId, SchoolId)
 // Teams are in the order of the entries, and `ranks[i]` belongs to `complete[i]`.
 pub data Outcome { complete: List<Tally>, ranks: List<Int>, short: List<ShortTeam> }
   where ranks.size == complete.size
+
+pub spec fn Outcome.teams(self) -> [TeamId] { @complete.map(tally => tally.team) }
+
+pub spec fn Outcome.result_at(self, index: Int) -> Result {
+  require 0 <= index < @ranks.size
+
+  rank = @ranks[index]
+  Result { score: @complete[index].score, rank, is_tied: @ranks.count(other => other == rank) > 1 }
+}
+
+pub spec fn Outcome.result_of(self, team: TeamId) -> Result? { @result_at(try @teams().find(team)) }
+
+// It has every complete team, with the rulebook's places, score and rank.
+pub spec fn Outcome.is_of(
+  self,
+  teams: Teams,
+  entrants: [TeamId],
+  rules: Rules,
+  tie_breaks: [TieBreak],
+) -> Bool {
+  field = teams.field(entrants)
+  @teams() == entrants.filter(team => teams.runners(team).size >= rules.scorers)
+    and every index, tally in @complete {
+      tally.places == places_in(field, rules, teams.runners(tally.team))
+        and result_in(field, rules, tie_breaks, teams.runners(tally.team)) == @result_at(index)
+    }
+}
 
 // Returns the indexes of the complete teams, in order of rank.
 pub fn Outcome.best_first(self) -> List<Int> {
@@ -24,7 +57,14 @@ pub fn Judge.new(rules: Rules, tie_breaks: [TieBreak], race_size: Size) -> Judge
 }
 
 pub fn Judge.decide(edit self, teams: Teams, entrants: [TeamId]) -> Outcome {
+  proved require is_field(teams.field(entrants))
+  claim result.is_of(teams, entrants, @scorer.rules, @tie_breaks)
+  claim @scorer.rules == old @scorer.rules and @tie_breaks == old @tie_breaks
+
   tallies = @scorer.tally(teams, entrants)
+  proof tallies_are_cards(tallies.complete, teams, entrants, @scorer.rules)
   ranks = ranking.rank(tallies.complete, @scorer.rules.scorers, @tie_breaks)
-  Outcome { complete: take tallies.complete, ranks, short: take tallies.short }
+  outcome = Outcome { complete: take tallies.complete, ranks, short: take tallies.short }
+  proof ranks_give_results(outcome, cards_in(teams.field(entrants), @scorer.rules), @tie_breaks)
+  outcome
 }

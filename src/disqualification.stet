@@ -1,10 +1,12 @@
 // Finds the results that would change if some runners were disqualified.
+part proofs/disqualification
+
 import ./contests { Judge, Outcome }
-import ./entries { DivisionId, Entries, SchoolId }
+import ./entries { DivisionId, Entries, SchoolId, has_no_repeats }
 import ./race { Race }
 import ./ranking { Standing, TieBreak }
 import ./rulebook {
-  Result, dual_result, dual_score, dual_total, is_in_order, placed_of, results_in,
+  Result, dual_result, dual_score, dual_total, is_field, is_in_order, placed_of, results_in,
 }
 import ./scoring { Position, Rules, TeamId, Teams }
 
@@ -41,6 +43,11 @@ pub spec fn are_changes(
     }
 }
 
+// A team's finishers once some runners are disqualified.
+pub spec fn without(team: [Position], gone: [Position]) -> [Position] {
+  team.filter(position => not gone.has(position))
+}
+
 // Whether more than the team's score changes.
 pub fn Change.moves_team(self) -> Bool {
   after = @after else return true
@@ -60,6 +67,13 @@ pub data Removal {
 // Returns none if the team keeps all of its deciders, since no result can change then.
 pub fn Removal.of(team: TeamId, position: Position, teams: Teams, rules: Rules) -> Removal? {
   from teams
+  claim if is_in_order(teams.runners(team)) and result is none {
+    decide_alike(teams.runners(team), without(teams.runners(team), [position]), rules)
+  }
+
+  proof if is_in_order(teams.runners(team)) {
+    keeps_deciders(teams.runners(team), [position], rules)
+  }
 
   deciders = rules.deciders(teams.finishers(team))
   nth = try deciders.find(position)
@@ -81,53 +95,254 @@ pub type WhatIf {
   weakened: Map<TeamId, List<Position>>,     // The teams that lose a decider, as they're left.
   pub readonly divisions: List<DivisionId>,  // Those of these teams, in order.
   schools: List<SchoolId>,                   // Likewise for the teams that are whole schools.
+  pub readonly rules: ProofOnly<Rules>,
+  pub readonly gone: ProofOnly<List<Position>>,
+}
+  claim @race.is_of(@entries)
+  claim every team, _ in @weakened { is_weakened(@weakened, @race.teams, team, @gone) }
+  claim every team in 0..@entries.teams.size {
+    @weakened.has(team)
+      or decide_alike(@race.teams.runners(team), without(@race.teams.runners(team), @gone), @rules)
+  }
+
+  claim every id, division in @entries.divisions {
+    (any other in @divisions { other == id })
+      or every team in division.teams { not @weakened.has(team) }
+  }
+  claim every id, school in @entries.schools {
+    (any other in @schools { other == id }) or not @weakened.has(school.team)
+  }
+  claim every j in 0..@schools.size, i in 0..j { @schools[i] <= @schools[j] }
+
+pub spec fn WhatIf.before(self, teams: [TeamId], tie_breaks: [TieBreak]) -> [Result?] {
+  results_in(@race.teams.field(teams), @rules, tie_breaks)
+}
+
+// The results of scoring a contest from scratch, without the runners.
+pub spec fn WhatIf.after(self, teams: [TeamId], tie_breaks: [TieBreak]) -> [Result?] {
+  results_in(teams.map(team => without(@race.teams.runners(team), @gone)), @rules, tie_breaks)
+}
+
+pub spec fn WhatIf.is_for(self, entries: Entries, race: Race) -> Bool {
+  identical(@entries, entries) and identical(@race, race)
+}
+
+pub spec fn WhatIf.dual(self, first: Int, second: Int) -> [TeamId] {
+  if @entries.schools.get(first) is some(home) and @entries.schools.get(second) is some(away) {
+    [home.team, away.team]
+  } else {
+    []
+  }
+}
+
+pub spec fn WhatIf.division(self, division: Int) -> [TeamId] {
+  if @entries.divisions.get(division) is some(found) { found.teams } else { [] }
+}
+
+// Nothing changes in a division that isn't listed.
+pub proof fn other_divisions_stand(what_if: WhatIf, division: DivisionId, tie_breaks: [TieBreak]) {
+  spec teams = what_if.division(division)
+
+  require not what_if.divisions.has(division)
+
+  claim what_if.before(teams, tie_breaks) == what_if.after(teams, tie_breaks)
+
+  unweakened_contest_stands(what_if, teams, tie_breaks)
 }
 
 pub fn WhatIf.new(entries: Entries, race: Race, rules: Rules, disqualified: [Position]) -> WhatIf {
   from entries, race
+  proved require race.is_of(entries)
+  claim result.is_for(entries, race) and result.rules == rules and result.gone == disqualified
+
+  weakened = weaken(entries, race, rules, disqualified)
+  prove every team in 0..entries.teams.size {
+    weakened.has(team)
+      or decide_alike(
+        race.teams.runners(team),
+        without(race.teams.runners(team), disqualified),
+        rules,
+      )
+  } by {
+    keeps_deciders(race.teams.runners(team), disqualified, rules)
+  }
+
+  teams = weakened.keys().map(team => entries.teams[team])
+  prove every id, team in entries.teams { not weakened.has(id) or teams.has(team) }
+  var divisions = teams.filter_map(team => team.division.map(id => DivisionId(id))).sorted()
+  divisions.dedup()
+  prove every team in teams {
+    if team.division is some(id) { divisions.has(id) }
+  }
+
+  schools = teams.filter(team => team.division is none).map(team => SchoolId(team.school)).sorted()
+  prove every team in teams {
+    if team.division is none { schools.has(team.school) }
+  }
+
+  WhatIf {
+    entries,
+    race,
+    weakened,
+    divisions,
+    schools,
+    rules: proof_only(rules),
+    gone: proof_only(disqualified),
+  }
+}
+
+fn weaken(
+  entries: Entries,
+  race: Race,
+  rules: Rules,
+  disqualified: [Position],
+) -> Map<TeamId, List<Position>> {
+  proved require race.is_of(entries)
+  claim every team, _ in result { is_weakened(result, race.teams, team, disqualified) }
+  claim every team in 0..entries.teams.size, position in disqualified {
+    result.has(team) or not deciders_of(race.teams.runners(team), rules).has(position)
+  }
 
   var weakened = Map<TeamId, List<Position>>()
-  for position in disqualified {
-    for team in entries.squad_of(race.order[position]).teams {
+  for done, position in disqualified {
+    invariant every team, _ in weakened { is_weakened(weakened, race.teams, team, disqualified) }
+    invariant every team in 0..entries.teams.size, i in 0..done {
+      weakened.has(team) or not deciders_of(race.teams.runners(team), rules).has(disqualified[i])
+    }
+
+    spec earlier = weakened
+    teams = entries.squad_of(race.order[position]).teams[..]
+    for index, team in teams {
+      invariant every other, _ in weakened {
+        is_weakened(weakened, race.teams, other, disqualified)
+      }
+
+      invariant every other, _ in earlier { weakened.has(other) }
+      invariant every i in 0..index {
+        weakened.has(teams[i]) or not deciders_of(race.teams.runners(teams[i]), rules).has(position)
+      }
+
       if weakened.has(team) or not rules.deciders(race.teams.finishers(team)).has(position) {
         continue
       }
 
       weakened[team] = race.teams.finishers(team).filter(other => not disqualified.has(other))
     }
+
+    prove every team in 0..entries.teams.size {
+      weakened.has(team) or not deciders_of(race.teams.runners(team), rules).has(position)
+    } by {
+      prove race.teams.runners(team).has(position) == any own in teams { own == team }
+    }
   }
 
-  teams = weakened.keys().map(team => entries.teams[team])
-  var divisions = teams.filter_map(team => team.division.map(id => DivisionId(id))).sorted()
-  divisions.dedup()
-  schools = teams.filter(team => team.division is none).map(team => SchoolId(team.school)).sorted()
-  WhatIf { entries, race, weakened, divisions, schools }
+  weakened
 }
 
 // Returns the first guest from `from` on whose meet with the host has a weakened school in it.
 pub fn WhatIf.next_guest(self, host: SchoolId, from: SchoolId) -> SchoolId? {
+  // Nothing changes in the meets that it skips.
+  claim every guest in from..(result else @entries.schools.size), tie_breaks: List<TieBreak> {
+    @before(@dual(host, guest), tie_breaks) == @after(@dual(host, guest), tie_breaks)
+  }
+
   if @next_weakened(host) == host and from < @entries.schools.size { return from }
-  @next_weakened(from)
+  next = @next_weakened(from)
+  prove every guest in from..(next else @entries.schools.size), tie_breaks: List<TieBreak> {
+    @before(@dual(host, guest), tie_breaks) == @after(@dual(host, guest), tie_breaks)
+  } by {
+    unweakened_contest_stands(self, @dual(host, guest), tie_breaks)
+  }
+
+  next
 }
 
 fn WhatIf.next_weakened(self, from: SchoolId) -> SchoolId? {
+  claim every school in @schools {
+    school < from or (result is some(next) and from <= next <= school)
+  }
+
   @schools.get(@schools.partition_point(school => school < from))
 }
 
 fn WhatIf.finishers(self, team: TeamId) -> [Position] {
+  proved require team < @entries.teams.size
+  claim is_cut_from(result, @race.teams.runners(team))
+  claim decide_alike(result, without(@race.teams.runners(team), @gone), @rules)
+
+  proof cuts_team(@race.teams.runners(team), @gone)
   if @weakened.get(team) is some(finishers) { finishers[..] } else { @race.teams.finishers(team) }
 }
 
 pub fn WhatIf.division_changes(self, division: DivisionId, edit judge: Judge) -> List<Change> {
+  spec teams = @division(division)
+  proved require judge.scorer.rules == @rules
+  claim are_changes(
+    result,
+    teams,
+    @before(teams, judge.tie_breaks),
+    @after(teams, judge.tie_breaks),
+  )
+  claim judge.scorer.rules == old judge.scorer.rules and judge.tie_breaks == old judge.tie_breaks
+
   entrants = @entries.divisions[division].teams[..]
+  proof race.division_is_field(@race, @entries, division)
   before = judge.decide(@race.teams, entrants)
 
   // The teams that are left are numbered from 0, and get their ids back afterward.
   rules = judge.scorer.rules
   left = entrants.map(team => rules.deciders(@finishers(team)))
-  var after = judge.decide(Teams.of(left), List.filled_by(left.size, index => TeamId(index)))
-  for edit tally in after.complete { tally.team = entrants[tally.team] }
-  compare(before, after)
+  spec field = @race.teams.field(entrants)
+  spec rerun = entrants.map(team => without(@race.teams.runners(team), @gone))
+  prove every i, team in entrants {
+    is_cut_from(left[i], field[i]) and decide_alike(left[i], rerun[i], rules)
+  } by {
+    cuts_to_deciders(@finishers(team), field[i], rules)
+  }
+
+  proof {
+    cuts_field(left, field)
+    only_deciders_matter(left, rerun, rules, judge.tie_breaks)
+  }
+
+  (remaining, ids) = (Teams.of(left), List.filled_by(left.size, index => TeamId(index)))
+  prove remaining.field(ids) == left
+  var after = judge.decide(remaining, ids)
+  spec numbered = after
+  restore_ids(edit after, entrants)
+  proof {
+    contests.has_every_result(before, @race.teams, entrants, rules, judge.tie_breaks)
+    contests.has_every_result(numbered, remaining, ids, rules, judge.tie_breaks)
+    ids_are_restored(numbered, after, entrants)
+    prove every i, team in entrants { before.teams().has(team) == (field[i].size >= rules.scorers) }
+    keeps_order(
+      before.teams(),
+      after.teams(),
+      numbered.teams(),
+      entrants,
+      ids,
+      @race.teams,
+      remaining,
+      rules,
+    )
+  }
+
+  changes = compare(before, after)
+  proof short_teams_stay_short(
+    changes,
+    before,
+    after,
+    entrants,
+    @before(teams, judge.tie_breaks),
+    @after(teams, judge.tie_breaks),
+  )
+  changes
+}
+
+fn restore_ids(edit outcome: Outcome, entrants: [TeamId]) {
+  claim is_renamed(old outcome, outcome, entrants)
+
+  for edit tally in outcome.complete { tally.team = entrants[tally.team] }
 }
 
 pub fn WhatIf.dual_changes(
@@ -137,8 +352,23 @@ pub fn WhatIf.dual_changes(
   rules: Rules,
   tie_breaks: [TieBreak],
 ) -> List<Change> {
+  spec dual = @dual(first, second)
+  proved require rules == @rules
+  claim are_changes(result, dual, @before(dual, tie_breaks), @after(dual, tie_breaks))
+
   teams = [@entries.schools[first].team, @entries.schools[second].team]
-  dual_changes(teams, @race, [@finishers(teams[0]), @finishers(teams[1])], rules, tie_breaks)
+  left = [@finishers(teams[0]), @finishers(teams[1])]
+  proof {
+    race.dual_is_field(@race, @entries, first, second)
+    only_deciders_matter(
+      left,
+      dual.map(team => without(@race.teams.runners(team), @gone)),
+      rules,
+      tie_breaks,
+    )
+  }
+
+  dual_changes(teams, @race, left, rules, tie_breaks)
 }
 
 // Lists the teams of a dual meet whose results differ if they're left with the finishers in `left`.
@@ -228,12 +458,26 @@ fn score_against(placed: [Position], opponents: [Position], rules: Rules) -> Int
 
 // Lists the teams whose results differ, in their order before the disqualification.
 pub fn compare(before: Outcome, after: Outcome) -> List<Change> {
+  spec teams = before.teams()
+  proved require has_no_repeats(teams), is_part_of(after.teams(), teams)
+  claim are_changes(result, teams, results_of(before, teams), results_of(after, teams))
+
   (old_marks, new_marks) = (marks(before), marks(after))
 
   // Losing a runner can't complete a team, so `after` has some of `before`'s teams, in the same
   // order.
   var changes = List<Change>(), next = 0
   for index, tally in before.complete {
+    invariant next == kept_count(after.teams(), teams, index)
+    invariant are_changes(
+      changes,
+      teams[..index],
+      results_of(before, teams)[..index],
+      results_of(after, teams)[..index],
+    )
+
+    spec earlier = changes
+    proof finds_next(after.teams(), teams, index)
     var change = Change { team: tally.team, before: old_marks[index], after: none }
     if next < after.complete.size and after.complete[next].team == tally.team {
       change.after = new_marks[next]
@@ -241,15 +485,39 @@ pub fn compare(before: Outcome, after: Outcome) -> List<Change> {
     }
 
     if change.after != change.before { changes.push(change) }
+    prove teams.find(tally.team) == index
+    prove shown(change.before) == before.result_of(tally.team)
+      and shown(change.after) == after.result_of(tally.team)
+    proof add_change(
+      earlier,
+      changes,
+      change,
+      teams,
+      results_of(before, teams),
+      results_of(after, teams),
+      index,
+    )
   }
 
+  spec unsorted = changes
   changes.sort_by(change => change.before.rank)
+  prove (every change in changes { unsorted.has(change) })
+    and every change in unsorted { changes.has(change) }
   changes
 }
 
 pub fn marks(outcome: Outcome) -> List<Mark> {
+  claim result.size == outcome.ranks.size
+  claim every index, mark in result { shown(mark) == outcome.result_at(index) }
+
   var holders = List.filled(outcome.ranks.size + 1, 0)
-  for rank in outcome.ranks { holders[rank] += 1 }
+  for done, rank in outcome.ranks {
+    invariant every held, count in holders {
+      count == outcome.ranks[..done].count(other => other == held)
+    }
+
+    holders[rank] += 1
+  }
 
   List.filled_by(outcome.ranks.size, index => {
     rank = outcome.ranks[index]

@@ -18,6 +18,8 @@ pub type Printout {
 }
 
 pub fn Printout.new(entries: Entries, race: Race, request: Request) -> Printout {
+  proved require race.is_of(entries)
+
   agenda = Agenda(entries, race, request)
   report = Report(entries, race, request, agenda.heats?.longest else 0)
   Printout { agenda, report }

@@ -33,10 +33,17 @@ pub spec fn Teams.are_stored(self) -> Bool {
 }
 
 pub fn Teams.of(lists: [[Position]]) -> Teams {
+  claim every team, finishers in lists { result.runners(team) == finishers }
+
   var teams = Teams {}
-  for finishers in lists {
+  for done, finishers in lists {
+    invariant teams.are_stored() and teams.spans.size == done
+    invariant every team in 0..done { teams.runners(team) == lists[team] }
+
+    spec before = teams
     span = teams.store(finishers)
     teams.spans.push(span)
+    prove every team in 0..done { teams.runners(team) == before.runners(team) }
   }
 
   teams
@@ -111,7 +118,7 @@ pub fn Scorer.tally(edit self, teams: Teams, entrants: [TeamId]) -> Tallies {
 
   // The places are the rulebook's, provided that nobody runs for two of the teams.
   claim result.complete.map(tally => tally.team)
-    == entrants.filter(team => is_complete(teams, team, @rules))
+    == entrants.filter(team => teams.runners(team).size >= @rules.scorers)
   claim if is_field(field) {
     every tally in result.complete {
       tally.places == places_in(field, @rules, teams.runners(tally.team))
@@ -139,7 +146,7 @@ pub fn Scorer.tally(edit self, teams: Teams, entrants: [TeamId]) -> Tallies {
   var complete = List<Tally>(), short = List<ShortTeam>()
   for done, team in entrants {
     invariant complete.map(tally => tally.team)
-      == entrants[..done].filter(id => is_complete(teams, id, @rules))
+      == entrants[..done].filter(id => teams.runners(id).size >= @rules.scorers)
     invariant every tally in complete { tally.places == [] }
     invariant if is_field(field) { has_marked(@sieve, complete, teams, field[..done], @rules) }
 

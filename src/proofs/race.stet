@@ -146,3 +146,35 @@ pub proof fn schools_are_apart(race: Race, entry_list: Entries, first: Int, seco
       and runs_for(race.order, entry_list, other[j], second)
   }
 }
+
+pub proof fn dual_is_field(race: Race, entry_list: Entries, first: Int, second: Int) {
+  require race.is_of(entry_list),
+    0 <= first < entry_list.schools.size,
+    0 <= second < entry_list.schools.size
+
+  spec one = race.teams.runners(entry_list.schools[first].team)
+  spec other = race.teams.runners(entry_list.schools[second].team)
+  claim is_in_order(one) and is_in_order(other)
+  claim if first != second { are_apart(one, other) and is_field([one, other]) }
+
+  if first != second {
+    schools_are_apart(
+      race,
+      entry_list,
+      entry_list.schools[first].team,
+      entry_list.schools[second].team,
+    )
+  }
+}
+
+pub proof fn division_is_field(race: Race, entry_list: Entries, division: Int) {
+  require race.is_of(entry_list), 0 <= division < entry_list.divisions.size
+
+  spec entrants = entry_list.divisions[division].teams
+  spec field = race.teams.field(entrants)
+  claim is_field(field) and entries.has_no_repeats(entrants)
+
+  prove every j in 0..field.size, i in 0..j { are_apart(field[i], field[j]) } by {
+    schools_are_apart(race, entry_list, entrants[i], entrants[j])
+  }
+}

@@ -1,0 +1,78 @@
+part of contests
+
+proof fn tallies_are_cards(tallies: [Tally], teams: Teams, entrants: [TeamId], rules: Rules) {
+  spec field = teams.field(entrants)
+
+  require tallies.map(tally => tally.team)
+    == entrants.filter(team => teams.runners(team).size >= rules.scorers)
+  require every tally in tallies {
+    tally.places == places_in(field, rules, teams.runners(tally.team))
+      and rules.scorers <= tally.places.size
+      and tally.score == tally.places[..rules.scorers].sum()
+      and tally.next_runner == teams.runners(tally.team).get(rules.scorers)
+  }
+
+  claim cards_of(tallies, rules.scorers) == cards_in(field, rules)
+  claim every i, tally in tallies {
+    cards_in(field, rules)[i] == card_in(field, rules, teams.runners(tally.team))
+  }
+
+  rulebook.filter_of_map(
+    entrants,
+    team => teams.runners(team),
+    team => team.size >= rules.scorers,
+    team => teams.runners(team).size >= rules.scorers,
+  )
+  spec ids = entrants.filter(team => teams.runners(team).size >= rules.scorers)
+  prove every i, tally in tallies { ids[i] == tally.team }
+  prove every i, tally in tallies {
+    cards_of(tallies, rules.scorers)[i] == card_in(field, rules, teams.runners(tally.team))
+  } by {
+    prove tally.places[..rules.scorers] == card_in(field, rules, teams.runners(tally.team)).scorers
+  }
+}
+
+pub proof fn ranks_give_results(outcome: Outcome, cards: [Card], tie_breaks: [TieBreak]) {
+  require cards.size == outcome.ranks.size
+  require every i in 0..cards.size {
+    outcome.ranks[i] == rank_among(cards, tie_breaks, cards[i])
+      and outcome.complete[i].score == cards[i].score
+  }
+
+  claim every i in 0..cards.size {
+    outcome.result_at(i) == result_among(cards, tie_breaks, cards[i])
+  }
+
+  prove every i in 0..cards.size {
+    outcome.result_at(i) == result_among(cards, tie_breaks, cards[i])
+  } by {
+    spec rank = outcome.ranks[i]
+    rulebook.counts_agree(
+      outcome.ranks,
+      cards,
+      other => other == rank,
+      other => rank_among(cards, tie_breaks, other) == rank,
+    )
+  }
+}
+
+// Each entrant can be looked up, whether or not it's complete.
+pub proof fn has_every_result(
+  outcome: Outcome,
+  teams: Teams,
+  entrants: [TeamId],
+  rules: Rules,
+  tie_breaks: [TieBreak],
+) {
+  require outcome.is_of(teams, entrants, rules, tie_breaks)
+  claim every i, team in entrants {
+    outcome.result_of(team) == results_in(teams.field(entrants), rules, tie_breaks)[i]
+  }
+
+  prove every team in entrants {
+    outcome.result_of(team)
+      == result_in(teams.field(entrants), rules, tie_breaks, teams.runners(team))
+  } by {
+    prove outcome.teams().has(team) == (teams.runners(team).size >= rules.scorers)
+  }
+}

@@ -1,0 +1,294 @@
+part of disqualification
+
+// Those who take places, and the first after the scorers.
+pub spec fn deciders_of(team: [Position], rules: Rules) -> [Position] {
+  if team.size < rules.scorers {
+    []
+  } else {
+    team[..min(team.size, rules.scorers + max(rules.displacers, 1))]
+  }
+}
+
+pub spec fn decide_alike(a: [Position], b: [Position], rules: Rules) -> Bool {
+  deciders_of(a, rules) == deciders_of(b, rules)
+}
+
+pub proof fn alike_teams(a: [Position], b: [Position], rules: Rules) {
+  require decide_alike(a, b, rules)
+  claim (a.size >= rules.scorers) == (b.size >= rules.scorers)
+    and a.get(rules.scorers) == b.get(rules.scorers)
+  claim placed_of(a, rules) == placed_of(b, rules)
+    and rulebook.scorers_of(a, rules) == rulebook.scorers_of(b, rules)
+
+  prove deciders_of(a, rules).size == deciders_of(b, rules).size
+  prove every i in 0..deciders_of(a, rules).size { a[i] == b[i] } by {
+    prove deciders_of(a, rules)[i] == deciders_of(b, rules)[i]
+  }
+}
+
+pub spec fn fields_alike(a: [[Position]], b: [[Position]], rules: Rules) -> Bool {
+  a.size == b.size and every i in 0..a.size { decide_alike(a[i], b[i], rules) }
+}
+
+proof fn same_placed(a: [[Position]], b: [[Position]], rules: Rules) {
+  require fields_alike(a, b, rules)
+  decreases a.size
+  claim rulebook.all_placed(a, rules) == rulebook.all_placed(b, rules)
+
+  if a.size > 0 {
+    same_placed(a[..a.size - 1], b[..a.size - 1], rules)
+    rulebook.add_last_team(a, rules)
+    rulebook.add_last_team(b, rules)
+    alike_teams(a[a.size - 1], b[a.size - 1], rules)
+  }
+}
+
+pub proof fn only_deciders_matter(
+  a: [[Position]],
+  b: [[Position]],
+  rules: Rules,
+  tie_breaks: [TieBreak],
+) {
+  require fields_alike(a, b, rules)
+  claim results_in(a, rules, tie_breaks) == results_in(b, rules, tie_breaks)
+
+  same_placed(a, b, rules)
+  prove every i in 0..a.size {
+    (a[i].size >= rules.scorers) == (b[i].size >= rules.scorers)
+      and rulebook.card_in(a, rules, a[i]) == rulebook.card_in(b, rules, b[i])
+  } by {
+    alike_teams(a[i], b[i], rules)
+    prove rulebook.card_in(a, rules, a[i]).scorers == rulebook.card_in(b, rules, b[i]).scorers
+  }
+
+  prove every end in 0..a.size + 1 {
+    a[..end]
+        .filter(team => team.size >= rules.scorers)
+        .map(team => rulebook.card_in(a, rules, team))
+      == b[..end]
+        .filter(team => team.size >= rules.scorers)
+        .map(team => rulebook.card_in(b, rules, team))
+  }
+
+  prove rulebook.cards_in(a, rules) == rulebook.cards_in(b, rules)
+}
+
+pub proof fn keeps_deciders(team: [Position], gone: [Position], rules: Rules) {
+  claim if every position in gone { not deciders_of(team, rules).has(position) } {
+    decide_alike(team, without(team, gone), rules)
+  }
+
+  spec front = deciders_of(team, rules)
+  if every position in gone { not front.has(position) } {
+    prove team == front + team[front.size..]
+    filter_all(front, position => not gone.has(position))
+    filter_join(front, team[front.size..], position => not gone.has(position))
+    prove without(team, gone).size <= team.size
+  }
+}
+
+// A team that has only lost runners.
+pub spec fn is_cut_from(left: [Position], team: [Position]) -> Bool {
+  left.size <= team.size
+    and (not is_in_order(team) or is_in_order(left))
+    and every position in left { team.has(position) }
+}
+
+pub proof fn cuts_team(team: [Position], gone: [Position]) {
+  claim is_cut_from(without(team, gone), team)
+}
+
+proof fn cuts_to_deciders(left: [Position], team: [Position], rules: Rules) {
+  require is_cut_from(left, team)
+  claim is_cut_from(deciders_of(left, rules), team)
+    and decide_alike(deciders_of(left, rules), left, rules)
+}
+
+pub proof fn cuts_field(left: [[Position]], field: [[Position]]) {
+  require is_field(field),
+    left.size == field.size,
+    every i in 0..field.size { is_cut_from(left[i], field[i]) }
+  claim is_field(left)
+
+  prove every j in 0..field.size, i in 0..j { rulebook.are_apart(left[i], left[j]) } by {
+    prove rulebook.are_apart(field[i], field[j])
+    prove every a in left[i], b in left[j] { field[i].has(a) and field[j].has(b) }
+  }
+}
+
+spec fn is_weakened(
+  weakened: Map<TeamId, List<Position>>,
+  teams: Teams,
+  team: TeamId,
+  gone: [Position],
+) -> Bool {
+  weakened.get(team) is some(left) and left == without(teams.runners(team), gone)
+}
+
+proof fn unweakened_contest_stands(what_if: WhatIf, teams: [TeamId], tie_breaks: [TieBreak]) {
+  require every team in teams {
+    team < what_if.entries.teams.size and not what_if.weakened.has(team)
+  }
+
+  claim what_if.before(teams, tie_breaks) == what_if.after(teams, tie_breaks)
+
+  only_deciders_matter(
+    what_if.race.teams.field(teams),
+    teams.map(team => without(what_if.race.teams.runners(team), what_if.gone)),
+    what_if.rules,
+    tie_breaks,
+  )
+}
+
+spec fn results_of(outcome: Outcome, teams: [TeamId]) -> [Result?] {
+  teams.map(team => outcome.result_of(team))
+}
+
+spec fn is_part_of(some_teams: [TeamId], teams: [TeamId]) -> Bool {
+  some_teams == teams.filter(team => some_teams.has(team))
+}
+
+spec fn kept_count(some_teams: [TeamId], teams: [TeamId], end: Int) -> Int {
+  require 0 <= end <= teams.size
+
+  teams[..end].count(team => some_teams.has(team))
+}
+
+proof fn finds_next(some_teams: [TeamId], teams: [TeamId], index: Int) {
+  require has_no_repeats(teams), is_part_of(some_teams, teams), 0 <= index < teams.size
+
+  spec next = kept_count(some_teams, teams, index)
+  claim kept_count(some_teams, teams, index + 1) == next + Int(some_teams.has(teams[index]))
+  claim if some_teams.has(teams[index]) { some_teams.find(teams[index]) == next }
+
+  spec earlier = teams[..index].filter(team => some_teams.has(team))
+  prove teams == teams[..index] + [teams[index]] + teams[index + 1..]
+  prove not earlier.has(teams[index])
+  if some_teams.has(teams[index]) {
+    prove some_teams
+      == earlier + [teams[index]] + teams[index + 1..].filter(team => some_teams.has(team))
+    prove some_teams[next] == teams[index] and every i in 0..next { some_teams[i] == earlier[i] }
+  }
+}
+
+proof fn add_change(
+  earlier: [Change],
+  changes: [Change],
+  change: Change,
+  teams: [TeamId],
+  before: [Result?],
+  after: [Result?],
+  index: Int,
+) {
+  require 0 <= index < teams.size, before.size == teams.size, after.size == teams.size
+  require are_changes(earlier, teams[..index], before[..index], after[..index])
+  require change.team == teams[index],
+    shown(change.before) == before[index],
+    shown(change.after) == after[index]
+  require changes == if change.after != change.before { earlier + [change] } else { earlier }
+  claim are_changes(changes, teams[..index + 1], before[..index + 1], after[..index + 1])
+
+  prove (change.after == change.before) == (before[index] == after[index])
+  prove every i in 0..index {
+    teams[..index + 1][i] == teams[..index][i]
+      and before[..index + 1][i] == before[..index][i]
+      and after[..index + 1][i] == after[..index][i]
+  }
+
+  prove teams[..index + 1][index] == teams[index]
+    and before[..index + 1][index] == before[index]
+    and after[..index + 1][index] == after[index]
+}
+
+spec fn is_renamed(numbered: Outcome, renamed: Outcome, entrants: [TeamId]) -> Bool {
+  renamed.ranks == numbered.ranks and every i, tally in renamed.complete {
+    tally.score == numbered.complete[i].score
+      and entrants.get(numbered.complete[i].team) == tally.team
+  }
+}
+
+proof fn ids_are_restored(numbered: Outcome, renamed: Outcome, entrants: [TeamId]) {
+  require is_renamed(numbered, renamed, entrants),
+    has_no_repeats(entrants),
+    entrants.size <= 1 << 48
+  claim every id, team in entrants { renamed.result_of(team) == numbered.result_of(TeamId(id)) }
+
+  prove every id, team in entrants {
+    renamed.teams().find(team) == numbered.teams().find(TeamId(id))
+  } by {
+    prove every i in 0..renamed.complete.size {
+      (renamed.teams()[i] == team) == (numbered.teams()[i] == id)
+    }
+  }
+}
+
+proof fn keeps_order(
+  before: [TeamId],
+  after: [TeamId],
+  numbered: [TeamId],
+  entrants: [TeamId],
+  ids: [TeamId],
+  teams: Teams,
+  remaining: Teams,
+  rules: Rules,
+) {
+  require has_no_repeats(entrants), ids.size == entrants.size, every i, id in ids { id == i }
+  require before == entrants.filter(team => teams.runners(team).size >= rules.scorers)
+  require numbered == ids.filter(id => remaining.runners(id).size >= rules.scorers)
+  require after.size == numbered.size, every i, id in numbered { entrants.get(id) == after[i] }
+  require every id, team in entrants { remaining.runners(id).size <= teams.runners(team).size }
+  claim has_no_repeats(before) and is_part_of(after, before)
+
+  prove after == numbered.map(id => entrants.get(id) else 0)
+  prove every id, team in entrants {
+    after.has(team) == (remaining.runners(id).size >= rules.scorers)
+  } by {
+    prove numbered.has(ids[id]) == (remaining.runners(id).size >= rules.scorers)
+  }
+
+  prove entrants == ids.map(id => entrants.get(id) else 0)
+
+  rulebook.filter_of_map(
+    ids,
+    id => entrants.get(id) else 0,
+    team => after.has(team),
+    id => remaining.runners(id).size >= rules.scorers,
+  )
+  prove after == entrants.filter(team => after.has(team))
+  prove every end in 0..entrants.size + 1 {
+    entrants[..end]
+        .filter(team => teams.runners(team).size >= rules.scorers)
+        .filter(team => after.has(team))
+      == entrants[..end].filter(team => after.has(team))
+  }
+}
+
+proof fn short_teams_stay_short(
+  changes: [Change],
+  before: Outcome,
+  after: Outcome,
+  entrants: [TeamId],
+  was: [Result?],
+  now: [Result?],
+) {
+  spec teams = before.teams()
+
+  require are_changes(changes, teams, results_of(before, teams), results_of(after, teams))
+  require is_part_of(after.teams(), teams), every team in teams { entrants.has(team) }
+  require was.size == entrants.size, now.size == entrants.size
+  require every i, team in entrants {
+    was[i] == before.result_of(team) and now[i] == after.result_of(team)
+  }
+
+  claim are_changes(changes, entrants, was, now)
+
+  prove every i, team in entrants {
+    was[i] == now[i] or any change in changes { change.team == team }
+  } by {
+    if teams.find(team) is some(at) {
+      prove results_of(before, teams)[at] == was[i] and results_of(after, teams)[at] == now[i]
+    } else {
+      prove not after.teams().has(team)
+    }
+  }
+}
