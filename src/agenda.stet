@@ -74,6 +74,9 @@ pub type Agenda {
   claim @judge.scorer.rules == @request.rules and @judge.tie_breaks == @request.tie_breaks
   claim @what_if.is_for(@entries, @race) and @what_if.rules == @request.rules
   claim @what_if.gone == @request.disqualified
+  claim if @heats is some(heats) {
+    heats.schools == @race.schools(@entries) and heats.rules == @request.rules
+  }
   claim if @step is :duals(host, from) { host < from }
 
 pub fn Agenda.new(entries: Entries, race: Race, request: Request) -> Agenda {

@@ -1,11 +1,16 @@
 // Scores dual meets by squeezing the finishing order twice. First it's cut down to a *heat*: the
 // runners who count for a few guest schools and one host, a byte each. Then each dual meet
 // squeezes the other guests out of that.
+part proofs/heats
+
 import masks
 import ./entries { Entries, SchoolId }
-import ./race { Race }
+import ./race { Race, schools_are_field }
+import ./rulebook {
+  ahead_of, are_apart, card_in, dual_total, is_dual, is_field, is_in_order, placed_of, places_in,
+}
 import ./scoring { Position, Rules }
-import ./squeeze { Sieve, byte_lanes }
+import ./squeeze { Sieve, byte_lanes, ones_before }
 
 // Two teams have to fit in a heat. Larger ones are left to the general scorer.
 pub const most_placed = byte_lanes / 2
@@ -42,6 +47,28 @@ pub data Duals {
   away: Side = Side {},
 }
 
+// The team has the rulebook's places and score.
+pub spec fn is_side(
+  bits: u32,
+  score: u32,
+  field: [[Position]],
+  rules: Rules,
+  team: [Position],
+) -> Bool {
+  places = places_in(field, rules, team)
+  score == card_in(field, rules, team).score
+    and (every place in places { place <= 32 })
+    and every k in 0..32 { has_bit32(bits, k) == places.has(k + 1) }
+}
+
+pub spec fn Duals.has_dual(self, index: Int, schools: [[Position]], rules: Rules) -> Bool {
+  0 <= index < @count
+    and schools.get(@host) is some(home)
+    and schools.get(@first_guest + index) is some(away)
+    and is_side(@home.places[index], @home.scores[index], [home, away], rules, home)
+    and is_side(@away.places[index], @away.scores[index], [home, away], rules, away)
+}
+
 type Count = Int where 0 <= it <= batch_size
 
 pub type Heats {
@@ -52,9 +79,25 @@ pub type Heats {
   heat_of: List<Size>,  // Each school's.
   host: SchoolId? = none,
   hosts_ahead: List<u8>,  // For each position, how many of the host's placed runners beat it.
-  lanes: List<u8>,        // The heats of a batch, with the host in them.
-  packed: List<u8>,       // The meets of a batch.
+  lanes: List<u8>,  // The heats of a batch, with the host in them.
+  packed: List<u8>,  // The meets of a batch.
+  pub readonly schools: ProofOnly<List<List<Position>>>,  // All of each school's finishers.
+  pub readonly rules: ProofOnly<Rules>,
 }
+  claim @longest <= most_placed
+    and @scorers == min(@rules.scorers, @longest)
+    and 0 < @hosts_ahead.size <= 1 << 32
+  claim @schools.size == @placed.size
+    and every id, team in @schools { is_in_order(team) and @placed[id] == placed_of(team, @rules) }
+  claim are_placed(@placed, @longest, @hosts_ahead.size - 1) and are_in_turn(@heats)
+  claim every heat in @heats {
+    is_heat(heat, @placed, min(24, 32 - @longest), @hosts_ahead.size - 1)
+  }
+  claim @heat_of.size == @placed.size
+    and every school, number in @heat_of { number < @heats.size and @heats[number].holds(school) }
+  claim if @host is some(host) {
+    host < @placed.size and is_seated(@hosts_ahead, @placed[host])
+  }
 
 // Both lists have room for the junk that's written after each row.
 const heat_stride = 2 * byte_lanes
@@ -64,15 +107,36 @@ const packed_size = (batch_size + 1) * byte_lanes
 // Returns none if a team takes more than `most_placed` places.
 pub fn Heats.of(entries: Entries, race: Race, rules: Rules) -> Heats? {
   from race
+  proved require race.is_of(entries)
+  claim if result is some(heats) {
+    heats.schools == race.schools(entries) and heats.rules == rules
+  }
 
   placed = entries.schools.map(school => rules.placed(race.teams.finishers(school.team)))
   longest = placed.map(team => team.size).max() else 0
   if longest > most_placed { return none }
 
+  proof {
+    schools_are_field(race, entries)
+    placed_are_field(race.schools(entries), placed, rules)
+  }
+
+  end = Position(race.order.size)
+  prove are_placed(placed, longest, end)
   room = min(guest_lanes, byte_lanes - longest)
   var heats = List<Heat>(), heat_of = List<Size>(), sieve = Sieve(race.order.size)
   while heat_of.size < placed.size {
-    heat = form_heat(placed, heat_of.size, room, Position(race.order.size), edit sieve)
+    invariant sieve.is_clear() and heat_of.size <= placed.size and are_in_turn(heats)
+    invariant heat_of.size == if heats.last() is some(last) { last.first + last.count } else { 0 }
+    invariant every heat in heats {
+      is_heat(heat, placed, room, end) and heat.first + heat.count <= heat_of.size
+    }
+
+    invariant every school, number in heat_of {
+      number < heats.size and heats[number].holds(school)
+    }
+
+    heat = form_heat(placed, heat_of.size, room, end, edit sieve)
     heat_of.grow_by(heat.count, heats.size)
     heats.push(heat)
   }
@@ -86,6 +150,8 @@ pub fn Heats.of(entries: Entries, race: Race, rules: Rules) -> Heats? {
     hosts_ahead: List.filled(race.order.size + 1, u8(0)),
     lanes: List.filled(lanes_size, u8(0)),
     packed: List.filled(packed_size, u8(0)),
+    schools: proof_only(race.schools(entries)),
+    rules: proof_only(rules),
   }
 }
 
@@ -97,6 +163,13 @@ fn form_heat(
   end: Position,
   edit sieve: Sieve,
 ) -> Heat {
+  proved require are_placed(placed, 16, end),
+    sieve.is_clear(),
+    first < placed.size,
+    16 <= room <= guest_lanes
+  claim result.first == first and 0 < result.count <= placed.size - first
+  claim is_heat(result, placed, room, end) and sieve.is_clear()
+
   var heat = Heat {
     first,
     count: 0,
@@ -105,40 +178,101 @@ fn form_heat(
   }
 
   var runners = 0
+  spec var taken: [Position] = []
   for guest, team in placed[first..].first_items(most_guests) {
+    invariant heat.count == guest and has_guests(sieve, placed, first, guest, 0)
+    invariant runners == taken.size and runners <= room and (guest > 0 or runners == 0)
+    invariant every at: Position { sieve.kept(at) is none or taken.has(at) }
+
     runners += team.size
     if runners > room { break }
-    for nth, position in team { sieve.keep(position, u32(guest * most_placed + nth)) }
+    spec taken = taken + team
+    for nth, position in team {
+      invariant has_guests(sieve, placed, first, guest, nth)
+      invariant every at: Position { sieve.kept(at) is none or taken.has(at) }
+
+      spec before = sieve
+      sieve.keep(position, u32(guest * most_placed + nth))
+      proof keep_guest(before, sieve, placed, first, guest, nth)
+    }
+
     heat.count += 1
   }
 
-  for lane, runner in sieve.squeeze() {
+  spec marked = sieve
+  spec order = marked.positions()
+  proof fits_in(order, taken)
+  survivors = sieve.squeeze()
+  for lane, runner in survivors {
+    invariant every other in 0..guest_lanes {
+      if other < lane {
+        heat.positions[other] == order[other] and heat.guests[other] == survivors[other] / 16
+      } else {
+        heat.positions[other] == end and heat.guests[other] == nobody_tag
+      }
+    }
+
+    prove marked.kept(order[lane]) == runner
     heat.positions[lane] = placed[first + runner / most_placed][runner % most_placed]
     heat.guests[lane] = u8(runner / most_placed)
   }
 
+  proof fills_heat(heat, marked, survivors, placed, room, end)
   heat
 }
 
 // Scores the host against `first_guest` and as many of the schools after it as fit in a batch.
 // Each stage does the whole batch, since a load that spans fresh stores has to wait for them.
 pub fn Heats.score(edit self, host: SchoolId, first_guest: SchoolId, edit duals: Duals) {
+  proved require host < first_guest
+  claim duals.host == host and duals.first_guest == first_guest
+  claim duals.count == min(batch_size, @schools.size - first_guest)
+  claim every index in 0..duals.count { duals.has_dual(index, @schools, @rules) }
+  claim @schools == old @schools and @rules == old @rules
+
   if @host != host { @seat(host) }
 
   count = min(batch_size, @placed.size - first_guest)
   (duals.host, duals.first_guest, duals.count) = (host, first_guest, count)
   heats = @heats[@heat_of[first_guest]..=@heat_of[first_guest + count - 1]]
-  add_host(heats, @hosts_ahead, edit @lanes)
+  spec skipped = @heat_of[first_guest]
+  prove every heat in heats { never_falls(heat, @hosts_ahead.size - 1) } by {
+    heat_never_falls(heat, @placed, min(24, 32 - @longest), @hosts_ahead.size - 1)
+  }
+
+  add_host(heats, @hosts_ahead, edit @lanes, proof_only(@placed[host]))
   squeeze_duals(heats, @lanes, edit @packed, edit duals)
   add_up(edit duals.home, count, @scorers)
   add_up(edit duals.away, count, @scorers)
+  prove every index in 0..count { duals.has_dual(index, @schools, @rules) } by {
+    spec number = @heat_of[first_guest + index] - skipped
+    prove 0 <= number < heats.size
+    prove heats[number] == @heats[@heat_of[first_guest + index]]
+    dual_is_right(self, duals, index, row_at(@lanes, number))
+  }
 }
 
 fn Heats.seat(edit self, host: SchoolId) {
+  claim @host == host
+
   var start: Size = 0
   for ahead, position in @placed[host] {
+    invariant @hosts_ahead.size == old @hosts_ahead.size
+    invariant start == if ahead == 0 { 0 } else { @placed[host][ahead - 1] + 1 }
+    invariant every at in 0..start { @hosts_ahead[at] == ahead_of(@placed[host], at) }
+
+    prove every at in start..position + 1 { ahead_of(@placed[host], at) == ahead } by {
+      rulebook.ahead_come_first(@placed[host], at)
+    }
+
     @hosts_ahead[start..=position].fill(u8(ahead))
     start = position + 1
+  }
+
+  prove every at in start..@hosts_ahead.size {
+    ahead_of(@placed[host], at) == @placed[host].size
+  } by {
+    rulebook.ahead_come_first(@placed[host], at)
   }
 
   @hosts_ahead[start..].fill(u8(@placed[host].size))
@@ -146,55 +280,181 @@ fn Heats.seat(edit self, host: SchoolId) {
 }
 
 // Each guest moves back by the hosts who beat it, and the hosts are in the lanes that are left.
-simd fn add_host(heats: [Heat], hosts_ahead: [u8], edit lanes: [u8]) {
+simd fn add_host(
+  heats: [Heat],
+  hosts_ahead: [u8],
+  edit lanes: [u8],
+  host: ProofOnly<List<Position>>,
+) {
+  spec end = hosts_ahead.size - 1
   require heats.size <= batch_size, lanes.size == lanes_size
+  proved require is_seated(hosts_ahead, host), every heat in heats { never_falls(heat, end) }
+  claim every number, heat in heats { is_row(row_at(lanes, number), heat, host, end) }
 
   for index, heat in heats {
-    edit row = lanes[index * heat_stride..][..512]
-    for k in 0..byte_lanes { row[k] = host_tag }
-    for lane in 0..guest_lanes {
-      row[lane + hosts_ahead[heat.positions[lane]]] = heat.guests[lane]
-    }
+    invariant every number in 0..index { is_row(row_at(lanes, number), heats[number], host, end) }
 
-    // A heat of 32 lanes has 8 more than the guests', which the host's runners may not fill.
-    end = guest_lanes + hosts_ahead[hosts_ahead.size - 1]
-    row.store_le64(end, u64(nobody_tag) * 0x0101_0101_0101_0101)
+    spec before = lanes
+    fill_row(heat, hosts_ahead, edit lanes[index * heat_stride..][..512], host)
+    prove row_at(lanes, index) == lanes[index * heat_stride..][..512][..32]
+    prove every number in 0..index { row_at(lanes, number) == row_at(before, number) }
   }
+}
+
+inline fn fill_row(heat: Heat, hosts_ahead: [u8], edit row: [u8], host: ProofOnly<List<Position>>) {
+  spec end = hosts_ahead.size - 1
+  require row.size == 512
+  proved require is_seated(hosts_ahead, host), never_falls(heat, end)
+  claim is_row(row[..32], heat, host, end)
+
+  proof slots_rise(heat, host, end)
+  for k in 0..byte_lanes { row[k] = host_tag }
+  for lane in 0..guest_lanes {
+    invariant has_lanes(row, heat, host, end, lane)
+
+    prove slot(heat, host, end, lane) == lane + hosts_ahead[heat.positions[lane]]
+    row[lane + hosts_ahead[heat.positions[lane]]] = heat.guests[lane]
+  }
+
+  // A heat of 32 lanes has 8 more than the guests', which the host's runners may not fill.
+  spec before = row
+  rest = guest_lanes + hosts_ahead[hosts_ahead.size - 1]
+  row.store_le64(rest, u64(nobody_tag) * 0x0101_0101_0101_0101)
+  prove every k in 0..32 {
+    row[k] == if rest <= k < rest + 8 { nobody_tag } else { before[k] }
+  }
+
+  prove every lane in 24..33 { slot(heat, host, end, lane) == rest + lane - 24 }
+  prove every k in rest..32 { slot(heat, host, end, k - rest + 24) == k }
+  prove has_lanes(row, heat, host, end, 32)
+  proof unfold is_row(row[..32], heat, host, end)
 }
 
 // Packs each meet's runners together, so that a runner's place is the number of its lane.
 simd fn squeeze_duals(heats: [Heat], lanes: [u8], edit packed: [u8], edit duals: Duals) {
   require heats.size <= batch_size, lanes.size == lanes_size, packed.size == packed_size
+  proved require are_in_turn(heats), heats.size > 0, heats[0].holds(duals.first_guest)
+  proved require heats[heats.size - 1].holds(duals.first_guest + duals.count - 1)
+  claim every number, heat in heats, dual in 0..duals.count {
+    if heat.holds(duals.first_guest + dual) {
+      is_split_dual(
+        row_at(lanes, number),
+        duals.first_guest + dual - heat.first,
+        duals.home.places[dual],
+        duals.away.places[dual],
+      )
+    }
+  }
 
   var index: Count = 0
   (first_guest, count) = (duals.first_guest, duals.count)
   for number, heat in heats {
+    invariant index == count
+      or (index < count and number < heats.size and heats[number].holds(first_guest + index))
+    invariant are_packed(heats, lanes, first_guest, packed, duals.away.places, 0, index)
+
     var row = [u8(0); byte_lanes + 8]
     for k in 0..byte_lanes + 8 { row[k] = lanes[number * heat_stride + k] }
     hosts = masks.bitmask_x32(k => row[k] == host_tag)
     var guest = u8(first_guest + index - heat.first)
     while guest < heat.count and index < count {
-      mask = hosts | masks.bitmask_x32(k => row[k] == guest)
+      invariant index <= count
+        and guest == first_guest + index - heat.first
+        and (index == count or guest <= heat.count)
+      invariant are_packed(heats, lanes, first_guest, packed, duals.away.places, 0, index)
+
+      spec (before, places) = (packed, duals.away.places)
+      guests = masks.bitmask_x32(k => row[k] == guest)
+      mask = hosts | guests
       size = squeeze.compact_bytes(row, mask, edit packed[index * byte_lanes..][..2 * byte_lanes])
       duals.away.places[index] = u32((u64(1) << size) - 1)
+      proof {
+        prove every k in 0..32 {
+          has_bit32(hosts, k) == (row[k] == host_tag) and has_bit32(guests, k) == (row[k] == guest)
+        }
+
+        prove every k in 0..32 {
+          has_bit32(mask, k) == (has_bit32(hosts, k) or has_bit32(guests, k))
+        }
+
+        prove every k in 0..32 { row[k] == row_at(lanes, number)[k] }
+        squeeze.ones_grow(mask, 32)
+        packs_dual(
+          row_at(lanes, number),
+          guest,
+          mask,
+          packed_at(packed, index),
+          duals.away.places[index],
+        )
+        prove every dual in 0..index {
+          packed_at(packed, dual) == packed_at(before, dual)
+            and duals.away.places[dual] == places[dual]
+        }
+      }
+
       (guest, index) = (guest + 1, index + 1)
     }
   }
 
   for dual in 0..count {
+    invariant are_packed(heats, lanes, first_guest, packed, duals.away.places, dual, count)
+    invariant every number, heat in heats, done in 0..dual {
+      if heat.holds(first_guest + done) {
+        is_split_dual(
+          row_at(lanes, number),
+          first_guest + done - heat.first,
+          duals.home.places[done],
+          duals.away.places[done],
+        )
+      }
+    }
+
     everyone = duals.away.places[dual]
-    hosts = masks.bitmask_x32(k => packed[dual * byte_lanes + k] == host_tag) & everyone
+    tagged = masks.bitmask_x32(k => packed[dual * byte_lanes + k] == host_tag)
+    hosts = tagged & everyone
+    prove every number, heat in heats {
+      if heat.holds(first_guest + dual) {
+        is_split_dual(
+          row_at(lanes, number),
+          first_guest + dual - heat.first,
+          hosts,
+          everyone ^ hosts,
+        )
+      }
+    } by {
+      splits_dual(
+        row_at(lanes, number),
+        first_guest + dual - heat.first,
+        packed_at(packed, dual),
+        everyone,
+        tagged,
+      )
+    }
+
     (duals.home.places[dual], duals.away.places[dual]) = (hosts, everyone ^ hosts)
   }
 }
 
 // Adds up the scorers' places, for 16 teams side by side.
 simd fn add_up(edit side: Side, count: Count, scorers: u8) {
+  claim side.places == old side.places
+  claim every index in 0..count {
+    side.scores[index] == total_of_lowest(side.places[index], scorers)
+  }
+
   for start in 0..count.ceil_div(16) {
+    invariant every index in 0..start * 16 {
+      side.scores[index] == total_of_lowest(side.places[index], scorers)
+    }
+
     var rest = [u32(0); 16], scores = [u32(0); 16]
     for k in 0..16 { rest[k] = side.places[start * 16 + k] }
     for nth in 0..scorers {
       invariant every k in 0..16 { scores[k] <= nth * 255 }
+      invariant every k in 0..16 {
+        rest[k] == after_lowest(side.places[start * 16 + k], nth)
+          and scores[k] == total_of_lowest(side.places[start * 16 + k], nth)
+      }
 
       for k in 0..16 {
         lowest = rest[k] & (0 -% rest[k])

@@ -15,6 +15,11 @@ pub spec fn Race.is_of(self, entry_list: Entries) -> Bool {
   are_teams_of(@teams, @order, entry_list)
 }
 
+// Each school's finishers.
+pub spec fn Race.schools(self, entry_list: Entries) -> [[Position]] {
+  entry_list.schools.map(school => @teams.runners(school.team))
+}
+
 spec fn are_teams_of(teams: Teams, order: [RunnerId], entry_list: Entries) -> Bool {
   teams.are_stored()
     and teams.spans.size == entry_list.teams.size

@@ -178,3 +178,21 @@ pub proof fn division_is_field(race: Race, entry_list: Entries, division: Int) {
     schools_are_apart(race, entry_list, entrants[i], entrants[j])
   }
 }
+
+pub proof fn schools_are_field(race: Race, entry_list: Entries) {
+  spec field = race.schools(entry_list)
+
+  require race.is_of(entry_list)
+
+  claim is_field(field)
+  claim every team in field, position in team { position < race.order.size }
+
+  prove every j in 0..field.size, i in 0..j { are_apart(field[i], field[j]) } by {
+    dual_is_field(race, entry_list, i, j)
+  }
+
+  prove every school in 0..field.size, position in field[school] { position < race.order.size } by {
+    prove field[school].has(position)
+    prove runs_for(race.order, entry_list, position, entry_list.schools[school].team)
+  }
+}
