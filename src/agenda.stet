@@ -145,7 +145,25 @@ fn Agenda.score_division(edit self, division: DivisionId, edit items: List<Item>
 }
 
 fn Agenda.score_duals(edit self, host: SchoolId, from: SchoolId, edit items: List<Item>) -> Step {
+  spec field = (old @race).schools(old @entries)
   proved require host < from
+  claim if from < field.size {
+    match items.last() {
+      some(:duals(duals)) => duals.host == host
+        and duals.first_guest == from
+        and result == :duals(host, from + duals.count)
+        and every index in 0..duals.count { duals.has_dual(index, field, @request.rules) }
+      some(:outcome(contest, outcome)) => contest == :dual(host, from)
+        and result == :duals(host, from + 1)
+        and outcome.is_of(
+          @race.teams,
+          [@entries.schools[host].team, @entries.schools[from].team],
+          @request.rules,
+          @request.tie_breaks,
+        )
+      else => false
+    }
+  }
 
   schools = @entries.schools[..]
   if host == schools.size { return :changed_divisions }

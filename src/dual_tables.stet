@@ -38,13 +38,12 @@ simd fn add_usual_duals<n>(
     if max(home.extra, away.extra) + width > snippet_size { return index }
     if scores.0 == scores.1 or min(scores.0, scores.1) == 0 { return index }
 
-    // The winner is picked by masks, because a branch would often be mispredicted.
-    swap = -Int(scores.1 < scores.0)
-    places = (duals.home.places[index], duals.away.places[index])
-    (school_swap, places_swap) = ((host ^ guest) & swap, (places.0 ^ places.1) & u32.wrap(swap))
-    (winner, loser) = (labels[host ^ school_swap], labels[guest ^ school_swap])
-    (low, high) = (min(scores.0, scores.1), max(scores.0, scores.1))
-    cell_size = score_cell_sizes[high]
+    (first, second) = winner_first(
+      Row { school: host, score: scores.0, places: duals.home.places[index] },
+      Row { school: guest, score: scores.1, places: duals.away.places[index] },
+    )
+    (winner, loser) = (labels[first.school], labels[second.school])
+    cell_size = score_cell_sizes[second.score]
     out.add_block((edit block) => {
       block[0] = '\n'
       var at = put(edit block, 1, home.start, Int(home.width) + home.extra)
@@ -53,19 +52,36 @@ simd fn add_usual_duals<n>(
 
       at = put_word(edit block, at, first_row, 6)
       at = put(edit block, at, winner.start, width + winner.extra)
-      at = put_score(edit block, at, low, cell_size)
-      at = put_places<n>(edit block, at, pieces, places.0 ^ places_swap)
+      at = put_score(edit block, at, first.score, cell_size)
+      at = put_places<n>(edit block, at, pieces, first.places)
 
       at = put_word(edit block, at, second_row, 6)
       at = put(edit block, at, loser.start, width + loser.extra)
-      at = put_score(edit block, at, high, cell_size)
-      at = put_places<n>(edit block, at, pieces, places.1 ^ places_swap)
+      at = put_score(edit block, at, second.score, cell_size)
+      at = put_places<n>(edit block, at, pieces, second.places)
       block[at] = '\n'
       at + 1
     })
   }
 
   duals.count
+}
+
+data Row { school: SchoolId, score: u32, places: u32 }
+
+// The winner is picked by masks, because a branch would often be mispredicted.
+inline fn winner_first(home: Row, away: Row) -> (Row, Row) {
+  proved require home.score != away.score, home.score != 0, away.score != 0
+  claim result == if home.score < away.score { (home, away) } else { (away, home) }
+
+  swap = -Int(away.score < home.score)
+  schools = (home.school ^ away.school) & swap
+  places = (home.places ^ away.places) & u32.wrap(swap)
+  (low, high) = (min(home.score, away.score), max(home.score, away.score))
+  (
+    Row { school: home.school ^ schools, score: low, places: home.places ^ places },
+    Row { school: away.school ^ schools, score: high, places: away.places ^ places },
+  )
 }
 
 const versus = word(" vs. ")
@@ -86,14 +102,7 @@ simd fn Report.add_any_dual<n>(self, edit out: Page, pieces: [Piece], duals: Dua
   places = [duals.home.places[index], duals.away.places[index]]
   scores = [duals.home.scores[index], duals.away.scores[index]]
   (home, away) = (@finishers(schools[0]), @finishers(schools[1]))
-  standing: Standing = if places[0] != 0 and places[1] != 0 {
-    ranking.compare((scores[0], scores[1]), home, away, @scorers, @request.tie_breaks)
-  } else if places[1] != 0 {
-    :behind
-  } else {
-    :ahead
-  }
-
+  standing = @host_standing(duals, index)
   width = max(@name_widths[schools[0]], @name_widths[schools[1]])
   cell_size = score_cell_sizes[max(scores[0], scores[1])]
   out.add("\n")
@@ -121,6 +130,49 @@ simd fn Report.add_any_dual<n>(self, edit out: Page, pieces: [Piece], duals: Dua
 
     out.add("\n")
   }
+}
+
+inline fn Report.host_standing(self, duals: Duals, index: Size) -> Standing {
+  spec schools = @race.schools(@entries)
+  spec is_scored = duals.has_dual(index, schools, @request.rules)
+  claim if is_scored {
+    results_in(
+      [schools[duals.host], schools[duals.first_guest + index]],
+      @request.rules,
+      @request.tie_breaks,
+    )
+      == [
+        dual_result(result, duals.home.scores[index]),
+        dual_result(reversed(result), duals.away.scores[index]),
+      ]
+  }
+
+  (home, away) = (@finishers(duals.host), @finishers(duals.first_guest + index))
+  proof if is_scored {
+    dual_is_field(@race, @entries, duals.host, duals.first_guest + index)
+    rulebook.settles_dual(home, away, @request.rules, @request.tie_breaks)
+    rulebook.scores_dual([home, away], home, away, @request.rules)
+    rulebook.scores_dual([home, away], away, home, @request.rules)
+    heats.short_side_is_empty(
+      duals.home.places[index],
+      duals.home.scores[index],
+      [home, away],
+      @request.rules,
+      home,
+    )
+    heats.short_side_is_empty(
+      duals.away.places[index],
+      duals.away.scores[index],
+      [home, away],
+      @request.rules,
+      away,
+    )
+  }
+
+  if duals.away.places[index] == 0 { return :ahead }
+  if duals.home.places[index] == 0 { return :behind }
+  scores = (Int(duals.home.scores[index]), Int(duals.away.scores[index]))
+  ranking.compare(scores, home, away, @scorers, @request.tie_breaks)
 }
 
 inline fn Report.finishers(self, school: SchoolId) -> [Position] {

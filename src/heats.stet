@@ -61,6 +61,24 @@ pub spec fn is_side(
     and every k in 0..32 { has_bit32(bits, k) == places.has(k + 1) }
 }
 
+// A team has places and a score just when it has enough finishers.
+pub proof fn short_side_is_empty(
+  bits: u32,
+  score: u32,
+  field: [[Position]],
+  rules: Rules,
+  team: [Position],
+) {
+  require is_side(bits, score, field, rules, team)
+  claim (bits == 0) == (team.size < rules.scorers) and (score == 0) == (team.size < rules.scorers)
+
+  if team.size >= rules.scorers {
+    prove has_bit32(bits, places_in(field, rules, team)[0] - 1)
+  } else {
+    prove every k in 0..32 { not has_bit32(bits, k) }
+  }
+}
+
 pub spec fn Duals.has_dual(self, index: Int, schools: [[Position]], rules: Rules) -> Bool {
   0 <= index < @count
     and schools.get(@host) is some(home)

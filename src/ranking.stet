@@ -205,7 +205,7 @@ pub inline fn compare(
   scorers: Scorers,
   tie_breaks: [TieBreak],
 ) -> Standing {
-  claim if first.size >= scorers and second.size >= scorers {
+  claim if scores.0 != scores.1 or (first.size >= scorers and second.size >= scorers) {
     result == standing_by(scores.0, scores.1, first, second, scorers, tie_breaks)
   }
 

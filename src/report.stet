@@ -13,9 +13,10 @@ import ./page {
   snippet_size, word,
 }
 import ./place_texts { PlaceTexts, few_steps, most_steps, put_places }
-import ./race { Race }
+import ./race { Race, dual_is_field }
 import ./ranking { Standing }
 import ./roster { RunnerId }
+import ./rulebook { dual_result, results_in, reversed }
 import ./scoring { Position, Scorers, TeamId }
 
 pub type Report {
@@ -27,6 +28,7 @@ pub type Report {
   name_widths: List<Size>,  // Each school's, in terminal columns.
   labels: List<Label>,
 }
+  claim @race.is_of(@entries) and @scorers == @request.rules.scorers
 
 // A school's name as a snippet, with its width in terminal columns and the number of bytes that it
 // has beyond those. If the name doesn't fit, that number is too large for any snippet.
@@ -42,6 +44,8 @@ fn label_of(name: Str, width: Size) -> Label {
 
 // `longest` is the most places that any team takes in a heat.
 pub fn Report.new(entries: Entries, race: Race, request: Request, longest: Size) -> Report {
+  proved require race.is_of(entries)
+
   name_widths = entries.schools.map(school => Size(unicode.display_width(school.name)))
   labels =
     List.filled_by(name_widths.size, id => label_of(entries.schools[id].name, name_widths[id]))
