@@ -43,6 +43,15 @@ pub spec fn are_changes(
     }
 }
 
+// A team moves if its rank changes, if it makes or breaks a tie, or if it loses its score.
+pub spec fn moves(before: Result?, after: Result?) -> Bool {
+  if before is some(was) and after is some(now) {
+    was.rank != now.rank or was.is_tied != now.is_tied
+  } else {
+    before != after
+  }
+}
+
 // A team's finishers once some runners are disqualified.
 pub spec fn without(team: [Position], gone: [Position]) -> [Position] {
   team.filter(position => not gone.has(position))
@@ -50,6 +59,8 @@ pub spec fn without(team: [Position], gone: [Position]) -> [Position] {
 
 // Whether more than the team's score changes.
 pub fn Change.moves_team(self) -> Bool {
+  claim result == moves(shown(@before), shown(@after))
+
   after = @after else return true
   after.rank != @before.rank or after.is_tied != @before.is_tied
 }
@@ -64,9 +75,24 @@ pub data Removal {
   leaves_short: Bool,
 }
 
+pub spec fn Removal.is_of(self, team: [Position], rules: Rules) -> Bool {
+  deciders = deciders_of(team, rules).size
+  is_in_order(team)
+    and @nth < deciders
+    and @before == team[..min(team.size, deciders + 1)]
+    and @after == @before.without(@nth)
+    and @leaves_short == (@after.size < rules.scorers)
+}
+
 // Returns none if the team keeps all of its deciders, since no result can change then.
 pub fn Removal.of(team: TeamId, position: Position, teams: Teams, rules: Rules) -> Removal? {
   from teams
+  claim if is_in_order(teams.runners(team)) and result is some(removal) {
+    removal.team == team
+      and removal.is_of(teams.runners(team), rules)
+      and teams.runners(team).without(removal.nth) == without(teams.runners(team), [position])
+  }
+
   claim if is_in_order(teams.runners(team)) and result is none {
     decide_alike(teams.runners(team), without(teams.runners(team), [position]), rules)
   }
@@ -77,6 +103,7 @@ pub fn Removal.of(team: TeamId, position: Position, teams: Teams, rules: Rules) 
 
   deciders = rules.deciders(teams.finishers(team))
   nth = try deciders.find(position)
+  proof if is_in_order(teams.runners(team)) { loses_one(teams.runners(team), nth) }
   before = teams.finishers(team).first_items(deciders.size + 1)
   var after = before.list()
   after.remove(nth)

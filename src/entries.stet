@@ -33,6 +33,10 @@ pub type Entries {
     @teams.get(school.team) is some(team) and team.school == id and team.division is none
   }
 
+  claim every id, team in @teams {
+    team.division is not none or (@schools.get(team.school) is some(school) and school.team == id)
+  }
+
   // A school has at most one team in a division.
   claim every id, division in @divisions {
     (every team in division.teams {

@@ -10,8 +10,16 @@ type Scan {
   opponents: Opponents?,
   standings: List<Standings> = [],  // Each division's.
 }
+  claim @race.is_of(@entries)
+  claim if @opponents is some(found) {
+    found.finishers == @race.schools(@entries)
+      and found.rules == @request.rules
+      and found.tie_breaks == @request.tie_breaks
+  }
 
 fn Scan.new(entries: Entries, race: Race, request: Request) -> Scan {
+  proved require race.is_of(entries)
+
   opponents = if request.tries_each {
     Opponents.of(entries, race, request.rules, request.tie_breaks)
   } else {
@@ -59,6 +67,9 @@ fn Scan.try_finisher(self, position: Position, edit share: Share) {
 }
 
 fn Scan.try_duals(self, removal: Removal, edit upsets: List<Upset>, edit items: List<Item>) {
+  proved require @entries.teams.get(removal.team) is some(team) and team.division is none
+  proved require removal.is_of(@race.teams.runners(removal.team), @request.rules)
+
   school: SchoolId = @entries.teams[removal.team].school
   if @opponents is some(opponents) {
     upsets.clear()

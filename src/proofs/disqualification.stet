@@ -292,3 +292,33 @@ proof fn short_teams_stay_short(
     }
   }
 }
+
+// A removal's short lists stand for the whole team, with and without the runner.
+pub proof fn removal_is_alike(removal: Removal, team: [Position], rules: Rules) {
+  require removal.is_of(team, rules)
+
+  spec left = team.without(removal.nth)
+  claim decide_alike(removal.before, team, rules) and decide_alike(removal.after, left, rules)
+  claim is_cut_from(left, team) and team.size >= rules.scorers
+  claim removal.leaves_short == (team.size == rules.scorers)
+
+  prove every i in 0..removal.after.size { removal.after[i] == left[i] }
+}
+
+proof fn loses_one(team: [Position], nth: Int) {
+  require is_in_order(team), 0 <= nth < team.size
+  claim without(team, [team[nth]]) == team.without(nth)
+
+  spec gone: [Position] = [team[nth]]
+  prove team == team[..nth] + gone + team[nth + 1..]
+  filter_all(team[..nth], position => not gone.has(position))
+  filter_all(team[nth + 1..], position => not gone.has(position))
+}
+
+pub proof fn same_positions(a: [Position], b: [Position], rules: Rules, score: Int) {
+  require decide_alike(a, b, rules), a.size >= rules.scorers
+  claim rulebook.by_positions(a, rules.scorers, score)
+    == rulebook.by_positions(b, rules.scorers, score)
+
+  alike_teams(a, b, rules)
+}

@@ -191,3 +191,37 @@ pub proof fn settles_dual(
     ranks_one(other, tie_breaks)
   }
 }
+
+// How many pairs of an opponent and a runner have the opponent ahead.
+pub spec fn pairs_of(opponents: [Position], runners: [Position]) -> Int {
+  runners.sum(position => ahead_of(opponents, position))
+}
+
+pub proof fn total_by_pairs(own: [Position], other: [Position], count: Int) {
+  require 0 <= count <= own.size
+  decreases count
+  claim dual_total(own, other, count) == count * (count + 1) / 2 + pairs_of(other, own[..count])
+  claim count * (count + 1) % 2 == 0
+
+  if count > 0 { total_by_pairs(own, other, count - 1) }
+}
+
+pub proof fn pairs_of_both(first: [Position], second: [Position], runners: [Position]) {
+  claim pairs_of(first + second, runners) == pairs_of(first, runners) + pairs_of(second, runners)
+}
+
+pub proof fn every_pair_has_a_winner(first: [Position], second: [Position]) {
+  require are_apart(first, second)
+  decreases second.size
+  claim pairs_of(first, second) + pairs_of(second, first) == first.size * second.size
+
+  if second.size > 0 {
+    spec (rest, last) = (second[..second.size - 1], second[second.size - 1])
+    every_pair_has_a_winner(first, rest)
+    prove second == rest + [last]
+    pairs_of_both(rest, [last], first)
+    prove every end in 0..first.size + 1 {
+      pairs_of([last], first[..end]) + ahead_of(first[..end], last) == end
+    }
+  }
+}
