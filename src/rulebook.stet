@@ -1,6 +1,6 @@
 // The rules of scoring, as plainly as they can be put. None of this is compiled. The claims in the
 // other modules say that their code gives these answers, so don't have it call any of that code.
-part proofs/lists, proofs/places, proofs/ties, proofs/duals
+part proofs/lists, proofs/places, proofs/ties, proofs/duals, proofs/reorder
 
 import ./ranking { Standing, TieBreak }
 import ./scoring { Position, Rules }
