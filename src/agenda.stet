@@ -77,6 +77,8 @@ pub type Agenda {
   claim if @heats is some(heats) {
     heats.schools == @race.schools(@entries) and heats.rules == @request.rules
   }
+  claim identical(@scan.race, @race) and @scan.request == @request
+  claim every share in @shares { share.is_for(@race, @request) }
   claim if @step is :duals(host, from) { host < from }
 
 pub fn Agenda.new(entries: Entries, race: Race, request: Request) -> Agenda {
@@ -137,7 +139,9 @@ fn Agenda.score_division(edit self, division: DivisionId, edit items: List<Item>
   proof race.division_is_field(@race, @entries, division)
   outcome = @judge.decide(@race.teams, entrants)
   if @request.tries_each {
-    @scan.standings.push(Standings(outcome, @race.teams, @request.rules.scorers))
+    @scan.standings.push(
+      Standings(outcome, @race.teams, entrants, @request.rules, @request.tie_breaks)
+    )
   }
 
   items.push(:outcome(:division(division), Box.of(outcome)))

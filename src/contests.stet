@@ -42,9 +42,19 @@ pub spec fn Outcome.is_of(
     }
 }
 
+pub spec fn Outcome.is_best_first(self, order: [Int]) -> Bool {
+  is_permutation(order, range_list(0, @ranks.size))
+    and order.size == @ranks.size
+    and (every index in order { 0 <= index < @ranks.size })
+    and every j in 0..order.size, i in 0..j { @ranks[order[i]] <= @ranks[order[j]] }
+}
+
 // Returns the indexes of the complete teams, in order of rank.
 pub fn Outcome.best_first(self) -> List<Int> {
+  claim @is_best_first(result)
+
   var order = List.filled_by(@ranks.size, index => index)
+  prove order == range_list(0, @ranks.size)
   order.sort_by(index => @ranks[index])
   order
 }

@@ -21,7 +21,8 @@ pub spec fn Race.schools(self, entry_list: Entries) -> [[Position]] {
 }
 
 spec fn are_teams_of(teams: Teams, order: [RunnerId], entry_list: Entries) -> Bool {
-  teams.are_stored()
+  order.size < 1 << 32
+    and teams.are_stored()
     and teams.spans.size == entry_list.teams.size
     and every team in 0..teams.spans.size {
       is_team_of(teams.runners(team), order, entry_list, team)
@@ -91,6 +92,7 @@ fn first_line(text: Str, wanted: Str) -> Int {
 
 // Most teams are just one squad, and use its span.
 fn form_teams(order: [RunnerId], entry_list: Entries) -> Teams {
+  require order.size <= Position.max_value()
   claim are_teams_of(result, order, entry_list)
 
   spec squads = squads_of(order, entry_list)

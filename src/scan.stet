@@ -11,6 +11,12 @@ type Scan {
   standings: List<Standings> = [],  // Each division's.
 }
   claim @race.is_of(@entries)
+  claim every own in @standings {
+    own.division.finishers == @race.teams
+      and own.division.rules == @request.rules
+      and own.division.tie_breaks == @request.tie_breaks
+  }
+
   claim if @opponents is some(found) {
     found.finishers == @race.schools(@entries)
       and found.rules == @request.rules
@@ -37,15 +43,25 @@ type Share {
   decisive: Size = 0,
 }
 
+spec fn Share.is_for(self, race: Race, request: Request) -> Bool {
+  @reranker.is_for(race.teams, request.rules, request.tie_breaks)
+}
+
 const shares = 4
 
 fn Scan.try_share(self, first: Size, count: Size, number: Size, edit share: Share) {
+  proved require share.is_for(@race, @request)
+  claim share.is_for(@race, @request)
+
   for index in count * number / shares..count * (number + 1) / shares {
     @try_finisher(Position(first + index), edit share)
   }
 }
 
 fn Scan.try_finisher(self, position: Position, edit share: Share) {
+  proved require share.is_for(@race, @request)
+  claim share.is_for(@race, @request)
+
   start = share.items.size
   for team in @entries.squad_of(@race.order[position]).teams {
     removal = Removal.of(team, position, @race.teams, @request.rules) else continue

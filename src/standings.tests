@@ -17,7 +17,7 @@ fn check_division(team_count: Size, rules: Rules, tie_breaks: [TieBreak]) {
   entrants = List.filled_by(team_count, team => TeamId(team))
   var judge = Judge(rules, tie_breaks, order.size), reranker = Reranker(teams, rules, tie_breaks)
   before = judge.decide(teams, entrants)
-  standings = Standings(before, teams, rules.scorers)
+  standings = Standings(before, teams, entrants, rules, tie_breaks)
   for _ in 0..12 {
     position = u32(Sim.below(order.size))
     team = order[position]

@@ -173,6 +173,12 @@ pub proof fn division_is_field(race: Race, entry_list: Entries, division: Int) {
   spec entrants = entry_list.divisions[division].teams
   spec field = race.teams.field(entrants)
   claim is_field(field) and entries.has_no_repeats(entrants)
+  claim every team in field, position in team { position < race.order.size }
+
+  prove every i in 0..field.size, position in field[i] { position < race.order.size } by {
+    prove field[i].has(position)
+    prove runs_for(race.order, entry_list, position, entrants[i])
+  }
 
   prove every j in 0..field.size, i in 0..j { are_apart(field[i], field[j]) } by {
     schools_are_apart(race, entry_list, entrants[i], entrants[j])

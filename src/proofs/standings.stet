@@ -1,0 +1,461 @@
+part of standings
+
+// Laying out a division.
+
+// Whole teams, each short of the last position that a u32 has.
+spec fn are_rows(field: [[Position]], rules: Rules) -> Bool {
+  is_field(field) and every team in field {
+    team.size >= rules.scorers and every position in team { position < 0xffff_ffff }
+  }
+}
+
+spec fn column_size_of(count: Int) -> Int { (count + 15) / 16 * 16 }
+
+spec fn is_in_columns(
+  columns: [Position],
+  size: Int,
+  row: Int,
+  team: [Position],
+  count: Int,
+) -> Bool {
+  count <= team.size and every nth in 0..count { columns.get(nth * size + row) == team[nth] }
+}
+
+spec fn are_columns(columns: [Position], field: [[Position]], scorers: Int) -> Bool {
+  columns.size == column_size_of(field.size) * scorers and every row, team in field {
+    is_in_columns(columns, column_size_of(field.size), row, team, scorers)
+  }
+}
+
+proof fn cells_differ(size: Int, nth: Int, row: Int, other_nth: Int, other_row: Int) {
+  require 0 <= row < size, 0 <= other_row < size
+  claim (nth * size + row == other_nth * size + other_row)
+    == (nth == other_nth and row == other_row)
+
+  if nth < other_nth { prove (nth + 1) * size <= other_nth * size }
+  if nth > other_nth { prove (other_nth + 1) * size <= nth * size }
+}
+
+proof fn writes_cell(
+  before: [Position],
+  after: [Position],
+  size: Int,
+  row: Int,
+  nth: Int,
+  field: [[Position]],
+  scorers: Int,
+) {
+  require 0 <= row < field.size,
+    field.size <= size,
+    0 <= nth < field[row].size,
+    0 <= nth * size + row < before.size
+  require after == before.with_item_at(nth * size + row, field[row][nth]),
+    is_in_columns(before, size, row, field[row], nth)
+  require every other in 0..row { is_in_columns(before, size, other, field[other], scorers) }
+  claim is_in_columns(after, size, row, field[row], nth + 1)
+  claim every other in 0..row { is_in_columns(after, size, other, field[other], scorers) }
+
+  prove every other in 0..row + 1, i in 0..max(scorers, nth) {
+    (other == row and i == nth) or after.get(i * size + other) == before.get(i * size + other)
+  } by {
+    cells_differ(size, nth, row, i, other)
+  }
+}
+
+// A binary search of `placed` counts the runners who are ahead in the contest.
+spec fn is_placed_list(placed: [Position], field: [[Position]], rules: Rules) -> Bool {
+  opaque
+  every index in 0..placed.size + 1, position: Position {
+    (index < placed.size and placed[index] < position)
+      == (index < ahead_of(all_placed(field, rules), position))
+  }
+}
+
+spec fn is_in_place(placed: [Position], everyone: [Position], position: Position) -> Bool {
+  placed.get(ahead_of(everyone, position)) == position
+}
+
+proof fn fills_placed(placed: [Position], field: [[Position]], rules: Rules) {
+  spec everyone = all_placed(field, rules)
+
+  require is_field(field),
+    placed.size == everyone.size,
+    every position in everyone { is_in_place(placed, everyone, position) }
+
+  claim is_placed_list(placed, field, rules)
+
+  unfold is_placed_list(placed, field, rules)
+  rulebook.nobody_is_placed_twice(field, rules)
+  prove ahead_of(everyone, 1 << 32) == everyone.size
+  prove every index in 0..placed.size, position: Position {
+    (placed[index] < position) == (index < ahead_of(everyone, position))
+  } by {
+    spec holder = rulebook.nth_runner(everyone, index, 1 << 32)
+    rulebook.finds_nth_runner(everyone, index, 1 << 32)
+    prove placed[index] == holder
+    rulebook.is_ahead(everyone, holder, position)
+    rulebook.is_ahead(everyone, position, holder)
+  }
+}
+
+proof fn counts_placed(tallies: [Tally], field: [[Position]], rules: Rules) {
+  require tallies.size == field.size,
+    every i in 0..field.size { tallies[i].places.size == placed_of(field[i], rules).size }
+  decreases field.size
+  claim tallies.sum(tally => tally.places.size) == all_placed(field, rules).size
+
+  if field.size > 0 {
+    counts_placed(tallies[..field.size - 1], field[..field.size - 1], rules)
+    rulebook.add_last_team(field, rules)
+  }
+}
+
+proof fn reorders_placed(placed: [Position], a: [[Position]], b: [[Position]], rules: Rules) {
+  require is_placed_list(placed, a, rules),
+    is_permutation(complete_of(a, rules), complete_of(b, rules))
+  claim is_placed_list(placed, b, rules)
+
+  unfold is_placed_list(placed, a, rules)
+  unfold is_placed_list(placed, b, rules)
+  prove every position: Position {
+    ahead_of(all_placed(a, rules), position) == ahead_of(all_placed(b, rules), position)
+  } by {
+    rulebook.same_places(a, b, rules, position)
+  }
+}
+
+// `ids` are the complete teams among the entrants, in any order.
+spec fn are_complete_teams(ids: [TeamId], teams: Teams, entrants: [TeamId], rules: Rules) -> Bool {
+  is_permutation(ids, entrants.filter(team => teams.runners(team).size >= rules.scorers))
+}
+
+proof fn has_same_teams(ids: [TeamId], teams: Teams, entrants: [TeamId], rules: Rules) {
+  require are_complete_teams(ids, teams, entrants, rules),
+    has_no_repeats(entrants),
+    is_field(teams.field(entrants))
+  claim is_permutation(
+    complete_of(teams.field(ids), rules),
+    complete_of(teams.field(entrants), rules),
+  )
+  claim has_no_repeats(ids) and is_field(teams.field(ids))
+  claim every team in ids {
+    entrants.has(team) and teams.runners(team).size >= rules.scorers
+  }
+
+  spec complete = entrants.filter(team => teams.runners(team).size >= rules.scorers)
+  spec (rows, field) = (teams.field(ids), teams.field(entrants))
+  prove every team in ids {
+    entrants.has(team) and teams.runners(team).size >= rules.scorers
+  }
+
+  filter_all(rows, team => team.size >= rules.scorers)
+  rulebook.filter_of_map(
+    entrants,
+    team => teams.runners(team),
+    team => team.size >= rules.scorers,
+    team => teams.runners(team).size >= rules.scorers,
+  )
+  permutation_map(ids, complete, team => teams.runners(team))
+  prove has_no_repeats(complete)
+  permutation_distinct(ids, complete, team => team)
+  prove has_no_repeats(ids)
+  prove every j in 0..ids.size, i in 0..j {
+    are_apart(rows[i], rows[j]) and is_in_order(rows[i])
+  } by {
+    spec (a, b) = (entrants.find(ids[i]) else 0, entrants.find(ids[j]) else 0)
+    prove field[a] == rows[i] and field[b] == rows[j] and a != b
+    prove are_apart(field[min(a, b)], field[max(a, b)])
+  }
+
+  prove every i in 0..ids.size { is_in_order(rows[i]) } by {
+    prove field[entrants.find(ids[i]) else 0] == rows[i]
+  }
+}
+
+spec fn never_falls(scores: [Int]) -> Bool {
+  every j in 0..scores.size, i in 0..j { scores[i] <= scores[j] }
+}
+
+proof fn sorts_rows(
+  outcome: Outcome,
+  order: [Int],
+  ids: [TeamId],
+  teams: Teams,
+  entrants: [TeamId],
+  rules: Rules,
+  tie_breaks: [TieBreak],
+) {
+  require outcome.is_of(teams, entrants, rules, tie_breaks),
+    has_no_repeats(entrants),
+    is_field(teams.field(entrants))
+  require outcome.is_best_first(order),
+    ids.size == order.size,
+    every row, index in order { ids[row] == outcome.complete[index].team }
+
+  spec rows = teams.field(ids)
+  claim are_complete_teams(ids, teams, entrants, rules)
+  claim every row, index in order {
+    result_in(rows, rules, tie_breaks, rows[row]) == outcome.result_at(index)
+  }
+
+  claim every j in 0..order.size, i in 0..j {
+    outcome.complete[order[i]].score <= outcome.complete[order[j]].score
+  }
+
+  spec listed = outcome.teams()
+  permutation_map(order, range_list(0, listed.size), index => listed.get(index) else 0)
+  prove ids == order.map(index => listed.get(index) else 0)
+    and listed == range_list(0, listed.size).map(index => listed.get(index) else 0)
+  has_same_teams(ids, teams, entrants, rules)
+  prove every row, index in order {
+    result_in(rows, rules, tie_breaks, rows[row]) == outcome.result_at(index)
+  } by {
+    rulebook.same_result(rows, teams.field(entrants), rules, tie_breaks, rows[row])
+  }
+
+  filter_all(rows, team => team.size >= rules.scorers)
+  spec cards = rulebook.cards_in(rows, rules)
+  prove every j in 0..order.size, i in 0..j {
+    outcome.complete[order[i]].score <= outcome.complete[order[j]].score
+  } by {
+    prove cards[i] == card_in(rows, rules, rows[i]) and cards[j] == card_in(rows, rules, rows[j])
+    prove result_in(rows, rules, tie_breaks, rows[i]) == outcome.result_at(order[i])
+    prove result_in(rows, rules, tie_breaks, rows[j]) == outcome.result_at(order[j])
+    if cards[j].score < cards[i].score {
+      rulebook.lower_score_wins(cards, tie_breaks, cards[j], cards[i])
+    }
+  }
+}
+
+// New scores.
+
+spec fn score_in(field: [[Position]], rules: Rules, row: Int) -> Int {
+  if field.get(row) is some(team) and team.size >= rules.scorers {
+    card_in(field, rules, team).score
+  } else {
+    no_score
+  }
+}
+
+// The field without the `nth` finisher of the team in one row.
+spec fn weakened(field: [[Position]], row: Int, nth: Int) -> [[Position]] {
+  if field.get(row) is some(team) and 0 <= nth < team.size {
+    field.with_item_at(row, team.without(nth))
+  } else {
+    field
+  }
+}
+
+spec fn count_between(runners: [Position], low: Int, high: Int) -> Int {
+  runners.count(position => low < position < high)
+}
+
+// How many of the scorers at `at`, `at + step` and so on are between two positions.
+spec fn column_gains(columns: [Position], at: Int, step: Int, low: Int, high: Int) -> Int {
+  decreases columns.size - at
+
+  if step <= 0 or at < 0 or at >= columns.size { return 0 }
+  Int(low < columns[at] < high) + column_gains(columns, at + step, step, low, high)
+}
+
+proof fn reads_columns(
+  columns: [Position],
+  field: [[Position]],
+  scorers: Int,
+  row: Int,
+  from: Int,
+  low: Int,
+  high: Int,
+) {
+  require are_columns(columns, field, scorers),
+    0 <= row < field.size,
+    0 <= from <= scorers,
+    scorers <= field[row].size
+
+  spec size = column_size_of(field.size)
+
+  decreases scorers - from
+
+  claim column_gains(columns, from * size + row, size, low, high)
+    == count_between(field[row][from..scorers], low, high)
+
+  if from < scorers {
+    reads_columns(columns, field, scorers, row, from + 1, low, high)
+    prove columns.get(from * size + row) == field[row][from]
+    prove field[row][from..scorers] == [field[row][from]] + field[row][from + 1..scorers]
+  }
+}
+
+// Another team gains a point for each place ahead of one of its scorers that's given up.
+proof fn others_gain(field: [[Position]], rules: Rules, own: Int, nth: Int, row: Int) {
+  require 0 <= own < field.size,
+    0 <= nth < field[own].size,
+    0 <= row < field.size,
+    row != own,
+    field[row].size >= rules.scorers
+
+  spec scorers = field[row][..rules.scorers]
+  spec lost = pairs_of(placed_of(field[own], rules), scorers)
+    - pairs_of(placed_of(field[own].without(nth), rules), scorers)
+  claim score_in(weakened(field, own, nth), rules, row) == score_in(field, rules, row) - lost
+
+  spec left = weakened(field, own, nth)
+  spec (was, now) = (placed_of(field[own], rules), placed_of(left[own], rules))
+  spec (before, after) =
+    (card_in(field, rules, field[row]).scorers, card_in(left, rules, field[row]).scorers)
+  prove left.without(own) == field.without(own)
+  prove every i in 0..scorers.size {
+    after[i] == before[i] - ahead_of(was, scorers[i]) + ahead_of(now, scorers[i])
+  } by {
+    rulebook.splits_off_team(field, rules, own, scorers[i])
+    rulebook.splits_off_team(left, rules, own, scorers[i])
+  }
+
+  prove every end in 0..scorers.size + 1 {
+    after[..end].sum()
+      == before[..end].sum() - pairs_of(was, scorers[..end]) + pairs_of(now, scorers[..end])
+  }
+}
+
+// A team that stays complete gives up the places between the runner and whoever joins its placed
+// ones.
+proof fn loses_places(team: [Position], nth: Int, scorers: [Position], rules: Rules) {
+  require is_in_order(team),
+    0 <= nth < team.size,
+    team.size > rules.scorers,
+    are_apart(team, scorers)
+  require every position in scorers { position < 0xffff_ffff }
+
+  spec was = placed_of(team, rules)
+  spec now = placed_of(team.without(nth), rules)
+  spec added = team.get(was.size) else 0xffff_ffff
+  claim pairs_of(was, scorers) - pairs_of(now, scorers)
+    == if nth < was.size { count_between(scorers, team[nth], added) } else { 0 }
+
+  if nth >= was.size {
+    prove now == was
+  } else {
+    prove now == was.without(nth) + team[was.size..min(was.size + 1, team.size)]
+    prove was == was[..nth] + [team[nth]] + was[nth + 1..]
+      and was.without(nth) == was[..nth] + was[nth + 1..]
+    prove every position in scorers {
+      ahead_of(was, position) - ahead_of(now, position) == Int(team[nth] < position < added)
+    }
+
+    prove every end in 0..scorers.size + 1 {
+      pairs_of(was, scorers[..end]) - pairs_of(now, scorers[..end])
+        == count_between(scorers[..end], team[nth], added)
+    }
+  }
+}
+
+proof fn adds_gone(gone: [Position], count: Int, scorers: [Position]) {
+  require 0 <= count < gone.size, every position in scorers { position < 0xffff_ffff }
+  claim pairs_of(gone[..count + 1], scorers)
+    == pairs_of(gone[..count], scorers) + count_between(scorers, gone[count], 0xffff_ffff)
+
+  prove gone[..count + 1] == gone[..count] + [gone[count]]
+
+  rulebook.pairs_of_both(gone[..count], [gone[count]], scorers)
+  prove every end in 0..scorers.size + 1 {
+    pairs_of([gone[count]], scorers[..end])
+      == count_between(scorers[..end], gone[count], 0xffff_ffff)
+  }
+}
+
+proof fn bounds_pairs(opponents: [Position], runners: [Position]) {
+  claim 0 <= pairs_of(opponents, runners) <= opponents.size * runners.size
+
+  sum_bounds(runners, position => ahead_of(opponents, position), 0, opponents.size)
+}
+
+// What `rescore` takes off another team's score.
+spec fn gain_of(scorers: [Position], removal: Removal, rules: Rules) -> Int {
+  placed = placed_of(removal.before, rules).size
+  if removal.leaves_short { return pairs_of(removal.before, scorers) }
+  if removal.nth >= placed { return 0 }
+  count_between(scorers, removal.before[removal.nth], removal.before.get(placed) else 0xffff_ffff)
+}
+
+proof fn gain_is_right(field: [[Position]], rules: Rules, own: Int, removal: Removal, row: Int) {
+  require are_rows(field, rules),
+    0 <= own < field.size,
+    removal.is_of(field[own], rules),
+    0 <= row < field.size,
+    row != own
+
+  spec scorers = field[row][..rules.scorers]
+  spec gain = gain_of(scorers, removal, rules)
+  claim score_in(weakened(field, own, removal.nth), rules, row)
+    == score_in(field, rules, row) - gain
+  claim 0
+    <= gain
+    <= if removal.leaves_short { rules.scorers * rules.scorers } else { rules.scorers }
+
+  disqualification.removal_is_alike(removal, field[own], rules)
+  disqualification.alike_teams(removal.before, field[own], rules)
+  others_gain(field, rules, own, removal.nth, row)
+  if removal.leaves_short {
+    prove removal.before == placed_of(field[own], rules) and pairs_of([], scorers) == 0
+    bounds_pairs(removal.before, scorers)
+  } else {
+    prove are_apart(field[min(own, row)], field[max(own, row)])
+    loses_places(field[own], removal.nth, scorers, rules)
+  }
+}
+
+proof fn own_team_loses(field: [[Position]], rules: Rules, own: Int, nth: Int) {
+  require 0 <= own < field.size,
+    is_in_order(field[own]),
+    0 <= nth < field[own].size,
+    field[own].size > rules.scorers
+
+  spec team = field[own]
+  spec everyone = all_placed(field, rules)
+  spec loss = if nth >= rules.scorers {
+    0
+  } else {
+    ahead_of(everyone, team[rules.scorers]) - ahead_of(everyone, team[nth]) - (rules.scorers - nth)
+  }
+
+  claim score_in(weakened(field, own, nth), rules, own) == score_in(field, rules, own) + loss
+    and loss >= 0
+
+  spec (left, scorers, placed) = (weakened(field, own, nth), rules.scorers, placed_of(team, rules))
+  spec others = all_placed(field.without(own), rules)
+  prove left.without(own) == field.without(own) and is_in_order(left[own])
+  rulebook.score_by_pairs(field, rules, own)
+  rulebook.score_by_pairs(left, rules, own)
+  if nth >= scorers {
+    prove left[own][..scorers] == team[..scorers]
+  } else {
+    prove left[own][..scorers] == team[..scorers].without(nth) + [team[scorers]]
+    sum_without(team[..scorers], nth, position => ahead_of(others, position))
+    sum_join(team[..scorers].without(nth), [team[scorers]], position => ahead_of(others, position))
+    rulebook.splits_off_team(field, rules, own, team[nth])
+    rulebook.splits_off_team(field, rules, own, team[scorers])
+    rulebook.placed_are_in_order(team, rules)
+    rulebook.nth_has_n_ahead(placed, nth)
+    rulebook.ahead_come_first(placed, team[scorers])
+    prove placed[scorers - 1] < team[scorers]
+    prove ahead_of(placed, team[scorers]) == scorers
+    rulebook.is_ahead(others, team[nth], team[scorers])
+  }
+}
+
+// No score drops by more than `most_gain`, and only the runner's own team's can rise.
+spec fn are_near(before: [Int], after: [Int], own: Int, most_gain: Int) -> Bool {
+  after.size == before.size
+    and most_gain >= 0
+    and never_falls(before)
+    and every row in 0..before.size {
+      after[row] >= before[row] - most_gain and (row == own or after[row] <= before[row])
+    }
+}
+
+spec fn are_scores(scores: [Int], field: [[Position]], rules: Rules) -> Bool {
+  scores.size == field.size and every row, team in field {
+    scores[row] == score_in(field, rules, row)
+      and (team.size < rules.scorers or scores[row] < no_score)
+  }
+}
