@@ -52,6 +52,30 @@ pub spec fn moves(before: Result?, after: Result?) -> Bool {
   }
 }
 
+// The same as `are_changes`, for just the teams that move among the first `end`.
+pub spec fn are_moves(
+  changes: [Change],
+  teams: [TeamId],
+  before: [Result?],
+  after: [Result?],
+  end: Int,
+) -> Bool {
+  before.size == teams.size
+    and after.size == teams.size
+    and end <= teams.size
+    and (every change in changes {
+      any i in 0..end {
+        change.team == teams[i]
+          and moves(before[i], after[i])
+          and shown(change.before) == before[i]
+          and shown(change.after) == after[i]
+      }
+    })
+    and every i in 0..end {
+      not moves(before[i], after[i]) or any change in changes { change.team == teams[i] }
+    }
+}
+
 // A team's finishers once some runners are disqualified.
 pub spec fn without(team: [Position], gone: [Position]) -> [Position] {
   team.filter(position => not gone.has(position))

@@ -4,12 +4,12 @@ part proofs/standings
 
 import masks
 import ./contests { Outcome }
-import ./disqualification { Change, Mark, Removal, shown }
+import ./disqualification { Change, Mark, Removal, are_moves, decide_alike, moves, shown }
 import ./entries { has_no_repeats }
 import ./ranking { TieBreak }
 import ./rulebook {
-  ahead_of, all_placed, are_apart, card_in, complete_of, is_field, is_in_order, pairs_of, placed_of,
-  places_in, result_in,
+  Result, ahead_of, all_placed, are_apart, card_in, complete_of, is_field, is_in_order, pairs_of,
+  placed_of, places_in, result_in, result_in_tie, results_in,
 }
 import ./scoring { Position, Rules, Scorers, Tally, TeamId, Teams }
 
@@ -40,6 +40,20 @@ pub spec data Division {
   entrants: List<TeamId>,
   rules: Rules,
   tie_breaks: List<TieBreak>,
+}
+
+pub spec fn Division.results(self) -> [Result?] {
+  results_in(@finishers.field(@entrants), @rules, @tie_breaks)
+}
+
+// The results of scoring the division from scratch, without one team's `nth` finisher.
+pub spec fn Division.results_without(self, weakened_team: TeamId, nth: Int) -> [Result?] {
+  results_in(@entrants.map(team => @left(team, weakened_team, nth)), @rules, @tie_breaks)
+}
+
+spec fn Division.left(self, team: TeamId, weakened_team: TeamId, nth: Int) -> [Position] {
+  runners = @finishers.runners(team)
+  if team == weakened_team and 0 <= nth < runners.size { runners.without(nth) } else { runners }
 }
 
 spec fn Standings.rows(self) -> [[Position]] { @division.finishers.field(@teams) }
@@ -205,43 +219,132 @@ pub fn Reranker.moves(edit self, standings: Standings, removal: Removal) -> edit
 }
 
 fn Reranker.find_moves(edit self, standings: Standings, removal: Removal) {
+  spec division = standings.division
   proved require @is_for(
     standings.division.finishers, standings.division.rules, standings.division.tie_breaks,
   )
   proved require removal.is_of(@finishers.runners(removal.team), @rules)
+  claim are_moves(
+    @changes,
+    division.entrants,
+    division.results(),
+    division.results_without(removal.team, removal.nth),
+    division.entrants.size,
+  )
 
   own_row = standings.teams.find(removal.team) else panic("a team with a decider is complete")
   most_gain = @rescore(standings, removal, own_row)
   find_suspects(standings.scores, @scores, edit @suspects)
-  @suspects[own_row / 64] |= u64(1) << (own_row % 64)
+  flag(edit @suspects, own_row)
 
-  // No team passes one whose old score is lower by more than `most_gain`, apart from the runner's
-  // own. So a stretch ends at such a gap, once it has reached that team's new score.
+  spec left = weakened(standings.rows(), own_row, removal.nth)
+  spec was = results_in(standings.rows(), division.rules, division.tie_breaks)
+  spec now = results_in(left, division.rules, division.tie_breaks)
+  proof disqualification.removal_is_alike(removal, standings.rows()[own_row], @rules)
+  prove @is_rescored(standings, removal, left)
+
   @changes.clear()
   var end: Size = 0
   before = standings.scores[..]
   for number in 0..@suspects.size {
+    invariant is_cut(before, @scores, end) and are_moves(@changes, standings.teams, was, now, end)
+    invariant every row in end..number * 64 { not is_flagged(@suspects, row) }
+
     var bits = @suspects[number]
     while bits != 0 {
-      var start = number * 64 + masks.first_set_bit(bits)
+      invariant is_cut(before, @scores, end) and are_moves(@changes, standings.teams, was, now, end)
+      invariant every row in end..number * 64 + 64 {
+        not is_flagged(@suspects, row) or (row >= number * 64 and has_bit(bits, row - number * 64))
+      }
+
+      suspect = number * 64 + masks.first_set_bit(bits)
       bits = masks.clear_first_set_bit(bits)
-      if start < end { continue }
+      if suspect < end { continue }
 
-      while start > end and before[start] - before[start - 1] <= most_gain { start -= 1 }
-      var reach = before[start]
-      end = start
-      while end < before.size and before[end] - most_gain <= reach {
-        reach = max(reach, max(before[end], @scores[end]))
-        end += 1
-      }
-
-      @rerank(standings, removal, start, end)
-      for row in start..end {
-        after = if @scores[row] == no_score { none } else { some(@marks[row]) }
-        change = Change { team: standings.teams[row], before: standings.marks[row], after }
-        if change.moves_team() { @changes.push(change) }
-      }
+      prove every row in end..suspect { not is_flagged(@suspects, row) }
+      (start, stop) = stretch_around(before, @scores, suspect, end, most_gain, proof_only(own_row))
+      proof skips_quiet_rows(standings, @changes, @scores, left, own_row, end, start)
+      @rerank(standings, removal, start, stop, proof_only(left))
+      @add_moves(standings, start, stop, proof_only(left))
+      end = stop
     }
+  }
+
+  proof {
+    skips_quiet_rows(standings, @changes, @scores, left, own_row, end, before.size)
+    covers_division(standings, @changes, own_row, removal.nth)
+  }
+}
+
+inline fn flag(edit suspects: [u64], row: Size) {
+  claim is_flagged(suspects, row) and every other in 0..suspects.size * 64 {
+    is_flagged(suspects, other) or not is_flagged(old suspects, other)
+  }
+
+  suspects[row / 64] |= u64(1) << (row % 64)
+}
+
+// No team passes one whose old score is lower by more than `most_gain`, apart from the runner's
+// own. So a stretch ends at such a gap, once it has reached that team's new score.
+inline fn stretch_around(
+  before: [Int],
+  after: [Int],
+  suspect: Size,
+  last_end: Size,
+  most_gain: Int,
+  own_row: ProofOnly<Size>,
+) -> (Size, Size) {
+  proved require are_near(before, after, own_row, most_gain), is_cut(before, after, last_end)
+  proved require last_end <= suspect, not (last_end <= own_row < suspect)
+  claim last_end <= result.0 <= suspect and suspect < result.1
+  claim is_cut(before, after, result.0) and is_cut(before, after, result.1)
+
+  var start = suspect
+  while start > last_end and before[start] - before[start - 1] <= most_gain {
+    invariant last_end <= start <= suspect and (start == suspect or suspect < before.size)
+    invariant every row in start + 1..suspect + 1 { before[row] - before[row - 1] <= most_gain }
+
+    start -= 1
+  }
+
+  var reach = before[start], end = start
+  while end < before.size and before[end] - most_gain <= reach {
+    invariant start <= end <= before.size and before[start] <= reach
+    invariant every row in start..end { before[row] <= reach and after[row] <= reach }
+
+    reach = max(reach, max(before[end], after[end]))
+    end += 1
+  }
+
+  prove is_cut(before, after, start)
+  (start, end)
+}
+
+inline fn Reranker.add_moves(
+  edit self,
+  standings: Standings,
+  start: Size,
+  end: Size,
+  left: ProofOnly<List<List<Position>>>,
+) {
+  spec rules = standings.division.rules
+  spec tie_breaks = standings.division.tie_breaks
+  spec was = results_in(standings.rows(), rules, tie_breaks)
+  spec now = results_in(left, rules, tie_breaks)
+  proved require are_scores(@scores, left, rules),
+    start <= end <= left.size,
+    are_moves(@changes, standings.teams, was, now, start)
+  proved require every row in start..end { has_mark(@marks, left, rules, tie_breaks, row) }
+  claim are_moves(@changes, standings.teams, was, now, end)
+
+  for row in start..end {
+    invariant are_moves(@changes, standings.teams, was, now, row)
+
+    after = if @scores[row] == no_score { none } else { some(@marks[row]) }
+    change = Change { team: standings.teams[row], before: standings.marks[row], after }
+    proof unfold has_mark(@marks, left, rules, tie_breaks, row)
+    prove shown(change.before) == was[row] and shown(change.after) == now[row]
+    if change.moves_team() { @changes.push(change) }
   }
 }
 
@@ -422,10 +525,19 @@ fn Standings.placed_ahead_of(self, position: Position) -> Int {
 
 simd fn find_suspects(before: [Int], after: [Int], edit suspects: List<u64>) {
   require before.size == after.size
+  claim before.size <= suspects.size * 64
+  claim every row in 0..before.size {
+    is_flagged(suspects, row) or not is_suspect(before, after, row)
+  }
 
   suspects.clear()
   var start: Size = 0
   while start + 64 < before.size {
+    invariant start == suspects.size * 64
+    invariant every row in 0..start {
+      is_flagged(suspects, row) or not is_suspect(before, after, row)
+    }
+
     (was, now) = (before[start..start + 65], after[start..start + 65])
     suspects.push(masks.bitmask_x64(k => (was[k] == was[k + 1]) | (now[k] >= now[k + 1])))
     start += 64
@@ -433,50 +545,151 @@ simd fn find_suspects(before: [Int], after: [Int], edit suspects: List<u64>) {
 
   var bits: u64 = 0
   for row in start..before.size - 1 {
-    is_suspect = (before[row] == before[row + 1]) | (after[row] >= after[row + 1])
-    bits |= u64(Int(is_suspect)) << (row - start)
+    invariant every k in 0..row - start {
+      has_bit(bits, k) or not is_suspect(before, after, start + k)
+    }
+
+    may_move = (before[row] == before[row + 1]) | (after[row] >= after[row + 1])
+    spec earlier = bits
+    bits |= u64(Int(may_move)) << (row - start)
+    prove every k in 0..64 {
+      has_bit(bits, k) == (has_bit(earlier, k) or (may_move and k == row - start))
+    }
   }
 
   suspects.push(bits)
 }
 
 // Sets the new marks of the rows in `start..end`, which no other team passes or ties.
-fn Reranker.rerank(edit self, standings: Standings, removal: Removal, start: Size, end: Size) {
+fn Reranker.rerank(
+  edit self,
+  standings: Standings,
+  removal: Removal,
+  start: Size,
+  end: Size,
+  left: ProofOnly<List<List<Position>>>,
+) {
+  proved require @is_rescored(standings, removal, left), start <= end
+  proved require is_cut(standings.scores, @scores, start), is_cut(standings.scores, @scores, end)
+  claim every row in start..end { has_mark(@marks, left, @rules, @tie_breaks, row) }
+
   @marks.grow_to(end, Mark { rank: 0, is_tied: false, score: 0 })
   @order.grow_to(end, 0)
+  sort_stretch(edit @order, @scores, start, end)
+  proof stretch_has_its_rows(@order, @scores, start, end)
 
-  // The rows are nearly in order already, which suits an insertion sort.
-  for row in start..end {
-    var at = row
-    while at > start and @scores[@order[at - 1]] > @scores[row] {
-      @order[at] = @order[at - 1]
-      at -= 1
-    }
-
-    @order[at] = row
-  }
-
+  spec order = @order
   var first = start
   while first < end {
+    invariant @order == order and start <= first <= end
+    invariant first == start or first == end or @scores[order[first - 1]] < @scores[order[first]]
+    invariant every i in start..first { has_mark(@marks, left, @rules, @tie_breaks, order[i]) }
+
     score = @scores[@order[first]]
     var after = first + 1
-    while after < end and @scores[@order[after]] == score { after += 1 }
+    while after < end and @scores[@order[after]] == score {
+      invariant first < after <= end and every i in first..after { @scores[order[i]] == score }
+
+      after += 1
+    }
+
+    spec earlier = @marks
     @marks[@order[first]] = Mark { rank: u32(first + 1), is_tied: false, score }
-    if after > first + 1 { @split_tie(standings, removal, first, after) }
+    if after > first + 1 { @split_tie(standings, removal, first, after, left) }
+    prove every i in first..after { has_mark(@marks, left, @rules, @tie_breaks, order[i]) } by {
+      unfold has_mark(@marks, left, @rules, @tie_breaks, order[i])
+      if score < no_score {
+        settles_group(
+          left, @scores, standings.scores, order, @rules, @tie_breaks, start, first, after, end, i,
+        )
+        if after == first + 1 {
+          prove teams_of(left, order[first..after]) == [left[order[first]]]
+          rulebook.tie_of_one(left[order[first]], first, score, @rules.scorers, @tie_breaks)
+        }
+      }
+    }
+
+    prove every i in start..first { has_mark(@marks, left, @rules, @tie_breaks, order[i]) } by {
+      unfold has_mark(@marks, left, @rules, @tie_breaks, order[i])
+      unfold has_mark(earlier, left, @rules, @tie_breaks, order[i])
+      prove @marks.get(order[i]) == earlier.get(order[i])
+    }
+
     first = after
   }
 }
 
+// The rows are nearly in order already, which suits an insertion sort.
+inline fn sort_stretch(edit order: [Size], scores: [Int], start: Size, end: Size) {
+  proved require start <= end <= order.size
+  claim is_sorted_stretch(order, scores, start, end)
+
+  for row in start..end {
+    invariant is_sorted_stretch(order, scores, start, row)
+
+    spec before = order
+    var at = row
+    while at > start and scores[order[at - 1]] > scores[row] {
+      invariant start <= at <= row and every i in start..at { order[i] == before[i] }
+      invariant every i in at + 1..row + 1 { order[i] == before[i - 1] }
+      invariant every i in at..row { score_at(scores, before[i]) > score_at(scores, row) }
+
+      order[at] = order[at - 1]
+      at -= 1
+    }
+
+    order[at] = row
+    proof inserts_row(before, order, scores, start, at, row)
+  }
+}
+
 // Ranks the teams in `order[first..after]`, which have equal scores.
-fn Reranker.split_tie(edit self, standings: Standings, removal: Removal, first: Size, after: Size) {
+fn Reranker.split_tie(
+  edit self,
+  standings: Standings,
+  removal: Removal,
+  first: Size,
+  after: Size,
+  left: ProofOnly<List<List<Position>>>,
+) {
+  proved require @is_rescored(standings, removal, left), first < after <= @order.size
+  proved require every i in first..after {
+    @order[i] < left.size and @scores[@order[i]] == @scores[@order[first]]
+  }
+
+  proved require every j in first..after, i in first..j { @order[i] != @order[j] }
+  claim @marks.size == old @marks.size
+  claim every row in 0..@marks.size {
+    @marks[row] == (old @marks)[row] or any i in first..after { @order[i] == row }
+  }
+
+  claim every i in first..after {
+    @order[i] < @marks.size
+      and (@scores[@order[i]] == no_score
+        or shown(@marks[@order[i]]) == result_in_tie(
+          teams_of(left, @order[first..after]),
+          first,
+          @scores[@order[i]],
+          @rules.scorers,
+          @tie_breaks,
+          left[@order[i]],
+        ))
+  }
+
   (score, scorers) = (@scores[@order[first]], @rules.scorers)
+  spec tied = teams_of(left, @order[first..after])
   if @order[first..after] is [a, b] {
-    standing = ranking.break_tie(
-      removal.finishers_after(standings.teams[a], @finishers),
-      removal.finishers_after(standings.teams[b], @finishers),
-      scorers,
-      @tie_breaks,
-    )
+    one = removal.finishers_after(standings.teams[a], @finishers)
+    other = removal.finishers_after(standings.teams[b], @finishers)
+    standing = ranking.break_tie(one, other, scorers, @tie_breaks)
+    proof if score != no_score {
+      prove a == @order[first] and b == @order[first + 1] and tied == [left[a], left[b]]
+      disqualification.alike_teams(one, left[a], @rules)
+      disqualification.alike_teams(other, left[b], @rules)
+      disqualification.same_positions(one, left[a], @rules, 0)
+      disqualification.same_positions(other, left[b], @rules, 0)
+      rulebook.tie_of_two(left[a], left[b], first, score, scorers, @tie_breaks)
+    }
 
     is_tied = standing is :level
     @marks[a] = Mark { rank: u32(first + 1 + Int(standing is :behind)), is_tied, score }
@@ -484,15 +697,68 @@ fn Reranker.split_tie(edit self, standings: Standings, removal: Removal, first: 
     return
   }
 
-  // Positions stand in for places, since the tie-breaks only need their order.
-  complete = @order[first..after].map(row => {
-    finishers = removal.finishers_after(standings.teams[row], @finishers)
-    places = finishers[..scorers].map(position => Int(position))
-    Tally { team: standings.teams[row], score, places, next_runner: finishers.get(scorers) }
-  })
+  teams = @order[first..after].map(row => standings.teams[row])
+  marks = rank_tie(teams, removal, @finishers, score, @rules, @tie_breaks, proof_only(tied))
+  for index, mark in marks {
+    invariant @marks.size == old @marks.size
+    invariant every row in 0..@marks.size {
+      @marks[row] == (old @marks)[row] or any i in first..after { @order[i] == row }
+    }
 
-  ranks = ranking.rank(complete, scorers, @tie_breaks)
-  for index, mark in disqualification.marks(Outcome { complete, ranks, short: [] }) {
+    invariant every i in first..first + index {
+      @order[i] < @marks.size
+        and @marks[@order[i]].rank == first + marks[i - first].rank
+        and @marks[@order[i]].score == marks[i - first].score
+        and @marks[@order[i]].is_tied == marks[i - first].is_tied
+    }
+
     @marks[@order[first + index]] = Mark { ..mark, rank: u32(first) + mark.rank }
   }
+
+  prove every i in first..after { tied[i - first] == left[@order[i]] }
+}
+
+// Ranks teams that have one score. Positions stand in for places, since the tie-breaks only need
+// their order.
+fn rank_tie(
+  teams: [TeamId],
+  removal: Removal,
+  finishers: Teams,
+  score: Int,
+  rules: Rules,
+  tie_breaks: [TieBreak],
+  tied: ProofOnly<List<List<Position>>>,
+) -> List<Mark> {
+  proved require tied.size == teams.size,
+    every i, team in teams {
+      decide_alike(
+        if team == removal.team { removal.after } else { finishers.runners(team) },
+        tied[i],
+        rules,
+      )
+    }
+
+  claim result.size == teams.size
+  claim every i, mark in result {
+    shown(mark) == result_in_tie(tied, 0, score, rules.scorers, tie_breaks, tied[i])
+  }
+
+  spec cards = rulebook.as_positions(tied, rules.scorers, score)
+  var complete = List<Tally>()
+  complete.reserve_exact(teams.size)
+  for index, team in teams {
+    invariant complete.size == index and ranking.have_scorers(complete, rules.scorers)
+    invariant every i in 0..index { ranking.cards_of(complete, rules.scorers)[i] == cards[i] }
+
+    runners = removal.finishers_after(team, finishers)
+    places = runners[..rules.scorers].map(position => Int(position))
+    proof disqualification.same_positions(runners, tied[index], rules, score)
+    complete.push(Tally { team, score, places, next_runner: runners.get(rules.scorers) })
+  }
+
+  prove ranking.cards_of(complete, rules.scorers) == cards
+  ranks = ranking.rank(complete, rules.scorers, tie_breaks)
+  outcome = Outcome { complete, ranks, short: [] }
+  proof contests.ranks_give_results(outcome, cards, tie_breaks)
+  disqualification.marks(outcome)
 }

@@ -459,3 +459,317 @@ spec fn are_scores(scores: [Int], field: [[Position]], rules: Rules) -> Bool {
       and (team.size < rules.scorers or scores[row] < no_score)
   }
 }
+
+// Finding the stretches.
+
+// Every row above the cut is strictly ahead of every row below it, both before and after.
+spec fn is_cut(before: [Int], after: [Int], cut: Int) -> Bool {
+  after.size == before.size
+    and 0 <= cut <= before.size
+    and every i in 0..cut, j in cut..before.size { before[i] < before[j] and after[i] < after[j] }
+}
+
+spec fn is_suspect(before: [Int], after: [Int], row: Int) -> Bool {
+  after.size == before.size
+    and 0 <= row < before.size - 1
+    and (before[row] == before[row + 1] or after[row] >= after[row + 1])
+}
+
+spec fn is_flagged(suspects: [u64], row: Int) -> Bool {
+  row >= 0 and suspects.get(row / 64) is some(bits) and has_bit(bits, row % 64)
+}
+
+spec fn are_quiet(before: [Int], after: [Int], own: Int, from: Int, to: Int) -> Bool {
+  every row in from..to { row != own and not is_suspect(before, after, row) }
+}
+
+proof fn quiet_rows_are_cut(before: [Int], after: [Int], own: Int, from: Int, to: Int, cut: Int) {
+  require is_cut(before, after, from),
+    is_cut(before, after, to),
+    are_quiet(before, after, own, from, to)
+  require never_falls(before), from <= cut <= to
+  claim is_cut(before, after, cut)
+
+  if from < cut < to {
+    prove every row in from..to - 1 { after[row] < after[row + 1] } by {
+      prove not is_suspect(before, after, row)
+    }
+
+    prove not is_suspect(before, after, cut - 1)
+    prove every j in cut..to { after[cut] <= after[j] }
+    prove every back in 0..cut - from { after[cut - 1 - back] <= after[cut - 1] }
+    prove every i in from..cut { after[i] <= after[cut - 1] } by {
+      prove after[cut - 1 - (cut - 1 - i)] <= after[cut - 1]
+    }
+  }
+}
+
+// Ranking a stretch.
+
+proof fn stands_alone(
+  field: [[Position]],
+  scores: [Int],
+  rules: Rules,
+  tie_breaks: [TieBreak],
+  row: Int,
+) {
+  require are_scores(scores, field, rules), 0 <= row < field.size, scores[row] < no_score
+  require (every i in 0..row { scores[i] < scores[row] })
+    and every j in row + 1..field.size { scores[row] < scores[j] }
+  claim result_in(field, rules, tie_breaks, field[row])
+    == Result { score: scores[row], rank: row + 1, is_tied: false }
+
+  rulebook.settles_tie(field, rules, tie_breaks, row, row + 1, scores[row], row)
+  prove field[row..row + 1] == [field[row]]
+  rulebook.tie_of_one(field[row], row, scores[row], rules.scorers, tie_breaks)
+}
+
+spec fn score_at(scores: [Int], row: Int) -> Int { scores.get(row) else 0 }
+spec fn team_at(field: [[Position]], row: Int) -> [Position] { field.get(row) else [] }
+
+// `order[start..end]` has the rows in `start..end`, by their scores.
+spec fn is_sorted_stretch(order: [Size], scores: [Int], start: Int, end: Int) -> Bool {
+  0 <= start <= end <= order.size
+    and is_permutation(order[start..end].map(row => Int(row)), range_list(start, end))
+    and every j in start..end, i in start..j {
+      score_at(scores, order[i]) <= score_at(scores, order[j])
+    }
+}
+
+proof fn inserts_row(before: [Size], after: [Size], scores: [Int], start: Int, at: Int, row: Int) {
+  require is_sorted_stretch(before, scores, start, row),
+    start <= at <= row,
+    row < after.size,
+    after[at] == row
+  require (every i in start..at { after[i] == before[i] })
+    and every i in at + 1..row + 1 { after[i] == before[i - 1] }
+  require every i in at..row { score_at(scores, before[i]) > score_at(scores, row) }
+  require at == start or score_at(scores, before[at - 1]) <= score_at(scores, row)
+  claim is_sorted_stretch(after, scores, start, row + 1)
+
+  spec (front, back) =
+    (before[start..at].map(own => Int(own)), before[at..row].map(own => Int(own)))
+  prove before[start..row].map(own => Int(own)) == front + back
+  prove after[start..row + 1].map(own => Int(own)) == front + [row] + back
+  prove is_permutation(front + [row] + back, range_list(start, row) + [row])
+}
+
+proof fn stretch_has_its_rows(order: [Size], scores: [Int], start: Int, end: Int) {
+  require is_sorted_stretch(order, scores, start, end)
+  claim every i in start..end { start <= order[i] < end }
+  claim every row in start..end {
+    any i in start..end { order[i] == row }
+  }
+
+  claim every j in start..end, i in start..j { order[i] != order[j] }
+
+  spec (rows, all) = (order[start..end].map(row => Int(row)), range_list(start, end))
+  prove every i in start..end { rows[i - start] == order[i] }
+  prove every row in rows { all.has(row) }
+  prove every row in start..end { rows.has(row) } by { prove all[row - start] == row }
+  permutation_distinct(rows, all, row => row)
+  prove every j in 0..rows.size, i in 0..j { rows[i] != rows[j] }
+}
+
+spec fn teams_of(field: [[Position]], rows: [Size]) -> [[Position]] {
+  rows.map(row => team_at(field, row))
+}
+
+proof fn settles_group(
+  field: [[Position]],
+  scores: [Int],
+  before: [Int],
+  order: [Size],
+  rules: Rules,
+  tie_breaks: [TieBreak],
+  start: Int,
+  first: Int,
+  after: Int,
+  end: Int,
+  at: Int,
+) {
+  require are_scores(scores, field, rules),
+    is_cut(before, scores, start),
+    is_cut(before, scores, end),
+    is_sorted_stretch(order, scores, start, end)
+  require start <= first <= at, at < after <= end
+
+  spec score = score_at(scores, order[at])
+
+  require score < no_score, every i in first..after { score_at(scores, order[i]) == score }
+  require first == start or score_at(scores, order[first - 1]) < score
+  require after == end or score_at(scores, order[after]) > score
+
+  spec team = team_at(field, order[at])
+  claim result_in(field, rules, tie_breaks, team) == result_in_tie(
+    teams_of(field, order[first..after]),
+    first,
+    score,
+    rules.scorers,
+    tie_breaks,
+    team,
+  )
+
+  stretch_has_its_rows(order, scores, start, end)
+  spec rows =
+    range_list(0, start) + order[start..end].map(row => Int(row)) + range_list(end, field.size)
+  spec all = range_list(0, field.size)
+  prove all == range_list(0, start) + range_list(start, end) + range_list(end, field.size)
+  prove is_permutation(rows, all)
+  spec sorted = rows.map(row => team_at(field, row))
+  permutation_map(rows, all, row => team_at(field, row))
+  prove all.map(row => team_at(field, row)) == field
+  permutation_filter(sorted, field, own => own.size >= rules.scorers)
+  prove every i in 0..field.size {
+    rows[i] == if start <= i < end { Int(order[i]) } else { i }
+  }
+
+  prove every i in 0..field.size {
+    card_in(sorted, rules, sorted[i]) == card_in(field, rules, field[rows[i]])
+  } by {
+    rulebook.same_card(sorted, field, rules, sorted[i])
+  }
+
+  prove every i in 0..field.size {
+    if i < first {
+      scores[rows[i]] < score
+    } else if i < after {
+      scores[rows[i]] == score
+    } else {
+      scores[rows[i]] > score
+    }
+  }
+
+  prove rulebook.is_tie(sorted, rules, first, after, score)
+  rulebook.settles_tie(sorted, rules, tie_breaks, first, after, score, at)
+  rulebook.same_result(sorted, field, rules, tie_breaks, team)
+  prove sorted[first..after] == teams_of(field, order[first..after])
+}
+
+// `left` is each row's team once the runner is gone, and the reranker has its scores.
+spec fn Reranker.is_rescored(
+  self,
+  standings: Standings,
+  removal: Removal,
+  left: [[Position]],
+) -> Bool {
+  are_scores(@scores, left, @rules)
+    and left.size == standings.teams.size
+    and every row, team in standings.teams {
+      decide_alike(
+        if team == removal.team { removal.after } else { @finishers.runners(team) },
+        left[row],
+        @rules,
+      )
+    }
+}
+
+spec fn has_mark(
+  marks: [Mark],
+  field: [[Position]],
+  rules: Rules,
+  tie_breaks: [TieBreak],
+  row: Int,
+) -> Bool {
+  opaque
+  marks.get(row) is some(mark)
+    and field.get(row) is some(team)
+    and (team.size < rules.scorers or shown(mark) == result_in(field, rules, tie_breaks, team))
+}
+
+// Listing the moves.
+
+proof fn skips_quiet_rows(
+  standings: Standings,
+  changes: [Change],
+  scores: [Int],
+  left: [[Position]],
+  own: Int,
+  from: Int,
+  to: Int,
+) {
+  spec rules = standings.division.rules
+  spec tie_breaks = standings.division.tie_breaks
+  spec was = results_in(standings.rows(), rules, tie_breaks)
+  spec now = results_in(left, rules, tie_breaks)
+
+  require are_scores(scores, left, rules),
+    from <= to,
+    is_cut(standings.scores, scores, from),
+    is_cut(standings.scores, scores, to)
+  require are_quiet(standings.scores, scores, own, from, to),
+    every row in from..to { scores[row] < no_score }
+  require are_moves(changes, standings.teams, was, now, from)
+
+  claim are_moves(changes, standings.teams, was, now, to)
+
+  prove every row in from..to { not moves(was[row], now[row]) } by {
+    quiet_rows_are_cut(standings.scores, scores, own, from, to, row)
+    quiet_rows_are_cut(standings.scores, scores, own, from, to, row + 1)
+    stands_alone(standings.rows(), standings.scores, rules, tie_breaks, row)
+    stands_alone(left, scores, rules, tie_breaks, row)
+  }
+}
+
+proof fn covers_division(standings: Standings, changes: [Change], own: Int, nth: Int) {
+  spec division = standings.division
+  spec rows = standings.rows()
+
+  require 0 <= own < rows.size, 0 <= nth < rows[own].size
+
+  spec left = weakened(rows, own, nth)
+
+  require are_moves(
+    changes,
+    standings.teams,
+    results_in(rows, division.rules, division.tie_breaks),
+    results_in(left, division.rules, division.tie_breaks),
+    rows.size,
+  )
+
+  claim are_moves(
+    changes,
+    division.entrants,
+    division.results(),
+    division.results_without(standings.teams[own], nth),
+    division.entrants.size,
+  )
+
+  spec (ids, entrants, rules, tie_breaks, id) =
+    (standings.teams, division.entrants, division.rules, division.tie_breaks, standings.teams[own])
+  spec (field, rerun) =
+    (division.finishers.field(entrants), entrants.map(team => division.left(team, id, nth)))
+  spec complete = entrants.filter(team => division.finishers.runners(team).size >= rules.scorers)
+  has_same_teams(ids, division.finishers, entrants, rules)
+  prove left == ids.map(team => division.left(team, id, nth))
+  permutation_map(ids, complete, team => division.left(team, id, nth))
+  permutation_filter(
+    left,
+    complete.map(team => division.left(team, id, nth)),
+    team => team.size >= rules.scorers,
+  )
+  prove every end in 0..entrants.size + 1 {
+    complete_of(
+      entrants[..end]
+        .filter(team => division.finishers.runners(team).size >= rules.scorers)
+        .map(team => division.left(team, id, nth)),
+      rules,
+    ) == complete_of(entrants[..end].map(team => division.left(team, id, nth)), rules)
+  }
+
+  prove is_permutation(complete_of(left, rules), complete_of(rerun, rules))
+  spec (was, now) = (results_in(rows, rules, tie_breaks), results_in(left, rules, tie_breaks))
+  spec (before, after) = (division.results(), division.results_without(id, nth))
+  prove every row in 0..ids.size, i in 0..entrants.size {
+    ids[row] != entrants[i] or (was[row] == before[i] and now[row] == after[i])
+  } by {
+    rulebook.same_result(rows, field, rules, tie_breaks, rows[row])
+    rulebook.same_result(left, rerun, rules, tie_breaks, left[row])
+  }
+
+  prove every i in 0..entrants.size {
+    ids.has(entrants[i]) or (before[i] is none and after[i] is none)
+  } by {
+    prove complete.has(entrants[i]) or division.finishers.runners(entrants[i]).size < rules.scorers
+  }
+}
