@@ -2,13 +2,14 @@
 part scan
 
 import ./contests { Contest, Judge, Outcome }
-import ./disqualification { Change, Removal, WhatIf }
+import ./disqualification { Change, Removal, WhatIf, are_moves, shown }
 import ./entries { DivisionId, Entries, SchoolId }
 import ./heats { Duals, Heats }
 import ./opponents { Opponents, Upset }
 import ./race { Race }
 import ./ranking { TieBreak }
-import ./scoring { Position, Rules }
+import ./rulebook { results_in }
+import ./scoring { Position, Rules, TeamId }
 import ./standings { Reranker, Standings }
 
 // What the official has asked for.

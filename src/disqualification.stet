@@ -431,16 +431,16 @@ pub fn dual_changes(
   tie_breaks: [TieBreak],
 ) -> List<Change> {
   spec field = race.teams.field(teams)
-  claim if every side in 0..2 {
+  proved require every side in 0..2 {
     is_in_order(field[side]) and is_in_order(left[side]) and left[side].size <= field[side].size
-  } {
-    are_changes(
-      result,
-      teams,
-      results_in(field, rules, tie_breaks),
-      results_in(left, rules, tie_breaks),
-    )
   }
+
+  claim are_changes(
+    result,
+    teams,
+    results_in(field, rules, tie_breaks),
+    results_in(left, rules, tie_breaks),
+  )
 
   prove field == [field[0], field[1]] and left == [left[0], left[1]]
   before =
@@ -464,11 +464,10 @@ fn dual_marks(
   rules: Rules,
   tie_breaks: [TieBreak],
 ) -> [Mark?; 2] {
-  claim if is_in_order(first) and is_in_order(second) {
-    results_in([first, second], rules, tie_breaks) == [shown(result[0]), shown(result[1])]
-  }
+  proved require is_in_order(first), is_in_order(second)
+  claim results_in([first, second], rules, tie_breaks) == [shown(result[0]), shown(result[1])]
 
-  proof if is_in_order(first) and is_in_order(second) {
+  proof {
     rulebook.settles_dual(first, second, rules, tie_breaks)
     rulebook.scores_dual([first, second], first, second, rules)
     rulebook.scores_dual([first, second], second, first, rules)
@@ -492,15 +491,14 @@ pub fn mark_for(standing: Standing, score: Int) -> Mark {
 
 // A scorer's place is one more than the number of runners ahead. A short team gets 0.
 fn score_against(placed: [Position], opponents: [Position], rules: Rules) -> Int {
-  claim if is_in_order(opponents) {
-    result == dual_total(placed, opponents, min(rules.scorers, placed.size))
-  }
+  proved require is_in_order(opponents)
+  claim result == dual_total(placed, opponents, min(rules.scorers, placed.size))
 
   var score = 0
   for nth, position in placed.first_items(rules.scorers) {
-    invariant if is_in_order(opponents) { score == dual_total(placed, opponents, nth) }
+    invariant score == dual_total(placed, opponents, nth)
 
-    proof if is_in_order(opponents) { rulebook.ahead_come_first(opponents, position) }
+    proof rulebook.ahead_come_first(opponents, position)
     score += 1 + nth + opponents.partition_point(opponent => opponent < position)
   }
 

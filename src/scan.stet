@@ -98,16 +98,50 @@ fn Scan.try_duals(self, removal: Removal, edit upsets: List<Upset>, edit items: 
     if opponent == school { continue }
 
     (host, guest) = (min(school, opponent), max(school, opponent))
-    teams = [@entries.schools[host].team, @entries.schools[guest].team]
-    left = [
-      removal.finishers_after(teams[0], @race.teams),
-      removal.finishers_after(teams[1], @race.teams),
-    ]
-    var moves =
-      disqualification.dual_changes(teams, @race, left, @request.rules, @request.tie_breaks)
-    moves.retain(change => change.moves_team())
+    moves = @dual_moves(removal, [@entries.schools[host].team, @entries.schools[guest].team])
     if not moves.is_empty() { items.push(:changes(:dual(host, guest), moves)) }
   }
+}
+
+// The slower way, for a race or teams that don't fit in vectors.
+fn Scan.dual_moves(self, removal: Removal, teams: [TeamId; 2]) -> List<Change> {
+  spec rules = @request.rules
+  spec own = @race.teams.runners(removal.team)
+  spec field = @race.teams.field(teams)
+  spec rerun = teams.map(team => if team == removal.team {
+    own.without(removal.nth)
+  } else {
+    @race.teams.runners(team)
+  })
+
+  proved require removal.is_of(own, rules),
+    teams[0] != teams[1],
+    every team in teams { team < @entries.teams.size }
+  claim are_moves(
+    result,
+    teams,
+    results_in(field, rules, @request.tie_breaks),
+    results_in(rerun, rules, @request.tie_breaks),
+    2,
+  )
+
+  left = [
+    removal.finishers_after(teams[0], @race.teams),
+    removal.finishers_after(teams[1], @race.teams),
+  ]
+  proof {
+    disqualification.removal_is_alike(removal, own, rules)
+    disqualification.only_deciders_matter(left, rerun, rules, @request.tie_breaks)
+  }
+
+  var moves = disqualification.dual_changes(teams, @race, left, @request.rules, @request.tie_breaks)
+  spec changes = moves
+  moves.retain(change => change.moves_team())
+  prove every change in changes {
+    moves.has(change) == disqualification.moves(shown(change.before), shown(change.after))
+  }
+
+  moves
 }
 
 // Copies a list into a block of one of a few sizes, from about 1 KB up. Each thread keeps spare
