@@ -10,6 +10,8 @@ pub type Race {
   pub readonly order: List<RunnerId>,
   pub readonly teams: Teams,  // In the same order as the entries' teams.
 }
+  // Nobody finishes twice.
+  claim every j in 0..@order.size, i in 0..j { @order[i] != @order[j] }
 
 pub spec fn Race.is_of(self, entry_list: Entries) -> Bool {
   are_teams_of(@teams, @order, entry_list)
@@ -55,6 +57,9 @@ pub fn parse(text: Str, entry_list: Entries) -> Race {
   var order = List<RunnerId>(), has_finished = List.filled(entry_list.roster.count(), false)
   order.reserve_exact(has_finished.size)
   each_bib(text, (line, bib) => {
+    invariant every runner in order { has_finished.get(runner) == true }
+    invariant every j in 0..order.size, i in 0..j { order[i] != order[j] }
+
     runner = entry_list.roster.find(bib)
       else fail BadLine { line, reason: "bib {bib} isn't entered" }
     if has_finished[runner] {
