@@ -107,3 +107,12 @@ test "teams as large as a row of opponents takes, and a little larger" (_seed: u
 test "more schools than one row of opponents" (_seed: u8) {
   check_any_meet(33 + Sim.below(6), 3, Rules { scorers: 2, displacers: Sim.below(2) }, true)
 }
+
+test "a changed score can have more than four digits" {
+  scorers = 100  // The team that's swept scores over 15,000.
+  bibs = List.filled_by(2 * scorers + 2, bib => bib)
+  rows = bibs.map(bib => "{bib},,{if bib <= scorers { "Oak" } else { "Elm" }},A\n")
+  request = Request { rules: Rules { scorers, displacers: 1 }, tie_breaks: [], disqualified: [0] }
+  finish_text = bibs.map(bib => "{bib}\n").join("")
+  expect_same_as_plain("bib,name,school,division\n{rows.join("")}", finish_text, request, 5000)
+}
