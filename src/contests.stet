@@ -54,7 +54,6 @@ pub fn Outcome.best_first(self) -> List<Int> {
   claim @is_best_first(result)
 
   var order = List.filled_by(@ranks.size, index => index)
-  prove order == range_list(0, @ranks.size)
   order.sort_by(index => @ranks[index])
   order
 }
@@ -75,6 +74,5 @@ pub fn Judge.decide(edit self, teams: Teams, entrants: [TeamId]) -> Outcome {
   proof tallies_are_cards(tallies.complete, teams, entrants, @scorer.rules)
   ranks = ranking.rank(tallies.complete, @scorer.rules.scorers, @tie_breaks)
   outcome = Outcome { complete: take tallies.complete, ranks, short: take tallies.short }
-  proof ranks_give_results(outcome, cards_in(teams.field(entrants), @scorer.rules), @tie_breaks)
   outcome
 }

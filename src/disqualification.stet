@@ -127,7 +127,6 @@ pub fn Removal.of(team: TeamId, position: Position, teams: Teams, rules: Rules) 
 
   deciders = rules.deciders(teams.finishers(team))
   nth = try deciders.find(position)
-  proof if is_in_order(teams.runners(team)) { loses_one(teams.runners(team), nth) }
   before = teams.finishers(team).first_items(deciders.size + 1)
   var after = before.list()
   after.remove(nth)
@@ -219,7 +218,6 @@ pub fn WhatIf.new(entries: Entries, race: Race, rules: Rules, disqualified: [Pos
   }
 
   teams = weakened.keys().map(team => entries.teams[team])
-  prove every id, team in entries.teams { not weakened.has(id) or teams.has(team) }
   var divisions = teams.filter_map(team => team.division.map(id => DivisionId(id))).sorted()
   divisions.dedup()
   prove every team in teams {
@@ -255,19 +253,10 @@ fn weaken(
   }
 
   var weakened = Map<TeamId, List<Position>>()
-  for done, position in disqualified {
-    invariant every team, _ in weakened { is_weakened(weakened, race.teams, team, disqualified) }
-    invariant every team in 0..entries.teams.size, i in 0..done {
-      weakened.has(team) or not deciders_of(race.teams.runners(team), rules).has(disqualified[i])
-    }
-
+  for position in disqualified {
     spec earlier = weakened
     teams = entries.squad_of(race.order[position]).teams[..]
     for index, team in teams {
-      invariant every other, _ in weakened {
-        is_weakened(weakened, race.teams, other, disqualified)
-      }
-
       invariant every other, _ in earlier { weakened.has(other) }
       invariant every i in 0..index {
         weakened.has(teams[i]) or not deciders_of(race.teams.runners(teams[i]), rules).has(position)
@@ -321,7 +310,6 @@ fn WhatIf.finishers(self, team: TeamId) -> [Position] {
   claim is_cut_from(result, @race.teams.runners(team))
   claim decide_alike(result, without(@race.teams.runners(team), @gone), @rules)
 
-  proof cuts_team(@race.teams.runners(team), @gone)
   if @weakened.get(team) is some(finishers) { finishers[..] } else { @race.teams.finishers(team) }
 }
 
@@ -410,7 +398,6 @@ pub fn WhatIf.dual_changes(
   teams = [@entries.schools[first].team, @entries.schools[second].team]
   left = [@finishers(teams[0]), @finishers(teams[1])]
   proof {
-    race.dual_is_field(@race, @entries, first, second)
     only_deciders_matter(
       left,
       dual.map(team => without(@race.teams.runners(team), @gone)),
@@ -442,7 +429,6 @@ pub fn dual_changes(
     results_in(left, rules, tie_breaks),
   )
 
-  prove field == [field[0], field[1]] and left == [left[0], left[1]]
   before =
     dual_marks(race.teams.finishers(teams[0]), race.teams.finishers(teams[1]), rules, tie_breaks)
   after = dual_marks(left[0], left[1], rules, tie_breaks)
@@ -467,11 +453,7 @@ fn dual_marks(
   proved require is_in_order(first), is_in_order(second)
   claim results_in([first, second], rules, tie_breaks) == [shown(result[0]), shown(result[1])]
 
-  proof {
-    rulebook.settles_dual(first, second, rules, tie_breaks)
-    rulebook.scores_dual([first, second], first, second, rules)
-    rulebook.scores_dual([first, second], second, first, rules)
-  }
+  proof { rulebook.settles_dual(first, second, rules, tie_breaks) }
 
   (home, away) = (rules.placed(first), rules.placed(second))
   scores = (score_against(home, away, rules), score_against(away, home, rules))
@@ -496,8 +478,6 @@ fn score_against(placed: [Position], opponents: [Position], rules: Rules) -> Int
 
   var score = 0
   for nth, position in placed.first_items(rules.scorers) {
-    invariant score == dual_total(placed, opponents, nth)
-
     proof rulebook.ahead_come_first(opponents, position)
     score += 1 + nth + opponents.partition_point(opponent => opponent < position)
   }
@@ -525,7 +505,6 @@ pub fn compare(before: Outcome, after: Outcome) -> List<Change> {
       results_of(after, teams)[..index],
     )
 
-    spec earlier = changes
     proof finds_next(after.teams(), teams, index)
     var change = Change { team: tally.team, before: old_marks[index], after: none }
     if next < after.complete.size and after.complete[next].team == tally.team {
@@ -535,23 +514,9 @@ pub fn compare(before: Outcome, after: Outcome) -> List<Change> {
 
     if change.after != change.before { changes.push(change) }
     prove teams.find(tally.team) == index
-    prove shown(change.before) == before.result_of(tally.team)
-      and shown(change.after) == after.result_of(tally.team)
-    proof add_change(
-      earlier,
-      changes,
-      change,
-      teams,
-      results_of(before, teams),
-      results_of(after, teams),
-      index,
-    )
   }
 
-  spec unsorted = changes
   changes.sort_by(change => change.before.rank)
-  prove (every change in changes { unsorted.has(change) })
-    and every change in unsorted { changes.has(change) }
   changes
 }
 

@@ -72,11 +72,7 @@ pub proof fn short_side_is_empty(
   require is_side(bits, score, field, rules, team)
   claim (bits == 0) == (team.size < rules.scorers) and (score == 0) == (team.size < rules.scorers)
 
-  if team.size >= rules.scorers {
-    prove has_bit32(bits, places_in(field, rules, team)[0] - 1)
-  } else {
-    prove every k in 0..32 { not has_bit32(bits, k) }
-  }
+  if team.size >= rules.scorers { prove has_bit32(bits, places_in(field, rules, team)[0] - 1) }
 }
 
 pub spec fn Duals.has_dual(self, index: Int, schools: [[Position]], rules: Rules) -> Bool {
@@ -140,19 +136,10 @@ pub fn Heats.of(entries: Entries, race: Race, rules: Rules) -> Heats? {
   }
 
   end = Position(race.order.size)
-  prove are_placed(placed, longest, end)
   room = min(guest_lanes, byte_lanes - longest)
   var heats = List<Heat>(), heat_of = List<Size>(), sieve = Sieve(race.order.size)
   while heat_of.size < placed.size {
-    invariant sieve.is_clear() and heat_of.size <= placed.size and are_in_turn(heats)
     invariant heat_of.size == if heats.last() is some(last) { last.first + last.count } else { 0 }
-    invariant every heat in heats {
-      is_heat(heat, placed, room, end) and heat.first + heat.count <= heat_of.size
-    }
-
-    invariant every school, number in heat_of {
-      number < heats.size and heats[number].holds(school)
-    }
 
     heat = form_heat(placed, heat_of.size, room, end, edit sieve)
     heat_of.grow_by(heat.count, heats.size)
@@ -207,11 +194,8 @@ fn form_heat(
     spec taken = taken + team
     for nth, position in team {
       invariant has_guests(sieve, placed, first, guest, nth)
-      invariant every at: Position { sieve.kept(at) is none or taken.has(at) }
 
-      spec before = sieve
       sieve.keep(position, u32(guest * most_placed + nth))
-      proof keep_guest(before, sieve, placed, first, guest, nth)
     }
 
     heat.count += 1
@@ -222,15 +206,6 @@ fn form_heat(
   proof fits_in(order, taken)
   survivors = sieve.squeeze()
   for lane, runner in survivors {
-    invariant every other in 0..guest_lanes {
-      if other < lane {
-        heat.positions[other] == order[other] and heat.guests[other] == survivors[other] / 16
-      } else {
-        heat.positions[other] == end and heat.guests[other] == nobody_tag
-      }
-    }
-
-    prove marked.kept(order[lane]) == runner
     heat.positions[lane] = placed[first + runner / most_placed][runner % most_placed]
     heat.guests[lane] = u8(runner / most_placed)
   }
@@ -264,8 +239,6 @@ pub fn Heats.score(edit self, host: SchoolId, first_guest: SchoolId, edit duals:
   add_up(edit duals.away, count, @scorers)
   prove every index in 0..count { duals.has_dual(index, @schools, @rules) } by {
     spec number = @heat_of[first_guest + index] - skipped
-    prove 0 <= number < heats.size
-    prove heats[number] == @heats[@heat_of[first_guest + index]]
     dual_is_right(self, duals, index, row_at(@lanes, number))
   }
 }
@@ -275,22 +248,11 @@ fn Heats.seat(edit self, host: SchoolId) {
 
   var start: Size = 0
   for ahead, position in @placed[host] {
-    invariant @hosts_ahead.size == old @hosts_ahead.size
     invariant start == if ahead == 0 { 0 } else { @placed[host][ahead - 1] + 1 }
     invariant every at in 0..start { @hosts_ahead[at] == ahead_of(@placed[host], at) }
 
-    prove every at in start..position + 1 { ahead_of(@placed[host], at) == ahead } by {
-      rulebook.ahead_come_first(@placed[host], at)
-    }
-
     @hosts_ahead[start..=position].fill(u8(ahead))
     start = position + 1
-  }
-
-  prove every at in start..@hosts_ahead.size {
-    ahead_of(@placed[host], at) == @placed[host].size
-  } by {
-    rulebook.ahead_come_first(@placed[host], at)
   }
 
   @hosts_ahead[start..].fill(u8(@placed[host].size))
@@ -310,12 +272,7 @@ simd fn add_host(
   claim every number, heat in heats { is_row(row_at(lanes, number), heat, host, end) }
 
   for index, heat in heats {
-    invariant every number in 0..index { is_row(row_at(lanes, number), heats[number], host, end) }
-
-    spec before = lanes
     fill_row(heat, hosts_ahead, edit lanes[index * heat_stride..][..512], host)
-    prove row_at(lanes, index) == lanes[index * heat_stride..][..512][..32]
-    prove every number in 0..index { row_at(lanes, number) == row_at(before, number) }
   }
 }
 
@@ -330,22 +287,13 @@ inline fn fill_row(heat: Heat, hosts_ahead: [u8], edit row: [u8], host: ProofOnl
   for lane in 0..guest_lanes {
     invariant has_lanes(row, heat, host, end, lane)
 
-    prove slot(heat, host, end, lane) == lane + hosts_ahead[heat.positions[lane]]
     row[lane + hosts_ahead[heat.positions[lane]]] = heat.guests[lane]
   }
 
-  // A heat of 32 lanes has 8 more than the guests', which the host's runners may not fill.
-  spec before = row
   rest = guest_lanes + hosts_ahead[hosts_ahead.size - 1]
   row.store_le64(rest, u64(nobody_tag) * 0x0101_0101_0101_0101)
-  prove every k in 0..32 {
-    row[k] == if rest <= k < rest + 8 { nobody_tag } else { before[k] }
-  }
 
-  prove every lane in 24..33 { slot(heat, host, end, lane) == rest + lane - 24 }
   prove every k in rest..32 { slot(heat, host, end, k - rest + 24) == k }
-  prove has_lanes(row, heat, host, end, 32)
-  proof unfold is_row(row[..32], heat, host, end)
 }
 
 // Packs each meet's runners together, so that a runner's place is the number of its lane.
@@ -387,16 +335,6 @@ simd fn squeeze_duals(heats: [Heat], lanes: [u8], edit packed: [u8], edit duals:
       size = squeeze.compact_bytes(row, mask, edit packed[index * byte_lanes..][..2 * byte_lanes])
       duals.away.places[index] = u32((u64(1) << size) - 1)
       proof {
-        prove every k in 0..32 {
-          has_bit32(hosts, k) == (row[k] == host_tag) and has_bit32(guests, k) == (row[k] == guest)
-        }
-
-        prove every k in 0..32 {
-          has_bit32(mask, k) == (has_bit32(hosts, k) or has_bit32(guests, k))
-        }
-
-        prove every k in 0..32 { row[k] == row_at(lanes, number)[k] }
-        squeeze.ones_grow(mask, 32)
         packs_dual(
           row_at(lanes, number),
           guest,
@@ -416,16 +354,6 @@ simd fn squeeze_duals(heats: [Heat], lanes: [u8], edit packed: [u8], edit duals:
 
   for dual in 0..count {
     invariant are_packed(heats, lanes, first_guest, packed, duals.away.places, dual, count)
-    invariant every number, heat in heats, done in 0..dual {
-      if heat.holds(first_guest + done) {
-        is_split_dual(
-          row_at(lanes, number),
-          first_guest + done - heat.first,
-          duals.home.places[done],
-          duals.away.places[done],
-        )
-      }
-    }
 
     everyone = duals.away.places[dual]
     tagged = masks.bitmask_x32(k => packed[dual * byte_lanes + k] == host_tag)
@@ -461,14 +389,9 @@ simd fn add_up(edit side: Side, count: Count, scorers: u8) {
   }
 
   for start in 0..count.ceil_div(16) {
-    invariant every index in 0..start * 16 {
-      side.scores[index] == total_of_lowest(side.places[index], scorers)
-    }
-
     var rest = [u32(0); 16], scores = [u32(0); 16]
     for k in 0..16 { rest[k] = side.places[start * 16 + k] }
     for nth in 0..scorers {
-      invariant every k in 0..16 { scores[k] <= nth * 255 }
       invariant every k in 0..16 {
         rest[k] == after_lowest(side.places[start * 16 + k], nth)
           and scores[k] == total_of_lowest(side.places[start * 16 + k], nth)

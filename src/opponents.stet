@@ -324,10 +324,6 @@ inline fn score<s, d>(rows: [Row], lineup: Lineup<s, d>) -> Scores {
   var own = [Lane(0); lanes], theirs = [Lane(0); lanes]
   var own_after = [Lane(0); lanes], theirs_after = [Lane(0); lanes]
   for k in 0..lanes {
-    invariant every done in 0..k {
-      is_counted<s, d>(Scores { own, theirs, own_after, theirs_after }, done, rows, lineup)
-    }
-
     both_score = pairs_ahead<s, s>(scorers, k, lineup.scorers)
     own_pairs = both_score + pairs_ahead<d, s>(displacers, k, lineup.scorers)
     their_pairs = both_score + pairs_ahead<s, d>(scorers, k, lineup.displacers)
@@ -348,11 +344,7 @@ inline fn count_ahead<n>(rows: [Row], k: Size, runner: Lane) -> i16 {
   claim result == lanes_ahead(rows, k, runner, n)
 
   var count: i16 = 0
-  for nth in 0..n {
-    invariant count == lanes_ahead(rows, k, runner, nth)
-
-    count += i16(Int(rows[nth][k] < runner))
-  }
+  for nth in 0..n { count += i16(Int(rows[nth][k] < runner)) }
 
   count
 }
@@ -404,12 +396,7 @@ inline fn Opponents.add_upsets(
     invariant @are_upsets(upsets, school, removal.nth, first + done)
 
     k = bits.trailing_zeros()
-    spec earlier = bits
     bits &= bits - 1
-    prove k < 32 and has_bit32(earlier, k) and every j in 0..32 {
-      (j >= k or not has_bit32(earlier, j))
-        and has_bit32(bits, j) == (has_bit32(earlier, j) and j != k)
-    }
 
     proof skips_meets(self, upsets, school, removal, first, row, done, k)
     spec done = k + 1

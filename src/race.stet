@@ -111,18 +111,11 @@ fn form_teams(order: [RunnerId], entry_list: Entries) -> Teams {
   spec grouped = teams.positions
   for index, squad in entry_list.squads {
     invariant start == squad_start(squads, index) and teams.positions == grouped
-    invariant teams.spans.size == entry_list.teams.size and is_draft(teams, mixed)
-    invariant every team in 0..teams.spans.size, position in 0..1 << 32 {
-      drafted(teams, mixed, team).count_of(Position(position))
-        == Int(runs_for(order, entry_list, position, team) and squads[position] < index)
-    }
 
     span = Span { start, end: ends[index] }
     start = span.end
     proof squad_is_listed(squads, index, grouped)
     for done, team in squad.teams {
-      invariant teams.positions == grouped
-      invariant teams.spans.size == entry_list.teams.size and is_draft(teams, mixed)
       invariant every other in 0..teams.spans.size, position in 0..1 << 32 {
         drafted(teams, mixed, other).count_of(Position(position)) == Int(
           runs_for(order, entry_list, position, other)
@@ -136,14 +129,7 @@ fn form_teams(order: [RunnerId], entry_list: Entries) -> Teams {
     }
   }
 
-  spec (draft, extras) = (teams, mixed)
   store_mixed(edit teams, mixed)
-  prove every team in 0..teams.spans.size, position in 0..1 << 32 {
-    teams.runners(team).count_of(Position(position))
-      == Int(runs_for(order, entry_list, position, team))
-  } by {
-    permutation_count_of(teams.runners(team), drafted(draft, extras, team), Position(position))
-  }
 
   prove every team in 0..teams.spans.size {
     is_team_of(teams.runners(team), order, entry_list, team)
@@ -163,15 +149,13 @@ fn group_by_squad(order: [RunnerId], entry_list: Entries) -> (List<Position>, Li
   }
 
   var ends = List.filled(entry_list.squads.size + 1, 0)
-  for done, runner in order {
+  for runner in order {
     invariant ends.size == entry_list.squads.size + 1 and ends[0] == 0
-    invariant every squad in 1..ends.size { ends[squad] == members(squads, squad - 1, done).size }
 
     ends[entry_list.squad_ids[runner] + 1] += 1
   }
 
   for squad in 1..ends.size {
-    invariant ends.size == entry_list.squads.size + 1
     invariant every other in 0..ends.size {
       ends[other]
         == if other < squad {
@@ -187,7 +171,6 @@ fn group_by_squad(order: [RunnerId], entry_list: Entries) -> (List<Position>, Li
   // Each squad's number in `ends` moves from its start to its end.
   var positions = List.filled(order.size, Position(0))
   for position, runner in order {
-    invariant ends.size == entry_list.squads.size + 1
     invariant every squad in 0..ends.size {
       ends[squad] == squad_start(squads, squad) + members(squads, squad, position).size
     }
@@ -239,17 +222,6 @@ fn store_mixed(edit teams: Teams, mixed: Map<TeamId, List<Position>>) {
 
   for team, finishers in mixed {
     invariant teams.are_stored() and teams.spans.size == old teams.spans.size
-    invariant every other in 0..teams.spans.size {
-      never_falls(teams.runners(other))
-        and is_permutation(
-          teams.runners(other),
-          if _rest.has(other) {
-            (old teams).runners(other)
-          } else {
-            drafted(old teams, mixed, other)
-          },
-        )
-    }
 
     spec before = teams
     sorted = finishers.sorted()

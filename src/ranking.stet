@@ -75,12 +75,7 @@ fn has_tie(ranks: [Int]) -> Bool {
   proved require are_ranks(ranks)
   claim result or every j in 0..ranks.size, i in 0..j { ranks[i] != ranks[j] }
 
-  proof {
-    ties_lose_pairs(ranks)
-    sum_same(ranks, rank => rank, rank => 1 + ranks.count(other => other < rank))
-    prove ranks.sum() == ranks.size + unequal_pairs(ranks)
-    prove ranks.size * (ranks.size + 1) % 2 == 0 by { cases ranks.size % 2 }
-  }
+  proof { ties_lose_pairs(ranks) }
 
   ranks.sum() < ranks.size * (ranks.size + 1) / 2
 }
@@ -116,7 +111,6 @@ fn head_to_head_keys(tallies: [Tally], ranks: [Int], scorers: Scorers) -> List<I
 
   var totals = List.filled(tallies.size, 0)
   for nth in 0..scorers {
-    invariant totals.size == tallies.size
     invariant every team in 0..tallies.size {
       totals[team]
         == nth * ranks[team]
@@ -125,9 +119,7 @@ fn head_to_head_keys(tallies: [Tally], ranks: [Int], scorers: Scorers) -> List<I
 
     places = tallies.map(tally => tally.places[nth])
     matchups = split_ties(ranks, places)
-    spec before = totals
     for team, edit total in totals { total += matchups[team] }
-    prove every team in 0..tallies.size { totals[team] == before[team] + matchups[team] }
     prove every team in 0..tallies.size {
       totals[team]
         == (nth + 1) * ranks[team]
@@ -152,11 +144,6 @@ fn split_ties(ranks: [Int], keys: [Int]) -> List<Int> {
 
   pairs = List.filled_by(ranks.size, team => (ranks[team], keys[team]))
   split = rank_by(pairs)
-  prove every team in 0..ranks.size {
-    split[team] == ranks[team] + passed_by(ranks, keys, team, ranks.size)
-  } by {
-    split_by_pairs(ranks, keys, pairs, team, ranks.size)
-  }
 
   split
 }
@@ -177,17 +164,10 @@ fn rank_by(keys: [(Int, Int)]) -> List<Int> {
     ranks[team] == 1 + keys.count(other => other < keys[team])
   } by {
     spec key = keys[team]
-    prove sorted.count(other => other < key) == keys.count(other => other < key)
     rulebook.counts_front(sorted, ranks[team] - 1, other => other < key)
   }
 
   prove every a in 0..keys.size, b in 0..keys.size { (ranks[a] < ranks[b]) == (keys[a] < keys[b]) }
-  prove every team in 0..keys.size {
-    ranks[team] == 1 + ranks.count(other => other < ranks[team])
-  } by {
-    spec (key, own) = (keys[team], ranks[team])
-    counts_agree(keys, ranks, other => other < key, other => other < own)
-  }
 
   ranks
 }
@@ -227,10 +207,7 @@ pub fn break_tie(
   }
 
   last = scorers - 1
-  proof {
-    rulebook.no_losses_to_itself(one, scorers)
-    rulebook.no_losses_to_itself(other, scorers)
-  }
+  proof { rulebook.no_losses_to_itself(one, scorers) }
 
   for done, tie_break in tie_breaks {
     invariant if first.size >= scorers and second.size >= scorers {

@@ -60,15 +60,9 @@ pub proof fn places_are_consecutive(field: [[Position]], rules: Rules) {
   }
 
   nobody_is_placed_twice(field, rules)
-  prove every runner in runners { ahead_of(runners, runner) < runners.size } by {
-    is_ahead(runners, runner, 1 << 32)
-  }
 
   prove every a in runners, b in runners {
     (a < b) == (ahead_of(runners, a) < ahead_of(runners, b))
-  } by {
-    is_ahead(runners, a, b)
-    is_ahead(runners, b, a)
   }
 
   prove every place in 1..runners.size + 1 {
@@ -81,7 +75,6 @@ pub proof fn places_are_consecutive(field: [[Position]], rules: Rules) {
       runner => place_in(field, rules, runner) == place,
       runner => runner == holder,
     )
-    prove runners.count(runner => runner == holder) == copies(runners, holder)
   }
 }
 
@@ -165,7 +158,6 @@ pub proof fn tie_stays(tie_breaks: [TieBreak], first: Card, second: Card) {
     }
 
   two_way_tie(tie_breaks, first, second)
-  prove both.filter(other => other.score == first.score) == both
 }
 
 // With no dead heats, the team with the fewest losses head to head is the one with the most wins.

@@ -38,12 +38,9 @@ pub fn Teams.of(lists: [[Position]]) -> Teams {
   var teams = Teams {}
   for done, finishers in lists {
     invariant teams.are_stored() and teams.spans.size == done
-    invariant every team in 0..done { teams.runners(team) == lists[team] }
 
-    spec before = teams
     span = teams.store(finishers)
     teams.spans.push(span)
-    prove every team in 0..done { teams.runners(team) == before.runners(team) }
   }
 
   teams
@@ -145,20 +142,12 @@ pub fn Scorer.tally(edit self, teams: Teams, entrants: [TeamId]) -> Tallies {
 
   var complete = List<Tally>(), short = List<ShortTeam>()
   for done, team in entrants {
-    invariant complete.map(tally => tally.team)
-      == entrants[..done].filter(id => teams.runners(id).size >= @rules.scorers)
-    invariant every tally in complete { tally.places == [] }
     invariant if is_field(field) { has_marked(@sieve, complete, teams, field[..done], @rules) }
 
     finishers = teams.finishers(team)
-    prove field[..done + 1] == field[..done] + [finishers]
     placed = @rules.placed_count(finishers.size)
     if placed == 0 {
       short.push(ShortTeam { team, finishers: finishers.size })
-      proof if is_field(field) {
-        skip_team(@sieve, complete, teams, field[..done], finishers, @rules)
-      }
-
       continue
     }
 
@@ -173,7 +162,6 @@ pub fn Scorer.tally(edit self, teams: Teams, entrants: [TeamId]) -> Tallies {
     }
   }
 
-  prove field[..entrants.size] == field
   spec (sieve, blank) = (@sieve, complete)
   owners = @sieve.squeeze()
   hand_out_places(owners, edit complete)
@@ -190,8 +178,6 @@ pub fn Scorer.tally(edit self, teams: Teams, entrants: [TeamId]) -> Tallies {
   }
 
   add_up(edit complete, @rules.scorers)
-  prove complete.map(tally => tally.team) == blank.map(tally => tally.team)
-
   Tallies { complete, short }
 }
 
@@ -200,13 +186,7 @@ inline fn keep_all(edit sieve: Sieve, positions: [Position], owner: u32) {
     sieve.kept(at) == if positions.has(at) { owner } else { (old sieve).kept(at) }
   }
 
-  for done, position in positions {
-    invariant every at: Position {
-      sieve.kept(at) == if positions[..done].has(at) { owner } else { (old sieve).kept(at) }
-    }
-
-    sieve.keep(position, owner)
-  }
+  for position in positions { sieve.keep(position, owner) }
 }
 
 // A runner's place is one more than its index among the survivors.
@@ -217,14 +197,7 @@ fn hand_out_places(owners: [u32], edit tallies: [Tally]) {
       and is_same_team(tally, (old tallies)[index])
   }
 
-  for index, owner in owners {
-    invariant every other, tally in tallies {
-      tally.places == places_owned(owners, other, index)
-        and is_same_team(tally, (old tallies)[other])
-    }
-
-    tallies[owner].places.push(index + 1)
-  }
+  for index, owner in owners { tallies[owner].places.push(index + 1) }
 }
 
 fn add_up(edit tallies: [Tally], scorers: Scorers) {

@@ -66,10 +66,7 @@ fn Sieve.pack(edit self) -> Size {
   claim result == positions.size and result <= @survivors.size and @is_clear()
   claim every index, at in positions { (old self).kept(at) == @survivors[index] }
 
-  proof {
-    unfold @positions()
-    counts_marks(@mask, @lanes.size)
-  }
+  proof { counts_marks(@mask, @lanes.size) }
 
   count = compact(@lanes, @mask, edit @survivors)
   @mask.fill(0)
@@ -119,7 +116,6 @@ simd fn compact(lanes: [u32], mask: [u8], edit out: [u32]) -> Size {
       invariant count == marks_before(mask, done * 8) and is_packed(lanes, mask, done * 8, out)
 
       row = first_row + masks.first_set_bit(unvisited)
-      prove every r in done..row { mask[r] == 0 } by { prove not has_bit(unvisited, r - first_row) }
       proof skip_rows(mask, done, row)
       spec before = out
       pack_row(lanes, row * row_lanes, mask[row], edit out, count)
@@ -128,12 +124,6 @@ simd fn compact(lanes: [u32], mask: [u8], edit out: [u32]) -> Size {
       unvisited = masks.clear_first_set_bit(unvisited)
       spec done = row + 1
     }
-
-    prove every r in done..first_row + 64 { mask[r] == 0 } by {
-      prove not has_bit(unvisited, r - first_row)
-    }
-
-    proof skip_rows(mask, done, first_row + 64)
   }
 
   count
@@ -206,12 +196,6 @@ pub inline fn compact_bytes(lanes: [u8; byte_lanes + 8], mask: u32, edit out: [u
     }
 
     pack_byte_row(lanes, start, bits, edit out, to)
-    prove every k in start..start + 8 {
-      if has_bit32(mask, k) { out[ones_before(mask, k)] == lanes[k] }
-    } by {
-      prove has_bit32(bits, k - start) == has_bit32(mask, k)
-      prove ones_before(mask, k) == to + ones_before(bits, k - start)
-    }
   }
 
   proof counts_ones(mask)

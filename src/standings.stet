@@ -105,10 +105,7 @@ pub fn Standings.new(
   }
 
   placed = list_placed(outcome.complete, teams, proof_only(rules))
-  proof {
-    reorders_placed(placed, listed, field, rules)
-    reorders_placed(placed, field, rows, rules)
-  }
+  proof { reorders_placed(placed, field, rows, rules) }
 
   Standings {
     marks: order.map(index => marks[index]),
@@ -127,11 +124,6 @@ fn list_scorers(ids: [TeamId], teams: Teams, scorers: Scorers) -> List<Position>
   column_size = ids.size.round_up(lanes)
   var columns = List.filled(column_size * scorers, Position(0))
   for row, team in ids {
-    invariant columns.size == column_size * scorers
-    invariant every other in 0..row {
-      is_in_columns(columns, column_size, other, field[other], scorers)
-    }
-
     for nth, position in teams.finishers(team)[..scorers] {
       invariant columns.size == column_size * scorers
         and is_in_columns(columns, column_size, row, field[row], nth)
@@ -139,9 +131,7 @@ fn list_scorers(ids: [TeamId], teams: Teams, scorers: Scorers) -> List<Position>
         is_in_columns(columns, column_size, other, field[other], scorers)
       }
 
-      spec before = columns
       columns[nth * column_size + row] = position
-      proof writes_cell(before, columns, column_size, row, nth, field, scorers)
     }
   }
 
@@ -162,15 +152,9 @@ fn list_placed(tallies: [Tally], teams: Teams, rules: ProofOnly<Rules>) -> List<
 
   var placed = List.filled(tallies.sum(tally => tally.places.size), Position(0))
   for index, tally in tallies {
-    invariant placed.size == everyone.size
-    invariant every position in all_placed(field[..index], rules) {
-      everyone.has(position) and is_in_place(placed, everyone, position)
-    }
-
     spec own = placed_of(field[index], rules)
     proof rulebook.placed_in_field(field, rules, field[index])
     for nth, place in tally.places {
-      invariant placed.size == everyone.size
       invariant every position in all_placed(field[..index], rules) {
         is_in_place(placed, everyone, position)
       }
@@ -180,12 +164,8 @@ fn list_placed(tallies: [Tally], teams: Teams, rules: ProofOnly<Rules>) -> List<
       prove everyone.has(own[nth]) and place == 1 + ahead_of(everyone, own[nth])
       placed[place - 1] = teams.finishers(tally.team)[nth]
     }
-
-    proof rulebook.add_last_team(field[..index + 1], rules)
-    prove field[..index + 1][..index] == field[..index]
   }
 
-  prove field[..tallies.size] == field
   proof fills_placed(placed, field, rules)
   placed
 }
@@ -241,7 +221,6 @@ fn Reranker.find_moves(edit self, standings: Standings, removal: Removal) {
   spec was = results_in(standings.rows(), division.rules, division.tie_breaks)
   spec now = results_in(left, division.rules, division.tie_breaks)
   proof disqualification.removal_is_alike(removal, standings.rows()[own_row], @rules)
-  prove @is_rescored(standings, removal, left)
 
   @changes.clear()
   var end: Size = 0
@@ -302,6 +281,8 @@ inline fn stretch_around(
   var start = suspect
   while start > last_end and before[start] - before[start - 1] <= most_gain {
     invariant last_end <= start <= suspect and (start == suspect or suspect < before.size)
+
+    // These gaps are small, so the next loop gets past the suspect.
     invariant every row in start + 1..suspect + 1 { before[row] - before[row - 1] <= most_gain }
 
     start -= 1
@@ -309,14 +290,12 @@ inline fn stretch_around(
 
   var reach = before[start], end = start
   while end < before.size and before[end] - most_gain <= reach {
-    invariant start <= end <= before.size and before[start] <= reach
     invariant every row in start..end { before[row] <= reach and after[row] <= reach }
 
     reach = max(reach, max(before[end], after[end]))
     end += 1
   }
 
-  prove is_cut(before, after, start)
   (start, end)
 }
 
@@ -343,7 +322,6 @@ inline fn Reranker.add_moves(
     after = if @scores[row] == no_score { none } else { some(@marks[row]) }
     change = Change { team: standings.teams[row], before: standings.marks[row], after }
     proof unfold has_mark(@marks, left, rules, tie_breaks, row)
-    prove shown(change.before) == was[row] and shown(change.after) == now[row]
     if change.moves_team() { @changes.push(change) }
   }
 }
@@ -366,12 +344,6 @@ fn Reranker.rescore(edit self, standings: Standings, removal: Removal, own_row: 
     standings.search_up(edit @scores, removal.before, scorers)
   } else if removal.leaves_short {
     for done, gone in removal.before {
-      invariant @scores.size == count
-      invariant every row in 0..count {
-        @scores[row]
-          == standings.scores[row] - pairs_of(removal.before[..done], rows[row][..scorers])
-      }
-
       standings.move_up(edit @scores, gone, Position.max_value())
       prove every row in 0..count {
         @scores[row]
@@ -383,10 +355,6 @@ fn Reranker.rescore(edit self, standings: Standings, removal: Removal, own_row: 
   } else if removal.nth < placed {
     added = removal.before.get(placed) else Position.max_value()
     standings.move_up(edit @scores, removal.before[removal.nth], added)
-  }
-
-  prove @scores.size == count and every row in 0..count {
-    @scores[row] == standings.scores[row] - gain_of(rows[row][..scorers], removal, @rules)
   }
 
   prove every row in 0..count {
@@ -481,15 +449,7 @@ simd fn subtract_gains(edit scores: [Int], scorers: [Position], gone: Position, 
       at += column_size
     }
 
-    spec before = scores
-    for k in 0..min(lanes, scores.size - start) {
-      invariant every row in 0..scores.size {
-        scores[row]
-          == before[row] - if start <= row < start + k { Int(gains[row - start]) } else { 0 }
-      }
-
-      scores[start + k] -= gains[k]
-    }
+    for k in 0..min(lanes, scores.size - start) { scores[start + k] -= gains[k] }
   }
 }
 
@@ -501,7 +461,6 @@ fn own_score(standings: Standings, removal: Removal, row: Size, scorers: Scorers
     and result >= standings.scores[row]
   claim rows[row].size == scorers or result < no_score
 
-  proof disqualification.removal_is_alike(removal, rows[row], rules)
   if removal.leaves_short { return no_score }
 
   proof own_team_loses(rows, rules, row, removal.nth)
@@ -519,7 +478,6 @@ fn own_score(standings: Standings, removal: Removal, row: Size, scorers: Scorers
 fn Standings.placed_ahead_of(self, position: Position) -> Int {
   claim result == ahead_of(all_placed(@rows(), @division.rules), position)
 
-  proof unfold is_placed_list(@placed, @rows(), @division.rules)
   @placed.partition_point(other => other < position)
 }
 
@@ -550,11 +508,7 @@ simd fn find_suspects(before: [Int], after: [Int], edit suspects: List<u64>) {
     }
 
     may_move = (before[row] == before[row + 1]) | (after[row] >= after[row + 1])
-    spec earlier = bits
     bits |= u64(Int(may_move)) << (row - start)
-    prove every k in 0..64 {
-      has_bit(bits, k) == (has_bit(earlier, k) or (may_move and k == row - start))
-    }
   }
 
   suspects.push(bits)
@@ -581,7 +535,6 @@ fn Reranker.rerank(
   spec order = @order
   var first = start
   while first < end {
-    invariant @order == order and start <= first <= end
     invariant first == start or first == end or @scores[order[first - 1]] < @scores[order[first]]
     invariant every i in start..first { has_mark(@marks, left, @rules, @tie_breaks, order[i]) }
 
@@ -597,13 +550,11 @@ fn Reranker.rerank(
     @marks[@order[first]] = Mark { rank: u32(first + 1), is_tied: false, score }
     if after > first + 1 { @split_tie(standings, removal, first, after, left) }
     prove every i in first..after { has_mark(@marks, left, @rules, @tie_breaks, order[i]) } by {
-      unfold has_mark(@marks, left, @rules, @tie_breaks, order[i])
       if score < no_score {
         settles_group(
           left, @scores, standings.scores, order, @rules, @tie_breaks, start, first, after, end, i,
         )
         if after == first + 1 {
-          prove teams_of(left, order[first..after]) == [left[order[first]]]
           rulebook.tie_of_one(left[order[first]], first, score, @rules.scorers, @tie_breaks)
         }
       }
@@ -612,7 +563,6 @@ fn Reranker.rerank(
     prove every i in start..first { has_mark(@marks, left, @rules, @tie_breaks, order[i]) } by {
       unfold has_mark(@marks, left, @rules, @tie_breaks, order[i])
       unfold has_mark(earlier, left, @rules, @tie_breaks, order[i])
-      prove @marks.get(order[i]) == earlier.get(order[i])
     }
 
     first = after
@@ -625,15 +575,9 @@ inline fn sort_stretch(edit order: [Size], scores: [Int], start: Size, end: Size
   claim is_sorted_stretch(order, scores, start, end)
 
   for row in start..end {
-    invariant is_sorted_stretch(order, scores, start, row)
-
     spec before = order
     var at = row
     while at > start and scores[order[at - 1]] > scores[row] {
-      invariant start <= at <= row and every i in start..at { order[i] == before[i] }
-      invariant every i in at + 1..row + 1 { order[i] == before[i - 1] }
-      invariant every i in at..row { score_at(scores, before[i]) > score_at(scores, row) }
-
       order[at] = order[at - 1]
       at -= 1
     }
@@ -752,13 +696,11 @@ fn rank_tie(
 
     runners = removal.finishers_after(team, finishers)
     places = runners[..rules.scorers].map(position => Int(position))
-    proof disqualification.same_positions(runners, tied[index], rules, score)
     complete.push(Tally { team, score, places, next_runner: runners.get(rules.scorers) })
   }
 
   prove ranking.cards_of(complete, rules.scorers) == cards
   ranks = ranking.rank(complete, rules.scorers, tie_breaks)
   outcome = Outcome { complete, ranks, short: [] }
-  proof contests.ranks_give_results(outcome, cards, tie_breaks)
   disqualification.marks(outcome)
 }

@@ -23,8 +23,6 @@ proof fn tallies_are_cards(tallies: [Tally], teams: Teams, entrants: [TeamId], r
     team => team.size >= rules.scorers,
     team => teams.runners(team).size >= rules.scorers,
   )
-  spec ids = entrants.filter(team => teams.runners(team).size >= rules.scorers)
-  prove every i, tally in tallies { ids[i] == tally.team }
   prove every i, tally in tallies {
     cards_of(tallies, rules.scorers)[i] == card_in(field, rules, teams.runners(tally.team))
   } by {
@@ -42,18 +40,6 @@ pub proof fn ranks_give_results(outcome: Outcome, cards: [Card], tie_breaks: [Ti
   claim every i in 0..cards.size {
     outcome.result_at(i) == result_among(cards, tie_breaks, cards[i])
   }
-
-  prove every i in 0..cards.size {
-    outcome.result_at(i) == result_among(cards, tie_breaks, cards[i])
-  } by {
-    spec rank = outcome.ranks[i]
-    rulebook.counts_agree(
-      outcome.ranks,
-      cards,
-      other => other == rank,
-      other => rank_among(cards, tie_breaks, other) == rank,
-    )
-  }
 }
 
 // Each entrant can be looked up, whether or not it's complete.
@@ -67,12 +53,5 @@ pub proof fn has_every_result(
   require outcome.is_of(teams, entrants, rules, tie_breaks)
   claim every i, team in entrants {
     outcome.result_of(team) == results_in(teams.field(entrants), rules, tie_breaks)[i]
-  }
-
-  prove every team in entrants {
-    outcome.result_of(team)
-      == result_in(teams.field(entrants), rules, tie_breaks, teams.runners(team))
-  } by {
-    prove outcome.teams().has(team) == (teams.runners(team).size >= rules.scorers)
   }
 }

@@ -19,11 +19,6 @@ pub proof fn alike_teams(a: [Position], b: [Position], rules: Rules) {
     and a.get(rules.scorers) == b.get(rules.scorers)
   claim placed_of(a, rules) == placed_of(b, rules)
     and rulebook.scorers_of(a, rules) == rulebook.scorers_of(b, rules)
-
-  prove deciders_of(a, rules).size == deciders_of(b, rules).size
-  prove every i in 0..deciders_of(a, rules).size { a[i] == b[i] } by {
-    prove deciders_of(a, rules)[i] == deciders_of(b, rules)[i]
-  }
 }
 
 pub spec fn fields_alike(a: [[Position]], b: [[Position]], rules: Rules) -> Bool {
@@ -35,12 +30,7 @@ proof fn same_placed(a: [[Position]], b: [[Position]], rules: Rules) {
   decreases a.size
   claim rulebook.all_placed(a, rules) == rulebook.all_placed(b, rules)
 
-  if a.size > 0 {
-    same_placed(a[..a.size - 1], b[..a.size - 1], rules)
-    rulebook.add_last_team(a, rules)
-    rulebook.add_last_team(b, rules)
-    alike_teams(a[a.size - 1], b[a.size - 1], rules)
-  }
+  if a.size > 0 { same_placed(a[..a.size - 1], b[..a.size - 1], rules) }
 }
 
 pub proof fn only_deciders_matter(
@@ -80,10 +70,7 @@ pub proof fn keeps_deciders(team: [Position], gone: [Position], rules: Rules) {
 
   spec front = deciders_of(team, rules)
   if every position in gone { not front.has(position) } {
-    prove team == front + team[front.size..]
     filter_all(front, position => not gone.has(position))
-    filter_join(front, team[front.size..], position => not gone.has(position))
-    prove without(team, gone).size <= team.size
   }
 }
 
@@ -109,11 +96,6 @@ pub proof fn cuts_field(left: [[Position]], field: [[Position]]) {
     left.size == field.size,
     every i in 0..field.size { is_cut_from(left[i], field[i]) }
   claim is_field(left)
-
-  prove every j in 0..field.size, i in 0..j { rulebook.are_apart(left[i], left[j]) } by {
-    prove rulebook.are_apart(field[i], field[j])
-    prove every a in left[i], b in left[j] { field[i].has(a) and field[j].has(b) }
-  }
 }
 
 spec fn is_weakened(
@@ -164,40 +146,6 @@ proof fn finds_next(some_teams: [TeamId], teams: [TeamId], index: Int) {
   spec earlier = teams[..index].filter(team => some_teams.has(team))
   prove teams == teams[..index] + [teams[index]] + teams[index + 1..]
   prove not earlier.has(teams[index])
-  if some_teams.has(teams[index]) {
-    prove some_teams
-      == earlier + [teams[index]] + teams[index + 1..].filter(team => some_teams.has(team))
-    prove some_teams[next] == teams[index] and every i in 0..next { some_teams[i] == earlier[i] }
-  }
-}
-
-proof fn add_change(
-  earlier: [Change],
-  changes: [Change],
-  change: Change,
-  teams: [TeamId],
-  before: [Result?],
-  after: [Result?],
-  index: Int,
-) {
-  require 0 <= index < teams.size, before.size == teams.size, after.size == teams.size
-  require are_changes(earlier, teams[..index], before[..index], after[..index])
-  require change.team == teams[index],
-    shown(change.before) == before[index],
-    shown(change.after) == after[index]
-  require changes == if change.after != change.before { earlier + [change] } else { earlier }
-  claim are_changes(changes, teams[..index + 1], before[..index + 1], after[..index + 1])
-
-  prove (change.after == change.before) == (before[index] == after[index])
-  prove every i in 0..index {
-    teams[..index + 1][i] == teams[..index][i]
-      and before[..index + 1][i] == before[..index][i]
-      and after[..index + 1][i] == after[..index][i]
-  }
-
-  prove teams[..index + 1][index] == teams[index]
-    and before[..index + 1][index] == before[index]
-    and after[..index + 1][index] == after[index]
 }
 
 spec fn is_renamed(numbered: Outcome, renamed: Outcome, entrants: [TeamId]) -> Bool {
@@ -212,14 +160,6 @@ proof fn ids_are_restored(numbered: Outcome, renamed: Outcome, entrants: [TeamId
     has_no_repeats(entrants),
     entrants.size <= 1 << 48
   claim every id, team in entrants { renamed.result_of(team) == numbered.result_of(TeamId(id)) }
-
-  prove every id, team in entrants {
-    renamed.teams().find(team) == numbered.teams().find(TeamId(id))
-  } by {
-    prove every i in 0..renamed.complete.size {
-      (renamed.teams()[i] == team) == (numbered.teams()[i] == id)
-    }
-  }
 }
 
 proof fn keeps_order(
@@ -242,18 +182,10 @@ proof fn keeps_order(
   prove after == numbered.map(id => entrants.get(id) else 0)
   prove every id, team in entrants {
     after.has(team) == (remaining.runners(id).size >= rules.scorers)
-  } by {
-    prove numbered.has(ids[id]) == (remaining.runners(id).size >= rules.scorers)
   }
 
   prove entrants == ids.map(id => entrants.get(id) else 0)
 
-  rulebook.filter_of_map(
-    ids,
-    id => entrants.get(id) else 0,
-    team => after.has(team),
-    id => remaining.runners(id).size >= rules.scorers,
-  )
   prove after == entrants.filter(team => after.has(team))
   prove every end in 0..entrants.size + 1 {
     entrants[..end]
@@ -285,11 +217,7 @@ proof fn short_teams_stay_short(
   prove every i, team in entrants {
     was[i] == now[i] or any change in changes { change.team == team }
   } by {
-    if teams.find(team) is some(at) {
-      prove results_of(before, teams)[at] == was[i] and results_of(after, teams)[at] == now[i]
-    } else {
-      prove not after.teams().has(team)
-    }
+    if teams.find(team) is some(at) {} else { prove not after.teams().has(team) }
   }
 }
 
@@ -301,24 +229,10 @@ pub proof fn removal_is_alike(removal: Removal, team: [Position], rules: Rules) 
   claim decide_alike(removal.before, team, rules) and decide_alike(removal.after, left, rules)
   claim is_cut_from(left, team) and team.size >= rules.scorers
   claim removal.leaves_short == (team.size == rules.scorers)
-
-  prove every i in 0..removal.after.size { removal.after[i] == left[i] }
-}
-
-proof fn loses_one(team: [Position], nth: Int) {
-  require is_in_order(team), 0 <= nth < team.size
-  claim without(team, [team[nth]]) == team.without(nth)
-
-  spec gone: [Position] = [team[nth]]
-  prove team == team[..nth] + gone + team[nth + 1..]
-  filter_all(team[..nth], position => not gone.has(position))
-  filter_all(team[nth + 1..], position => not gone.has(position))
 }
 
 pub proof fn same_positions(a: [Position], b: [Position], rules: Rules, score: Int) {
   require decide_alike(a, b, rules), a.size >= rules.scorers
   claim rulebook.by_positions(a, rules.scorers, score)
     == rulebook.by_positions(b, rules.scorers, score)
-
-  alike_teams(a, b, rules)
 }

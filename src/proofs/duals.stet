@@ -69,8 +69,6 @@ pub proof fn dual_place(first: [Position], second: [Position], rules: Rules, pos
   spec ahead =
     ahead_of(placed_of(first, rules), position) + ahead_of(placed_of(second, rules), position)
   claim place_in([first, second], rules, position) == 1 + ahead
-
-  prove all_placed([first, second], rules) == placed_of(first, rules) + placed_of(second, rules)
 }
 
 pub proof fn scores_dual(
@@ -90,23 +88,10 @@ pub proof fn scores_dual(
   claim card_in(field, rules, team).score == dual_score(team, opponent, rules)
   claim (dual_score(team, opponent, rules) == 0) == (team.size < rules.scorers)
 
-  placed_are_in_order(team, rules)
   prove every nth in 0..own.size {
     place_in(field, rules, own[nth]) == nth + 1 + ahead_of(other, own[nth])
   } by {
-    dual_place(team, opponent, rules, own[nth])
-    dual_place(opponent, team, rules, own[nth])
     nth_has_n_ahead(own, nth)
-  }
-
-  spec places = card_in(field, rules, team).scorers
-  if team.size < rules.scorers {
-    prove every count in 0..rules.scorers + 1 { dual_total(own, other, count) == 0 }
-  } else {
-    prove every nth in 0..places.size { places[nth] == nth + 1 + ahead_of(other, own[nth]) }
-    prove every count in 0..places.size + 1 {
-      places[..count].sum() == dual_total(own, other, count)
-    }
   }
 }
 
@@ -127,14 +112,7 @@ proof fn ranks_two(one: Card, other: Card, standing: Standing, tie_breaks: [TieB
   claim dual_result(standing, one.score) == result_among(both, tie_breaks, one)
   claim dual_result(reversed(standing), other.score) == result_among(both, tie_breaks, other)
 
-  never_beats_itself(tie_breaks, [one], one)
   never_beats_itself(tie_breaks, [other], other)
-  prove both.filter(card => card.score == one.score)
-    == if one.score == other.score { both } else { [one] }
-  prove both.filter(card => card.score == other.score)
-    == if one.score == other.score { both } else { [other] }
-  prove rank_among(both, tie_breaks, one) == 1 + Int(standing is :behind)
-  prove rank_among(both, tie_breaks, other) == 1 + Int(standing is :ahead)
 }
 
 proof fn ranks_one(card: Card, tie_breaks: [TieBreak]) {
@@ -142,7 +120,6 @@ proof fn ranks_one(card: Card, tie_breaks: [TieBreak]) {
     == Result { score: card.score, rank: 1, is_tied: false }
 
   never_beats_itself(tie_breaks, [card], card)
-  prove [card].filter(other => other.score == card.score) == [card]
 }
 
 pub proof fn settles_dual(
@@ -166,17 +143,10 @@ pub proof fn settles_dual(
   scores_dual(field, first, second, rules)
   scores_dual(field, second, first, rules)
   if first.size >= rules.scorers and second.size >= rules.scorers {
-    prove field.filter(team => team.size >= rules.scorers) == field
     prove cards_in(field, rules) == [one, other] and as_cards(field, field, rules) == [one, other]
     if one.score == other.score {
       spec (a, b) = (by_positions(first, rules.scorers, 0), by_positions(second, rules.scorers, 0))
-      placed_in_field(field, rules, first)
-      placed_in_field(field, rules, second)
-      prove every nth in 0..rules.scorers {
-        placed_of(first, rules)[nth] == first[nth] and placed_of(second, rules)[nth] == second[nth]
-      }
 
-      prove as_positions(field, rules.scorers, 0) == [a, b]
       positions_break_ties(tie_breaks, first, field, field, rules, one.score, 0)
       positions_break_ties(tie_breaks, second, field, field, rules, one.score, 0)
       two_way_tie(tie_breaks, a, b)
@@ -184,10 +154,8 @@ pub proof fn settles_dual(
 
     ranks_two(one, other, standing, tie_breaks)
   } else if first.size >= rules.scorers {
-    prove cards_in(field, rules) == [one]
     ranks_one(one, tie_breaks)
   } else if second.size >= rules.scorers {
-    prove cards_in(field, rules) == [other]
     ranks_one(other, tie_breaks)
   }
 }
@@ -218,10 +186,5 @@ pub proof fn every_pair_has_a_winner(first: [Position], second: [Position]) {
   if second.size > 0 {
     spec (rest, last) = (second[..second.size - 1], second[second.size - 1])
     every_pair_has_a_winner(first, rest)
-    prove second == rest + [last]
-    pairs_of_both(rest, [last], first)
-    prove every end in 0..first.size + 1 {
-      pairs_of([last], first[..end]) + ahead_of(first[..end], last) == end
-    }
   }
 }

@@ -55,37 +55,6 @@ spec fn has_guests(sieve: Sieve, placed: [[Position]], first: Int, count: Int, m
     }
 }
 
-proof fn keep_guest(
-  before: Sieve,
-  after: Sieve,
-  placed: [[Position]],
-  first: Int,
-  guest: Int,
-  nth: Int,
-) {
-  require is_field(placed),
-    has_guests(before, placed, first, guest, nth),
-    0 <= guest < most_guests,
-    first + guest < placed.size
-  require 0 <= nth < placed[first + guest].size, nth < 16
-
-  spec position = placed[first + guest][nth]
-
-  require every at: Position {
-    after.kept(at) == if at == position { u32(guest * 16 + nth) } else { before.kept(at) }
-  }
-
-  claim has_guests(after, placed, first, guest, nth + 1)
-
-  prove every other in 0..guest, i in 0..placed[first + other].size {
-    placed[first + other][i] != position
-  } by {
-    prove are_apart(placed[first + other], placed[first + guest])
-  }
-
-  prove is_in_order(placed[first + guest])
-}
-
 proof fn fits_in(order: [Position], taken: [Position]) {
   require is_in_order(order), every position in order { taken.has(position) }
   claim order.size <= taken.size
@@ -117,18 +86,6 @@ proof fn fills_heat(
   }
 
   claim is_heat(heat, placed, room, end)
-
-  unfold is_heat(heat, placed, room, end)
-  prove every guest in 0..heat.count, nth in 0..placed[heat.first + guest].size {
-    any lane in 0..guest_lanes {
-      heat.positions[lane] == placed[heat.first + guest][nth] and heat.guests[lane] == guest
-    }
-  } by {
-    spec position = placed[heat.first + guest][nth]
-    prove order.has(position)
-    spec lane = order.find(position) else 0
-    prove heat.positions[lane] == position and heat.guests[lane] == guest
-  }
 }
 
 // Each heat starts where the last one ended.
@@ -178,20 +135,11 @@ spec fn never_falls(heat: Heat, end: Int) -> Bool {
 proof fn heat_never_falls(heat: Heat, placed: [[Position]], room: Int, end: Int) {
   require is_heat(heat, placed, room, end), are_placed(placed, 16, end)
   claim never_falls(heat, end)
-
-  unfold is_heat(heat, placed, room, end)
-  prove every lane in 0..guest_lanes { heat.positions[lane] <= end }
 }
 
 proof fn slots_rise(heat: Heat, host: [Position], end: Int) {
   require never_falls(heat, end)
   claim every j in 0..33, i in 0..j { slot(heat, host, end, i) - i <= slot(heat, host, end, j) - j }
-
-  prove every j in 0..33, i in 0..j {
-    slot(heat, host, end, i) - i <= slot(heat, host, end, j) - j
-  } by {
-    rulebook.is_ahead(host, heat.position(i, end), heat.position(j, end))
-  }
 }
 
 // The third stage: squeezing out the other guests.
@@ -277,14 +225,7 @@ proof fn packs_dual(row: [u8], guest: Int, mask: u32, packed: [u8], everyone: u3
   require everyone == (1 << ones_before(mask, 32)) - 1
   claim is_packed_dual(row, guest, packed, everyone)
 
-  unfold is_packed_dual(row, guest, packed, everyone)
   prove every k in 0..33 { ones_before(mask, k) == kept_before(row, guest, k) }
-  low_bits(everyone, ones_before(mask, 32))
-}
-
-proof fn low_bits(bits: u32, count: Int) {
-  require 0 <= count <= 32, bits == (1 << count) - 1
-  claim every k in 0..32 { has_bit32(bits, k) == (k < count) } by { cases count }
 }
 
 proof fn splits_dual(row: [u8], guest: Int, packed: [u8], everyone: u32, marked: u32) {
@@ -294,13 +235,7 @@ proof fn splits_dual(row: [u8], guest: Int, packed: [u8], everyone: u32, marked:
   spec hosts = marked & everyone
   claim is_split_dual(row, guest, hosts, everyone ^ hosts)
 
-  unfold is_packed_dual(row, guest, packed, everyone)
-  unfold is_split_dual(row, guest, hosts, everyone ^ hosts)
   kept_grow(row, guest, 32)
-  prove every k in 0..32 {
-    has_bit32(hosts, k) == (has_bit32(marked, k) and has_bit32(everyone, k))
-      and has_bit32(everyone ^ hosts, k) == (not has_bit32(marked, k) and has_bit32(everyone, k))
-  }
 }
 
 // The fourth stage: the bits are the rulebook's places.
@@ -341,18 +276,6 @@ proof fn heat_has_guest(heat: Heat, placed: [[Position]], guest: Int, room: Int,
     0 <= room <= 24
   claim heat.first + guest < placed.size
     and has_guest(heat, guest, placed[heat.first + guest], room, end)
-
-  unfold is_heat(heat, placed, room, end)
-  heat_never_falls(heat, placed, room, end)
-  spec team = placed[heat.first + guest]
-  prove every lane in 0..guest_lanes {
-    heat.guests[lane] == guest or not team.has(heat.positions[lane])
-  }
-}
-
-proof fn nobody_between(team: [Position], from: Int, to: Int) {
-  require from <= to, every position in team { position < from or position >= to }
-  claim ahead_of(team, from) == ahead_of(team, to)
 }
 
 proof fn counts_lanes(
@@ -378,24 +301,13 @@ proof fn counts_lanes(
   slots_rise(heat, host, end)
   spec from = if lane == 0 { 0 } else { slot(heat, host, end, lane - 1) + 1 }
   spec to = slot(heat, host, end, lane)
-  prove every k in from..to { row[k] == host_tag }
   prove every k in from..to + 1 {
     kept_before(row, guest, k) == kept_before(row, guest, from) + k - from
   }
 
-  if lane == 0 {
-    nobody_between(team, 0, position)
-  } else {
-    spec last = heat.position(lane - 1, end)
+  if lane == 0 {} else {
     counts_lanes(row, heat, host, guest, team, room, end, lane - 1)
     prove row[from - 1] == heat.tag(lane - 1)
-    if last < end {
-      nobody_between(team, last + 1, position)
-      rulebook.one_step_back(team, last)
-      rulebook.listed_once(team, Position(last))
-    }
-
-    prove ahead_of(team, position) == ahead_of(team, last) + Int(heat.tag(lane - 1) == guest)
   }
 }
 
@@ -421,26 +333,13 @@ proof fn one_holder(host: [Position], team: [Position], ahead: Int) {
     == (ahead < host.size + team.size)
 
   spec both = host + team
-  prove every position in 0..1 << 32 { rulebook.copies(both, position) <= 1 } by {
-    rulebook.listed_once(host, Position(position))
-    rulebook.listed_once(team, Position(position))
-  }
 
   prove every position in both {
     ahead_of(host, position) + ahead_of(team, position) == ahead_of(both, position)
   }
 
-  prove every position in both { ahead_of(both, position) < both.size } by {
-    rulebook.is_ahead(both, position, 1 << 32)
-  }
+  prove every a in host, b in team { ahead_of(both, a) != ahead_of(both, b) }
 
-  prove every a in host, b in team { ahead_of(both, a) != ahead_of(both, b) } by {
-    prove both.has(a) and both.has(b)
-    rulebook.is_ahead(both, a, b)
-    rulebook.is_ahead(both, b, a)
-  }
-
-  prove (every a in host { both.has(a) }) and every b in team { both.has(b) }
   if ahead < both.size { rulebook.finds_nth_runner(both, ahead, 1 << 32) }
 }
 
@@ -465,10 +364,6 @@ proof fn bits_are_places(
     every position in host { position < end }
   claim are_places(home, host, team) and are_places(away, team, host)
 
-  unfold is_row(row, heat, host, end)
-  unfold is_split_dual(row, guest, home, away)
-  prove ahead_of(host, end) == host.size and ahead_of(team, end) == team.size
-  prove slot(heat, host, end, 32 - host.size) == 32
   counts_lanes(row, heat, host, guest, team, room, end, 32 - host.size)
   prove kept_before(row, guest, 32) == host.size + team.size
 
@@ -481,12 +376,6 @@ proof fn bits_are_places(
     }
   } by {
     counts_lanes(row, heat, host, guest, team, room, end, lane)
-    prove row[slot(heat, host, end, lane)] == guest
-      and is_in_dual(row, guest, slot(heat, host, end, lane))
-  }
-
-  prove every position in team {
-    has_bit32(away, ahead_of(team, position) + ahead_of(host, position))
   }
 
   prove every k in 0..host.size + team.size {
@@ -552,8 +441,6 @@ proof fn no_bit_has_no_place() {
 proof fn bit_has_place(k: Int) {
   require 0 <= k < 32
   claim has_place(k)
-
-  prove bits_have_places
 }
 
 proof fn takes_lowest(bits: u32, lowest: Int) {
@@ -565,7 +452,7 @@ proof fn takes_lowest(bits: u32, lowest: Int) {
 
   bit_has_place(lowest)
   prove every k in 0..32 { k >= lowest or not has_bit32(bits, k) }
-  prove lowest_bit(bits) == u32(1) << lowest by { cases lowest }
+  prove lowest_bit(bits) == u32(1) << lowest
 }
 
 spec fn bit_of(own: [Position], other: [Position], nth: Int) -> Int {
@@ -581,27 +468,14 @@ proof fn adds_lowest(bits: u32, own: [Position], other: [Position], count: Int) 
       == any nth in count..own.size { bit_of(own, other, nth) == k }
   }
 
-  prove every nth in 0..own.size { ahead_of(own, own[nth]) == nth } by {
-    rulebook.nth_has_n_ahead(own, nth)
-  }
+  prove every nth in 0..own.size { ahead_of(own, own[nth]) == nth }
 
-  if count == 0 {
-    prove every nth in 0..own.size {
-      bit_of(own, other, nth) == ahead_of(own, own[nth]) + ahead_of(other, own[nth])
-    }
-  } else {
+  if count == 0 {} else {
     spec rest = after_lowest(bits, count - 1)
     adds_lowest(bits, own, other, count - 1)
     if count <= own.size {
-      prove every nth in count..own.size {
-        bit_of(own, other, count - 1) < bit_of(own, other, nth)
-      } by {
-        rulebook.is_ahead(other, own[count - 1], own[nth])
-      }
-
       takes_lowest(rest, bit_of(own, other, count - 1))
     } else {
-      prove every k in 0..32 { not has_bit32(rest, k) }
       prove rest == 0
       no_bit_has_no_place()
     }
@@ -626,7 +500,6 @@ proof fn side_is_right(
 
   claim is_side(bits, score, field, rules, team)
 
-  rulebook.placed_are_in_order(team, rules)
   rulebook.scores_dual(field, team, opponent, rules)
   adds_lowest(bits, own, other, min(rules.scorers, longest))
   if own.size == 0 {
@@ -696,8 +569,4 @@ proof fn placed_are_field(schools: [[Position]], placed: [[Position]], rules: Ru
     placed.size == schools.size,
     every i in 0..placed.size { placed[i] == placed_of(schools[i], rules) }
   claim is_field(placed)
-
-  prove every j in 0..placed.size, i in 0..j { are_apart(placed[i], placed[j]) } by {
-    prove are_apart(schools[i], schools[j])
-  }
 }

@@ -11,19 +11,13 @@ pub proof fn counts_agree<A: Exact, B: Exact>(
   decreases xs.size
   claim xs.count(f) == ys.count(g)
 
-  if xs.size > 0 {
-    counts_agree(xs[..xs.size - 1], ys[..xs.size - 1], f, g)
-    prove xs == xs[..xs.size - 1] + [xs[xs.size - 1]]
-    prove ys == ys[..xs.size - 1] + [ys[xs.size - 1]]
-  }
+  if xs.size > 0 { counts_agree(xs[..xs.size - 1], ys[..xs.size - 1], f, g) }
 }
 
 // A binary search counts the items that pass a test.
 pub proof fn counts_front<T: Exact>(items: [T], count: Int, test: fn(T) -> Bool) {
   require 0 <= count <= items.size, every i in 0..items.size { test(items[i]) == (i < count) }
   claim items.count(test) == count
-
-  prove every end in 0..items.size + 1 { items[..end].count(test) == min(end, count) }
 }
 
 pub proof fn filter_of_map<A: Exact, B: Exact>(
@@ -36,8 +30,5 @@ pub proof fn filter_of_map<A: Exact, B: Exact>(
   decreases xs.size
   claim identical(xs.map(f).filter(keeps), xs.filter(keeps_source).map(f))
 
-  if xs.size > 0 {
-    filter_of_map(xs[..xs.size - 1], f, keeps, keeps_source)
-    prove identical(xs, xs[..xs.size - 1] + [xs[xs.size - 1]])
-  }
+  if xs.size > 0 { filter_of_map(xs[..xs.size - 1], f, keeps, keeps_source) }
 }

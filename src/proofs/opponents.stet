@@ -75,17 +75,6 @@ proof fn block_holds_team(
     rules,
     shape.scorers,
   )
-
-  prove every row in 0..height {
-    (number * height + row) / height == number and (number * height + row) % height == row
-  } by {
-    cases shape
-  }
-
-  prove every row in 0..height {
-    rows[number * height + row][k]
-      == cell_of(team_at(schools, number * 32 + k), rules, shape.scorers, row)
-  }
 }
 
 // Counting pairs in lanes.
@@ -172,7 +161,6 @@ proof fn counts_pairs(
   if count > 0 {
     counts_pairs(rows, k, opponents, listed, runners, count - 1)
     counts_ahead(rows, k, opponents, listed[count - 1])
-    prove ahead_of(opponents, 0) == 0
   }
 }
 
@@ -204,17 +192,10 @@ proof fn swaps_pairs(swap: Swap, opponents: [Position], team: [Position], nth: I
       + ahead_of(opponents, swap.joins + 32_768)
       - ahead_of(opponents, swap.leaves + 32_768)
 
-  prove ahead_of(opponents, 0) == 0
-
   spec left = team.without(nth)[..min(count, team.size - 1)]
-  if nth >= count {
-    prove left == team[..count]
-  } else if count < team.size {
+  if nth >= count {} else if count < team.size {
     prove left == team[..count].without(nth) + [team[count]]
     sum_without(team[..count], nth, position => ahead_of(opponents, position))
-    sum_join(team[..count].without(nth), [team[count]], position => ahead_of(opponents, position))
-  } else {
-    prove left == team[..count].without(nth) and team[..count] == team
   }
 }
 
@@ -268,7 +249,6 @@ proof fn scores_by_pairs(team: [Position], opponent: [Position], rules: Rules) {
   prove placed[..rules.scorers] == scorers_of(team, rules)
   if opponent.size >= rules.scorers {
     rulebook.total_by_pairs(placed_of(opponent, rules), placed, rules.scorers)
-    prove placed_of(opponent, rules)[..rules.scorers] == scorers_of(opponent, rules)
     rulebook.every_pair_has_a_winner(scorers_of(opponent, rules), placed)
   } else {
     prove pairs_of([], placed) == 0 and pairs_of([], scorers_of(team, rules)) == 0
@@ -299,21 +279,16 @@ proof fn counts_give_scores<s, d>(
   spec (scorers, displacers) = (scorers_of(opponent, rules), displacers_of(opponent, rules))
   spec (own, own_displacers, placed) =
     (scorers_of(team, rules), displacers_of(team, rules), placed_of(team, rules))
-  prove holds_runners(top, k, scorers) and holds_runners(bottom, k, displacers)
   counts_pairs(top, k, scorers, lineup.scorers, own, s)
   counts_pairs(bottom, k, displacers, lineup.scorers, own, s)
   counts_pairs(top, k, scorers, lineup.displacers, own_displacers, d)
-  prove own[..own.size] == own and own_displacers[..own_displacers.size] == own_displacers
   prove placed_of(opponent, rules) == scorers + displacers and placed == own + own_displacers
   rulebook.pairs_of_both(scorers, displacers, own)
-  prove pairs_of(scorers, placed) == pairs_of(scorers, own) + pairs_of(scorers, own_displacers)
   scores_by_pairs(team, opponent, rules)
-  prove has_scores(row.own[k], row.theirs[k], team, opponent, rules)
 
   if team.size > rules.scorers {
     spec left = team.without(nth)
     counts_ahead(top, k, scorers, lineup.scorer_swap.joins)
-    counts_ahead(top, k, scorers, lineup.scorer_swap.leaves)
     counts_ahead(bottom, k, displacers, lineup.scorer_swap.joins)
     counts_ahead(bottom, k, displacers, lineup.scorer_swap.leaves)
     counts_ahead(top, k, scorers, lineup.placed_swap.joins)
@@ -321,11 +296,8 @@ proof fn counts_give_scores<s, d>(
     swaps_pairs(lineup.scorer_swap, scorers, team, nth, rules.scorers)
     swaps_pairs(lineup.scorer_swap, displacers, team, nth, rules.scorers)
     swaps_pairs(lineup.placed_swap, scorers, team, nth, placed.size)
-    prove placed_of(left, rules) == left[..min(placed.size, team.size - 1)]
     rulebook.pairs_of_both(scorers, displacers, scorers_of(left, rules))
-    prove are_apart(left, opponent)
     scores_by_pairs(left, opponent, rules)
-    prove has_scores(row.own_after[k], row.theirs_after[k], left, opponent, rules)
   }
 
   unfold has_meets(row, k, team, nth, opponent, rules)
@@ -356,10 +328,7 @@ proof fn scores_give_results(
   claim results_in([team, opponent], rules, tie_breaks)[1]
     == dual_result(reversed(standing), if is_short { 0 } else { theirs })
 
-  disqualification.alike_teams(listed, team, rules)
-  disqualification.same_positions(listed, team, rules, 0)
   rulebook.settles_dual(team, opponent, rules, tie_breaks)
-  rulebook.scores_dual([team, opponent], opponent, team, rules)
 }
 
 proof fn forfeit_gives_results(
@@ -380,7 +349,6 @@ proof fn forfeit_gives_results(
   claim results_in([left, opponent], rules, tie_breaks)[1] == dual_result(:ahead, score)
 
   rulebook.settles_dual(left, opponent, rules, tie_breaks)
-  rulebook.scores_dual([left, opponent], opponent, left, rules)
   if opponent.size >= rules.scorers {
     rulebook.total_by_pairs(placed_of(opponent, rules), [], rules.scorers)
     prove pairs_of([], placed_of(opponent, rules)[..rules.scorers]) == 0
@@ -444,8 +412,6 @@ proof fn meet_is_settled(
         == dual_result(reversed(after), if is_short { 0 } else { Int(row.theirs_after[k]) })
   }
 
-  unfold has_meets(row, k, team, removal.nth, other, rules)
-  disqualification.removal_is_alike(removal, team, rules)
   disqualification.same_positions(team, removal.before, rules, 0)
   scores_give_results(
     row.own[k],

@@ -31,20 +31,12 @@ pub proof fn ahead_come_first(runners: [Position], position: Int) {
   if runners.size > 0 {
     spec rest = runners[..runners.size - 1]
     ahead_come_first(rest, position)
-    prove runners == rest + [runners[runners.size - 1]]
-    prove ahead_of(runners, position)
-      == ahead_of(rest, position) + Int(runners[runners.size - 1] < position)
-    prove every nth in 0..rest.size { rest[nth] == runners[nth] }
-    if rest.size > 0 { prove rest[rest.size - 1] < runners[runners.size - 1] }
   }
 }
 
 pub proof fn nth_has_n_ahead(runners: [Position], nth: Int) {
   require is_in_order(runners), 0 <= nth < runners.size
   claim ahead_of(runners, runners[nth]) == nth
-
-  ahead_come_first(runners, runners[nth])
-  if nth > 0 { prove runners[nth - 1] < runners[nth] }
 }
 
 pub proof fn listed_once(runners: [Position], position: Position) {
@@ -55,7 +47,6 @@ pub proof fn listed_once(runners: [Position], position: Position) {
   if runners.size > 0 {
     spec rest = runners[..runners.size - 1]
     listed_once(rest, position)
-    prove runners == rest + [runners[runners.size - 1]]
   }
 }
 
@@ -68,8 +59,6 @@ pub proof fn add_last_team(field: [[Position]], rules: Rules) {
   require field.size > 0
   claim all_placed(field, rules)
     == all_placed(field[..field.size - 1], rules) + placed_of(field[field.size - 1], rules)
-
-  prove field == field[..field.size - 1] + [field[field.size - 1]]
 }
 
 proof fn placed_once(field: [[Position]], rules: Rules, position: Position) {
@@ -81,18 +70,8 @@ proof fn placed_once(field: [[Position]], rules: Rules, position: Position) {
   if field.size > 0 {
     spec rest = field[..field.size - 1]
     spec last = field[field.size - 1]
-    prove is_field(rest)
     placed_once(rest, rules, position)
-    add_last_team(field, rules)
-    placed_are_in_order(last, rules)
     listed_once(placed_of(last, rules), position)
-    prove every i in 0..rest.size {
-      not (placed_of(rest[i], rules).has(position) and placed_of(last, rules).has(position))
-    } by {
-      prove are_apart(field[i], last)
-    }
-
-    prove every i in 0..rest.size { rest[i] == field[i] }
   }
 }
 
@@ -124,8 +103,6 @@ pub proof fn finds_nth_runner(runners: [Position], nth: Int, end: Int) {
   claim 0 <= found < end and copies(runners, found) == 1 and ahead_of(runners, found) == nth
   claim any runner in runners { runner == found }
 
-  unfold nth_runner(runners, nth, end)
-  prove end > 0
   one_step_back(runners, end - 1)
   if ahead_of(runners, end - 1) > nth { finds_nth_runner(runners, nth, end - 1) }
 }
@@ -139,7 +116,6 @@ proof fn same_runners_ahead(first: [Position], second: [Position], end: Int) {
   if end > 0 {
     same_runners_ahead(first, second, end - 1)
     one_step_back(first, end - 1)
-    one_step_back(second, end - 1)
   }
 }
 

@@ -81,9 +81,6 @@ proof fn squad_is_listed(squads: [Int], squad: Int, positions: [Position]) {
     positions[start..end].count_of(Position(position)) == Int(squads.get(position) == squad)
   }
 
-  spec own = members(squads, squad, squads.size)
-  if own.size > 0 { prove positions[start + own.size - 1] == own[own.size - 1] }
-  prove positions[start..end] == own
   prove every position in 0..1 << 32 {
     positions[start..end].count_of(Position(position)) == Int(squads.get(position) == squad)
   } by {
@@ -115,17 +112,7 @@ proof fn once_each(runners: [Position], order: [RunnerId], entry_list: Entries, 
   claim is_team_of(runners, order, entry_list, team)
 
   prove every j in 0..runners.size, i in 0..j { runners[i] != runners[j] } by {
-    prove runners == runners[..j] + runners[j..]
-    prove runners[..j][i] == runners[i] and runners[j..][0] == runners[j]
     count_of_positive(runners[..j], runners[i])
-    count_of_positive(runners[j..], runners[j])
-    count_of_concat(runners[..j], runners[j..], runners[j])
-  }
-
-  prove every position in 0..1 << 32 {
-    runners.has(Position(position)) == runs_for(order, entry_list, position, team)
-  } by {
-    count_of_positive(runners, Position(position))
   }
 }
 
@@ -142,8 +129,6 @@ pub proof fn schools_are_apart(race: Race, entry_list: Entries, first: Int, seco
 
   prove every i in 0..one.size, j in 0..other.size { one[i] != other[j] } by {
     prove one.has(one[i]) and other.has(other[j])
-    prove runs_for(race.order, entry_list, one[i], first)
-      and runs_for(race.order, entry_list, other[j], second)
   }
 }
 
@@ -177,7 +162,6 @@ pub proof fn division_is_field(race: Race, entry_list: Entries, division: Int) {
 
   prove every i in 0..field.size, position in field[i] { position < race.order.size } by {
     prove field[i].has(position)
-    prove runs_for(race.order, entry_list, position, entrants[i])
   }
 
   prove every j in 0..field.size, i in 0..j { are_apart(field[i], field[j]) } by {
@@ -199,6 +183,5 @@ pub proof fn schools_are_field(race: Race, entry_list: Entries) {
 
   prove every school in 0..field.size, position in field[school] { position < race.order.size } by {
     prove field[school].has(position)
-    prove runs_for(race.order, entry_list, position, entry_list.schools[school].team)
   }
 }

@@ -79,31 +79,15 @@ proof fn start_from_scores(
 
   claim lead_to_ranks(cards, ranks, tie_breaks, tie_breaks)
 
-  unfold lead_to_ranks(cards, ranks, tie_breaks, tie_breaks)
   prove every team in 0..cards.size {
     ranks[team] + beaten_by(tie_breaks, tied_with(cards, ranks, team), cards[team])
       == rank_among(cards, tie_breaks, cards[team])
   } by {
-    spec (key, score) = (keys[team], cards[team].score)
-    counts_agree(keys, cards, other => other < key, other => other.score < score)
     prove every end in 0..cards.size + 1 {
       with_rank(cards, ranks, ranks[team], end)
         == cards[..end].filter(other => other.score == cards[team].score)
     }
   }
-}
-
-proof fn split_by_pairs(ranks: [Int], keys: [Int], pairs: [(Int, Int)], team: Int, end: Int) {
-  require 0 <= team < ranks.size,
-    keys.size == ranks.size,
-    pairs.size == ranks.size,
-    0 <= end <= ranks.size
-  require every i in 0..ranks.size { pairs[i] == (ranks[i], keys[i]) }
-  decreases end
-  claim pairs[..end].count(other => other < pairs[team])
-    == ranks[..end].count(other => other < ranks[team]) + passed_by(ranks, keys, team, end)
-
-  if end > 0 { split_by_pairs(ranks, keys, pairs, team, end - 1) }
 }
 
 proof fn split_group(
@@ -134,11 +118,7 @@ proof fn split_group(
 
   if end > 0 {
     split_group(tie_break, cards, ranks, keys, split, team, end - 1)
-    if ranks[end - 1] == ranks[team] {
-      prove tied_with(cards, ranks, end - 1) == tied
-      prove (keys[end - 1] < keys[team]) == (demerit(tie_break, cards[end - 1], tied) < own)
-      prove (keys[team] < keys[end - 1]) == (own < demerit(tie_break, cards[end - 1], tied))
-    }
+    if ranks[end - 1] == ranks[team] { prove tied_with(cards, ranks, end - 1) == tied }
   }
 }
 
@@ -158,8 +138,6 @@ proof fn apply_tie_break(
 
   claim lead_to_ranks(cards, split, left[1..], all)
 
-  unfold lead_to_ranks(cards, ranks, left, all)
-  unfold lead_to_ranks(cards, split, left[1..], all)
   prove every team in 0..cards.size {
     split[team] + beaten_by(left[1..], tied_with(cards, split, team), cards[team])
       == ranks[team] + beaten_by(left, tied_with(cards, ranks, team), cards[team])
@@ -174,7 +152,6 @@ proof fn nothing_left_to_break(cards: [Card], ranks: [Int], left: [TieBreak], al
   claim ranks.size == cards.size
     and every team in 0..cards.size { ranks[team] == rank_among(cards, all, cards[team]) }
 
-  unfold lead_to_ranks(cards, ranks, left, all)
   prove every team in 0..cards.size {
     beaten_by(left, tied_with(cards, ranks, team), cards[team]) == 0
   } by {

@@ -10,11 +10,7 @@ proof fn ahead_by_teams(field: [[Position]], rules: Rules, position: Int) {
   claim ahead_of(all_placed(field, rules), position)
     == complete_of(field, rules).sum(team => ahead_of(placed_of(team, rules), position))
 
-  if field.size > 0 {
-    ahead_by_teams(field[..field.size - 1], rules, position)
-    add_last_team(field, rules)
-    prove field == field[..field.size - 1] + [field[field.size - 1]]
-  }
+  if field.size > 0 { ahead_by_teams(field[..field.size - 1], rules, position) }
 }
 
 pub proof fn same_places(a: [[Position]], b: [[Position]], rules: Rules, position: Int) {
@@ -22,12 +18,6 @@ pub proof fn same_places(a: [[Position]], b: [[Position]], rules: Rules, positio
   claim ahead_of(all_placed(a, rules), position) == ahead_of(all_placed(b, rules), position)
 
   ahead_by_teams(a, rules, position)
-  ahead_by_teams(b, rules, position)
-  permutation_sum(
-    complete_of(a, rules),
-    complete_of(b, rules),
-    team => ahead_of(placed_of(team, rules), position),
-  )
 }
 
 pub proof fn same_card(a: [[Position]], b: [[Position]], rules: Rules, team: [Position]) {
@@ -45,8 +35,6 @@ pub proof fn same_card(a: [[Position]], b: [[Position]], rules: Rules, team: [Po
 proof fn same_demerit(tie_break: TieBreak, a: [Card], b: [Card], card: Card) {
   require is_permutation(a, b)
   claim demerit(tie_break, card, a) == demerit(tie_break, card, b)
-
-  permutation_sum(a, b, other => card.losses(other, card.scorers.size))
 }
 
 proof fn same_beaten_by(tie_breaks: [TieBreak], a: [Card], b: [Card], card: Card) {
@@ -57,9 +45,6 @@ proof fn same_beaten_by(tie_breaks: [TieBreak], a: [Card], b: [Card], card: Card
   if tie_breaks.first() is some(tie_break) {
     spec own = demerit(tie_break, card, a)
     same_demerit(tie_break, a, b, card)
-    prove every other in b { demerit(tie_break, other, a) == demerit(tie_break, other, b) } by {
-      same_demerit(tie_break, a, b, other)
-    }
 
     count_same(
       b,
@@ -71,7 +56,6 @@ proof fn same_beaten_by(tie_breaks: [TieBreak], a: [Card], b: [Card], card: Card
       other => demerit(tie_break, other, a) == own,
       other => demerit(tie_break, other, b) == own,
     )
-    permutation_filter(a, b, other => demerit(tie_break, other, a) == own)
     prove a.count(other => demerit(tie_break, other, a) < own)
       == b.count(other => demerit(tie_break, other, a) < own)
     same_beaten_by(
@@ -87,7 +71,6 @@ proof fn same_rank(tie_breaks: [TieBreak], a: [Card], b: [Card], card: Card) {
   require is_permutation(a, b)
   claim rank_among(a, tie_breaks, card) == rank_among(b, tie_breaks, card)
 
-  permutation_filter(a, b, other => other.score == card.score)
   same_beaten_by(
     tie_breaks,
     a.filter(other => other.score == card.score),
@@ -108,30 +91,16 @@ pub proof fn same_result(
 
   spec (first, second, card) = (cards_in(a, rules), cards_in(b, rules), card_in(a, rules, team))
   same_card(a, b, rules, team)
-  prove every other in complete_of(b, rules) {
-    card_in(a, rules, other) == card_in(b, rules, other)
-  } by {
-    same_card(a, b, rules, other)
-  }
 
-  permutation_map(complete_of(a, rules), complete_of(b, rules), other => card_in(a, rules, other))
   prove second == complete_of(b, rules).map(other => card_in(a, rules, other))
-  prove is_permutation(first, second)
   same_rank(tie_breaks, first, second, card)
   spec rank = rank_among(first, tie_breaks, card)
-  prove every other in second {
-    rank_among(first, tie_breaks, other) == rank_among(second, tie_breaks, other)
-  } by {
-    same_rank(tie_breaks, first, second, other)
-  }
 
   count_same(
     second,
     other => rank_among(first, tie_breaks, other) == rank,
     other => rank_among(second, tie_breaks, other) == rank,
   )
-  prove first.count(other => rank_among(first, tie_breaks, other) == rank)
-    == second.count(other => rank_among(first, tie_breaks, other) == rank)
 }
 
 // The result of one of the `tied` teams, if `ahead` others have lower scores.
@@ -171,11 +140,7 @@ proof fn ranks_in_middle(
   claim rank_among(lower + tied + higher, tie_breaks, card)
     == lower.size + 1 + beaten_by(tie_breaks, tied, card)
 
-  filter_none(lower, other => other.score == card.score)
-  filter_all(tied, other => other.score == card.score)
-  filter_none(higher, other => other.score == card.score)
   prove (lower + tied + higher).filter(other => other.score == card.score) == tied
-  prove lower.count(other => other.score < card.score) == lower.size
   prove tied.count(other => other.score < card.score) == 0
     and higher.count(other => other.score < card.score) == 0
 }
@@ -209,7 +174,6 @@ proof fn ties_in_middle(
     rank_among(cards, tie_breaks, tied[i]) == lower.size + rank_among(plain, tie_breaks, plain[i])
   } by {
     ranks_in_middle(lower, tied, higher, tie_breaks, tied[i])
-    all_tied(plain, tie_breaks, plain[i])
   }
 
   spec (rank, local) = (rank_among(cards, tie_breaks, tied[index]), own.rank)
@@ -223,14 +187,7 @@ proof fn ties_in_middle(
 
   count_range(lower, other => rank_among(cards, tie_breaks, other) == rank)
   count_range(higher, other => rank_among(cards, tie_breaks, other) == rank)
-  count_join(lower, tied, other => rank_among(cards, tie_breaks, other) == rank)
   count_join(lower + tied, higher, other => rank_among(cards, tie_breaks, other) == rank)
-  counts_agree(
-    tied,
-    plain,
-    other => rank_among(cards, tie_breaks, other) == rank,
-    other => rank_among(plain, tie_breaks, other) == local,
-  )
 }
 
 // The teams in `first..after` have this score. Those before them have lower ones, and the rest
@@ -267,13 +224,11 @@ pub proof fn settles_tie(
   )
   spec plain = as_positions(teams, rules.scorers, score)
   prove field == front + teams + back
-  filter_all(front, team => team.size >= rules.scorers)
   filter_all(teams, team => team.size >= rules.scorers)
   prove complete_of(field, rules) == front + teams + complete_of(back, rules)
   prove cards_in(field, rules) == lower + tied + higher
   prove every team in teams { scores(team, field, rules, score) } by {
     placed_in_field(field, rules, team)
-    prove every nth in 0..rules.scorers { placed_of(team, rules)[nth] == team[nth] }
   }
 
   prove every i in 0..teams.size {
@@ -296,8 +251,6 @@ pub proof fn tie_of_one(
   claim result_in_tie([team], ahead, score, scorers, tie_breaks, team)
     == Result { score, rank: ahead + 1, is_tied: false }
 
-  prove as_positions([team], scorers, score) == [by_positions(team, scorers, score)]
-
   ranks_one(by_positions(team, scorers, score), tie_breaks)
 }
 
@@ -317,17 +270,7 @@ proof fn any_score_will_do(
 
   claim tie_standing(tie_breaks, one, other) == tie_standing(tie_breaks, first, second)
 
-  if tie_breaks.size > 0 {
-    any_score_will_do(tie_breaks[1..], a, b, scorers, score)
-    prove every count in 0..max(scorers, 0) + 1 {
-      one.losses(other, count) == first.losses(second, count)
-        and other.losses(one, count) == second.losses(first, count)
-        and one.losses(one, count) == first.losses(first, count)
-        and other.losses(other, count) == second.losses(second, count)
-    }
-
-    cases tie_breaks[0]
-  }
+  if tie_breaks.size > 0 { any_score_will_do(tie_breaks[1..], a, b, scorers, score) }
 }
 
 pub proof fn tie_of_two(
@@ -346,10 +289,8 @@ pub proof fn tie_of_two(
     == Result { score, rank: ahead + 1 + Int(standing is :ahead), is_tied }
 
   spec (one, other) = (by_positions(a, scorers, score), by_positions(b, scorers, score))
-  prove as_positions([a, b], scorers, score) == [one, other]
   any_score_will_do(tie_breaks, a, b, scorers, score)
   two_way_tie(tie_breaks, one, other)
-  all_tied([one, other], tie_breaks, one)
   all_tied([one, other], tie_breaks, other)
 }
 
@@ -362,9 +303,6 @@ pub proof fn splits_off_team(field: [[Position]], rules: Rules, index: Int, posi
 
   spec (front, back) = (field[..index], field[index + 1..])
   prove field == front + [field[index]] + back and field.without(index) == front + back
-  prove all_placed(field, rules)
-    == all_placed(front, rules) + placed_of(field[index], rules) + all_placed(back, rules)
-  prove all_placed(front + back, rules) == all_placed(front, rules) + all_placed(back, rules)
 }
 
 pub proof fn score_by_pairs(field: [[Position]], rules: Rules, index: Int) {
@@ -376,7 +314,6 @@ pub proof fn score_by_pairs(field: [[Position]], rules: Rules, index: Int) {
     == rules.scorers * (rules.scorers + 1) / 2 + pairs_of(others, team[..rules.scorers])
 
   spec (own, places) = (placed_of(team, rules), card_in(field, rules, team).scorers)
-  placed_are_in_order(team, rules)
   prove every nth in 0..places.size { places[nth] == nth + 1 + ahead_of(others, own[nth]) } by {
     splits_off_team(field, rules, index, own[nth])
     nth_has_n_ahead(own, nth)
@@ -387,5 +324,4 @@ pub proof fn score_by_pairs(field: [[Position]], rules: Rules, index: Int) {
   }
 
   total_by_pairs(own, others, rules.scorers)
-  prove own[..rules.scorers] == team[..rules.scorers]
 }

@@ -26,21 +26,6 @@ spec fn has_marked(
     }
 }
 
-proof fn skip_team(
-  sieve: Sieve,
-  tallies: [Tally],
-  teams: Teams,
-  field: [[Position]],
-  short: [Position],
-  rules: Rules,
-) {
-  require has_marked(sieve, tallies, teams, field, rules), short.size < rules.scorers
-  claim has_marked(sieve, tallies, teams, field + [short], rules)
-
-  unfold has_marked(sieve, tallies, teams, field, rules)
-  unfold has_marked(sieve, tallies, teams, field + [short], rules)
-}
-
 proof fn add_team(
   before: Sieve,
   after: Sieve,
@@ -59,16 +44,6 @@ proof fn add_team(
   }
 
   claim has_marked(after, tallies + [added], teams, field[..done + 1], rules)
-
-  unfold has_marked(before, tallies, teams, field[..done], rules)
-  unfold has_marked(after, tallies + [added], teams, field[..done + 1], rules)
-  prove every at in placed_of(field[done], rules) { before.kept(at) is none } by {
-    prove every i in 0..done { not placed_of(field[i], rules).has(at) } by {
-      prove rulebook.are_apart(field[i], field[done])
-    }
-  }
-
-  prove field[..done + 1] == field[..done] + [field[done]]
 }
 
 // The places among the first `end` that belong to one owner.
@@ -105,30 +80,16 @@ proof fn owners_get_places(
   claim places_owned(owners, index, owners.size)
     == places_in(field, rules, teams.runners(tallies[index].team))
 
-  unfold has_marked(sieve, tallies, teams, field, rules)
   spec team = teams.runners(tallies[index].team)
   spec placed = placed_of(team, rules)
   spec owned = places_owned(owners, index, owners.size)
   spec places = places_in(field, rules, team)
-  prove is_squeezed(order, field, rules)
   rulebook.squeezing_gives_places(order, field, rules)
-  rulebook.placed_are_in_order(team, rules)
   prove every at in placed { order.has(at) }
-  prove every j in 0..places.size, i in 0..j { places[i] < places[j] } by {
-    spec (early, late) = (order.find(placed[i]) else 0, order.find(placed[j]) else 0)
-    prove order[early] == placed[i] and order[late] == placed[j]
-  }
 
-  prove every place in owned { places.has(place) } by {
-    prove placed.has(order[place - 1])
-    spec nth = placed.find(order[place - 1]) else 0
-    prove places[nth] == place
-  }
+  prove every place in owned { places.has(place) } by { prove placed.has(order[place - 1]) }
 
-  prove every nth in 0..places.size { owned.has(places[nth]) } by {
-    spec at = order.find(placed[nth]) else 0
-    prove order[at] == placed[nth] and owners[at] == index
-  }
+  prove every nth in 0..places.size { owned.has(places[nth]) }
 
   same_members_sorted(owned, places, (a, b) => a < b)
 }

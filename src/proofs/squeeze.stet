@@ -32,21 +32,10 @@ proof fn counts_low_ones(bits: u32, end: Int) {
   decreases end
   claim (bits & ((u32(1) << end) - 1)).count_ones() == ones_before(bits, end)
 
-  if end > 0 {
-    counts_low_ones(bits, end - 1)
-    prove (bits & ((u32(1) << end) - 1)).count_ones()
-        == (bits & ((u32(1) << (end - 1)) - 1)).count_ones() + Int(has_bit32(bits, end - 1)) by {
-      cases end
-    }
-  }
+  if end > 0 { counts_low_ones(bits, end - 1) }
 }
 
-proof fn counts_ones(bits: u32) {
-  claim bits.count_ones() == ones_before(bits, 32)
-
-  counts_low_ones(bits, 31)
-  prove bits.count_ones() == (bits & 0x7fff_ffff).count_ones() + Int(has_bit32(bits, 31)) by bits
-}
+proof fn counts_ones(bits: u32) { claim bits.count_ones() == ones_before(bits, 32) }
 
 proof fn ones_in_row(mask: u32, start: Int, bits: u32) {
   require 0 <= start <= 24, bits == (mask >> start) & 0xff
@@ -54,8 +43,6 @@ proof fn ones_in_row(mask: u32, start: Int, bits: u32) {
   claim every k in 0..9 {
     ones_before(mask, start + k) == ones_before(mask, start) + ones_before(bits, k)
   }
-
-  prove every k in 0..8 { has_bit32(bits, k) == has_bit32(mask, start + k) }
 }
 
 pub proof fn ones_grow(bits: u32, end: Int) {
@@ -64,19 +51,10 @@ pub proof fn ones_grow(bits: u32, end: Int) {
   }
 }
 
-proof fn marks_grow(mask: [u8], end: Int) {
-  claim every at in 0..end {
-    marks_before(mask, at) + Int(is_marked(mask, at)) <= marks_before(mask, end)
-  }
-}
-
 proof fn skip_rows(mask: [u8], from: Int, to: Int) {
   require 0 <= from <= to <= mask.size, every row in from..to { mask[row] == 0 }
   claim every at in from * 8..to * 8 { not is_marked(mask, at) }
   claim marks_before(mask, to * 8) == marks_before(mask, from * 8)
-
-  prove every at in from * 8..to * 8 { not is_marked(mask, at) }
-  prove every at in from * 8..to * 8 + 1 { marks_before(mask, at) == marks_before(mask, from * 8) }
 }
 
 proof fn add_row(lanes: [u32], mask: [u8], row: Int, before: [u32], out: [u32]) {
@@ -94,17 +72,8 @@ proof fn add_row(lanes: [u32], mask: [u8], row: Int, before: [u32], out: [u32]) 
   claim marks_before(mask, row * 8 + 8) == count + mask[row].count_ones()
   claim is_packed(lanes, mask, row * 8 + 8, out)
 
-  marks_grow(mask, row * 8)
-  prove every k in 0..8 { is_marked(mask, row * 8 + k) == has_bit32(mask[row], k) }
   prove every k in 0..9 {
     marks_before(mask, row * 8 + k) == count + ones_before(mask[row], k)
-  }
-
-  counts_low_ones(mask[row], 8)
-  prove every at in row * 8..row * 8 + 8 {
-    if is_marked(mask, at) { out[marks_before(mask, at)] == lanes[at] }
-  } by {
-    prove marks_before(mask, at) == count + ones_before(mask[row], at - row * 8)
   }
 }
 

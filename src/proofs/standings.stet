@@ -27,41 +27,6 @@ spec fn are_columns(columns: [Position], field: [[Position]], scorers: Int) -> B
   }
 }
 
-proof fn cells_differ(size: Int, nth: Int, row: Int, other_nth: Int, other_row: Int) {
-  require 0 <= row < size, 0 <= other_row < size
-  claim (nth * size + row == other_nth * size + other_row)
-    == (nth == other_nth and row == other_row)
-
-  if nth < other_nth { prove (nth + 1) * size <= other_nth * size }
-  if nth > other_nth { prove (other_nth + 1) * size <= nth * size }
-}
-
-proof fn writes_cell(
-  before: [Position],
-  after: [Position],
-  size: Int,
-  row: Int,
-  nth: Int,
-  field: [[Position]],
-  scorers: Int,
-) {
-  require 0 <= row < field.size,
-    field.size <= size,
-    0 <= nth < field[row].size,
-    0 <= nth * size + row < before.size
-  require after == before.with_item_at(nth * size + row, field[row][nth]),
-    is_in_columns(before, size, row, field[row], nth)
-  require every other in 0..row { is_in_columns(before, size, other, field[other], scorers) }
-  claim is_in_columns(after, size, row, field[row], nth + 1)
-  claim every other in 0..row { is_in_columns(after, size, other, field[other], scorers) }
-
-  prove every other in 0..row + 1, i in 0..max(scorers, nth) {
-    (other == row and i == nth) or after.get(i * size + other) == before.get(i * size + other)
-  } by {
-    cells_differ(size, nth, row, i, other)
-  }
-}
-
 // A binary search of `placed` counts the runners who are ahead in the contest.
 spec fn is_placed_list(placed: [Position], field: [[Position]], rules: Rules) -> Bool {
   opaque
@@ -84,17 +49,13 @@ proof fn fills_placed(placed: [Position], field: [[Position]], rules: Rules) {
 
   claim is_placed_list(placed, field, rules)
 
-  unfold is_placed_list(placed, field, rules)
   rulebook.nobody_is_placed_twice(field, rules)
-  prove ahead_of(everyone, 1 << 32) == everyone.size
   prove every index in 0..placed.size, position: Position {
     (placed[index] < position) == (index < ahead_of(everyone, position))
   } by {
     spec holder = rulebook.nth_runner(everyone, index, 1 << 32)
     rulebook.finds_nth_runner(everyone, index, 1 << 32)
-    prove placed[index] == holder
     rulebook.is_ahead(everyone, holder, position)
-    rulebook.is_ahead(everyone, position, holder)
   }
 }
 
@@ -106,7 +67,6 @@ proof fn counts_placed(tallies: [Tally], field: [[Position]], rules: Rules) {
 
   if field.size > 0 {
     counts_placed(tallies[..field.size - 1], field[..field.size - 1], rules)
-    rulebook.add_last_team(field, rules)
   }
 }
 
@@ -115,8 +75,6 @@ proof fn reorders_placed(placed: [Position], a: [[Position]], b: [[Position]], r
     is_permutation(complete_of(a, rules), complete_of(b, rules))
   claim is_placed_list(placed, b, rules)
 
-  unfold is_placed_list(placed, a, rules)
-  unfold is_placed_list(placed, b, rules)
   prove every position: Position {
     ahead_of(all_placed(a, rules), position) == ahead_of(all_placed(b, rules), position)
   } by {
@@ -155,20 +113,12 @@ proof fn has_same_teams(ids: [TeamId], teams: Teams, entrants: [TeamId], rules: 
     team => team.size >= rules.scorers,
     team => teams.runners(team).size >= rules.scorers,
   )
-  permutation_map(ids, complete, team => teams.runners(team))
   prove has_no_repeats(complete)
-  permutation_distinct(ids, complete, team => team)
-  prove has_no_repeats(ids)
   prove every j in 0..ids.size, i in 0..j {
     are_apart(rows[i], rows[j]) and is_in_order(rows[i])
   } by {
     spec (a, b) = (entrants.find(ids[i]) else 0, entrants.find(ids[j]) else 0)
-    prove field[a] == rows[i] and field[b] == rows[j] and a != b
     prove are_apart(field[min(a, b)], field[max(a, b)])
-  }
-
-  prove every i in 0..ids.size { is_in_order(rows[i]) } by {
-    prove field[entrants.find(ids[i]) else 0] == rows[i]
   }
 }
 
@@ -218,9 +168,6 @@ proof fn sorts_rows(
   prove every j in 0..order.size, i in 0..j {
     outcome.complete[order[i]].score <= outcome.complete[order[j]].score
   } by {
-    prove cards[i] == card_in(rows, rules, rows[i]) and cards[j] == card_in(rows, rules, rows[j])
-    prove result_in(rows, rules, tie_breaks, rows[i]) == outcome.result_at(order[i])
-    prove result_in(rows, rules, tie_breaks, rows[j]) == outcome.result_at(order[j])
     if cards[j].score < cards[i].score {
       rulebook.lower_score_wins(cards, tie_breaks, cards[j], cards[i])
     }
@@ -281,8 +228,6 @@ proof fn reads_columns(
 
   if from < scorers {
     reads_columns(columns, field, scorers, row, from + 1, low, high)
-    prove columns.get(from * size + row) == field[row][from]
-    prove field[row][from..scorers] == [field[row][from]] + field[row][from + 1..scorers]
   }
 }
 
@@ -303,17 +248,11 @@ proof fn others_gain(field: [[Position]], rules: Rules, own: Int, nth: Int, row:
   spec (was, now) = (placed_of(field[own], rules), placed_of(left[own], rules))
   spec (before, after) =
     (card_in(field, rules, field[row]).scorers, card_in(left, rules, field[row]).scorers)
-  prove left.without(own) == field.without(own)
   prove every i in 0..scorers.size {
     after[i] == before[i] - ahead_of(was, scorers[i]) + ahead_of(now, scorers[i])
   } by {
     rulebook.splits_off_team(field, rules, own, scorers[i])
     rulebook.splits_off_team(left, rules, own, scorers[i])
-  }
-
-  prove every end in 0..scorers.size + 1 {
-    after[..end].sum()
-      == before[..end].sum() - pairs_of(was, scorers[..end]) + pairs_of(now, scorers[..end])
   }
 }
 
@@ -332,12 +271,8 @@ proof fn loses_places(team: [Position], nth: Int, scorers: [Position], rules: Ru
   claim pairs_of(was, scorers) - pairs_of(now, scorers)
     == if nth < was.size { count_between(scorers, team[nth], added) } else { 0 }
 
-  if nth >= was.size {
-    prove now == was
-  } else {
+  if nth >= was.size {} else {
     prove now == was.without(nth) + team[was.size..min(was.size + 1, team.size)]
-    prove was == was[..nth] + [team[nth]] + was[nth + 1..]
-      and was.without(nth) == was[..nth] + was[nth + 1..]
     prove every position in scorers {
       ahead_of(was, position) - ahead_of(now, position) == Int(team[nth] < position < added)
     }
@@ -353,20 +288,10 @@ proof fn adds_gone(gone: [Position], count: Int, scorers: [Position]) {
   require 0 <= count < gone.size, every position in scorers { position < 0xffff_ffff }
   claim pairs_of(gone[..count + 1], scorers)
     == pairs_of(gone[..count], scorers) + count_between(scorers, gone[count], 0xffff_ffff)
-
-  prove gone[..count + 1] == gone[..count] + [gone[count]]
-
-  rulebook.pairs_of_both(gone[..count], [gone[count]], scorers)
-  prove every end in 0..scorers.size + 1 {
-    pairs_of([gone[count]], scorers[..end])
-      == count_between(scorers[..end], gone[count], 0xffff_ffff)
-  }
 }
 
 proof fn bounds_pairs(opponents: [Position], runners: [Position]) {
   claim 0 <= pairs_of(opponents, runners) <= opponents.size * runners.size
-
-  sum_bounds(runners, position => ahead_of(opponents, position), 0, opponents.size)
 }
 
 // What `rescore` takes off another team's score.
@@ -396,10 +321,8 @@ proof fn gain_is_right(field: [[Position]], rules: Rules, own: Int, removal: Rem
   disqualification.alike_teams(removal.before, field[own], rules)
   others_gain(field, rules, own, removal.nth, row)
   if removal.leaves_short {
-    prove removal.before == placed_of(field[own], rules) and pairs_of([], scorers) == 0
     bounds_pairs(removal.before, scorers)
   } else {
-    prove are_apart(field[min(own, row)], field[max(own, row)])
     loses_places(field[own], removal.nth, scorers, rules)
   }
 }
@@ -426,19 +349,15 @@ proof fn own_team_loses(field: [[Position]], rules: Rules, own: Int, nth: Int) {
   prove left.without(own) == field.without(own) and is_in_order(left[own])
   rulebook.score_by_pairs(field, rules, own)
   rulebook.score_by_pairs(left, rules, own)
-  if nth >= scorers {
-    prove left[own][..scorers] == team[..scorers]
-  } else {
+  if nth >= scorers {} else {
     prove left[own][..scorers] == team[..scorers].without(nth) + [team[scorers]]
     sum_without(team[..scorers], nth, position => ahead_of(others, position))
     sum_join(team[..scorers].without(nth), [team[scorers]], position => ahead_of(others, position))
     rulebook.splits_off_team(field, rules, own, team[nth])
     rulebook.splits_off_team(field, rules, own, team[scorers])
-    rulebook.placed_are_in_order(team, rules)
     rulebook.nth_has_n_ahead(placed, nth)
     rulebook.ahead_come_first(placed, team[scorers])
     prove placed[scorers - 1] < team[scorers]
-    prove ahead_of(placed, team[scorers]) == scorers
     rulebook.is_ahead(others, team[nth], team[scorers])
   }
 }
@@ -489,19 +408,6 @@ proof fn quiet_rows_are_cut(before: [Int], after: [Int], own: Int, from: Int, to
     are_quiet(before, after, own, from, to)
   require never_falls(before), from <= cut <= to
   claim is_cut(before, after, cut)
-
-  if from < cut < to {
-    prove every row in from..to - 1 { after[row] < after[row + 1] } by {
-      prove not is_suspect(before, after, row)
-    }
-
-    prove not is_suspect(before, after, cut - 1)
-    prove every j in cut..to { after[cut] <= after[j] }
-    prove every back in 0..cut - from { after[cut - 1 - back] <= after[cut - 1] }
-    prove every i in from..cut { after[i] <= after[cut - 1] } by {
-      prove after[cut - 1 - (cut - 1 - i)] <= after[cut - 1]
-    }
-  }
 }
 
 // Ranking a stretch.
@@ -520,7 +426,6 @@ proof fn stands_alone(
     == Result { score: scores[row], rank: row + 1, is_tied: false }
 
   rulebook.settles_tie(field, rules, tie_breaks, row, row + 1, scores[row], row)
-  prove field[row..row + 1] == [field[row]]
   rulebook.tie_of_one(field[row], row, scores[row], rules.scorers, tie_breaks)
 }
 
@@ -551,7 +456,6 @@ proof fn inserts_row(before: [Size], after: [Size], scores: [Int], start: Int, a
     (before[start..at].map(own => Int(own)), before[at..row].map(own => Int(own)))
   prove before[start..row].map(own => Int(own)) == front + back
   prove after[start..row + 1].map(own => Int(own)) == front + [row] + back
-  prove is_permutation(front + [row] + back, range_list(start, row) + [row])
 }
 
 proof fn stretch_has_its_rows(order: [Size], scores: [Int], start: Int, end: Int) {
@@ -565,10 +469,6 @@ proof fn stretch_has_its_rows(order: [Size], scores: [Int], start: Int, end: Int
 
   spec (rows, all) = (order[start..end].map(row => Int(row)), range_list(start, end))
   prove every i in start..end { rows[i - start] == order[i] }
-  prove every row in rows { all.has(row) }
-  prove every row in start..end { rows.has(row) } by { prove all[row - start] == row }
-  permutation_distinct(rows, all, row => row)
-  prove every j in 0..rows.size, i in 0..j { rows[i] != rows[j] }
 }
 
 spec fn teams_of(field: [[Position]], rows: [Size]) -> [[Position]] {
@@ -617,9 +517,7 @@ proof fn settles_group(
   prove all == range_list(0, start) + range_list(start, end) + range_list(end, field.size)
   prove is_permutation(rows, all)
   spec sorted = rows.map(row => team_at(field, row))
-  permutation_map(rows, all, row => team_at(field, row))
   prove all.map(row => team_at(field, row)) == field
-  permutation_filter(sorted, field, own => own.size >= rules.scorers)
   prove every i in 0..field.size {
     rows[i] == if start <= i < end { Int(order[i]) } else { i }
   }
@@ -640,7 +538,6 @@ proof fn settles_group(
     }
   }
 
-  prove rulebook.is_tie(sorted, rules, first, after, score)
   rulebook.settles_tie(sorted, rules, tie_breaks, first, after, score, at)
   rulebook.same_result(sorted, field, rules, tie_breaks, team)
   prove sorted[first..after] == teams_of(field, order[first..after])
@@ -707,7 +604,6 @@ proof fn skips_quiet_rows(
     quiet_rows_are_cut(standings.scores, scores, own, from, to, row)
     quiet_rows_are_cut(standings.scores, scores, own, from, to, row + 1)
     stands_alone(standings.rows(), standings.scores, rules, tie_breaks, row)
-    stands_alone(left, scores, rules, tie_breaks, row)
   }
 }
 

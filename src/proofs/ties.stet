@@ -10,9 +10,6 @@ pub proof fn never_beats_itself(tie_breaks: [TieBreak], tied: [Card], card: Card
     spec own = demerit(tie_break, card, tied)
     spec level = tied.filter(other => demerit(tie_break, other, tied) == own)
     never_beats_itself(tie_breaks[1..], level, card)
-    prove tied.count(other => demerit(tie_break, other, tied) < own)
-        + tied.count(other => demerit(tie_break, other, tied) == own)
-      <= tied.size
   }
 }
 
@@ -44,14 +41,8 @@ pub proof fn two_way_tie(tie_breaks: [TieBreak], first: Card, second: Card) {
   }
 
   if tie_breaks.first() is some(tie_break) {
-    spec (one, other) = (demerit(tie_break, first, both), demerit(tie_break, second, both))
     two_way_tie(tie_breaks[1..], first, second)
     never_beats_itself(tie_breaks[1..], [first], first)
-    never_beats_itself(tie_breaks[1..], [second], second)
-    prove both.filter(card => demerit(tie_break, card, both) == one)
-      == if one == other { both } else { [first] }
-    prove both.filter(card => demerit(tie_break, card, both) == other)
-      == if one == other { both } else { [second] }
   }
 }
 
@@ -86,7 +77,6 @@ pub proof fn placed_in_field(field: [[Position]], rules: Rules, team: [Position]
   decreases field.size
   claim every position in placed_of(team, rules) { all_placed(field, rules).has(position) }
 
-  add_last_team(field, rules)
   if field[field.size - 1] != team { placed_in_field(field[..field.size - 1], rules, team) }
 }
 
@@ -109,9 +99,6 @@ proof fn same_matchups(
   prove every nth in 0..rules.scorers {
     (one.scorer(nth) < other.scorer(nth)) == (a[nth] < b[nth])
       and (other.scorer(nth) < one.scorer(nth)) == (b[nth] < a[nth])
-  } by {
-    is_ahead(all_placed(field, rules), a[nth], b[nth])
-    is_ahead(all_placed(field, rules), b[nth], a[nth])
   }
 
   prove every count in 0..rules.scorers + 1 {
@@ -158,11 +145,6 @@ proof fn same_losses(
     spec (rest, last) = (tied[..tied.size - 1], tied[tied.size - 1])
     same_losses(team, rest, field, rules, score, any_score)
     same_matchups(team, last, field, rules, score, any_score)
-    prove as_cards(tied, field, rules)
-      == as_cards(rest, field, rules) + [card_in(field, rules, last)]
-    prove as_positions(tied, rules.scorers, any_score)
-      == as_positions(rest, rules.scorers, any_score)
-        + [by_positions(last, rules.scorers, any_score)]
   }
 }
 
@@ -188,7 +170,6 @@ proof fn same_preference(
   same_matchups(b, a, field, rules, score, any_score)
   same_losses(a, tied, field, rules, score, any_score)
   same_losses(b, tied, field, rules, score, any_score)
-  cases tie_break
 }
 
 // Among teams with one score, the tie-breaks give the same order by positions as by places.
@@ -226,12 +207,6 @@ pub proof fn positions_break_ties(
       same_preference(tie_break, team, tied[i], tied, field, rules, score, any_score)
     }
 
-    counts_agree(
-      cards,
-      plain,
-      other => demerit(tie_break, other, cards) < own,
-      other => demerit(tie_break, other, plain) < plain_own,
-    )
     spec level =
       tied.filter(other => demerit(tie_break, card_in(field, rules, other), cards) == own)
     filter_of_map(
