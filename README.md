@@ -52,20 +52,39 @@ It exits with 1 for a mistake in a file or a wrong `--dq` bib, and with 2 for a 
 file that can't be read. In both cases nothing is scored. Output that can't be written also gives 2.
 
 ## What's proved and what's tested
-Proved, of the code that tallies and ranks a division:
-- A team gets a score just when it has enough finishers, and that score adds up only its scorers'
-  places.
+src/rulebook.stet states the rules plainly, with no thought for speed. These are proved of it:
+- Places run 1, 2, 3 with no gaps or repeats, in the order that the runners finished.
+- A team with too few finishers takes no place, and changes nobody else's.
 - A lower score always ranks ahead of a higher one, whatever the tie-breaks.
-- Equal scores share a rank if there's no tie-break, or if it's `next-runner` alone and neither team
-  has such a runner.
+- Two teams that are alone on a score stay tied just when none of your tie-breaks separates them.
 
-Dual meets have faster code of their own, so for them those rules are only tested.
+The rulebook also says that only scorers are added up, and which team each tie-break prefers. The
+program, vector code included, is proved to give its answers for any race and any rules:
+- **Teams.** Each has just its own finishers, in order. Nobody finishes twice, or runs for two teams
+  in one contest.
+- **Divisions and dual meets.** A team gets a score just when it has enough finishers, and its
+  places, score and rank are the rulebook's. In the usual dual meet, whose ranks are implied by the
+  order of its rows, the lower score is put first.
+- **`--dq`.** For each contest that it tries, it finds just the teams whose rank or score changes
+  when those runners are struck from their teams, with the right results before and after. Nothing
+  changes in the contests that it passes over.
+- **`--dq-each`.** For a runner and one of that runner's teams, it finds just the teams that would
+  move in the division, or the dual meets in which one would, with the right results before and
+  after. A runner whom it passes over changes no result.
 
-Everything else is only tested too. That includes the vector code, and so the places themselves and
-who displaces whom, and also each tie-break's winner, disqualifications, reading the files and
-printing. On generated meets, the output is compared with an independent plain scorer's, and byte
-for byte with a plain version that sends every contest through the proved code. The built program,
-with its vectors and threads, is checked on a meet of 300 schools.
+The proofs say nothing about a run that panics. Those of two shuffle tables, and of one conversion
+to a float, rest on the build checking every entry. The lemmas are in src/proofs/.
+
+These are only tested:
+- Reading the files and options: which bib is whose, which school and divisions a row names, and
+  which mistakes are refused.
+- Going through every contest and every finisher in turn, and passing the results between threads.
+- Wording the results, including which lines a turned dual meet gets and the order of tied teams.
+
+On generated meets, the output is compared with an independent plain scorer's, which scores the race
+again for each disqualification, and byte for byte with a plain version of the program. The built
+program, with its vectors and threads, is compared with a scorer in Python on a meet of 300 schools.
+That's done under six sets of rules, with every tie-break, `--dq`, and a sample of `--dq-each`.
 
 ## Speed
 On four cores of a recent Xeon, with the output going to a file:
