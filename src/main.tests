@@ -40,6 +40,14 @@ test "ties, wide names and short teams line up" with scenarios {
   })
 }
 
+test "a character that can't be seen doesn't take a runner off a team" with scenarios {
+  with_sample(() => {
+    write_file("entries", sample_entries.replace("Park,Oak Hill", "Park,Oak Hill\u{200b}"))
+    expect run_command("entries finish --tie-break next-runner")
+      == CommandResult { stdout: sample_results }
+  })
+}
+
 test "a meet with no entries has no contests" with scenarios {
   with_sample(() => {
     write_file("entries", "bib,name,school,division\n")
