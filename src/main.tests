@@ -91,7 +91,11 @@ test "a reader that goes away ends the tool with 141" with scenarios {
 fn printed_lines(meet: plain.Meet, extra_options: Str = "") -> List<Text> {
   write_file("entries", meet.entries_file())
   write_file("finish", meet.finish_file())
-  run = run_command("entries finish {meet.options()}{extra_options}")
+  result_lines("{meet.options()}{extra_options}")
+}
+
+fn result_lines(options: Str) -> List<Text> {
+  run = run_command("entries finish {options}")
   expect run.exit_code == 0 and run.stderr == ""
   run.stdout.lines()[2..].filter(line => line != "").map(line => line.words().list().join(" "))
 }
@@ -100,6 +104,52 @@ test "the results match a plain scorer's" (size: u8) with scenarios {
   meet = plain.any_meet(is_large: size % 4 == 3)
   trace(meet)
   with_sample(() => { expect printed_lines(meet) == meet.results() })
+}
+
+// Zero-width spaces and joiners, a byte-order mark, a soft hyphen, direction marks and so on.
+const invisibles: List<Text> = [
+  "\u{200b}",
+  "\u{200d}",
+  "\u{2060}",
+  "\u{feff}",
+  "\u{ad}",
+  "\u{200e}",
+  "\u{202c}",
+  "\u{fe0f}",
+]
+
+fn any_padding() -> Text {
+  List.filled_by(Sim.below(3), _ => sim.one_of(invisibles + [" ", "\t", "\u{a0}"])).join("")
+}
+
+fn padded(text: Str) -> Text { "{any_padding()}{text}{any_padding()}" }
+
+// A person would read it as the same name.
+fn respelled(name: Str) -> Text {
+  letters = sim.one_of([name.lower_ascii(), name.upper_ascii()]).char_list()
+  padded(letters.map(letter => "{letter}").join(sim.one_of(invisibles + [""])))
+}
+
+// Names are shown as they were first spelled, so this drops what `respelled` can change.
+fn bare(line: Str) -> Text {
+  kept = line.lower_ascii().char_list().filter(char => Int(char) < 128).map(char => "{char}")
+  kept.join("").words().list().join(" ")
+}
+
+test "case, spacing and invisible characters change no result" (_seed: u8) with scenarios {
+  meet = plain.any_meet(is_large: false)
+  var rows = [["bib", "name", "school", "division"].map(name => respelled(name)).join(",")].list()
+  for entrant in meet.entrants {
+    divisions = padded(entrant.divisions.map(name => respelled(name)).join(";"))
+    rows.push("{padded("{entrant.bib}")},Ann,{respelled(entrant.school)},{divisions}")
+  }
+
+  with_sample(() => {
+    write_file("entries", rows.join("\n"))
+    write_file("finish", meet.order.map(runner => padded("{runner.bib}")).join("\n"))
+    expect result_lines(meet.options()).map(line => bare(line))
+      == meet.results().map(line => bare(line))
+  })
 }
 
 test "a disqualification matches a plain scoring of the race without those runners" (size: u8)
