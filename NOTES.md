@@ -21,8 +21,10 @@
 
 ## Other rules
 - Divisions come first and then dual meets, each in the order of the entries. So do tied teams.
-- School and division names ignore case and extra spaces, and are shown as they were first spelled.
-- Bibs are text, and are matched exactly apart from spaces around them, so 007 isn't 7.
+- School and division names ignore case, extra spaces and invisible characters, and are shown as they
+  were first spelled.
+- Bibs are text, and are matched exactly apart from spaces and invisible characters around them, so
+  007 isn't 7.
 - The entries' columns can be in any order and case, and others are ignored. Blank lines and rows are
   skipped.
 - Tied teams share a rank, and the next rank is skipped: 1, 1, 3.

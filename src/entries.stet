@@ -73,7 +73,7 @@ data Columns { bib: Size, name: Size, school: Size, division: Size }
 
 fn parse_rows(text: Str) -> Entries {
   var rows = csv.named_reader(text, ',')
-  rows.rename_columns(name => unicode.name_key(name))
+  rows.rename_columns(name => name_key(name))
   columns = Columns {
     bib: find_column(rows, "bib"),
     name: find_column(rows, "name"),
@@ -185,7 +185,7 @@ inline fn is_mark(byte: u8) -> Bool { (byte == ',') | (byte == '\n') | (byte == 
 fn Builder.add_row(edit self, cells: [Str], line: Int) {
   // A spreadsheet saves an empty row as ",,,".
   bib = trim(cells[@columns.bib])
-  if not starts_visibly(bib) and cells.all(cell => cell.is_blank()) { return }
+  if not starts_visibly(bib) and cells.all(cell => trim(cell).is_empty()) { return }
 
   if bib.is_empty() { fail BadLine { line, reason: "the bib is blank" } }
   if not @entries.roster.add(bib, cells[@columns.name]) {
@@ -268,22 +268,33 @@ fn Builder.division_team(edit self, school: u32, division: u32) -> TeamId {
   id
 }
 
-// Names that differ only in case or spacing have the same key.
+// Names that differ only in case, spacing or invisible characters have the same key.
+fn name_key(name: Str) -> Text {
+  var seen = ""
+  for char in name.chars {
+    if not unicode.is_default_ignorable(char) { seen.push_char(char) }
+  }
+
+  unicode.name_key(tidy(seen))
+}
+
+// The same, without allocating for the usual name.
 fn set_name_key(edit key: List<u8>, name: Str) {
   key.clear()
   if is_tidy_ascii(name) {
     for byte in name.bytes { key.push(byte.lower_ascii()) }
   } else {
-    key.extend(unicode.name_key(tidy(name)))
+    key.extend(name_key(name))
   }
 }
 
 inline fn is_visible(byte: u8) -> Bool { '!' <= byte <= '~' }
 inline fn starts_visibly(text: Str) -> Bool { text.size > 0 and is_visible(text[0]) }
 
-// Drops the white space around a cell, which seldom has any.
+// Drops the white space and invisible characters around a cell, which seldom has any.
 pub inline fn trim(text: Str) -> Str {
-  if starts_visibly(text) and is_visible(text[text.size - 1]) { text } else { unicode.trim(text) }
+  if starts_visibly(text) and is_visible(text[text.size - 1]) { return text }
+  unicode.trim_where(text, char => char.is_space() or unicode.is_default_ignorable(char))
 }
 
 // Makes a name safe to print on one line, with single spaces between its words.

@@ -37,7 +37,7 @@ pub fn parse_entries(text: Str) -> Entries {
 
 fn parse_rows(text: Str) -> Entries {
   var rows = csv.named_reader(text, ',')
-  rows.rename_columns(name => unicode.name_key(name))
+  rows.rename_columns(name => key_of(name))
   bib = find_column(rows, "bib")
   name = find_column(rows, "name")
   school = find_column(rows, "school")
@@ -48,10 +48,10 @@ fn parse_rows(text: Str) -> Entries {
     cells = rows.row
 
     // A spreadsheet saves an empty row as ",,,".
-    if cells.all(cell => cell.is_blank()) { continue }
+    if cells.all(cell => trim(cell).is_empty()) { continue }
 
-    entries.register_bib(unicode.trim(cells[bib]), rows.line)
-    entries.add_runner(unicode.trim(cells[bib]), cells[name], cells[school], cells[division])
+    entries.register_bib(trim(cells[bib]), rows.line)
+    entries.add_runner(trim(cells[bib]), cells[name], cells[school], cells[division])
   }
 
   entries
@@ -73,13 +73,13 @@ fn Entries.register_bib(edit self, bib: Str, line: Int) {
 
 fn Entries.add_runner(edit self, bib: Str, name: Str, school_name: Str, division_names: Str) {
   var runner = Runner { bib: tidy(bib), name: tidy(name), school: none, teams: [] }
-  if not unicode.trim(school_name).is_empty() {
-    school = @school_named(tidy(school_name))
+  if not trim(school_name).is_empty() {
+    school = @school_named(school_name)
     runner.school = @teams[school].school
     runner.teams.push(school)
     for division_name in division_names.split(';') {
-      if unicode.trim(division_name).is_empty() { continue }
-      division = @division_named(tidy(division_name))
+      if trim(division_name).is_empty() { continue }
+      division = @division_named(division_name)
       runner.teams.push_unique(@division_team(school, division))
     }
   }
@@ -90,11 +90,20 @@ fn Entries.add_runner(edit self, bib: Str, name: Str, school_name: Str, division
 // Makes a name safe to print on one line, with single spaces between its words.
 fn tidy(name: Str) -> Text { printf.replace_control_chars(unicode.words(name).join(" ")) }
 
+fn trim(text: Str) -> Str {
+  unicode.trim_where(text, char => char.is_space() or unicode.is_default_ignorable(char))
+}
+
+fn key_of(name: Str) -> Text {
+  seen = name.char_list().filter(char => not unicode.is_default_ignorable(char))
+  unicode.name_key(tidy(seen.map(char => "{char}").join("")))
+}
+
 // This and the next two add what they're asked for, if it's new.
 fn Entries.school_named(edit self, name: Str) -> TeamId {
-  id = @school_ids.get_or_insert(unicode.name_key(name), @teams.size)
+  id = @school_ids.get_or_insert(key_of(name), @teams.size)
   if id == @teams.size {
-    @teams.push(Team { school: name, division: none })
+    @teams.push(Team { school: tidy(name), division: none })
     @schools.push(id)
   }
 
@@ -102,8 +111,8 @@ fn Entries.school_named(edit self, name: Str) -> TeamId {
 }
 
 fn Entries.division_named(edit self, name: Str) -> DivisionId {
-  id = @division_ids.get_or_insert(unicode.name_key(name), @divisions.size)
-  if id == @divisions.size { @divisions.push(Division { name, teams: [] }) }
+  id = @division_ids.get_or_insert(key_of(name), @divisions.size)
+  if id == @divisions.size { @divisions.push(Division { name: tidy(name), teams: [] }) }
   id
 }
 
@@ -128,9 +137,9 @@ pub fn Race.position_of(self, runner: RunnerId) -> Position? { Position(try @ord
 pub fn parse_race(text: Str, entries: Entries) -> Race {
   var race = Race { order: [], teams: List.filled(entries.teams.size, Finishers()) }
   var finish_lines = Map<RunnerId, Int>()
-  for index, written in text.trim_prefix("\u{feff}").lines() {
+  for index, written in text.lines() {
     line = index + 1
-    bib = unicode.trim(written)
+    bib = trim(written)
     if bib.is_empty() { continue }
 
     runner = entries.find_bib(bib) else fail BadLine { line, reason: "bib {bib} isn't entered" }

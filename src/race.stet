@@ -77,9 +77,7 @@ pub fn parse(text: Str, entry_list: Entries) -> Race {
 // Visits each line that isn't blank, with its number.
 inline fn each_bib<E>(text: Str, visit: fn(Int, Str) fails E) {
   var line = 0
-
-  // A file that two programs have saved can start with two byte-order marks.
-  for written in text.trim_prefix("\u{feff}").trim_prefix("\u{feff}").split('\n') {
+  for written in text.split('\n') {
     line += 1
     bib = entries.trim(written)
     if not bib.is_empty() { visit(line, bib) }
