@@ -69,6 +69,13 @@ test "mistakes are reported with their lines" {
   expect with_header("1,Ann,Oak\n") fails BadLine { line: 2, .. }
 }
 
+test "a second file's header isn't read as a runner" {
+  expect with_header("1,Ann,Oak,A\nbib,school,name,division\n2,Elm,Bo,A\n") fails BadLine {
+    line: 3,
+    reason: "this row is a second header",
+  }
+}
+
 // Mostly valid rows, with every kind of spelling, line ending and mistake.
 fn any_file() -> Text {
   names = ["Oak", "oak", " Oak ", "Elm  Grove", "elm grove", "Côte", "\u{a0}", "", "\u{7f}", "\t"]
