@@ -76,6 +76,40 @@ test "a second file's header isn't read as a runner" {
   }
 }
 
+// The lines of one school's entries, with the columns in any order and case, among `extra` others.
+fn any_sheet(school: Str, extra: Size) -> List<Text> {
+  var columns: List<Text> = []
+  for name in ["bib", "name", "school", "division"] {
+    columns.insert(Sim.below(columns.size + 1), name)
+  }
+
+  for number in 0..extra {
+    columns.insert(Sim.below(columns.size + 1), "{2020 + number}")
+  }
+
+  quote = sim.one_of(["", "\""])
+  headings = columns.map(name => "{quote}{sim.one_of([name, " {name.upper_ascii()}"])}{quote}")
+  var lines: List<Text> = [headings.join(",")]
+  for runner in 0..Sim.below(4) {
+    cells = columns.map(column => match column {
+      "bib" => "{school}{runner}"
+      "school" => "{school}"
+      else => "{sim.one_of(["A", "B", ""])}"
+    })
+
+    lines.push(cells.join(","))
+  }
+
+  lines
+}
+
+test "files that are joined are refused where the second begins" (_seed: u8) {
+  (first, second) = (any_sheet("Oak", Sim.below(2)), any_sheet("Elm", Sim.below(2)))
+  text = "{first.join("\n")}\n{sim.one_of(["", "\u{feff}"])}{second.join("\n")}\n"
+  trace(text)
+  expect parse(text) fails BadLine { line: first.size + 1, .. }
+}
+
 // Mostly valid rows, with every kind of spelling, line ending and mistake.
 fn any_file() -> Text {
   names = ["Oak", "oak", " Oak ", "Elm  Grove", "elm grove", "Côte", "\u{a0}", "", "\u{7f}", "\t"]
