@@ -27,6 +27,7 @@
   007 isn't 7.
 - The entries' columns can be in any order and case, and others are ignored. Blank lines and rows are
   skipped.
+- A second header row is a mistake, since joined files may not have their columns in the same order.
 - Tied teams share a rank, and the next rank is skipped: 1, 1, 3.
 - `next-runner` goes by the finishing order, so it works even with no displacers.
 - Making or breaking a tie, or losing a score, counts as a change of ranking.

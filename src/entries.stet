@@ -98,6 +98,18 @@ fn find_column(header: csv.Reader, name: Str) -> Size {
     else fail BadLine { line: header.line, reason: "there's no column named {name}" }
 }
 
+// Whether a row names all four columns, in any order.
+fn is_header(cells: [Str]) -> Bool {
+  ["bib", "name", "school", "division"].all(name => cells.any(cell => is_heading(cell, name)))
+}
+
+// Every cell of the file comes here, and few are worth making a key for.
+inline fn is_heading(cell: Str, name: Str) -> Bool {
+  text = trim(cell)
+  if text.is_empty() or text[0].lower_ascii() != name[0] { return false }
+  if text.is_ascii() { text.equals_no_case_ascii(name) } else { name_key(text) == name }
+}
+
 simd fn count_lines(text: [u8]) -> Size {
   var count: Size = 1
   for start in 0..text.size / 64 {
@@ -187,6 +199,7 @@ fn Builder.add_row(edit self, cells: [Str], line: Int) {
   bib = trim(cells[@columns.bib])
   if not starts_visibly(bib) and cells.all(cell => trim(cell).is_empty()) { return }
 
+  if is_header(cells) { fail BadLine { line, reason: "this row is a second header" } }
   if bib.is_empty() { fail BadLine { line, reason: "the bib is blank" } }
   if not @entries.roster.add(bib, cells[@columns.name]) {
     fail BadLine { line, reason: "bib {bib} is entered twice" }

@@ -50,6 +50,11 @@ fn parse_rows(text: Str) -> Entries {
     // A spreadsheet saves an empty row as ",,,".
     if cells.all(cell => trim(cell).is_empty()) { continue }
 
+    keys = cells.map(cell => key_of(cell))
+    if keys.has("bib") and keys.has("name") and keys.has("school") and keys.has("division") {
+      fail BadLine { line: rows.line, reason: "this row is a second header" }
+    }
+
     entries.register_bib(trim(cells[bib]), rows.line)
     entries.add_runner(trim(cells[bib]), cells[name], cells[school], cells[division])
   }
