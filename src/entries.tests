@@ -49,6 +49,11 @@ test "a spreadsheet's export is read" {
   expect entries.runners() == [Runner { bib: "7", name: "Lee, Ann", school: "Oak", teams: [0] }]
 }
 
+test "two columns that aren't used can have one heading" {
+  entries = parse("bib,name,school,division,Time,Time\n7,Ann,Oak,,6:10,19:02\n")
+  expect entries.runners() == [Runner { bib: "7", name: "Ann", school: "Oak", teams: [0] }]
+}
+
 test "a name can't break a line or control the terminal" {
   expect with_header("1,\"Ann\nLee\u{1b}[2J\",Oak,\n").runners()[0].name == "Ann Lee\u{fffd}[2J"
 }
