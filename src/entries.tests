@@ -54,6 +54,37 @@ test "two columns that aren't used can have one heading" {
   expect entries.runners() == [Runner { bib: "7", name: "Ann", school: "Oak", teams: [0] }]
 }
 
+const sheet: List<List<Text>> = [
+  ["bib", "name", "school", "division"],
+  ["1", "Ann", "Oak", "A;B"],
+  ["2", "Bo", "Elm", "B"],
+  ["3", "Cy", "", ""],
+]
+
+fn lines_of(rows: [List<Text>]) -> List<Text> { rows.map(row => row.join(",")) }
+
+fn expect_reads_as_sheet(text: Str) {
+  trace(text)
+  expect parse(text).runners() == parse(lines_of(sheet).join("\n")).runners()
+}
+
+test "other columns change nothing, whatever they hold" (_seed: u8) {
+  var rows = sheet
+  for _ in 0..Sim.below(6) {
+    at = Sim.below(rows[0].size + 1)
+    for edit row in rows {
+      row.insert(at, sim.one_of(["", " ", "Time", "time", "1", "\"a,b\""]))
+    }
+  }
+
+  expect_reads_as_sheet(lines_of(rows).join("\n"))
+}
+
+test "a column that's used can't be there twice" {
+  heading = each("bib", "Name", " school", "DIVISION")
+  expect parse("bib,name,school,division,{heading}\n") fails BadLine { line: 1, .. }
+}
+
 test "a name can't break a line or control the terminal" {
   expect with_header("1,\"Ann\nLee\u{1b}[2J\",Oak,\n").runners()[0].name == "Ann Lee\u{fffd}[2J"
 }
