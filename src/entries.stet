@@ -69,12 +69,14 @@ pub fn parse(text: Str) -> Entries {
   }
 }
 
-data Columns { bib: Size, name: Size, school: Size, division: Size }
+data Columns { count: Size, bib: Size, name: Size, school: Size, division: Size }
 
 fn parse_rows(text: Str) -> Entries {
-  var rows = csv.named_reader(text, ',')
-  rows.rename_columns(name => name_key(name))
+  // The library's `named_reader` would refuse a repeated heading, even one that isn't used.
+  var rows = csv.reader(text, ',')
+  _ = rows.next()
   columns = Columns {
+    count: rows.row.size,
     bib: find_column(rows, "bib"),
     name: find_column(rows, "name"),
     school: find_column(rows, "school"),
@@ -85,7 +87,7 @@ fn parse_rows(text: Str) -> Entries {
   expected = min(count_lines(text), text.size / 5)
   if not text.has('"') {
     var quick = Builder(columns, expected, text.size)
-    if quick.add_unquoted_rows(text, rows.line, rows.names.size) { return take quick.entries }
+    if quick.add_unquoted_rows(text, rows.line) { return take quick.entries }
   }
 
   var builder = Builder(columns, expected, text.size)
@@ -94,8 +96,13 @@ fn parse_rows(text: Str) -> Entries {
 }
 
 fn find_column(header: csv.Reader, name: Str) -> Size {
-  header.names.find_where(each_name => each_name == name)
+  column = header.row.find_where(cell => is_heading(cell, name))
     else fail BadLine { line: header.line, reason: "there's no column named {name}" }
+  if header.row[column + 1..].any(cell => is_heading(cell, name)) {
+    fail BadLine { line: header.line, reason: "two columns are named {name}" }
+  }
+
+  column
 }
 
 // Whether a row names all four columns, in any order.
@@ -148,7 +155,7 @@ fn Builder.new(columns: Columns, expected: Size, file_size: Size) -> Builder {
 
 // Adds the rows of a file that has no quotes, without copying their cells. Returns false at the
 // first that isn't valid CSV, and leaves it to the library's reader to say why.
-simd fn Builder.add_unquoted_rows(edit self, text: Str, header_line: Int, width: Size) -> Bool {
+simd fn Builder.add_unquoted_rows(edit self, text: Str, header_line: Int) -> Bool {
   var cells = List<Str>(), cell_start: Size = 0, line = 1
   for start in 0..=text.size by 64 {
     var marks = marks_at(text, start)
@@ -167,10 +174,7 @@ simd fn Builder.add_unquoted_rows(edit self, text: Str, header_line: Int, width:
       }
 
       is_empty_line = cells.size == 1 and cells[0].is_empty()
-      if line > header_line and not is_empty_line {
-        if cells.size != width { return false }
-        @add_row(cells, line)
-      }
+      if line > header_line and not is_empty_line { @add_row(cells, line) }
 
       cells.clear()
       line += 1
@@ -194,7 +198,9 @@ inline fn marks_at(text: [u8], start: Size) -> u64 {
 
 inline fn is_mark(byte: u8) -> Bool { (byte == ',') | (byte == '\n') | (byte == '\r') }
 
-fn Builder.add_row(edit self, cells: [Str], line: Int) {
+fn Builder.add_row(edit self, cells: [Str], line: Size) {
+  if cells.size != @columns.count { fail csv.ParseError { line, kind: :wrong_cell_count } }
+
   // A spreadsheet saves an empty row as ",,,".
   bib = trim(cells[@columns.bib])
   if not starts_visibly(bib) and cells.all(cell => trim(cell).is_empty()) { return }

@@ -36,8 +36,9 @@ pub fn parse_entries(text: Str) -> Entries {
 }
 
 fn parse_rows(text: Str) -> Entries {
-  var rows = csv.named_reader(text, ',')
-  rows.rename_columns(name => key_of(name))
+  var rows = csv.reader(text, ',')
+  _ = rows.next()
+  width = rows.row.size
   bib = find_column(rows, "bib")
   name = find_column(rows, "name")
   school = find_column(rows, "school")
@@ -46,6 +47,9 @@ fn parse_rows(text: Str) -> Entries {
   var entries = Entries {}
   while rows.next() {
     cells = rows.row
+    if cells.size != width {
+      fail csv.ParseError { line: rows.line, kind: :wrong_cell_count }
+    }
 
     // A spreadsheet saves an empty row as ",,,".
     if cells.all(cell => trim(cell).is_empty()) { continue }
@@ -63,7 +67,11 @@ fn parse_rows(text: Str) -> Entries {
 }
 
 fn find_column(header: csv.Reader, name: Str) -> Size {
-  header.names.find_where(each_name => each_name == name)
+  if header.row.count(cell => key_of(cell) == name) > 1 {
+    fail BadLine { line: header.line, reason: "two columns are named {name}" }
+  }
+
+  header.row.find_where(cell => key_of(cell) == name)
     else fail BadLine { line: header.line, reason: "there's no column named {name}" }
 }
 
