@@ -54,6 +54,13 @@ test "two columns that aren't used can have one heading" {
   expect entries.runners() == [Runner { bib: "7", name: "Ann", school: "Oak", teams: [0] }]
 }
 
+test "an empty row above the header and a line of spaces are skipped" {
+  text =
+    each(",,,\nbib,name,school,division\n7,Ann,Oak,\n", "bib,name,school,division\n7,Ann,Oak,\n \n")
+  entries = parse(text)
+  expect entries.runners() == [Runner { bib: "7", name: "Ann", school: "Oak", teams: [0] }]
+}
+
 const sheet: List<List<Text>> = [
   ["bib", "name", "school", "division"],
   ["1", "Ann", "Oak", "A;B"],
