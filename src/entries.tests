@@ -87,6 +87,23 @@ test "other columns change nothing, whatever they hold" (_seed: u8) {
   expect_reads_as_sheet(lines_of(rows).join("\n"))
 }
 
+test "blank lines and rows change nothing but the numbers of later lines" (_seed: u8) {
+  blanks: List<Text> = ["", "", " ", "\t", "\u{a0}", "\u{feff}", sim.one_of(["", "\"\""])]
+  var lines = lines_of(sheet)
+  for _ in 0..Sim.below(6) {
+    row = List.filled_by(1 + Sim.below(6), _ => sim.one_of(blanks)).join(",")
+    lines.insert(Sim.below(lines.size + 1), row)
+  }
+
+  ending = sim.one_of(["\n", "\r\n"])
+  text = lines.join(ending)
+  expect_reads_as_sheet(text)
+  expect parse("{text}{ending}1,Di,Elm,") fails BadLine {
+    line: lines.size + 1,
+    reason: "bib 1 is entered twice",
+  }
+}
+
 test "a column that's used can't be there twice" {
   heading = each("bib", "Name", " school", "DIVISION")
   expect parse("bib,name,school,division,{heading}\n") fails BadLine { line: 1, .. }
