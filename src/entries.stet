@@ -74,7 +74,8 @@ data Columns { count: Size, bib: Size, name: Size, school: Size, division: Size 
 fn parse_rows(text: Str) -> Entries {
   // The library's `named_reader` would refuse a repeated heading, even one that isn't used.
   var rows = csv.reader(text, ',')
-  _ = rows.next()
+  while rows.next() and is_blank(rows.row.map(cell => cell[..])) {}
+
   columns = Columns {
     count: rows.row.size,
     bib: find_column(rows, "bib"),
@@ -104,6 +105,9 @@ fn find_column(header: csv.Reader, name: Str) -> Size {
 
   column
 }
+
+// A spreadsheet saves an empty row as ",,,".
+inline fn is_blank(cells: [Str]) -> Bool { cells.all(cell => trim(cell).is_empty()) }
 
 // Whether a row names all four columns, in any order.
 fn is_header(cells: [Str]) -> Bool {
@@ -173,8 +177,7 @@ simd fn Builder.add_unquoted_rows(edit self, text: Str, header_line: Int) -> Boo
         cell_start += 1
       }
 
-      is_empty_line = cells.size == 1 and cells[0].is_empty()
-      if line > header_line and not is_empty_line { @add_row(cells, line) }
+      if line > header_line { @add_row(cells, line) }
 
       cells.clear()
       line += 1
@@ -199,13 +202,11 @@ inline fn marks_at(text: [u8], start: Size) -> u64 {
 inline fn is_mark(byte: u8) -> Bool { (byte == ',') | (byte == '\n') | (byte == '\r') }
 
 fn Builder.add_row(edit self, cells: [Str], line: Size) {
+  if is_blank(cells) { return }
   if cells.size != @columns.count { fail csv.ParseError { line, kind: :wrong_cell_count } }
-
-  // A spreadsheet saves an empty row as ",,,".
-  bib = trim(cells[@columns.bib])
-  if not starts_visibly(bib) and cells.all(cell => trim(cell).is_empty()) { return }
-
   if is_header(cells) { fail BadLine { line, reason: "this row is a second header" } }
+
+  bib = trim(cells[@columns.bib])
   if bib.is_empty() { fail BadLine { line, reason: "the bib is blank" } }
   if not @entries.roster.add(bib, cells[@columns.name]) {
     fail BadLine { line, reason: "bib {bib} is entered twice" }
@@ -308,11 +309,10 @@ fn set_name_key(edit key: List<u8>, name: Str) {
 }
 
 inline fn is_visible(byte: u8) -> Bool { '!' <= byte <= '~' }
-inline fn starts_visibly(text: Str) -> Bool { text.size > 0 and is_visible(text[0]) }
 
 // Drops the white space and invisible characters around a cell, which seldom has any.
 pub inline fn trim(text: Str) -> Str {
-  if starts_visibly(text) and is_visible(text[text.size - 1]) { return text }
+  if text.size > 0 and is_visible(text[0]) and is_visible(text[text.size - 1]) { return text }
   unicode.trim_where(text, char => char.is_space() or unicode.is_default_ignorable(char))
 }
 

@@ -37,7 +37,8 @@ pub fn parse_entries(text: Str) -> Entries {
 
 fn parse_rows(text: Str) -> Entries {
   var rows = csv.reader(text, ',')
-  _ = rows.next()
+  while rows.next() and is_blank(rows.row) {}
+
   width = rows.row.size
   bib = find_column(rows, "bib")
   name = find_column(rows, "name")
@@ -47,12 +48,10 @@ fn parse_rows(text: Str) -> Entries {
   var entries = Entries {}
   while rows.next() {
     cells = rows.row
+    if is_blank(cells) { continue }
     if cells.size != width {
       fail csv.ParseError { line: rows.line, kind: :wrong_cell_count }
     }
-
-    // A spreadsheet saves an empty row as ",,,".
-    if cells.all(cell => trim(cell).is_empty()) { continue }
 
     keys = cells.map(cell => key_of(cell))
     if keys.has("bib") and keys.has("name") and keys.has("school") and keys.has("division") {
@@ -65,6 +64,8 @@ fn parse_rows(text: Str) -> Entries {
 
   entries
 }
+
+fn is_blank(row: [Text]) -> Bool { row.all(cell => trim(cell).is_empty()) }
 
 fn find_column(header: csv.Reader, name: Str) -> Size {
   if header.row.count(cell => key_of(cell) == name) > 1 {
