@@ -220,6 +220,12 @@ test "a runner with no name or school is shown by bib, and changes nothing" with
   })
 }
 
+test "spaces around a bib don't matter to --dq" with scenarios {
+  with_sample(() => {
+    expect run_command("entries finish --dq ' 106 '") == run_command("entries finish --dq 106")
+  })
+}
+
 test "only a finisher can be disqualified" with scenarios {
   with_sample(() => {
     expect run_command("entries finish --dq 999")
