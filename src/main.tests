@@ -167,7 +167,7 @@ test "a disqualification matches a plain scoring of the race without those runne
   changes = meet.changes(runners)
   if changes.is_empty() { expected.push("No result changes.") } else { expected.append(changes) }
 
-  options = runners.map(runner => " --dq {runner.bib}").join("")
+  options = runners.map(runner => " --dq '{padded("{runner.bib}")}'").join("")
   with_sample(() => { expect printed_lines(meet, options) == expected })
 }
 
