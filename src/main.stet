@@ -34,7 +34,8 @@ fn parse_file<T: Owned>(file: cli.File, parse: fn(Str) -> T fails BadLine) -> T 
   }
 }
 
-fn find_finisher(bib: Str, entry_list: Entries, finish: Race) -> Position {
+fn find_finisher(written: Str, entry_list: Entries, finish: Race) -> Position {
+  bib = entries.trim(written)
   runner = entry_list.roster.find(bib)
     else fail BadInput { message: "--dq: bib {bib} isn't entered" }
   finish.position_of(runner) else fail BadInput { message: "--dq: bib {bib} didn't finish" }
