@@ -146,13 +146,14 @@ pub proof fn lower_score_wins(cards: [Card], tie_breaks: [TieBreak], winner: Car
     <= cards.count(other => other.score < loser.score)
 }
 
-// Two teams with one score stay tied if no tie-break that was supplied can tell them apart.
-pub proof fn tie_stays(tie_breaks: [TieBreak], first: Card, second: Card) {
+// Two teams that are alone on a score, in a contest of any size, stay tied just when no tie-break
+// that was supplied can tell them apart.
+pub proof fn tie_stays(cards: [Card], tie_breaks: [TieBreak], first: Card, second: Card) {
   spec both = [first, second]
 
-  require first.score == second.score
+  require first.score == second.score, cards.filter(card => card.score == first.score) == both
 
-  claim (rank_among(both, tie_breaks, first) == rank_among(both, tie_breaks, second))
+  claim (rank_among(cards, tie_breaks, first) == rank_among(cards, tie_breaks, second))
     == every tie_break in tie_breaks {
       demerit(tie_break, first, both) == demerit(tie_break, second, both)
     }
