@@ -59,7 +59,8 @@ src/rulebook.stet states the rules plainly, with no thought for speed. These are
 - Two teams that are alone on a score stay tied just when none of your tie-breaks separates them.
 
 The rulebook also says that only scorers are added up, and which team each tie-break prefers. The
-program, vector code included, is proved to give its answers for any race and any rules:
+code that works out one contest, vector code included, is proved to give its answers for any race
+and any rules. What's printed from those answers is only tested.
 - **Teams.** Each has just its own finishers, in order. Nobody finishes twice, or runs for two teams
   in one contest.
 - **Divisions and dual meets.** A team gets a score just when it has enough finishers, and its
@@ -78,8 +79,11 @@ to a float, rest on the build checking every entry. The lemmas are in src/proofs
 These are only tested:
 - Reading the files and options: which bib is whose, which school and divisions a row names, and
   which mistakes are refused.
-- Going through every contest and every finisher in turn, and passing the results between threads.
-- Wording the results, including which lines a turned dual meet gets and the order of tied teams.
+- Going through every contest and every finisher just once, and passing the results between threads.
+- Asking about the right contest for `--dq` and `--dq-each`, with your tie-breaks, and keeping every
+  change that's found.
+- Printing the results: the ranks, scores and places on each line, how many finishers a short team
+  is said to have, which lines a turned dual meet gets, and the order of tied teams.
 
 On generated meets, the output is compared with an independent plain scorer's, which scores the race
 again for each disqualification, and byte for byte with a plain version of the program. The built
