@@ -7,6 +7,12 @@
   in turn.
 - **Who wins when only one school of a pair has enough finishers?** That school, with the lowest
   possible score. The other gets no score at all, and not the customary 50.
+- **Is "Unattached" a school?** It is, as is any name in that column, so five such runners score as a
+  team. Only a blank school makes a runner unattached.
+- **Are names that differ in punctuation one school?** They aren't. "St. Mary's" with a straight
+  apostrophe and with a curly one are two teams, and the only sign is that both are listed.
+- **Should `--dq-each` show changed scores too?** It shows only the teams whose ranks change, which is
+  less than rule 6 asks for. `--dq` shows both.
 
 ## Rules that must always hold
 1. Places in a contest run 1, 2, 3 with no gaps, in the order that the runners finished, just as a
