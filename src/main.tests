@@ -234,3 +234,107 @@ test "only a finisher can be disqualified" with scenarios {
       == CommandResult { exit_code: 1, stderr: "xcscore: --dq: bib 405 didn't finish\n" }
   })
 }
+
+// Runs the command on these rows of entries, and on bibs that have spaces between them.
+fn run_meet(rows: Str, bibs: Str, options: Str = "") -> CommandResult {
+  write_file("entries", "bib,name,school,division\n{rows}\n")
+  write_file("finish", bibs.replace(" ", "\n"))
+  run_command("entries finish {options}")
+}
+
+test "five runners entered as Unattached aren't a team" with scenarios {
+  rows = """
+    11,,Oak Hill,Varsity
+    12,,Oak Hill,Varsity
+    13,,Oak Hill,Varsity
+    14,,Oak Hill,Varsity
+    15,,Oak Hill,Varsity
+    21,,Pine Ridge,Varsity
+    22,,Pine Ridge,Varsity
+    23,,Pine Ridge,Varsity
+    24,,Pine Ridge,Varsity
+    25,,Pine Ridge,Varsity
+    91,,Unattached,Varsity
+    92,,Unattached,Varsity
+    93,,Unattached,Varsity
+    94,,Unattached,Varsity
+    95,,Unattached,Varsity
+    """
+  results = """
+    Finishers: 15 of 15 entered, including 5 unattached
+    Scorers: 5. Displacers: 2. Tie-break: none.
+
+    Division: Varsity
+      1  Oak Hill    25  1 2 3 9 10
+      2  Pine Ridge  30  4 5 6 7 8
+
+    Oak Hill vs. Pine Ridge
+      1  Oak Hill    25  1 2 3 9 10
+      2  Pine Ridge  30  4 5 6 7 8
+
+    """
+  with_sample(() => {
+    expect run_meet(rows, "11 12 13 21 22 23 24 25 91 92 93 94 95 14 15")
+      == CommandResult { stdout: results }
+  })
+}
+
+test "Unattached is matched as a school's name is" with scenarios {
+  rows = """
+    1,Ann Lee,UNATTACHED,Open
+    2,Bea Cruz, unattached ,Varsity
+    3,Cam Ito,,Varsity
+    4,Dee Roy,Un\u{200b}attached,Varsity
+    11,,Oak Hill,Varsity
+    12,,Oak Hill,Varsity
+    21,,Elm Grove,Varsity
+    22,,Elm Grove,Varsity
+    """
+  results = """
+    Finishers: 7 of 8 entered, including 3 unattached
+    Scorers: 2. Displacers: 2. Tie-break: none.
+
+    Division: Varsity
+      1  Oak Hill   5  1 4  tied
+      1  Elm Grove  5  2 3  tied
+
+    Oak Hill vs. Elm Grove
+      1  Oak Hill   5  1 4  tied
+      1  Elm Grove  5  2 3  tied
+
+    If 1 Ann Lee (unattached) is disqualified:
+      No result changes.
+
+    """
+  with_sample(() => {
+    expect run_meet(rows, "1 11 2 21 3 22 12", "--scorers 2 --dq 1")
+      == CommandResult { stdout: results }
+  })
+}
+
+test "only a school that's just Unattached means none" with scenarios {
+  rows = """
+    1,,Unattached TC,Unattached
+    2,,Unattached TC,Unattached
+    11,,UNA,Unattached
+    12,,UNA,Unattached
+    91,,Unattached,Unattached
+    92,,Unattached,Unattached
+    """
+  results = """
+    Finishers: 6 of 6 entered, including 2 unattached
+    Scorers: 2. Displacers: 2. Tie-break: none.
+
+    Division: Unattached
+      1  Unattached TC  4  1 3
+      2  UNA            6  2 4
+
+    Unattached TC vs. UNA
+      1  Unattached TC  4  1 3
+      2  UNA            6  2 4
+
+    """
+  with_sample(() => {
+    expect run_meet(rows, "91 1 92 11 2 12", "--scorers 2") == CommandResult { stdout: results }
+  })
+}
