@@ -338,3 +338,43 @@ test "only a school that's just Unattached means none" with scenarios {
     expect run_meet(rows, "91 1 92 11 2 12", "--scorers 2") == CommandResult { stdout: results }
   })
 }
+
+// The entries, with each missing school left blank or written as Unattached, in any spelling.
+fn with_unattached(meet: plain.Meet) -> Text {
+  entrants = meet.entrants.map(entrant => plain.Entrant {
+    ..entrant,
+    school: if entrant.school != "" {
+      entrant.school
+    } else {
+      respelled(sim.one_of(["", "Unattached", "Unattached"]))
+    },
+  })
+
+  plain.Meet { ..meet, entrants }.entries_file()
+}
+
+test "the results are those of a race that no unattached runner was in" (size: u8) with scenarios {
+  meet = plain.any_meet(is_large: size % 4 == 3)
+  trace(meet)
+  without = plain.Meet { ..meet, order: meet.order.filter(runner => runner.school != "") }
+  with_sample(() => {
+    write_file("entries", with_unattached(meet))
+    write_file("finish", meet.finish_file())
+    expect result_lines(meet.options()) == without.results()
+  })
+}
+
+test "Unattached prints just what a blank school does, with --dq and --dq-each" (_seed: u8)
+    with scenarios {
+  meet = plain.any_meet(is_large: false)
+  trace(meet)
+  dq = meet.order.filter(_ => Sim.below(3) == 0).map(runner => " --dq {runner.bib}").join("")
+  options = "{meet.options()}{dq} --dq-each"
+  with_sample(() => {
+    write_file("blank", meet.entries_file())
+    write_file("entries", with_unattached(meet))
+    write_file("finish", meet.finish_file())
+    expect run_command("entries finish {options}")
+      == CommandResult { stdout: run_command("blank finish {options}").stdout }
+  })
+}
