@@ -7,8 +7,6 @@
   in turn.
 - **Who wins when only one school of a pair has enough finishers?** That school, with the lowest
   possible score. The other gets no score at all, and not the customary 50.
-- **Is "Unattached" a school?** It is, as is any name in that column, so five such runners score as a
-  team. Only a blank school makes a runner unattached.
 - **Are names that differ in punctuation one school?** They aren't. "St. Mary's" with a straight
   apostrophe and with a curly one are two teams, and the only sign is that both are listed.
 - **Should `--dq-each` show changed scores too?** It shows only the teams whose ranks change, which is
@@ -24,6 +22,8 @@
 6. What I'm shown for a disqualification is what I'd get by scoring the race without that runner,
    and no changed result is left out.
 7. A mistake in my files, such as an unknown or repeated bib, is reported and never scored.
+8. An unattached runner never scores or pushes anyone back, whether the school is blank or says
+   "Unattached".
 
 ## Other rules
 - Divisions come first and then dual meets, each in the order of the entries. So do tied teams.

@@ -28,10 +28,13 @@ Each row has a team's rank, score and places, with its displacers' in parenthese
 Both files are UTF-8.
 
 - **The entries** are a CSV file with the columns `bib`, `name`, `school` and `division`. A runner
-  can be in no division, or in several, as in `Large;League`. One with no school is unattached, and
-  counts in no contest.
+  can be in no division, or in several, as in `Large;League`.
 - **The finishing order** has one bib on each line, winner first. Leave out anyone who didn't
   finish, or whose disqualification is final.
+
+A runner whose school is blank or "Unattached" counts in no contest. The word can have any case, and
+spaces around it or invisible characters in it, but it has to be the whole name. "Unattached TC",
+"Un attached" and "UNA" are schools, and a division may be called "Unattached".
 
 | Option | Meaning |
 |-|-|
@@ -77,8 +80,8 @@ The proofs say nothing about a run that panics. Those of two shuffle tables, and
 to a float, rest on the build checking every entry. The lemmas are in src/proofs/.
 
 These are only tested:
-- Reading the files and options: which bib is whose, which school and divisions a row names, and
-  which mistakes are refused.
+- Reading the files and options: which bib is whose, which school and divisions a row names, who
+  is unattached, and which mistakes are refused.
 - Going through every contest and every finisher just once, and passing the results between threads.
 - Asking about the right contest for `--dq` and `--dq-each`, with your tie-breaks, and keeping every
   change that's found.

@@ -97,9 +97,9 @@ fn parse_rows(text: Str) -> Entries {
 }
 
 fn find_column(header: csv.Reader, name: Str) -> Size {
-  column = header.row.find_where(cell => is_heading(cell, name))
+  column = header.row.find_where(cell => is_word(cell, name))
     else fail BadLine { line: header.line, reason: "there's no column named {name}" }
-  if header.row[column + 1..].any(cell => is_heading(cell, name)) {
+  if header.row[column + 1..].any(cell => is_word(cell, name)) {
     fail BadLine { line: header.line, reason: "two columns are named {name}" }
   }
 
@@ -111,14 +111,19 @@ inline fn is_blank(cells: [Str]) -> Bool { cells.all(cell => trim(cell).is_empty
 
 // Whether a row names all four columns, in any order.
 fn is_header(cells: [Str]) -> Bool {
-  ["bib", "name", "school", "division"].all(name => cells.any(cell => is_heading(cell, name)))
+  ["bib", "name", "school", "division"].all(name => cells.any(cell => is_word(cell, name)))
 }
 
-// Every cell of the file comes here, and few are worth making a key for.
-inline fn is_heading(cell: Str, name: Str) -> Bool {
+fn is_unattached(school_name: Str) -> Bool {
+  trim(school_name).is_empty() or is_word(school_name, "unattached")
+}
+
+// Whether a cell is this lowercase word, as names are matched. Every cell of the file comes here,
+// and few are worth making a key for.
+inline fn is_word(cell: Str, word: Str) -> Bool {
   text = trim(cell)
-  if text.is_empty() or text[0].lower_ascii() != name[0] { return false }
-  if text.is_ascii() { text.equals_no_case_ascii(name) } else { name_key(text) == name }
+  if text.is_empty() or text[0].lower_ascii() != word[0] { return false }
+  if text.is_ascii() { text.equals_no_case_ascii(word) } else { name_key(text) == word }
 }
 
 simd fn count_lines(text: [u8]) -> Size {
@@ -236,7 +241,7 @@ inline fn Builder.squad_for(edit self, school_name: Str, division_names: Str) ->
 
 fn Builder.add_squad(edit self, school_name: Str, division_names: Str) {
   var squad = Squad { school: none, teams: [] }
-  if not trim(school_name).is_empty() {
+  if not is_unattached(school_name) {
     school = @school_named(school_name)
     squad.school = school
     for division_name in division_names.split(';') {

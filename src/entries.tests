@@ -172,7 +172,22 @@ test "files that are joined are refused where the second begins" (_seed: u8) {
 
 // Mostly valid rows, with every kind of spelling, line ending and mistake.
 fn any_file() -> Text {
-  names = ["Oak", "oak", " Oak ", "Elm  Grove", "elm grove", "Côte", "\u{a0}", "", "\u{7f}", "\t"]
+  names = [
+    "Oak",
+    "oak",
+    " Oak ",
+    "Elm  Grove",
+    "elm grove",
+    "Côte",
+    "\u{a0}",
+    "",
+    "\u{7f}",
+    "\t",
+    "Unattached",
+    " UN\u{ad}ATTACHED",
+    "Un attached",
+    "Unattached TC",
+  ]
   endings = ["\n", "\n", "\r\n", "\n\n", "\r\n\r\n"]
   oddities = [",,,\n", " ,\u{200b},,\n", "\u{200b},,,\n", " \n", "\r", ",", "\"", "\"a,\nb\",,,\n"]
   var text = "{sim.one_of(["", "", "\u{feff}", "\n", "\u{feff}\r\n\n", "\u{feff}\u{feff}"])}"

@@ -87,7 +87,7 @@ fn Entries.register_bib(edit self, bib: Str, line: Int) {
 
 fn Entries.add_runner(edit self, bib: Str, name: Str, school_name: Str, division_names: Str) {
   var runner = Runner { bib: tidy(bib), name: tidy(name), school: none, teams: [] }
-  if not trim(school_name).is_empty() {
+  if not trim(school_name).is_empty() and key_of(school_name) != "unattached" {
     school = @school_named(school_name)
     runner.school = @teams[school].school
     runner.teams.push(school)
