@@ -378,3 +378,160 @@ test "Unattached prints just what a blank school does, with --dq and --dq-each" 
       == CommandResult { stdout: run_command("blank finish {options}").stdout }
   })
 }
+
+test "a curly apostrophe doesn't split a school" with scenarios {
+  rows = """
+    11,,St. Mary's,Varsity
+    12,,St. Mary's,Varsity
+    13,,St. Mary's,Varsity
+    14,,St. Mary\u{2019}s,Varsity
+    15,,St. Mary\u{2019}s,Varsity
+    21,,Pine Ridge,Varsity
+    22,,Pine Ridge,Varsity
+    23,,Pine Ridge,Varsity
+    24,,Pine Ridge,Varsity
+    25,,Pine Ridge,Varsity
+    """
+  results = """
+    Finishers: 10 of 10 entered
+    Scorers: 5. Displacers: 2. Tie-break: none.
+
+    Division: Varsity
+      1  St. Mary's  21  1 3 4 6 7
+      2  Pine Ridge  34  2 5 8 9 10
+
+    St. Mary's vs. Pine Ridge
+      1  St. Mary's  21  1 3 4 6 7
+      2  Pine Ridge  34  2 5 8 9 10
+
+    """
+  with_sample(() => {
+    expect run_meet(rows, "11 21 14 12 22 15 13 23 24 25") == CommandResult { stdout: results }
+  })
+}
+
+test "no apostrophe, quote or dash splits a name, which is shown as it was first spelled"
+    with scenarios {
+  rows = """
+    11,,Kapa\u{2bb}a\u{2013}East,Girls\u{2019} \u{201c}A\u{201d}
+    12,,kapa'a-east,"Girls' ""A"""
+    13,,Kapa\u{2018}a\u{2010}East,Girls\u{2019} \u{201c}A\u{201d}
+    14,,Kapa\u{2019}a\u{2011}East,"Girls' ""A"""
+    15,,Kapa\u{2bc}a\u{2012}East,Girls\u{2019} \u{201c}A\u{201d}
+    16,,Kapa'a\u{2014}East,"Girls' ""A"""
+    21,,Elm Grove,"Girls' ""A"""
+    22,,Elm Grove,"Girls' ""A"""
+    23,,Elm Grove,"Girls' ""A"""
+    24,,Elm Grove,"Girls' ""A"""
+    25,,Elm Grove,"Girls' ""A"""
+    26,,Elm Grove,"Girls' ""A"""
+    """
+  results = """
+    Finishers: 12 of 12 entered
+    Scorers: 5. Displacers: 2. Tie-break: none.
+
+    Division: Girls\u{2019} \u{201c}A\u{201d}
+      1  Kapa\u{2bb}a\u{2013}East  27  1 4 5 7 10 (11)
+      2  Elm Grove    28  2 3 6 8 9 (12)
+
+    Kapa\u{2bb}a\u{2013}East vs. Elm Grove
+      1  Kapa\u{2bb}a\u{2013}East  27  1 4 5 7 10 (11)
+      2  Elm Grove    28  2 3 6 8 9 (12)
+
+    """
+  with_sample(() => {
+    expect run_meet(rows, "11 21 22 12 13 23 14 24 25 15 16 26")
+      == CommandResult { stdout: results }
+  })
+}
+
+test "other differences in punctuation make two schools" with scenarios {
+  rows = """
+    1,,St. Mary's,Varsity
+    2,,St Mary's,Varsity
+    3,,St. Marys,Varsity
+    """
+  results = """
+    Finishers: 3 of 3 entered
+    Scorers: 1. Displacers: 2. Tie-break: none.
+
+    Division: Varsity
+      1  St. Marys   1  1
+      2  St Mary's   2  2
+      3  St. Mary's  3  3
+
+    St. Mary's vs. St Mary's
+      1  St Mary's   1  1
+      2  St. Mary's  2  2
+
+    St. Mary's vs. St. Marys
+      1  St. Marys   1  1
+      2  St. Mary's  2  2
+
+    St Mary's vs. St. Marys
+      1  St. Marys  1  1
+      2  St Mary's  2  2
+
+    """
+  with_sample(() => {
+    expect run_meet(rows, "3 2 1", "--scorers 1") == CommandResult { stdout: results }
+  })
+}
+
+test "--dq-each sees one school and no team of Unattached, and shows runners as written"
+    with scenarios {
+  rows = """
+    1,Eve O\u{2019}Neil,St. Mary's,
+    2,Fay Kim,St. Mary\u{2019}s,
+    3,Gia Sol,St. Mary\u{2019}s,
+    4,Hal Orr,Elm Grove,
+    5,Ida Paz,Elm Grove,
+    8,Jo Wu,Unattached,
+    9,Kay Yu,Unattached,
+    """
+  results = """
+    Finishers: 7 of 7 entered, including 2 unattached
+    Scorers: 2. Displacers: 2. Tie-break: next-runner.
+
+    St. Mary's vs. Elm Grove
+      1  St. Mary's  5  1 4 (5)  by tie-break
+      2  Elm Grove   5  2 3  by tie-break
+
+    If 1 Eve O\u{2019}Neil (St. Mary's) is disqualified:
+      St. Mary's vs. Elm Grove (new ranking)
+        St. Mary's  1st with 5 -> 2nd with 7
+        Elm Grove   2nd with 5 -> 1st with 3
+
+    If 4 Hal Orr (Elm Grove) is disqualified:
+      St. Mary's vs. Elm Grove (new ranking)
+        Elm Grove  2nd with 5 -> no score
+
+    If 5 Ida Paz (Elm Grove) is disqualified:
+      St. Mary's vs. Elm Grove (new ranking)
+        Elm Grove  2nd with 5 -> no score
+
+    If 2 Fay Kim (St. Mary's) is disqualified:
+      St. Mary's vs. Elm Grove (new ranking)
+        St. Mary's  1st with 5 -> tied 1st with 5
+        Elm Grove   2nd with 5 -> tied 1st with 5
+
+    If 3 Gia Sol (St. Mary's) is disqualified:
+      St. Mary's vs. Elm Grove (new ranking)
+        St. Mary's  1st with 5 -> tied 1st with 5
+        Elm Grove   2nd with 5 -> tied 1st with 5
+
+    Finishers whose disqualification would change a ranking: 5 of 7
+
+    """
+  with_sample(() => {
+    expect run_meet(rows, "8 1 4 9 5 2 3", "--scorers 2 --tie-break next-runner --dq-each")
+      == CommandResult { stdout: results }
+  })
+}
+
+test "a bib with another kind of dash is another bib" with scenarios {
+  with_sample(() => {
+    expect run_meet("A-1,,Oak Hill,\nA-2,,Elm Grove,", "A-2 A\u{2013}1", "--scorers 1")
+      == CommandResult { exit_code: 1, stderr: "xcscore: finish:2: bib A\u{2013}1 isn't entered\n" }
+  })
+}
