@@ -1,4 +1,5 @@
 import sim
+import ./plain
 import ./plain_input { Runner }
 
 // Each runner in the plain reader's form.
@@ -36,6 +37,21 @@ test "a runner's teams are in the order of their contests" {
 test "case and spacing don't split a school or a division" {
   entries = with_header("1,Ann,Côte Nord,Large\n 2 ,Bo, CÔTE  nord ,large; LARGE ;\n")
   expect entries.runners()[1] == Runner { bib: "2", name: "Bo", school: "Côte Nord", teams: [0, 1] }
+}
+
+// The school of the runner whose bib is this character's number.
+fn school_with(entries: Entries, char: Char) -> u32? {
+  entries.squad_of(entries.roster.find("{Int(char)}") else panic("not entered")).school
+}
+
+test "each apostrophe, quote and dash matches the others of its kind, and nothing else" {
+  chars = List.filled_by(0x10000, code => Char.of(u32(code))).filter_map(char => char)
+  rows = chars.map(char => "{Int(char)},,\"O{"{char}".replace("\"", "\"\"")}Neil\",\n")
+  entries = with_header(rows.join(""))
+  for kind in plain.marks {
+    expect chars.filter(char => school_with(entries, char) == school_with(entries, kind[0]))
+      == kind.sorted()
+  }
 }
 
 test "a runner with no school is in no team" {

@@ -535,3 +535,50 @@ test "a bib with another kind of dash is another bib" with scenarios {
       == CommandResult { exit_code: 1, stderr: "xcscore: finish:2: bib A\u{2013}1 isn't entered\n" }
   })
 }
+
+// Names for a small meet's schools and divisions. Only punctuation tells most of them apart.
+const punctuated: Map<Text, Text> = Map.of_pairs([
+  ("", ""),
+  ("S0", "O'Neil"),
+  ("S1", "O-Neil"),
+  ("S2", "Côte-d'Or"),
+  ("S3", "O\"Neil"),
+  ("S4", "ONeil"),
+  ("A", "'A'-1"),
+  ("B", "\"A\"-1"),
+])
+
+// Gives a school or a division its name from above, as any phone or word processor might type it.
+fn typed_name(id: Str) -> Text {
+  name = punctuated.get(id) else panic("a small meet has no {id}")
+  chars = name.char_list().map(char => match plain.marks.first_where(kind => kind.has(char)) {
+    some(kind) => sim.one_of(kind)
+    none => char
+  })
+
+  chars.map(char => "{char}").join("")
+}
+
+test "which apostrophe, quote or dash was typed changes no result" (_seed: u8) with scenarios {
+  meet = plain.any_meet(is_large: false)
+  var typed = List<plain.Entrant>(), shown = List<plain.Entrant>(), first = Map<Text, Text>()
+  for entrant in meet.entrants {
+    var row = plain.Entrant { ..entrant, school: typed_name(entrant.school), divisions: [] }
+    var as_shown = plain.Entrant { ..row, school: first.get_or_insert(entrant.school, row.school) }
+    for division in entrant.divisions {
+      name = typed_name(division)
+      row.divisions.push(name)
+      if row.school != "" { as_shown.divisions.push(first.get_or_insert(division, name)) }
+    }
+
+    typed.push(row)
+    shown.push(as_shown)
+  }
+
+  trace(typed)
+  order = meet.order.map(runner => shown[runner.bib])
+  with_sample(() => {
+    expect printed_lines(plain.Meet { ..meet, entrants: typed })
+      == plain.Meet { ..meet, entrants: shown, order }.results()
+  })
+}

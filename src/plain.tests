@@ -37,9 +37,20 @@ pub fn any_meet(is_large: Bool) -> Meet {
   }
 }
 
+// Each list is one mark, in all the ways that it can be typed.
+pub const marks: List<List<Char>> = [
+  ['\'', '\u{2018}', '\u{2019}', '\u{2bb}', '\u{2bc}'],
+  ['"', '\u{201c}', '\u{201d}'],
+  ['-', '\u{2010}', '\u{2011}', '\u{2012}', '\u{2013}', '\u{2014}'],
+]
+
+fn cell(text: Str) -> Text {
+  if text.has('"') { "\"{text.replace("\"", "\"\"")}\"" } else { text }
+}
+
 pub fn Meet.entries_file(self) -> Text {
   rows = @entrants.map(
-    each_one => "{each_one.bib},Ann,{each_one.school},{each_one.divisions.join(";")}\n"
+    each_one => "{each_one.bib},Ann,{cell(each_one.school)},{cell(each_one.divisions.join(";"))}\n"
   )
   "bib,name,school,division\n{rows.join("")}"
 }
