@@ -7,8 +7,6 @@
   in turn.
 - **Who wins when only one school of a pair has enough finishers?** That school, with the lowest
   possible score. The other gets no score at all, and not the customary 50.
-- **Are names that differ in punctuation one school?** They aren't. "St. Mary's" with a straight
-  apostrophe and with a curly one are two teams, and the only sign is that both are listed.
 - **Should `--dq-each` show changed scores too?** It shows only the teams whose ranks change, which is
   less than rule 6 asks for. `--dq` shows both.
 
@@ -24,11 +22,12 @@
 7. A mistake in my files, such as an unknown or repeated bib, is reported and never scored.
 8. An unattached runner never scores or pushes anyone back, whether the school is blank or says
    "Unattached".
+9. Which of README.md's apostrophes, quotes or dashes was typed in a school's or a division's name
+   never changes a place, a score or a rank.
 
 ## Other rules
 - Divisions come first and then dual meets, each in the order of the entries. So do tied teams.
-- School and division names ignore case, extra spaces and invisible characters, and are shown as they
-  were first spelled.
+- An unattached runner's divisions are ignored, so they don't make a division or give its spelling.
 - Bibs are text, and are matched exactly apart from spaces and invisible characters around them, so
   007 isn't 7.
 - The entries' columns can be in any order and case, and others are ignored. Blank lines and rows are

@@ -32,6 +32,17 @@ Both files are UTF-8.
 - **The finishing order** has one bib on each line, winner first. Leave out anyone who didn't
   finish, or whose disqualification is final.
 
+Names of schools and of divisions are matched whatever their case, extra spaces or invisible
+characters, and are shown as they were first spelled. Phones and word processors change punctuation
+as people type, so these count as the same too:
+- `'` and U+2018, U+2019, U+02BB and U+02BC
+- `"` and U+201C and U+201D. As in any CSV file, a cell with a straight one is written like
+  `"Girls ""A"""`, which a spreadsheet does for you.
+- `-` and U+2010 to U+2014
+
+Any other difference in punctuation makes two names, so "St Mary's" isn't "St. Mary's". In a bib each
+of those marks matches only itself, and in a runner's name it's shown as written.
+
 A runner whose school is blank or "Unattached" counts in no contest. The word can have any case, and
 spaces around it or invisible characters in it, but it has to be the whole name. "Unattached TC",
 "Un attached" and "UNA" are schools, and a division may be called "Unattached".
@@ -80,8 +91,8 @@ The proofs say nothing about a run that panics. Those of two shuffle tables, and
 to a float, rest on the build checking every entry. The lemmas are in src/proofs/.
 
 These are only tested:
-- Reading the files and options: which bib is whose, which school and divisions a row names, who
-  is unattached, and which mistakes are refused.
+- Reading the files and options: which bib is whose, which school and divisions a row names,
+  which spellings are one name, who is unattached, and which mistakes are refused.
 - Going through every contest and every finisher just once, and passing the results between threads.
 - Asking about the right contest for `--dq` and `--dq-each`, with your tie-breaks, and keeping every
   change that's found.

@@ -293,14 +293,28 @@ fn Builder.division_team(edit self, school: u32, division: u32) -> TeamId {
   id
 }
 
-// Names that differ only in case, spacing or invisible characters have the same key.
+// Names have the same key if they differ only in case, spacing, invisible characters, or the kind
+// of apostrophe, quote or dash.
 fn name_key(name: Str) -> Text {
   var seen = ""
   for char in name.chars {
     if not unicode.is_default_ignorable(char) { seen.push_char(char) }
   }
 
-  unicode.name_key(tidy(seen))
+  // Straightening comes last, since the library's key for ŉ has a U+02BC in it.
+  var key = ""
+  for char in unicode.name_key(tidy(seen)).chars { key.push_char(straightened(char)) }
+  key
+}
+
+// Phones and word processors change these as people type.
+fn straightened(char: Char) -> Char {
+  match char {
+    '\u{2018}' | '\u{2019}' | '\u{2bb}' | '\u{2bc}' => '\''
+    '\u{201c}' | '\u{201d}' => '"'
+    '\u{2010}'..='\u{2014}' => '-'
+    else => char
+  }
 }
 
 // The same, without allocating for the usual name.

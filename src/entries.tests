@@ -54,6 +54,10 @@ test "each apostrophe, quote and dash matches the others of its kind, and nothin
   }
 }
 
+test "a letter that has its own apostrophe matches the two apart" {
+  expect with_header("1,,\u{149} Skool,\n2,,\u{2bc}n Skool,\n3,,'n Skool,\n").schools.size == 1
+}
+
 test "a runner with no school is in no team" {
   entries = with_header("1,Ann, ,Large\n")
   expect entries.runners() == [Runner { bib: "1", name: "Ann", school: none, teams: [] }]
@@ -203,6 +207,8 @@ fn any_file() -> Text {
     " UN\u{ad}ATTACHED",
     "Un attached",
     "Unattached TC",
+    "D'Or-A",
+    "d\u{2019}or\u{2013}a",
   ]
   endings = ["\n", "\n", "\r\n", "\n\n", "\r\n\r\n"]
   oddities = [",,,\n", " ,\u{200b},,\n", "\u{200b},,,\n", " \n", "\r", ",", "\"", "\"a,\nb\",,,\n"]

@@ -3,6 +3,7 @@ import csv
 import printf
 import unicode
 import ./entries { BadLine }
+import ./plain
 import ./scoring { Position, TeamId, Teams }
 
 pub type RunnerId = Size
@@ -110,7 +111,12 @@ fn trim(text: Str) -> Str {
 
 fn key_of(name: Str) -> Text {
   seen = name.char_list().filter(char => not unicode.is_default_ignorable(char))
-  unicode.name_key(tidy(seen.map(char => "{char}").join("")))
+  var key = unicode.name_key(tidy(seen.map(char => "{char}").join("")))
+  for kind in plain.marks {
+    for mark in kind { key = key.replace("{mark}", "{kind[0]}") }
+  }
+
+  key
 }
 
 // This and the next two add what they're asked for, if it's new.
