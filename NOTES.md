@@ -1,15 +1,5 @@
 # Notes
 
-## Open questions about the spec
-- **Does a division hold schools or runners?** Each entry names its own divisions, which serves
-  both. A dual meet takes all of a school's runners, whatever their divisions.
-- **Which disqualification is meant?** The official can name runners, or have every finisher tried
-  in turn.
-- **Who wins when only one school of a pair has enough finishers?** That school, with the lowest
-  possible score. The other gets no score at all, and not the customary 50.
-- **Should `--dq-each` show changed scores too?** It shows only the teams whose ranks change, which is
-  less than rule 6 asks for. `--dq` shows both.
-
 ## Rules that must always hold
 1. Places in a contest run 1, 2, 3 with no gaps, in the order that the runners finished, just as a
    plain scorer would give them.
@@ -17,8 +7,9 @@
 3. Only a team's scorers and displacers take places, and only its scorers' places are added up.
 4. A lower score always beats a higher one.
 5. A tie is broken only by the rule that I supplied, and stays a tie if that can't separate it.
-6. What I'm shown for a disqualification is what I'd get by scoring the race without that runner,
-   and no changed result is left out.
+6. What I'm shown for a disqualification is what I'd get by scoring the race without that runner.
+   `--dq` shows every changed rank and score. `--dq-each` shows every changed rank, and leaves out
+   changes of score alone, which would bury them.
 7. A mistake in my files, such as an unknown or repeated bib, is reported and never scored.
 8. An unattached runner never scores or pushes anyone back, whether the school is blank or says
    "Unattached".
@@ -26,6 +17,11 @@
    never changes a place, a score or a rank.
 
 ## Other rules
+- Each entry names its own divisions, and a dual meet takes all of a school's runners in the race.
+- A short team gets no score, also in a dual meet. There's no forfeit score of 50.
+- Disqualifications can be named, or each tried in turn.
+- A finishing order that's cut short can't be told from one in which runners dropped out, so it's
+  scored.
 - Divisions come first and then dual meets, each in the order of the entries. So do tied teams.
 - An unattached runner's divisions are ignored, so they don't make a division or give its spelling.
 - Bibs are text, and are matched exactly apart from spaces and invisible characters around them, so

@@ -32,6 +32,9 @@ Both files are UTF-8.
 - **The finishing order** has one bib on each line, winner first. Leave out anyone who didn't
   finish, or whose disqualification is final.
 
+**Check the count on the first line of the results,** as in `Finishers: 25 of 26 entered`. A
+finishing order that's cut short can't be told from one in which runners dropped out, so it's scored.
+
 Names of schools and of divisions are matched whatever their case, extra spaces or invisible
 characters, and are shown as they were first spelled. Phones and word processors change punctuation
 as people type, so these count as the same too:
