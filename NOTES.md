@@ -9,12 +9,21 @@
 5. A tie is broken only by the rule that I supplied, and stays a tie if that can't separate it.
 6. What I'm shown for a disqualification is what I'd get by scoring the race without that runner.
    `--dq` shows every changed rank and score. `--dq-each` shows every changed rank, and leaves out
-   changes of score alone, which would bury them.
-7. A mistake in my files, such as an unknown or repeated bib, is reported and never scored.
+   changes of score alone, which would bury them. Both show every change in who advances.
+7. A mistake in my files, such as an unknown or repeated bib, or a time that's malformed or less
+   than one above it, is reported and never scored.
 8. An unattached runner never scores or pushes anyone back, whether the school is blank or says
    "Unattached".
 9. Which of README.md's apostrophes, quotes or dashes was typed in a school's or a division's name
    never changes a place, a score or a rank.
+10. Nobody advances from a division both with a team and as an individual, and nobody whose team
+    stays home is passed over for a later finisher.
+11. Who is shown going in or out is just what I'd get by scoring the race without the disqualified
+    runners.
+12. Times never change a place, a score, a rank or who advances.
+
+The places in rules 1 to 3 and 8 are those in a team's row, which a runners' table calls Points. Its
+Place column counts every finisher in the table.
 
 ## Other rules
 - Each entry names its own divisions, and a dual meet takes all of a school's runners in the race.
@@ -33,3 +42,12 @@
 - `next-runner` goes by the finishing order, so it works even with no displacers.
 - Making or breaking a tie, or losing a score, counts as a change of ranking.
 - `--dq` and `--dq-each` each start from the results as printed, and don't combine.
+- A time is what follows a line's last comma. The finishing order isn't CSV, so a bib that has a
+  comma isn't quoted there.
+- Times are checked even without `--runners`, and are compared by value, so 61:00 equals 1:01:00.0.
+- A point with no decimal after it is a malformed time, and a comma with no bib before it is a
+  mistake too.
+- A division with no finishers still has its runners' table, with just the headings.
+- Runners who have equal times at the last individual place don't both advance. The order decides.
+- Teams and individuals that go out are listed in the old list's order, and those that come in are
+  listed in the new one's. A mere reordering isn't shown.
