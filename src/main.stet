@@ -12,13 +12,13 @@ import ./scoring { Displacers, Position, Rules, Scorers }
 
 // Scores one cross country race for every division and every pair of schools.
 data Options {
-  entries: cli.File,           // a CSV file with the columns bib, name, school and division
-  finish: cli.File,            // one bib on each line, winner first
-  scorers: Scorers = 5,        // how many of a team's runners score
+  entries: cli.File,  // a CSV file with the columns bib, name, school and division
+  finish: cli.File,  // one bib on each line, winner first, and perhaps a time: 106,17:02.3
+  scorers: Scorers = 5,  // how many of a team's runners score
   displacers: Displacers = 2,  // how many more push opponents back
   tie_breaks: List<TieBreak>,  // rules for ties, tried in order
-  dq: List<Text>,              // show what changes if these runners are all disqualified
-  dq_each: Bool,               // try each finisher, and show who would change a ranking
+  dq: List<Text>,  // show what changes if these runners are all disqualified
+  dq_each: Bool,  // try each finisher, and show who would change a ranking
 }
 
 Options is cli.Cli {

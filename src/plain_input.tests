@@ -148,7 +148,8 @@ fn Entries.division_team(edit self, school: TeamId, division: DivisionId) -> Tea
 
 pub type Race {
   pub readonly order: List<RunnerId>,
-  pub readonly teams: List<Finishers>,  // In the same order as the entries' teams.
+  pub readonly teams: List<Finishers>,   // In the same order as the entries' teams.
+  pub readonly times: List<Text?> = [],  // Each finisher's, as written.
 }
 
 pub fn Race.position_of(self, runner: RunnerId) -> Position? { Position(try @order.find(runner)) }
@@ -159,8 +160,12 @@ pub fn parse_race(text: Str, entries: Entries) -> Race {
   var finish_lines = Map<RunnerId, Int>()
   for index, written in text.lines() {
     line = index + 1
-    bib = trim(written)
+    var bib = trim(written), time = ""
     if bib.is_empty() { continue }
+    if entries.find_bib(bib) is none and bib.bytes.find_last(',') is some(comma) and comma > 0 {
+      time = trim(bib[comma + 1..])
+      bib = trim(bib[..comma])
+    }
 
     runner = entries.find_bib(bib) else fail BadLine { line, reason: "bib {bib} isn't entered" }
     first_line = finish_lines.get_or_insert(runner, line)
@@ -168,11 +173,44 @@ pub fn parse_race(text: Str, entries: Entries) -> Race {
       fail BadLine { line, reason: "bib {bib} already finished on line {first_line}" }
     }
 
+    if time != "" { check_time(time, race.times, line) }
+    race.times.push(if time == "" { none } else { time })
     for team in entries.runners[runner].teams { race.teams[team].push(Position(race.order.size)) }
     race.order.push(runner)
   }
 
   race
+}
+
+fn check_time(time: Str, times_above: [Text?], line: Int) {
+  own = thousandths(time)
+    else fail BadLine { line, reason: "time {time} isn't like 17:02.3 or 1:02:03" }
+  for _, other in reverse times_above {
+    if other is some(above) and thousandths(above) is some(earlier) and own < earlier {
+      fail BadLine { line, reason: "time {time} is less than {above}, which is above it" }
+    }
+  }
+}
+
+// In a shape, a digit stands for any up to it, and each has its worth in thousandths of a second.
+fn thousandths(time: Str) -> Int? {
+  worths = [36_000_000, 3_600_000, 0, 600_000, 60_000, 0, 10_000, 1000, 0, 100, 10, 1]
+  for clock in ["9:59", "99:59", "9:59:59", "99:59:59"] {
+    for decimals in ["", ".9", ".99", ".999"] {
+      shape = "{clock}{decimals}"
+      if shape.size != time.size { continue }
+
+      var total = 0, fits = true
+      for at, most in shape.bytes {
+        fits = fits and if most.is_digit() { '0' <= time[at] <= most } else { time[at] == most }
+        total += (Int(time[at]) - '0') * worths[8 - clock.size + at]
+      }
+
+      if fits { return total }
+    }
+  }
+
+  none
 }
 
 pub type Finishers = List<Position>

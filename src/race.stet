@@ -2,13 +2,15 @@
 part proofs/race
 
 import ./entries { BadLine, Entries }
-import ./roster { RunnerId }
+import ./roster { Roster, RunnerId }
 import ./rulebook { are_apart, is_field, is_in_order }
 import ./scoring { Position, Span, TeamId, Teams }
+import ./times { Times }
 
 pub type Race {
   pub readonly order: List<RunnerId>,
   pub readonly teams: Teams,  // In the same order as the entries' teams.
+  pub readonly times: Times,
 }
   // Nobody finishes twice.
   claim every j in 0..@order.size, i in 0..j { @order[i] != @order[j] }
@@ -50,44 +52,64 @@ spec fn squads_of(order: [RunnerId], entry_list: Entries) -> [Int] {
 
 pub fn Race.position_of(self, runner: RunnerId) -> Position? { Position(try @order.find(runner)) }
 
-// Reads one bib on each line, winner first. An entrant who isn't listed didn't finish.
+// Reads one bib on each line, winner first, with or without a time. An entrant who isn't listed
+// didn't finish.
 pub fn parse(text: Str, entry_list: Entries) -> Race {
   claim if succeeds { result.is_of(entry_list) }
 
   var order = List<RunnerId>(), has_finished = List.filled(entry_list.roster.count(), false)
   order.reserve_exact(has_finished.size)
-  each_bib(text, (line, bib) => {
+  var times = Times()
+  each_line(text, (line, written) => {
     invariant every runner in order { has_finished.get(runner) == true }
     invariant every j in 0..order.size, i in 0..j { order[i] != order[j] }
 
-    runner = entry_list.roster.find(bib)
-      else fail BadLine { line, reason: "bib {bib} isn't entered" }
+    (bib, found, time) = split_line(written, entry_list.roster)
+    runner = found else fail BadLine { line, reason: "bib {bib} isn't entered" }
     if has_finished[runner] {
-      fail BadLine { line, reason: "bib {bib} already finished on line {first_line(text, bib)}" }
+      first = first_line(text, runner, entry_list.roster)
+      fail BadLine { line, reason: "bib {bib} already finished on line {first}" }
     }
 
+    if not time.is_empty() { times.add(order.size, time, line) }
     has_finished[runner] = true
     order.push(runner)
   })
 
   teams = form_teams(order, entry_list)
-  Race { order, teams }
+  Race { order, teams, times }
 }
 
 // Visits each line that isn't blank, with its number.
-inline fn each_bib<E>(text: Str, visit: fn(Int, Str) fails E) {
+inline fn each_line<E>(text: Str, visit: fn(Int, Str) fails E) {
   var line = 0
   for written in text.split('\n') {
     line += 1
-    bib = entries.trim(written)
-    if not bib.is_empty() { visit(line, bib) }
+    trimmed = entries.trim(written)
+    if not trimmed.is_empty() { visit(line, trimmed) }
   }
 }
 
-fn first_line(text: Str, wanted: Str) -> Int {
+// Returns a line's bib, whose that is, and its time, which may be empty. A bib can have a comma in
+// it, so the whole line is tried first.
+inline fn split_line(line: Str, roster: Roster) -> (Str, RunnerId?, Str) {
+  from line
+
+  if roster.find(line) is some(runner) { return (line, runner, "") }
+
+  (before, after) = line.cut_last(',')
+  bib = entries.trim(before)
+  if after is some(time) and not bib.is_empty() {
+    (bib, roster.find(bib), entries.trim(time))
+  } else {
+    (line, none, "")
+  }
+}
+
+fn first_line(text: Str, wanted: RunnerId, roster: Roster) -> Int {
   var found = Int.max_value()
-  each_bib(text, (line, bib) => {
-    if bib == wanted { found = min(found, line) }
+  each_line(text, (line, written) => {
+    if split_line(written, roster).1 == wanted { found = min(found, line) }
   })
 
   found
