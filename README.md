@@ -60,6 +60,7 @@ spaces around it or invisible characters in it, but it has to be the whole name.
 | `--scorers N` | How many of a team's runners score. 5 by default |
 | `--displacers N` | How many more take places and push opponents back. 2 by default |
 | `--tie-break RULE` | How to break ties. Repeat it for fallbacks. Without it, ties stand |
+| `--runners` | Also list all the runners, and each division's |
 | `--dq BIB` | Also show every rank and score that would change without this runner. Repeat it to remove several together |
 | `--dq-each` | Also try each finisher alone, and show the teams whose ranks would change |
 
@@ -72,6 +73,19 @@ spaces around it or invisible characters in it, but it has to be the whole name.
 
 It exits with 1 for a mistake in a file or a wrong `--dq` bib, and with 2 for a wrong option or a
 file that can't be read. In both cases nothing is scored. Output that can't be written also gives 2.
+
+## Individual results
+`--runners` adds a table of all the runners before the first contest, and one after each division's
+teams:
+
+    Runners: Small
+      Place  Points     Time  Runner
+          1       1  17:13.0  301 Pia Ward (Elm Grove)
+          2       -        -  401 Uma Ford (Ash Creek)
+
+Place counts all of the table's finishers. Points is the runner's place in the team's row, in
+parentheses for a displacer. Time is as written, and is left out if the file has none. `All runners`
+has no Points, is the only table with unattached runners, and ends with those who didn't finish.
 
 ## What's proved and what's tested
 src/rulebook.stet states the rules plainly, with no thought for speed. These are proved of it:

@@ -4,6 +4,7 @@ part scan
 import ./contests { Contest, Judge, Outcome }
 import ./disqualification { Change, Removal, WhatIf, are_moves, shown }
 import ./entries { DivisionId, Entries, SchoolId }
+import ./finishers { RunnerRow }
 import ./heats { Duals, Heats }
 import ./opponents { Opponents, Upset }
 import ./race { Race }
@@ -18,11 +19,14 @@ pub data Request {
   tie_breaks: List<TieBreak>,
   disqualified: List<Position> = [],
   tries_each: Bool = false,
+  lists_runners: Bool = false,
 }
 
 pub type Item =
   | summary
+  | all_runners(count: Size)
   | outcome(Contest, Box<Outcome>)
+  | runners(DivisionId, List<RunnerRow>)
   | duals(Box<Duals>)
   | disqualified(List<Position>)
   | changes(Contest, List<Change>)
@@ -33,7 +37,9 @@ pub type Item =
 // Guesses how many bytes of text an item makes.
 pub fn Item.rough_size(self) -> Int {
   match self {
+    :all_runners(count) => 40 + 56 * count
     :outcome(_, outcome) => 32 + 56 * (outcome.complete.size + outcome.short.size)
+    :runners(_, rows) => 48 + 64 * rows.size
     :duals(duals) => 128 * duals.count
     :changes(_, changes) => 40 + 48 * changes.size
     :upsets(_, upsets) => 120 * upsets.size
@@ -49,6 +55,7 @@ pub inline fn drain(edit items: List<Item>, keep: fn(take Item)) {
 
 // What to work out next.
 type Step =
+  | all_runners
   | division(DivisionId)
   | duals(host: SchoolId, from: SchoolId)
   | changed_divisions
@@ -65,7 +72,7 @@ pub type Agenda {
   what_if: WhatIf,
   scan: Scan,
   shares: List<Share>,
-  step: Step = :division(0),
+  step: Step = :all_runners,
   has_changes: Bool = false,
   decisive: Size = 0,  // How many of the finishers tried so far would change a ranking.
   tried: Int = 0,      // The recent finishers, and how much text they made.
@@ -107,6 +114,7 @@ pub fn Agenda.add_next(edit self, wanted: Int, is_parallel: Bool, edit items: Li
   while left > 0 and not @is_finished() {
     start = items.size
     @step = match @step {
+      :all_runners => @list_all_runners(edit items)
       :division(division) => @score_division(division, edit items)
       :duals(host, from) => @score_duals(host, from, edit items)
       :changed_divisions => @change_divisions(edit items)
@@ -122,9 +130,14 @@ pub fn Agenda.add_next(edit self, wanted: Int, is_parallel: Bool, edit items: Li
   }
 }
 
+fn Agenda.list_all_runners(self, edit items: List<Item>) -> Step {
+  if @request.lists_runners { items.push(:all_runners(@entries.roster.count())) }
+  :division(0)
+}
+
 fn Agenda.score_division(edit self, division: DivisionId, edit items: List<Item>) -> Step {
   claim if division < @entries.divisions.size {
-    items.last() is some(:outcome(contest, outcome))
+    items.get((old items).size) is some(:outcome(contest, outcome))
       and contest == :division(division)
       and outcome.is_of(
         @race.teams,
@@ -145,7 +158,14 @@ fn Agenda.score_division(edit self, division: DivisionId, edit items: List<Item>
     )
   }
 
+  var lists = List<Item>()
+  if @request.lists_runners {
+    rows = finishers.rows(outcome, entrants, @race.teams, @request.rules.scorers)
+    lists.push(:runners(division, rows))
+  }
+
   items.push(:outcome(:division(division), Box.of(outcome)))
+  items.append(lists)
   :division(division + 1)
 }
 

@@ -17,6 +17,7 @@ data Options {
   scorers: Scorers = 5,  // how many of a team's runners score
   displacers: Displacers = 2,  // how many more push opponents back
   tie_breaks: List<TieBreak>,  // rules for ties, tried in order
+  runners: Bool,  // list all the runners, and each division's
   dq: List<Text>,  // show what changes if these runners are all disqualified
   dq_each: Bool,  // try each finisher, and show who would change a ranking
 }
@@ -74,6 +75,7 @@ fn run(options: Options) {
     tie_breaks: options.tie_breaks,
     disqualified: Set.of(options.dq.map(bib => find_finisher(bib, entry_list, finish))).keys(),
     tries_each: options.dq_each,
+    lists_runners: options.runners,
   }
 
   var printout = Printout(entry_list, finish, request)

@@ -237,8 +237,12 @@ test "only a finisher can be disqualified" with scenarios {
 
 // Runs the command on these rows of entries, and on bibs that have spaces between them.
 fn run_meet(rows: Str, bibs: Str, options: Str = "") -> CommandResult {
+  run_files(rows, bibs.replace(" ", "\n"), options)
+}
+
+fn run_files(rows: Str, finish: Str, options: Str) -> CommandResult {
   write_file("entries", "bib,name,school,division\n{rows}\n")
-  write_file("finish", bibs.replace(" ", "\n"))
+  write_file("finish", finish)
   run_command("entries finish {options}")
 }
 
@@ -581,4 +585,74 @@ test "which apostrophe, quote or dash was typed changes no result" (_seed: u8) w
     expect printed_lines(plain.Meet { ..meet, entrants: typed })
       == plain.Meet { ..meet, entrants: shown, order }.results()
   })
+}
+
+test "times are shown as written, and a bib can have a comma" with scenarios {
+  rows = """
+    11,Ana,Oak Hill,
+    12,,Oak Hill,
+    "7,1",Iris,Pine Ridge,
+    22,Jo,Pine Ridge,
+    23,Kira,Pine Ridge,
+    13,Cleo,Oak Hill,
+    """
+  results = """
+    Finishers: 6 of 6 entered
+    Scorers: 2. Displacers: 1. Tie-break: none.
+
+    All runners
+      Place         Time  Runner
+          1      9:59.50  22 Jo (Pine Ridge)
+          2       9:59.5  11 Ana (Oak Hill)
+          3            -  7,1 Iris (Pine Ridge)
+          4            -  12 (Oak Hill)
+          5        61:00  23 Kira (Pine Ridge)
+          6  1:01:00.001  13 Cleo (Oak Hill)
+
+    Oak Hill vs. Pine Ridge
+      1  Pine Ridge  4  1 3 (5)
+      2  Oak Hill    6  2 4 (6)
+
+    """
+  with_sample(() => {
+    expect run_files(
+      rows,
+      "22,9:59.50\n11 , 9:59.5 \n7,1\n12,\n23,61:00\n13,1:01:00.001\n",
+      "--scorers 2 --displacers 1 --runners",
+    ) == CommandResult { stdout: results }
+  })
+}
+
+test "a time that's less than one above it, or malformed, is a mistake" with scenarios {
+  rows =
+    "11,Ana,Oak Hill,Open\n12,Bea,Oak Hill,Open\n21,Iris,Pine Ridge,Open\n22,Jo,Pine Ridge,Open"
+  options = each("--runners", "")
+  with_sample(() => {
+    expect run_files(rows, "11,17:02.5\n21\n\n12,17:02.45\n22,17:30\n", options) == CommandResult {
+      exit_code: 1,
+      stderr: "xcscore: finish:4: time 17:02.45 is less than 17:02.5, which is above it\n",
+    }
+
+    expect run_files(rows, "11,17:02\n21,17:60\n12,18:05\n", options) == CommandResult {
+      exit_code: 1,
+      stderr: "xcscore: finish:2: time 17:60 isn't like 17:02.3 or 1:02:03\n",
+    }
+  })
+}
+
+test "a division has a Time column even if none of its own runners has a time" with scenarios {
+  with_sample(() => {
+    expect run_files("1,,Oak,A\n2,,,", "1\n2,17:02.3", "--runners").stdout.ends_with("""
+      Runners: A
+        Place  Points  Time  Runner
+            1       -     -  1 (Oak)
+
+      """)
+  })
+}
+
+test "individual results match a plain scorer's" (size: u8) with scenarios {
+  meet = plain.any_individual_meet(is_large: size % 4 == 3)
+  trace(meet)
+  with_sample(() => { expect printed_lines(meet) == meet.results() })
 }

@@ -10,6 +10,7 @@ pub data Meet {
   scorers: Int,
   displacers: Int,
   tie_breaks: List<Text>,
+  lists_runners: Bool = false,
 }
 
 // Small teams make ties and short teams common. A large meet can pass 512 finishers, and so
@@ -37,6 +38,11 @@ pub fn any_meet(is_large: Bool) -> Meet {
   }
 }
 
+// The same, with some of the options that name runners.
+pub fn any_individual_meet(is_large: Bool) -> Meet {
+  Meet { ..any_meet(is_large), lists_runners: Sim.below(2) == 0 }
+}
+
 // Each list is one mark, in all the ways that it can be typed.
 pub const marks: List<List<Char>> = [
   ['\'', '\u{2018}', '\u{2019}', '\u{2bb}', '\u{2bc}'],
@@ -59,7 +65,9 @@ pub fn Meet.finish_file(self) -> Text { @order.map(runner => "{runner.bib}\n").j
 
 pub fn Meet.options(self) -> Text {
   tie_breaks = @tie_breaks.map(rule => " --tie-break {rule}").join("")
-  "--scorers {@scorers} --displacers {@displacers}{tie_breaks}"
+  var options = "--scorers {@scorers} --displacers {@displacers}{tie_breaks}"
+  if @lists_runners { options += " --runners" }
+  options
 }
 
 data Contest { title: Text, schools: List<Text>, division: Text? }
@@ -165,7 +173,7 @@ fn Meet.merit(self, rule: Str, team: Team, tied: [Team]) -> Int {
 
 // The lines of every contest's table.
 pub fn Meet.results(self) -> List<Text> {
-  var lines = List<Text>()
+  var lines = if @lists_runners { @all_runners() } else { List<Text>() }
   for contest in @contests() {
     lines.push(contest.title)
     teams = @score(contest)
@@ -174,6 +182,37 @@ pub fn Meet.results(self) -> List<Text> {
     for team in teams.filter(team => team.score is none) {
       lines.push("- {team.school} no score: {team.finishers.size} of {@scorers} finishers")
     }
+
+    division = contest.division else continue
+    if @lists_runners { lines.append(@runners(division, teams)) }
+  }
+
+  lines
+}
+
+fn Meet.all_runners(self) -> List<Text> {
+  var lines: List<Text> = ["All runners", "Place Runner"]
+  for at, runner in @order { lines.push("{at + 1} {runner.label()}") }
+  for entrant in @entrants {
+    if not @order.has(entrant) { lines.push("- {entrant.label()}") }
+  }
+
+  lines
+}
+
+fn Meet.runners(self, division: Str, teams: [Team]) -> List<Text> {
+  var lines: List<Text> = ["Runners: {division}", "Place Points Runner"], place = 0
+  for at, runner in @order {
+    team = teams.first_where(team => team.finishers.has(at)) else continue
+    nth = team.finishers.count(other => other < at)
+    points = match team.places.get(nth) {
+      some(own) if nth < @scorers => "{own}"
+      some(own) => "({own})"
+      none => "-"
+    }
+
+    place += 1
+    lines.push("{place} {points} {runner.label()}")
   }
 
   lines

@@ -11,7 +11,7 @@ pub fn print(entries_text: Str, finish_text: Str, request: Request) -> Text {
   race = plain_input.parse_race(finish_text, entries)
   report = Report(entries, race, request.rules.scorers)
   var judge = Judge(request.rules, request.tie_breaks, race.order.size), out = ""
-  print_results(report, edit judge, text => out.add(text))
+  print_results(report, edit judge, request, text => out.add(text))
   if not request.disqualified.is_empty() {
     print_changes(report, edit judge, request.disqualified, text => out.add(text))
   }
@@ -23,13 +23,19 @@ pub fn print(entries_text: Str, finish_text: Str, request: Request) -> Text {
   out
 }
 
-fn print_results(report: Report, edit judge: Judge, emit: fn(Str)) {
+fn print_results(report: Report, edit judge: Judge, request: Request, emit: fn(Str)) {
   var out = ""
   report.add_summary(edit out, judge)
+  if request.lists_runners { report.add_all_runners(edit out) }
   emit(out)
   each_contest(report.entries, contest => {
     out.clear()
-    report.add_outcome(edit out, contest, judge.decide(contest, report.entries, report.race.teams))
+    outcome = judge.decide(contest, report.entries, report.race.teams)
+    report.add_outcome(edit out, contest, outcome)
+    if contest is :division(division) {
+      if request.lists_runners { report.add_runners(edit out, division, outcome) }
+    }
+
     emit(out)
   })
 }
@@ -265,6 +271,59 @@ fn Report.add_outcome(self, edit out: Text, contest: Contest, outcome: Outcome) 
     out.push('-')
     @add_name(edit out, short.team, name_width)
     out.add("  no score: {short.finishers} of {@scorers} finishers\n")
+  }
+}
+
+fn Report.add_all_runners(self, edit out: Text) {
+  var rows = List<List<Text>>()
+  for position, runner in @race.order {
+    rows.push([
+      "{position + 1}",
+      @race.times[position] else "-",
+      describe(@entries.runners[runner]),
+    ])
+  }
+
+  for id, runner in @entries.runners {
+    if not @race.order.has(id) { rows.push(["-", "-", describe(runner)]) }
+  }
+
+  @add_table(edit out, "All runners", ["Place", "Time", "Runner"], rows)
+}
+
+fn Report.add_runners(self, edit out: Text, division: DivisionId, outcome: Outcome) {
+  var rows = List<List<Text>>()
+  for position, id in @race.order {
+    runner = @entries.runners[id]
+    team = runner.teams.first_where(team => @entries.teams[team].division == division) else continue
+    nth = @race.teams[team].count(other => other < position)
+    var points = "-"
+    for tally in outcome.complete {
+      if tally.team == team and tally.places.get(nth) is some(place) {
+        points = if nth < @scorers { "{place}" } else { "({place})" }
+      }
+    }
+
+    rows.push(["{rows.size + 1}", points, @race.times[position] else "-", describe(runner)])
+  }
+
+  title = "Runners: {@entries.divisions[division].name}"
+  @add_table(edit out, title, ["Place", "Points", "Time", "Runner"], rows)
+}
+
+fn Report.add_table(self, edit out: Text, title: Str, headings: List<Text>, rows: [List<Text>]) {
+  out.add("\n{title}\n")
+  lines = [headings][..] + rows
+  has_times = @race.times.any(time => time is not none)
+  widths =
+    List.filled_by(headings.size, column => lines.map(line => line[column].size).max() else 0)
+  for line in lines {
+    for column, heading in headings {
+      if heading == "Time" and not has_times { continue }
+      out.add("  {line[column].pad_start(if heading == "Runner" { 0 } else { widths[column] })}")
+    }
+
+    out.push('\n')
   }
 }
 

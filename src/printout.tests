@@ -39,6 +39,7 @@ test "the sample meet, with every option" {
     tie_breaks: [:next_runner],
     disqualified: [12, 1],
     tries_each: true,
+    lists_runners: each(false, true),
   }
 
   expect_same_as_plain(sample_entries, sample_finish, request, 100)
@@ -57,6 +58,18 @@ fn any_school(number: Int) -> Text {
     "高".repeat(10),
   ]
   "{sim.one_of(stems)}{number}"
+}
+
+// Some of the lines may have times, which rise and get wider.
+fn any_finish(bibs: [Int]) -> Text {
+  share = sim.one_of([0, 1, 9])
+  var text = ""
+  for index, bib in bibs {
+    time = "{index / 60}:{(index % 60).zero_pad(2)}{sim.one_of(["", ".5", ".125"])}"
+    text.add(if Sim.below(10) < share { "{bib},{time}\n" } else { "{bib}\n" })
+  }
+
+  text
 }
 
 // Tries a meet whose teams have up to `most` entrants.
@@ -78,9 +91,16 @@ fn check_any_meet(school_count: Size, most: Size, rules: Rules, tries_each: Bool
   for _ in 0..min(Sim.below(6), bibs.size) { disqualified.push_unique(u32(Sim.below(bibs.size))) }
 
   tie_breaks = List.filled_by(Sim.below(4), _ => sim.one_of(TieBreak.all))
-  request = Request { rules, tie_breaks, disqualified, tries_each }
+  request = Request {
+    rules,
+    tie_breaks,
+    disqualified,
+    tries_each,
+    lists_runners: Sim.below(2) == 0,
+  }
+
   entries_text = "bib,name,school,division\n{rows.join("")}"
-  finish_text = bibs.map(bib => "{bib}\n").join("")
+  finish_text = any_finish(bibs)
   trace((entries_text, finish_text, request))
   expect_same_as_plain(entries_text, finish_text, request, sim.one_of([7, 300, 5000]))
 }

@@ -1,11 +1,12 @@
 // Words the results. Each item adds whole lines to a page.
-part dual_tables, upset_lines
+part dual_tables, runner_tables, upset_lines
 
 import unicode
 import ./agenda { Item, Request }
 import ./contests { Contest, Outcome }
 import ./disqualification { Change, Mark, mark_for }
-import ./entries { Entries, SchoolId, is_tidy_ascii, tidy }
+import ./entries { DivisionId, Entries, SchoolId, is_tidy_ascii, tidy }
+import ./finishers { Points, RunnerRow }
 import ./heats { Duals }
 import ./opponents { Side, Upset, score_limit }
 import ./page {
@@ -57,7 +58,9 @@ pub fn Report.new(entries: Entries, race: Race, request: Request, longest: Size)
 pub fn Report.add(self, edit out: Page, item: Item) {
   match item {
     :summary => @add_summary(edit out)
+    :all_runners(_) => @add_all_runners(edit out)
     :outcome(contest, outcome) => @add_outcome(edit out, contest, outcome)
+    :runners(division, rows) => @add_runners(edit out, division, rows)
     :duals(duals) => @add_duals(edit out, duals)
     :disqualified(positions) => @add_disqualified(edit out, positions)
     :changes(contest, changes) => @add_changes(edit out, contest, changes)
