@@ -61,6 +61,8 @@ spaces around it or invisible characters in it, but it has to be the whole name.
 | `--displacers N` | How many more take places and push opponents back. 2 by default |
 | `--tie-break RULE` | How to break ties. Repeat it for fallbacks. Without it, ties stand |
 | `--runners` | Also list all the runners, and each division's |
+| `--advance-teams N` | Also list who advances from each division: the teams ranked N or better |
+| `--advance-runners N` | The same, for the first N finishers whose teams don't advance |
 | `--dq BIB` | Also show every rank and score that would change without this runner. Repeat it to remove several together |
 | `--dq-each` | Also try each finisher alone, and show the teams whose ranks would change |
 
@@ -86,6 +88,16 @@ teams:
 Place counts all of the table's finishers. Points is the runner's place in the team's row, in
 parentheses for a displacer. Time is as written, and is left out if the file has none. `All runners`
 has no Points, is the only table with unattached runners, and ends with those who didn't finish.
+
+With `--advance-teams` or `--advance-runners`, each division ends with a list. An option that's left
+out means none.
+
+    Advancing: Large
+      Team: Oak Hill
+      Individual: 201 Iris Tran (Pine Ridge)
+
+Teams that stay tied across the cut all go, and a short team never does. An individual needn't have
+taken points. Each division is decided alone, and unattached runners are in none.
 
 ## What's proved and what's tested
 src/rulebook.stet states the rules plainly, with no thought for speed. These are proved of it:

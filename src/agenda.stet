@@ -1,6 +1,7 @@
 // Works out everything that's to be printed, in order, a small item at a time.
 part scan
 
+import ./advancing { Qualifiers, Quota, Selection }
 import ./contests { Contest, Judge, Outcome }
 import ./disqualification { Change, Removal, WhatIf, are_moves, shown }
 import ./entries { DivisionId, Entries, SchoolId }
@@ -20,6 +21,7 @@ pub data Request {
   disqualified: List<Position> = [],
   tries_each: Bool = false,
   lists_runners: Bool = false,
+  quota: Quota? = none,
 }
 
 pub type Item =
@@ -27,6 +29,7 @@ pub type Item =
   | all_runners(count: Size)
   | outcome(Contest, Box<Outcome>)
   | runners(DivisionId, List<RunnerRow>)
+  | advancing(DivisionId, Qualifiers)
   | duals(Box<Duals>)
   | disqualified(List<Position>)
   | changes(Contest, List<Change>)
@@ -40,6 +43,7 @@ pub fn Item.rough_size(self) -> Int {
     :all_runners(count) => 40 + 56 * count
     :outcome(_, outcome) => 32 + 56 * (outcome.complete.size + outcome.short.size)
     :runners(_, rows) => 48 + 64 * rows.size
+    :advancing(_, qualifiers) => 32 + 40 * qualifiers.size()
     :duals(duals) => 128 * duals.count
     :changes(_, changes) => 40 + 48 * changes.size
     :upsets(_, upsets) => 120 * upsets.size
@@ -162,6 +166,11 @@ fn Agenda.score_division(edit self, division: DivisionId, edit items: List<Item>
   if @request.lists_runners {
     rows = finishers.rows(outcome, entrants, @race.teams, @request.rules.scorers)
     lists.push(:runners(division, rows))
+  }
+
+  if @request.quota is some(quota) {
+    selection = Selection(outcome, @race.teams, entrants, quota)
+    lists.push(:advancing(division, selection.qualifiers()))
   }
 
   items.push(:outcome(:division(division), Box.of(outcome)))

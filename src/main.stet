@@ -2,6 +2,7 @@
 import cli
 import io
 import system
+import ./advancing { Quota }
 import ./agenda { Request }
 import ./entries { BadLine, Entries }
 import ./page { Page }
@@ -18,12 +19,21 @@ data Options {
   displacers: Displacers = 2,  // how many more push opponents back
   tie_breaks: List<TieBreak>,  // rules for ties, tried in order
   runners: Bool,  // list all the runners, and each division's
+  advance_teams: Spots?,  // advance each division's teams that are ranked N or better
+  advance_runners: Spots?,  // advance each division's first N runners whose teams don't
   dq: List<Text>,  // show what changes if these runners are all disqualified
   dq_each: Bool,  // try each finisher, and show who would change a ranking
 }
 
+type Spots = Int where it >= 1, "must be at least 1"
+
 Options is cli.Cli {
   entries as "ENTRIES", finish as "FINISH", tie_breaks as "--tie-break", dq as "--dq BIB"
+}
+
+fn Options.quota(self) -> Quota? {
+  if @advance_teams is none and @advance_runners is none { return none }
+  Quota { teams: @advance_teams else 0, runners: @advance_runners else 0 }
 }
 
 // Something that the official has to correct before the meet can be scored.
@@ -76,6 +86,7 @@ fn run(options: Options) {
     disqualified: Set.of(options.dq.map(bib => find_finisher(bib, entry_list, finish))).keys(),
     tries_each: options.dq_each,
     lists_runners: options.runners,
+    quota: options.quota(),
   }
 
   var printout = Printout(entry_list, finish, request)

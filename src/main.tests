@@ -72,7 +72,8 @@ test "a missing file or a wrong option exits with 2" with scenarios {
   with_sample(() => {
     expect run_command("entries x")
       == CommandResult { exit_code: 2, stderr: "xcscore: \"x\": no such file or folder\n" }
-    for option in ["--scorers 0", "--displacers -1", "--tie-break coin"] {
+    wrong_counts = ["--advance-teams 0", "--advance-runners -1", "--advance-runners 1.5"]
+    for option in ["--scorers 0", "--displacers -1", "--tie-break coin"][..] + wrong_counts {
       expect run_command("entries finish {option}")
         is CommandResult { exit_code: 2, stdout: "", .. }
     }
@@ -655,4 +656,105 @@ test "individual results match a plain scorer's" (size: u8) with scenarios {
   meet = plain.any_individual_meet(is_large: size % 4 == 3)
   trace(meet)
   with_sample(() => { expect printed_lines(meet) == meet.results() })
+}
+
+test "each division decides alone who advances" with scenarios {
+  rows = """
+    11,Ana,Oak Hill,Open;League
+    12,Bea,Oak Hill,Open;League
+    13,Cleo,Oak Hill,Open;League
+    21,Iris,Pine Ridge,Open
+    22,Jo,Pine Ridge,Open
+    41,Uma,Ash Creek,Small
+    """
+  results = """
+    Finishers: 5 of 6 entered
+    Scorers: 2. Displacers: 0. Tie-break: none.
+
+    All runners
+      Place  Runner
+          1  21 Iris (Pine Ridge)
+          2  11 Ana (Oak Hill)
+          3  22 Jo (Pine Ridge)
+          4  12 Bea (Oak Hill)
+          5  13 Cleo (Oak Hill)
+          -  41 Uma (Ash Creek)
+
+    Division: Open
+      1  Pine Ridge  4  1 3
+      2  Oak Hill    6  2 4
+
+    Runners: Open
+      Place  Points  Runner
+          1       1  21 Iris (Pine Ridge)
+          2       2  11 Ana (Oak Hill)
+          3       3  22 Jo (Pine Ridge)
+          4       4  12 Bea (Oak Hill)
+          5       -  13 Cleo (Oak Hill)
+
+    Advancing: Open
+      Team: Pine Ridge
+      Individual: 11 Ana (Oak Hill)
+      Individual: 12 Bea (Oak Hill)
+      Individual: 13 Cleo (Oak Hill)
+
+    Division: League
+      1  Oak Hill  3  1 2
+
+    Runners: League
+      Place  Points  Runner
+          1       1  11 Ana (Oak Hill)
+          2       2  12 Bea (Oak Hill)
+          3       -  13 Cleo (Oak Hill)
+
+    Advancing: League
+      Team: Oak Hill
+
+    Division: Small
+      -  Ash Creek  no score: 0 of 2 finishers
+
+    Runners: Small
+      Place  Points  Runner
+
+    Advancing: Small
+      Nobody.
+
+    Oak Hill vs. Pine Ridge
+      1  Pine Ridge  4  1 3
+      2  Oak Hill    6  2 4
+
+    Oak Hill vs. Ash Creek
+      1  Oak Hill   3  1 2
+      -  Ash Creek  no score: 0 of 2 finishers
+
+    Pine Ridge vs. Ash Creek
+      1  Pine Ridge  3  1 2
+      -  Ash Creek   no score: 0 of 2 finishers
+
+    """
+  with_sample(() => {
+    options = "--scorers 2 --displacers 0 --runners --advance-teams 1 --advance-runners 3"
+    expect run_meet(rows, "21 11 22 12 13", options) == CommandResult { stdout: results }
+  })
+}
+
+test "times change no result, and nobody's advancing" (_seed: u8) with scenarios {
+  meet = plain.Meet { ..plain.any_individual_meet(is_large: false), lists_runners: false }
+  var timed = "", seconds = 0
+  for runner in meet.order {
+    seconds += sim.one_of([0, 0, 1, 200])
+    time = "{seconds / 60}:{(seconds % 60).zero_pad(2)}"
+    timed.add("{runner.bib}{sim.one_of(["", ",", ",{time}", ",{time}"])}\n")
+  }
+
+  trace((meet, timed))
+  dq = meet.order.filter(_ => Sim.below(4) == 0).map(runner => " --dq {runner.bib}").join("")
+  options = "{meet.options()}{dq} --dq-each"
+  with_sample(() => {
+    write_file("entries", meet.entries_file())
+    write_file("finish", meet.finish_file())
+    write_file("timed", timed)
+    expect run_command("entries timed {options}")
+      == CommandResult { stdout: run_command("entries finish {options}").stdout }
+  })
 }

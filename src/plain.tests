@@ -11,6 +11,8 @@ pub data Meet {
   displacers: Int,
   tie_breaks: List<Text>,
   lists_runners: Bool = false,
+  advance_teams: Int = 0,  // This and the next are 0 if the option is left out.
+  advance_runners: Int = 0,
 }
 
 // Small teams make ties and short teams common. A large meet can pass 512 finishers, and so
@@ -40,7 +42,12 @@ pub fn any_meet(is_large: Bool) -> Meet {
 
 // The same, with some of the options that name runners.
 pub fn any_individual_meet(is_large: Bool) -> Meet {
-  Meet { ..any_meet(is_large), lists_runners: Sim.below(2) == 0 }
+  Meet {
+    ..any_meet(is_large),
+    lists_runners: Sim.below(2) == 0,
+    advance_teams: sim.one_of([0, 1, 1, 2, 3, Int.max_value()]),
+    advance_runners: sim.one_of([0, 1, 2, 3, 8, Int.max_value()]),
+  }
 }
 
 // Each list is one mark, in all the ways that it can be typed.
@@ -67,6 +74,8 @@ pub fn Meet.options(self) -> Text {
   tie_breaks = @tie_breaks.map(rule => " --tie-break {rule}").join("")
   var options = "--scorers {@scorers} --displacers {@displacers}{tie_breaks}"
   if @lists_runners { options += " --runners" }
+  if @advance_teams > 0 { options += " --advance-teams {@advance_teams}" }
+  if @advance_runners > 0 { options += " --advance-runners {@advance_runners}" }
   options
 }
 
@@ -185,6 +194,11 @@ pub fn Meet.results(self) -> List<Text> {
 
     division = contest.division else continue
     if @lists_runners { lines.append(@runners(division, teams)) }
+    if @has_advancing() {
+      listed = @advancing(teams).map(line => "{line.kind}: {line.name}")
+      lines.push("Advancing: {division}")
+      if listed.is_empty() { lines.push("Nobody.") } else { lines.append(listed) }
+    }
   }
 
   lines
@@ -216,6 +230,24 @@ fn Meet.runners(self, division: Str, teams: [Team]) -> List<Text> {
   }
 
   lines
+}
+
+pub fn Meet.has_advancing(self) -> Bool { @advance_teams > 0 or @advance_runners > 0 }
+
+data Qualifier { kind: Text, name: Text }
+
+fn Meet.advancing(self, teams: [Team]) -> List<Qualifier> {
+  going = teams.filter(team => team.score is not none and team.rank <= @advance_teams)
+  var list =
+    going.sorted_by(team => team.rank).map(team => Qualifier { kind: "Team", name: team.school })
+  for at, runner in @order {
+    stays_home = teams.any(team => team.finishers.has(at) and not going.has(team))
+    if stays_home and list.size - going.size < @advance_runners {
+      list.push(Qualifier { kind: "Individual", name: runner.label() })
+    }
+  }
+
+  list
 }
 
 fn Meet.scored_line(self, team: Team, scored: [Team]) -> Text {

@@ -1,6 +1,7 @@
 // The plain way to make the output, which the tests compare the program's with. It tallies and
 // ranks every contest from scratch, and does so twice to see what a disqualification changes.
 import unicode
+import ./advancing { Quota }
 import ./agenda { Request }
 import ./plain_input { DivisionId, Entries, Finishers, Race, Runner }
 import ./ranking { TieBreak }
@@ -34,6 +35,10 @@ fn print_results(report: Report, edit judge: Judge, request: Request, emit: fn(S
     report.add_outcome(edit out, contest, outcome)
     if contest is :division(division) {
       if request.lists_runners { report.add_runners(edit out, division, outcome) }
+      if request.quota is some(quota) {
+        qualifiers = report.qualifiers(division, outcome, report.race.teams, quota)
+        report.add_advancing(edit out, division, qualifiers)
+      }
     }
 
     emit(out)
@@ -325,6 +330,37 @@ fn Report.add_table(self, edit out: Text, title: Str, headings: List<Text>, rows
 
     out.push('\n')
   }
+}
+
+data Qualifiers { teams: List<Text>, individuals: List<Text> }
+
+fn Report.qualifiers(
+  self,
+  division: DivisionId,
+  outcome: Outcome,
+  teams: [Finishers],
+  quota: Quota,
+) -> Qualifiers {
+  going = List
+    .filled_by(outcome.ranks.size, index => index)
+    .filter(index => outcome.ranks[index] <= quota.teams)
+    .sorted_by(index => outcome.ranks[index])
+    .map(index => outcome.complete[index].team)
+  home = @entries.divisions[division].teams.filter(team => not going.has(team))
+  others = home.flat_map(team => teams[team]).sorted()
+  Qualifiers {
+    teams: going.map(team => @entries.teams[team].school),
+    individuals: others[..min(others.size, quota.runners)].map(
+      position => describe(@entries.runners[@race.order[position]])
+    ),
+  }
+}
+
+fn Report.add_advancing(self, edit out: Text, division: DivisionId, qualifiers: Qualifiers) {
+  out.add("\nAdvancing: {@entries.divisions[division].name}\n")
+  for name in qualifiers.teams { out.add("  Team: {name}\n") }
+  for name in qualifiers.individuals { out.add("  Individual: {name}\n") }
+  if qualifiers.teams.is_empty() and qualifiers.individuals.is_empty() { out.add("  Nobody.\n") }
 }
 
 // Introduces the changes that would follow if these runners were disqualified together.

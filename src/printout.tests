@@ -1,5 +1,6 @@
 // Compares the output with the plain version's, byte for byte.
 import sim
+import ./advancing { Quota }
 import ./entries as entry_file
 import ./plain_output
 import ./race as finish_file
@@ -40,6 +41,7 @@ test "the sample meet, with every option" {
     disqualified: [12, 1],
     tries_each: true,
     lists_runners: each(false, true),
+    quota: each(none, some(Quota { teams: 1, runners: 2 })),
   }
 
   expect_same_as_plain(sample_entries, sample_finish, request, 100)
@@ -72,6 +74,11 @@ fn any_finish(bibs: [Int]) -> Text {
   text
 }
 
+fn any_quota() -> Quota? {
+  if Sim.below(3) == 0 { return none }
+  Quota { teams: Sim.below(5), runners: sim.one_of([0, 1, 4, 10, 1000]) }
+}
+
 // Tries a meet whose teams have up to `most` entrants.
 fn check_any_meet(school_count: Size, most: Size, rules: Rules, tries_each: Bool) {
   var rows = List<Text>(), bibs = List<Int>()
@@ -97,6 +104,7 @@ fn check_any_meet(school_count: Size, most: Size, rules: Rules, tries_each: Bool
     disqualified,
     tries_each,
     lists_runners: Sim.below(2) == 0,
+    quota: any_quota(),
   }
 
   entries_text = "bib,name,school,division\n{rows.join("")}"

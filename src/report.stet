@@ -1,7 +1,8 @@
 // Words the results. Each item adds whole lines to a page.
-part dual_tables, runner_tables, upset_lines
+part advancing_lists, dual_tables, runner_tables, upset_lines
 
 import unicode
+import ./advancing { Qualifiers }
 import ./agenda { Item, Request }
 import ./contests { Contest, Outcome }
 import ./disqualification { Change, Mark, mark_for }
@@ -61,6 +62,7 @@ pub fn Report.add(self, edit out: Page, item: Item) {
     :all_runners(_) => @add_all_runners(edit out)
     :outcome(contest, outcome) => @add_outcome(edit out, contest, outcome)
     :runners(division, rows) => @add_runners(edit out, division, rows)
+    :advancing(division, qualifiers) => @add_advancing(edit out, division, qualifiers)
     :duals(duals) => @add_duals(edit out, duals)
     :disqualified(positions) => @add_disqualified(edit out, positions)
     :changes(contest, changes) => @add_changes(edit out, contest, changes)
