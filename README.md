@@ -99,6 +99,21 @@ out means none.
 Teams that stay tied across the cut all go, and a short team never does. An individual needn't have
 taken points. Each division is decided alone, and unattached runners are in none.
 
+A disqualification's block then begins with each division whose list would change, other than in its
+order:
+
+    If 106 Faye Novak (Oak Hill) is disqualified:
+      Advancing: Large
+        Team out: Oak Hill
+        Team in: Pine Ridge
+        Individual out: 201 Iris Tran (Pine Ridge)
+        Individual in: 101 Ana Diaz (Oak Hill)
+
+sample/individual_results.txt shows all of these together. It comes from:
+
+    tmp/xcscore sample/entries.csv sample/timed_finish.txt --tie-break next-runner --runners \
+      --advance-teams 1 --advance-runners 2 --dq 106
+
 ## What's proved and what's tested
 src/rulebook.stet states the rules plainly, with no thought for speed. These are proved of it:
 - Places run 1, 2, 3 with no gaps or repeats, in the order that the runners finished.

@@ -1,7 +1,7 @@
 // Works out everything that's to be printed, in order, a small item at a time.
 part scan
 
-import ./advancing { Qualifiers, Quota, Selection }
+import ./advancing { Qualifiers, Quota, Selection, Turnover }
 import ./contests { Contest, Judge, Outcome }
 import ./disqualification { Change, Removal, WhatIf, are_moves, shown }
 import ./entries { DivisionId, Entries, SchoolId }
@@ -32,6 +32,7 @@ pub type Item =
   | advancing(DivisionId, Qualifiers)
   | duals(Box<Duals>)
   | disqualified(List<Position>)
+  | turnover(DivisionId, Box<Turnover>)
   | changes(Contest, List<Change>)
   | upsets(SchoolId, List<Upset>)
   | no_changes
@@ -45,6 +46,7 @@ pub fn Item.rough_size(self) -> Int {
     :runners(_, rows) => 48 + 64 * rows.size
     :advancing(_, qualifiers) => 32 + 40 * qualifiers.size()
     :duals(duals) => 128 * duals.count
+    :turnover(_, turnover) => 24 + 48 * turnover.size()
     :changes(_, changes) => 40 + 48 * changes.size
     :upsets(_, upsets) => 120 * upsets.size
     :summary | :disqualified(_) | :no_changes | :decisive_count(_) => 48
@@ -171,6 +173,7 @@ fn Agenda.score_division(edit self, division: DivisionId, edit items: List<Item>
   if @request.quota is some(quota) {
     selection = Selection(outcome, @race.teams, entrants, quota)
     lists.push(:advancing(division, selection.qualifiers()))
+    @scan.selections.push(selection)
   }
 
   items.push(:outcome(:division(division), Box.of(outcome)))
@@ -222,6 +225,16 @@ fn Agenda.change_divisions(edit self, edit items: List<Item>) -> Step {
   if @request.disqualified.is_empty() { return @after_changes() }
 
   items.push(:disqualified(@request.disqualified))
+
+  // Any division's list may change, since an individual needn't count for a team.
+  for division in 0..@scan.selections.size {
+    changes = @what_if.division_changes(division, edit @judge)
+    turnover = @scan.selections[division].turnover(changes, @request.disqualified)
+    if turnover.size() == 0 { continue }
+    items.push(:turnover(division, Box.of(turnover)))
+    @has_changes = true
+  }
+
   for index in 0..@what_if.divisions.size {
     division = @what_if.divisions[index]
     changes = @what_if.division_changes(division, edit @judge)

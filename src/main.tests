@@ -6,6 +6,8 @@ import ./plain
 const sample_entries: Str = embed "../sample/entries.csv"
 const sample_finish: Str = embed "../sample/finish.txt"
 const sample_results: Str = embed "../sample/results.txt"
+const sample_times: Str = embed "../sample/timed_finish.txt"
+const sample_individuals: Str = embed "../sample/individual_results.txt"
 
 fn with_sample(scene: fn()) {
   files = [("entries", sample_entries), ("finish", sample_finish)]
@@ -155,7 +157,14 @@ test "case, spacing and invisible characters change no result" (_seed: u8) with 
 
 test "a disqualification matches a plain scoring of the race without those runners" (size: u8)
     with scenarios {
-  meet = plain.any_meet(is_large: size % 4 == 3)
+  check_disqualification(plain.any_meet(is_large: size % 4 == 3))
+}
+
+test "so does who it puts in or out" (size: u8) with scenarios {
+  check_disqualification(plain.any_individual_meet(is_large: size % 4 == 3))
+}
+
+fn check_disqualification(meet: plain.Meet) {
   if meet.order.is_empty() { return }
 
   var runners = List<plain.Entrant>()
@@ -756,5 +765,151 @@ test "times change no result, and nobody's advancing" (_seed: u8) with scenarios
     write_file("timed", timed)
     expect run_command("entries timed {options}")
       == CommandResult { stdout: run_command("entries finish {options}").stdout }
+  })
+}
+
+test "the sample meet with times, runners, who advances and a disqualification" with scenarios {
+  options = "--tie-break next-runner --runners --advance-teams 1 --advance-runners 2 --dq 106"
+  with_sample(() => {
+    write_file("finish", sample_times)
+    expect run_command("entries finish {options}") == CommandResult { stdout: sample_individuals }
+  })
+}
+
+test "teams that are tied across the cut all go, until one is left short" with scenarios {
+  rows = """
+    11,Ana,Oak Hill,Open
+    12,Bea,Oak Hill,Open
+    21,Iris,Pine Ridge,Open
+    22,Jo,Pine Ridge,Open
+    31,Pia,Elm Grove,Open
+    32,Quinn,Elm Grove,Open
+    41,Uma,Ash Creek,Open
+    51,Zoe,Unattached,Open
+    """
+  results = """
+    Finishers: 8 of 8 entered, including 1 unattached
+    Scorers: 2. Displacers: 0. Tie-break: none.
+
+    Division: Open
+      1  Oak Hill     5  1 4  tied
+      1  Pine Ridge   5  2 3  tied
+      3  Elm Grove   11  5 6
+      -  Ash Creek   no score: 1 of 2 finishers
+
+    Advancing: Open
+      Team: Oak Hill
+      Team: Pine Ridge
+      Individual: 41 Uma (Ash Creek)
+      Individual: 31 Pia (Elm Grove)
+
+    Oak Hill vs. Pine Ridge
+      1  Oak Hill    5  1 4  tied
+      1  Pine Ridge  5  2 3  tied
+
+    Oak Hill vs. Elm Grove
+      1  Oak Hill   3  1 2
+      2  Elm Grove  7  3 4
+
+    Oak Hill vs. Ash Creek
+      1  Oak Hill   3  1 2
+      -  Ash Creek  no score: 1 of 2 finishers
+
+    Pine Ridge vs. Elm Grove
+      1  Pine Ridge  3  1 2
+      2  Elm Grove   7  3 4
+
+    Pine Ridge vs. Ash Creek
+      1  Pine Ridge  3  1 2
+      -  Ash Creek   no score: 1 of 2 finishers
+
+    Elm Grove vs. Ash Creek
+      1  Elm Grove  3  1 2
+      -  Ash Creek  no score: 1 of 2 finishers
+
+    If 22 Jo (Pine Ridge) is disqualified:
+      Advancing: Open
+        Team out: Pine Ridge
+        Individual out: 31 Pia (Elm Grove)
+        Individual in: 21 Iris (Pine Ridge)
+      Division: Open (new ranking)
+        Oak Hill    tied 1st with 5 -> 1st with 3
+        Pine Ridge  tied 1st with 5 -> no score
+        Elm Grove   3rd with 11 -> 2nd with 7
+      Oak Hill vs. Pine Ridge (new ranking)
+        Oak Hill    tied 1st with 5 -> 1st with 3
+        Pine Ridge  tied 1st with 5 -> no score
+      Pine Ridge vs. Elm Grove (new ranking)
+        Pine Ridge  1st with 3 -> no score
+        Elm Grove   2nd with 7 -> 1st with 3
+      Pine Ridge vs. Ash Creek (new ranking)
+        Pine Ridge  1st with 3 -> no score
+
+    """
+  with_sample(() => {
+    options = "--scorers 2 --displacers 0 --advance-teams 1 --advance-runners 2 --dq 22"
+    expect run_meet(rows, "51 41 11 21 22 12 31 32", options) == CommandResult { stdout: results }
+  })
+}
+
+test "an individual who takes no points can still lose her place" with scenarios {
+  rows = """
+    11,Ana,Oak Hill,Open
+    12,Bea,Oak Hill,Open
+    21,Iris,Pine Ridge,Open
+    22,Jo,Pine Ridge,Open
+    41,Uma,Ash Creek,Open
+    51,Zoe,Unattached,Open
+    """
+  results = """
+    Finishers: 6 of 6 entered, including 1 unattached
+    Scorers: 2. Displacers: 0. Tie-break: none.
+
+    Division: Open
+      1  Oak Hill    4  1 3
+      2  Pine Ridge  6  2 4
+      -  Ash Creek   no score: 1 of 2 finishers
+
+    Advancing: Open
+      Individual: 41 Uma (Ash Creek)
+      Individual: 11 Ana (Oak Hill)
+
+    Oak Hill vs. Pine Ridge
+      1  Oak Hill    4  1 3
+      2  Pine Ridge  6  2 4
+
+    Oak Hill vs. Ash Creek
+      1  Oak Hill   3  1 2
+      -  Ash Creek  no score: 1 of 2 finishers
+
+    Pine Ridge vs. Ash Creek
+      1  Pine Ridge  3  1 2
+      -  Ash Creek   no score: 1 of 2 finishers
+
+    If 41 Uma (Ash Creek) is disqualified:
+      Advancing: Open
+        Individual out: 41 Uma (Ash Creek)
+        Individual in: 21 Iris (Pine Ridge)
+
+    """
+  with_sample(() => {
+    options = "--scorers 2 --displacers 0 --advance-runners 2 --dq 41"
+    expect run_meet(rows, "51 41 11 21 12 22", options) == CommandResult { stdout: results }
+  })
+}
+
+test "teams go out in their old order, and come in in their new one" with scenarios {
+  rows = "1,,Ash,A\n2,,Elm,A\n3,,Fir,A\n4,,Fir,A\n5,,Yew,A"
+  with_sample(() => {
+    options = "--scorers 1 --advance-teams 2 --dq 1 --dq 2 --dq 3"
+    expect run_meet(rows, "2 1 3 5 4", options).stdout.contains("""
+      are disqualified:
+        Advancing: A
+          Team out: Elm
+          Team out: Ash
+          Team in: Yew
+          Team in: Fir
+        Division: A (new ranking)
+      """)
   })
 }

@@ -282,7 +282,7 @@ fn mark(team: Team, teams: [Team]) -> Text {
 // Scores the whole meet again without these runners, and lists every difference.
 pub fn Meet.changes(self, disqualified: [Entrant], only_moves: Bool = false) -> List<Text> {
   rerun = Meet { ..self, order: @order.filter(runner => not disqualified.has(runner)) }
-  var lines = List<Text>()
+  var lines = if @has_advancing() { @turnovers(rerun) } else { List<Text>() }
   for contest in @contests() {
     (before, after) = (@score(contest), rerun.score(contest))
     teams = List.filled_by(before.size, team => team).sorted_by(team => before[team].rank)
@@ -294,6 +294,28 @@ pub fn Meet.changes(self, disqualified: [Entrant], only_moves: Bool = false) -> 
     lines.push("{contest.title} ({if moved.is_empty() { "scores only" } else { "new ranking" }})")
     for team in shown {
       lines.push("{before[team].school} {mark(before[team], before)} -> {mark(after[team], after)}")
+    }
+  }
+
+  lines
+}
+
+fn Meet.turnovers(self, rerun: Meet) -> List<Text> {
+  var lines = List<Text>()
+  for contest in @contests() {
+    division = contest.division else continue
+    (before, after) = (@advancing(@score(contest)), rerun.advancing(rerun.score(contest)))
+    if before.all(line => after.has(line)) and after.all(line => before.has(line)) { continue }
+
+    lines.push("Advancing: {division}")
+    for kind in ["Team", "Individual"] {
+      for line in before {
+        if line.kind == kind and not after.has(line) { lines.push("{kind} out: {line.name}") }
+      }
+
+      for line in after {
+        if line.kind == kind and not before.has(line) { lines.push("{kind} in: {line.name}") }
+      }
     }
   }
 

@@ -14,7 +14,7 @@ pub fn print(entries_text: Str, finish_text: Str, request: Request) -> Text {
   var judge = Judge(request.rules, request.tie_breaks, race.order.size), out = ""
   print_results(report, edit judge, request, text => out.add(text))
   if not request.disqualified.is_empty() {
-    print_changes(report, edit judge, request.disqualified, text => out.add(text))
+    print_changes(report, edit judge, request, text => out.add(text))
   }
 
   if request.tries_each {
@@ -45,9 +45,12 @@ fn print_results(report: Report, edit judge: Judge, request: Request, emit: fn(S
   })
 }
 
-fn print_changes(report: Report, edit judge: Judge, disqualified: [Position], emit: fn(Str)) {
-  var what_if = WhatIf(report.entries, report.race), out = "", has_changes = false
+fn print_changes(report: Report, edit judge: Judge, request: Request, emit: fn(Str)) {
+  disqualified = request.disqualified[..]
+  turnovers = report.turnovers(edit judge, request.quota, disqualified)
+  var what_if = WhatIf(report.entries, report.race), out = "", has_changes = turnovers != ""
   report.add_disqualified(edit out, disqualified)
+  out.add(turnovers)
   emit(out)
   what_if.each_change(disqualified, edit judge, (contest, changes) => {
     has_changes = true
@@ -361,6 +364,28 @@ fn Report.add_advancing(self, edit out: Text, division: DivisionId, qualifiers: 
   for name in qualifiers.teams { out.add("  Team: {name}\n") }
   for name in qualifiers.individuals { out.add("  Individual: {name}\n") }
   if qualifiers.teams.is_empty() and qualifiers.individuals.is_empty() { out.add("  Nobody.\n") }
+}
+
+// Decides every division's list again without these runners.
+fn Report.turnovers(self, edit judge: Judge, wanted: Quota?, disqualified: [Position]) -> Text {
+  quota = wanted else return ""
+  left = @race.teams.map(team => team.filter(position => not disqualified.has(position)))
+  var out = ""
+  for id, division in @entries.divisions {
+    before = @qualifiers(id, judge.decide(:division(id), @entries, @race.teams), @race.teams, quota)
+    after = @qualifiers(id, judge.decide(:division(id), @entries, left), left, quota)
+    lines = missing("Team out", before.teams, after.teams)
+      + missing("Team in", after.teams, before.teams)
+      + missing("Individual out", before.individuals, after.individuals)
+      + missing("Individual in", after.individuals, before.individuals)
+    if lines != "" { out.add("  Advancing: {division.name}\n{lines}") }
+  }
+
+  out
+}
+
+fn missing(kind: Str, names: [Text], others: [Text]) -> Text {
+  names.filter(name => not others.has(name)).map(name => "    {kind}: {name}\n").join("")
 }
 
 // Introduces the changes that would follow if these runners were disqualified together.

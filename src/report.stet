@@ -2,7 +2,7 @@
 part advancing_lists, dual_tables, runner_tables, upset_lines
 
 import unicode
-import ./advancing { Qualifiers }
+import ./advancing { Qualifiers, Turnover }
 import ./agenda { Item, Request }
 import ./contests { Contest, Outcome }
 import ./disqualification { Change, Mark, mark_for }
@@ -65,6 +65,7 @@ pub fn Report.add(self, edit out: Page, item: Item) {
     :advancing(division, qualifiers) => @add_advancing(edit out, division, qualifiers)
     :duals(duals) => @add_duals(edit out, duals)
     :disqualified(positions) => @add_disqualified(edit out, positions)
+    :turnover(division, turnover) => @add_turnover(edit out, division, turnover)
     :changes(contest, changes) => @add_changes(edit out, contest, changes)
     :upsets(school, upsets) => @add_upsets(edit out, school, upsets)
     :no_changes => out.add("  No result changes.\n")

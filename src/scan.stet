@@ -8,7 +8,8 @@ type Scan {
   race: read Race,
   request: read Request,
   opponents: Opponents?,
-  standings: List<Standings> = [],  // Each division's.
+  standings: List<Standings> = [],   // Each division's.
+  selections: List<Selection> = [],  // Likewise, if there's a quota.
 }
   claim @race.is_of(@entries)
   claim every own in @standings {
