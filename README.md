@@ -64,7 +64,7 @@ spaces around it or invisible characters in it, but it has to be the whole name.
 | `--advance-teams N` | Also list who advances from each division: the teams ranked N or better |
 | `--advance-runners N` | The same, for the first N finishers whose teams don't advance |
 | `--dq BIB` | Also show every rank and score that would change without this runner. Repeat it to remove several together |
-| `--dq-each` | Also try each finisher alone, and show the teams whose ranks would change |
+| `--dq-each` | Also try each finisher alone, and show the teams whose ranks would change, and who would go in or out |
 
 | Tie-break | The winner has |
 |-|-|
@@ -109,7 +109,9 @@ order:
         Individual out: 201 Iris Tran (Pine Ridge)
         Individual in: 101 Ana Diaz (Oak Hill)
 
-sample/individual_results.txt shows all of these together. It comes from:
+Such a change alone is enough for `--dq-each` to show and count the runner.
+
+sample/individual_results.txt shows the tables and lists together. It comes from:
 
     tmp/xcscore sample/entries.csv sample/timed_finish.txt --tie-break next-runner --runners \
       --advance-teams 1 --advance-runners 2 --dq 106

@@ -80,7 +80,7 @@ pub type Agenda {
   shares: List<Share>,
   step: Step = :all_runners,
   has_changes: Bool = false,
-  decisive: Size = 0,  // How many of the finishers tried so far would change a ranking.
+  decisive: Size = 0,  // How many of the finishers tried so far would change a ranking or a list.
   tried: Int = 0,      // The recent finishers, and how much text they made.
   tried_bytes: Int = 0,
 }

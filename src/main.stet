@@ -22,7 +22,7 @@ data Options {
   advance_teams: Spots?,  // advance each division's teams that are ranked N or better
   advance_runners: Spots?,  // advance each division's first N runners whose teams don't
   dq: List<Text>,  // show what changes if these runners are all disqualified
-  dq_each: Bool,  // try each finisher, and show who would change a ranking
+  dq_each: Bool,  // try each finisher, and show who would change a ranking or who advances
 }
 
 type Spots = Int where it >= 1, "must be at least 1"

@@ -160,7 +160,7 @@ test "a disqualification matches a plain scoring of the race without those runne
   check_disqualification(plain.any_meet(is_large: size % 4 == 3))
 }
 
-test "so does who it puts in or out" (size: u8) with scenarios {
+test "--dq puts in and out those whom a plain scorer would" (size: u8) with scenarios {
   check_disqualification(plain.any_individual_meet(is_large: size % 4 == 3))
 }
 
@@ -183,7 +183,14 @@ fn check_disqualification(meet: plain.Meet) {
 
 test "trying each finisher finds every ranking that a plain scorer would change" (_seed: u8)
     with scenarios {
-  meet = plain.any_meet(is_large: false)
+  check_each_finisher(plain.any_meet(is_large: false))
+}
+
+test "--dq-each puts in and out those whom a plain scorer would" (_seed: u8) with scenarios {
+  check_each_finisher(plain.any_individual_meet(is_large: false))
+}
+
+fn check_each_finisher(meet: plain.Meet) {
   trace(meet)
 
   var expected = meet.results(), decisive = 0
@@ -195,8 +202,9 @@ test "trying each finisher finds every ranking that a plain scorer would change"
     decisive += 1
   }
 
+  what = if meet.has_advancing() { "a ranking or who advances" } else { "a ranking" }
   expected.push(
-    "Finishers whose disqualification would change a ranking: {decisive} of {meet.order.size}"
+    "Finishers whose disqualification would change {what}: {decisive} of {meet.order.size}"
   )
   with_sample(() => { expect printed_lines(meet, " --dq-each") == expected })
 }
@@ -911,5 +919,60 @@ test "teams go out in their old order, and come in in their new one" with scenar
           Team in: Fir
         Division: A (new ranking)
       """)
+  })
+}
+
+test "--dq-each shows and counts a runner who changes only who advances" with scenarios {
+  rows = """
+    11,Ana,Oak Hill,Open
+    12,Bea,Oak Hill,Open
+    13,Cleo,Oak Hill,Open
+    21,Iris,Pine Ridge,Open
+    22,Jo,Pine Ridge,Open
+    23,Kira,Pine Ridge,Open
+    41,Uma,Ash Creek,Open
+    """
+  results = """
+    Finishers: 7 of 7 entered
+    Scorers: 2. Displacers: 1. Tie-break: none.
+
+    Division: Open
+      1  Oak Hill    3  1 2 (3)
+      2  Pine Ridge  9  4 5 (6)
+      -  Ash Creek   no score: 1 of 2 finishers
+
+    Advancing: Open
+      Team: Oak Hill
+      Individual: 41 Uma (Ash Creek)
+      Individual: 21 Iris (Pine Ridge)
+
+    Oak Hill vs. Pine Ridge
+      1  Oak Hill    3  1 2 (3)
+      2  Pine Ridge  9  4 5 (6)
+
+    Oak Hill vs. Ash Creek
+      1  Oak Hill   3  1 2 (3)
+      -  Ash Creek  no score: 1 of 2 finishers
+
+    Pine Ridge vs. Ash Creek
+      1  Pine Ridge  3  1 2 (3)
+      -  Ash Creek   no score: 1 of 2 finishers
+
+    If 41 Uma (Ash Creek) is disqualified:
+      Advancing: Open
+        Individual out: 41 Uma (Ash Creek)
+        Individual in: 22 Jo (Pine Ridge)
+
+    If 21 Iris (Pine Ridge) is disqualified:
+      Advancing: Open
+        Individual out: 21 Iris (Pine Ridge)
+        Individual in: 22 Jo (Pine Ridge)
+
+    Finishers whose disqualification would change a ranking or who advances: 2 of 7
+
+    """
+  with_sample(() => {
+    options = "--scorers 2 --displacers 1 --advance-teams 1 --advance-runners 2 --dq-each"
+    expect run_meet(rows, "11 12 13 41 21 22 23", options) == CommandResult { stdout: results }
   })
 }

@@ -18,7 +18,7 @@ pub fn print(entries_text: Str, finish_text: Str, request: Request) -> Text {
   }
 
   if request.tries_each {
-    print_decisive_runners(report, edit judge, text => out.add(text))
+    print_decisive_runners(report, edit judge, request.quota, text => out.add(text))
   }
 
   out
@@ -63,11 +63,14 @@ fn print_changes(report: Report, edit judge: Judge, request: Request, emit: fn(S
 }
 
 // Nearly every scorer's disqualification changes some score, so this shows only teams that move.
-fn print_decisive_runners(report: Report, edit judge: Judge, emit: fn(Str)) {
+fn print_decisive_runners(report: Report, edit judge: Judge, quota: Quota?, emit: fn(Str)) {
   var what_if = WhatIf(report.entries, report.race), out = "", decisive = 0
   for index in 0..report.race.order.size {
     disqualified = [Position(index)]
     out.clear()
+    turnovers = report.turnovers(edit judge, quota, disqualified)
+    if turnovers != "" { report.add_disqualified(edit out, disqualified) }
+    out.add(turnovers)
     what_if.each_change(disqualified, edit judge, (contest, changes) => {
       moves = changes.filter(change => change.moves_team())
       if moves.is_empty() { return }
@@ -79,8 +82,9 @@ fn print_decisive_runners(report: Report, edit judge: Judge, emit: fn(Str)) {
     emit(out)
   }
 
+  what = if quota is none { "a ranking" } else { "a ranking or who advances" }
   emit(
-    "\nFinishers whose disqualification would change a ranking: {decisive} of {report.race.order.size}\n"
+    "\nFinishers whose disqualification would change {what}: {decisive} of {report.race.order.size}\n"
   )
 }
 

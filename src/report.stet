@@ -186,8 +186,9 @@ simd fn Report.add_changes(self, edit out: Page, contest: Contest, changes: [Cha
 }
 
 fn Report.add_decisive_count(self, edit out: Page, decisive: Size) {
-  out.add("\nFinishers whose disqualification would change a ranking: ")
-  out.add("{decisive} of {@race.order.size}\n")
+  out.add("\nFinishers whose disqualification would change a ranking")
+  if @request.quota is not none { out.add(" or who advances") }
+  out.add(": {decisive} of {@race.order.size}\n")
 }
 
 // Adds the line in one block, unless it has a tie, a long name, a large number or no new score.

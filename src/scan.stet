@@ -1,5 +1,5 @@
 // Tries one finisher's disqualification. Nearly every scorer's changes some score, so this lists
-// only the teams that move.
+// only the teams that move, and who would go in or out.
 part of agenda
 
 // What all the threads read.
@@ -40,6 +40,7 @@ fn Scan.new(entries: Entries, race: Race, request: Request) -> Scan {
 type Share {
   reranker: Reranker,
   upsets: List<Upset> = [],
+  turnovers: List<Item> = [],  // One finisher's, which are shown before any contest.
   items: List<Item> = [],
   decisive: Size = 0,
 }
@@ -65,10 +66,19 @@ fn Scan.try_finisher(self, position: Position, edit share: Share) {
 
   start = share.items.size
   for team in @entries.squad_of(@race.order[position]).teams {
-    removal = Removal.of(team, position, @race.teams, @request.rules) else continue
+    removal = Removal.of(team, position, @race.teams, @request.rules) else {
+      // No team moves, but the runner may be an individual.
+      if @entries.teams[team].division is some(division) {
+        @try_advancing(division, [], position, edit share.turnovers)
+      }
+
+      continue
+    }
+
     match @entries.teams[team].division {
       some(division) => {
         moves = share.reranker.moves(@standings[division], removal)
+        @try_advancing(division, moves, position, edit share.turnovers)
         if not moves.is_empty() {
           share.items.push(:changes(:division(division), with_room(moves, 24)))
         }
@@ -77,10 +87,24 @@ fn Scan.try_finisher(self, position: Position, edit share: Share) {
     }
   }
 
+  while share.turnovers.pop() is some(item) { share.items.insert(start, item) }
   if share.items.size > start {
     share.items.insert(start, :disqualified([position]))
     share.decisive += 1
   }
+}
+
+inline fn Scan.try_advancing(
+  self,
+  division: DivisionId,
+  moves: [Change],
+  position: Position,
+  edit turnovers: List<Item>,
+) {
+  if @request.quota is none { return }
+
+  turnover = @selections[division].turnover(moves, [position])
+  if turnover.size() > 0 { turnovers.push(:turnover(division, Box.of(turnover))) }
 }
 
 fn Scan.try_duals(self, removal: Removal, edit upsets: List<Upset>, edit items: List<Item>) {
