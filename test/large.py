@@ -6,7 +6,7 @@ import random
 import subprocess
 
 import plain_scorer
-from plain_scorer import Rules
+from plain_scorer import Quota, Rules
 
 SCHOOLS, DIVISIONS, RUNNERS = 300, 4, 3000
 rng = random.Random(1)
@@ -22,6 +22,10 @@ with open("entries", "w") as entries:
 with open("finish", "w") as finish:
     finish.writelines(f"{bib}\n" for bib in order)
 
+times = [f"{15 + position // 120}:{position // 2 % 60:02}.5" for position in range(len(order))]
+with open("timed", "w") as finish:
+    finish.writelines(f"{bib},{time}\n" for bib, time in zip(order, times))
+
 finishers = [[] for _ in range(SCHOOLS)]
 for position, bib in enumerate(order):
     finishers[school_of[bib]].append(position)
@@ -34,8 +38,8 @@ for index, (_, schools) in enumerate(contests):
         contests_of[school].append(index)
 
 
-def run(rules, *options, cores=4):
-    command = [os.environ["PROGRAM"], "entries", "finish", *options]
+def run(rules, *options, cores=4, finish="finish"):
+    command = [os.environ["PROGRAM"], "entries", finish, *options]
     if rules != USUAL:
         command += ["--scorers", str(rules.scorers), "--displacers", str(rules.displacers)]
         command += [word for rule in rules.tie_breaks for word in ["--tie-break", rule]]
@@ -88,16 +92,20 @@ def check_dq(rules, results, printed):
     assert lines == expected_changes(rules, results, gone, only_moves=False), rules
 
 
+def sections_of(scan):
+    """Returns the lines under each heading of --dq-each, by the runner's bib."""
+    blocks = [block.split("\n", 1) for block in scan.split("\n\n") if block.startswith("If ")]
+    return {int(heading.split()[1]): lines for heading, lines in blocks}
+
+
 def check_dq_each(rules, results, printed):
     scan = run(rules, "--dq-each")
     assert scan.startswith(printed)
     assert scan.endswith(f"would change a ranking: {scan.count('is disqualified:')} of {len(order)}\n")
     assert scan == run(rules, "--dq-each", cores=1)
 
-    sections = {}
-    for section in scan[len(printed) :].split("\n\n")[:-1]:
-        heading, lines = section.strip().split("\n", 1)
-        sections[int(heading.split()[1])] = lines
+    sections = sections_of(scan)
+    assert len(sections) == scan[len(printed) :].count("\n\n")
     assert list(sections) == [bib for bib in order if bib in sections]
 
     left_short = [team[0] for team in finishers if len(team) == rules.scorers]
@@ -105,6 +113,54 @@ def check_dq_each(rules, results, printed):
     for position in [*range(0, len(order), 29), *left_short]:
         expected = expected_changes(rules, results, [position], only_moves=True)
         assert lines_of(sections.get(order[position], "")) == expected, (rules, order[position])
+
+
+def qualifiers(rules, quota, number, left):
+    """Returns the names of a division's teams and individuals who advance."""
+    schools = contests[number][1]
+    results = plain_scorer.score(schools, left, rules)
+    teams, individuals = plain_scorer.advancing(schools, results, left, quota)
+    return {"Team": [f"S{school}" for school in teams], "Individual": list(map(label, individuals))}
+
+
+def check_lists(rules, quota, options):
+    blocks = run(rules, "--runners", *options, finish="timed").split("\n\n")
+    rows = [f"{position + 1} {time} {label(position)}" for position, time in enumerate(times)]
+    rows += [f"- - {bib} Runner (S{school_of[bib]})" for bib in sorted({*range(RUNNERS)} - {*order})]
+    assert lines_of(blocks[1]) == ["All runners", "Place Time Runner", *rows]
+
+    for number, (_, schools) in enumerate(contests[:DIVISIONS]):
+        _, runners, advancing = map(lines_of, blocks[2 + 3 * number :][:3])
+        results = plain_scorer.score(schools, finishers, rules)
+        points = plain_scorer.points(schools, results, finishers, rules)
+        rows = [f"{place} {cell} {times[at]} {label(at)}" for place, (at, cell) in enumerate(points, 1)]
+        assert runners == [f"Runners: D{number}", "Place Points Time Runner", *rows]
+
+        listed = qualifiers(rules, quota, number, finishers)
+        lines = [f"{kind}: {name}" for kind in listed for name in listed[kind]]
+        assert advancing == [f"Advancing: D{number}", *lines]
+
+
+def check_turnovers(rules, quota, options):
+    """Decides a division again without each finisher. The rest of a block is as it was."""
+    before = [qualifiers(rules, quota, number, finishers) for number in range(DIVISIONS)]
+    rankings = sections_of(run(rules, "--dq-each"))
+    scan = run(rules, "--dq-each", *options, finish="timed")
+    sections = sections_of(scan)
+    assert scan.endswith(f"a ranking or who advances: {len(sections)} of {len(order)}\n")
+    assert "Team in:" in scan and len(sections) > len(rankings)
+
+    for position, bib in enumerate(order):
+        school, number = school_of[bib], school_of[bib] % DIVISIONS
+        left = list(finishers)
+        left[school] = [other for other in left[school] if other != position]
+        was, now = before[number], qualifiers(rules, quota, number, left)
+        lines = []
+        for kind in was:
+            lines += [f"    {kind} out: {name}" for name in was[kind] if name not in now[kind]]
+            lines += [f"    {kind} in: {name}" for name in now[kind] if name not in was[kind]]
+        expected = [f"  Advancing: D{number}"] * bool(lines) + lines + rankings.get(bib, "").splitlines()
+        assert sections.get(bib, "").splitlines() == expected, (rules, bib)
 
 
 USUAL = Rules(5, 2, [])
@@ -121,6 +177,11 @@ for rules in [
     check_tables(rules, results, printed)
     check_dq(rules, results, printed)
     check_dq_each(rules, results, printed)
+
+for rules, quota in [(USUAL, Quota(6, 400)), (Rules(2, 0, ["last-scorer"]), Quota(20, 150))]:
+    options = ["--advance-teams", str(quota.teams), "--advance-runners", str(quota.runners)]
+    check_lists(rules, quota, options)
+    check_turnovers(rules, quota, options)
 
 # Output that can't be written is reported, while other threads are still at work.
 if os.path.exists("/dev/full"):

@@ -5,6 +5,7 @@ A contest is a title and some schools' numbers. `finishers[school]` are that sch
 from collections import namedtuple
 
 Rules = namedtuple("Rules", "scorers displacers tie_breaks")
+Quota = namedtuple("Quota", "teams runners")
 Result = namedtuple("Result", "rank is_tied score places")
 
 
@@ -82,3 +83,19 @@ def changes(title, before, after, only_moves):
         for school in (moved if only_moves else changed)
     ]
     return [f"{title} ({'new ranking' if moved else 'scores only'})", *lines] if lines else []
+
+
+def points(schools, results, finishers, rules):
+    """Returns the position and the points of each of a division's finishers, in order."""
+    cells = {position: "-" for school in schools for position in finishers[school]}
+    for school, result in results.items():
+        for nth, place in enumerate(result.places):
+            cells[finishers[school][nth]] = str(place) if nth < rules.scorers else f"({place})"
+    return sorted(cells.items())
+
+
+def advancing(schools, results, finishers, quota):
+    """Returns the schools that advance from a division, and the individuals' positions."""
+    teams = [school for school, result in results.items() if result.rank <= quota.teams]
+    home = sorted(position for school in set(schools) - set(teams) for position in finishers[school])
+    return teams, home[: quota.runners]
