@@ -123,9 +123,10 @@ src/rulebook.stet states the rules plainly, with no thought for speed. These are
 - A lower score always ranks ahead of a higher one, whatever the tie-breaks.
 - Two teams that are alone on a score stay tied just when none of your tie-breaks separates them.
 
-The rulebook also says that only scorers are added up, and which team each tie-break prefers. The
-code that works out one contest, vector code included, is proved to give its answers for any race
-and any rules. What's printed from those answers is only tested.
+The rulebook also says that only scorers are added up, which team each tie-break prefers, and who
+advances. It knows nothing of times. The code that works out one contest, vector code included, is
+proved to give its answers for any race and any rules. What's printed from those answers is only
+tested.
 - **Teams.** Each has just its own finishers, in order. Nobody finishes twice, or runs for two teams
   in one contest.
 - **Divisions and dual meets.** A team gets a score just when it has enough finishers, and its
@@ -136,24 +137,34 @@ and any rules. What's printed from those answers is only tested.
   changes in the contests that it passes over.
 - **`--dq-each`.** For a runner and one of that runner's teams, it finds just the teams that would
   move in the division, or the dual meets in which one would, with the right results before and
-  after. A runner whom it passes over changes no result.
+  after. A runner whom it passes over changes no team's result.
+- **Who advances.** A division's teams and individuals are just the rulebook's. Nobody advances both
+  with a team and as an individual, and nobody whose team stays home is passed over for a later
+  finisher.
+- **Going in or out.** Given the teams that would move in a division, it finds just the teams and
+  individuals who would go in or out if that division were scored without the disqualified runners.
+  Handing it the right division's moves is only tested.
 
 The proofs say nothing about a run that panics. Those of two shuffle tables, and of one conversion
 to a float, rest on the build checking every entry. The lemmas are in src/proofs/.
 
 These are only tested:
 - Reading the files and options: which bib is whose, which school and divisions a row names,
-  which spellings are one name, who is unattached, and which mistakes are refused.
+  which spellings are one name, who is unattached, and which mistakes are refused. That includes
+  reading and checking times, and that a time leaves the finishing order as it is.
+- The runners' tables, with their places, points and times.
 - Going through every contest and every finisher just once, and passing the results between threads.
 - Asking about the right contest for `--dq` and `--dq-each`, with your tie-breaks, and keeping every
   change that's found.
 - Printing the results: the ranks, scores and places on each line, how many finishers a short team
-  is said to have, which lines a turned dual meet gets, and the order of tied teams.
+  is said to have, which lines a turned dual meet gets, the order of tied teams, and the order of
+  teams that advance or go in or out.
 
 On generated meets, the output is compared with an independent plain scorer's, which scores the race
 again for each disqualification, and byte for byte with a plain version of the program. The built
 program, with its vectors and threads, is compared with a scorer in Python on a meet of 300 schools.
 That's done under six sets of rules, with every tie-break, `--dq`, and a sample of `--dq-each`.
+Under two, so are the runners' tables, who advances, and who goes in or out without each finisher.
 
 ## Speed
 On four cores of a recent Xeon, with the output going to a file:

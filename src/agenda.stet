@@ -171,7 +171,14 @@ fn Agenda.score_division(edit self, division: DivisionId, edit items: List<Item>
   }
 
   if @request.quota is some(quota) {
-    selection = Selection(outcome, @race.teams, entrants, quota)
+    selection = Selection(
+      outcome,
+      @race.teams,
+      entrants,
+      quota,
+      proof_only(@request.rules),
+      proof_only(@request.tie_breaks),
+    )
     lists.push(:advancing(division, selection.qualifiers()))
     @scan.selections.push(selection)
   }

@@ -2,6 +2,7 @@
 // other modules say that their code gives these answers, so don't have it call any of that code.
 part proofs/lists, proofs/places, proofs/ties, proofs/duals, proofs/reorder
 
+import ./advancing { Quota }
 import ./ranking { Standing, TieBreak }
 import ./scoring { Position, Rules }
 
@@ -202,4 +203,46 @@ pub spec fn result_in(
 ) -> Result? {
   if team.size < rules.scorers { return none }
   result_among(cards_in(field, rules), tie_breaks, card_in(field, rules, team))
+}
+
+pub spec fn team_advances(own: Result?, quota: Quota) -> Bool {
+  own is some(scored) and scored.rank <= quota.teams
+}
+
+// A *contender* is a finisher whose team stays home. `results` has one for each team of the field.
+pub spec fn is_contender(
+  field: [[Position]],
+  results: [Result?],
+  quota: Quota,
+  position: Position,
+) -> Bool {
+  any i in 0..min(field.size, results.size) {
+    field[i].has(position) and not team_advances(results[i], quota)
+  }
+}
+
+// The contenders, first to last, among the race's first `end` finishers.
+pub spec fn contenders_in(
+  field: [[Position]],
+  results: [Result?],
+  quota: Quota,
+  end: Int,
+) -> [Position] {
+  claim is_in_order(result) and every position in result { position < end }
+  claim every position: Position {
+    result.has(position) == (position < end and is_contender(field, results, quota, position))
+  }
+
+  if end <= 0 { return [] }
+  earlier = contenders_in(field, results, quota, end - 1)
+  if Position.of(end - 1) is some(last) and is_contender(field, results, quota, last) {
+    earlier + [last]
+  } else {
+    earlier
+  }
+}
+
+pub spec fn individuals_in(field: [[Position]], results: [Result?], quota: Quota) -> [Position] {
+  contenders = contenders_in(field, results, quota, 1 << 32)
+  contenders[..min(contenders.size, quota.runners)]
 }

@@ -42,6 +42,8 @@ pub spec data Division {
   tie_breaks: List<TieBreak>,
 }
 
+pub spec fn Division.field(self) -> [[Position]] { @finishers.field(@entrants) }
+
 pub spec fn Division.results(self) -> [Result?] {
   results_in(@finishers.field(@entrants), @rules, @tie_breaks)
 }
