@@ -2,7 +2,7 @@
 part proofs/advancing
 
 import ./contests { Outcome }
-import ./disqualification { Change, Mark, are_changes, are_moves, shown, without }
+import ./disqualification { Change, Mark, are_changes, are_moves, without }
 import ./entries { has_no_repeats }
 import ./finishers { Finisher, are_finishers }
 import ./ranking { TieBreak }
@@ -96,9 +96,7 @@ pub fn Selection.new(
 fn top_teams(outcome: Outcome, quota: Quota) -> List<TeamId> {
   claim are_top_teams(result, outcome, quota)
 
-  order = outcome.best_first()
-  prove every index in 0..outcome.ranks.size { order.has(index) }
-  order
+  outcome.best_first()
     .filter(index => outcome.ranks[index] <= quota.teams)
     .map(index => outcome.complete[index].team)
 }
@@ -207,7 +205,9 @@ pub fn Selection.turnover(self, changes: [Change], gone: [Position]) -> Turnover
     changes.filter(change => @quota.admits(change.after) and not @quota.admits(change.before))
   spec unsorted = risers
   teams_in = risers
-    .sorted_by(change => (change.after?.rank else panic("it's admitted"), change.team))
+    .sorted_by(
+      change => (change.after?.rank else panic("a team that advances has a rank"), change.team)
+    )
     .map(change => change.team)
 
   prove if @has_moves(changes, gone) { @advance_only(teams_out, was, now) }
@@ -235,28 +235,21 @@ pub fn Selection.turnover(self, changes: [Change], gone: [Position]) -> Turnover
 // This and the next return the individuals who go out and those who come in. While the same teams
 // advance, each one who's gone just leaves a place for the next in line.
 fn Selection.replace_individuals(self, gone: [Position]) -> (List<Position>, List<Position>) {
-  claim if every i, own in @division.results() {
-    team_advances(own, @quota) == team_advances(@results_without(gone)[i], @quota)
-  } {
-    @trade_places(result.0, result.1, gone)
+  spec was = @division.results()
+  spec now = @results_without(gone)
+  spec has_same_teams = every i, own in was {
+    team_advances(own, @quota) == team_advances(now[i], @quota)
   }
+
+  claim if has_same_teams { @trade_places(result.0, result.1, gone) }
 
   outs = @individuals().filter(position => gone.has(position))
   reserves = @contenders[@individuals().size..]
   ins = first_matches(reserves, outs.size, position => not gone.has(position))
   proof {
     next_in_line(@individuals(), reserves, gone, @quota.runners)
-    if every i, own in @division.results() {
-      team_advances(own, @quota) == team_advances(@results_without(gone)[i], @quota)
-    } {
-      same_teams_stay_home(
-        @division.field(),
-        @division.results(),
-        @field_without(gone),
-        @results_without(gone),
-        gone,
-        @quota,
-      )
+    if has_same_teams {
+      same_teams_stay_home(@division.field(), was, @field_without(gone), now, gone, @quota)
     }
   }
 

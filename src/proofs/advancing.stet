@@ -5,8 +5,6 @@ proof fn same_runners(a: [Position], b: [Position]) {
     is_in_order(b),
     every position: Position { a.has(position) == b.has(position) }
   claim a == b
-
-  same_members_sorted(a, b, (first, second) => first < second)
 }
 
 spec fn left_at_home(everyone: [Finisher], advancing: Set<TeamId>, gone: [Position]) -> [Position] {
@@ -33,13 +31,11 @@ proof fn finds_contenders(
   claim left_at_home(everyone, advancing, gone) == contenders_in(field, results, quota, 1 << 32)
 
   spec found = left_at_home(everyone, advancing, gone)
-  prove is_in_order(found)
   prove every position in found { is_contender(field, results, quota, position) }
   prove every i, team in entrants, position in field[i] {
     advancing.has(team) or found.has(position)
   } by {
     prove teams.runners(team).has(position)
-    prove everyone.has(Finisher { position, team })
   }
 
   same_runners(found, contenders_in(field, results, quota, 1 << 32))
@@ -85,11 +81,9 @@ proof fn next_in_line(before: [Position], reserves: [Position], gone: [Position]
   prove without(before, gone).size + outs.size == before.size
   prove left == without(before, gone) + waiting
   prove after == without(before, gone) + ins
-  prove every position in ins { not before.has(position) }
   filter_same(before, position => gone.has(position), position => not after.has(position))
   filter_none(without(before, gone), position => not before.has(position))
   filter_all(ins, position => not before.has(position))
-  filter_join(without(before, gone), ins, position => not before.has(position))
 }
 
 spec fn are_top_teams(teams: [TeamId], outcome: Outcome, quota: Quota) -> Bool {
@@ -108,10 +102,5 @@ proof fn top_teams_advance(teams: [TeamId], outcome: Outcome, division: Division
 
   prove every i, team in division.entrants {
     teams.has(team) == team_advances(division.results()[i], quota)
-  } by {
-    prove outcome.teams().has(team) == (division.results()[i] is not none)
-    if outcome.teams().find(team) is some(at) {
-      prove division.results()[i] == outcome.result_at(at)
-    }
   }
 }

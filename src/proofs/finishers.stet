@@ -16,9 +16,6 @@ proof fn each_is_listed_once(entrants: [TeamId], teams: Teams) {
   if entrants.size > 0 {
     spec last = entrants.size - 1
     each_is_listed_once(entrants[..last], teams)
-    prove by_team(entrants, teams)
-      == by_team(entrants[..last], teams)
-        + teams.runners(entrants[last]).map(position => Finisher { position, team: entrants[last] })
     prove every own in by_team(entrants[..last], teams) {
       not teams.runners(entrants[last]).has(own.position)
     }
