@@ -49,5 +49,5 @@ Place column counts every finisher in the table.
   mistake too.
 - A division with no finishers still has its runners' table, with just the headings.
 - Runners who have equal times at the last individual place don't both advance. The order decides.
-- Teams and individuals that go out are listed in the old list's order, and those that come in are
-  listed in the new one's. A mere reordering isn't shown.
+- A disqualification's block shows no runners' tables, and says `No result changes.` only if it's
+  otherwise empty.

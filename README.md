@@ -97,7 +97,8 @@ out means none.
       Individual: 201 Iris Tran (Pine Ridge)
 
 Teams that stay tied across the cut all go, and a short team never does. An individual needn't have
-taken points. Each division is decided alone, and unattached runners are in none.
+taken points. Each division is decided alone, and unattached runners are in none. An empty list says
+`Nobody.`
 
 A disqualification's block then begins with each division whose list would change, other than in its
 order:
@@ -109,7 +110,9 @@ order:
         Individual out: 201 Iris Tran (Pine Ridge)
         Individual in: 101 Ana Diaz (Oak Hill)
 
-Such a change alone is enough for `--dq-each` to show and count the runner.
+Those who go out are in the old list's order, and those who come in are in the new one's. Such a
+change alone is enough for `--dq-each` to show the runner, and its last line then counts those who
+"would change a ranking or who advances".
 
 sample/individual_results.txt shows the tables and lists together. It comes from:
 
@@ -157,8 +160,8 @@ These are only tested:
 - Asking about the right contest for `--dq` and `--dq-each`, with your tie-breaks, and keeping every
   change that's found.
 - Printing the results: the ranks, scores and places on each line, how many finishers a short team
-  is said to have, which lines a turned dual meet gets, the order of tied teams, and the order of
-  teams that advance or go in or out.
+  is said to have, which lines a turned dual meet gets, and the order of tied teams. So is listing
+  each team that advances, or goes in or out, just once and in order.
 
 On generated meets, the output is compared with an independent plain scorer's, which scores the race
 again for each disqualification, and byte for byte with a plain version of the program. The built
@@ -177,12 +180,15 @@ On four cores of a recent Xeon, with the output going to a file:
 
 The largest prints 64 MB, or 129 MB with `--dq-each`, and writing that takes most of the time. It
 needs 5 to 6 MB of memory. On one core it takes about one and a half times as long.
-`python3 bench/time.py tmp/xcscore` repeats the last row.
+`python3 bench/time.py tmp/xcscore` repeats the last row. With times, `--runners`,
+`--advance-teams 3` and `--advance-runners 10`, that meet's `--dq-each` takes about 80 ms and 9 MB.
 
 - A division is one compaction of the whole finishing order. For dual meets, the order is first cut
   down to a few schools at a time, and each meet is a compaction of that (src/heats.stet).
 - `--dq-each` doesn't score every contest again. It works out how far the runner's removal shifts
   each score (src/standings.stet and src/opponents.stet).
+- Who advances is only chosen again if a team goes in or out. Otherwise the next in line steps up
+  (src/advancing.stet). Even so, `--dq-each` goes through a division's individuals for each finisher.
 - One thread writes a page of output while another words the next, and the rest score what follows
   (src/printout.stet).
 
