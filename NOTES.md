@@ -1,5 +1,12 @@
 # Notes
 
+## Open question
+- **How should a tied dual meet show in `--records`?** The ticket gives the win to the school that's
+  listed first. But tied schools are listed in the order of the entries, so that would break the tie
+  by a rule that you didn't supply, against rule 5. For now a meet that stays tied counts for
+  neither school, and isn't shown. Do you want ties as a third number, as in `2-0-1`, and should
+  they affect the order of the lines?
+
 ## Rules that must always hold
 1. Places in a contest run 1, 2, 3 with no gaps, in the order that the runners finished, just as a
    plain scorer would give them.
@@ -21,6 +28,8 @@
 11. Who is shown going in or out is just what I'd get by scoring the race without the disqualified
     runners.
 12. Times never change a place, a score, a rank or who advances.
+13. All the schools' wins add up to all their losses.
+14. Asking for the records changes no other line of the results.
 
 The places in rules 1 to 3 and 8 are those in a team's row, which a runners' table calls Points. Its
 Place column counts every finisher in the table.
@@ -51,3 +60,5 @@ Place column counts every finisher in the table.
 - Runners who have equal times at the last individual place don't both advance. The order decides.
 - A disqualification's block shows no runners' tables, and says `No result changes.` only if it's
   otherwise empty.
+- In the records, a dual meet that a tie-break settles is a win and a loss like any other. One that
+  stays tied counts for neither school, by rule 5.
