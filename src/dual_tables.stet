@@ -102,7 +102,7 @@ simd fn Report.add_any_dual<n>(self, edit out: Page, pieces: [Piece], duals: Dua
   places = [duals.home.places[index], duals.away.places[index]]
   scores = [duals.home.scores[index], duals.away.scores[index]]
   (home, away) = (@finishers(schools[0]), @finishers(schools[1]))
-  standing = @host_standing(duals, index)
+  standing = duals.host_standing(index, @entries, @race, @request.rules, @request.tie_breaks)
   width = max(@name_widths[schools[0]], @name_widths[schools[1]])
   cell_size = score_cell_sizes[max(scores[0], scores[1])]
   out.add("\n")
@@ -130,49 +130,6 @@ simd fn Report.add_any_dual<n>(self, edit out: Page, pieces: [Piece], duals: Dua
 
     out.add("\n")
   }
-}
-
-inline fn Report.host_standing(self, duals: Duals, index: Size) -> Standing {
-  spec schools = @race.schools(@entries)
-  spec is_scored = duals.has_dual(index, schools, @request.rules)
-  claim if is_scored {
-    results_in(
-      [schools[duals.host], schools[duals.first_guest + index]],
-      @request.rules,
-      @request.tie_breaks,
-    )
-      == [
-        dual_result(result, duals.home.scores[index]),
-        dual_result(reversed(result), duals.away.scores[index]),
-      ]
-  }
-
-  (home, away) = (@finishers(duals.host), @finishers(duals.first_guest + index))
-  proof if is_scored {
-    dual_is_field(@race, @entries, duals.host, duals.first_guest + index)
-    rulebook.settles_dual(home, away, @request.rules, @request.tie_breaks)
-    rulebook.scores_dual([home, away], home, away, @request.rules)
-    rulebook.scores_dual([home, away], away, home, @request.rules)
-    heats.short_side_is_empty(
-      duals.home.places[index],
-      duals.home.scores[index],
-      [home, away],
-      @request.rules,
-      home,
-    )
-    heats.short_side_is_empty(
-      duals.away.places[index],
-      duals.away.scores[index],
-      [home, away],
-      @request.rules,
-      away,
-    )
-  }
-
-  if duals.away.places[index] == 0 { return :ahead }
-  if duals.home.places[index] == 0 { return :behind }
-  scores = (Int(duals.home.scores[index]), Int(duals.away.scores[index]))
-  ranking.compare(scores, home, away, @scorers, @request.tie_breaks)
 }
 
 inline fn Report.finishers(self, school: SchoolId) -> [Position] {

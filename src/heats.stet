@@ -5,9 +5,11 @@ part proofs/heats
 
 import masks
 import ./entries { Entries, SchoolId }
-import ./race { Race, schools_are_field }
+import ./race { Race, dual_is_field, schools_are_field }
+import ./ranking { Standing, TieBreak }
 import ./rulebook {
-  ahead_of, are_apart, card_in, dual_total, is_dual, is_field, is_in_order, placed_of, places_in,
+  ahead_of, are_apart, card_in, dual_result, dual_total, is_dual, is_field, is_in_order, placed_of,
+  places_in, results_in, reversed,
 }
 import ./scoring { Position, Rules }
 import ./squeeze { Sieve, byte_lanes, ones_before }
@@ -81,6 +83,42 @@ pub spec fn Duals.has_dual(self, index: Int, schools: [[Position]], rules: Rules
     and schools.get(@first_guest + index) is some(away)
     and is_side(@home.places[index], @home.scores[index], [home, away], rules, home)
     and is_side(@away.places[index], @away.scores[index], [home, away], rules, away)
+}
+
+// How the host stands in one of the meets. It's ahead of any short guest, even if it's short too.
+pub inline fn Duals.host_standing(
+  self,
+  index: Size,
+  entries: Entries,
+  race: Race,
+  rules: Rules,
+  tie_breaks: [TieBreak],
+) -> Standing {
+  spec schools = race.schools(entries)
+  spec is_scored = @has_dual(index, schools, rules)
+  proved require race.is_of(entries)
+  claim if is_scored {
+    results_in([schools[@host], schools[@first_guest + index]], rules, tie_breaks) == [
+      dual_result(result, @home.scores[index]),
+      dual_result(reversed(result), @away.scores[index]),
+    ]
+  }
+
+  home = race.teams.finishers(entries.schools[@host].team)
+  away = race.teams.finishers(entries.schools[@first_guest + index].team)
+  proof if is_scored {
+    dual_is_field(race, entries, @host, @first_guest + index)
+    rulebook.settles_dual(home, away, rules, tie_breaks)
+    rulebook.scores_dual([home, away], home, away, rules)
+    rulebook.scores_dual([home, away], away, home, rules)
+    short_side_is_empty(@home.places[index], @home.scores[index], [home, away], rules, home)
+    short_side_is_empty(@away.places[index], @away.scores[index], [home, away], rules, away)
+  }
+
+  if @away.places[index] == 0 { return :ahead }
+  if @home.places[index] == 0 { return :behind }
+  scores = (Int(@home.scores[index]), Int(@away.scores[index]))
+  ranking.compare(scores, home, away, rules.scorers, tie_breaks)
 }
 
 type Count = Int where 0 <= it <= batch_size

@@ -15,10 +15,8 @@ import ./page {
   snippet_size, word,
 }
 import ./place_texts { PlaceTexts, few_steps, most_steps, put_places }
-import ./race { Race, dual_is_field }
-import ./ranking { Standing }
+import ./race { Race }
 import ./roster { RunnerId }
-import ./rulebook { dual_result, results_in, reversed }
 import ./scoring { Position, Scorers, TeamId }
 
 pub type Report {
