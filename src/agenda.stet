@@ -10,6 +10,7 @@ import ./heats { Duals, Heats }
 import ./opponents { Opponents, Upset }
 import ./race { Race }
 import ./ranking { TieBreak }
+import ./records { Record, Records }
 import ./rulebook { results_in }
 import ./scoring { Position, Rules, TeamId }
 import ./standings { Reranker, Standings }
@@ -22,6 +23,7 @@ pub data Request {
   tries_each: Bool = false,
   lists_runners: Bool = false,
   quota: Quota? = none,
+  lists_records: Bool = false,
 }
 
 pub type Item =
@@ -31,6 +33,7 @@ pub type Item =
   | runners(DivisionId, List<RunnerRow>)
   | advancing(DivisionId, Qualifiers)
   | duals(Box<Duals>)
+  | records(List<Record>)
   | disqualified(List<Position>)
   | turnover(DivisionId, Box<Turnover>)
   | changes(Contest, List<Change>)
@@ -46,6 +49,7 @@ pub fn Item.rough_size(self) -> Int {
     :runners(_, rows) => 48 + 64 * rows.size
     :advancing(_, qualifiers) => 32 + 40 * qualifiers.size()
     :duals(duals) => 128 * duals.count
+    :records(rows) => 20 + 32 * rows.size
     :turnover(_, turnover) => 24 + 48 * turnover.size()
     :changes(_, changes) => 40 + 48 * changes.size
     :upsets(_, upsets) => 120 * upsets.size
@@ -64,6 +68,7 @@ type Step =
   | all_runners
   | division(DivisionId)
   | duals(host: SchoolId, from: SchoolId)
+  | records
   | changed_divisions
   | changed_duals(host: SchoolId, from: SchoolId)
   | finisher(Size)
@@ -75,6 +80,7 @@ pub type Agenda {
   request: read Request,
   judge: Judge,
   pub readonly heats: Heats?,
+  records: Records?,
   what_if: WhatIf,
   scan: Scan,
   shares: List<Share>,
@@ -104,6 +110,11 @@ pub fn Agenda.new(entries: Entries, race: Race, request: Request) -> Agenda {
     request,
     judge: Judge(request.rules, request.tie_breaks, race.order.size),
     heats: Heats.of(entries, race, request.rules),
+    records: if request.lists_records {
+      Records(entries, race, request.rules, request.tie_breaks)
+    } else {
+      none
+    },
     what_if: WhatIf(entries, race, request.rules, request.disqualified),
     scan: Scan(entries, race, request),
     shares: List.filled(shares, Share {
@@ -123,6 +134,7 @@ pub fn Agenda.add_next(edit self, wanted: Int, is_parallel: Bool, edit items: Li
       :all_runners => @list_all_runners(edit items)
       :division(division) => @score_division(division, edit items)
       :duals(host, from) => @score_duals(host, from, edit items)
+      :records => @list_records(edit items)
       :changed_divisions => @change_divisions(edit items)
       :changed_duals(host, from) => @change_duals(host, from, edit items)
       :finisher(first) => @try_finishers(first, left, is_parallel, edit items)
@@ -210,12 +222,13 @@ fn Agenda.score_duals(edit self, host: SchoolId, from: SchoolId, edit items: Lis
   }
 
   schools = @entries.schools[..]
-  if host == schools.size { return :changed_divisions }
+  if host == schools.size { return :records }
   if from == schools.size { return :duals(host + 1, host + 2) }
 
   if edit @heats is some(heats) {
     var duals = Box.of(Duals {})
     heats.score(host, from, edit duals)
+    if edit @records is some(records) { records.add_duals(duals) }
     next = from + duals.count
     items.push(:duals(duals))
     return :duals(host, next)
@@ -224,8 +237,14 @@ fn Agenda.score_duals(edit self, host: SchoolId, from: SchoolId, edit items: Lis
   entrants = [schools[host].team, schools[from].team]
   proof race.dual_is_field(@race, @entries, host, from)
   outcome = @judge.decide(@race.teams, entrants)
+  if edit @records is some(records) { records.add_outcome(host, from, outcome) }
   items.push(:outcome(:dual(host, from), Box.of(outcome)))
   :duals(host, from + 1)
+}
+
+fn Agenda.list_records(self, edit items: List<Item>) -> Step {
+  if @records is some(records) { items.push(:records(records.best_first())) }
+  :changed_divisions
 }
 
 fn Agenda.change_divisions(edit self, edit items: List<Item>) -> Step {

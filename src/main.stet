@@ -21,6 +21,7 @@ data Options {
   runners: Bool,  // list all the runners, and each division's
   advance_teams: Spots?,  // advance each division's teams that are ranked N or better
   advance_runners: Spots?,  // advance each division's first N runners whose teams don't
+  records: Bool,  // list each school's wins and losses in dual meets
   dq: List<Text>,  // show what changes if these runners are all disqualified
   dq_each: Bool,  // try each finisher, and show who would change a ranking or who advances
 }
@@ -87,6 +88,7 @@ fn run(options: Options) {
     tries_each: options.dq_each,
     lists_runners: options.runners,
     quota: options.quota(),
+    lists_records: options.records,
   }
 
   var printout = Printout(entry_list, finish, request)

@@ -16,6 +16,7 @@ import ./page {
 }
 import ./place_texts { PlaceTexts, few_steps, most_steps, put_places }
 import ./race { Race }
+import ./records { Record }
 import ./roster { RunnerId }
 import ./scoring { Position, Scorers, TeamId }
 
@@ -62,6 +63,7 @@ pub fn Report.add(self, edit out: Page, item: Item) {
     :runners(division, rows) => @add_runners(edit out, division, rows)
     :advancing(division, qualifiers) => @add_advancing(edit out, division, qualifiers)
     :duals(duals) => @add_duals(edit out, duals)
+    :records(rows) => @add_records(edit out, rows)
     :disqualified(positions) => @add_disqualified(edit out, positions)
     :turnover(division, turnover) => @add_turnover(edit out, division, turnover)
     :changes(contest, changes) => @add_changes(edit out, contest, changes)
@@ -126,6 +128,23 @@ inline fn Report.add_no_score(self, edit out: Page, finishers: Size) {
   // The rules may ask for more scorers than a Size can count.
   if Size.of(@scorers) is some(scorers) { out.add_number(scorers) } else { out.add("{@scorers}") }
   out.add(" finishers\n")
+}
+
+fn Report.add_records(self, edit out: Page, rows: [Record]) {
+  out.add("\nDual meet records\n")
+
+  var name_width = 0, wins_width = 0
+  for row in rows {
+    name_width = max(name_width, @name_widths[row.school])
+    wins_width = max(wins_width, digit_count(row.wins))
+  }
+
+  for row in rows {
+    out.add("  ")
+    @add_padded_name(edit out, row.school, name_width)
+    add_cell(edit out, row.wins, wins_width)
+    out.add("-{row.losses}\n")
+  }
 }
 
 // Introduces the changes that would follow if these runners were disqualified together.
