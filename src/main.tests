@@ -1305,3 +1305,36 @@ test "of schools with as many wins, the one with fewer losses comes first" with 
       .ends_with("\nDual meet records\n  Elm   1-0\n  Pine  0-0\n  Oak   0-1\n")
   })
 }
+
+test "the records match a plain scorer's" (size: u8) with scenarios {
+  meet = plain.Meet { ..plain.any_meet(is_large: size % 4 == 3), lists_records: true }
+  trace(meet)
+  with_sample(() => { expect printed_lines(meet) == meet.results() })
+}
+
+test "the records change no other line, and their wins add up to their losses" (_seed: u8)
+    with scenarios {
+  meet = plain.any_individual_meet(is_large: false)
+  dq = meet.order.filter(_ => Sim.below(4) == 0).map(runner => " --dq {runner.bib}").join("")
+  options = "{meet.options()}{dq}{sim.one_of(["", " --dq-each"])}"
+  trace((meet, options))
+  with_sample(() => {
+    write_file("entries", meet.entries_file())
+    write_file("finish", meet.finish_file())
+    printed = run_command("entries finish {options} --records").stdout
+    (before, some(rest)) = printed.cut_text("\nDual meet records\n") else panic("no records")
+
+    var wins = 0, losses = 0, size = 0
+    for line in rest.lines() {
+      if line.is_empty() { break }
+      (won, lost) = (line.cut_last(' ').1 else "").cut('-')
+      wins += won.to_int() else panic("no wins")
+      losses += lost?.to_int() else panic("no losses")
+      size += line.size + 1
+    }
+
+    expect wins == losses
+    expect run_command("entries finish {options}")
+      == CommandResult { stdout: "{before}{rest[size..]}" }
+  })
+}

@@ -13,6 +13,7 @@ pub data Meet {
   lists_runners: Bool = false,
   advance_teams: Int = 0,  // This and the next are 0 if the option is left out.
   advance_runners: Int = 0,
+  lists_records: Bool = false,
 }
 
 // Small teams make ties and short teams common. A large meet can pass 512 finishers, and so
@@ -76,6 +77,7 @@ pub fn Meet.options(self) -> Text {
   if @lists_runners { options += " --runners" }
   if @advance_teams > 0 { options += " --advance-teams {@advance_teams}" }
   if @advance_runners > 0 { options += " --advance-runners {@advance_runners}" }
+  if @lists_records { options += " --records" }
   options
 }
 
@@ -201,7 +203,28 @@ pub fn Meet.results(self) -> List<Text> {
     }
   }
 
+  if @lists_records { lines.append(@records()) }
   lines
+}
+
+fn Meet.records(self) -> List<Text> {
+  var winners = List<Text>(), losers = List<Text>()
+  for contest in @contests().filter(contest => contest.division is none) {
+    teams = @score(contest)
+    on_top = teams.filter(team => team.score is not none and team.rank == 1)
+    [winner] = on_top[..] else continue  // It's a tie, or both teams are short.
+    winners.push(winner.school)
+    losers.append(contest.schools.filter(school => school != winner.school))
+  }
+
+  schools = distinct(@entrants.map(entrant => entrant.school)).filter(school => school != "")
+  lines = schools
+    .map(
+      own => (own, winners.count(school => school == own), losers.count(school => school == own))
+    )
+    .sorted_by(((_, wins, losses)) => (-wins, losses))
+    .map(((school, wins, losses)) => "{school} {wins}-{losses}")
+  ["Dual meet records"].map(heading => "{heading}") + lines
 }
 
 fn Meet.all_runners(self) -> List<Text> {

@@ -13,6 +13,7 @@ pub fn print(entries_text: Str, finish_text: Str, request: Request) -> Text {
   report = Report(entries, race, request.rules.scorers)
   var judge = Judge(request.rules, request.tie_breaks, race.order.size), out = ""
   print_results(report, edit judge, request, text => out.add(text))
+  if request.lists_records { report.add_records(edit out, edit judge) }
   if not request.disqualified.is_empty() {
     print_changes(report, edit judge, request, text => out.add(text))
   }
@@ -283,6 +284,28 @@ fn Report.add_outcome(self, edit out: Text, contest: Contest, outcome: Outcome) 
     out.push('-')
     @add_name(edit out, short.team, name_width)
     out.add("  no score: {short.finishers} of {@scorers} finishers\n")
+  }
+}
+
+// Decides every dual meet again.
+fn Report.add_records(self, edit out: Text, edit judge: Judge) {
+  var wins = List.filled(@entries.teams.size, 0), losses = List.filled(@entries.teams.size, 0)
+  each_contest(@entries, contest => {
+    :dual(first, second) = contest else return
+    outcome = judge.decide(contest, @entries, @race.teams)
+    if outcome.ranks.count(rank => rank == 1) != 1 { return }
+    winner = outcome.complete[outcome.ranks.find(1) else panic("one team is first")].team
+    wins[winner] += 1
+    losses[if winner == first { second } else { first }] += 1
+  })
+
+  name_width = @entries.schools.map(team => @name_widths[team]).max() else 0
+  wins_width = digit_count(wins.max() else 0)
+  out.add("\nDual meet records\n")
+  for team in @entries.schools.sorted_by(team => (-wins[team], losses[team])) {
+    @add_name(edit out, team, name_width)
+    add_cell(edit out, wins[team], wins_width)
+    out.add("-{losses[team]}\n")
   }
 }
 

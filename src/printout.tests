@@ -42,6 +42,7 @@ test "the sample meet, with every option" {
     tries_each: true,
     lists_runners: each(false, true),
     quota: each(none, some(Quota { teams: 1, runners: 2 })),
+    lists_records: each(false, true),
   }
 
   expect_same_as_plain(sample_entries, sample_finish, request, 100)
@@ -105,6 +106,7 @@ fn check_any_meet(school_count: Size, most: Size, rules: Rules, tries_each: Bool
     tries_each,
     lists_runners: Sim.below(2) == 0,
     quota: any_quota(),
+    lists_records: Sim.below(2) == 0,
   }
 
   entries_text = "bib,name,school,division\n{rows.join("")}"

@@ -78,6 +78,15 @@ def check_tables(rules, results, printed):
     assert ("by tie-break" if rules.tie_breaks else "tied") in printed, rules
 
 
+def check_records(rules, results, printed):
+    shown = run(rules, "--records")
+    assert shown.startswith(printed)
+    duals = [(schools, result) for (_, schools), result in zip(contests, results)][DIVISIONS:]
+    expected = ["Dual meet records", *plain_scorer.records(SCHOOLS, duals)]
+    assert lines_of(shown[len(printed) :]) == expected, rules
+    assert run(rules, "--records", "--dq-each") == shown + run(rules, "--dq-each")[len(printed) :]
+
+
 def check_dq(rules, results, printed):
     """Removes a winner, two teammates, a next runner, a team's last runner and a barely whole team's."""
     deep = [team for team in finishers if len(team) > rules.scorers + 1]
@@ -175,6 +184,7 @@ for rules in [
     results = [plain_scorer.score(schools, finishers, rules) for _, schools in contests]
     printed = run(rules)
     check_tables(rules, results, printed)
+    check_records(rules, results, printed)
     check_dq(rules, results, printed)
     check_dq_each(rules, results, printed)
 

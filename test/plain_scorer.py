@@ -67,6 +67,18 @@ def table(contest, results, finishers, rules):
     return lines
 
 
+def records(school_count, duals):
+    """Returns each school's line, given each dual meet's schools and results."""
+    wins, losses = [0] * school_count, [0] * school_count
+    for schools, results in duals:
+        on_top = [school for school, result in results.items() if result.rank == 1]
+        if len(on_top) == 1:
+            for school in schools:
+                (wins if school in on_top else losses)[school] += 1
+    ranked = sorted(range(school_count), key=lambda school: (-wins[school], losses[school]))
+    return [f"S{school} {wins[school]}-{losses[school]}" for school in ranked]
+
+
 def mark(result):
     if result is None:
         return "no score"
