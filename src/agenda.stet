@@ -97,6 +97,12 @@ pub type Agenda {
   claim if @heats is some(heats) {
     heats.schools == @race.schools(@entries) and heats.rules == @request.rules
   }
+  claim if @records is some(records) {
+    identical(records.entries, @entries)
+      and identical(records.race, @race)
+      and records.rules == @request.rules
+      and records.tie_breaks == @request.tie_breaks
+  }
   claim identical(@scan.race, @race) and @scan.request == @request
   claim every share in @shares { share.is_for(@race, @request) }
   claim if @step is :duals(host, from) { host < from }

@@ -246,3 +246,61 @@ pub spec fn individuals_in(field: [[Position]], results: [Result?], quota: Quota
   contenders = contenders_in(field, results, quota, 1 << 32)
   contenders[..min(contenders.size, quota.runners)]
 }
+
+// A team wins a dual meet if it has a score, and its opponent has none or a worse rank.
+pub spec fn is_win(own: Result?, other: Result?) -> Bool {
+  scored = own else return false
+  if other is some(theirs) { scored.rank < theirs.rank } else { true }
+}
+
+// Every school meets every other once. The one that was entered first is the host.
+pub spec data League { schools: List<List<Position>>, rules: Rules, tie_breaks: List<TieBreak> }
+
+pub spec fn League.beats(self, school: Int, opponent: Int) -> Bool {
+  own = @schools.get(school) else return false
+  other = @schools.get(opponent) else return false
+  if school == opponent { return false }
+
+  field: [[Position]] = if school < opponent { [own, other] } else { [other, own] }
+  is_win(result_in(field, @rules, @tie_breaks, own), result_in(field, @rules, @tie_breaks, other))
+}
+
+// A school's wins against the first `count` schools.
+pub spec fn League.wins(self, school: Int, count: Int) -> Int {
+  if count <= 0 { 0 } else { @wins(school, count - 1) + Int(@beats(school, count - 1)) }
+}
+
+pub spec fn League.losses(self, school: Int, count: Int) -> Int {
+  if count <= 0 { 0 } else { @losses(school, count - 1) + Int(@beats(count - 1, school)) }
+}
+
+// A win takes a short opponent, a lower score or a tie-break. Being entered first never makes one.
+pub proof fn wins_are_earned(league: League, school: Int, opponent: Int) {
+  require 0 <= school < league.schools.size, 0 <= opponent < league.schools.size, school != opponent
+
+  spec own = league.schools[school]
+  spec other = league.schools[opponent]
+  spec field = if school < opponent { [own, other] } else { [other, own] }
+  spec card = card_in(field, league.rules, own)
+  spec theirs = card_in(field, league.rules, other)
+  spec cards = cards_in(field, league.rules)
+  spec is_full = own.size >= league.rules.scorers
+  spec wins = league.beats(school, opponent)
+
+  claim if not is_full or other.size < league.rules.scorers {
+    wins == is_full
+  } else if card.score != theirs.score {
+    wins == (card.score < theirs.score)
+  } else {
+    not wins or any rule in league.tie_breaks {
+      demerit(rule, card, cards) != demerit(rule, theirs, cards)
+    }
+  }
+
+  if is_full and other.size >= league.rules.scorers {
+    prove cards == if school < opponent { [card, theirs] } else { [theirs, card] }
+    if card.score < theirs.score { lower_score_wins(cards, league.tie_breaks, card, theirs) }
+    if theirs.score < card.score { lower_score_wins(cards, league.tie_breaks, theirs, card) }
+    if card.score == theirs.score { tie_stays(cards, league.tie_breaks, cards[0], cards[1]) }
+  }
+}
