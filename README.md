@@ -63,6 +63,7 @@ spaces around it or invisible characters in it, but it has to be the whole name.
 | `--runners` | Also list all the runners, and each division's |
 | `--advance-teams N` | Also list who advances from each division: the teams ranked N or better |
 | `--advance-runners N` | The same, for the first N finishers whose teams don't advance |
+| `--records` | Also list each school's wins and losses in dual meets |
 | `--dq BIB` | Also show every rank and score that would change without this runner. Repeat it to remove several together |
 | `--dq-each` | Also try each finisher alone, and show the teams whose ranks would change, and who would go in or out |
 
@@ -119,12 +120,30 @@ sample/individual_results.txt shows the tables and lists together. It comes from
     tmp/xcscore sample/entries.csv sample/timed_finish.txt --tie-break next-runner --runners \
       --advance-teams 1 --advance-runners 2 --dq 106
 
+## Win-loss records
+`--records` adds a line for every school in the entries, after the last dual meet:
+
+    Dual meet records
+      Oak Hill    3-0
+      Pine Ridge  2-1
+      Elm Grove   1-2
+      Ash Creek   0-3
+
+A dual meet is a win for the school that's ranked first alone, and a loss for the other, so a full
+team beats a short one. **A meet that stays tied counts for neither school,** and nor does one between
+two short teams. Divisions don't count.
+
+The most wins come first, then the fewest losses, and otherwise the order is that of the entries.
+The records are those of the results as printed, and a disqualification's block shows none.
+
 ## What's proved and what's tested
 src/rulebook.stet states the rules plainly, with no thought for speed. These are proved of it:
 - Places run 1, 2, 3 with no gaps or repeats, in the order that the runners finished.
 - A team with too few finishers takes no place, and changes nobody else's.
 - A lower score always ranks ahead of a higher one, whatever the tie-breaks.
 - Two teams that are alone on a score stay tied just when none of your tie-breaks separates them.
+- A full team beats a short one in a dual meet, and a short team beats nobody. Of two full teams the
+  lower score wins, and on equal scores neither does unless one of your tie-breaks separates them.
 
 The rulebook also says that only scorers are added up, which team each tie-break prefers, and who
 advances. It knows nothing of times. The code that works out one contest, vector code included, is
@@ -147,6 +166,9 @@ tested.
 - **Going in or out.** Given the teams that would move in a division, it finds just the teams and
   individuals who would go in or out if that division were scored without the disqualified runners.
   Handing it the right division's moves is only tested.
+- **Records.** Each school is listed once, in the order above, with the rulebook's wins and losses
+  against all the others. The wins add up to the losses. That every dual meet is counted just once
+  is checked on every run.
 
 The proofs say nothing about a run that panics. Those of two shuffle tables, and of one conversion
 to a float, rest on the build checking every entry. The lemmas are in src/proofs/.
@@ -156,6 +178,7 @@ These are only tested:
   which spellings are one name, who is unattached, and which mistakes are refused. That includes
   reading and checking times, and that a time leaves the finishing order as it is.
 - The runners' tables, with their places, points and times.
+- Printing the records, and that asking for them changes no other line.
 - Going through every contest and every finisher just once, and passing the results between threads.
 - Asking about the right contest for `--dq` and `--dq-each`, with your tie-breaks, and keeping every
   change that's found.
@@ -166,8 +189,9 @@ These are only tested:
 On generated meets, the output is compared with an independent plain scorer's, which scores the race
 again for each disqualification, and byte for byte with a plain version of the program. The built
 program, with its vectors and threads, is compared with a scorer in Python on a meet of 300 schools.
-That's done under six sets of rules, with every tie-break, `--dq`, and a sample of `--dq-each`.
-Under two, so are the runners' tables, who advances, and who goes in or out without each finisher.
+That's done under six sets of rules, with every tie-break, the records, `--dq`, and a sample of
+`--dq-each`. Under two, so are the runners' tables, who advances, and who goes in or out without each
+finisher.
 
 ## Speed
 On four cores of a recent Xeon, with the output going to a file:
@@ -182,6 +206,7 @@ The largest prints 64 MB, or 129 MB with `--dq-each`, and writing that takes mos
 needs 5 to 6 MB of memory. On one core it takes about one and a half times as long.
 `python3 bench/time.py tmp/xcscore` repeats the last row. With times, `--runners`,
 `--advance-teams 3` and `--advance-runners 10`, that meet's `--dq-each` takes about 80 ms and 9 MB.
+`--records` adds up to 3 ms to its results.
 
 - A division is one compaction of the whole finishing order. For dual meets, the order is first cut
   down to a few schools at a time, and each meet is a compaction of that (src/heats.stet).
