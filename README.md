@@ -137,7 +137,7 @@ The most wins come first, then the fewest losses, and otherwise the order is tha
 The records are those of the results as printed, and a disqualification's block shows none.
 
 ## What's proved and what's tested
-src/rulebook.stet states the rules plainly, with no thought for speed. These are proved of it:
+The *rulebook*, src/rulebook.stet, states the rules plainly. These are proved of it:
 - Places run 1, 2, 3 with no gaps or repeats, in the order that the runners finished.
 - A team with too few finishers takes no place, and changes nobody else's.
 - A lower score always ranks ahead of a higher one, whatever the tie-breaks.
@@ -149,49 +149,47 @@ The rulebook also says that only scorers are added up, which team each tie-break
 advances. It knows nothing of times. The code that works out one contest, vector code included, is
 proved to give its answers for any race and any rules. What's printed from those answers is only
 tested.
-- **Teams.** Each has just its own finishers, in order. Nobody finishes twice, or runs for two teams
-  in one contest.
+- **Teams.** Each has just its own finishers, in order. No bib finishes twice, or counts for two
+  teams in one contest. A runner who's entered under two bibs is taken for two runners.
 - **Divisions and dual meets.** A team gets a score just when it has enough finishers, and its
-  places, score and rank are the rulebook's. In the usual dual meet, whose ranks are implied by the
-  order of its rows, the lower score is put first.
-- **`--dq`.** For each contest that it tries, it finds just the teams whose rank or score changes
-  when those runners are struck from their teams, with the right results before and after. Nothing
-  changes in the contests that it passes over.
-- **`--dq-each`.** For a runner and one of that runner's teams, it finds just the teams that would
-  move in the division, or the dual meets in which one would, with the right results before and
-  after. A runner whom it passes over changes no team's result.
-- **Who advances.** A division's teams and individuals are just the rulebook's. Nobody advances both
-  with a team and as an individual, and nobody whose team stays home is passed over for a later
-  finisher.
-- **Going in or out.** Given the teams that would move in a division, it finds just the teams and
-  individuals who would go in or out if that division were scored without the disqualified runners.
-  Handing it the right division's moves is only tested.
+  places, score and rank are the rulebook's.
+- **`--dq`.** In a contest, it finds just the teams whose rank or score would change without those
+  runners, with the right results before and after. Nothing would change in a contest that it skips.
+- **`--dq-each`.** In a runner's contests, it finds just the changes of ranking, with the right
+  results before and after. Making or breaking a tie, or losing a score, counts as one. **A runner
+  who isn't listed may still change a score,** which `--dq` shows.
+- **Who advances.** A division's teams and individuals are just the rulebook's. Within one division,
+  nobody advances both with a team and as an individual, and nobody whose team stays home is passed
+  over for a later finisher.
+- **Going in or out.** From a division's changes of ranking, it finds just the teams and individuals
+  who would go in or out without the disqualified runners.
 - **Records.** Each school is listed once, in the order above, with the rulebook's wins and losses
   against all the others. The wins add up to the losses. That every dual meet is counted just once
   is checked on every run.
 
-The proofs say nothing about a run that panics. Those of two shuffle tables, and of one conversion
-to a float, rest on the build checking every entry. The lemmas are in src/proofs/.
+The proofs don't rule out a crash. For two lookup tables and one conversion in the vector code, they
+rely on the build trying every value. The proofs' longer steps are in src/proofs/.
 
 These are only tested:
-- Reading the files and options: which bib is whose, which school and divisions a row names,
-  which spellings are one name, who is unattached, and which mistakes are refused. That includes
-  reading and checking times, and that a time leaves the finishing order as it is.
+- Reading the files and options: that the finishing order is the file's with nobody left out, which
+  bib is whose, which school and divisions a row names, which spellings are one name, who is
+  unattached, and which mistakes are refused. That includes reading and checking times, and that a
+  time leaves the finishing order as it is.
 - The runners' tables, with their places, points and times.
 - Printing the records, and that asking for them changes no other line.
 - Going through every contest and every finisher just once, and passing the results between threads.
-- Asking about the right contest for `--dq` and `--dq-each`, with your tie-breaks, and keeping every
-  change that's found.
+- For `--dq` and `--dq-each`: trying the right contests with your tie-breaks, keeping every change
+  that's found, and using the right division's changes to say who goes in or out.
 - Printing the results: the ranks, scores and places on each line, how many finishers a short team
-  is said to have, which lines a turned dual meet gets, and the order of tied teams. So is listing
-  each team that advances, or goes in or out, just once and in order.
+  is said to have, which teams are shown when a dual meet's ranking changes, and the order of tied
+  teams. So is listing each team that changes, advances, or goes in or out, just once and in order.
 
 On generated meets, the output is compared with an independent plain scorer's, which scores the race
 again for each disqualification, and byte for byte with a plain version of the program. The built
 program, with its vectors and threads, is compared with a scorer in Python on a meet of 300 schools.
 That's done under six sets of rules, with every tie-break, the records, `--dq`, and a sample of
-`--dq-each`. Under two, so are the runners' tables, who advances, and who goes in or out without each
-finisher.
+`--dq-each`. The runners' tables, who advances, and who goes in or out without each finisher are
+compared under two sets of rules.
 
 ## Speed
 On four cores of a recent Xeon, with the output going to a file:
