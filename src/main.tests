@@ -1338,3 +1338,30 @@ test "the records change no other line, and their wins add up to their losses" (
       == CommandResult { stdout: "{before}{rest[size..]}" }
   })
 }
+
+test "a second header is refused though one of its headings differs" with scenarios {
+  rows = """
+    1,Ana,Oak Hill,Large
+    2,Bea,Elm Grove,Large
+    Bib,Name,Division,Team
+    3,Cleo,Large,Pine Ridge
+    """
+  with_sample(() => {
+    expect run_meet(rows, "3 1 2", "--scorers 1 --advance-teams 1 --records")
+      == CommandResult { exit_code: 1, stderr: "xcscore: entries:4: this row is a second header\n" }
+  })
+}
+
+test "two different headings make a second header, and one doesn't" with scenarios {
+  rows = """
+    1,Bib,Oak Hill,Large
+    2,Bea,School,School
+    3,Cleo Name,Elm School,Division 2
+    No., NAME ,Class,School
+    4,Dina,Large,Pine Ridge
+    """
+  with_sample(() => {
+    expect run_meet(rows, "4 1 2 3", "--scorers 1")
+      == CommandResult { exit_code: 1, stderr: "xcscore: entries:5: this row is a second header\n" }
+  })
+}
