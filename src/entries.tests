@@ -190,6 +190,30 @@ test "files that are joined are refused where the second begins" (_seed: u8) {
   expect parse(text) fails BadLine { line: first.size + 1, .. }
 }
 
+// The word as a cell that a person would read the same way.
+fn any_spelling(word: Str) -> Text {
+  gap = sim.one_of(["", "", "\u{200b}", "\u{ad}"])
+  spelled = "{sim.one_of(["", " ", "\u{feff}"])}{word[..1].upper_ascii()}{gap}{word[1..]}"
+  sim.one_of([spelled, "{spelled.upper_ascii()}\u{a0}", spelled.lower_ascii()])
+}
+
+test "a row is refused just when it has two different headings, in any columns" (_seed: u8) {
+  headings: List<Text> = ["bib", "name", "school", "division"]
+  others: List<Text> = ["team", "no.", "bibs", "nam", "high school", "division 2", "name;bib"]
+  for _ in 0..20 {
+    words = List.filled_by(5, _ => sim.one_of(sim.one_of([headings, others, others])))
+    quote = sim.one_of(["", "\""])
+    row = words.map(word => "{quote}{any_spelling(word)}{quote}").join(",")
+    text = "bib,name,grade,school,division\n1,Ann,9,Oak,A\n{row}\n2,Bo,9,Elm,A\n"
+    trace(text)
+    if Set.of(words).intersection(Set.of(headings)).size >= 2 {
+      expect parse(text) fails BadLine { line: 3, reason: "this row is a second header" }
+    } else {
+      expect parse(text).roster.count() == 3
+    }
+  }
+}
+
 // Mostly valid rows, with every kind of spelling, line ending and mistake.
 fn any_file() -> Text {
   names = [
@@ -207,6 +231,8 @@ fn any_file() -> Text {
     " UN\u{ad}ATTACHED",
     "Un attached",
     "Unattached TC",
+    "School",
+    "NAME ",
     "D'Or-A",
     "d\u{2019}or\u{2013}a",
   ]

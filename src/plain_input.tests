@@ -55,7 +55,7 @@ fn parse_rows(text: Str) -> Entries {
     }
 
     keys = cells.map(cell => key_of(cell))
-    if keys.has("bib") and keys.has("name") and keys.has("school") and keys.has("division") {
+    if ["bib", "name", "school", "division"].count(heading => keys.has(heading)) >= 2 {
       fail BadLine { line: rows.line, reason: "this row is a second header" }
     }
 
