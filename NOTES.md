@@ -30,6 +30,7 @@
 12. Times never change a place, a score, a rank or who advances.
 13. All the schools' wins add up to all their losses.
 14. Asking for the records changes no other line of the results.
+15. A row below the header that has two of the four headings is reported, and nothing is scored.
 
 The places in rules 1 to 3 and 8 are those in a team's row, which a runners' table calls Points. Its
 Place column counts every finisher in the table.
@@ -46,7 +47,6 @@ Place column counts every finisher in the table.
   007 isn't 7.
 - The entries' columns can be in any order and case, and others are ignored. Blank lines and rows are
   skipped.
-- A second header row is a mistake, since joined files may not have their columns in the same order.
 - Tied teams share a rank, and the next rank is skipped: 1, 1, 3.
 - `next-runner` goes by the finishing order, so it works even with no displacers.
 - Making or breaking a tie, or losing a score, counts as a change of ranking.

@@ -32,10 +32,16 @@ Both files are UTF-8.
 - **The finishing order** has one bib on each line, winner first. Leave out anyone who didn't
   finish, or whose disqualification is final.
 
-Any bib there can have a comma and a time after it, as in `106,17:02.3`. A time is `M:SS` or
-`H:MM:SS`, with one or two digits first, `MM` and `SS` under 60, and up to three decimals. It can be
-blank, or equal to the one above, but not less than any above it. Only the order decides the results.
-A line that's an entered bib as it stands is that bib, even if it has a comma.
+**A second header is a mistake,** since joined files may not have their columns in the same order.
+That's any later row in which at least two different words of `bib`, `name`, `school` and `division`
+are whole cells, in any columns. Like headings, they can have any case, spaces around them or
+invisible characters. A row with only one of the words is a runner, so a header such as
+`No.,Runner,Team,Division` isn't noticed.
+
+Any bib in the finishing order can have a comma and a time after it, as in `106,17:02.3`. A time is
+`M:SS` or `H:MM:SS`, with one or two digits first, `MM` and `SS` under 60, and up to three decimals.
+It can be blank, or equal to the one above, but not less than any above it. Only the order decides
+the results. A line that's an entered bib as it stands is that bib, even if it has a comma.
 
 **Check the count on the first line of the results,** as in `Finishers: 25 of 26 entered`. A
 finishing order that's cut short can't be told from one in which runners dropped out, so it's scored.

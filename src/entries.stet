@@ -109,21 +109,34 @@ fn find_column(header: csv.Reader, name: Str) -> Size {
 // A spreadsheet saves an empty row as ",,,".
 inline fn is_blank(cells: [Str]) -> Bool { cells.all(cell => trim(cell).is_empty()) }
 
-// Whether a row names all four columns, in any order.
+// Another file may have its own words for some of the columns, so two of ours are enough.
 fn is_header(cells: [Str]) -> Bool {
-  ["bib", "name", "school", "division"].all(name => cells.any(cell => is_word(cell, name)))
+  ["bib", "name", "school", "division"].count(name => cells.any(cell => is_word(cell, name))) >= 2
 }
 
 fn is_unattached(school_name: Str) -> Bool {
   trim(school_name).is_empty() or is_word(school_name, "unattached")
 }
 
-// Whether a cell is this lowercase word, as names are matched. Every cell of the file comes here,
-// and few are worth making a key for.
+// Whether a cell is this lowercase word, apart from case, spaces around it and invisible
+// characters. Every cell of the file comes here, so it makes no key.
 inline fn is_word(cell: Str, word: Str) -> Bool {
   text = trim(cell)
   if text.is_empty() or text[0].lower_ascii() != word[0] { return false }
-  if text.is_ascii() { text.equals_no_case_ascii(word) } else { name_key(text) == word }
+  has_just_letters_of(text, word)
+}
+
+fn has_just_letters_of(text: Str, word: Str) -> Bool {
+  var matched: Size = 0
+  for char in text.chars {
+    if word.get(matched) is some(letter) and unicode.fold_char(char) == Char(letter) {
+      matched += 1
+    } else if not unicode.is_default_ignorable(char) {
+      return false
+    }
+  }
+
+  matched == word.size
 }
 
 simd fn count_lines(text: [u8]) -> Size {
