@@ -1365,3 +1365,70 @@ test "two different headings make a second header, and one doesn't" with scenari
       == CommandResult { exit_code: 1, stderr: "xcscore: entries:5: this row is a second header\n" }
   })
 }
+
+test "the first line counts the finishers who have a school and no division" with scenarios {
+  rows = """
+    1,Ana,Oak Hill,
+    2,Bea,Oak Hill,Large
+    3,Cleo,Pine Ridge,Large
+    4,Dina,Unattached,
+    5,Eva,Pine Ridge, ; 
+    6,Faye,Pine Ridge,
+    """
+  results = """
+    Finishers: 5 of 6 entered, including 1 unattached and 2 in no division
+    Scorers: 1. Displacers: 2. Tie-break: none.
+
+    Division: Large
+      1  Pine Ridge  1  1
+      2  Oak Hill    2  2
+
+    Oak Hill vs. Pine Ridge
+      1  Oak Hill    1  1 (3)
+      2  Pine Ridge  2  2 (4)
+
+    """
+  with_sample(() => {
+    expect run_meet(rows, "1 4 3 2 5", "--scorers 1") == CommandResult { stdout: results }
+  })
+}
+
+test "with every division blank, the first line says why nobody advances" with scenarios {
+  rows = """
+    1,Ana,Oak Hill,
+    2,Bea,Pine Ridge,
+    """
+  results = """
+    Finishers: 2 of 2 entered, including 2 in no division
+    Scorers: 1. Displacers: 2. Tie-break: none.
+
+    Oak Hill vs. Pine Ridge
+      1  Pine Ridge  1  1
+      2  Oak Hill    2  2
+
+    """
+  with_sample(() => {
+    expect run_meet(rows, "2 1", "--scorers 1 --advance-teams 1")
+      == CommandResult { stdout: results }
+  })
+}
+
+test "a day of dual meets has no count of runners in no division" with scenarios {
+  rows = """
+    1,Bib,Oak Hill,
+    2,Bea,Pine Ridge,
+    3,Cleo,,Large
+    """
+  results = """
+    Finishers: 3 of 3 entered, including 1 unattached
+    Scorers: 1. Displacers: 2. Tie-break: none.
+
+    Oak Hill vs. Pine Ridge
+      1  Pine Ridge  1  1
+      2  Oak Hill    2  2
+
+    """
+  with_sample(() => {
+    expect run_meet(rows, "2 3 1", "--scorers 1") == CommandResult { stdout: results }
+  })
+}
