@@ -1432,3 +1432,30 @@ test "a day of dual meets has no count of runners in no division" with scenarios
     expect run_meet(rows, "2 3 1", "--scorers 1") == CommandResult { stdout: results }
   })
 }
+
+// The bibs in the divisions' tables of runners.
+fn bibs_in_divisions(printed: Str) -> Set<Text> {
+  var bibs = Set<Text>()
+  for table in printed.split_text("\n\n") {
+    if not table.starts_with("Runners: ") { continue }
+    for row in table.lines()[2..] { bibs.add(row.words().get(2) else panic("no bib")) }
+  }
+
+  bibs
+}
+
+test "every finisher is in a division's table or is counted once on the first line" (_seed: u8)
+    with scenarios {
+  meet = plain.Meet { ..plain.any_individual_meet(is_large: false), lists_runners: true }
+  trace(meet)
+  with_sample(() => {
+    write_file("entries", with_unattached(meet))
+    write_file("finish", meet.finish_file())
+    printed = run_command("entries finish {meet.options()}").stdout
+    if not printed.contains("\nDivision: ") and not meet.has_advancing() { return }
+
+    including = printed.lines()[0].cut_text(", including ").1 else ""
+    counted = including.words().filter_map(word => word.to_int()).sum()
+    expect bibs_in_divisions(printed).size + counted == meet.order.size
+  })
+}

@@ -27,7 +27,7 @@ pub fn print(entries_text: Str, finish_text: Str, request: Request) -> Text {
 
 fn print_results(report: Report, edit judge: Judge, request: Request, emit: fn(Str)) {
   var out = ""
-  report.add_summary(edit out, judge)
+  report.add_summary(edit out, judge, request.quota)
   if request.lists_runners { report.add_all_runners(edit out) }
   emit(out)
   each_contest(report.entries, contest => {
@@ -241,13 +241,24 @@ fn Report.new(entries: Entries, race: Race, scorers: Scorers) -> Report {
 }
 
 // Says what was read and which rules apply, so that the official can spot a wrong file or option.
-fn Report.add_summary(self, edit out: Text, judge: Judge) {
+fn Report.add_summary(self, edit out: Text, judge: Judge, quota: Quota?) {
   rules = judge.scorer.rules
   unattached = @race.order.count(runner => @entries.runners[runner].school is none)
+  in_no_division = @race.order.count(id => {
+    runner = @entries.runners[id]
+    runner.school is not none and runner.teams.all(team => @entries.teams[team].division is none)
+  })
+
+  var counts = List<Text>()
+  if unattached > 0 { counts.push("{unattached} unattached") }
+  if in_no_division > 0 and not (@entries.divisions.is_empty() and quota is none) {
+    counts.push("{in_no_division} in no division")
+  }
+
   tie_breaks = judge.tie_breaks.map(tie_break => "{tie_break.label}").join(", then ")
 
   out.add("Finishers: {@race.order.size} of {@entries.runners.size} entered")
-  if unattached > 0 { out.add(", including {unattached} unattached") }
+  if not counts.is_empty() { out.add(", including {counts.join(" and ")}") }
   out.add("\nScorers: {rules.scorers}. Displacers: {rules.displacers}. ")
   out.add("Tie-break: {if tie_breaks.is_empty() { "none" } else { tie_breaks }}.\n")
 }
