@@ -31,6 +31,8 @@
 13. All the schools' wins add up to all their losses.
 14. Asking for the records changes no other line of the results.
 15. A row below the header that has two of the four headings is reported, and nothing is scored.
+16. In a meet with divisions, every finisher is either in a division or counted once in the first
+    line's "including".
 
 The places in rules 1 to 3 and 8 are those in a team's row, which a runners' table calls Points. Its
 Place column counts every finisher in the table.

@@ -45,6 +45,14 @@ the results. A line that's an entered bib as it stands is that bib, even if it h
 
 **Check the count on the first line of the results,** as in `Finishers: 25 of 26 entered`. A
 finishing order that's cut short can't be told from one in which runners dropped out, so it's scored.
+The line also counts the finishers who are unattached, and those who have a school and no division:
+
+    Finishers: 25 of 26 entered, including 1 unattached and 1 in no division
+
+A runner in no division still counts in dual meets, so this is the only warning of a division that
+was left blank by mistake. It doesn't notice a runner who's missing from just one of several. A count
+of 0 is left out. So is the second count on a day of dual meets, when the entries make no division
+and neither advance option is given. An unattached runner's row makes no division.
 
 Names of schools and of divisions are matched whatever their case, extra spaces or invisible
 characters, and are shown as they were first spelled. Phones and word processors change punctuation

@@ -14,6 +14,9 @@ pub type DivisionId = Size
 // printed. Unattached runners have no school, and are in no team.
 pub data Squad { school: u32?, teams: List<TeamId> }
 
+// A school's runner is always in its own team, and any other is a division's.
+pub fn Squad.has_only_school(self) -> Bool { @teams.size == 1 }
+
 // A team with no division is the whole school.
 pub data Team { school: u32, division: u32? }
 

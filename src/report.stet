@@ -77,10 +77,17 @@ pub fn Report.add(self, edit out: Page, item: Item) {
 fn Report.add_summary(self, edit out: Page) {
   rules = @request.rules
   unattached = @race.order.count(runner => @entries.squad_of(runner).school is none)
+  in_no_division = @race.order.count(runner => @entries.squad_of(runner).has_only_school())
+  is_just_duals = @entries.divisions.is_empty() and @request.quota is none
   tie_breaks = @request.tie_breaks.map(tie_break => "{tie_break.label}").join(", then ")
 
   out.add("Finishers: {@race.order.size} of {@entries.roster.count()} entered")
   if unattached > 0 { out.add(", including {unattached} unattached") }
+  if in_no_division > 0 and not is_just_duals {
+    out.add(if unattached > 0 { " and " } else { ", including " })
+    out.add("{in_no_division} in no division")
+  }
+
   out.add("\nScorers: {rules.scorers}. Displacers: {rules.displacers}. ")
   out.add("Tie-break: {if tie_breaks.is_empty() { "none" } else { tie_breaks }}.\n")
 }
