@@ -1459,3 +1459,65 @@ test "every finisher is in a division's table or is counted once on the first li
     expect bibs_in_divisions(printed).size + counted == meet.order.size
   })
 }
+
+test "a Turkish name in capitals is the same school or division" with scenarios {
+  rows = """
+    1,Ana,Işık,Birinci
+    2,Bea,IŞIK,BİRİNCİ
+    3,Cleo,Oak Hill,Birinci
+    4,Dina,Oak Hill,Birinci
+    5,Eva,İzmir,Birinci
+    6,Faye,İZMİR,Birinci
+    7,Gia,I\u{307}zmir,Birinci
+    8,Hana,Izmir,Birinci
+    9,Iris,Isik,Birinci
+    """
+  results = """
+    Finishers: 9 of 9 entered
+    Scorers: 2. Displacers: 2. Tie-break: none.
+
+    Division: Birinci
+      1  Işık       3  1 2
+      2  Oak Hill   7  3 4
+      3  İzmir     11  5 6 (7 8)
+      -  Isik      no score: 1 of 2 finishers
+
+    Advancing: Birinci
+      Team: Işık
+
+    Işık vs. Oak Hill
+      1  Işık      3  1 2
+      2  Oak Hill  7  3 4
+
+    Işık vs. İzmir
+      1  Işık   3  1 2
+      2  İzmir  7  3 4 (5 6)
+
+    Işık vs. Isik
+      1  Işık  3  1 2
+      -  Isik  no score: 1 of 2 finishers
+
+    Oak Hill vs. İzmir
+      1  Oak Hill  3  1 2
+      2  İzmir     7  3 4 (5 6)
+
+    Oak Hill vs. Isik
+      1  Oak Hill  3  1 2
+      -  Isik      no score: 1 of 2 finishers
+
+    İzmir vs. Isik
+      1  İzmir  3  1 2 (3 4)
+      -  Isik   no score: 1 of 2 finishers
+
+    Dual meet records
+      Işık      3-0
+      Oak Hill  2-1
+      İzmir     1-2
+      Isik      0-3
+
+    """
+  with_sample(() => {
+    expect run_meet(rows, "1 2 3 4 5 6 7 8 9", "--scorers 2 --advance-teams 1 --records")
+      == CommandResult { stdout: results }
+  })
+}
