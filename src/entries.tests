@@ -44,7 +44,7 @@ fn school_with(entries: Entries, char: Char) -> u32? {
   entries.squad_of(entries.roster.find("{Int(char)}") else panic("not entered")).school
 }
 
-test "each apostrophe, quote and dash matches the others of its kind, and nothing else" {
+test "each apostrophe, quote, dash and i matches the others of its kind, and nothing else" {
   chars = List.filled_by(0x10000, code => Char.of(u32(code))).filter_map(char => char)
   rows = chars.map(char => "{Int(char)},,\"O{"{char}".replace("\"", "\"\"")}Neil\",\n")
   entries = with_header(rows.join(""))
@@ -56,6 +56,44 @@ test "each apostrophe, quote and dash matches the others of its kind, and nothin
 
 test "a letter that has its own apostrophe matches the two apart" {
   expect with_header("1,,\u{149} Skool,\n2,,\u{2bc}n Skool,\n3,,'n Skool,\n").schools.size == 1
+}
+
+// Whether these make one school, which is also whether they make one division.
+fn are_one_name(first: Str, second: Str) -> Bool {
+  entries = with_header("1,,{first},{first}\n2,,{second},{second}\n")
+  expect entries.schools.size == entries.divisions.size
+  entries.schools.size == 1
+}
+
+test "every letter matches its capital, its small form and its decomposed form" {
+  for code in 0..0x20000 {
+    char = Char.of(u32(code)) else continue
+    if unicode.upper_char(char) == unicode.lower_char(char) { continue }
+
+    name = "O{char}k"
+    for other in [unicode.upper(name), unicode.lower(name), unicode.nfd(name)] {
+      expect are_one_name(name, other)
+    }
+  }
+}
+
+// Accents that go through a letter, below it and above it.
+const accents: List<Text> = ["\u{335}", "\u{328}", "\u{323}", "\u{301}", "\u{308}", "\u{307}"]
+
+test "the four i's are one letter under any accents" {
+  marks = "{each(accents + [""])}{each(accents + [""])}"
+  for letter in ["I", "İ", "ı", "I\u{307}"] {
+    expect are_one_name("Ki{marks}r", "K{letter}{marks}r")
+    expect are_one_name(unicode.nfc("Ki{marks}r"), unicode.nfc("K{letter}{marks}r"))
+  }
+}
+
+test "any accent but an i's own dot makes another name" {
+  stem = each("Ki", "Kı", "Kí", "Kz", "Kiz", "Ki ")
+  for accent in accents {
+    is_own_dot = accent == "\u{307}" and (stem == "Ki" or stem == "Kı")
+    expect are_one_name("{stem}r", "{stem}{accent}r") == is_own_dot
+  }
 }
 
 test "a runner with no school is in no team" {
@@ -223,6 +261,9 @@ fn any_file() -> Text {
     "Elm  Grove",
     "elm grove",
     "Côte",
+    "Işık",
+    "İŞIK",
+    "Isik",
     "\u{a0}",
     "",
     "\u{7f}",

@@ -566,8 +566,8 @@ const punctuated: Map<Text, Text> = Map.of_pairs([
   ("S2", "Côte-d'Or"),
   ("S3", "O\"Neil"),
   ("S4", "ONeil"),
-  ("A", "'A'-1"),
-  ("B", "\"A\"-1"),
+  ("A", "'II'-1"),
+  ("B", "\"II\"-1"),
 ])
 
 // Gives a school or a division its name from above, as any phone or word processor might type it.
@@ -581,7 +581,7 @@ fn typed_name(id: Str) -> Text {
   chars.map(char => "{char}").join("")
 }
 
-test "which apostrophe, quote or dash was typed changes no result" (_seed: u8) with scenarios {
+test "which apostrophe, quote, dash or i was typed changes no result" (_seed: u8) with scenarios {
   meet = plain.any_meet(is_large: false)
   var typed = List<plain.Entrant>(), shown = List<plain.Entrant>(), first = Map<Text, Text>()
   for entrant in meet.entrants {

@@ -51,8 +51,9 @@ pub fn any_individual_meet(is_large: Bool) -> Meet {
   }
 }
 
-// Each list is one mark, in all the ways that it can be typed.
+// Each list is one mark or letter, in all the ways that it can be typed.
 pub const marks: List<List<Char>> = [
+  ['i', 'I', 'İ', 'ı'],
   ['\'', '\u{2018}', '\u{2019}', '\u{2bb}', '\u{2bc}'],
   ['"', '\u{201c}', '\u{201d}'],
   ['-', '\u{2010}', '\u{2011}', '\u{2012}', '\u{2013}', '\u{2014}'],

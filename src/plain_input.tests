@@ -54,7 +54,7 @@ fn parse_rows(text: Str) -> Entries {
       fail csv.ParseError { line: rows.line, kind: :wrong_cell_count }
     }
 
-    keys = cells.map(cell => key_of(cell))
+    keys = cells.map(cell => word_of(cell))
     if ["bib", "name", "school", "division"].count(heading => keys.has(heading)) >= 2 {
       fail BadLine { line: rows.line, reason: "this row is a second header" }
     }
@@ -69,11 +69,11 @@ fn parse_rows(text: Str) -> Entries {
 fn is_blank(row: [Text]) -> Bool { row.all(cell => trim(cell).is_empty()) }
 
 fn find_column(header: csv.Reader, name: Str) -> Size {
-  if header.row.count(cell => key_of(cell) == name) > 1 {
+  if header.row.count(cell => word_of(cell) == name) > 1 {
     fail BadLine { line: header.line, reason: "two columns are named {name}" }
   }
 
-  header.row.find_where(cell => key_of(cell) == name)
+  header.row.find_where(cell => word_of(cell) == name)
     else fail BadLine { line: header.line, reason: "there's no column named {name}" }
 }
 
@@ -88,7 +88,7 @@ fn Entries.register_bib(edit self, bib: Str, line: Int) {
 
 fn Entries.add_runner(edit self, bib: Str, name: Str, school_name: Str, division_names: Str) {
   var runner = Runner { bib: tidy(bib), name: tidy(name), school: none, teams: [] }
-  if not trim(school_name).is_empty() and key_of(school_name) != "unattached" {
+  if not trim(school_name).is_empty() and word_of(school_name) != "unattached" {
     school = @school_named(school_name)
     runner.school = @teams[school].school
     runner.teams.push(school)
@@ -109,9 +109,14 @@ fn trim(text: Str) -> Str {
   unicode.trim_where(text, char => char.is_space() or unicode.is_default_ignorable(char))
 }
 
+fn word_of(cell: Str) -> Text {
+  seen = cell.char_list().filter(char => not unicode.is_default_ignorable(char))
+  unicode.name_key(tidy(seen.map(char => "{char}").join("")))
+}
+
+// An İ with a second accent is left to entries.tests.
 fn key_of(name: Str) -> Text {
-  seen = name.char_list().filter(char => not unicode.is_default_ignorable(char))
-  var key = unicode.name_key(tidy(seen.map(char => "{char}").join("")))
+  var key = word_of(name).replace("i\u{307}", "i")
   for kind in plain.marks {
     for mark in kind { key = key.replace("{mark}", "{kind[0]}") }
   }
