@@ -65,6 +65,10 @@ as people type, so these count as the same too:
 Any other difference in punctuation makes two names, so "St Mary's" isn't "St. Mary's". In a bib each
 of those marks matches only itself, and in a runner's name it's shown as written.
 
+So that Turkish names match in capitals, `I`, `i`, `İ` and `ı` count as one letter in a school's or a
+division's name. "Işık" is "IŞIK", and "Kır" is also "Kir". Other accents still make two names, so
+"Işık" isn't "Isik". In a bib or a heading, `İ` and `ı` are letters of their own.
+
 A runner whose school is blank or "Unattached" counts in no contest. The word can have any case, and
 spaces around it or invisible characters in it, but it has to be the whole name. "Unattached TC",
 "Un attached" and "UNA" are schools, and a division may be called "Unattached".

@@ -310,7 +310,7 @@ fn Builder.division_team(edit self, school: u32, division: u32) -> TeamId {
 }
 
 // Names have the same key if they differ only in case, spacing, invisible characters, or the kind
-// of apostrophe, quote or dash.
+// of i, apostrophe, quote or dash.
 fn name_key(name: Str) -> Text {
   var seen = ""
   for char in name.chars {
@@ -320,8 +320,29 @@ fn name_key(name: Str) -> Text {
   // Straightening comes last, since the library's key for ŉ has a U+02BC in it.
   var key = ""
   for char in unicode.name_key(tidy(seen)).chars { key.push_char(straightened(char)) }
-  key
+  with_one_i(key)
 }
+
+const dot_above = '\u{307}'
+
+// The library's key has I as i, but keeps ı, and has İ as an i with a dot above it.
+fn with_one_i(key: Str) -> Text {
+  var merged = "", is_on_i = false
+  for char in unicode.nfd(key).chars {
+    if char is 'i' | 'ı' {
+      merged.push('i')
+      is_on_i = true
+    } else if not (is_on_i and char == dot_above) {
+      merged.push_char(char)
+      is_on_i = is_on_i and sorts_before_dot(char)
+    }
+  }
+
+  merged
+}
+
+// NFD puts a lower accent, such as a cedilla, between an İ's letter and its dot.
+fn sorts_before_dot(char: Char) -> Bool { unicode.nfd("{dot_above}{char}").starts_with("{char}") }
 
 // Phones and word processors change these as people type.
 fn straightened(char: Char) -> Char {
