@@ -1521,3 +1521,35 @@ test "a Turkish name in capitals is the same school or division" with scenarios 
       == CommandResult { stdout: results }
   })
 }
+
+test "a character that a spreadsheet doesn't show doesn't split a school" with scenarios {
+  rows = """
+    1,Ana,Oak Hill,Large
+    2,Bea,Oak Hill\u{0},Large
+    3,Cleo,Oak\u{7f} Hill,Lar\u{1}ge
+    4,Dina,Oak Hill\u{2800},Large
+    5,Eva,\u{fffc}Oak Hill,Large
+    6,Faye,Pine Ridge,Large
+    7,Gia,Pine Ridge,Large\u{fffc}
+    8,Hana,Pine\tRidge,Large
+    9,Iris,Unattached\u{7f},Large
+    10,Jo,\u{2800},Large
+    """
+  results = """
+    Finishers: 10 of 10 entered, including 2 unattached
+    Scorers: 3. Displacers: 2. Tie-break: none.
+
+    Division: Large
+      1  Oak Hill     8  1 3 4 (6 7)
+      2  Pine Ridge  15  2 5 8
+
+    Oak Hill vs. Pine Ridge
+      1  Oak Hill     8  1 3 4 (6 7)
+      2  Pine Ridge  15  2 5 8
+
+    """
+  with_sample(() => {
+    expect run_meet(rows, "9 1 6 2 3 10 7 4 5 8", "--scorers 3")
+      == CommandResult { stdout: results }
+  })
+}
