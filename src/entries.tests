@@ -44,10 +44,26 @@ fn school_with(entries: Entries, char: Char) -> u32? {
   entries.squad_of(entries.roster.find("{Int(char)}") else panic("not entered")).school
 }
 
-test "each apostrophe, quote, dash and i matches the others of its kind, and nothing else" {
-  chars = List.filled_by(0x10000, code => Char.of(u32(code))).filter_map(char => char)
+fn basic_plane() -> List<Char> {
+  List.filled_by(0x10000, code => Char.of(u32(code))).filter_map(char => char)
+}
+
+// Has a runner for each character, whose school is "ONeil" with that after the O.
+fn with_each_in_a_school(chars: [Char]) -> Entries {
   rows = chars.map(char => "{Int(char)},,\"O{"{char}".replace("\"", "\"\"")}Neil\",\n")
-  entries = with_header(rows.join(""))
+  with_header(rows.join(""))
+}
+
+test "just the invisible characters are ignored in a name" {
+  chars = basic_plane()
+  entries = with_each_in_a_school(chars)
+  expect chars.filter(char => school_with(entries, char) == school_with(entries, '\u{200b}'))
+    == chars.filter(char => plain.is_invisible(char))
+}
+
+test "each apostrophe, quote, dash and i matches the others of its kind, and nothing else" {
+  chars = basic_plane()
+  entries = with_each_in_a_school(chars)
   for kind in plain.marks {
     expect chars.filter(char => school_with(entries, char) == school_with(entries, kind[0]))
       == kind.sorted()
@@ -230,7 +246,7 @@ test "files that are joined are refused where the second begins" (_seed: u8) {
 
 // The word as a cell that a person would read the same way.
 fn any_spelling(word: Str) -> Text {
-  gap = sim.one_of(["", "", "\u{200b}", "\u{ad}"])
+  gap = sim.one_of(["", "", "\u{200b}", "\u{ad}", "\u{0}", "\u{2800}"])
   spelled = "{sim.one_of(["", " ", "\u{feff}"])}{word[..1].upper_ascii()}{gap}{word[1..]}"
   sim.one_of([spelled, "{spelled.upper_ascii()}\u{a0}", spelled.lower_ascii()])
 }
@@ -329,9 +345,9 @@ test "a row can end anywhere in a block of 64 bytes" {
 test "a name in plain ASCII has the library's key" {
   var key = List<u8>()
   for byte in 0..128 {
-    name = "A{Char(u8(byte))}z"
-    set_name_key(edit key, name)
-    expect key
-      == unicode.name_key(printf.replace_control_chars(unicode.words(name).join(" "))).bytes
+    char = Char(u8(byte))
+    set_name_key(edit key, "A{char}z")
+    seen = if plain.is_invisible(char) { "Az" } else { "A{char}z" }
+    expect key == unicode.name_key(unicode.words(seen).join(" ")).bytes
   }
 }

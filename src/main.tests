@@ -109,7 +109,8 @@ test "the results match a plain scorer's" (size: u8) with scenarios {
   with_sample(() => { expect printed_lines(meet) == meet.results() })
 }
 
-// Zero-width spaces and joiners, a byte-order mark, a soft hyphen, direction marks and so on.
+// Zero-width spaces and joiners, a byte-order mark, a soft hyphen, direction marks, controls and so
+// on. NUL isn't here, since an argument can't have one.
 const invisibles: List<Text> = [
   "\u{200b}",
   "\u{200d}",
@@ -119,6 +120,12 @@ const invisibles: List<Text> = [
   "\u{200e}",
   "\u{202c}",
   "\u{fe0f}",
+  "\u{1}",
+  "\u{1f}",
+  "\u{7f}",
+  "\u{9f}",
+  "\u{2800}",
+  "\u{fffc}",
 ]
 
 fn any_padding() -> Text {
@@ -1551,5 +1558,35 @@ test "a character that a spreadsheet doesn't show doesn't split a school" with s
   with_sample(() => {
     expect run_meet(rows, "9 1 6 2 3 10 7 4 5 8", "--scorers 3")
       == CommandResult { stdout: results }
+  })
+}
+
+// Each ~ is a place where an invisible character is ignored. No first spelling has one.
+const marked_entries = """
+  ~
+  ~b~ib~,name~,~school,divi~sion
+  1,Ana,Oak Hill,Large
+  ~2~,Bea,~Oak~ ~Hi~ll~,~Lar~ge~;~
+  ~,~,~,~
+  3,Cleo,Un~attached~,Large
+  4,Dina,~,Large
+  5,Eva,Oak Hill,~
+  """
+const marked_finish = "~2~,~17:02~\n~\n~3\n4~\n5,~\n1"
+
+test "an invisible character is ignored in every part of both files" with scenarios {
+  chars = List.filled_by(0xa0, code => Char(u8(code))).filter(char => plain.is_invisible(char))
+  marks = chars.map(char => "{char}") + invisibles
+  ending = each("", "\n6,\"Faye\",Elm,Large")  // A file with quotes has another reader.
+  command = "entries finish --scorers 2 --runners"
+  with_sample(() => {
+    write_file("entries", marked_entries.replace("~", "") + ending)
+    write_file("finish", marked_finish.replace("~", ""))
+    results = run_command(command).stdout
+    for mark in marks {
+      write_file("entries", marked_entries.replace("~", mark) + ending)
+      write_file("finish", marked_finish.replace("~", mark))
+      expect run_command(command) == CommandResult { stdout: results }
+    }
   })
 }

@@ -1,6 +1,7 @@
 // A plain scorer, written from the spec and README.md, and a generator of meets for it. It calls
 // none of the program's code. It prints the same words as the program, with single spaces.
 import sim
+import unicode
 
 pub data Entrant { bib: Int, school: Text, divisions: List<Text> }
 
@@ -58,6 +59,12 @@ pub const marks: List<List<Char>> = [
   ['"', '\u{201c}', '\u{201d}'],
   ['-', '\u{2010}', '\u{2011}', '\u{2012}', '\u{2013}', '\u{2014}'],
 ]
+
+pub fn is_invisible(char: Char) -> Bool {
+  unicode.is_default_ignorable(char)
+    or (unicode.category(char) == :control and not char.is_space())
+    or char is '\u{2800}' | '\u{fffc}'
+}
 
 fn cell(text: Str) -> Text {
   if text.has('"') { "\"{text.replace("\"", "\"\"")}\"" } else { text }

@@ -106,11 +106,11 @@ fn Entries.add_runner(edit self, bib: Str, name: Str, school_name: Str, division
 fn tidy(name: Str) -> Text { printf.replace_control_chars(unicode.words(name).join(" ")) }
 
 fn trim(text: Str) -> Str {
-  unicode.trim_where(text, char => char.is_space() or unicode.is_default_ignorable(char))
+  unicode.trim_where(text, char => char.is_space() or plain.is_invisible(char))
 }
 
 fn word_of(cell: Str) -> Text {
-  seen = cell.char_list().filter(char => not unicode.is_default_ignorable(char))
+  seen = cell.char_list().filter(char => not plain.is_invisible(char))
   unicode.name_key(tidy(seen.map(char => "{char}").join("")))
 }
 
