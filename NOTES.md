@@ -33,8 +33,8 @@
 15. A row below the header that has two of the four headings is reported, and nothing is scored.
 16. In a meet with divisions, every finisher is either in a division or counted once in the first
     line's "including".
-17. Which of the four i's was typed in a school's or a division's name never changes a place, a score
-    or a rank.
+17. An invisible character in a school's or a division's name, or which of the four i's was typed
+    there, never changes a place, a score or a rank.
 
 The places in rules 1 to 3 and 8 are those in a team's row, which a runners' table calls Points. Its
 Place column counts every finisher in the table.

@@ -69,6 +69,12 @@ So that Turkish names match in capitals, `I`, `i`, `İ` and `ı` count as one le
 division's name. "Işık" is "IŞIK", and "Kır" is also "Kir". Other accents still make two names, so
 "Işık" isn't "Isik". In a bib or a heading, `İ` and `ı` are letters of their own.
 
+*Invisible characters* are those that Unicode calls default ignorable, such as a zero-width space or
+a direction mark, along with U+2800, U+FFFC and every control character that isn't white space. They
+are ignored anywhere in a school, a division or a heading, and around a bib or a time, and a cell or
+a line with nothing else is blank. They don't separate words, as a tab does. Inside a bib one makes
+another bib, and inside a time it's a mistake. U+FFFD isn't invisible.
+
 A runner whose school is blank or "Unattached" counts in no contest. The word can have any case, and
 spaces around it or invisible characters in it, but it has to be the whole name. "Unattached TC",
 "Un attached" and "UNA" are schools, and a division may be called "Unattached".

@@ -134,7 +134,7 @@ fn has_just_letters_of(text: Str, word: Str) -> Bool {
   for char in text.chars {
     if word.get(matched) is some(letter) and unicode.fold_char(char) == Char(letter) {
       matched += 1
-    } else if not unicode.is_default_ignorable(char) {
+    } else if not is_invisible(char) {
       return false
     }
   }
@@ -314,7 +314,7 @@ fn Builder.division_team(edit self, school: u32, division: u32) -> TeamId {
 fn name_key(name: Str) -> Text {
   var seen = ""
   for char in name.chars {
-    if not unicode.is_default_ignorable(char) { seen.push_char(char) }
+    if not is_invisible(char) { seen.push_char(char) }
   }
 
   // Straightening comes last, since the library's key for ŉ has a U+02BC in it.
@@ -366,10 +366,20 @@ fn set_name_key(edit key: List<u8>, name: Str) {
 
 inline fn is_visible(byte: u8) -> Bool { '!' <= byte <= '~' }
 
+// A spreadsheet shows nothing for these. Unicode's list leaves out the control characters, the
+// blank Braille cell and the mark that's left of a pasted picture.
+fn is_invisible(char: Char) -> Bool {
+  match char {
+    '\0'..='\u{1f}' | '\u{7f}'..='\u{9f}' => not char.is_space()
+    '\u{2800}' | '\u{fffc}' => true
+    else => unicode.is_default_ignorable(char)
+  }
+}
+
 // Drops the white space and invisible characters around a cell, which seldom has any.
 pub inline fn trim(text: Str) -> Str {
   if text.size > 0 and is_visible(text[0]) and is_visible(text[text.size - 1]) { return text }
-  unicode.trim_where(text, char => char.is_space() or unicode.is_default_ignorable(char))
+  unicode.trim_where(text, char => char.is_space() or is_invisible(char))
 }
 
 // Makes a name safe to print on one line, with single spaces between its words.
