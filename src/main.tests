@@ -1590,3 +1590,51 @@ test "an invisible character is ignored in every part of both files" with scenar
     }
   })
 }
+
+test "a direction mark or an escape is left out of the names that are shown" with scenarios {
+  rows = """
+    1,Ana \u{200e} Diaz,Oak Hill\u{200e},\u{202a}Large\u{202c}
+    2,Bea\u{1b} Cole,Oak Hill,Large
+    3,Ren\u{fffd}e,\u{200f} Elm,Large
+    4,\u{200e},Elm,Large
+    """
+  results = """
+    Finishers: 4 of 4 entered
+    Scorers: 2. Displacers: 2. Tie-break: none.
+
+    All runners
+      Place  Runner
+          1  1 Ana Diaz (Oak Hill)
+          2  3 Ren\u{fffd}e (Elm)
+          3  2 Bea Cole (Oak Hill)
+          4  4 (Elm)
+
+    Division: Large
+      1  Oak Hill  4  1 3
+      2  Elm       6  2 4
+
+    Runners: Large
+      Place  Points  Runner
+          1       1  1 Ana Diaz (Oak Hill)
+          2       2  3 Ren\u{fffd}e (Elm)
+          3       3  2 Bea Cole (Oak Hill)
+          4       4  4 (Elm)
+
+    Oak Hill vs. Elm
+      1  Oak Hill  4  1 3
+      2  Elm       6  2 4
+
+    If 1 Ana Diaz (Oak Hill) is disqualified:
+      Division: Large (new ranking)
+        Oak Hill  1st with 4 -> no score
+        Elm       2nd with 6 -> 1st with 3
+      Oak Hill vs. Elm (new ranking)
+        Oak Hill  1st with 4 -> no score
+        Elm       2nd with 6 -> 1st with 3
+
+    """
+  with_sample(() => {
+    expect run_meet(rows, "1 3 2 4", "--scorers 2 --runners --dq 1")
+      == CommandResult { stdout: results }
+  })
+}
