@@ -184,7 +184,7 @@ test "a column that's used can't be there twice" {
 }
 
 test "a name can't break a line or control the terminal" {
-  expect with_header("1,\"Ann\nLee\u{1b}[2J\",Oak,\n").runners()[0].name == "Ann Lee\u{fffd}[2J"
+  expect with_header("1,\"Ann\nLee\u{1b}[2J\",Oak,\n").runners()[0].name == "Ann Lee[2J"
 }
 
 test "mistakes are reported with their lines" {
@@ -280,6 +280,7 @@ fn any_file() -> Text {
     "Işık",
     "İŞIK",
     "Isik",
+    "\u{202a} Oak\u{202c}",
     "\u{a0}",
     "",
     "\u{7f}",

@@ -1638,3 +1638,30 @@ test "a direction mark or an escape is left out of the names that are shown" wit
       == CommandResult { stdout: results }
   })
 }
+
+// Each ~ is in a name that's shown, and each ^ is inside a bib.
+const marked_names = """
+  A^1,~ Ana ~ Di~az~,~Oak ~ Hi~ll ~,~ Lar~ge~
+  2,~,~Oak ~ Hi~ll ~,~ Lar~ge~
+  3,Ren\u{fffd}e~,東~高 \u{fffd},~ Lar~ge~
+  4,Dina~\t~Roy,東~高 \u{fffd},~ Lar~ge~
+  """
+
+test "a character that's unsafe to print is left out of every name, and marked in a bib"
+    with scenarios {
+  marks = List
+    .filled_by(0x110000, code => Char.of(u32(code)))
+    .filter_map(char => char)
+    .filter(char => char.is_unsafe_to_print() and not char.is_space())
+  options = "--scorers 2 --runners --advance-teams 1 --advance-runners 2 --records --dq-each"
+  with_sample(() => {
+    clean_rows = marked_names.replace("~", "").replace("^", "\u{fffd}")
+    results = run_meet(clean_rows, "A\u{fffd}1 3 2 4", options).stdout
+    expect results.contains("A\u{fffd}1 Ana Diaz (Oak Hill)")
+    expect results.contains("3 Ren\u{fffd}e (東高 \u{fffd})")
+    for mark in marks {
+      rows = marked_names.replace("~", "{mark}").replace("^", "{mark}")
+      expect run_meet(rows, "A{mark}1 3 2 4", options) == CommandResult { stdout: results }
+    }
+  })
+}

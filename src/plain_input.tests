@@ -87,7 +87,7 @@ fn Entries.register_bib(edit self, bib: Str, line: Int) {
 }
 
 fn Entries.add_runner(edit self, bib: Str, name: Str, school_name: Str, division_names: Str) {
-  var runner = Runner { bib: tidy(bib), name: tidy(name), school: none, teams: [] }
+  var runner = Runner { bib: tidy(bib), name: shown(name), school: none, teams: [] }
   if not trim(school_name).is_empty() and word_of(school_name) != "unattached" {
     school = @school_named(school_name)
     runner.school = @teams[school].school
@@ -104,6 +104,13 @@ fn Entries.add_runner(edit self, bib: Str, name: Str, school_name: Str, division
 
 // Makes a name safe to print on one line, with single spaces between its words.
 fn tidy(name: Str) -> Text { printf.replace_control_chars(unicode.words(name).join(" ")) }
+
+fn shown(name: Str) -> Text {
+  kept = name.char_list()
+    .map(char => "{char}")
+    .filter(char => tidy(char) != "\u{fffd}" or char == "\u{fffd}")
+  tidy(kept.join(""))
+}
 
 fn trim(text: Str) -> Str {
   unicode.trim_where(text, char => char.is_space() or plain.is_invisible(char))
@@ -128,7 +135,7 @@ fn key_of(name: Str) -> Text {
 fn Entries.school_named(edit self, name: Str) -> TeamId {
   id = @school_ids.get_or_insert(key_of(name), @teams.size)
   if id == @teams.size {
-    @teams.push(Team { school: tidy(name), division: none })
+    @teams.push(Team { school: shown(name), division: none })
     @schools.push(id)
   }
 
@@ -137,7 +144,7 @@ fn Entries.school_named(edit self, name: Str) -> TeamId {
 
 fn Entries.division_named(edit self, name: Str) -> DivisionId {
   id = @division_ids.get_or_insert(key_of(name), @divisions.size)
-  if id == @divisions.size { @divisions.push(Division { name: tidy(name), teams: [] }) }
+  if id == @divisions.size { @divisions.push(Division { name: shown(name), teams: [] }) }
   id
 }
 

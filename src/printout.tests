@@ -57,6 +57,7 @@ fn any_school(number: Int) -> Text {
     "東高",
     "Côte ",
     "e\u{301}",
+    "\u{200f} Elm\u{1b} ",
     "x".repeat(29 + Sim.below(4)),
     "高".repeat(10),
   ]
