@@ -75,6 +75,12 @@ are ignored anywhere in a school, a division or a heading, and around a bib or a
 a line with nothing else is blank. They don't separate words, as a tab does. Inside a bib one makes
 another bib, and inside a time it's a mistake. U+FFFD isn't invisible.
 
+A school's, a division's or a runner's name is shown with single spaces between its words and none
+around them, and without the characters that are unsafe in a terminal. Those are control characters,
+direction marks, and the private-use U+10FE80 to U+10FEFF, which aren't invisible and so still make
+another name. Other invisible characters are printed as written, and so is a U+FFFD that's really in
+the file. Inside a bib, an unsafe character is shown as U+FFFD.
+
 A runner whose school is blank or "Unattached" counts in no contest. The word can have any case, and
 spaces around it or invisible characters in it, but it has to be the whole name. "Unattached TC",
 "Un attached" and "UNA" are schools, and a division may be called "Unattached".

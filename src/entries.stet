@@ -282,7 +282,7 @@ fn Builder.school_named(edit self, name: Str) -> u32 {
   set_name_key(edit @name_key, name)
   id = @school_ids.get_or_insert(@name_key[..], u32(@entries.schools.size))
   if id == @entries.schools.size {
-    @entries.schools.push(School { name: tidy(name), team: @entries.teams.size })
+    @entries.schools.push(School { name: tidy_name(name), team: @entries.teams.size })
     @entries.teams.push(Team { school: id, division: none })
   }
 
@@ -293,7 +293,7 @@ fn Builder.division_named(edit self, name: Str) -> u32 {
   set_name_key(edit @name_key, name)
   id = @division_ids.get_or_insert(@name_key[..], u32(@entries.divisions.size))
   if id == @entries.divisions.size {
-    @entries.divisions.push(Division { name: tidy(name), teams: [] })
+    @entries.divisions.push(Division { name: tidy_name(name), teams: [] })
   }
 
   id
@@ -312,10 +312,7 @@ fn Builder.division_team(edit self, school: u32, division: u32) -> TeamId {
 // Names have the same key if they differ only in case, spacing, invisible characters, or the kind
 // of i, apostrophe, quote or dash.
 fn name_key(name: Str) -> Text {
-  var seen = ""
-  for char in name.chars {
-    if not is_invisible(char) { seen.push_char(char) }
-  }
+  seen = without(name, is_invisible)
 
   // Straightening comes last, since the library's key for ŉ has a U+02BC in it.
   var key = ""
@@ -382,10 +379,26 @@ pub inline fn trim(text: Str) -> Str {
   unicode.trim_where(text, char => char.is_space() or is_invisible(char))
 }
 
-// Makes a name safe to print on one line, with single spaces between its words.
-pub fn tidy(name: Str) -> Text {
+// Makes text safe to print on one line, with single spaces between its words. Any other character
+// that isn't safe becomes U+FFFD, so that a bib with one doesn't look like the bib without.
+pub fn tidy(text: Str) -> Text {
+  if is_tidy_ascii(text) { return text }
+  printf.replace_control_chars(unicode.words(text).join(" "))
+}
+
+// The same, but leaves those characters out.
+pub fn tidy_name(name: Str) -> Text {
   if is_tidy_ascii(name) { return name }
-  printf.replace_control_chars(unicode.words(name).join(" "))
+  tidy(without(name, char => char.is_unsafe_to_print() and not char.is_space()))
+}
+
+fn without(text: Str, is_dropped: fn(Char) -> Bool) -> Text {
+  var kept = ""
+  for char in text.chars {
+    if not is_dropped(char) { kept.push_char(char) }
+  }
+
+  kept
 }
 
 pub fn is_tidy_ascii(name: [u8]) -> Bool {

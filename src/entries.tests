@@ -8,7 +8,7 @@ fn Entries.runners(self) -> List<Runner> {
     id = RunnerId(index)
     Runner {
       bib: tidy(@roster.bib_and_name(id).0.utf8_lossy()),
-      name: tidy(@roster.bib_and_name(id).1.utf8_lossy()),
+      name: tidy_name(@roster.bib_and_name(id).1.utf8_lossy()),
       school: @squad_of(id).school.map(school => @schools[school].name),
       teams: @squad_of(id).teams.sorted(),
     }

@@ -6,7 +6,7 @@ import ./advancing { Qualifiers, Turnover }
 import ./agenda { Item, Request }
 import ./contests { Contest, Outcome }
 import ./disqualification { Change, Mark, mark_for }
-import ./entries { DivisionId, Entries, SchoolId, is_tidy_ascii, tidy }
+import ./entries { DivisionId, Entries, SchoolId, is_tidy_ascii, tidy, tidy_name }
 import ./finishers { Points, RunnerRow }
 import ./heats { Duals }
 import ./opponents { Side, Upset, score_limit }
@@ -167,10 +167,10 @@ fn Report.add_disqualified(self, edit out: Page, positions: [Position]) {
 
 fn Report.add_runner(self, edit out: Page, runner: RunnerId) {
   (bib, name) = @entries.roster.bib_and_name(runner)
-  add_tidied(edit out, bib)
+  add_tidied(edit out, bib, tidy)
   start = out.size
   out.add(" ")
-  add_tidied(edit out, name)
+  add_tidied(edit out, name, tidy_name)
   if out.size == start + 1 { out.truncate(start) }
   out.add(" (")
   match @entries.squad_of(runner).school {
@@ -181,8 +181,8 @@ fn Report.add_runner(self, edit out: Page, runner: RunnerId) {
   out.add(")")
 }
 
-fn add_tidied(edit out: Page, text: [u8]) {
-  if is_tidy_ascii(text) { out.add(text) } else { out.add(tidy(text.utf8_lossy())) }
+fn add_tidied(edit out: Page, text: [u8], tidied: fn(Str) -> Text) {
+  if is_tidy_ascii(text) { out.add(text) } else { out.add(tidied(text.utf8_lossy())) }
 }
 
 simd fn Report.add_changes(self, edit out: Page, contest: Contest, changes: [Change]) {
