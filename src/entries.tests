@@ -112,6 +112,11 @@ test "any accent but an i's own dot makes another name" {
   }
 }
 
+test "in a bib or a heading, İ and ı aren't i" {
+  expect with_header("i1,,Oak,\nı1,,Oak,\nİ1,,Oak,\n").roster.count() == 3
+  expect parse("{each("bıb", "BİB")},name,school,division\n") fails BadLine { line: 1, .. }
+}
+
 test "a runner with no school is in no team" {
   entries = with_header("1,Ann, ,Large\n")
   expect entries.runners() == [Runner { bib: "1", name: "Ann", school: none, teams: [] }]
