@@ -1,12 +1,5 @@
 # Notes
 
-## Open question
-- **How should a tied dual meet show in `--records`?** The ticket gives the win to the school that's
-  listed first. But tied schools are listed in the order of the entries, so that would break the tie
-  by a rule that you didn't supply, against rule 5. For now a meet that stays tied counts for
-  neither school, and isn't shown. Do you want ties as a third number, as in `2-0-1`, and should
-  they affect the order of the lines?
-
 ## Rules that must always hold
 1. Places in a contest run 1, 2, 3 with no gaps, in the order that the runners finished, just as a
    plain scorer would give them.
@@ -41,6 +34,8 @@ Place column counts every finisher in the table.
 
 ## Other rules
 - Each entry names its own divisions, and a dual meet takes all of a school's runners in the race.
+- Only a semicolon separates divisions, so `"Large, League"` is one.
+- A runner who's in two divisions can advance from both.
 - A short team gets no score, also in a dual meet. There's no forfeit score of 50.
 - Disqualifications can be named, or each tried in turn.
 - A finishing order that's cut short can't be told from one in which runners dropped out, so it's
@@ -65,4 +60,4 @@ Place column counts every finisher in the table.
 - A disqualification's block shows no runners' tables, and says `No result changes.` only if it's
   otherwise empty.
 - In the records, a dual meet that a tie-break settles is a win and a loss like any other. One that
-  stays tied counts for neither school, by rule 5.
+  stays tied counts for neither school, by rule 5, and there's no third number for ties.

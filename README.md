@@ -161,7 +161,7 @@ sample/individual_results.txt shows the tables and lists together. It comes from
 
 A dual meet is a win for the school that's ranked first alone, and a loss for the other, so a full
 team beats a short one. **A meet that stays tied counts for neither school,** and nor does one between
-two short teams. Divisions don't count.
+two short teams. There's no third number for ties. Divisions don't count.
 
 The most wins come first, then the fewest losses, and otherwise the order is that of the entries.
 The records are those of the results as printed, and a disqualification's block shows none.
@@ -203,8 +203,9 @@ rely on the build trying every value. The proofs' longer steps are in src/proofs
 These are only tested:
 - Reading the files and options: that the finishing order is the file's with nobody left out, which
   bib is whose, which school and divisions a row names, which spellings are one name, who is
-  unattached, and which mistakes are refused. That includes reading and checking times, and that a
-  time leaves the finishing order as it is.
+  unattached, and which mistakes are refused. That includes noticing a second header, reading and
+  checking times, and that a time leaves the finishing order as it is.
+- The counts on the first line, and how names and bibs are shown.
 - The runners' tables, with their places, points and times.
 - Printing the records, and that asking for them changes no other line.
 - Going through every contest and every finisher just once, and passing the results between threads.

@@ -1,5 +1,8 @@
 # Reviews
 
+Nothing below is still open. Both bugs are fixed, and so are the blank division, the characters that
+can't be seen and the direction mark. The owner settled the other questions as the program works.
+
 ## 2027-01-08, at 3a392e2
 A second look at the same code, where the review below didn't look. One small new bug, in matching
 Turkish names. The second header bug below is still there.
