@@ -7,27 +7,24 @@
 3. Only a team's scorers and displacers take places, and only its scorers' places are added up.
 4. A lower score always beats a higher one.
 5. A tie is broken only by the rule that I supplied, and stays a tie if that can't separate it.
-6. What I'm shown for a disqualification is what I'd get by scoring the race without that runner.
-   `--dq` shows every changed rank and score. `--dq-each` shows every changed rank, and leaves out
-   changes of score alone, which would bury them. Both show every change in who advances.
-7. A mistake in my files, such as an unknown or repeated bib, or a time that's malformed or less
-   than one above it, is reported and never scored.
+6. What I'm shown for a disqualification, including who goes in or out, is just what I'd get by
+   scoring the race without the disqualified runners. `--dq` shows every changed rank and score.
+   `--dq-each` shows every changed rank, and leaves out changes of score alone, which would bury
+   them. Both show every change in who advances.
+7. A mistake in my files is reported, and nothing is scored. That includes an unknown or repeated
+   bib, a time that's malformed or less than one above it, and a row below the header that has two
+   of the four headings.
 8. An unattached runner never scores or pushes anyone back, whether the school is blank or says
    "Unattached".
-9. Which of README.md's apostrophes, quotes or dashes was typed in a school's or a division's name
-   never changes a place, a score or a rank.
+9. In a school's or a division's name, an invisible character never changes a place, a score or a
+   rank. Nor does which of README.md's apostrophes, quotes, dashes or four i's was typed there.
 10. Nobody advances from a division both with a team and as an individual, and nobody whose team
     stays home is passed over for a later finisher.
-11. Who is shown going in or out is just what I'd get by scoring the race without the disqualified
-    runners.
-12. Times never change a place, a score, a rank or who advances.
-13. All the schools' wins add up to all their losses.
-14. Asking for the records changes no other line of the results.
-15. A row below the header that has two of the four headings is reported, and nothing is scored.
-16. In a meet with divisions, every finisher is either in a division or counted once in the first
+11. Times never change a place, a score, a rank or who advances.
+12. All the schools' wins add up to all their losses.
+13. Asking for the records changes no other line of the results.
+14. In a meet with divisions, every finisher is either in a division or counted once in the first
     line's "including".
-17. An invisible character in a school's or a division's name, or which of the four i's was typed
-    there, never changes a place, a score or a rank.
 
 The places in rules 1 to 3 and 8 are those in a team's row, which a runners' table calls Points. Its
 Place column counts every finisher in the table.
