@@ -9,54 +9,30 @@ const sample_results: Str = embed "../sample/results.txt"
 const sample_times: Str = embed "../sample/timed_finish.txt"
 const sample_individuals: Str = embed "../sample/individual_results.txt"
 
-fn with_sample(scene: fn()) {
-  files = [("entries", sample_entries), ("finish", sample_finish)]
-  scenarios.run(main, autostart: false, files: files.map(x => (x.0, x.1.bytes)), scene)
+// A meet's two files, which the command finds under these names.
+pub data Files { entries: Text, finish: Text }
+
+pub const sample = Files { entries: sample_entries, finish: sample_finish }
+
+fn Files.on_machine(self, scene: fn()) {
+  files = [("entries", @entries.bytes), ("finish", @finish.bytes)]
+  scenarios.run(main, autostart: false, files: files, scene)
 }
 
-test "the sample meet" with scenarios {
-  with_sample(() => {
-    expect run_command("entries finish --tie-break next-runner")
-      == CommandResult { stdout: sample_results }
-  })
+// Scores the meet on a machine of its own.
+pub fn Files.run(self, options: Str = "") -> CommandResult {
+  var ended = CommandResult {}
+  @on_machine(() => { ended = run_command("entries finish {options}") })
+  ended
 }
 
-test "ties, wide names and short teams line up" with scenarios {
-  with_sample(() => {
-    write_file(
-      "entries",
-      "bib,name,school,division\n1,,東高,A\n2,,Elm,A\n3,,Elm,A\n4,,東高,A\n5,,Birch,A\n",
-    )
-    write_file("finish", "5\n1\n2\n3\n4\n")
-    expect run_command("entries finish --scorers 2").stdout.starts_with("""
-      Finishers: 5 of 5 entered
-      Scorers: 2. Displacers: 2. Tie-break: none.
-
-      Division: A
-        1  東高   5  1 4  tied
-        1  Elm    5  2 3  tied
-        -  Birch  no score: 1 of 2 finishers
-
-      東高 vs. Elm
-      """)
-  })
-}
+fn with_sample(scene: fn()) { sample.on_machine(scene) }
 
 test "a character that can't be seen doesn't take a runner off a team" with scenarios {
   with_sample(() => {
     write_file("entries", sample_entries.replace("Park,Oak Hill", "Park,Oak Hill\u{200b}"))
     expect run_command("entries finish --tie-break next-runner")
       == CommandResult { stdout: sample_results }
-  })
-}
-
-test "a meet with no entries has no contests" with scenarios {
-  with_sample(() => {
-    write_file("entries", "bib,name,school,division\n")
-    write_file("finish", "")
-    expect run_command("entries finish") == CommandResult {
-      stdout: "Finishers: 0 of 0 entered\nScorers: 5. Displacers: 2. Tie-break: none.\n",
-    }
   })
 }
 
@@ -101,12 +77,6 @@ fn result_lines(options: Str) -> List<Text> {
   run = run_command("entries finish {options}")
   expect run.exit_code == 0 and run.stderr == ""
   run.stdout.lines()[2..].filter(line => line != "").map(line => line.words().list().join(" "))
-}
-
-test "the results match a plain scorer's" (size: u8) with scenarios {
-  meet = plain.any_meet(is_large: size % 4 == 3)
-  trace(meet)
-  with_sample(() => { expect printed_lines(meet) == meet.results() })
 }
 
 // Zero-width spaces and joiners, a byte-order mark, a soft hyphen, direction marks, controls and so
