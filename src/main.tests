@@ -172,143 +172,6 @@ fn run_files(rows: Str, finish: Str, options: Str) -> CommandResult {
   run_command("entries finish {options}")
 }
 
-test "five runners entered as Unattached aren't a team" with scenarios {
-  rows = """
-    11,,Oak Hill,Varsity
-    12,,Oak Hill,Varsity
-    13,,Oak Hill,Varsity
-    14,,Oak Hill,Varsity
-    15,,Oak Hill,Varsity
-    21,,Pine Ridge,Varsity
-    22,,Pine Ridge,Varsity
-    23,,Pine Ridge,Varsity
-    24,,Pine Ridge,Varsity
-    25,,Pine Ridge,Varsity
-    91,,Unattached,Varsity
-    92,,Unattached,Varsity
-    93,,Unattached,Varsity
-    94,,Unattached,Varsity
-    95,,Unattached,Varsity
-    """
-  results = """
-    Finishers: 15 of 15 entered, including 5 unattached
-    Scorers: 5. Displacers: 2. Tie-break: none.
-
-    Division: Varsity
-      1  Oak Hill    25  1 2 3 9 10
-      2  Pine Ridge  30  4 5 6 7 8
-
-    Oak Hill vs. Pine Ridge
-      1  Oak Hill    25  1 2 3 9 10
-      2  Pine Ridge  30  4 5 6 7 8
-
-    """
-  with_sample(() => {
-    expect run_meet(rows, "11 12 13 21 22 23 24 25 91 92 93 94 95 14 15")
-      == CommandResult { stdout: results }
-  })
-}
-
-test "Unattached is matched as a school's name is" with scenarios {
-  rows = """
-    1,Ann Lee,UNATTACHED,Open
-    2,Bea Cruz, unattached ,Varsity
-    3,Cam Ito,,Varsity
-    4,Dee Roy,Un\u{200b}attached,Varsity
-    11,,Oak Hill,Varsity
-    12,,Oak Hill,Varsity
-    21,,Elm Grove,Varsity
-    22,,Elm Grove,Varsity
-    """
-  results = """
-    Finishers: 7 of 8 entered, including 3 unattached
-    Scorers: 2. Displacers: 2. Tie-break: none.
-
-    Division: Varsity
-      1  Oak Hill   5  1 4  tied
-      1  Elm Grove  5  2 3  tied
-
-    Oak Hill vs. Elm Grove
-      1  Oak Hill   5  1 4  tied
-      1  Elm Grove  5  2 3  tied
-
-    If 1 Ann Lee (unattached) is disqualified:
-      No result changes.
-
-    """
-  with_sample(() => {
-    expect run_meet(rows, "1 11 2 21 3 22 12", "--scorers 2 --dq 1")
-      == CommandResult { stdout: results }
-  })
-}
-
-test "only a school that's just Unattached means none" with scenarios {
-  rows = """
-    1,,Unattached TC,Unattached
-    2,,Unattached TC,Unattached
-    11,,UNA,Unattached
-    12,,UNA,Unattached
-    91,,Unattached,Unattached
-    92,,Unattached,Unattached
-    """
-  results = """
-    Finishers: 6 of 6 entered, including 2 unattached
-    Scorers: 2. Displacers: 2. Tie-break: none.
-
-    Division: Unattached
-      1  Unattached TC  4  1 3
-      2  UNA            6  2 4
-
-    Unattached TC vs. UNA
-      1  Unattached TC  4  1 3
-      2  UNA            6  2 4
-
-    """
-  with_sample(() => {
-    expect run_meet(rows, "91 1 92 11 2 12", "--scorers 2") == CommandResult { stdout: results }
-  })
-}
-
-// The entries, with each missing school left blank or written as Unattached, in any spelling.
-fn with_unattached(meet: plain.Meet) -> Text {
-  entrants = meet.entrants.map(entrant => plain.Entrant {
-    ..entrant,
-    school: if entrant.school != "" {
-      entrant.school
-    } else {
-      respelled(sim.one_of(["", "Unattached", "Unattached"]))
-    },
-  })
-
-  plain.Meet { ..meet, entrants }.entries_file()
-}
-
-test "the results are those of a race that no unattached runner was in" (size: u8) with scenarios {
-  meet = plain.any_meet(is_large: size % 4 == 3)
-  trace(meet)
-  without = plain.Meet { ..meet, order: meet.order.filter(runner => runner.school != "") }
-  with_sample(() => {
-    write_file("entries", with_unattached(meet))
-    write_file("finish", meet.finish_file())
-    expect result_lines(meet.options()) == without.results()
-  })
-}
-
-test "Unattached prints just what a blank school does, with --dq and --dq-each" (_seed: u8)
-    with scenarios {
-  meet = plain.any_meet(is_large: false)
-  trace(meet)
-  dq = meet.order.filter(_ => Sim.below(3) == 0).map(runner => " --dq {runner.bib}").join("")
-  options = "{meet.options()}{dq} --dq-each"
-  with_sample(() => {
-    write_file("blank", meet.entries_file())
-    write_file("entries", with_unattached(meet))
-    write_file("finish", meet.finish_file())
-    expect run_command("entries finish {options}")
-      == CommandResult { stdout: run_command("blank finish {options}").stdout }
-  })
-}
-
 test "times are shown as written, and a bib can have a comma" with scenarios {
   rows = """
     11,Ana,Oak Hill,
@@ -1067,99 +930,5 @@ test "two different headings make a second header, and one doesn't" with scenari
   with_sample(() => {
     expect run_meet(rows, "4 1 2 3", "--scorers 1")
       == CommandResult { exit_code: 1, stderr: "xcscore: entries:5: this row is a second header\n" }
-  })
-}
-
-test "the first line counts the finishers who have a school and no division" with scenarios {
-  rows = """
-    1,Ana,Oak Hill,
-    2,Bea,Oak Hill,Large
-    3,Cleo,Pine Ridge,Large
-    4,Dina,Unattached,
-    5,Eva,Pine Ridge, ; 
-    6,Faye,Pine Ridge,
-    """
-  results = """
-    Finishers: 5 of 6 entered, including 1 unattached and 2 in no division
-    Scorers: 1. Displacers: 2. Tie-break: none.
-
-    Division: Large
-      1  Pine Ridge  1  1
-      2  Oak Hill    2  2
-
-    Oak Hill vs. Pine Ridge
-      1  Oak Hill    1  1 (3)
-      2  Pine Ridge  2  2 (4)
-
-    """
-  with_sample(() => {
-    expect run_meet(rows, "1 4 3 2 5", "--scorers 1") == CommandResult { stdout: results }
-  })
-}
-
-test "with every division blank, the first line says why nobody advances" with scenarios {
-  rows = """
-    1,Ana,Oak Hill,
-    2,Bea,Pine Ridge,
-    """
-  results = """
-    Finishers: 2 of 2 entered, including 2 in no division
-    Scorers: 1. Displacers: 2. Tie-break: none.
-
-    Oak Hill vs. Pine Ridge
-      1  Pine Ridge  1  1
-      2  Oak Hill    2  2
-
-    """
-  with_sample(() => {
-    expect run_meet(rows, "2 1", "--scorers 1 --advance-teams 1")
-      == CommandResult { stdout: results }
-  })
-}
-
-test "a day of dual meets has no count of runners in no division" with scenarios {
-  rows = """
-    1,Bib,Oak Hill,
-    2,Bea,Pine Ridge,
-    3,Cleo,,Large
-    """
-  results = """
-    Finishers: 3 of 3 entered, including 1 unattached
-    Scorers: 1. Displacers: 2. Tie-break: none.
-
-    Oak Hill vs. Pine Ridge
-      1  Pine Ridge  1  1
-      2  Oak Hill    2  2
-
-    """
-  with_sample(() => {
-    expect run_meet(rows, "2 3 1", "--scorers 1") == CommandResult { stdout: results }
-  })
-}
-
-// The bibs in the divisions' tables of runners.
-fn bibs_in_divisions(printed: Str) -> Set<Text> {
-  var bibs = Set<Text>()
-  for table in printed.split_text("\n\n") {
-    if not table.starts_with("Runners: ") { continue }
-    for row in table.lines()[2..] { bibs.add(row.words().get(2) else panic("no bib")) }
-  }
-
-  bibs
-}
-
-test "every finisher is in a division's table or is counted once on the first line" (_seed: u8)
-    with scenarios {
-  meet = plain.Meet { ..plain.any_individual_meet(is_large: false), lists_runners: true }
-  trace(meet)
-  with_sample(() => {
-    write_file("entries", with_unattached(meet))
-    write_file("finish", meet.finish_file())
-    printed = run_command("entries finish {meet.options()}").stdout
-    if not printed.contains("\nDivision: ") and not meet.has_advancing() { return }
-
-    including = printed.lines()[0].cut_text(", including ").1 else ""
-    counted = including.words().filter_map(word => word.to_int()).sum()
-    expect bibs_in_divisions(printed).size + counted == meet.order.size
   })
 }

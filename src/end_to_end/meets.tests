@@ -1,8 +1,10 @@
 // The meets that the tests in this folder run, and the ways that they read the output.
 import sim
+import sim
 import server/scenarios { CommandResult }
 import /src/main { Files }
 import /src/plain
+import ./spellings { respelled }
 
 pub const sample_results: Str = embed "../../sample/results.txt"
 
@@ -15,6 +17,25 @@ pub fn small_meet(rows: Str, bibs: Str) -> Files {
 
 pub fn files_of(meet: plain.Meet) -> Files {
   Files { entries: meet.entries_file(), finish: meet.finish_file() }
+}
+
+// The same, with each missing school left blank or written as Unattached, in any spelling.
+pub fn files_with_unattached(meet: plain.Meet) -> Files {
+  entrants = meet.entrants.map(entrant => plain.Entrant {
+    ..entrant,
+    school: if entrant.school != "" {
+      entrant.school
+    } else {
+      respelled(sim.one_of(["", "Unattached", "Unattached"]))
+    },
+  })
+
+  files_of(plain.Meet { ..meet, entrants })
+}
+
+// Returns a `--dq` option for about one finisher in every `one_in`, each with a space before it.
+pub fn any_dq_options(meet: plain.Meet, one_in: Int) -> Text {
+  meet.order.filter(_ => Sim.below(one_in) == 0).map(runner => " --dq {runner.bib}").join("")
 }
 
 // The lines after a run's summary, with single spaces, as the plain scorer gives them.
