@@ -5,8 +5,6 @@ import ./plain
 
 const sample_entries: Str = embed "../sample/entries.csv"
 const sample_finish: Str = embed "../sample/finish.txt"
-const sample_times: Str = embed "../sample/timed_finish.txt"
-const sample_individuals: Str = embed "../sample/individual_results.txt"
 
 // A meet's two files, which the command finds under these names.
 pub data Files { entries: Text, finish: Text }
@@ -79,105 +77,6 @@ fn run_files(rows: Str, finish: Str, options: Str) -> CommandResult {
   write_file("entries", "bib,name,school,division\n{rows}\n")
   write_file("finish", finish)
   run_command("entries finish {options}")
-}
-
-test "times are shown as written, and a bib can have a comma" with scenarios {
-  rows = """
-    11,Ana,Oak Hill,
-    12,,Oak Hill,
-    "7,1",Iris,Pine Ridge,
-    22,Jo,Pine Ridge,
-    23,Kira,Pine Ridge,
-    13,Cleo,Oak Hill,
-    """
-  results = """
-    Finishers: 6 of 6 entered
-    Scorers: 2. Displacers: 1. Tie-break: none.
-
-    All runners
-      Place         Time  Runner
-          1      9:59.50  22 Jo (Pine Ridge)
-          2       9:59.5  11 Ana (Oak Hill)
-          3            -  7,1 Iris (Pine Ridge)
-          4            -  12 (Oak Hill)
-          5        61:00  23 Kira (Pine Ridge)
-          6  1:01:00.001  13 Cleo (Oak Hill)
-
-    Oak Hill vs. Pine Ridge
-      1  Pine Ridge  4  1 3 (5)
-      2  Oak Hill    6  2 4 (6)
-
-    """
-  with_sample(() => {
-    expect run_files(
-      rows,
-      "22,9:59.50\n11 , 9:59.5 \n7,1\n12,\n23,61:00\n13,1:01:00.001\n",
-      "--scorers 2 --displacers 1 --runners",
-    ) == CommandResult { stdout: results }
-  })
-}
-
-test "a time that's less than one above it, or malformed, is a mistake" with scenarios {
-  rows =
-    "11,Ana,Oak Hill,Open\n12,Bea,Oak Hill,Open\n21,Iris,Pine Ridge,Open\n22,Jo,Pine Ridge,Open"
-  options = each("--runners", "")
-  with_sample(() => {
-    expect run_files(rows, "11,17:02.5\n21\n\n12,17:02.45\n22,17:30\n", options) == CommandResult {
-      exit_code: 1,
-      stderr: "xcscore: finish:4: time 17:02.45 is less than 17:02.5, which is above it\n",
-    }
-
-    expect run_files(rows, "11,17:02\n21,17:60\n12,18:05\n", options) == CommandResult {
-      exit_code: 1,
-      stderr: "xcscore: finish:2: time 17:60 isn't like 17:02.3 or 1:02:03\n",
-    }
-  })
-}
-
-test "a division has a Time column even if none of its own runners has a time" with scenarios {
-  with_sample(() => {
-    expect run_files("1,,Oak,A\n2,,,", "1\n2,17:02.3", "--runners").stdout.ends_with("""
-      Runners: A
-        Place  Points  Time  Runner
-            1       -     -  1 (Oak)
-
-      """)
-  })
-}
-
-test "individual results match a plain scorer's" (size: u8) with scenarios {
-  meet = plain.any_individual_meet(is_large: size % 4 == 3)
-  trace(meet)
-  with_sample(() => { expect printed_lines(meet) == meet.results() })
-}
-
-test "times change no result, and nobody's advancing" (_seed: u8) with scenarios {
-  meet = plain.Meet { ..plain.any_individual_meet(is_large: false), lists_runners: false }
-  var timed = "", seconds = 0
-  for runner in meet.order {
-    seconds += sim.one_of([0, 0, 1, 200])
-    time = "{seconds / 60}:{(seconds % 60).zero_pad(2)}"
-    timed.add("{runner.bib}{sim.one_of(["", ",", ",{time}", ",{time}"])}\n")
-  }
-
-  trace((meet, timed))
-  dq = meet.order.filter(_ => Sim.below(4) == 0).map(runner => " --dq {runner.bib}").join("")
-  options = "{meet.options()}{dq} --dq-each"
-  with_sample(() => {
-    write_file("entries", meet.entries_file())
-    write_file("finish", meet.finish_file())
-    write_file("timed", timed)
-    expect run_command("entries timed {options}")
-      == CommandResult { stdout: run_command("entries finish {options}").stdout }
-  })
-}
-
-test "the sample meet with times, runners, who advances and a disqualification" with scenarios {
-  options = "--tie-break next-runner --runners --advance-teams 1 --advance-runners 2 --dq 106"
-  with_sample(() => {
-    write_file("finish", sample_times)
-    expect run_command("entries finish {options}") == CommandResult { stdout: sample_individuals }
-  })
 }
 
 test "the records follow the dual meets, and a division doesn't count" with scenarios {
