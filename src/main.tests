@@ -1,6 +1,9 @@
-// These tests run the real main on a simulated machine.
+// Runs the real main on a simulated machine, and tests how it exits. The tests of what it prints
+// are in end_to_end/, with a file for each subject.
 import sim
 import server/scenarios { CommandResult, run_command, start_command, write_file }
+
+with scenarios
 
 const sample_entries: Str = embed "../sample/entries.csv"
 const sample_finish: Str = embed "../sample/finish.txt"
@@ -22,10 +25,8 @@ pub fn Files.run(self, options: Str = "") -> CommandResult {
   ended
 }
 
-fn with_sample(scene: fn()) { sample.on_machine(scene) }
-
-test "a mistake in a file exits with 1, and nothing is scored" with scenarios {
-  with_sample(() => {
+test "a mistake in a file exits with 1, and nothing is scored" {
+  sample.on_machine(() => {
     write_file("typo", "101\n1O2\n")
     expect run_command("entries typo")
       == CommandResult { exit_code: 1, stderr: "xcscore: typo:2: bib 1O2 isn't entered\n" }
@@ -34,8 +35,8 @@ test "a mistake in a file exits with 1, and nothing is scored" with scenarios {
   })
 }
 
-test "a missing file or a wrong option exits with 2" with scenarios {
-  with_sample(() => {
+test "a missing file or a wrong option exits with 2" {
+  sample.on_machine(() => {
     expect run_command("entries x")
       == CommandResult { exit_code: 2, stderr: "xcscore: \"x\": no such file or folder\n" }
     wrong_counts = ["--advance-teams 0", "--advance-runners -1", "--advance-runners 1.5"]
@@ -46,48 +47,10 @@ test "a missing file or a wrong option exits with 2" with scenarios {
   })
 }
 
-test "a reader that goes away ends the tool with 141" with scenarios {
-  with_sample(() => {
+test "a reader that goes away ends the tool with 141" {
+  sample.on_machine(() => {
     process = start_command("entries finish")
     process.close_output()
     expect process.wait_for_exit(1m) == 141
-  })
-}
-
-// Runs the command on these rows of entries, and on bibs that have spaces between them.
-fn run_meet(rows: Str, bibs: Str, options: Str = "") -> CommandResult {
-  run_files(rows, bibs.replace(" ", "\n"), options)
-}
-
-fn run_files(rows: Str, finish: Str, options: Str) -> CommandResult {
-  write_file("entries", "bib,name,school,division\n{rows}\n")
-  write_file("finish", finish)
-  run_command("entries finish {options}")
-}
-
-test "a second header is refused though one of its headings differs" with scenarios {
-  rows = """
-    1,Ana,Oak Hill,Large
-    2,Bea,Elm Grove,Large
-    Bib,Name,Division,Team
-    3,Cleo,Large,Pine Ridge
-    """
-  with_sample(() => {
-    expect run_meet(rows, "3 1 2", "--scorers 1 --advance-teams 1 --records")
-      == CommandResult { exit_code: 1, stderr: "xcscore: entries:4: this row is a second header\n" }
-  })
-}
-
-test "two different headings make a second header, and one doesn't" with scenarios {
-  rows = """
-    1,Bib,Oak Hill,Large
-    2,Bea,School,School
-    3,Cleo Name,Elm School,Division 2
-    No., NAME ,Class,School
-    4,Dina,Large,Pine Ridge
-    """
-  with_sample(() => {
-    expect run_meet(rows, "4 1 2 3", "--scorers 1")
-      == CommandResult { exit_code: 1, stderr: "xcscore: entries:5: this row is a second header\n" }
   })
 }
