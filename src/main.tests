@@ -1,6 +1,5 @@
 // Runs the real main on a simulated machine, and tests how it exits. The tests of what it prints
 // are in end_to_end/, with a file for each subject.
-import sim
 import server/scenarios { CommandResult, run_command, start_command, write_file }
 
 with scenarios
@@ -45,6 +44,20 @@ test "a missing file or a wrong option exits with 2" {
         is CommandResult { exit_code: 2, stdout: "", .. }
     }
   })
+}
+
+test "a repeated bib, a --dq of someone who didn't finish and no scorers are each refused" {
+  entries = "bib,name,school,division\n11,,Oak,Open\n12,,Oak,Open\n21,,Pine,Open\n"
+  expect Files { entries, finish: "11\n21\n12\n21\n" }.run("--scorers 1") == CommandResult {
+    exit_code: 1,
+    stderr: "xcscore: finish:4: bib 21 already finished on line 2\n",
+  }
+
+  expect Files { entries, finish: "11\n21\n" }.run("--scorers 1 --dq 12")
+    == CommandResult { exit_code: 1, stderr: "xcscore: --dq: bib 12 didn't finish\n" }
+
+  refused = Files { entries, finish: "11\n21\n12\n" }.run("--scorers 0")
+  expect refused.exit_code == 2 and refused.stdout == "" and refused.stderr.contains("--scorers")
 }
 
 test "a reader that goes away ends the tool with 141" {

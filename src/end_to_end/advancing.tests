@@ -267,3 +267,77 @@ test "--dq-each shows and counts a runner who changes only who advances" {
   options = "--scorers 2 --displacers 1 --advance-teams 1 --advance-runners 2 --dq-each"
   expect small_meet(rows, "11 12 13 41 21 22 23").run(options) == CommandResult { stdout: results }
 }
+
+test "runners who are disqualified together can change several divisions' lists" {
+  rows = """
+    11,,Oak,Open;League
+    12,,Oak,Open;League
+    21,,Pine,Open;League
+    22,,Pine,Open;League
+    31,,Elm,Open
+    """
+  results = """
+    Finishers: 5 of 5 entered
+    Scorers: 1. Displacers: 0. Tie-break: none.
+
+    Division: Open
+      1  Oak   1  1
+      2  Elm   2  2
+      3  Pine  3  3
+
+    Advancing: Open
+      Team: Oak
+      Individual: 31 (Elm)
+
+    Division: League
+      1  Oak   1  1
+      2  Pine  2  2
+
+    Advancing: League
+      Team: Oak
+      Individual: 21 (Pine)
+
+    Oak vs. Pine
+      1  Oak   1  1
+      2  Pine  2  2
+
+    Oak vs. Elm
+      1  Oak  1  1
+      2  Elm  2  2
+
+    Pine vs. Elm
+      1  Elm   1  1
+      2  Pine  2  2
+
+    If 31 (Elm) and 11 (Oak) are disqualified:
+      Advancing: Open
+        Team out: Oak
+        Team in: Pine
+        Individual out: 31 (Elm)
+        Individual in: 12 (Oak)
+      Advancing: League
+        Team out: Oak
+        Team in: Pine
+        Individual out: 21 (Pine)
+        Individual in: 12 (Oak)
+      Division: Open (new ranking)
+        Oak   1st with 1 -> 2nd with 2
+        Elm   2nd with 2 -> no score
+        Pine  3rd with 3 -> 1st with 1
+      Division: League (new ranking)
+        Oak   1st with 1 -> 2nd with 2
+        Pine  2nd with 2 -> 1st with 1
+      Oak vs. Pine (new ranking)
+        Oak   1st with 1 -> 2nd with 2
+        Pine  2nd with 2 -> 1st with 1
+      Oak vs. Elm (new ranking)
+        Elm  2nd with 2 -> no score
+      Pine vs. Elm (new ranking)
+        Elm   1st with 1 -> no score
+        Pine  2nd with 2 -> 1st with 1
+
+    """
+  options =
+    "--scorers 1 --displacers 0 --advance-teams 1 --advance-runners 1 --dq 31 --dq 11 --dq 31"
+  expect small_meet(rows, "11 31 21 12 22").run(options) == CommandResult { stdout: results }
+}

@@ -119,6 +119,67 @@ test "a full team beats a short one, and two short teams count for neither" {
   expect small_meet(rows, "41 21 42 51 52 31 32").run(options) == CommandResult { stdout: results }
 }
 
+test "short teams and ties count the same when a team is too large for a heat" {
+  elms = List.filled_by(17, index => "{31 + index}")
+  others = "1,,Ash,\n2,,Birch,\n11,,Oak,\n12,,Oak,\n21,,Pine,\n22,,Pine,"
+  rows = "{others}\n{elms.map(bib => "{bib},,Elm,").join("\n")}"
+  results = """
+    Finishers: 22 of 23 entered
+    Scorers: 2. Displacers: 15. Tie-break: none.
+
+    Ash vs. Birch
+      -  Ash    no score: 0 of 2 finishers
+      -  Birch  no score: 1 of 2 finishers
+
+    Ash vs. Oak
+      1  Oak  3  1 2
+      -  Ash  no score: 0 of 2 finishers
+
+    Ash vs. Pine
+      1  Pine  3  1 2
+      -  Ash   no score: 0 of 2 finishers
+
+    Ash vs. Elm
+      1  Elm  3  1 2 (3 4 5 6 7 8 9 10 11 12 13 14 15 16 17)
+      -  Ash  no score: 0 of 2 finishers
+
+    Birch vs. Oak
+      1  Oak    3  1 2
+      -  Birch  no score: 1 of 2 finishers
+
+    Birch vs. Pine
+      1  Pine   3  1 2
+      -  Birch  no score: 1 of 2 finishers
+
+    Birch vs. Elm
+      1  Elm    3  1 2 (3 4 5 6 7 8 9 10 11 12 13 14 15 16 17)
+      -  Birch  no score: 1 of 2 finishers
+
+    Oak vs. Pine
+      1  Oak   5  1 4  tied
+      1  Pine  5  2 3  tied
+
+    Oak vs. Elm
+      1  Oak  3  1 2
+      2  Elm  7  3 4 (5 6 7 8 9 10 11 12 13 14 15 16 17 18 19)
+
+    Pine vs. Elm
+      1  Pine  3  1 2
+      2  Elm   7  3 4 (5 6 7 8 9 10 11 12 13 14 15 16 17 18 19)
+
+    Dual meet records
+      Oak    3-0
+      Pine   3-0
+      Elm    2-2
+      Ash    0-3
+      Birch  0-3
+
+    """
+  options = "--scorers 2 --displacers 15 --records"
+  expect small_meet(rows, "2 11 21 22 12 {elms.join(" ")}").run(options)
+    == CommandResult { stdout: results }
+}
+
 test "a tie counts for neither school, unless a tie-break settles it" {
   // Oak and Pine both score 5. Elm has 17 finishers, so with 15 displacers no heat can hold it.
   elms = List.filled_by(17, index => "{31 + index}")
