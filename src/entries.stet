@@ -2,10 +2,9 @@
 // division that it has a runner in.
 import csv
 import masks
-import printf
-import unicode
 import ./roster { Roster, RunnerId }
 import ./scoring { TeamId }
+import ./spelling { is_word, printable_name, set_name_key, trim }
 
 pub type SchoolId = Size
 pub type DivisionId = Size
@@ -119,27 +118,6 @@ fn is_header(cells: [Str]) -> Bool {
 
 fn is_unattached(school_name: Str) -> Bool {
   trim(school_name).is_empty() or is_word(school_name, "unattached")
-}
-
-// Whether a cell is this lowercase word, apart from case, spaces around it and invisible
-// characters. Every cell of the file comes here, so it makes no key.
-inline fn is_word(cell: Str, word: Str) -> Bool {
-  text = trim(cell)
-  if text.is_empty() or text[0].lower_ascii() != word[0] { return false }
-  has_just_letters_of(text, word)
-}
-
-fn has_just_letters_of(text: Str, word: Str) -> Bool {
-  var matched: Size = 0
-  for char in text.chars {
-    if word.get(matched) is some(letter) and unicode.fold_char(char) == Char(letter) {
-      matched += 1
-    } else if not is_invisible(char) {
-      return false
-    }
-  }
-
-  matched == word.size
 }
 
 simd fn count_lines(text: [u8]) -> Size {
@@ -282,7 +260,7 @@ fn Builder.school_named(edit self, name: Str) -> u32 {
   set_name_key(edit @name_key, name)
   id = @school_ids.get_or_insert(@name_key[..], u32(@entries.schools.size))
   if id == @entries.schools.size {
-    @entries.schools.push(School { name: tidy_name(name), team: @entries.teams.size })
+    @entries.schools.push(School { name: printable_name(name), team: @entries.teams.size })
     @entries.teams.push(Team { school: id, division: none })
   }
 
@@ -293,7 +271,7 @@ fn Builder.division_named(edit self, name: Str) -> u32 {
   set_name_key(edit @name_key, name)
   id = @division_ids.get_or_insert(@name_key[..], u32(@entries.divisions.size))
   if id == @entries.divisions.size {
-    @entries.divisions.push(Division { name: tidy_name(name), teams: [] })
+    @entries.divisions.push(Division { name: printable_name(name), teams: [] })
   }
 
   id
@@ -307,106 +285,4 @@ fn Builder.division_team(edit self, school: u32, division: u32) -> TeamId {
   }
 
   id
-}
-
-// Names have the same key if they differ only in case, spacing, invisible characters, or the kind
-// of i, apostrophe, quote or dash.
-fn name_key(name: Str) -> Text {
-  seen = without(name, is_invisible)
-
-  // Straightening comes last, since the library's key for ŉ has a U+02BC in it.
-  var key = ""
-  for char in unicode.name_key(tidy(seen)).chars { key.push_char(straightened(char)) }
-  with_one_i(key)
-}
-
-const dot_above = '\u{307}'
-
-// The library's key has I as i, but keeps ı, and has İ as an i with a dot above it.
-fn with_one_i(key: Str) -> Text {
-  var merged = "", is_on_i = false
-  for char in unicode.nfd(key).chars {
-    if char is 'i' | 'ı' {
-      merged.push('i')
-      is_on_i = true
-    } else if not (is_on_i and char == dot_above) {
-      merged.push_char(char)
-      is_on_i = is_on_i and sorts_before_dot(char)
-    }
-  }
-
-  merged
-}
-
-// NFD puts a lower accent, such as a cedilla, between an İ's letter and its dot.
-fn sorts_before_dot(char: Char) -> Bool { unicode.nfd("{dot_above}{char}").starts_with("{char}") }
-
-// Phones and word processors change these as people type.
-fn straightened(char: Char) -> Char {
-  match char {
-    '\u{2018}' | '\u{2019}' | '\u{2bb}' | '\u{2bc}' => '\''
-    '\u{201c}' | '\u{201d}' => '"'
-    '\u{2010}'..='\u{2014}' => '-'
-    else => char
-  }
-}
-
-// The same, without allocating for the usual name.
-fn set_name_key(edit key: List<u8>, name: Str) {
-  key.clear()
-  if is_tidy_ascii(name) {
-    for byte in name.bytes { key.push(byte.lower_ascii()) }
-  } else {
-    key.extend(name_key(name))
-  }
-}
-
-inline fn is_visible(byte: u8) -> Bool { '!' <= byte <= '~' }
-
-// A spreadsheet shows nothing for these. Unicode's list leaves out the control characters, the
-// blank Braille cell and the mark that's left of a pasted picture.
-fn is_invisible(char: Char) -> Bool {
-  match char {
-    '\0'..='\u{1f}' | '\u{7f}'..='\u{9f}' => not char.is_space()
-    '\u{2800}' | '\u{fffc}' => true
-    else => unicode.is_default_ignorable(char)
-  }
-}
-
-// Drops the white space and invisible characters around a cell, which seldom has any.
-pub inline fn trim(text: Str) -> Str {
-  if text.size > 0 and is_visible(text[0]) and is_visible(text[text.size - 1]) { return text }
-  unicode.trim_where(text, char => char.is_space() or is_invisible(char))
-}
-
-// Makes text safe to print on one line, with single spaces between its words. Any other character
-// that isn't safe becomes U+FFFD, so that a bib with one doesn't look like the bib without.
-pub fn tidy(text: Str) -> Text {
-  if is_tidy_ascii(text) { return text }
-  printf.replace_control_chars(unicode.words(text).join(" "))
-}
-
-// The same, but leaves those characters out.
-pub fn tidy_name(name: Str) -> Text {
-  if is_tidy_ascii(name) { return name }
-  tidy(without(name, char => char.is_unsafe_to_print() and not char.is_space()))
-}
-
-fn without(text: Str, is_dropped: fn(Char) -> Bool) -> Text {
-  var kept = ""
-  for char in text.chars {
-    if not is_dropped(char) { kept.push_char(char) }
-  }
-
-  kept
-}
-
-pub fn is_tidy_ascii(name: [u8]) -> Bool {
-  var previous: u8 = ' ', is_tidy = true
-  for byte in name {
-    is_tidy = is_tidy & (is_visible(byte) | ((byte == ' ') & (previous != ' ')))
-    previous = byte
-  }
-
-  is_tidy and previous != ' '
 }

@@ -1,21 +1,21 @@
 import sim
-import ./plain
 import ./plain_input { Runner }
+import ./spelling
 
 // Each runner in the plain reader's form.
-fn Entries.runners(self) -> List<Runner> {
-  List.filled_by(@roster.count(), index => {
+pub fn runners_of(entries: Entries) -> List<Runner> {
+  List.filled_by(entries.roster.count(), index => {
     id = RunnerId(index)
     Runner {
-      bib: tidy(@roster.bib_and_name(id).0.utf8_lossy()),
-      name: tidy_name(@roster.bib_and_name(id).1.utf8_lossy()),
-      school: @squad_of(id).school.map(school => @schools[school].name),
-      teams: @squad_of(id).teams.sorted(),
+      bib: spelling.printable_bib(entries.roster.bib_and_name(id).0.utf8_lossy()),
+      name: spelling.printable_name(entries.roster.bib_and_name(id).1.utf8_lossy()),
+      school: entries.squad_of(id).school.map(school => entries.schools[school].name),
+      teams: entries.squad_of(id).teams.sorted(),
     }
   })
 }
 
-fn with_header(rows: Str) -> Entries { parse("bib,name,school,division\n{rows}") }
+pub fn with_header(rows: Str) -> Entries { parse("bib,name,school,division\n{rows}") }
 
 fn school_names(entries: Entries, teams: [TeamId]) -> List<Text> {
   teams.map(team => entries.schools[entries.teams[team].school].name)
@@ -26,7 +26,7 @@ test "a school has a team of its own, and one in each of its divisions" {
   expect school_names(entries, entries.schools.map(school => school.team)) == ["Oak", "Elm"]
   expect entries.divisions.map(division => division.name) == ["Large", "League"]
   expect school_names(entries, entries.divisions[1].teams) == ["Oak", "Elm"]
-  expect entries.runners().map(runner => runner.teams) == [[0, 1, 2], [3, 4], [0]]
+  expect runners_of(entries).map(runner => runner.teams) == [[0, 1, 2], [3, 4], [0]]
   expect entries.roster.find("2") == 1 and entries.roster.find("02") is none
 }
 
@@ -34,110 +34,27 @@ test "a runner's teams are in the order of their contests" {
   expect with_header("1,Ann,Oak,A;B\n2,Bo,Elm,B;A\n").squad_of(1).teams == [5, 4, 3]
 }
 
-test "case and spacing don't split a school or a division" {
-  entries = with_header("1,Ann,Côte Nord,Large\n 2 ,Bo, CÔTE  nord ,large; LARGE ;\n")
-  expect entries.runners()[1] == Runner { bib: "2", name: "Bo", school: "Côte Nord", teams: [0, 1] }
-}
-
-// The school of the runner whose bib is this character's number.
-fn school_with(entries: Entries, char: Char) -> u32? {
-  entries.squad_of(entries.roster.find("{Int(char)}") else panic("not entered")).school
-}
-
-fn basic_plane() -> List<Char> {
-  List.filled_by(0x10000, code => Char.of(u32(code))).filter_map(char => char)
-}
-
-// Has a runner for each character, whose school is "ONeil" with that after the O.
-fn with_each_in_a_school(chars: [Char]) -> Entries {
-  rows = chars.map(char => "{Int(char)},,\"O{"{char}".replace("\"", "\"\"")}Neil\",\n")
-  with_header(rows.join(""))
-}
-
-test "just the invisible characters are ignored in a name" {
-  chars = basic_plane()
-  entries = with_each_in_a_school(chars)
-  expect chars.filter(char => school_with(entries, char) == school_with(entries, '\u{200b}'))
-    == chars.filter(char => plain.is_invisible(char))
-}
-
-test "each apostrophe, quote, dash and i matches the others of its kind, and nothing else" {
-  chars = basic_plane()
-  entries = with_each_in_a_school(chars)
-  for kind in plain.marks {
-    expect chars.filter(char => school_with(entries, char) == school_with(entries, kind[0]))
-      == kind.sorted()
-  }
-}
-
-test "a letter that has its own apostrophe matches the two apart" {
-  expect with_header("1,,\u{149} Skool,\n2,,\u{2bc}n Skool,\n3,,'n Skool,\n").schools.size == 1
-}
-
-// Whether these make one school, which is also whether they make one division.
-fn are_one_name(first: Str, second: Str) -> Bool {
-  entries = with_header("1,,{first},{first}\n2,,{second},{second}\n")
-  expect entries.schools.size == entries.divisions.size
-  entries.schools.size == 1
-}
-
-test "every letter matches its capital, its small form and its decomposed form" {
-  for code in 0..0x20000 {
-    char = Char.of(u32(code)) else continue
-    if unicode.upper_char(char) == unicode.lower_char(char) { continue }
-
-    name = "O{char}k"
-    for other in [unicode.upper(name), unicode.lower(name), unicode.nfd(name)] {
-      expect are_one_name(name, other)
-    }
-  }
-}
-
-// Accents that go through a letter, below it and above it.
-const accents: List<Text> = ["\u{335}", "\u{328}", "\u{323}", "\u{301}", "\u{308}", "\u{307}"]
-
-test "the four i's are one letter under any accents" {
-  marks = "{each(accents + [""])}{each(accents + [""])}"
-  for letter in ["I", "İ", "ı", "I\u{307}"] {
-    expect are_one_name("Ki{marks}r", "K{letter}{marks}r")
-    expect are_one_name(unicode.nfc("Ki{marks}r"), unicode.nfc("K{letter}{marks}r"))
-  }
-}
-
-test "any accent but an i's own dot makes another name" {
-  stem = each("Ki", "Kı", "Kí", "Kz", "Kiz", "Ki ")
-  for accent in accents {
-    is_own_dot = accent == "\u{307}" and (stem == "Ki" or stem == "Kı")
-    expect are_one_name("{stem}r", "{stem}{accent}r") == is_own_dot
-  }
-}
-
-test "in a bib or a heading, İ and ı aren't i" {
-  expect with_header("i1,,Oak,\nı1,,Oak,\nİ1,,Oak,\n").roster.count() == 3
-  expect parse("{each("bıb", "BİB")},name,school,division\n") fails BadLine { line: 1, .. }
-}
-
 test "a runner with no school is in no team" {
   entries = with_header("1,Ann, ,Large\n")
-  expect entries.runners() == [Runner { bib: "1", name: "Ann", school: none, teams: [] }]
+  expect runners_of(entries) == [Runner { bib: "1", name: "Ann", school: none, teams: [] }]
   expect entries.teams.is_empty() and entries.divisions.is_empty()
 }
 
 test "a spreadsheet's export is read" {
   entries = parse("\u{feff}School, Grade,BIB,Division,Name\r\nOak,9,7,,\"Lee, Ann\"\r\n,,,,\r\n")
-  expect entries.runners() == [Runner { bib: "7", name: "Lee, Ann", school: "Oak", teams: [0] }]
+  expect runners_of(entries) == [Runner { bib: "7", name: "Lee, Ann", school: "Oak", teams: [0] }]
 }
 
 test "two columns that aren't used can have one heading" {
   entries = parse("bib,name,school,division,Time,Time\n7,Ann,Oak,,6:10,19:02\n")
-  expect entries.runners() == [Runner { bib: "7", name: "Ann", school: "Oak", teams: [0] }]
+  expect runners_of(entries) == [Runner { bib: "7", name: "Ann", school: "Oak", teams: [0] }]
 }
 
 test "an empty row above the header and a line of spaces are skipped" {
   text =
     each(",,,\nbib,name,school,division\n7,Ann,Oak,\n", "bib,name,school,division\n7,Ann,Oak,\n \n")
   entries = parse(text)
-  expect entries.runners() == [Runner { bib: "7", name: "Ann", school: "Oak", teams: [0] }]
+  expect runners_of(entries) == [Runner { bib: "7", name: "Ann", school: "Oak", teams: [0] }]
 }
 
 const sheet: List<List<Text>> = [
@@ -151,7 +68,7 @@ fn lines_of(rows: [List<Text>]) -> List<Text> { rows.map(row => row.join(",")) }
 
 fn expect_reads_as_sheet(text: Str) {
   trace(text)
-  expect parse(text).runners() == parse(lines_of(sheet).join("\n")).runners()
+  expect runners_of(parse(text)) == runners_of(parse(lines_of(sheet).join("\n")))
 }
 
 test "other columns change nothing, whatever they hold" (_seed: u8) {
@@ -186,10 +103,6 @@ test "blank lines and rows change nothing but the numbers of later lines" (_seed
 test "a column that's used can't be there twice" {
   heading = each("bib", "Name", " school", "DIVISION")
   expect parse("bib,name,school,division,{heading}\n") fails BadLine { line: 1, .. }
-}
-
-test "a name can't break a line or control the terminal" {
-  expect with_header("1,\"Ann\nLee\u{1b}[2J\",Oak,\n").runners()[0].name == "Ann Lee[2J"
 }
 
 test "mistakes are reported with their lines" {
@@ -321,7 +234,7 @@ fn expect_same_as_plain(text: Str) {
   }
 
   entries = parse(text)
-  expect entries.runners()
+  expect runners_of(entries)
     == expected.runners.map(runner => Runner { ..runner, teams: runner.teams.sorted() })
   expect entries.schools.map(school => school.team) == expected.schools
   expect entries.teams.map(
@@ -345,15 +258,5 @@ test "a row can end anywhere in a block of 64 bytes" {
     expect_same_as_plain(
       "bib,name,school,division\r\n1,{"x".repeat(size)},Oak,A\r\n2,,Oak,{ending}"
     )
-  }
-}
-
-test "a name in plain ASCII has the library's key" {
-  var key = List<u8>()
-  for byte in 0..128 {
-    char = Char(u8(byte))
-    set_name_key(edit key, "A{char}z")
-    seen = if plain.is_invisible(char) { "Az" } else { "A{char}z" }
-    expect key == unicode.name_key(unicode.words(seen).join(" ")).bytes
   }
 }

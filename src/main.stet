@@ -10,6 +10,7 @@ import ./printout { Printout }
 import ./race { Race }
 import ./ranking { TieBreak }
 import ./scoring { Displacers, Position, Rules, Scorers }
+import ./spelling
 
 // Scores one cross country race for every division and every pair of schools.
 data Options {
@@ -47,7 +48,7 @@ fn parse_file<T: Owned>(file: cli.File, parse: fn(Str) -> T fails BadLine) -> T 
 }
 
 fn find_finisher(written: Str, entry_list: Entries, finish: Race) -> Position {
-  bib = entries.trim(written)
+  bib = spelling.trim(written)
   runner = entry_list.roster.find(bib)
     else fail BadInput { message: "--dq: bib {bib} isn't entered" }
   finish.position_of(runner) else fail BadInput { message: "--dq: bib {bib} didn't finish" }

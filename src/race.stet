@@ -5,6 +5,7 @@ import ./entries { BadLine, Entries }
 import ./roster { Roster, RunnerId }
 import ./rulebook { are_apart, is_field, is_in_order }
 import ./scoring { Position, Span, TeamId, Teams }
+import ./spelling
 import ./times { Times }
 
 pub type Race {
@@ -85,7 +86,7 @@ inline fn each_line<E>(text: Str, visit: fn(Int, Str) fails E) {
   var line = 0
   for written in text.split('\n') {
     line += 1
-    trimmed = entries.trim(written)
+    trimmed = spelling.trim(written)
     if not trimmed.is_empty() { visit(line, trimmed) }
   }
 }
@@ -98,9 +99,9 @@ inline fn split_line(line: Str, roster: Roster) -> (Str, RunnerId?, Str) {
   if roster.find(line) is some(runner) { return (line, runner, "") }
 
   (before, after) = line.cut_last(',')
-  bib = entries.trim(before)
+  bib = spelling.trim(before)
   if after is some(time) and not bib.is_empty() {
-    (bib, roster.find(bib), entries.trim(time))
+    (bib, roster.find(bib), spelling.trim(time))
   } else {
     (line, none, "")
   }

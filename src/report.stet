@@ -6,7 +6,7 @@ import ./advancing { Qualifiers, Turnover }
 import ./agenda { Item, Request }
 import ./contests { Contest, Outcome }
 import ./disqualification { Change, Mark, mark_for }
-import ./entries { DivisionId, Entries, SchoolId, is_tidy_ascii, tidy, tidy_name }
+import ./entries { DivisionId, Entries, SchoolId }
 import ./finishers { Points, RunnerRow }
 import ./heats { Duals }
 import ./opponents { Side, Upset, score_limit }
@@ -19,6 +19,7 @@ import ./race { Race }
 import ./records { Record }
 import ./roster { RunnerId }
 import ./scoring { Position, Scorers, TeamId }
+import ./spelling { is_tidy_ascii, printable_bib, printable_name }
 
 pub type Report {
   entries: read Entries,
@@ -167,10 +168,10 @@ fn Report.add_disqualified(self, edit out: Page, positions: [Position]) {
 
 fn Report.add_runner(self, edit out: Page, runner: RunnerId) {
   (bib, name) = @entries.roster.bib_and_name(runner)
-  add_tidied(edit out, bib, tidy)
+  add_printable(edit out, bib, printable_bib)
   start = out.size
   out.add(" ")
-  add_tidied(edit out, name, tidy_name)
+  add_printable(edit out, name, printable_name)
   if out.size == start + 1 { out.truncate(start) }
   out.add(" (")
   match @entries.squad_of(runner).school {
@@ -181,8 +182,8 @@ fn Report.add_runner(self, edit out: Page, runner: RunnerId) {
   out.add(")")
 }
 
-fn add_tidied(edit out: Page, text: [u8], tidied: fn(Str) -> Text) {
-  if is_tidy_ascii(text) { out.add(text) } else { out.add(tidied(text.utf8_lossy())) }
+fn add_printable(edit out: Page, text: [u8], printable: fn(Str) -> Text) {
+  if is_tidy_ascii(text) { out.add(text) } else { out.add(printable(text.utf8_lossy())) }
 }
 
 simd fn Report.add_changes(self, edit out: Page, contest: Contest, changes: [Change]) {
