@@ -1,7 +1,5 @@
-// Reads the entries, and forms each school's teams: one for its dual meets, and one in each
-// division that it has a runner in.
-import csv
-import masks
+// Who's entered, and each school's teams: one for its dual meets, and one in each division that it
+// has a runner in.
 import ./roster { Roster, RunnerId }
 import ./scoring { TeamId }
 import ./spelling { is_word, printable_name, set_name_key, trim }
@@ -61,78 +59,8 @@ pub spec fn has_no_repeats(teams: [TeamId]) -> Bool {
 
 pub fn Entries.squad_of(self, runner: RunnerId) -> read Squad { @squads[@squad_ids[runner]] }
 
-// A mistake in one of the official's files.
-pub data BadLine { line: Int, reason: Text }
-
-// Reads a CSV file with the columns bib, name, school and division, among any others.
-pub fn parse(text: Str) -> Entries {
-  parse_rows(text) catch csv.ParseError(e) {
-    fail BadLine { line: e.line, reason: e.kind.message().text() }
-  }
-}
-
-data Columns { count: Size, bib: Size, name: Size, school: Size, division: Size }
-
-fn parse_rows(text: Str) -> Entries {
-  // The library's `named_reader` would refuse a repeated heading, even one that isn't used.
-  var rows = csv.reader(text, ',')
-  while rows.next() and is_blank(rows.row.map(cell => cell[..])) {}
-
-  columns = Columns {
-    count: rows.row.size,
-    bib: find_column(rows, "bib"),
-    name: find_column(rows, "name"),
-    school: find_column(rows, "school"),
-    division: find_column(rows, "division"),
-  }
-
-  // A row has at least a bib, three commas and a line break.
-  expected = min(count_lines(text), text.size / 5)
-  if not text.has('"') {
-    var quick = Builder(columns, expected, text.size)
-    if quick.add_unquoted_rows(text, rows.line) { return take quick.entries }
-  }
-
-  var builder = Builder(columns, expected, text.size)
-  while rows.next() { builder.add_row(rows.row.map(cell => cell[..]), rows.line) }
-  take builder.entries
-}
-
-fn find_column(header: csv.Reader, name: Str) -> Size {
-  column = header.row.find_where(cell => is_word(cell, name))
-    else fail BadLine { line: header.line, reason: "there's no column named {name}" }
-  if header.row[column + 1..].any(cell => is_word(cell, name)) {
-    fail BadLine { line: header.line, reason: "two columns are named {name}" }
-  }
-
-  column
-}
-
-// A spreadsheet saves an empty row as ",,,".
-inline fn is_blank(cells: [Str]) -> Bool { cells.all(cell => trim(cell).is_empty()) }
-
-// Another file may have its own words for some of the columns, so two of ours are enough.
-fn is_header(cells: [Str]) -> Bool {
-  ["bib", "name", "school", "division"].count(name => cells.any(cell => is_word(cell, name))) >= 2
-}
-
-fn is_unattached(school_name: Str) -> Bool {
-  trim(school_name).is_empty() or is_word(school_name, "unattached")
-}
-
-simd fn count_lines(text: [u8]) -> Size {
-  var count: Size = 1
-  for start in 0..text.size / 64 {
-    block = text.chunk(start, 64)
-    count += masks.bitmask_x64(k => block[k] == '\n').count_ones()
-  }
-
-  count
-}
-
 // The entries so far, with the indexes that are only needed while they're read.
-type Builder {
-  columns: Columns,
+pub type Builder {
   entries: Entries,
   school_ids: Map<List<u8>, u32> = Map(),
   division_ids: Map<List<u8>, u32> = Map(),
@@ -150,69 +78,28 @@ type Builder {
     if team.division is some(division) { @division_team_ids.has((team.school, division)) }
   }
 
-fn Builder.new(columns: Columns, expected: Size, file_size: Size) -> Builder {
+// `expected` is a guess at the number of runners.
+pub fn Builder.new(expected: Size, file_size: Size) -> Builder {
   var entries = Entries { roster: Roster(expected, file_size * 2 / 5) }
   entries.squad_ids.reserve_exact(expected)
-  Builder { columns, entries }
+  Builder { entries }
 }
 
-// Adds the rows of a file that has no quotes, without copying their cells. Returns false at the
-// first that isn't valid CSV, and leaves it to the library's reader to say why.
-simd fn Builder.add_unquoted_rows(edit self, text: Str, header_line: Int) -> Bool {
-  var cells = List<Str>(), cell_start: Size = 0, line = 1
-  for start in 0..=text.size by 64 {
-    var marks = marks_at(text, start)
-    while marks != 0 {
-      at = start + masks.first_set_bit(marks)
-      marks = masks.clear_first_set_bit(marks)
-      if at < cell_start { continue }  // This is the LF of a CR LF.
+pub fn Builder.finish(take self) -> Entries { take @entries }
 
-      cells.push(text[cell_start..at])
-      cell_start = at + 1
-      mark = text.get(at)
-      if mark == ',' { continue }
-      if mark == '\r' {
-        if text.get(at + 1) != '\n' { return false }
-        cell_start += 1
-      }
+// Returns false if the bib is taken. Semicolons separate the divisions.
+pub inline fn Builder.add_runner(
+  edit self,
+  bib: Str,
+  name: Str,
+  school_name: Str,
+  division_names: Str,
+) -> Bool {
+  if not @entries.roster.add(bib, name) { return false }
 
-      if line > header_line { @add_row(cells, line) }
-
-      cells.clear()
-      line += 1
-    }
-  }
-
-  true
-}
-
-// Has a bit for each comma, CR and LF in the 64 bytes from `start`, and one for the text's end.
-inline fn marks_at(text: [u8], start: Size) -> u64 {
-  if start + 64 <= text.size {
-    block = text[start..start + 64]
-    return masks.bitmask_x64(k => is_mark(block[k]))
-  }
-
-  var marks = u64(1) << (text.size - start)
-  for k, byte in text[start..] { marks |= u64(Int(is_mark(byte))) << k }
-  marks
-}
-
-inline fn is_mark(byte: u8) -> Bool { (byte == ',') | (byte == '\n') | (byte == '\r') }
-
-fn Builder.add_row(edit self, cells: [Str], line: Size) {
-  if is_blank(cells) { return }
-  if cells.size != @columns.count { fail csv.ParseError { line, kind: :wrong_cell_count } }
-  if is_header(cells) { fail BadLine { line, reason: "this row is a second header" } }
-
-  bib = trim(cells[@columns.bib])
-  if bib.is_empty() { fail BadLine { line, reason: "the bib is blank" } }
-  if not @entries.roster.add(bib, cells[@columns.name]) {
-    fail BadLine { line, reason: "bib {bib} is entered twice" }
-  }
-
-  squad = @squad_for(cells[@columns.school], cells[@columns.division])
+  squad = @squad_for(school_name, division_names)
   @entries.squad_ids.push(squad)
+  true
 }
 
 // This and the next three add what they're asked for, if it's new.
@@ -285,4 +172,8 @@ fn Builder.division_team(edit self, school: u32, division: u32) -> TeamId {
   }
 
   id
+}
+
+fn is_unattached(school_name: Str) -> Bool {
+  trim(school_name).is_empty() or is_word(school_name, "unattached")
 }

@@ -1,5 +1,5 @@
 import sim
-import ./entries as entry_file
+import ./entry_file
 import ./race as finish_file
 import ./scoring { Scorer }
 

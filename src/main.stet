@@ -4,7 +4,9 @@ import io
 import system
 import ./advancing { Quota }
 import ./agenda { Request }
-import ./entries { BadLine, Entries }
+import ./bad_line { BadLine }
+import ./entries { Entries }
+import ./entry_file
 import ./page { Page }
 import ./printout { Printout }
 import ./race { Race }
@@ -80,7 +82,7 @@ fn print_all(edit printout: Printout) {
 
 // All the input is checked before anything is printed.
 fn run(options: Options) {
-  entry_list = parse_file(options.entries, text => entries.parse(text))
+  entry_list = parse_file(options.entries, text => entry_file.parse(text))
   finish = parse_file(options.finish, text => race.parse(text, entry_list))
   request = Request {
     rules: Rules { scorers: options.scorers, displacers: options.displacers },

@@ -2,7 +2,7 @@
 import csv
 import printf
 import unicode
-import ./entries { BadLine }
+import ./bad_line { BadLine }
 import ./plain
 import ./scoring { Position, TeamId, Teams }
 

@@ -1,7 +1,7 @@
 // Compares the output with the plain version's, byte for byte.
 import sim
 import ./advancing { Quota }
-import ./entries as entry_file
+import ./entry_file
 import ./plain_output
 import ./race as finish_file
 import ./ranking { TieBreak }

@@ -1,7 +1,8 @@
 // Reads the finishing order, and sorts its runners into their teams.
 part proofs/race
 
-import ./entries { BadLine, Entries }
+import ./bad_line { BadLine }
+import ./entries { Entries }
 import ./roster { Roster, RunnerId }
 import ./rulebook { are_apart, is_field, is_in_order }
 import ./scoring { Position, Span, TeamId, Teams }

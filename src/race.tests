@@ -1,5 +1,5 @@
 import sim
-import ./entries as entry_file
+import ./entry_file
 import ./plain_input
 
 fn Race.team_lists(self) -> List<List<Position>> {

@@ -1,5 +1,7 @@
 // Most of these read rows of entries, to see which spellings make one school or division.
-import ./entries { BadLine, Entries, parse, runners_of, with_header }
+import ./bad_line { BadLine }
+import ./entries { Entries, runners_of, with_header }
+import ./entry_file { parse }
 import ./plain
 import ./plain_input { Runner }
 

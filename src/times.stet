@@ -1,5 +1,5 @@
 // The finishers' times. They're checked and shown, and play no part in scoring.
-import ./entries { BadLine }
+import ./bad_line { BadLine }
 import ./scoring { Position }
 
 pub type Times {

@@ -1,0 +1,2 @@
+// A mistake in one of the official's files.
+pub data BadLine { line: Int, reason: Text }
