@@ -59,15 +59,33 @@ pub spec fn has_no_repeats(teams: [TeamId]) -> Bool {
 
 pub fn Entries.squad_of(self, runner: RunnerId) -> read Squad { @squads[@squad_ids[runner]] }
 
+// A runner's school and divisions just as they're written, with a separator between them. A new key
+// is empty, and so is for nobody.
+type SquadKey { bytes: List<u8> = [] }
+
+const separator: u8 = 0xff  // No UTF-8 text has this byte.
+
+inline fn SquadKey.set(edit self, school_name: Str, division_names: Str) {
+  @bytes.clear()
+  @bytes.extend(school_name)
+  @bytes.push(separator)
+  @bytes.extend(division_names)
+}
+
+inline fn SquadKey.is_for(self, school_name: Str, division_names: Str) -> Bool {
+  @bytes.get(school_name.size) == separator
+    and @bytes[..school_name.size] == school_name.bytes
+    and @bytes[school_name.size + 1..] == division_names.bytes
+}
+
 // The entries so far, with the indexes that are only needed while they're read.
 pub type Builder {
   entries: Entries,
   school_ids: Map<List<u8>, u32> = Map(),
   division_ids: Map<List<u8>, u32> = Map(),
   division_team_ids: Map<(u32, u32), u32> = Map(),
-  squad_ids: Map<List<u8>, u32> = Map(),  // By the school's and divisions' cells, as written.
-  last_key: List<u8> = [],                // The last row's, since teammates tend to be together.
-  last_school_size: Int = -1,
+  squad_ids: Map<List<u8>, u32> = Map(),
+  squad_key: SquadKey = SquadKey {},  // The last runner's.
   name_key: List<u8> = [],
 }
   claim every key, id in @division_team_ids {
@@ -104,18 +122,13 @@ pub inline fn Builder.add_runner(
 
 // This and the next three add what they're asked for, if it's new.
 inline fn Builder.squad_for(edit self, school_name: Str, division_names: Str) -> u32 {
-  if school_name.size == @last_school_size
-      and @last_key[..school_name.size] == school_name.bytes
-      and @last_key[school_name.size + 1..] == division_names.bytes {
+  // Teammates tend to be entered together, and then there's nothing to look up.
+  if @squad_key.is_for(school_name, division_names) {
     return @entries.squad_ids[@entries.squad_ids.size - 1]
   }
 
-  @last_school_size = school_name.size
-  @last_key.clear()
-  @last_key.extend(school_name)
-  @last_key.push(0xff)  // No UTF-8 text has this byte.
-  @last_key.extend(division_names)
-  id = @squad_ids.get_or_insert(@last_key[..], u32(@entries.squads.size))
+  @squad_key.set(school_name, division_names)
+  id = @squad_ids.get_or_insert(@squad_key.bytes[..], u32(@entries.squads.size))
   if id == @entries.squads.size { @add_squad(school_name, division_names) }
   id
 }

@@ -39,3 +39,8 @@ test "a runner with no school is in no team" {
   expect runners_of(entries) == [Runner { bib: "1", name: "Ann", school: none, teams: [] }]
   expect entries.teams.is_empty() and entries.divisions.is_empty()
 }
+
+test "neighboring rows aren't one squad just because their cells join to the same text" {
+  entries = with_header("1,,,\n2,,Oak,A\n3,,OakA,\n4,,Oa,kA\n5,,Oa,kA\n6,,Oak,A\n")
+  expect entries.squad_ids == [0, 1, 2, 3, 3, 1]
+}
