@@ -36,7 +36,7 @@ simd fn add_usual_duals<n>(
     width = Int(max(home.width, away.width))
     scores = (duals.home.scores[index], duals.away.scores[index])
     if max(home.extra, away.extra) + width > snippet_size { return index }
-    if scores.0 == scores.1 or min(scores.0, scores.1) == 0 { return index }
+    if scores.0 == scores.1 or is_short(min(scores.0, scores.1)) { return index }
 
     (first, second) = winner_first(
       Row { school: host, score: scores.0, places: duals.home.places[index] },
@@ -108,16 +108,18 @@ simd fn Report.add_any_dual<n>(self, edit out: Page, pieces: [Piece], duals: Dua
   out.add("\n")
   @add_title(edit out, :dual(schools[0], schools[1]))
   out.add("\n")
-  for row in 0..2 {
-    side = row ^ Int(standing is :behind)
-    if places[side] == 0 {
+
+  // The winner's row comes first. If nobody won, the host's does, since it was entered first.
+  top = Int(standing is :behind)
+  for side in [top, 1 - top] {
+    if is_short(scores[side]) {
       out.add("  -  ")
       @add_padded_name(edit out, schools[side], width)
       @add_no_score(edit out, [home.size, away.size][side])
       continue
     }
 
-    if row == 0 or standing is :level { out.add("  1  ") } else { out.add("  2  ") }
+    if side == top or standing is :level { out.add("  1  ") } else { out.add("  2  ") }
     @add_padded_name(edit out, schools[side], width)
     out.add_block((edit block) => {
       at = put_score(edit block, 0, scores[side], cell_size)

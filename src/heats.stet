@@ -4,6 +4,7 @@
 part proofs/heats
 
 import masks
+import ./dual_meet { names_winner }
 import ./entries { Entries, SchoolId }
 import ./race { Race, dual_is_field, schools_are_field }
 import ./ranking { Standing, TieBreak }
@@ -63,7 +64,7 @@ pub spec fn is_side(
     and every k in 0..32 { has_bit32(bits, k) == places.has(k + 1) }
 }
 
-// A team has places and a score just when it has enough finishers.
+// A team has places and a score just when it has enough finishers, so a table can go by its score.
 pub proof fn short_side_is_empty(
   bits: u32,
   score: u32,
@@ -85,7 +86,7 @@ pub spec fn Duals.has_dual(self, index: Int, schools: [[Position]], rules: Rules
     and is_side(@away.places[index], @away.scores[index], [home, away], rules, away)
 }
 
-// How the host stands in one of the meets. It's ahead of any short guest, even if it's short too.
+// How the host stands in one of the meets.
 pub inline fn Duals.host_standing(
   self,
   index: Size,
@@ -104,21 +105,20 @@ pub inline fn Duals.host_standing(
     ]
   }
 
+  claim if is_scored {
+    names_winner(result, schools[@host], schools[@first_guest + index], rules, tie_breaks)
+  }
+
   home = race.teams.finishers(entries.schools[@host].team)
   away = race.teams.finishers(entries.schools[@first_guest + index].team)
   proof if is_scored {
     dual_is_field(race, entries, @host, @first_guest + index)
-    rulebook.settles_dual(home, away, rules, tie_breaks)
     rulebook.scores_dual([home, away], home, away, rules)
     rulebook.scores_dual([home, away], away, home, rules)
-    short_side_is_empty(@home.places[index], @home.scores[index], [home, away], rules, home)
-    short_side_is_empty(@away.places[index], @away.scores[index], [home, away], rules, away)
   }
 
-  if @away.places[index] == 0 { return :ahead }
-  if @home.places[index] == 0 { return :behind }
   scores = (Int(@home.scores[index]), Int(@away.scores[index]))
-  ranking.compare(scores, home, away, rules.scorers, tie_breaks)
+  dual_meet.host_standing(scores, home, away, rules, tie_breaks)
 }
 
 type Count = Int where 0 <= it <= batch_size

@@ -2,12 +2,13 @@
 part proofs/records
 
 import ./contests { Outcome }
+import ./dual_meet
 import ./entries { Entries, SchoolId }
 import ./heats { Duals }
 import ./race { Race }
 import ./ranking { Standing, TieBreak }
-import ./rulebook { League }
-import ./scoring { Rules }
+import ./rulebook { League, dual_score }
+import ./scoring { Rules, TeamId }
 
 pub data Record { school: SchoolId, wins: Size = 0, losses: Size = 0 }
 
@@ -64,17 +65,9 @@ pub fn Records.add_duals(edit self, duals: Duals) {
   }
 
   for index in 0..duals.count {
-    @add(duals.host, duals.first_guest + index, @standing_in(duals, index))
+    standing = duals.host_standing(index, @entries, @race, @rules, @tie_breaks)
+    @add(duals.host, duals.first_guest + index, standing)
   }
-}
-
-inline fn Records.standing_in(self, duals: Duals, index: Size) -> Standing {
-  proved require duals.has_dual(index, @race.schools(@entries), @rules)
-  proved require duals.host < duals.first_guest
-  claim is_standing(result, @league(), duals.host, duals.first_guest + index)
-
-  standing = duals.host_standing(index, @entries, @race, @rules, @tie_breaks)
-  if duals.home.scores[index] == 0 and duals.away.scores[index] == 0 { :level } else { standing }
 }
 
 // Counts a meet that was left to the general scorer.
@@ -87,13 +80,22 @@ pub fn Records.add_outcome(edit self, host: SchoolId, guest: SchoolId, outcome: 
     @tie_breaks,
   )
 
-  standing: Standing = match outcome.ranks[..] {
-    [home, away] if home != away => if home < away { :ahead } else { :behind }
-    [_] => if outcome.complete[0].team == @entries.schools[host].team { :ahead } else { :behind }
-    else => :level
+  teams = [@entries.schools[host].team, @entries.schools[guest].team]
+  (home, away) = (@race.teams.finishers(teams[0]), @race.teams.finishers(teams[1]))
+  scores = (score_in(outcome, teams[0]), score_in(outcome, teams[1]))
+  proof {
+    race.dual_is_field(@race, @entries, host, guest)
+    rulebook.scores_dual([home, away], home, away, @rules)
+    rulebook.scores_dual([home, away], away, home, @rules)
   }
 
-  @add(host, guest, standing)
+  prove scores == (dual_score(home, away, @rules), dual_score(away, home, @rules))
+  @add(host, guest, dual_meet.host_standing(scores, home, away, @rules, @tie_breaks))
+}
+
+// A short team has no tally, and its score in a dual meet is 0.
+fn score_in(outcome: Outcome, team: TeamId) -> Int {
+  outcome.complete.first_where(tally => tally.team == team)?.score else 0
 }
 
 // A level meet counts for neither school. Either both teams are short, or it's a tie that the

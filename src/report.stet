@@ -6,6 +6,7 @@ import ./advancing { Qualifiers, Turnover }
 import ./agenda { Item, Request }
 import ./contests { Contest, Outcome }
 import ./disqualification { Change, Mark, mark_for }
+import ./dual_meet { is_short }
 import ./entries { DivisionId, Entries, SchoolId }
 import ./finishers { Points, RunnerRow }
 import ./heats { Duals }

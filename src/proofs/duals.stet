@@ -32,13 +32,14 @@ pub spec fn standing_by(
   tie_standing(tie_breaks, by_positions(first, scorers, 0), by_positions(second, scorers, 0))
 }
 
-// A short team is behind a complete one.
+// A short team is behind a complete one, and level with another short one.
 pub spec fn dual_standing(
   first: [Position],
   second: [Position],
   rules: Rules,
   tie_breaks: [TieBreak],
 ) -> Standing {
+  if first.size < rules.scorers and second.size < rules.scorers { return :level }
   if second.size < rules.scorers { return :ahead }
   if first.size < rules.scorers { return :behind }
   standing_by(
@@ -133,10 +134,7 @@ pub proof fn settles_dual(
   spec standing = dual_standing(first, second, rules, tie_breaks)
   spec results = results_in([first, second], rules, tie_breaks)
   claim results[0] == dual_result(standing, dual_score(first, second, rules))
-  claim results[1] == dual_result(
-    if first.size < rules.scorers { :ahead } else { reversed(standing) },
-    dual_score(second, first, rules),
-  )
+  claim results[1] == dual_result(reversed(standing), dual_score(second, first, rules))
 
   spec field: [[Position]] = [first, second]
   spec (one, other) = (card_in(field, rules, first), card_in(field, rules, second))
