@@ -4,14 +4,14 @@ part scan
 import ./advancing { Qualifiers, Quota, Selection, Turnover }
 import ./contests { Contest, Judge, Outcome }
 import ./disqualification { Change, Removal, WhatIf, are_moves, shown }
-import ./entries { DivisionId, Entries, SchoolId }
+import ./entries { DivisionId, Entries, SchoolId, has_no_repeats }
 import ./finishers { RunnerRow }
 import ./heats { Duals, Heats }
 import ./opponents { Opponents, Upset }
 import ./race { Race }
 import ./ranking { TieBreak }
 import ./records { Record, Records }
-import ./rulebook { results_in }
+import ./rulebook { is_field, results_in }
 import ./scoring { Position, Rules, TeamId }
 import ./standings { Reranker, Standings }
 
@@ -28,7 +28,7 @@ pub data Request {
 
 pub type Item =
   | summary
-  | all_runners(count: Size)
+  | all_runners
   | outcome(Contest, Box<Outcome>)
   | runners(DivisionId, List<RunnerRow>)
   | advancing(DivisionId, Qualifiers)
@@ -44,7 +44,6 @@ pub type Item =
 // Guesses how many bytes of text an item makes.
 pub fn Item.rough_size(self) -> Int {
   match self {
-    :all_runners(count) => 40 + 56 * count
     :outcome(_, outcome) => 32 + 56 * (outcome.complete.size + outcome.short.size)
     :runners(_, rows) => 48 + 64 * rows.size
     :advancing(_, qualifiers) => 32 + 40 * qualifiers.size()
@@ -54,6 +53,9 @@ pub fn Item.rough_size(self) -> Int {
     :changes(_, changes) => 40 + 48 * changes.size
     :upsets(_, upsets) => 120 * upsets.size
     :summary | :disqualified(_) | :no_changes | :decisive_count(_) => 48
+
+    // This is long, but it's worded before any later item is worked out, so nothing goes by it.
+    :all_runners => 48
   }
 }
 
@@ -81,6 +83,7 @@ pub type Agenda {
   judge: Judge,
   pub readonly heats: Heats?,
   records: Records?,
+  selections: List<Selection> = [],  // Each division's, if there's a quota.
   what_if: WhatIf,
   scan: Scan,
   shares: List<Share>,
@@ -155,7 +158,7 @@ pub fn Agenda.add_next(edit self, wanted: Int, is_parallel: Bool, edit items: Li
 }
 
 fn Agenda.list_all_runners(self, edit items: List<Item>) -> Step {
-  if @request.lists_runners { items.push(:all_runners(@entries.roster.count())) }
+  if @request.lists_runners { items.push(:all_runners) }
   :division(0)
 }
 
@@ -176,34 +179,46 @@ fn Agenda.score_division(edit self, division: DivisionId, edit items: List<Item>
   entrants = @entries.divisions[division].teams[..]
   proof race.division_is_field(@race, @entries, division)
   outcome = @judge.decide(@race.teams, entrants)
-  if @request.tries_each {
-    @scan.standings.push(
-      Standings(outcome, @race.teams, entrants, @request.rules, @request.tie_breaks)
-    )
-  }
+  if @request.tries_each { @scan.add_division(outcome, entrants) }
 
-  var lists = List<Item>()
-  if @request.lists_runners {
-    rows = finishers.rows(outcome, entrants, @race.teams, @request.rules.scorers)
-    lists.push(:runners(division, rows))
-  }
-
-  if @request.quota is some(quota) {
-    selection = Selection(
-      outcome,
-      @race.teams,
-      entrants,
-      quota,
-      proof_only(@request.rules),
-      proof_only(@request.tie_breaks),
-    )
-    lists.push(:advancing(division, selection.qualifiers()))
-    @scan.selections.push(selection)
-  }
-
+  runners = @list_runners(division, outcome)
+  advancing = @pick_advancing(division, outcome)
   items.push(:outcome(:division(division), Box.of(outcome)))
-  items.append(lists)
+  if take runners is some(item) { items.push(item) }
+  if take advancing is some(item) { items.push(item) }
   :division(division + 1)
+}
+
+fn Agenda.list_runners(self, division: DivisionId, outcome: Outcome) -> Item? {
+  if not @request.lists_runners { return none }
+
+  entrants = @entries.divisions[division].teams[..]
+  :runners(division, finishers.rows(outcome, entrants, @race.teams, @request.rules.scorers))
+}
+
+// The selection is kept, since a disqualification starts from it.
+fn Agenda.pick_advancing(edit self, division: DivisionId, outcome: Outcome) -> Item? {
+  proved require division < @entries.divisions.size
+  proved require outcome.is_of(
+    @race.teams,
+    @entries.divisions[division].teams,
+    @request.rules,
+    @request.tie_breaks,
+  )
+
+  quota = try @request.quota
+  proof race.division_is_field(@race, @entries, division)
+  selection = Selection(
+    outcome,
+    @race.teams,
+    @entries.divisions[division].teams,
+    quota,
+    proof_only(@request.rules),
+    proof_only(@request.tie_breaks),
+  )
+  qualifiers = selection.qualifiers()
+  @selections.push(selection)
+  :advancing(division, qualifiers)
 }
 
 fn Agenda.score_duals(edit self, host: SchoolId, from: SchoolId, edit items: List<Item>) -> Step {
@@ -256,23 +271,25 @@ fn Agenda.list_records(self, edit items: List<Item>) -> Step {
 fn Agenda.change_divisions(edit self, edit items: List<Item>) -> Step {
   if @request.disqualified.is_empty() { return @after_changes() }
 
+  // No team's result changes in any other division.
+  var changed = Map<DivisionId, List<Change>>()
+  for index in 0..@what_if.divisions.size {
+    division = @what_if.divisions[index]
+    changed[division] = @what_if.division_changes(division, edit @judge)
+  }
+
   items.push(:disqualified(@request.disqualified))
 
   // Any division's list may change, since an individual needn't count for a team.
-  for division in 0..@scan.selections.size {
-    changes = @what_if.division_changes(division, edit @judge)
-    turnover = @scan.selections[division].turnover(changes, @request.disqualified)
+  for division, selection in @selections {
+    changes: [Change] = if changed.get(division) is some(own) { own[..] } else { [] }
+    turnover = selection.turnover(changes, @request.disqualified)
     if turnover.size() == 0 { continue }
     items.push(:turnover(division, Box.of(turnover)))
     @has_changes = true
   }
 
-  for index in 0..@what_if.divisions.size {
-    division = @what_if.divisions[index]
-    changes = @what_if.division_changes(division, edit @judge)
-    @add_changes(:division(division), changes, edit items)
-  }
-
+  for division, changes in take changed { @add_changes(:division(division), changes, edit items) }
   :changed_duals(0, 1)
 }
 
@@ -323,10 +340,15 @@ fn Agenda.try_finishers(
   guess = wanted * @tried / (@tried_bytes + 1)
   count = min(guess.clamp(shares, min(2 * @tried + shares, most_at_once)), @race.order.size - first)
   scan = @scan
+  selections = @selections[..]
   if is_parallel {
-    @shares.parallel_each((number, edit share) => scan.try_share(first, count, number, edit share))
+    @shares.parallel_each(
+      (number, edit share) => scan.try_share(selections, first, count, number, edit share)
+    )
   } else {
-    for number, edit share in @shares { scan.try_share(first, count, number, edit share) }
+    for number, edit share in @shares {
+      scan.try_share(selections, first, count, number, edit share)
+    }
   }
 
   (@tried, @tried_bytes) = (@tried * 3 / 4 + count, @tried_bytes * 3 / 4)

@@ -60,7 +60,7 @@ pub fn Report.new(entries: Entries, race: Race, request: Request, longest: Size)
 pub fn Report.add(self, edit out: Page, item: Item) {
   match item {
     :summary => @add_summary(edit out)
-    :all_runners(_) => @add_all_runners(edit out)
+    :all_runners => @add_all_runners(edit out)
     :outcome(contest, outcome) => @add_outcome(edit out, contest, outcome)
     :runners(division, rows) => @add_runners(edit out, division, rows)
     :advancing(division, qualifiers) => @add_advancing(edit out, division, qualifiers)

@@ -8,8 +8,7 @@ type Scan {
   race: read Race,
   request: read Request,
   opponents: Opponents?,
-  standings: List<Standings> = [],   // Each division's.
-  selections: List<Selection> = [],  // Likewise, if there's a quota.
+  standings: List<Standings> = [],  // Each division's.
 }
   claim @race.is_of(@entries)
   claim every own in @standings {
@@ -36,6 +35,15 @@ fn Scan.new(entries: Entries, race: Race, request: Request) -> Scan {
   Scan { entries, race, request, opponents }
 }
 
+// The divisions have to be added in order.
+fn Scan.add_division(edit self, outcome: Outcome, entrants: [TeamId]) {
+  proved require outcome.is_of(@race.teams, entrants, @request.rules, @request.tie_breaks)
+  proved require is_field(@race.teams.field(entrants)), has_no_repeats(entrants)
+  proved require every team in entrants { team < @entries.teams.size }
+
+  @standings.push(Standings(outcome, @race.teams, entrants, @request.rules, @request.tie_breaks))
+}
+
 // One thread's share of the finishers.
 type Share {
   reranker: Reranker,
@@ -51,16 +59,23 @@ spec fn Share.is_for(self, race: Race, request: Request) -> Bool {
 
 const shares = 4
 
-fn Scan.try_share(self, first: Size, count: Size, number: Size, edit share: Share) {
+fn Scan.try_share(
+  self,
+  selections: [Selection],
+  first: Size,
+  count: Size,
+  number: Size,
+  edit share: Share,
+) {
   proved require share.is_for(@race, @request)
   claim share.is_for(@race, @request)
 
   for index in count * number / shares..count * (number + 1) / shares {
-    @try_finisher(Position(first + index), edit share)
+    @try_finisher(selections, Position(first + index), edit share)
   }
 }
 
-fn Scan.try_finisher(self, position: Position, edit share: Share) {
+fn Scan.try_finisher(self, selections: [Selection], position: Position, edit share: Share) {
   proved require share.is_for(@race, @request)
   claim share.is_for(@race, @request)
 
@@ -69,7 +84,7 @@ fn Scan.try_finisher(self, position: Position, edit share: Share) {
     removal = Removal.of(team, position, @race.teams, @request.rules) else {
       // No team moves, but the runner may be an individual.
       if @entries.teams[team].division is some(division) {
-        @try_advancing(division, [], position, edit share.turnovers)
+        @try_advancing(selections, division, [], position, edit share.turnovers)
       }
 
       continue
@@ -78,7 +93,7 @@ fn Scan.try_finisher(self, position: Position, edit share: Share) {
     match @entries.teams[team].division {
       some(division) => {
         moves = share.reranker.moves(@standings[division], removal)
-        @try_advancing(division, moves, position, edit share.turnovers)
+        @try_advancing(selections, division, moves, position, edit share.turnovers)
         if not moves.is_empty() {
           share.items.push(:changes(:division(division), with_room(moves, 24)))
         }
@@ -96,6 +111,7 @@ fn Scan.try_finisher(self, position: Position, edit share: Share) {
 
 inline fn Scan.try_advancing(
   self,
+  selections: [Selection],
   division: DivisionId,
   moves: [Change],
   position: Position,
@@ -103,7 +119,7 @@ inline fn Scan.try_advancing(
 ) {
   if @request.quota is none { return }
 
-  turnover = @selections[division].turnover(moves, [position])
+  turnover = selections[division].turnover(moves, [position])
   if turnover.size() > 0 { turnovers.push(:turnover(division, Box.of(turnover))) }
 }
 
