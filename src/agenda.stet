@@ -85,13 +85,9 @@ pub type Agenda {
   records: Records?,
   selections: List<Selection> = [],  // Each division's, if there's a quota.
   what_if: WhatIf,
-  scan: Scan,
-  shares: List<Share>,
+  scan: Scan?,
   step: Step = :all_runners,
   has_changes: Bool = false,
-  decisive: Size = 0,  // How many of the finishers tried so far would change a ranking or a list.
-  tried: Int = 0,      // The recent finishers, and how much text they made.
-  tried_bytes: Int = 0,
 }
   claim @race.is_of(@entries)
   claim @judge.scorer.rules == @request.rules and @judge.tie_breaks == @request.tie_breaks
@@ -106,8 +102,9 @@ pub type Agenda {
       and records.rules == @request.rules
       and records.tie_breaks == @request.tie_breaks
   }
-  claim identical(@scan.race, @race) and @scan.request == @request
-  claim every share in @shares { share.is_for(@race, @request) }
+  claim if @scan is some(scan) {
+    identical(scan.baseline.race, @race) and scan.baseline.request == @request
+  }
   claim if @step is :duals(host, from) { host < from }
 
 pub fn Agenda.new(entries: Entries, race: Race, request: Request) -> Agenda {
@@ -125,10 +122,7 @@ pub fn Agenda.new(entries: Entries, race: Race, request: Request) -> Agenda {
       none
     },
     what_if: WhatIf(entries, race, request.rules, request.disqualified),
-    scan: Scan(entries, race, request),
-    shares: List.filled(shares, Share {
-      reranker: Reranker(race.teams, request.rules, request.tie_breaks),
-    }),
+    scan: if request.tries_each { Scan(entries, race, request) } else { none },
   }
 }
 
@@ -179,7 +173,7 @@ fn Agenda.score_division(edit self, division: DivisionId, edit items: List<Item>
   entrants = @entries.divisions[division].teams[..]
   proof race.division_is_field(@race, @entries, division)
   outcome = @judge.decide(@race.teams, entrants)
-  if @request.tries_each { @scan.add_division(outcome, entrants) }
+  if edit @scan is some(scan) { scan.baseline.add_division(outcome, entrants) }
 
   runners = @list_runners(division, outcome)
   advancing = @pick_advancing(division, outcome)
@@ -321,10 +315,6 @@ fn Agenda.after_changes(self) -> Step {
   if @request.tries_each { :finisher(0) } else { :done }
 }
 
-// This bounds the items that are held, if finishers suddenly make far more text than those before.
-const most_at_once = 256
-
-// Tries about as many finishers as will make `wanted` bytes, going by those before them.
 fn Agenda.try_finishers(
   edit self,
   first: Size,
@@ -332,31 +322,11 @@ fn Agenda.try_finishers(
   is_parallel: Bool,
   edit items: List<Item>,
 ) -> Step {
+  edit scan = @scan else panic("only --dq-each tries the finishers")
   if first == @race.order.size {
-    items.push(:decisive_count(@decisive))
+    items.push(:decisive_count(scan.decisive))
     return :done
   }
 
-  guess = wanted * @tried / (@tried_bytes + 1)
-  count = min(guess.clamp(shares, min(2 * @tried + shares, most_at_once)), @race.order.size - first)
-  scan = @scan
-  selections = @selections[..]
-  if is_parallel {
-    @shares.parallel_each(
-      (number, edit share) => scan.try_share(selections, first, count, number, edit share)
-    )
-  } else {
-    for number, edit share in @shares {
-      scan.try_share(selections, first, count, number, edit share)
-    }
-  }
-
-  (@tried, @tried_bytes) = (@tried * 3 / 4 + count, @tried_bytes * 3 / 4)
-  for edit share in @shares {
-    @decisive += replace(edit share.decisive, 0)
-    @tried_bytes += share.items.sum(item => item.rough_size())
-    drain(edit share.items, item => items.push(item))
-  }
-
-  :finisher(first + count)
+  :finisher(scan.try_batch(@selections, first, wanted, is_parallel, edit items))
 }

@@ -1,9 +1,81 @@
-// Tries one finisher's disqualification. Nearly every scorer's changes some score, so this lists
-// only the teams that move, and who would go in or out.
+// Tries each finisher's disqualification, for `--dq-each`. Nearly every scorer's changes some
+// score, so this lists only the teams that move, and who would go in or out.
 part of agenda
 
-// What all the threads read.
 type Scan {
+  baseline: Baseline,
+  shares: List<Share>,
+  pace: Pace = Pace {},
+  decisive: Size = 0,  // How many of the finishers tried so far would change a ranking or a list.
+}
+  claim every share in @shares { share.is_for(@baseline.race, @baseline.request) }
+
+fn Scan.new(entries: Entries, race: Race, request: Request) -> Scan {
+  proved require race.is_of(entries)
+
+  opponents = Opponents.of(entries, race, request.rules, request.tie_breaks)
+  Scan {
+    baseline: Baseline { entries, race, request, opponents },
+    shares: List.filled(shares, Share {
+      reranker: Reranker(race.teams, request.rules, request.tie_breaks),
+    }),
+  }
+}
+
+// Tries about as many finishers from `first` as will make `wanted` bytes, and returns the next one.
+fn Scan.try_batch(
+  edit self,
+  selections: [Selection],
+  first: Size,
+  wanted: Int,
+  is_parallel: Bool,
+  edit items: List<Item>,
+) -> Size {
+  baseline = @baseline
+  count = min(@pace.batch_size(wanted), baseline.race.order.size - first)
+  if is_parallel {
+    @shares.parallel_each(
+      (number, edit share) => baseline.try_share(selections, first, count, number, edit share)
+    )
+  } else {
+    for number, edit share in @shares {
+      baseline.try_share(selections, first, count, number, edit share)
+    }
+  }
+
+  var bytes = 0
+  for edit share in @shares {
+    @decisive += replace(edit share.decisive, 0)
+    bytes += share.items.sum(item => item.rough_size())
+    drain(edit share.items, item => items.push(item))
+  }
+
+  @pace.add_batch(count, bytes)
+  first + count
+}
+
+// How many finishers were tried lately, and how much text they made.
+type Pace { finishers: Int = 0, bytes: Int = 0 }
+
+// This bounds the items that are held, if finishers suddenly make far more text than those before.
+const most_at_once = 256
+
+// Guesses how many finishers will make `wanted` bytes. Batches start small and grow, since the
+// first guesses have little to go by.
+fn Pace.batch_size(self, wanted: Int) -> Int {
+  guess = wanted * @finishers / (@bytes + 1)
+  guess.clamp(shares, min(2 * @finishers + shares, most_at_once))
+}
+
+// Finishers in different parts of the race make different amounts of text. So the earlier batches
+// lose a quarter of their weight each time, and a guess mostly follows the last four or so.
+fn Pace.add_batch(edit self, finishers: Int, bytes: Int) {
+  @finishers = @finishers * 3 / 4 + finishers
+  @bytes = @bytes * 3 / 4 + bytes
+}
+
+// The results as printed, which every trial starts from. All the threads read it.
+type Baseline {
   entries: read Entries,
   race: read Race,
   request: read Request,
@@ -23,20 +95,8 @@ type Scan {
       and found.tie_breaks == @request.tie_breaks
   }
 
-fn Scan.new(entries: Entries, race: Race, request: Request) -> Scan {
-  proved require race.is_of(entries)
-
-  opponents = if request.tries_each {
-    Opponents.of(entries, race, request.rules, request.tie_breaks)
-  } else {
-    none
-  }
-
-  Scan { entries, race, request, opponents }
-}
-
 // The divisions have to be added in order.
-fn Scan.add_division(edit self, outcome: Outcome, entrants: [TeamId]) {
+fn Baseline.add_division(edit self, outcome: Outcome, entrants: [TeamId]) {
   proved require outcome.is_of(@race.teams, entrants, @request.rules, @request.tie_breaks)
   proved require is_field(@race.teams.field(entrants)), has_no_repeats(entrants)
   proved require every team in entrants { team < @entries.teams.size }
@@ -59,7 +119,7 @@ spec fn Share.is_for(self, race: Race, request: Request) -> Bool {
 
 const shares = 4
 
-fn Scan.try_share(
+fn Baseline.try_share(
   self,
   selections: [Selection],
   first: Size,
@@ -75,7 +135,7 @@ fn Scan.try_share(
   }
 }
 
-fn Scan.try_finisher(self, selections: [Selection], position: Position, edit share: Share) {
+fn Baseline.try_finisher(self, selections: [Selection], position: Position, edit share: Share) {
   proved require share.is_for(@race, @request)
   claim share.is_for(@race, @request)
 
@@ -109,7 +169,7 @@ fn Scan.try_finisher(self, selections: [Selection], position: Position, edit sha
   }
 }
 
-inline fn Scan.try_advancing(
+inline fn Baseline.try_advancing(
   self,
   selections: [Selection],
   division: DivisionId,
@@ -123,7 +183,7 @@ inline fn Scan.try_advancing(
   if turnover.size() > 0 { turnovers.push(:turnover(division, Box.of(turnover))) }
 }
 
-fn Scan.try_duals(self, removal: Removal, edit upsets: List<Upset>, edit items: List<Item>) {
+fn Baseline.try_duals(self, removal: Removal, edit upsets: List<Upset>, edit items: List<Item>) {
   proved require @entries.teams.get(removal.team) is some(team) and team.division is none
   proved require removal.is_of(@race.teams.runners(removal.team), @request.rules)
 
@@ -145,7 +205,7 @@ fn Scan.try_duals(self, removal: Removal, edit upsets: List<Upset>, edit items: 
 }
 
 // The slower way, for a race or teams that don't fit in vectors.
-fn Scan.dual_moves(self, removal: Removal, teams: [TeamId; 2]) -> List<Change> {
+fn Baseline.dual_moves(self, removal: Removal, teams: [TeamId; 2]) -> List<Change> {
   spec rules = @request.rules
   spec own = @race.teams.runners(removal.team)
   spec field = @race.teams.field(teams)
