@@ -104,12 +104,13 @@ fn Baseline.add_division(edit self, outcome: Outcome, entrants: [TeamId]) {
   @standings.push(Standings(outcome, @race.teams, entrants, @request.rules, @request.tie_breaks))
 }
 
-// One thread's share of the finishers.
+// One thread's share of the finishers. Its lists keep their memory from one finisher to the next.
 type Share {
   reranker: Reranker,
   upsets: List<Upset> = [],
-  turnovers: List<Item> = [],  // One finisher's, which are shown before any contest.
-  items: List<Item> = [],
+  turnovers: List<Item> = [],  // Who would go in or out without the finisher who's being tried.
+  contests: List<Item> = [],   // The rankings that would change without that finisher.
+  items: List<Item> = [],      // The blocks of those who have been tried.
   decisive: Size = 0,
 }
 
@@ -139,48 +140,54 @@ fn Baseline.try_finisher(self, selections: [Selection], position: Position, edit
   proved require share.is_for(@race, @request)
   claim share.is_for(@race, @request)
 
-  start = share.items.size
   for team in @entries.squad_of(@race.order[position]).teams {
-    removal = Removal.of(team, position, @race.teams, @request.rules) else {
-      // No team moves, but the runner may be an individual.
-      if @entries.teams[team].division is some(division) {
-        @try_advancing(selections, division, [], position, edit share.turnovers)
-      }
-
-      continue
-    }
-
-    match @entries.teams[team].division {
-      some(division) => {
-        moves = share.reranker.moves(@standings[division], removal)
-        @try_advancing(selections, division, moves, position, edit share.turnovers)
-        if not moves.is_empty() {
-          share.items.push(:changes(:division(division), with_room(moves, 24)))
-        }
-      }
-      none => @try_duals(removal, edit share.upsets, edit share.items)
+    removal = Removal.of(team, position, @race.teams, @request.rules)
+    if @entries.teams[team].division is some(division) {
+      @try_division(selections, division, position, removal, edit share)
+    } else if removal is some(own) {
+      @try_duals(own, edit share.upsets, edit share.contests)
     }
   }
 
-  while share.turnovers.pop() is some(item) { share.items.insert(start, item) }
-  if share.items.size > start {
-    share.items.insert(start, :disqualified([position]))
-    share.decisive += 1
-  }
+  if share.turnovers.is_empty() and share.contests.is_empty() { return }
+
+  share.decisive += 1
+  edit items = share.items
+  items.push(:disqualified([position]))
+  drain(edit share.turnovers, item => items.push(item))
+  drain(edit share.contests, item => items.push(item))
 }
 
-inline fn Baseline.try_advancing(
+// With no removal no team moves, but the runner may still be an individual who advances.
+inline fn Baseline.try_division(
   self,
   selections: [Selection],
   division: DivisionId,
-  moves: [Change],
   position: Position,
-  edit turnovers: List<Item>,
+  removal: Removal?,
+  edit share: Share,
 ) {
+  proved require share.is_for(@race, @request)
+  proved require if removal is some(own) {
+    own.is_of(@race.teams.runners(own.team), @request.rules)
+  }
+
+  claim share.is_for(@race, @request)
+
+  moves: [Change] = if removal is some(own) {
+    share.reranker.moves(@standings[division], own)
+  } else {
+    []
+  }
+
+  if not moves.is_empty() {
+    share.contests.push(:changes(:division(division), with_room(moves, changes_per_block)))
+  }
+
   if @request.quota is none { return }
 
   turnover = selections[division].turnover(moves, [position])
-  if turnover.size() > 0 { turnovers.push(:turnover(division, Box.of(turnover))) }
+  if turnover.size() > 0 { share.turnovers.push(:turnover(division, Box.of(turnover))) }
 }
 
 fn Baseline.try_duals(self, removal: Removal, edit upsets: List<Upset>, edit items: List<Item>) {
@@ -191,7 +198,10 @@ fn Baseline.try_duals(self, removal: Removal, edit upsets: List<Upset>, edit ite
   if @opponents is some(opponents) {
     upsets.clear()
     opponents.find_upsets(school, removal, edit upsets)
-    for chunk in upsets.chunks(80) { items.push(:upsets(school, with_room(chunk, 80))) }
+    for chunk in upsets.chunks(upsets_per_block) {
+      items.push(:upsets(school, with_room(chunk, upsets_per_block)))
+    }
+
     return
   }
 
@@ -244,6 +254,11 @@ fn Baseline.dual_moves(self, removal: Removal, teams: [TeamId; 2]) -> List<Chang
 
   moves
 }
+
+// This many of each fill a block of about 1 KB. A school's upsets are split into such blocks, but a
+// division's changes make one table, so they may need a larger one.
+const changes_per_block = 24
+const upsets_per_block = 80
 
 // Copies a list into a block of one of a few sizes, from about 1 KB up. Each thread keeps spare
 // blocks of every size that it has freed, so lists of all sizes would take megabytes more.
