@@ -445,6 +445,7 @@ pub fn dual_changes(
   changes
 }
 
+// This agrees with `dual_meet.host_standing`, but returning early for a short team is faster.
 fn dual_marks(
   first: [Position],
   second: [Position],
@@ -454,20 +455,18 @@ fn dual_marks(
   proved require is_in_order(first), is_in_order(second)
   claim results_in([first, second], rules, tie_breaks) == [shown(result[0]), shown(result[1])]
 
+  proof { rulebook.settles_dual(first, second, rules, tie_breaks) }
+
   (home, away) = (rules.placed(first), rules.placed(second))
   scores = (score_against(home, away, rules), score_against(away, home, rules))
-  proof {
-    rulebook.scores_dual([first, second], first, second, rules)
-    rulebook.scores_dual([first, second], second, first, rules)
-  }
+  if home.is_empty() or away.is_empty() { return [alone(scores.0), alone(scores.1)] }
 
-  prove scores == (dual_score(first, second, rules), dual_score(second, first, rules))
-  standing = dual_meet.host_standing(scores, first, second, rules, tie_breaks)
-  [dual_mark(standing, scores.0), dual_mark(standing.opposite(), scores.1)]
+  standing = ranking.compare(scores, first, second, rules.scorers, tie_breaks)
+  [mark_for(standing, scores.0), mark_for(standing.opposite(), scores.1)]
 }
 
-fn dual_mark(standing: Standing, score: Int) -> Mark? {
-  if dual_meet.is_short(score) { none } else { mark_for(standing, score) }
+fn alone(score: Int) -> Mark? {
+  if dual_meet.is_short(score) { none } else { mark_for(:ahead, score) }
 }
 
 pub fn mark_for(standing: Standing, score: Int) -> Mark {

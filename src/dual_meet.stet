@@ -1,4 +1,4 @@
-// Says who won a dual meet, however its scores were worked out.
+// Says who won a dual meet, for its table and for the records.
 import ./ranking { Standing, TieBreak }
 import ./rulebook { dual_result, dual_score, is_in_order, is_win, results_in, reversed }
 import ./scoring { Position, Rules }

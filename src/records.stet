@@ -82,7 +82,7 @@ pub fn Records.add_outcome(edit self, host: SchoolId, guest: SchoolId, outcome: 
 
   teams = [@entries.schools[host].team, @entries.schools[guest].team]
   (home, away) = (@race.teams.finishers(teams[0]), @race.teams.finishers(teams[1]))
-  scores = (score_in(outcome, teams[0]), score_in(outcome, teams[1]))
+  scores = dual_scores(outcome, teams[0])
   proof {
     race.dual_is_field(@race, @entries, host, guest)
     rulebook.scores_dual([home, away], home, away, @rules)
@@ -93,9 +93,13 @@ pub fn Records.add_outcome(edit self, host: SchoolId, guest: SchoolId, outcome: 
   @add(host, guest, dual_meet.host_standing(scores, home, away, @rules, @tie_breaks))
 }
 
-// A short team has no tally, and its score in a dual meet is 0.
-fn score_in(outcome: Outcome, team: TeamId) -> Int {
-  outcome.complete.first_where(tally => tally.team == team)?.score else 0
+// Returns the host's score and then the guest's. A short team has no tally, and gets 0.
+inline fn dual_scores(outcome: Outcome, host: TeamId) -> (Int, Int) {
+  match outcome.complete[..] {
+    [home, away] => (home.score, away.score)
+    [only] => if only.team == host { (only.score, 0) } else { (0, only.score) }
+    else => (0, 0)
+  }
 }
 
 // A level meet counts for neither school. Either both teams are short, or it's a tie that the
