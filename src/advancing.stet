@@ -1,8 +1,8 @@
 // Decides who advances from a division, and how a disqualification would change that.
 part proofs/advancing
 
-import ./contests { Outcome }
-import ./disqualification { Change, Mark, are_changes, are_moves, without }
+import ./contests { DivisionInputs, Outcome }
+import ./disqualification { Change, Mark, are_changes, are_moves, without_runners }
 import ./entries { has_no_repeats }
 import ./finishers { Finisher, are_finishers }
 import ./ranking { TieBreak }
@@ -11,7 +11,6 @@ import ./rulebook {
   team_advances,
 }
 import ./scoring { Position, Rules, TeamId, Teams }
-import ./standings { Division }
 
 // How many advance from each division. Teams that stay tied across the cut all go.
 pub data Quota { teams: Count, runners: Count }
@@ -35,7 +34,7 @@ pub type Selection {
   finishers: List<Finisher>,
   teams: List<TeamId>,
   contenders: List<Position>,  // All the finishers whose teams stay home, in order.
-  pub readonly division: ProofOnly<Division>,
+  pub readonly division: ProofOnly<DivisionInputs>,
 }
   claim has_no_repeats(@division.entrants) and is_field(@division.field())
   claim are_finishers(@finishers, @division.entrants, @division.finishers)
@@ -61,7 +60,7 @@ pub fn Selection.new(
   rules: ProofOnly<Rules>,
   tie_breaks: ProofOnly<List<TieBreak>>,
 ) -> Selection {
-  spec division = Division { finishers: teams, entrants, rules, tie_breaks }
+  spec division = DivisionInputs { finishers: teams, entrants, rules, tie_breaks }
   proved require has_no_repeats(entrants), is_field(division.field())
   proved require outcome.is_of(teams, entrants, rules, tie_breaks)
   claim result.division == division and result.quota == quota
@@ -155,7 +154,7 @@ pub fn Selection.qualifiers(self) -> Qualifiers {
 
 // The division's field, and its results from scratch, without the runners who are `gone`.
 spec fn Selection.field_without(self, gone: [Position]) -> [[Position]] {
-  @division.entrants.map(team => without(@division.finishers.runners(team), gone))
+  @division.entrants.map(team => without_runners(@division.finishers.runners(team), gone))
 }
 
 spec fn Selection.results_without(self, gone: [Position]) -> [Result?] {

@@ -7,7 +7,7 @@ import ./rulebook {
   Card, Result, card_in, cards_in, is_field, places_in, rank_among, result_among, result_in,
   results_in,
 }
-import ./scoring { Rules, Scorer, ShortTeam, Tally, TeamId, Teams }
+import ./scoring { Position, Rules, Scorer, ShortTeam, Tally, TeamId, Teams }
 
 pub type Contest = division(DivisionId) | dual(SchoolId, SchoolId)
 
@@ -75,4 +75,28 @@ pub fn Judge.decide(edit self, teams: Teams, entrants: [TeamId]) -> Outcome {
   ranks = ranking.rank(tallies.complete, @scorer.rules.scorers, @tie_breaks)
   outcome = Outcome { complete: take tallies.complete, ranks, short: take tallies.short }
   outcome
+}
+
+// All that a division's results depend on. Types that are worked out from it keep it for proofs.
+pub spec data DivisionInputs {
+  finishers: Teams,
+  entrants: List<TeamId>,
+  rules: Rules,
+  tie_breaks: List<TieBreak>,
+}
+
+pub spec fn DivisionInputs.field(self) -> [[Position]] { @finishers.field(@entrants) }
+
+pub spec fn DivisionInputs.results(self) -> [Result?] {
+  results_in(@finishers.field(@entrants), @rules, @tie_breaks)
+}
+
+// The results of scoring the division from scratch, without one team's `nth` finisher.
+pub spec fn DivisionInputs.results_without(self, weakened_team: TeamId, nth: Int) -> [Result?] {
+  results_in(@entrants.map(team => @left(team, weakened_team, nth)), @rules, @tie_breaks)
+}
+
+pub spec fn DivisionInputs.left(self, team: TeamId, weakened_team: TeamId, nth: Int) -> [Position] {
+  runners = @finishers.runners(team)
+  if team == weakened_team and 0 <= nth < runners.size { runners.without(nth) } else { runners }
 }

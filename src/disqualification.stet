@@ -78,7 +78,7 @@ pub spec fn are_moves(
 }
 
 // A team's finishers once some runners are disqualified.
-pub spec fn without(team: [Position], gone: [Position]) -> [Position] {
+pub spec fn without_runners(team: [Position], gone: [Position]) -> [Position] {
   team.filter(position => not gone.has(position))
 }
 
@@ -115,11 +115,12 @@ pub fn Removal.of(team: TeamId, position: Position, teams: Teams, rules: Rules) 
   claim if is_in_order(teams.runners(team)) and result is some(removal) {
     removal.team == team
       and removal.is_of(teams.runners(team), rules)
-      and teams.runners(team).without(removal.nth) == without(teams.runners(team), [position])
+      and teams.runners(team).without(removal.nth)
+        == without_runners(teams.runners(team), [position])
   }
 
   claim if is_in_order(teams.runners(team)) and result is none {
-    decide_alike(teams.runners(team), without(teams.runners(team), [position]), rules)
+    decide_alike(teams.runners(team), without_runners(teams.runners(team), [position]), rules)
   }
 
   proof if is_in_order(teams.runners(team)) {
@@ -153,7 +154,11 @@ pub type WhatIf {
   claim every team, _ in @weakened { is_weakened(@weakened, @race.teams, team, @gone) }
   claim every team in 0..@entries.teams.size {
     @weakened.has(team)
-      or decide_alike(@race.teams.runners(team), without(@race.teams.runners(team), @gone), @rules)
+      or decide_alike(
+        @race.teams.runners(team),
+        without_runners(@race.teams.runners(team), @gone),
+        @rules,
+      )
   }
 
   claim every id, division in @entries.divisions {
@@ -171,7 +176,11 @@ pub spec fn WhatIf.before(self, teams: [TeamId], tie_breaks: [TieBreak]) -> [Res
 
 // The results of scoring a contest from scratch, without the runners.
 pub spec fn WhatIf.after(self, teams: [TeamId], tie_breaks: [TieBreak]) -> [Result?] {
-  results_in(teams.map(team => without(@race.teams.runners(team), @gone)), @rules, tie_breaks)
+  results_in(
+    teams.map(team => without_runners(@race.teams.runners(team), @gone)),
+    @rules,
+    tie_breaks,
+  )
 }
 
 pub spec fn WhatIf.is_for(self, entries: Entries, race: Race) -> Bool {
@@ -211,7 +220,7 @@ pub fn WhatIf.new(entries: Entries, race: Race, rules: Rules, disqualified: [Pos
     weakened.has(team)
       or decide_alike(
         race.teams.runners(team),
-        without(race.teams.runners(team), disqualified),
+        without_runners(race.teams.runners(team), disqualified),
         rules,
       )
   } by {
@@ -309,7 +318,7 @@ fn WhatIf.next_weakened(self, from: SchoolId) -> SchoolId? {
 fn WhatIf.finishers(self, team: TeamId) -> [Position] {
   proved require team < @entries.teams.size
   claim is_cut_from(result, @race.teams.runners(team))
-  claim decide_alike(result, without(@race.teams.runners(team), @gone), @rules)
+  claim decide_alike(result, without_runners(@race.teams.runners(team), @gone), @rules)
 
   if @weakened.get(team) is some(finishers) { finishers[..] } else { @race.teams.finishers(team) }
 }
@@ -333,7 +342,7 @@ pub fn WhatIf.division_changes(self, division: DivisionId, edit judge: Judge) ->
   rules = judge.scorer.rules
   left = entrants.map(team => rules.deciders(@finishers(team)))
   spec field = @race.teams.field(entrants)
-  spec rerun = entrants.map(team => without(@race.teams.runners(team), @gone))
+  spec rerun = entrants.map(team => without_runners(@race.teams.runners(team), @gone))
   prove every i, team in entrants {
     is_cut_from(left[i], field[i]) and decide_alike(left[i], rerun[i], rules)
   } by {
@@ -401,7 +410,7 @@ pub fn WhatIf.dual_changes(
   proof {
     only_deciders_matter(
       left,
-      dual.map(team => without(@race.teams.runners(team), @gone)),
+      dual.map(team => without_runners(@race.teams.runners(team), @gone)),
       rules,
       tie_breaks,
     )

@@ -39,8 +39,8 @@ simd fn add_usual_duals<n>(
     if scores.0 == scores.1 or is_short(min(scores.0, scores.1)) { return index }
 
     (first, second) = winner_first(
-      Row { school: host, score: scores.0, places: duals.home.places[index] },
-      Row { school: guest, score: scores.1, places: duals.away.places[index] },
+      TableRow { school: host, score: scores.0, places: duals.home.places[index] },
+      TableRow { school: guest, score: scores.1, places: duals.away.places[index] },
     )
     (winner, loser) = (labels[first.school], labels[second.school])
     cell_size = score_cell_sizes[second.score]
@@ -67,10 +67,10 @@ simd fn add_usual_duals<n>(
   duals.count
 }
 
-data Row { school: SchoolId, score: u32, places: u32 }
+data TableRow { school: SchoolId, score: u32, places: u32 }
 
 // The winner is picked by masks, because a branch would often be mispredicted.
-inline fn winner_first(home: Row, away: Row) -> (Row, Row) {
+inline fn winner_first(home: TableRow, away: TableRow) -> (TableRow, TableRow) {
   proved require home.score != away.score, home.score != 0, away.score != 0
   claim result == if home.score < away.score { (home, away) } else { (away, home) }
 
@@ -79,8 +79,8 @@ inline fn winner_first(home: Row, away: Row) -> (Row, Row) {
   places = (home.places ^ away.places) & u32.wrap(swap)
   (low, high) = (min(home.score, away.score), max(home.score, away.score))
   (
-    Row { school: home.school ^ schools, score: low, places: home.places ^ places },
-    Row { school: away.school ^ schools, score: high, places: away.places ^ places },
+    TableRow { school: home.school ^ schools, score: low, places: home.places ^ places },
+    TableRow { school: away.school ^ schools, score: high, places: away.places ^ places },
   )
 }
 

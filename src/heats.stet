@@ -36,7 +36,7 @@ pub const batch_size = 128
 
 // One side of a batch of dual meets. A team's places are bits, with bit 0 for first place. A short
 // team has no places, and a score of 0.
-pub data Side {
+pub data BatchSide {
   places: [u32; batch_size] = [0; batch_size],
   scores: [u32; batch_size] = [0; batch_size],
 }
@@ -45,9 +45,9 @@ pub data Side {
 pub data Duals {
   host: SchoolId = 0,
   first_guest: SchoolId = 0,
-  count: Count = 0,
-  home: Side = Side {},
-  away: Side = Side {},
+  count: DualCount = 0,
+  home: BatchSide = BatchSide {},
+  away: BatchSide = BatchSide {},
 }
 
 // The team has the rulebook's places and score.
@@ -121,7 +121,7 @@ pub inline fn Duals.host_standing(
   dual_meet.host_standing(scores, home, away, rules, tie_breaks)
 }
 
-type Count = Int where 0 <= it <= batch_size
+type DualCount = Int where 0 <= it <= batch_size
 
 pub type Heats {
   pub readonly longest: Size,  // The most places that any team takes.
@@ -350,7 +350,7 @@ simd fn squeeze_duals(heats: [Heat], lanes: [u8], edit packed: [u8], edit duals:
     }
   }
 
-  var index: Count = 0
+  var index: DualCount = 0
   (first_guest, count) = (duals.first_guest, duals.count)
   for number, heat in heats {
     invariant index == count
@@ -420,7 +420,7 @@ simd fn squeeze_duals(heats: [Heat], lanes: [u8], edit packed: [u8], edit duals:
 }
 
 // Adds up the scorers' places, for 16 teams side by side.
-simd fn add_up(edit side: Side, count: Count, scorers: u8) {
+simd fn add_up(edit side: BatchSide, count: DualCount, scorers: u8) {
   claim side.places == old side.places
   claim every index in 0..count {
     side.scores[index] == total_of_lowest(side.places[index], scorers)

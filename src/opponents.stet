@@ -28,17 +28,17 @@ table Shape | scorers: Size | displacers: Size {
 }
 
 const lanes = 32
-type Row = [Lane; lanes]
+type LaneRow = [Lane; lanes]
 
 // No team of any shape scores this much.
 pub const score_limit = 128
 pub type Score = u8 where it < score_limit
 
 // One team's part in an upset. A score of 0 means that it's short, and then it's behind.
-pub data Side { before: Standing, score_before: Score, after: Standing, score_after: Score }
+pub data UpsetSide { before: Standing, score_before: Score, after: Standing, score_after: Score }
 
 // A dual meet whose ranking changes. The first side is the runner's school.
-pub data Upset { opponent: u32, sides: [Side; 2] }
+pub data Upset { opponent: u32, sides: [UpsetSide; 2] }
 
 inline fn upset_of(
   opponent: SchoolId,
@@ -46,8 +46,8 @@ inline fn upset_of(
   before: Standing,
   after: Standing,
 ) -> Upset {
-  own = Side { before, score_before: Score(scores[0]), after, score_after: Score(scores[2]) }
-  theirs = Side {
+  own = UpsetSide { before, score_before: Score(scores[0]), after, score_after: Score(scores[2]) }
+  theirs = UpsetSide {
     before: before.opposite(),
     score_before: Score(scores[1]),
     after: after.opposite(),
@@ -62,7 +62,7 @@ pub type Opponents {
   pub readonly rules: Rules,
   pub readonly tie_breaks: [TieBreak],
   shape: Shape,
-  rows: List<Row>,  // For each 32 schools, a row for each scorer and displacer of the shape.
+  rows: List<LaneRow>,  // For each 32 schools, a row for each scorer and displacer of the shape.
 }
   claim is_field(@finishers) and @rules.scorers <= @shape.scorers
   claim every team in @finishers { fits(team, @rules, @shape.scorers, @shape.displacers) }
@@ -133,7 +133,7 @@ pub fn Opponents.of(
   prove finishers == race.schools(entries)
   prove every team in finishers { fits(team, rules, shape.scorers, shape.displacers) }
   height = shape.scorers + shape.displacers
-  var rows = List<Row>.filled(finishers.size.ceil_div(lanes) * height, [no_opponent; lanes])
+  var rows = List<LaneRow>.filled(finishers.size.ceil_div(lanes) * height, [no_opponent; lanes])
   for school, team in finishers {
     invariant holds_schools(rows, finishers, school, rules, shape)
 
@@ -154,7 +154,7 @@ pub fn Opponents.of(
   Opponents { finishers, rules, tie_breaks, shape, rows }
 }
 
-fn add_team(edit rows: [Row], lane: Size, team: [Position], rules: Rules, shape: Shape) {
+fn add_team(edit rows: [LaneRow], lane: Size, team: [Position], rules: Rules, shape: Shape) {
   proved require lane < 32, fits(team, rules, shape.scorers, shape.displacers)
   claim every row in 0..rows.size, k in 0..32 {
     cell = cell_of(team, rules, shape.scorers, row)
@@ -196,7 +196,8 @@ pub fn Opponents.find_upsets(self, school: SchoolId, removal: Removal, edit upse
   }
 }
 
-type Points = i16 where 0 <= it <= 256
+// A score, as wide as a lane.
+type LaneScore = i16 where 0 <= it <= 256
 
 // The runner's school. The one who's gone may be replaced as a scorer, and as one with a place.
 data Lineup<s, d> {
@@ -204,9 +205,9 @@ data Lineup<s, d> {
   displacers: [Lane; d],
   scorer_swap: Swap,
   placed_swap: Swap,
-  lowest: Points,   // Any team's score if no opponent is ahead of its scorers.
-  highest: Points,  // An opponent's score if it's behind all of these runners.
-  highest_after: Points,
+  lowest: LaneScore,   // Any team's score if no opponent is ahead of its scorers.
+  highest: LaneScore,  // An opponent's score if it's behind all of these runners.
+  highest_after: LaneScore,
 }
 
 data Swap { leaves: Lane, joins: Lane }
@@ -231,9 +232,9 @@ fn lineup_of<s, d>(
     displacers: lanes_of<d>(placed[scorers..]),
     scorer_swap: swap_among(removal, scorers),
     placed_swap: swap_among(removal, placed.size),
-    lowest: Points(lowest),
-    highest: Points(lowest + scorers * placed.size),
-    highest_after: Points(lowest + scorers * min(placed.size, removal.after.size)),
+    lowest: LaneScore(lowest),
+    highest: LaneScore(lowest + scorers * placed.size),
+    highest_after: LaneScore(lowest + scorers * min(placed.size, removal.after.size)),
   }
 }
 
@@ -261,7 +262,7 @@ fn swap_among(removal: Removal, count: Size) -> Swap {
 }
 
 // The scores of a row of dual meets.
-data Scores { own: Row, theirs: Row, own_after: Row, theirs_after: Row }
+data Scores { own: LaneRow, theirs: LaneRow, own_after: LaneRow, theirs_after: LaneRow }
 
 simd fn Opponents.find_in<s, d>(
   self,
@@ -306,7 +307,7 @@ simd fn Opponents.find_in<s, d>(
     }
 
     if removal.leaves_short {
-      @add_forfeits(edit upsets, school, number * lanes, scores, rows[0], proof_only(removal))
+      @add_lost_scores(edit upsets, school, number * lanes, scores, rows[0], proof_only(removal))
     } else {
       @add_upsets(edit upsets, school, number * lanes, scores, removal)
     }
@@ -315,7 +316,7 @@ simd fn Opponents.find_in<s, d>(
 
 // A scorer's place is one more than the number of teammates and opponents ahead. So a score is the
 // lowest possible, plus the number of pairs of a scorer and an opponent who beat it.
-inline fn score<s, d>(rows: [Row], lineup: Lineup<s, d>) -> Scores {
+inline fn score<s, d>(rows: [LaneRow], lineup: Lineup<s, d>) -> Scores {
   require rows.size == s + d
   claim every k in 0..32 { is_counted<s, d>(result, k, rows, lineup) }
 
@@ -338,7 +339,7 @@ inline fn score<s, d>(rows: [Row], lineup: Lineup<s, d>) -> Scores {
 }
 
 // Counts the runners of the opponent in lane `k` who are ahead of `runner`.
-inline fn count_ahead<n>(rows: [Row], k: Size, runner: Lane) -> i16 {
+inline fn count_ahead<n>(rows: [LaneRow], k: Size, runner: Lane) -> i16 {
   require rows.size == n, n <= 8, k < lanes
   claim 0 <= result <= 8
   claim result == lanes_ahead(rows, k, runner, n)
@@ -349,7 +350,7 @@ inline fn count_ahead<n>(rows: [Row], k: Size, runner: Lane) -> i16 {
   count
 }
 
-inline fn pairs_ahead<n, m>(rows: [Row], k: Size, runners: [Lane; m]) -> i16 {
+inline fn pairs_ahead<n, m>(rows: [LaneRow], k: Size, runners: [Lane; m]) -> i16 {
   require rows.size == n, n <= 8, m <= 8, k < lanes
   claim 0 <= result <= 64
   claim result == lane_pairs(rows, k, runners, m)
@@ -364,7 +365,7 @@ inline fn pairs_ahead<n, m>(rows: [Row], k: Size, runners: [Lane; m]) -> i16 {
   count
 }
 
-inline fn shift<n>(rows: [Row], k: Size, swap: Swap) -> i16 {
+inline fn shift<n>(rows: [LaneRow], k: Size, swap: Swap) -> i16 {
   count_ahead<n>(rows, k, swap.joins) - count_ahead<n>(rows, k, swap.leaves)
 }
 
@@ -414,13 +415,13 @@ inline fn Opponents.add_upsets(
 }
 
 // A school that's left short loses its score in every meet.
-inline fn Opponents.add_forfeits(
+inline fn Opponents.add_lost_scores(
   self,
   edit upsets: List<Upset>,
   school: SchoolId,
   first: SchoolId,
   row: Scores,
-  leaders: Row,
+  leaders: LaneRow,
   removal: ProofOnly<Removal>,
 ) {
   proved require school < @finishers.size,

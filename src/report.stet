@@ -10,7 +10,7 @@ import ./dual_meet { is_short }
 import ./entries { DivisionId, Entries, SchoolId }
 import ./finishers { Points, RunnerRow }
 import ./heats { Duals }
-import ./opponents { Side, Upset, score_limit }
+import ./opponents { UpsetSide, Upset, score_limit }
 import ./page {
   Page, Piece, digit_count, piece, put, put_piece, put_small_number, put_word, small_limit, snippet,
   snippet_size, word,

@@ -1,12 +1,12 @@
 // Words the tables of runners.
 part of report
 
-// The widths of a table's columns. One that's left out has none.
-data Columns { place: Size, points: Size?, time: Size? }
+// A column that's left out has none.
+data ColumnWidths { place: Size, points: Size?, time: Size? }
 
 // Adds everyone who finished, and then the other entrants.
 fn Report.add_all_runners(self, edit out: Page) {
-  columns = Columns {
+  columns = ColumnWidths {
     place: place_width(@race.order.size),
     points: none,
     time: @time_width(List.filled_by(@race.order.size, position => Position(position))),
@@ -29,7 +29,7 @@ fn Report.add_all_runners(self, edit out: Page) {
 }
 
 fn Report.add_runners(self, edit out: Page, division: DivisionId, rows: [RunnerRow]) {
-  columns = Columns {
+  columns = ColumnWidths {
     place: place_width(rows.size),
     points: widest("Points", rows.map(row => points_cell(row.points).size)),
     time: @time_width(rows.map(row => row.position)),
@@ -66,13 +66,13 @@ fn Report.time_width(self, positions: [Position]) -> Size? {
   widest("Time", positions.map(position => @time_cell(position).size))
 }
 
-fn Columns.add_headings(self, edit out: Page) {
+fn ColumnWidths.add_headings(self, edit out: Page) {
   @add_cells(edit out, "Place", "Points", "Time")
   out.add("Runner\n")
 }
 
 // Adds all that comes before a runner's name.
-fn Columns.add_cells(self, edit out: Page, place: Str, points: Str, time: Str) {
+fn ColumnWidths.add_cells(self, edit out: Page, place: Str, points: Str, time: Str) {
   add_text_cell(edit out, place, @place)
   if @points is some(width) { add_text_cell(edit out, points, width) }
   if @time is some(width) { add_text_cell(edit out, time, width) }

@@ -3,7 +3,7 @@
 part proofs/standings
 
 import masks
-import ./contests { Outcome }
+import ./contests { DivisionInputs, Outcome }
 import ./disqualification { Change, Mark, Removal, are_moves, decide_alike, moves, shown }
 import ./entries { has_no_repeats }
 import ./ranking { TieBreak }
@@ -22,7 +22,7 @@ pub type Standings {
   scores: List<Int>,
   scorers: List<Position>,  // Every row's first scorer, then every row's second, and so on.
   placed: List<Position>,   // Everyone who takes a place, in order.
-  pub readonly division: ProofOnly<Division>,
+  pub readonly division: ProofOnly<DivisionInputs>,
 }
   claim has_no_repeats(@division.entrants)
     and is_field(@division.finishers.field(@division.entrants))
@@ -33,30 +33,6 @@ pub type Standings {
     and never_falls(@scores)
   claim are_columns(@scorers, @division.finishers.field(@teams), @division.rules.scorers)
   claim is_placed_list(@placed, @division.finishers.field(@teams), @division.rules)
-
-// What the standings were worked out from.
-pub spec data Division {
-  finishers: Teams,
-  entrants: List<TeamId>,
-  rules: Rules,
-  tie_breaks: List<TieBreak>,
-}
-
-pub spec fn Division.field(self) -> [[Position]] { @finishers.field(@entrants) }
-
-pub spec fn Division.results(self) -> [Result?] {
-  results_in(@finishers.field(@entrants), @rules, @tie_breaks)
-}
-
-// The results of scoring the division from scratch, without one team's `nth` finisher.
-pub spec fn Division.results_without(self, weakened_team: TeamId, nth: Int) -> [Result?] {
-  results_in(@entrants.map(team => @left(team, weakened_team, nth)), @rules, @tie_breaks)
-}
-
-spec fn Division.left(self, team: TeamId, weakened_team: TeamId, nth: Int) -> [Position] {
-  runners = @finishers.runners(team)
-  if team == weakened_team and 0 <= nth < runners.size { runners.without(nth) } else { runners }
-}
 
 spec fn Standings.rows(self) -> [[Position]] { @division.finishers.field(@teams) }
 
@@ -84,7 +60,7 @@ pub fn Standings.new(
     is_field(field),
     has_no_repeats(entrants)
   proved require every team in field, position in team { position < 0xffff_ffff }
-  claim result.division == Division { finishers: teams, entrants, rules, tie_breaks }
+  claim result.division == DivisionInputs { finishers: teams, entrants, rules, tie_breaks }
 
   (order, marks) = (outcome.best_first(), disqualification.marks(outcome))
   ids = order.map(index => outcome.complete[index].team)
@@ -115,7 +91,7 @@ pub fn Standings.new(
     scorers: list_scorers(ids, teams, rules.scorers),
     teams: ids,
     placed,
-    division: proof_only(Division { finishers: teams, entrants, rules, tie_breaks }),
+    division: proof_only(DivisionInputs { finishers: teams, entrants, rules, tie_breaks }),
   }
 }
 

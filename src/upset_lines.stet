@@ -34,7 +34,7 @@ fn Report.changes_of(self, school: SchoolId, upset: Upset) -> List<Change> {
   changes
 }
 
-fn Report.change_of(self, school: SchoolId, side: Side) -> Change {
+fn Report.change_of(self, school: SchoolId, side: UpsetSide) -> Change {
   Change {
     team: @entries.schools[school].team,
     before: mark_for(side.before, side.score_before),
@@ -79,7 +79,13 @@ simd fn add_usual_upsets(
   upsets.size
 }
 
-inline fn put_side(edit block: [u8], start: Size, label: Label, width: Size, side: Side) -> Size {
+inline fn put_side(
+  edit block: [u8],
+  start: Size,
+  label: Label,
+  width: Size,
+  side: UpsetSide,
+) -> Size {
   var at = put(edit block, start, label.start, width + label.extra)
   at = put_piece(edit block, at, marks_before[Int(side.before)][side.score_before])
   put_piece(edit block, at, marks_after[Int(side.after)][side.score_after])

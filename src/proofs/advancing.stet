@@ -27,7 +27,7 @@ proof fn finds_contenders(
     results.size == entrants.size,
     field.size == entrants.size
   require every i, team in entrants { advancing.has(team) == team_advances(results[i], quota) }
-  require every i, team in entrants { field[i] == without(teams.runners(team), gone) }
+  require every i, team in entrants { field[i] == without_runners(teams.runners(team), gone) }
   claim left_at_home(everyone, advancing, gone) == contenders_in(field, results, quota, 1 << 32)
 
   spec found = left_at_home(everyone, advancing, gone)
@@ -53,24 +53,25 @@ proof fn same_teams_stay_home(
 
   require was.size == field.size, left.size == field.size, now.size == field.size
   require every i, team in field {
-    left[i] == without(team, gone) and team_advances(was[i], quota) == team_advances(now[i], quota)
+    left[i] == without_runners(team, gone)
+      and team_advances(was[i], quota) == team_advances(now[i], quota)
   }
 
-  claim contenders_in(left, now, quota, 1 << 32) == without(before, gone)
+  claim contenders_in(left, now, quota, 1 << 32) == without_runners(before, gone)
 
   prove every position: Position {
     is_contender(left, now, quota, position)
       == (is_contender(field, was, quota, position) and not gone.has(position))
   }
 
-  same_runners(contenders_in(left, now, quota, 1 << 32), without(before, gone))
+  same_runners(contenders_in(left, now, quota, 1 << 32), without_runners(before, gone))
 }
 
 proof fn next_in_line(before: [Position], reserves: [Position], gone: [Position], count: Int) {
-  spec left = without(before + reserves, gone)
+  spec left = without_runners(before + reserves, gone)
   spec after = left[..min(left.size, max(count, 0))]
   spec outs = before.filter(position => gone.has(position))
-  spec waiting = without(reserves, gone)
+  spec waiting = without_runners(reserves, gone)
   spec ins = waiting[..min(waiting.size, outs.size)]
 
   require is_in_order(before + reserves), before.size == min(before.size + reserves.size, count)
@@ -78,11 +79,11 @@ proof fn next_in_line(before: [Position], reserves: [Position], gone: [Position]
   claim outs == before.filter(position => not after.has(position))
   claim ins == after.filter(position => not before.has(position))
 
-  prove without(before, gone).size + outs.size == before.size
-  prove left == without(before, gone) + waiting
-  prove after == without(before, gone) + ins
+  prove without_runners(before, gone).size + outs.size == before.size
+  prove left == without_runners(before, gone) + waiting
+  prove after == without_runners(before, gone) + ins
   filter_same(before, position => gone.has(position), position => not after.has(position))
-  filter_none(without(before, gone), position => not before.has(position))
+  filter_none(without_runners(before, gone), position => not before.has(position))
   filter_all(ins, position => not before.has(position))
 }
 
@@ -95,7 +96,12 @@ spec fn are_top_teams(teams: [TeamId], outcome: Outcome, quota: Quota) -> Bool {
     }
 }
 
-proof fn top_teams_advance(teams: [TeamId], outcome: Outcome, division: Division, quota: Quota) {
+proof fn top_teams_advance(
+  teams: [TeamId],
+  outcome: Outcome,
+  division: DivisionInputs,
+  quota: Quota,
+) {
   require are_top_teams(teams, outcome, quota)
   require outcome.is_of(division.finishers, division.entrants, division.rules, division.tie_breaks)
   claim are_advancing(teams, division.entrants, division.results(), quota)

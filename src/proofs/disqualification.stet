@@ -65,7 +65,7 @@ pub proof fn only_deciders_matter(
 
 pub proof fn keeps_deciders(team: [Position], gone: [Position], rules: Rules) {
   claim if every position in gone { not deciders_of(team, rules).has(position) } {
-    decide_alike(team, without(team, gone), rules)
+    decide_alike(team, without_runners(team, gone), rules)
   }
 
   spec front = deciders_of(team, rules)
@@ -82,7 +82,7 @@ pub spec fn is_cut_from(left: [Position], team: [Position]) -> Bool {
 }
 
 pub proof fn cuts_team(team: [Position], gone: [Position]) {
-  claim is_cut_from(without(team, gone), team)
+  claim is_cut_from(without_runners(team, gone), team)
 }
 
 proof fn cuts_to_deciders(left: [Position], team: [Position], rules: Rules) {
@@ -104,7 +104,7 @@ spec fn is_weakened(
   team: TeamId,
   gone: [Position],
 ) -> Bool {
-  weakened.get(team) is some(left) and left == without(teams.runners(team), gone)
+  weakened.get(team) is some(left) and left == without_runners(teams.runners(team), gone)
 }
 
 proof fn unweakened_contest_stands(what_if: WhatIf, teams: [TeamId], tie_breaks: [TieBreak]) {
@@ -116,7 +116,7 @@ proof fn unweakened_contest_stands(what_if: WhatIf, teams: [TeamId], tie_breaks:
 
   only_deciders_matter(
     what_if.race.teams.field(teams),
-    teams.map(team => without(what_if.race.teams.runners(team), what_if.gone)),
+    teams.map(team => without_runners(what_if.race.teams.runners(team), what_if.gone)),
     what_if.rules,
     tie_breaks,
   )

@@ -29,13 +29,13 @@ spec fn fits(team: [Position], rules: Rules, scorers: Int, displacers: Int) -> B
     and every position in team { position < 65_535 }
 }
 
-spec fn holds_team(rows: [Row], k: Int, team: [Position], rules: Rules, scorers: Int) -> Bool {
+spec fn holds_team(rows: [LaneRow], k: Int, team: [Position], rules: Rules, scorers: Int) -> Bool {
   0 <= k < 32 and every row in 0..rows.size { rows[row][k] == cell_of(team, rules, scorers, row) }
 }
 
 // The rows have the first `count` schools.
 spec fn holds_schools(
-  rows: [Row],
+  rows: [LaneRow],
   schools: [[Position]],
   count: Int,
   rules: Rules,
@@ -54,7 +54,7 @@ spec fn holds_schools(
 }
 
 proof fn block_holds_team(
-  rows: [Row],
+  rows: [LaneRow],
   schools: [[Position]],
   rules: Rules,
   shape: Shape,
@@ -79,7 +79,7 @@ proof fn block_holds_team(
 
 // Counting pairs in lanes.
 
-spec fn lanes_ahead(rows: [Row], k: Int, runner: Int, count: Int) -> Int {
+spec fn lanes_ahead(rows: [LaneRow], k: Int, runner: Int, count: Int) -> Int {
   require 0 <= k < 32, count <= rows.size
 
   if count <= 0 {
@@ -89,7 +89,7 @@ spec fn lanes_ahead(rows: [Row], k: Int, runner: Int, count: Int) -> Int {
   }
 }
 
-spec fn lane_pairs(rows: [Row], k: Int, runners: [Lane], count: Int) -> Int {
+spec fn lane_pairs(rows: [LaneRow], k: Int, runners: [Lane], count: Int) -> Int {
   require 0 <= k < 32, count <= runners.size
 
   if count <= 0 {
@@ -99,13 +99,13 @@ spec fn lane_pairs(rows: [Row], k: Int, runners: [Lane], count: Int) -> Int {
   }
 }
 
-spec fn lane_shift(rows: [Row], k: Int, swap: Swap) -> Int {
+spec fn lane_shift(rows: [LaneRow], k: Int, swap: Swap) -> Int {
   require 0 <= k < 32
 
   lanes_ahead(rows, k, swap.joins, rows.size) - lanes_ahead(rows, k, swap.leaves, rows.size)
 }
 
-spec fn is_counted<s, d>(scores: Scores, k: Int, rows: [Row], lineup: Lineup<s, d>) -> Bool {
+spec fn is_counted<s, d>(scores: Scores, k: Int, rows: [LaneRow], lineup: Lineup<s, d>) -> Bool {
   require 0 <= k < 32, rows.size == s + d
 
   (scorers, displacers) = (rows[..s], rows[s..])
@@ -122,7 +122,7 @@ spec fn is_counted<s, d>(scores: Scores, k: Int, rows: [Row], lineup: Lineup<s, 
       == lineup.highest_after - their_pairs - lane_shift(scorers, k, lineup.placed_swap)
 }
 
-spec fn holds_runners(rows: [Row], k: Int, runners: [Position]) -> Bool {
+spec fn holds_runners(rows: [LaneRow], k: Int, runners: [Position]) -> Bool {
   0 <= k < 32
     and runners.size <= rows.size
     and every nth in 0..rows.size { rows[nth][k] == padded(runners, nth, no_opponent) }
@@ -133,7 +133,7 @@ spec fn lists_runners(listed: [Lane], runners: [Position]) -> Bool {
     and every nth in 0..listed.size { listed[nth] == padded(runners, nth, no_teammate) }
 }
 
-proof fn counts_ahead(rows: [Row], k: Int, opponents: [Position], runner: Lane) {
+proof fn counts_ahead(rows: [LaneRow], k: Int, opponents: [Position], runner: Lane) {
   require holds_runners(rows, k, opponents)
   claim lanes_ahead(rows, k, runner, rows.size) == ahead_of(opponents, runner + 32_768)
 
@@ -144,7 +144,7 @@ proof fn counts_ahead(rows: [Row], k: Int, opponents: [Position], runner: Lane) 
 }
 
 proof fn counts_pairs(
-  rows: [Row],
+  rows: [LaneRow],
   k: Int,
   opponents: [Position],
   listed: [Lane],
@@ -258,7 +258,7 @@ proof fn scores_by_pairs(team: [Position], opponent: [Position], rules: Rules) {
 proof fn counts_give_scores<s, d>(
   row: Scores,
   k: Int,
-  rows: [Row],
+  rows: [LaneRow],
   lineup: Lineup<s, d>,
   team: [Position],
   nth: Int,
@@ -331,7 +331,7 @@ proof fn scores_give_results(
   rulebook.settles_dual(team, opponent, rules, tie_breaks)
 }
 
-proof fn forfeit_gives_results(
+proof fn short_team_gives_results(
   left: [Position],
   opponent: [Position],
   rules: Rules,
@@ -423,7 +423,7 @@ proof fn meet_is_settled(
     opponents.tie_breaks,
   )
   if removal.leaves_short {
-    forfeit_gives_results(team.without(removal.nth), other, rules, opponents.tie_breaks)
+    short_team_gives_results(team.without(removal.nth), other, rules, opponents.tie_breaks)
   } else {
     scores_give_results(
       row.own_after[k],
