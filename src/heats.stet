@@ -34,6 +34,8 @@ data Heat {
 
 pub const batch_size = 128
 
+const place_bits = 32  // The width of the u32 that holds a team's places.
+
 // One side of a batch of dual meets. A team's places are bits, with bit 0 for first place. A short
 // team has no places, and a score of 0.
 pub data BatchSide {
@@ -60,8 +62,8 @@ pub spec fn is_side(
 ) -> Bool {
   places = places_in(field, rules, team)
   score == card_in(field, rules, team).score
-    and (every place in places { place <= 32 })
-    and every k in 0..32 { has_bit32(bits, k) == places.has(k + 1) }
+    and (every place in places { place <= place_bits })
+    and every k in 0..place_bits { has_bit32(bits, k) == places.has(k + 1) }
 }
 
 // A team has places and a score just when it has enough finishers, so a table can go by its score.
@@ -143,7 +145,7 @@ pub type Heats {
     and every id, team in @schools { is_in_order(team) and @placed[id] == placed_of(team, @rules) }
   claim are_placed(@placed, @longest, @hosts_ahead.size - 1) and are_in_turn(@heats)
   claim every heat in @heats {
-    is_heat(heat, @placed, min(24, 32 - @longest), @hosts_ahead.size - 1)
+    is_heat(heat, @placed, min(guest_lanes, byte_lanes - @longest), @hosts_ahead.size - 1)
   }
   claim @heat_of.size == @placed.size
     and every school, number in @heat_of { number < @heats.size and @heats[number].holds(school) }
@@ -151,9 +153,13 @@ pub type Heats {
     host < @placed.size and is_seated(@hosts_ahead, @placed[host])
   }
 
+// `fill_row` indexes a row by a lane plus a byte. It only writes within the row's stride, but with
+// a slice that's longer than any such sum, it needs no guards.
+const row_reach = 512
+
 // Both lists have room for the junk that's written after each row.
 const heat_stride = 2 * byte_lanes
-const lanes_size = batch_size * heat_stride + 512
+const lanes_size = batch_size * heat_stride + row_reach
 const packed_size = (batch_size + 1) * byte_lanes
 
 // Returns none if a team takes more than `most_placed` places.
@@ -206,10 +212,10 @@ fn form_heat(
   end: Position,
   edit sieve: Sieve,
 ) -> Heat {
-  proved require are_placed(placed, 16, end),
+  proved require are_placed(placed, most_placed, end),
     sieve.is_clear(),
     first < placed.size,
-    16 <= room <= guest_lanes
+    most_placed <= room <= guest_lanes
   claim result.first == first and 0 < result.count <= placed.size - first
   claim is_heat(result, placed, room, end) and sieve.is_clear()
 
@@ -268,7 +274,7 @@ pub fn Heats.score(edit self, host: SchoolId, first_guest: SchoolId, edit duals:
   heats = @heats[@heat_of[first_guest]..=@heat_of[first_guest + count - 1]]
   spec skipped = @heat_of[first_guest]
   prove every heat in heats { never_falls(heat, @hosts_ahead.size - 1) } by {
-    heat_never_falls(heat, @placed, min(24, 32 - @longest), @hosts_ahead.size - 1)
+    heat_never_falls(heat, @placed, min(guest_lanes, byte_lanes - @longest), @hosts_ahead.size - 1)
   }
 
   add_host(heats, @hosts_ahead, edit @lanes, proof_only(@placed[host]))
@@ -310,15 +316,15 @@ simd fn add_host(
   claim every number, heat in heats { is_row(row_at(lanes, number), heat, host, end) }
 
   for index, heat in heats {
-    fill_row(heat, hosts_ahead, edit lanes[index * heat_stride..][..512], host)
+    fill_row(heat, hosts_ahead, edit lanes[index * heat_stride..][..row_reach], host)
   }
 }
 
 inline fn fill_row(heat: Heat, hosts_ahead: [u8], edit row: [u8], host: ProofOnly<List<Position>>) {
   spec end = hosts_ahead.size - 1
-  require row.size == 512
+  require row.size == row_reach
   proved require is_seated(hosts_ahead, host), never_falls(heat, end)
-  claim is_row(row[..32], heat, host, end)
+  claim is_row(row[..byte_lanes], heat, host, end)
 
   proof slots_rise(heat, host, end)
   for k in 0..byte_lanes { row[k] = host_tag }
@@ -331,7 +337,7 @@ inline fn fill_row(heat: Heat, hosts_ahead: [u8], edit row: [u8], host: ProofOnl
   rest = guest_lanes + hosts_ahead[hosts_ahead.size - 1]
   row.store_le64(rest, u64(nobody_tag) * 0x0101_0101_0101_0101)
 
-  prove every k in rest..32 { slot(heat, host, end, k - rest + 24) == k }
+  prove every k in rest..byte_lanes { slot(heat, host, end, k - rest + guest_lanes) == k }
 }
 
 // Packs each meet's runners together, so that a runner's place is the number of its lane.
@@ -419,30 +425,32 @@ simd fn squeeze_duals(heats: [Heat], lanes: [u8], edit packed: [u8], edit duals:
   }
 }
 
-// Adds up the scorers' places, for 16 teams side by side.
+const teams_at_once = 16
+
+// Adds up the scorers' places, for several teams side by side.
 simd fn add_up(edit side: BatchSide, count: DualCount, scorers: u8) {
   claim side.places == old side.places
   claim every index in 0..count {
     side.scores[index] == total_of_lowest(side.places[index], scorers)
   }
 
-  for start in 0..count.ceil_div(16) {
-    var rest = [u32(0); 16], scores = [u32(0); 16]
-    for k in 0..16 { rest[k] = side.places[start * 16 + k] }
+  for start in 0..count.ceil_div(teams_at_once) {
+    var rest = [u32(0); teams_at_once], scores = [u32(0); teams_at_once]
+    for k in 0..teams_at_once { rest[k] = side.places[start * teams_at_once + k] }
     for nth in 0..scorers {
-      invariant every k in 0..16 {
-        rest[k] == after_lowest(side.places[start * 16 + k], nth)
-          and scores[k] == total_of_lowest(side.places[start * 16 + k], nth)
+      invariant every k in 0..teams_at_once {
+        rest[k] == after_lowest(side.places[start * teams_at_once + k], nth)
+          and scores[k] == total_of_lowest(side.places[start * teams_at_once + k], nth)
       }
 
-      for k in 0..16 {
+      for k in 0..teams_at_once {
         lowest = rest[k] & (0 -% rest[k])
         scores[k] += place_of(lowest)
         rest[k] ^= lowest
       }
     }
 
-    for k in 0..16 { side.scores[start * 16 + k] = scores[k] }
+    for k in 0..teams_at_once { side.scores[start * teams_at_once + k] = scores[k] }
   }
 }
 
@@ -452,5 +460,5 @@ inline fn place_of(bit: u32) -> u32 { max((F32(i32.wrap(bit)).bits() >> 23) & 0x
 
 test "every bit has its place" {
   expect place_of(0) == 0
-  for place in 1..=32 { expect place_of(u32(1) << (place - 1)) == place }
+  for place in 1..=place_bits { expect place_of(u32(1) << (place - 1)) == place }
 }

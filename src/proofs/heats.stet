@@ -45,13 +45,15 @@ spec fn has_guests(sieve: Sieve, placed: [[Position]], first: Int, count: Int, m
     and first + count + Int(more > 0) <= placed.size
     and (every at: Position {
       if sieve.kept(at) is some(runner) {
-        (runner / 16 < count or (runner / 16 == count and runner % 16 < more))
-          and placed[first + runner / 16].get(runner % 16) == at
+        (runner / most_placed < count
+            or (runner / most_placed == count and runner % most_placed < more))
+          and placed[first + runner / most_placed].get(runner % most_placed) == at
       }
     })
     and every guest in 0..count + Int(more > 0), nth in 0..placed[first + guest].size {
       (guest == count and nth >= more)
-        or (sieve.kept(placed[first + guest][nth]) is some(runner) and runner == guest * 16 + nth)
+        or (sieve.kept(placed[first + guest][nth]) is some(runner)
+          and runner == guest * most_placed + nth)
     }
 }
 
@@ -72,14 +74,14 @@ proof fn fills_heat(
 ) {
   spec order = sieve.positions()
 
-  require are_placed(placed, 16, end),
+  require are_placed(placed, most_placed, end),
     has_guests(sieve, placed, heat.first, heat.count, 0),
     heat.count <= most_guests
   require runners.size == order.size, order.size <= room, order.size <= guest_lanes
   require every lane, at in order { sieve.kept(at) == runners[lane] }
   require every lane in 0..guest_lanes {
     if lane < order.size {
-      heat.positions[lane] == order[lane] and heat.guests[lane] == runners[lane] / 16
+      heat.positions[lane] == order[lane] and heat.guests[lane] == runners[lane] / most_placed
     } else {
       heat.positions[lane] == end and heat.guests[lane] == nobody_tag
     }
@@ -108,7 +110,7 @@ spec fn slot(heat: Heat, host: [Position], end: Int, lane: Int) -> Int {
 
 // The row has the heat's first `count` lanes, and the host's tag in all the others.
 spec fn has_lanes(row: [u8], heat: Heat, host: [Position], end: Int, count: Int) -> Bool {
-  row.size >= 32 and every k in 0..32 {
+  row.size >= byte_lanes and every k in 0..byte_lanes {
     (every lane in 0..count { slot(heat, host, end, lane) != k or row[k] == heat.tag(lane) })
       and (row[k] == host_tag or any lane in 0..count { slot(heat, host, end, lane) == k })
   }
@@ -116,12 +118,12 @@ spec fn has_lanes(row: [u8], heat: Heat, host: [Position], end: Int, count: Int)
 
 spec fn is_row(row: [u8], heat: Heat, host: [Position], end: Int) -> Bool {
   opaque
-  has_lanes(row, heat, host, end, 32)
+  has_lanes(row, heat, host, end, byte_lanes)
 }
 
 spec fn row_at(lanes: [u8], number: Int) -> [u8] {
-  if 0 <= number and number * 64 + 32 <= lanes.size {
-    lanes[number * 64..number * 64 + 32]
+  if 0 <= number and number * heat_stride + byte_lanes <= lanes.size {
+    lanes[number * heat_stride..number * heat_stride + byte_lanes]
   } else {
     []
   }
@@ -129,17 +131,19 @@ spec fn row_at(lanes: [u8], number: Int) -> [u8] {
 
 // Lanes keep their order, and nobody is past the end of the race.
 spec fn never_falls(heat: Heat, end: Int) -> Bool {
-  every j in 0..33, i in 0..j { heat.position(i, end) <= heat.position(j, end) }
+  every j in 0..byte_lanes + 1, i in 0..j { heat.position(i, end) <= heat.position(j, end) }
 }
 
 proof fn heat_never_falls(heat: Heat, placed: [[Position]], room: Int, end: Int) {
-  require is_heat(heat, placed, room, end), are_placed(placed, 16, end)
+  require is_heat(heat, placed, room, end), are_placed(placed, most_placed, end)
   claim never_falls(heat, end)
 }
 
 proof fn slots_rise(heat: Heat, host: [Position], end: Int) {
   require never_falls(heat, end)
-  claim every j in 0..33, i in 0..j { slot(heat, host, end, i) - i <= slot(heat, host, end, j) - j }
+  claim every j in 0..byte_lanes + 1, i in 0..j {
+    slot(heat, host, end, i) - i <= slot(heat, host, end, j) - j
+  }
 }
 
 // The third stage: squeezing out the other guests.
@@ -161,16 +165,22 @@ spec fn kept_before(row: [u8], guest: Int, end: Int) -> Int {
 // The meet's runners are at the start of `packed`, and `everyone` has a bit for each.
 spec fn is_packed_dual(row: [u8], guest: Int, packed: [u8], everyone: u32) -> Bool {
   opaque
-  row.size == 32
-    and packed.size == 32
-    and (every k in 0..32 { has_bit32(everyone, k) == (k < kept_before(row, guest, 32)) })
-    and every k in 0..32 {
+  row.size == byte_lanes
+    and packed.size == byte_lanes
+    and (every k in 0..byte_lanes {
+      has_bit32(everyone, k) == (k < kept_before(row, guest, byte_lanes))
+    })
+    and every k in 0..byte_lanes {
       if is_in_dual(row, guest, k) { packed[kept_before(row, guest, k)] == row[k] }
     }
 }
 
 spec fn packed_at(packed: [u8], dual: Int) -> [u8] {
-  if 0 <= dual and dual * 32 + 32 <= packed.size { packed[dual * 32..dual * 32 + 32] } else { [] }
+  if 0 <= dual and dual * byte_lanes + byte_lanes <= packed.size {
+    packed[dual * byte_lanes..dual * byte_lanes + byte_lanes]
+  } else {
+    []
+  }
 }
 
 spec fn are_packed(
@@ -196,11 +206,11 @@ spec fn are_packed(
 
 spec fn is_split_dual(row: [u8], guest: Int, home: u32, away: u32) -> Bool {
   opaque
-  row.size == 32
-    and (every k in kept_before(row, guest, 32)..32 {
+  row.size == byte_lanes
+    and (every k in kept_before(row, guest, byte_lanes)..byte_lanes {
       not has_bit32(home, k) and not has_bit32(away, k)
     })
-    and every k in 0..32 {
+    and every k in 0..byte_lanes {
       if is_in_dual(row, guest, k) {
         has_bit32(home, kept_before(row, guest, k)) == (row[k] == host_tag)
           and has_bit32(away, kept_before(row, guest, k)) == (row[k] != host_tag)
@@ -215,27 +225,27 @@ proof fn kept_grow(row: [u8], guest: Int, end: Int) {
 }
 
 proof fn packs_dual(row: [u8], guest: Int, mask: u32, packed: [u8], everyone: u32) {
-  require row.size == 32,
-    packed.size == 32,
-    every k in 0..32 { has_bit32(mask, k) == is_in_dual(row, guest, k) }
-  require every k in 0..32 {
+  require row.size == byte_lanes,
+    packed.size == byte_lanes,
+    every k in 0..byte_lanes { has_bit32(mask, k) == is_in_dual(row, guest, k) }
+  require every k in 0..byte_lanes {
     if has_bit32(mask, k) { packed[ones_before(mask, k)] == row[k] }
   }
 
-  require everyone == (1 << ones_before(mask, 32)) - 1
+  require everyone == (1 << ones_before(mask, byte_lanes)) - 1
   claim is_packed_dual(row, guest, packed, everyone)
 
-  prove every k in 0..33 { ones_before(mask, k) == kept_before(row, guest, k) }
+  prove every k in 0..byte_lanes + 1 { ones_before(mask, k) == kept_before(row, guest, k) }
 }
 
 proof fn splits_dual(row: [u8], guest: Int, packed: [u8], everyone: u32, marked: u32) {
-  require is_packed_dual(row, guest, packed, everyone), packed.size == 32
-  require every k in 0..32 { has_bit32(marked, k) == (packed[k] == host_tag) }
+  require is_packed_dual(row, guest, packed, everyone), packed.size == byte_lanes
+  require every k in 0..byte_lanes { has_bit32(marked, k) == (packed[k] == host_tag) }
 
   spec hosts = marked & everyone
   claim is_split_dual(row, guest, hosts, everyone ^ hosts)
 
-  kept_grow(row, guest, 32)
+  kept_grow(row, guest, byte_lanes)
 }
 
 // The fourth stage: the bits are the rulebook's places.
@@ -246,7 +256,7 @@ spec fn holds_place(own: [Position], other: [Position], ahead: Int) -> Bool {
 }
 
 spec fn are_places(bits: u32, own: [Position], other: [Position]) -> Bool {
-  every k in 0..32 { has_bit32(bits, k) == holds_place(own, other, k) }
+  every k in 0..place_bits { has_bit32(bits, k) == holds_place(own, other, k) }
 }
 
 // What the lemmas need to know of a heat, for one of its guests.
@@ -255,15 +265,15 @@ spec fn has_guest(heat: Heat, guest: Int, team: [Position], room: Int, end: Int)
     and is_in_order(team)
     and never_falls(heat, end)
     and (every position in team { position < end })
-    and (every lane in 0..33 {
+    and (every lane in 0..byte_lanes + 1 {
       heat.tag(lane) != host_tag
         and (heat.tag(lane) == guest)
           == (any position in team { position == heat.position(lane, end) })
     })
-    and (every j in 0..33, i in 0..j {
+    and (every j in 0..byte_lanes + 1, i in 0..j {
       heat.position(i, end) < heat.position(j, end) or heat.position(j, end) == end
     })
-    and (every lane in room..33 { heat.position(lane, end) == end })
+    and (every lane in room..byte_lanes + 1 { heat.position(lane, end) == end })
     and every position in team {
       any lane in 0..room { heat.position(lane, end) == position }
     }
@@ -271,9 +281,9 @@ spec fn has_guest(heat: Heat, guest: Int, team: [Position], room: Int, end: Int)
 
 proof fn heat_has_guest(heat: Heat, placed: [[Position]], guest: Int, room: Int, end: Int) {
   require is_heat(heat, placed, room, end),
-    are_placed(placed, 16, end),
+    are_placed(placed, most_placed, end),
     0 <= guest < heat.count,
-    0 <= room <= 24
+    0 <= room <= guest_lanes
   claim heat.first + guest < placed.size
     and has_guest(heat, guest, placed[heat.first + guest], room, end)
 }
@@ -288,8 +298,8 @@ proof fn counts_lanes(
   end: Int,
   lane: Int,
 ) {
-  require has_lanes(row, heat, host, end, 32), has_guest(heat, guest, team, room, end)
-  require 0 <= lane <= 32, slot(heat, host, end, lane) <= 32, end < 1 << 32
+  require has_lanes(row, heat, host, end, byte_lanes), has_guest(heat, guest, team, room, end)
+  require 0 <= lane <= byte_lanes, slot(heat, host, end, lane) <= byte_lanes, end < 1 << 32
 
   spec position = heat.position(lane, end)
 
@@ -359,13 +369,13 @@ proof fn bits_are_places(
     is_split_dual(row, guest, home, away)
   require is_dual(host, team),
     0 <= room,
-    room + host.size <= 32,
+    room + host.size <= byte_lanes,
     end < 1 << 32,
     every position in host { position < end }
   claim are_places(home, host, team) and are_places(away, team, host)
 
-  counts_lanes(row, heat, host, guest, team, room, end, 32 - host.size)
-  prove kept_before(row, guest, 32) == host.size + team.size
+  counts_lanes(row, heat, host, guest, team, room, end, byte_lanes - host.size)
+  prove kept_before(row, guest, byte_lanes) == host.size + team.size
 
   prove every lane in 0..room {
     if heat.tag(lane) == guest {
@@ -381,8 +391,8 @@ proof fn bits_are_places(
   prove every k in 0..host.size + team.size {
     has_bit32(home, k) != has_bit32(away, k) and (has_bit32(home, k) or holds_place(team, host, k))
   } by {
-    spec source = source_of(row, guest, k, 32)
-    prove every lane in 0..32 {
+    spec source = source_of(row, guest, k, byte_lanes)
+    prove every lane in 0..byte_lanes {
       if slot(heat, host, end, lane) == source and row[source] == guest {
         holds_place(team, host, k)
       }
@@ -391,7 +401,7 @@ proof fn bits_are_places(
     }
   }
 
-  prove every k in 0..32 {
+  prove every k in 0..byte_lanes {
     has_bit32(home, k) == holds_place(host, team, k)
       and has_bit32(away, k) == holds_place(team, host, k)
   } by {
@@ -423,11 +433,11 @@ spec fn total_of_lowest(bits: u32, count: Int) -> Int {
 const bits_have_places: Bool = check_places()
 
 fn check_places() -> Bool {
-  place_of(0) == 0 and every k in 0..32 { has_place(k) }
+  place_of(0) == 0 and every k in 0..place_bits { has_place(k) }
 }
 
 fn has_place(k: Int) -> Bool {
-  require 0 <= k < 32
+  require 0 <= k < place_bits
 
   place_of(u32(1) << k) == k + 1
 }
@@ -439,31 +449,36 @@ proof fn no_bit_has_no_place() {
 }
 
 proof fn bit_has_place(k: Int) {
-  require 0 <= k < 32
+  require 0 <= k < place_bits
   claim has_place(k)
 }
 
 proof fn takes_lowest(bits: u32, lowest: Int) {
-  require 0 <= lowest < 32, has_bit32(bits, lowest), every k in 0..lowest { not has_bit32(bits, k) }
+  require 0 <= lowest < place_bits,
+    has_bit32(bits, lowest),
+    every k in 0..lowest { not has_bit32(bits, k) }
   claim place_of(lowest_bit(bits)) == lowest + 1
-  claim every k in 0..32 {
+  claim every k in 0..place_bits {
     has_bit32(bits ^ lowest_bit(bits), k) == (has_bit32(bits, k) and k != lowest)
   }
 
   bit_has_place(lowest)
-  prove every k in 0..32 { k >= lowest or not has_bit32(bits, k) }
+  prove every k in 0..place_bits { k >= lowest or not has_bit32(bits, k) }
   prove lowest_bit(bits) == u32(1) << lowest
 }
 
 spec fn bit_of(own: [Position], other: [Position], nth: Int) -> Int {
-  if own.get(nth) is some(position) { nth + ahead_of(other, position) } else { 32 }
+  if own.get(nth) is some(position) { nth + ahead_of(other, position) } else { place_bits }
 }
 
 proof fn adds_lowest(bits: u32, own: [Position], other: [Position], count: Int) {
-  require are_places(bits, own, other), is_in_order(own), own.size + other.size <= 32, count >= 0
+  require are_places(bits, own, other),
+    is_in_order(own),
+    own.size + other.size <= place_bits,
+    count >= 0
   decreases count
   claim total_of_lowest(bits, count) == dual_total(own, other, count)
-  claim every k in 0..32 {
+  claim every k in 0..place_bits {
     has_bit32(after_lowest(bits, count), k)
       == any nth in count..own.size { bit_of(own, other, nth) == k }
   }
@@ -495,7 +510,10 @@ proof fn side_is_right(
   spec other = placed_of(opponent, rules)
 
   require is_in_order(team), field == [team, opponent] or field == [opponent, team]
-  require are_places(bits, own, other), own.size <= longest, other.size <= longest, longest <= 16
+  require are_places(bits, own, other),
+    own.size <= longest,
+    other.size <= longest,
+    longest <= most_placed
   require score == total_of_lowest(bits, min(rules.scorers, longest))
 
   claim is_side(bits, score, field, rules, team)
@@ -503,7 +521,7 @@ proof fn side_is_right(
   rulebook.scores_dual(field, team, opponent, rules)
   adds_lowest(bits, own, other, min(rules.scorers, longest))
   if own.size == 0 {
-    prove every count in 0..17 { dual_total(own, other, count) == 0 }
+    prove every count in 0..most_placed + 1 { dual_total(own, other, count) == 0 }
   }
 
   prove every nth in 0..own.size {
@@ -530,7 +548,7 @@ proof fn dual_is_right(heats: Heats, duals: Duals, index: Int, row: [u8]) {
 
   claim duals.has_dual(index, heats.schools, heats.rules)
 
-  spec room = min(24, 32 - heats.longest)
+  spec room = min(guest_lanes, byte_lanes - heats.longest)
   spec (home, away) = (heats.schools[duals.host], heats.schools[guest])
   heat_has_guest(heat, heats.placed, guest - heat.first, room, end)
   bits_are_places(
