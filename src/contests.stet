@@ -3,10 +3,7 @@ part proofs/contests
 
 import ./entries { DivisionId, SchoolId }
 import ./ranking { TieBreak, cards_of }
-import ./rulebook {
-  Card, Result, card_in, cards_in, is_field, places_in, rank_among, result_among, result_in,
-  results_in,
-}
+import ./rulebook { Result, card_in, cards_in, is_field, places_in, result_in, results_in }
 import ./scoring { Position, Rules, Scorer, ShortTeam, Tally, TeamId, Teams }
 
 pub type Contest = division(DivisionId) | dual(SchoolId, SchoolId)

@@ -6,9 +6,7 @@ import ./dual_meet
 import ./entries { DivisionId, Entries, SchoolId, has_no_repeats }
 import ./race { Race }
 import ./ranking { Standing, TieBreak }
-import ./rulebook {
-  Result, dual_result, dual_score, dual_total, is_field, is_in_order, placed_of, results_in,
-}
+import ./rulebook { Result, dual_total, is_field, is_in_order, placed_of, results_in }
 import ./scoring { Position, Rules, TeamId, Teams }
 
 // A team's result in one contest.

@@ -9,8 +9,8 @@ import ./entries { Entries, SchoolId }
 import ./race { Race, dual_is_field, schools_are_field }
 import ./ranking { Standing, TieBreak }
 import ./rulebook {
-  ahead_of, are_apart, card_in, dual_result, dual_total, is_dual, is_field, is_in_order, placed_of,
-  places_in, results_in, reversed,
+  ahead_of, card_in, dual_result, dual_total, is_dual, is_field, is_in_order, placed_of, places_in,
+  results_in, reversed,
 }
 import ./scoring { Position, Rules }
 import ./squeeze { Sieve, byte_lanes, ones_before }

@@ -1,9 +1,7 @@
 // Ranks the teams of a contest by score, and breaks ties.
 part proofs/ranking
 
-import ./rulebook {
-  Card, beaten_by, by_positions, counts_agree, demerit, rank_among, standing_by, tie_standing,
-}
+import ./rulebook { Card, beaten_by, by_positions, demerit, rank_among, standing_by, tie_standing }
 import ./scoring { Position, Scorers, Tally }
 
 pub table TieBreak | label: Str {

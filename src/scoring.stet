@@ -1,7 +1,7 @@
 // Scores one contest: squeezes out the runners who don't count, renumbers the rest and adds up.
 part proofs/scoring
 
-import ./rulebook { is_field, is_in_order, is_squeezed, place_in, placed_of, places_in }
+import ./rulebook { is_field, is_in_order, placed_of, places_in }
 import ./squeeze { Sieve }
 
 // A runner's position in the finishing order of the whole race, counting from 0.

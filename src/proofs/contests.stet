@@ -30,18 +30,6 @@ proof fn tallies_are_cards(tallies: [Tally], teams: Teams, entrants: [TeamId], r
   }
 }
 
-pub proof fn ranks_give_results(outcome: Outcome, cards: [Card], tie_breaks: [TieBreak]) {
-  require cards.size == outcome.ranks.size
-  require every i in 0..cards.size {
-    outcome.ranks[i] == rank_among(cards, tie_breaks, cards[i])
-      and outcome.complete[i].score == cards[i].score
-  }
-
-  claim every i in 0..cards.size {
-    outcome.result_at(i) == result_among(cards, tie_breaks, cards[i])
-  }
-}
-
 // Each entrant can be looked up, whether or not it's complete.
 pub proof fn has_every_result(
   outcome: Outcome,

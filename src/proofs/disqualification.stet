@@ -81,10 +81,6 @@ pub spec fn is_cut_from(left: [Position], team: [Position]) -> Bool {
     and every position in left { team.has(position) }
 }
 
-pub proof fn cuts_team(team: [Position], gone: [Position]) {
-  claim is_cut_from(without_runners(team, gone), team)
-}
-
 proof fn cuts_to_deciders(left: [Position], team: [Position], rules: Rules) {
   require is_cut_from(left, team)
   claim is_cut_from(deciders_of(left, rules), team)

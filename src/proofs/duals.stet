@@ -66,12 +66,6 @@ pub spec fn dual_result(standing: Standing, score: Int) -> Result? {
   Result { score, rank: if standing is :behind { 2 } else { 1 }, is_tied: standing is :level }
 }
 
-pub proof fn dual_place(first: [Position], second: [Position], rules: Rules, position: Int) {
-  spec ahead =
-    ahead_of(placed_of(first, rules), position) + ahead_of(placed_of(second, rules), position)
-  claim place_in([first, second], rules, position) == 1 + ahead
-}
-
 pub proof fn scores_dual(
   field: [[Position]],
   team: [Position],

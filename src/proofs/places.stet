@@ -50,17 +50,6 @@ pub proof fn listed_once(runners: [Position], position: Position) {
   }
 }
 
-pub proof fn placed_are_in_order(team: [Position], rules: Rules) {
-  require is_in_order(team)
-  claim is_in_order(placed_of(team, rules))
-}
-
-pub proof fn add_last_team(field: [[Position]], rules: Rules) {
-  require field.size > 0
-  claim all_placed(field, rules)
-    == all_placed(field[..field.size - 1], rules) + placed_of(field[field.size - 1], rules)
-}
-
 proof fn placed_once(field: [[Position]], rules: Rules, position: Position) {
   require is_field(field)
   decreases field.size
