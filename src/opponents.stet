@@ -9,7 +9,7 @@ import ./race { Race, schools_are_field }
 import ./ranking { Standing, TieBreak }
 import ./rulebook {
   Result, ahead_of, are_apart, dual_result, dual_score, is_field, is_in_order, pairs_of, placed_of,
-  results_in, reversed, scorers_of, standing_by,
+  results_in, reversed, scorers_of, standing_by, team_at,
 }
 import ./scoring { Position, Rules }
 

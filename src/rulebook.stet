@@ -20,6 +20,9 @@ pub spec fn is_field(field: [[Position]]) -> Bool {
     and every j in 0..field.size, i in 0..j { are_apart(field[i], field[j]) }
 }
 
+// Past the field's last team, as in a vector's spare lanes, there's one with no finishers.
+pub spec fn team_at(field: [[Position]], index: Int) -> [Position] { field.get(index) else [] }
+
 // A team's scorers and displacers. One with too few finishers has neither.
 pub spec fn placed_of(team: [Position], rules: Rules) -> [Position] {
   if team.size < rules.scorers {

@@ -104,33 +104,30 @@ pub fn Scorer.new(rules: Rules, race_size: Size) -> Scorer {
   Scorer { rules, sieve: Sieve(race_size) }
 }
 
-spec fn is_complete(teams: Teams, team: Int, rules: Rules) -> Bool {
-  teams.spans.get(team) is some(span) and span.end - span.start >= rules.scorers
-}
-
 // Scores a contest between `entrants`.
 pub fn Scorer.tally(edit self, teams: Teams, entrants: [TeamId]) -> Tallies {
   spec field = teams.field(entrants)
   claim @rules == old @rules
 
-  // The places are the rulebook's, provided that nobody runs for two of the teams.
+  // A team is scored just when it has enough finishers.
   claim result.complete.map(tally => tally.team)
     == entrants.filter(team => teams.runners(team).size >= @rules.scorers)
+
+  // The places are the rulebook's, provided that nobody runs for two of the teams.
   claim if is_field(field) {
     every tally in result.complete {
       tally.places == places_in(field, @rules, teams.runners(tally.team))
     }
   }
 
-  // Nobody is left off the sheet, and a team is scored just when it has enough finishers.
+  // Nobody is left off the sheet, and only a team with too few finishers is called short.
   claim result.complete.size + result.short.size == entrants.size
   claim every team in entrants {
     (any tally in result.complete { tally.team == team })
       or any short in result.short { short.team == team }
   }
 
-  claim every tally in result.complete { is_complete(teams, tally.team, @rules) }
-  claim every short in result.short { not is_complete(teams, short.team, @rules) }
+  claim every short in result.short { teams.runners(short.team).size < @rules.scorers }
 
   // Displacers never add to their own team's score.
   claim every tally in result.complete { tally.score == tally.places[..@rules.scorers].sum() }

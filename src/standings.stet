@@ -9,7 +9,7 @@ import ./entries { has_no_repeats }
 import ./ranking { TieBreak }
 import ./rulebook {
   Result, ahead_of, all_placed, are_apart, card_in, complete_of, is_field, is_in_order, pairs_of,
-  placed_of, places_in, result_in, result_in_tie, results_in,
+  placed_of, places_in, result_in, result_in_tie, results_in, team_at,
 }
 import ./scoring { Position, Rules, Scorers, Tally, TeamId, Teams }
 

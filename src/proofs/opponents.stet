@@ -19,9 +19,6 @@ spec fn cell_of(team: [Position], rules: Rules, height: Int, row: Int) -> Int {
   }
 }
 
-// The lanes after the last school's hold a team with no finishers.
-spec fn team_at(schools: [[Position]], school: Int) -> [Position] { schools.get(school) else [] }
-
 spec fn fits(team: [Position], rules: Rules, scorers: Int, displacers: Int) -> Bool {
   rules.scorers <= scorers
     and placed_of(team, rules).size - rules.scorers <= displacers

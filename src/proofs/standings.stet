@@ -430,7 +430,6 @@ proof fn stands_alone(
 }
 
 spec fn score_at(scores: [Int], row: Int) -> Int { scores.get(row) else 0 }
-spec fn team_at(field: [[Position]], row: Int) -> [Position] { field.get(row) else [] }
 
 // `order[start..end]` has the rows in `start..end`, by their scores.
 spec fn is_sorted_stretch(order: [Size], scores: [Int], start: Int, end: Int) -> Bool {
