@@ -30,31 +30,15 @@ The places in rules 1 to 3 and 8 are those in a team's row, which a runners' tab
 Place column counts every finisher in the table.
 
 ## Other rules
-- Each entry names its own divisions, and a dual meet takes all of a school's runners in the race.
-- Only a semicolon separates divisions, so `"Large, League"` is one.
-- A runner who's in two divisions can advance from both.
-- A short team gets no score, also in a dual meet. There's no forfeit score of 50.
-- Disqualifications can be named, or each tried in turn.
-- A finishing order that's cut short can't be told from one in which runners dropped out, so it's
-  scored.
-- Divisions come first and then dual meets, each in the order of the entries. So do tied teams.
-- An unattached runner's divisions are ignored, so they don't make a division or give its spelling.
-- Bibs are text, and are matched exactly apart from spaces and invisible characters around them, so
-  007 isn't 7.
-- The entries' columns can be in any order and case, and others are ignored. Blank lines and rows are
-  skipped.
-- Tied teams share a rank, and the next rank is skipped: 1, 1, 3.
+- Divisions are in the order of the entries, and so are dual meets and tied teams.
+- An unattached runner's row doesn't give a division its spelling.
 - `next-runner` goes by the finishing order, so it works even with no displacers.
-- Making or breaking a tie, or losing a score, counts as a change of ranking.
 - `--dq` and `--dq-each` each start from the results as printed, and don't combine.
+- A disqualification's block shows no runners' tables, and says `No result changes.` only if it's
+  otherwise empty.
 - A time is what follows a line's last comma. The finishing order isn't CSV, so a bib that has a
   comma isn't quoted there.
 - Times are checked even without `--runners`, and are compared by value, so 61:00 equals 1:01:00.0.
 - A point with no decimal after it is a malformed time, and a comma with no bib before it is a
   mistake too.
 - A division with no finishers still has its runners' table, with just the headings.
-- Runners who have equal times at the last individual place don't both advance. The order decides.
-- A disqualification's block shows no runners' tables, and says `No result changes.` only if it's
-  otherwise empty.
-- In the records, a dual meet that a tie-break settles is a win and a loss like any other. One that
-  stays tied counts for neither school, by rule 5, and there's no third number for ties.
