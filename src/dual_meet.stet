@@ -37,11 +37,7 @@ pub inline fn host_standing(
 
   claim if is_scored { names_winner(result, home, away, rules, tie_breaks) }
 
-  proof if is_scored {
-    rulebook.settles_dual(home, away, rules, tie_breaks)
-    rulebook.scores_dual([home, away], home, away, rules)
-    rulebook.scores_dual([home, away], away, home, rules)
-  }
+  proof if is_scored { rulebook.settles_dual(home, away, rules, tie_breaks) }
 
   if is_short(scores.0) {
     return if is_short(scores.1) { :level } else { :behind }

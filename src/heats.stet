@@ -229,6 +229,7 @@ fn form_heat(
   var runners = 0
   spec var taken: [Position] = []
   for guest, team in placed[first..].first_items(most_guests) {
+    // The sieve has just the runners of the guests so far, and they fit in the room.
     invariant heat.count == guest and has_guests(sieve, placed, first, guest, 0)
     invariant runners == taken.size and runners <= room and (guest > 0 or runners == 0)
     invariant every at: Position { sieve.kept(at) is none or taken.has(at) }
@@ -293,6 +294,8 @@ fn Heats.seat(edit self, host: SchoolId) {
   var start: Size = 0
   for ahead, position in @placed[host] {
     invariant start == if ahead == 0 { 0 } else { @placed[host][ahead - 1] + 1 }
+
+    // Every position before `start` has its count.
     invariant every at in 0..start { @hosts_ahead[at] == ahead_of(@placed[host], at) }
 
     @hosts_ahead[start..=position].fill(u8(ahead))
@@ -397,6 +400,7 @@ simd fn squeeze_duals(heats: [Heat], lanes: [u8], edit packed: [u8], edit duals:
   }
 
   for dual in 0..count {
+    // The meets from this one on still have both teams' places together in `away`.
     invariant are_packed(heats, lanes, first_guest, packed, duals.away.places, dual, count)
 
     everyone = duals.away.places[dual]

@@ -220,11 +220,6 @@ fn lineup_of<s, d>(
   proved require removal.is_of(team, rules)
   claim is_lineup<s, d>(result, team, removal.nth, rules)
 
-  proof {
-    disqualification.removal_is_alike(removal, team, rules)
-    disqualification.alike_teams(removal.before, team, rules)
-  }
-
   (scorers, placed) = (rules.scorers, rules.placed(removal.before))
   lowest = scorers * (scorers + 1) / 2
   Lineup<s, d> {
@@ -356,11 +351,7 @@ inline fn pairs_ahead<n, m>(rows: [LaneRow], k: Size, runners: [Lane; m]) -> i16
   claim result == lane_pairs(rows, k, runners, m)
 
   var count: i16 = 0
-  for nth in 0..m {
-    invariant count == lane_pairs(rows, k, runners, nth)
-
-    count += count_ahead<n>(rows, k, runners[nth])
-  }
+  for nth in 0..m { count += count_ahead<n>(rows, k, runners[nth]) }
 
   count
 }

@@ -64,6 +64,8 @@ pub fn parse(text: Str, entry_list: Entries) -> Race {
   var times = Times()
   each_line(text, (line, written) => {
     invariant every runner in order { has_finished.get(runner) == true }
+
+    // A runner who has finished is refused below, so nobody is in the order twice.
     invariant every j in 0..order.size, i in 0..j { order[i] != order[j] }
 
     (bib, found, time) = split_line(written, entry_list.roster)
@@ -171,11 +173,7 @@ fn group_by_squad(order: [RunnerId], entry_list: Entries) -> (List<Position>, Li
   }
 
   var ends = List.filled(entry_list.squads.size + 1, 0)
-  for runner in order {
-    invariant ends.size == entry_list.squads.size + 1 and ends[0] == 0
-
-    ends[entry_list.squad_ids[runner] + 1] += 1
-  }
+  for runner in order { ends[entry_list.squad_ids[runner] + 1] += 1 }
 
   for squad in 1..ends.size {
     invariant every other in 0..ends.size {

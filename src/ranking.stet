@@ -161,6 +161,7 @@ fn rank_by(keys: [(Int, Int)]) -> List<Int> {
   prove every team in 0..keys.size {
     ranks[team] == 1 + keys.count(other => other < keys[team])
   } by {
+    // In the sorted list, the lower keys are those before the point that the search found.
     spec key = keys[team]
     rulebook.counts_front(sorted, ranks[team] - 1, other => other < key)
   }

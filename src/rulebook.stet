@@ -72,13 +72,7 @@ pub proof fn places_are_consecutive(field: [[Position]], rules: Rules) {
   prove every place in 1..runners.size + 1 {
     runners.count(runner => place_in(field, rules, runner) == place) == 1
   } by {
-    spec holder = nth_runner(runners, place - 1, 1 << 32)
     finds_nth_runner(runners, place - 1, 1 << 32)
-    count_same(
-      runners,
-      runner => place_in(field, rules, runner) == place,
-      runner => runner == holder,
-    )
   }
 }
 

@@ -258,8 +258,6 @@ inline fn stretch_around(
 
   var start = suspect
   while start > last_end and before[start] - before[start - 1] <= most_gain {
-    invariant last_end <= start <= suspect and (start == suspect or suspect < before.size)
-
     // These gaps are small, so the next loop gets past the suspect.
     invariant every row in start + 1..suspect + 1 { before[row] - before[row - 1] <= most_gain }
 

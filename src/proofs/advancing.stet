@@ -80,7 +80,6 @@ proof fn next_in_line(before: [Position], reserves: [Position], gone: [Position]
   claim ins == after.filter(position => not before.has(position))
 
   prove without_runners(before, gone).size + outs.size == before.size
-  prove left == without_runners(before, gone) + waiting
   prove after == without_runners(before, gone) + ins
   filter_same(before, position => gone.has(position), position => not after.has(position))
   filter_none(without_runners(before, gone), position => not before.has(position))

@@ -25,8 +25,6 @@ proof fn tallies_are_cards(tallies: [Tally], teams: Teams, entrants: [TeamId], r
   )
   prove every i, tally in tallies {
     cards_of(tallies, rules.scorers)[i] == card_in(field, rules, teams.runners(tally.team))
-  } by {
-    prove tally.places[..rules.scorers] == card_in(field, rules, teams.runners(tally.team)).scorers
   }
 }
 

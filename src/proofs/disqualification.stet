@@ -67,11 +67,6 @@ pub proof fn keeps_deciders(team: [Position], gone: [Position], rules: Rules) {
   claim if every position in gone { not deciders_of(team, rules).has(position) } {
     decide_alike(team, without_runners(team, gone), rules)
   }
-
-  spec front = deciders_of(team, rules)
-  if every position in gone { not front.has(position) } {
-    filter_all(front, position => not gone.has(position))
-  }
 }
 
 // A team that has only lost runners.
@@ -212,8 +207,6 @@ proof fn short_teams_stay_short(
 
   prove every i, team in entrants {
     was[i] == now[i] or any change in changes { change.team == team }
-  } by {
-    if teams.find(team) is some(at) {} else { prove not after.teams().has(team) }
   }
 }
 

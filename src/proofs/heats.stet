@@ -218,12 +218,6 @@ spec fn is_split_dual(row: [u8], guest: Int, home: u32, away: u32) -> Bool {
     }
 }
 
-proof fn kept_grow(row: [u8], guest: Int, end: Int) {
-  claim every k in 0..end {
-    kept_before(row, guest, k) + Int(is_in_dual(row, guest, k)) <= kept_before(row, guest, end)
-  }
-}
-
 proof fn packs_dual(row: [u8], guest: Int, mask: u32, packed: [u8], everyone: u32) {
   require row.size == byte_lanes,
     packed.size == byte_lanes,
@@ -234,8 +228,6 @@ proof fn packs_dual(row: [u8], guest: Int, mask: u32, packed: [u8], everyone: u3
 
   require everyone == (1 << ones_before(mask, byte_lanes)) - 1
   claim is_packed_dual(row, guest, packed, everyone)
-
-  prove every k in 0..byte_lanes + 1 { ones_before(mask, k) == kept_before(row, guest, k) }
 }
 
 proof fn splits_dual(row: [u8], guest: Int, packed: [u8], everyone: u32, marked: u32) {
@@ -244,8 +236,6 @@ proof fn splits_dual(row: [u8], guest: Int, packed: [u8], everyone: u32, marked:
 
   spec hosts = marked & everyone
   claim is_split_dual(row, guest, hosts, everyone ^ hosts)
-
-  kept_grow(row, guest, byte_lanes)
 }
 
 // The fourth stage: the bits are the rulebook's places.
@@ -315,9 +305,8 @@ proof fn counts_lanes(
     kept_before(row, guest, k) == kept_before(row, guest, from) + k - from
   }
 
-  if lane == 0 {} else {
+  if lane > 0 {
     counts_lanes(row, heat, host, guest, team, room, end, lane - 1)
-    prove row[from - 1] == heat.tag(lane - 1)
   }
 }
 
@@ -343,10 +332,6 @@ proof fn one_holder(host: [Position], team: [Position], ahead: Int) {
     == (ahead < host.size + team.size)
 
   spec both = host + team
-
-  prove every position in both {
-    ahead_of(host, position) + ahead_of(team, position) == ahead_of(both, position)
-  }
 
   prove every a in host, b in team { ahead_of(both, a) != ahead_of(both, b) }
 

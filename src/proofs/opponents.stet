@@ -296,8 +296,6 @@ proof fn counts_give_scores<s, d>(
     rulebook.pairs_of_both(scorers, displacers, scorers_of(left, rules))
     scores_by_pairs(left, opponent, rules)
   }
-
-  unfold has_meets(row, k, team, nth, opponent, rules)
 }
 
 // From scores to upsets.

@@ -122,7 +122,6 @@ pub proof fn squeezing_gives_places(order: [Position], field: [[Position]], rule
   prove every position in 0..1 << 32 {
     copies(order, position) == copies(all_placed(field, rules), position)
   } by {
-    listed_once(order, Position(position))
     placed_once(field, rules, Position(position))
   }
 

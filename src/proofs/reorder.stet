@@ -28,8 +28,6 @@ pub proof fn same_card(a: [[Position]], b: [[Position]], rules: Rules, team: [Po
   prove every position in team { place_in(a, rules, position) == place_in(b, rules, position) } by {
     same_places(a, b, rules, position)
   }
-
-  prove card_in(a, rules, team).scorers == card_in(b, rules, team).scorers
 }
 
 proof fn same_demerit(tie_break: TieBreak, a: [Card], b: [Card], card: Card) {
@@ -181,13 +179,10 @@ proof fn ties_in_middle(
     lower_score_wins(cards, tie_breaks, other, tied[index])
   }
 
-  prove every other in higher { rank_among(cards, tie_breaks, other) != rank } by {
-    lower_score_wins(cards, tie_breaks, tied[index], other)
-  }
+  prove every other in higher { rank_among(cards, tie_breaks, other) != rank }
 
   count_range(lower, other => rank_among(cards, tie_breaks, other) == rank)
   count_range(higher, other => rank_among(cards, tie_breaks, other) == rank)
-  count_join(lower + tied, higher, other => rank_among(cards, tie_breaks, other) == rank)
 }
 
 // The teams in `first..after` have this score. Those before them have lower ones, and the rest
@@ -237,7 +232,6 @@ pub proof fn settles_tie(
     positions_break_ties(tie_breaks, teams[i], teams, field, rules, score, score)
   }
 
-  prove every team in complete_of(back, rules) { card_in(field, rules, team).score > score }
   ties_in_middle(lower, tied, higher, plain, tie_breaks, index - first)
 }
 
@@ -317,10 +311,6 @@ pub proof fn score_by_pairs(field: [[Position]], rules: Rules, index: Int) {
   prove every nth in 0..places.size { places[nth] == nth + 1 + ahead_of(others, own[nth]) } by {
     splits_off_team(field, rules, index, own[nth])
     nth_has_n_ahead(own, nth)
-  }
-
-  prove every count in 0..places.size + 1 {
-    places[..count].sum() == dual_total(own, others, count)
   }
 
   total_by_pairs(own, others, rules.scorers)

@@ -53,9 +53,7 @@ proof fn fills_placed(placed: [Position], field: [[Position]], rules: Rules) {
   prove every index in 0..placed.size, position: Position {
     (placed[index] < position) == (index < ahead_of(everyone, position))
   } by {
-    spec holder = rulebook.nth_runner(everyone, index, 1 << 32)
     rulebook.finds_nth_runner(everyone, index, 1 << 32)
-    rulebook.is_ahead(everyone, holder, position)
   }
 }
 
@@ -106,7 +104,6 @@ proof fn has_same_teams(ids: [TeamId], teams: Teams, entrants: [TeamId], rules: 
     entrants.has(team) and teams.runners(team).size >= rules.scorers
   }
 
-  filter_all(rows, team => team.size >= rules.scorers)
   rulebook.filter_of_map(
     entrants,
     team => teams.runners(team),
@@ -275,11 +272,6 @@ proof fn loses_places(team: [Position], nth: Int, scorers: [Position], rules: Ru
     prove now == was.without(nth) + team[was.size..min(was.size + 1, team.size)]
     prove every position in scorers {
       ahead_of(was, position) - ahead_of(now, position) == Int(team[nth] < position < added)
-    }
-
-    prove every end in 0..scorers.size + 1 {
-      pairs_of(was, scorers[..end]) - pairs_of(now, scorers[..end])
-        == count_between(scorers[..end], team[nth], added)
     }
   }
 }
