@@ -1,7 +1,7 @@
 // Says who won a dual meet, for its table and for the records.
 import ./ranking { Standing, TieBreak }
 import ./rulebook { dual_result, dual_score, is_in_order, is_win, results_in, reversed }
-import ./scoring { Position, Rules }
+import ./scoring { Position, Rules, TeamId, Teams }
 
 // A dual meet's scores are plain numbers, and a team with too few finishers has 0.
 pub inline fn is_short(score: Int) -> Bool { score == 0 }
@@ -22,11 +22,13 @@ pub spec fn names_winner(
 // A full team beats a short one. The meet is level if both are short, or if it stays tied.
 pub inline fn host_standing(
   scores: (Int, Int),
-  home: [Position],
-  away: [Position],
+  teams: Teams,
+  entrants: [TeamId; 2],
   rules: Rules,
   tie_breaks: [TieBreak],
 ) -> Standing {
+  spec home = teams.runners(entrants[0])
+  spec away = teams.runners(entrants[1])
   spec is_scored = is_in_order(home)
     and is_in_order(away)
     and scores == (dual_score(home, away, rules), dual_score(away, home, rules))
@@ -44,5 +46,13 @@ pub inline fn host_standing(
   }
 
   if is_short(scores.1) { return :ahead }
-  ranking.compare(scores, home, away, rules.scorers, tie_breaks)
+  if scores.0 != scores.1 { return ranking.by_scores(scores) }
+
+  // Only a tie needs the runners, so they aren't looked up sooner.
+  ranking.break_tie(
+    teams.finishers(entrants[0]),
+    teams.finishers(entrants[1]),
+    rules.scorers,
+    tie_breaks,
+  )
 }

@@ -111,8 +111,8 @@ pub inline fn Duals.host_standing(
     names_winner(result, schools[@host], schools[@first_guest + index], rules, tie_breaks)
   }
 
-  home = race.teams.finishers(entries.schools[@host].team)
-  away = race.teams.finishers(entries.schools[@first_guest + index].team)
+  entrants = [entries.schools[@host].team, entries.schools[@first_guest + index].team]
+  spec (home, away) = (race.teams.runners(entrants[0]), race.teams.runners(entrants[1]))
   proof if is_scored {
     dual_is_field(race, entries, @host, @first_guest + index)
     rulebook.scores_dual([home, away], home, away, rules)
@@ -120,7 +120,7 @@ pub inline fn Duals.host_standing(
   }
 
   scores = (Int(@home.scores[index]), Int(@away.scores[index]))
-  dual_meet.host_standing(scores, home, away, rules, tie_breaks)
+  dual_meet.host_standing(scores, race.teams, entrants, rules, tie_breaks)
 }
 
 type DualCount = Int where 0 <= it <= batch_size

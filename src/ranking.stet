@@ -189,7 +189,12 @@ pub inline fn compare(
   }
 
   if scores.0 == scores.1 { return break_tie(first, second, scorers, tie_breaks) }
-  Standing.all[2 * Int(scores.0 > scores.1)]  // A branch would often be mispredicted.
+  by_scores(scores)
+}
+
+// How the first team stands if the scores differ. A branch would often be mispredicted.
+pub inline fn by_scores(scores: (Int, Int)) -> Standing {
+  Standing.all[2 * Int(scores.0 > scores.1)]
 }
 
 // Places are in the order of positions, so once the scores are equal, no rule needs the places.

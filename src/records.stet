@@ -81,7 +81,7 @@ pub fn Records.add_outcome(edit self, host: SchoolId, guest: SchoolId, outcome: 
   )
 
   teams = [@entries.schools[host].team, @entries.schools[guest].team]
-  (home, away) = (@race.teams.finishers(teams[0]), @race.teams.finishers(teams[1]))
+  spec (home, away) = (@race.teams.runners(teams[0]), @race.teams.runners(teams[1]))
   scores = dual_scores(outcome, teams[0])
   proof {
     race.dual_is_field(@race, @entries, host, guest)
@@ -90,7 +90,7 @@ pub fn Records.add_outcome(edit self, host: SchoolId, guest: SchoolId, outcome: 
   }
 
   prove scores == (dual_score(home, away, @rules), dual_score(away, home, @rules))
-  @add(host, guest, dual_meet.host_standing(scores, home, away, @rules, @tie_breaks))
+  @add(host, guest, dual_meet.host_standing(scores, @race.teams, teams, @rules, @tie_breaks))
 }
 
 // Returns the host's score and then the guest's. A short team has no tally, and gets 0.
